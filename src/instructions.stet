@@ -1,0 +1,79 @@
+// The cutter's instruction set.
+//
+// The cutter has a data stack, a return stack and 256 cells of memory, all of 16-bit numbers. An
+// instruction is one byte of opcode and then its operand, low byte first. Firmware starts at 0.
+
+pub const rom_size = 8192
+pub const data_stack_size = 32
+pub const return_stack_size = 8
+
+// Every address has to fit in 16 bits, including the one after the last instruction.
+pub const max_image_size = 65_535
+
+pub type Count = Int where 0 <= it <= 3
+
+pub table Operand | size: Count {
+  nothing         | 0
+  byte            | 1
+  word            | 2
+  target          | 2
+}
+
+// `takes` and `leaves` count items on the data stack. `takes_stashed` and `leaves_stashed` count
+// the numbers that a routine keeps on the return stack, above its own return address.
+// Neither 0x00 nor 0xff is an opcode, so blank memory isn't mistaken for code.
+pub table Op | opcode: u8 | operand: Operand | takes: Count | leaves: Count | takes_stashed: Count
+    | leaves_stashed: Count {
+  push_byte    | 0x01 | :byte    | 0 | 1 | 0 | 0
+  push_word    | 0x02 | :word    | 0 | 1 | 0 | 0
+  dup          | 0x03 | :nothing | 1 | 2 | 0 | 0
+  drop         | 0x04 | :nothing | 1 | 0 | 0 | 0
+  swap         | 0x05 | :nothing | 2 | 2 | 0 | 0
+  over         | 0x06 | :nothing | 2 | 3 | 0 | 0
+  load         | 0x07 | :byte    | 0 | 1 | 0 | 0
+  store        | 0x08 | :byte    | 1 | 0 | 0 | 0
+  add          | 0x10 | :nothing | 2 | 1 | 0 | 0
+  subtract     | 0x11 | :nothing | 2 | 1 | 0 | 0
+  multiply     | 0x12 | :nothing | 2 | 1 | 0 | 0
+  percent      | 0x13 | :nothing | 2 | 1 | 0 | 0
+  negate       | 0x14 | :nothing | 1 | 1 | 0 | 0
+  less         | 0x15 | :nothing | 2 | 1 | 0 | 0
+  equal        | 0x16 | :nothing | 2 | 1 | 0 | 0
+  input        | 0x20 | :nothing | 0 | 1 | 0 | 0
+  lower        | 0x21 | :nothing | 0 | 0 | 0 | 0
+  raise        | 0x22 | :nothing | 0 | 0 | 0 | 0
+  move         | 0x23 | :nothing | 2 | 0 | 0 | 0
+  stash        | 0x30 | :nothing | 1 | 0 | 0 | 1
+  unstash      | 0x31 | :nothing | 0 | 1 | 1 | 0
+  peek         | 0x32 | :nothing | 0 | 1 | 1 | 1
+  jump         | 0x40 | :target  | 0 | 0 | 0 | 0
+  jump_if_zero | 0x41 | :target  | 1 | 0 | 0 | 0
+  count_down   | 0x42 | :target  | 0 | 0 | 1 | 1
+  call         | 0x43 | :target  | 0 | 0 | 0 | 0
+  ret          | 0x44 | :nothing | 0 | 0 | 0 | 0
+  halt         | 0x45 | :nothing | 0 | 0 | 0 | 0
+}
+
+const ops_by_opcode: List<Op?> =
+  List.filled_by(256, byte => Op.all.first_where(op => op.opcode == byte))
+
+pub fn Op.from_opcode(opcode: u8) -> Op? { ops_by_opcode[opcode] }
+
+pub fn Op.size(self) -> Count { 1 + @operand.size }
+
+// Whether the operand is a place in the code, as it is for a jump or a call.
+pub fn Op.has_target(self) -> Bool { @operand is :target }
+
+// Whether the operand is a place in the same routine.
+pub fn Op.is_jump(self) -> Bool { self is :jump | :jump_if_zero | :count_down }
+
+// A target is kept as the index of an instruction, and becomes an address only in an image. So
+// decoded code has no way to point into the middle of an instruction.
+pub data Instruction { op: Op, operand: u16 = 0 }
+
+test "each op has an opcode of its own" {
+  op = each(Op.all)
+  expect Op.from_opcode(op.opcode) == op
+}
+
+expect Op.from_opcode(0x00) is none and Op.from_opcode(0xff) is none
