@@ -1,0 +1,199 @@
+// Works out how deep both stacks are at each instruction, on every path, and refuses code that
+// could break either. The main routine starts at 0, and any other at the target of a call.
+import ./image
+import ./instructions { Instruction, data_stack_size, return_stack_size }
+import ./malformed { Malformed, Problem }
+
+// What a routine does to the data stack. `leaves` is none if the routine never returns.
+pub data Effect { takes: Int, leaves: Int? }
+
+// What holds whenever an instruction is about to run. Both depths count from its routine's start,
+// so `data` is negative once the routine has used up some of its caller's numbers.
+type Site { routine: u16, data: i8, stashed: i8 }
+
+type Routine {
+  entry: Int,
+  is_finished: Bool = false,
+  calls: List<Int> = [],
+  takes: Int = 0,
+  data_change: Int? = none,  // This is none until a return is found.
+  data_peak: Int = 0,        // The peaks count from the routine's start, and include what it calls.
+  return_peak: Int = 0,
+  return_base: Int = 0,  // The deepest that the return stack can be when the routine starts.
+}
+
+pub type Stacks { sites: List<Site?>, routines: List<Routine> = [], callees_first: List<u16> = [] }
+
+pub fn analyze(code: [Instruction]) -> Stacks fails Malformed {
+  var stacks = Stacks { sites: List.filled(code.size, none) }
+  _ = stacks.walk_routine(code, 0, 0)
+  stacks.find_return_bases(code)
+  stacks
+}
+
+// How many numbers the instruction's routine has stashed. It's none if no path gets there.
+pub fn Stacks.stashed(self, index: Int) -> Int? {
+  Int((try @sites.get(index))?.stashed else return none)
+}
+
+// The deepest that the return stack can be from the start of a reachable instruction to its end.
+// For a call, that covers all that the callee does.
+pub fn Stacks.return_depth_during(self, code: [Instruction], index: Int) -> Int {
+  site = @site(index)
+  instruction = code[index]
+  growth = if instruction.op is :call {
+    1 + @routine_at(instruction.operand).return_peak
+  } else {
+    max(instruction.op.leaves_stashed - instruction.op.takes_stashed, 0)
+  }
+
+  @routines[site.routine].return_base + site.stashed + growth
+}
+
+// The deepest that the return stack can ever be.
+pub fn Stacks.return_depth(self) -> Int { @routines[0].return_peak }
+
+pub fn Stacks.effect(self, entry: Int) -> Effect {
+  routine = @routine_at(entry)
+  Effect { takes: routine.takes, leaves: routine.data_change.map(change => routine.takes + change) }
+}
+
+fn Stacks.site(self, index: Int) -> Site {
+  @sites[index] else panic("the instruction is reachable")
+}
+
+fn Stacks.routine_at(self, index: Int) -> read Routine { @routines[@site(index).routine] }
+
+// Visits all that a new routine can reach, and returns its number. `nesting` counts the calls that
+// led here.
+fn Stacks.walk_routine(edit self, code: [Instruction], entry: Int, nesting: Int) -> u16
+    fails Malformed {
+  number = u16(@routines.size)
+  @routines.push(Routine { entry })
+  @sites[entry] = Site { routine: number, data: 0, stashed: 0 }
+
+  var pending: List<Int> = [entry]
+  while pending.pop() is some(index) {
+    instruction = code[index]
+    after = match instruction.op {
+      :halt => continue
+      :ret => {
+        @note_return(code, index)
+        continue
+      }
+      :call => @after_call(code, index, nesting) else continue
+      else => @after_plain(code, index)
+    }
+
+    if instruction.op.is_jump() and @arrive(code, instruction.operand, after) {
+      pending.push(instruction.operand)
+    }
+
+    if instruction.op is :jump { continue }
+    if index + 1 == code.size { fail fault(code, index, :runs_off_end) }
+    if @arrive(code, index + 1, after) { pending.push(index + 1) }
+  }
+
+  @routines[number].is_finished = true
+  @callees_first.push(number)
+  number
+}
+
+// Returns true if this is the first path to get there.
+fn Stacks.arrive(edit self, code: [Instruction], index: Int, site: Site) -> Bool fails Malformed {
+  known = @sites[index] else {
+    @sites[index] = site
+    return true
+  }
+
+  if known.routine != site.routine { fail fault(code, index, :shared_code) }
+  if known != site { fail fault(code, index, :uneven_stacks) }
+  false
+}
+
+fn Stacks.after_plain(edit self, code: [Instruction], index: Int) -> Site fails Malformed {
+  op = code[index].op
+  site = @site(index)
+  if site.stashed < op.takes_stashed { fail fault(code, index, :return_underflow) }
+  data = site.data - op.takes + op.leaves
+  stashed = site.stashed - op.takes_stashed + op.leaves_stashed
+  @note_extremes(code, index, site.data - op.takes, data, stashed)
+  Site { ..site, data: i8(data), stashed: i8(stashed) }
+}
+
+// Returns none if the callee never returns.
+fn Stacks.after_call(edit self, code: [Instruction], index: Int, nesting: Int) -> Site?
+    fails Malformed {
+  entry = code[index].operand
+  if @sites[entry] is none {
+    // This also keeps a long chain of calls from overflowing the shrinker's own stack.
+    if nesting == return_stack_size { fail fault(code, index, :return_overflow) }
+    _ = @walk_routine(code, entry, nesting + 1)
+  }
+
+  Routine { entry: owner_entry, is_finished, takes, data_change, data_peak, return_peak, .. } =
+    @routine_at(entry)
+  if owner_entry != entry { fail fault(code, entry, :shared_code) }
+  if not is_finished { fail fault(code, index, :recursion) }
+
+  site = @site(index)
+  @note_extremes(
+    code,
+    index,
+    site.data - takes,
+    site.data + data_peak,
+    site.stashed + 1 + return_peak,
+  )
+  @routines[site.routine].calls.push(index)
+  Site { ..site, data: i8(site.data + try data_change) }
+}
+
+fn Stacks.note_return(edit self, code: [Instruction], index: Int) fails Malformed {
+  site = @site(index)
+  if site.routine == 0 { fail fault(code, index, :return_from_main) }
+  if site.stashed > 0 { fail fault(code, index, :stash_left) }
+
+  edit routine = @routines[site.routine]
+  if routine.data_change is some(change) and change != site.data {
+    fail fault(code, index, :uneven_returns)
+  }
+
+  routine.data_change = Int(site.data)
+}
+
+// Records how far an instruction takes the stacks. The main routine starts with both empty, and its
+// calls bring in their callees' extremes, so the tests here end up covering every path.
+fn Stacks.note_extremes(
+  edit self,
+  code: [Instruction],
+  index: Int,
+  data_low: Int,
+  data_high: Int,
+  return_high: Int,
+) fails Malformed {
+  number = @site(index).routine
+  most_from_caller = if number == 0 { 0 } else { data_stack_size }
+  if data_low < -most_from_caller { fail fault(code, index, :data_underflow) }
+  if data_high > data_stack_size { fail fault(code, index, :data_overflow) }
+  if return_high > return_stack_size { fail fault(code, index, :return_overflow) }
+
+  edit routine = @routines[number]
+  routine.takes = max(routine.takes, -data_low)
+  routine.data_peak = max(routine.data_peak, data_high)
+  routine.return_peak = max(routine.return_peak, return_high)
+}
+
+// Takes callers before their callees, so that each base is final by the time that it's passed on.
+fn Stacks.find_return_bases(edit self, code: [Instruction]) {
+  for caller in reverse copy @callees_first {
+    for index in copy @routines[caller].calls {
+      base = @routines[caller].return_base + @site(index).stashed + 1
+      edit callee = @routines[@site(code[index].operand).routine]
+      callee.return_base = max(callee.return_base, base)
+    }
+  }
+}
+
+fn fault(code: [Instruction], index: Int, problem: Problem) -> Malformed {
+  Malformed { address: image.addresses(code)[index], problem }
+}

@@ -1,0 +1,75 @@
+import random
+import ./cutter
+import ./helpers { assemble, random_inputs, wild_code }
+
+fn verdict(text: Str) -> Text {
+  stacks = analyze(assemble(text)) catch e { return "{e.problem.name} at {e.address}" }
+  "depth {stacks.return_depth()}"
+}
+
+test verdict {
+  "halt"                                    => "depth 0"
+  "top: jump=top"                           => "depth 0"
+  "halt drop ret lower"                     => "depth 0"
+  "input stash call=f halt f: input stash unstash ret" => "depth 3"
+  "jump=m f: halt m: call=f"                => "depth 1"
+  "lower"                                   => "runs_off_end at 0"
+  "top: input jump_if_zero=top"             => "runs_off_end at 1"
+  "input add halt"                          => "data_underflow at 1"
+  "input call=f halt f: add ret"            => "data_underflow at 1"
+  "input stash call=f halt f: peek ret"     => "return_underflow at 6"
+  "call=f halt f: unstash stash ret"        => "return_underflow at 4"
+  "call=f halt f: input stash ret"          => "stash_left at 6"
+  "ret"                                     => "return_from_main at 0"
+  "top: input jump=top"                     => "uneven_stacks at 0"
+  "top: input stash jump=top"               => "uneven_stacks at 0"
+  "call=f halt f: input jump_if_zero=x input ret x: ret" => "uneven_returns at 10"
+  "top: call=top halt"                      => "recursion at 0"
+  "call=f halt f: call=g ret g: call=f ret" => "recursion at 8"
+  "call=f call=g halt f: lower g: ret"      => "shared_code at 8"
+  "call=g call=f halt f: lower g: ret"      => "shared_code at 8"
+}
+
+// The main routine calls the first of these, and each calls the next.
+fn chain_of_calls(length: Int) -> Text {
+  var text = "call=f1 halt"
+  for n in 1..length { text.add(" f{n}: call=f{n + 1} ret") }
+  "{text} f{length}: ret"
+}
+
+test "the stacks may be filled, and no more" {
+  expect verdict("input ".repeat(31) + "call=f halt f: dup drop ret") == "depth 1"
+  expect verdict("input ".repeat(32) + "call=f halt f: dup drop ret") == "data_overflow at 32"
+  expect verdict("input ".repeat(33) + "halt") == "data_overflow at 32"
+  expect verdict("call=f halt f: " + "drop ".repeat(200) + "ret") == "data_underflow at 36"
+  expect verdict("input stash ".repeat(8) + "halt") == "depth 8"
+  expect verdict("input stash ".repeat(9) + "halt") == "return_overflow at 17"
+  expect verdict(chain_of_calls(8)) == "depth 8"
+  expect verdict("input stash " + chain_of_calls(8)) == "return_overflow at 2"
+  expect verdict(chain_of_calls(10_000)) == "return_overflow at 32"
+}
+
+test "an instruction's depth is that of its deepest caller" {
+  code = assemble("call=g input stash call=f halt f: call=g ret g: lower ret")
+  stacks = analyze(code)
+  expect List.filled_by(code.size, i => stacks.return_depth_during(code, i))
+    == [1, 0, 1, 3, 1, 3, 2, 3, 3]
+}
+
+test "a routine's effect includes what its callees take" {
+  stacks =
+    analyze(assemble("input input input call=f call=h f: drop call=g ret g: swap over ret h: halt"))
+  expect stacks.effect(5) == Effect { takes: 3, leaves: 3 }
+  expect stacks.effect(8) == Effect { takes: 2, leaves: 3 }
+  expect stacks.effect(11) == Effect { takes: 0, leaves: none }
+}
+
+test "code that's accepted never faults on the cutter" (seed: u64) {
+  var rng = random.new(seed)
+  for _ in 0..300 {
+    code = wild_code(edit rng)
+    _ = analyze(code) catch _ { continue }
+    stop = cutter.run(image.encode(code), random_inputs(edit rng), 200).stop
+    expect stop is :halted | :out_of_input | :out_of_steps
+  }
+}
