@@ -1,6 +1,8 @@
 // Makes code for the tests of several modules.
 import random
-import ./instructions { Instruction, Op }
+import ./builder { Builder, Label }
+import ./instructions { Instruction, Op, return_stack_size }
+import ./stacks
 
 // Reads code such as "push_byte=1 top: dup jump_if_zero=top halt".
 pub fn assemble(text: Str) -> List<Instruction> {
@@ -33,4 +35,95 @@ pub fn wild_code(edit rng: random.Rng) -> List<Instruction> {
 // Returns small numbers, so that branches on them go both ways.
 pub fn random_inputs(edit rng: random.Rng) -> List<i16> {
   List.filled_by(rng.below(200), _ => i16(rng.below(3)))
+}
+
+// Returns well-formed code that's awkward to shrink. It repeats a few phrases, has jumps that go
+// astray, and comes close to filling the return stack.
+pub fn tangled_code(edit rng: random.Rng) -> List<Instruction> {
+  loop {
+    var code = phrased_code(edit rng)
+    var depth = stacks.analyze(code).return_depth() catch _ { continue }
+    for _ in 0..rng.below(30) {
+      changed = with_stray_exit(code, edit rng)
+      depth = stacks.analyze(changed).return_depth() catch _ { continue }
+      code = changed
+    }
+
+    return after_stashing(max(return_stack_size - depth - rng.below(4), 0), code)
+  }
+}
+
+fn phrased_code(edit rng: random.Rng) -> List<Instruction> {
+  var b = Builder()
+  phrases = List.filled_by(rng.between(1, 3), _ => rng.next())
+  routines = List.filled_by(rng.between(1, 3), _ => b.label())
+  for number, routine in routines {
+    b.place(routine)
+    for _ in 0..rng.between(1, 4) {
+      var phrase = random.new(phrases[rng.below(phrases.size)])
+      add_phrase(edit b, edit phrase, routines[number + 1..], 2)
+    }
+
+    b.ops([if number == 0 { :halt } else { :ret }])
+  }
+
+  b.finish()
+}
+
+// Adds statements that leave both stacks as deep as they found them.
+fn add_phrase(edit b: Builder, edit rng: random.Rng, callees: [Label], nesting: Int) {
+  for _ in 0..rng.between(1, 2) {
+    match rng.below(if nesting == 0 { 4 } else { 8 }) {
+      0 => b.ops([:lower, :raise])
+      1 => {
+        b.push(rng.below(2) * 300)
+        b.ops([:input, :move])
+      }
+      2 => {
+        b.load(0)
+        b.ops([:input, :add, :dup, :dup, :move])
+        b.store(0)
+      }
+      3 => if callees.last() is some(callee) { b.go(:call, callee) }
+      4 => {
+        b.ops([:input])
+        b.when((edit then) => add_phrase(edit then, edit rng, callees, nesting - 1))
+      }
+      5 => b.repeat(2, (edit body) => {
+        add_phrase(edit body, edit rng, callees, nesting - 1)
+        body.ops([:peek, :dup, :move])
+      })
+      6 => {
+        top = b.here()
+        b.ops([:input])
+        b.when((edit then) => {
+          add_phrase(edit then, edit rng, callees, nesting - 1)
+          then.go(:jump, top)
+        })
+      }
+      else => if callees.first() is some(callee) { b.go(:call, callee) }
+    }
+  }
+}
+
+// Gives one instruction a new way out, which may well make the code malformed.
+fn with_stray_exit(take code: List<Instruction>, edit rng: random.Rng) -> List<Instruction> {
+  target = u16(rng.below(code.size))
+  edit victim = code[rng.below(code.size)]
+  if victim.op.has_target() {
+    victim.operand = target
+  } else if victim.op is :drop | :store {
+    victim = Instruction { op: :jump_if_zero, operand: target }
+  } else if victim.op is :raise {
+    victim = [Instruction { op: :jump, operand: target }, Instruction { op: :ret }][rng.below(2)]
+  }
+
+  code
+}
+
+fn after_stashing(count: Int, code: [Instruction]) -> List<Instruction> {
+  assemble("push_byte=1 stash ".repeat(count)) + code.map(instruction => {
+    shift = if instruction.op.has_target() { 2 * count } else { 0 }
+    Instruction { ..instruction, operand: u16(instruction.operand + shift) }
+  })
 }

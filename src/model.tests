@@ -1,0 +1,96 @@
+// The spec's rules, written in the slow and obvious way. It calls nothing of the shrinker's.
+import ./instructions { Instruction }
+
+type Entry = stashed_number | return_to(Int)
+
+// Each instruction, with every return stack that it can start with.
+pub type States = Set<(Int, List<Entry>)>
+
+// Runs well-formed code down every path at once.
+pub fn reachable_states(code: [Instruction]) -> States {
+  var states = States(), pending: List<(Int, List<Entry>)> = [(0, [])]
+  while pending.pop() is some((index, stack)) {
+    if states.has((index, stack)) { continue }
+    states.add((index, stack))
+    target = Int(code[index].operand)
+    match code[index].op {
+      :halt => {}
+      :jump => pending.push((target, stack))
+      :jump_if_zero | :count_down => pending.append([(target, stack), (index + 1, stack)])
+      :call => pending.push((target, stack + [:return_to(index + 1)]))
+      :stash => pending.push((index + 1, stack + [:stashed_number]))
+      :unstash => pending.push((index + 1, copy stack[..stack.size - 1]))
+      :ret => {
+        :return_to(caller) = stack[stack.size - 1] else panic("a return found a stashed number")
+        pending.push((caller, copy stack[..stack.size - 1]))
+      }
+      else => pending.push((index + 1, stack))
+    }
+  }
+
+  states
+}
+
+pub fn deepest_return_stack(states: States) -> Int {
+  states.map(((_, stack)) => stack.size).max() else 0
+}
+
+pub fn is_safe_to_outline(code: [Instruction], states: States, start: Int, end: Int) -> Bool {
+  is_entered_at_top(code, start, end)
+    and is_left_at_bottom(code, start, end)
+    and indexes(start, end + 1).all(index => states.any(((at, _)) => at == index))
+    and keeps_to_its_own_stash(code, states, start, end)
+    and has_room_for_a_call(states, start, end)
+}
+
+fn is_entered_at_top(code: [Instruction], start: Int, end: Int) -> Bool {
+  for index, instruction in code {
+    is_from_outside = match instruction.op {
+      :call => true
+      :jump | :jump_if_zero | :count_down => not start <= index < end
+      else => false
+    }
+
+    if is_from_outside and start < instruction.operand < end { return false }
+  }
+
+  true
+}
+
+fn is_left_at_bottom(code: [Instruction], start: Int, end: Int) -> Bool {
+  code[start..end].all(instruction => match instruction.op {
+    :ret | :halt => false
+    :jump | :jump_if_zero | :count_down => start <= instruction.operand <= end
+    else => true
+  })
+}
+
+fn keeps_to_its_own_stash(code: [Instruction], states: States, start: Int, end: Int) -> Bool {
+  at_start = stashed_at(states, start)
+  stashed_at(states, end) == at_start and indexes(start, end).all(index => {
+    code[index].op is not :unstash | :peek | :count_down or stashed_at(states, index) > at_start
+  })
+}
+
+fn stashed_at(states: States, index: Int) -> Int {
+  for (at, stack) in states {
+    if at != index { continue }
+    return stack.size - 1 - (stack.find_last_where(entry => entry is :return_to(_)) else -1)
+  }
+
+  panic("the instruction is reachable")
+}
+
+// The stack can't be full while the cutter is in the run, or in anything that the run called.
+fn has_room_for_a_call(states: States, start: Int, end: Int) -> Bool {
+  states.all(((at, stack)) => {
+    stack.size < 8
+      or not (start <= at < end or stack.any(entry => {
+        entry is :return_to(after_call) and start < after_call <= end
+      }))
+  })
+}
+
+fn indexes(start: Int, end: Int) -> List<Int> {
+  List.filled_by(end - start, offset => start + offset)
+}

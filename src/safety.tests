@@ -1,0 +1,50 @@
+import random
+import ./helpers { assemble, tangled_code }
+import ./model
+import ./stacks { analyze }
+
+// Asks about the run between the brackets.
+fn allows_marked(text: Str) -> Bool {
+  words = text.words().filter(word => not word.ends_with(":"))
+  (some(open), some(close)) = (words.find("["), words.find("]")) else panic("no run is marked")
+  code = assemble(text.replace("[", "").replace("]", ""))
+  survey(code, analyze(code)).allows(open, close - 1)
+}
+
+test allows_marked {
+  "input [ dup add ] halt"                                     => true
+  "[ top: input jump_if_zero=end lower jump=top ] end: halt"   => true
+  "[ top: lower raise ] jump=top"                              => true
+  "[ input stash top: peek drop count_down=top unstash ] halt" => true
+  "input jump_if_zero=x [ lower x: raise ] halt"               => false
+  "[ lower x: raise ] jump=x"                                  => false
+  "[ lower x: raise ] halt jump=x"                             => false
+  "[ input jump_if_zero=x lower ] raise x: halt"               => false
+  "x: lower [ input jump_if_zero=x ] halt"                     => false
+  "[ input jump_if_zero=x halt x: lower ] halt"                => false
+  "input stash [ peek drop ] halt"                             => false
+  "input stash [ unstash stash ] halt"                         => false
+  "[ input stash ] unstash halt"                               => false
+  "halt [ lower raise ] halt"                                  => false
+}
+
+test "a run needs one free place on the return stack, however it's reached" {
+  expect allows_marked("input stash ".repeat(7) + "[ lower ] halt")
+  expect not allows_marked("input stash ".repeat(8) + "[ lower ] halt")
+  expect not allows_marked("input stash ".repeat(7) + "[ input stash unstash ] halt")
+  expect not allows_marked("input stash ".repeat(7) + "[ call=f ] halt f: ret")
+  expect allows_marked("call=f " + "input stash ".repeat(6) + "call=f halt f: [ lower ] ret")
+  expect not allows_marked("call=f " + "input stash ".repeat(7) + "call=f halt f: [ lower ] ret")
+}
+
+test "it allows just the runs that the model does" (seed: u64) {
+  var rng = random.new(seed)
+  code = tangled_code(edit rng)
+  safety = survey(code, analyze(code))
+  states = model.reachable_states(code)
+  for start in 0..code.size {
+    for end in start + 1..=code.size {
+      expect safety.allows(start, end) == model.is_safe_to_outline(code, states, start, end)
+    }
+  }
+}
