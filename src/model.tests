@@ -35,6 +35,44 @@ pub fn deepest_return_stack(states: States) -> Int {
   states.map(((_, stack)) => stack.size).max() else 0
 }
 
+// Compares every safe run with every other, and returns the most that outlining one would save.
+pub fn best_saving(code: [Instruction]) -> Int {
+  states = reachable_states(code)
+  var best = 0
+  for length in 1..=code.size / 2 {
+    starts = indexes(0, code.size - length + 1)
+    for first in starts {
+      twins = starts.filter(start => start >= first and is_same_run(code, first, start, length))
+      if twins.size < 2 { continue }
+
+      var calls = 0, free_from = 0
+      for start in twins {
+        if start >= free_from and is_safe_to_outline(code, states, start, start + length) {
+          calls += 1
+          free_from = start + length
+        }
+      }
+
+      size = code[first..first + length].sum(instruction => 1 + instruction.op.operand.size)
+      best = max(best, calls * size - (calls * 3 + size + 1))
+    }
+  }
+
+  best
+}
+
+pub fn is_same_run(code: [Instruction], first: Int, second: Int, length: Int) -> Bool {
+  for offset in 0..length {
+    (a, b) = (code[first + offset], code[second + offset])
+    is_jump = a.op is :jump | :jump_if_zero | :count_down
+    if a.op != b.op or Int(b.operand) - a.operand != if is_jump { second - first } else { 0 } {
+      return false
+    }
+  }
+
+  true
+}
+
 pub fn is_safe_to_outline(code: [Instruction], states: States, start: Int, end: Int) -> Bool {
   is_entered_at_top(code, start, end)
     and is_left_at_bottom(code, start, end)
