@@ -1,0 +1,65 @@
+// Outlines the best run, again and again, until none saves anything.
+import ./image
+import ./instructions { Instruction }
+import ./malformed { Malformed }
+import ./outline { outline }
+import ./search
+import ./stacks { Effect, Stacks }
+
+// What one round did. `run_size` is the run's size in that round, which a later one may reduce.
+pub data Round { run_size: Int, copies: Int, saving: Int }
+
+pub data Subroutine { round: Round, address: Int, effect: Effect }
+
+pub data Shrunk {
+  image: List<u8>,
+  added: List<Subroutine>,  // These are in the order of their rounds, and of their addresses.
+  return_depth_before: Int,
+  return_depth_after: Int,
+}
+
+pub fn shrink(original: [u8]) -> Shrunk fails Malformed {
+  var code = image.decode(original)
+  var depths = stacks.analyze(code), rounds = List<Round>()
+  return_depth_before = depths.return_depth()
+
+  // The instructions from this one on are the added subroutines.
+  var first_added = code.size
+  while search.best_run(code, depths) is some(choice) {
+    run = code[choice.starts[0]..choice.starts[0] + choice.length]
+    rounds.push(Round {
+      run_size: run.sum(instruction => instruction.op.size()),
+      copies: choice.starts.size,
+      saving: choice.saving,
+    })
+
+    first_added -= choice.starts.count(start => start < first_added) * (choice.length - 1)
+    code = outline(code, choice)
+    depths = stacks.analyze(code) catch e { panic("outlining broke the code: {e}") }
+  }
+
+  Shrunk {
+    image: image.encode(code),
+    added: describe_added(code, depths, first_added, rounds),
+    return_depth_before,
+    return_depth_after: depths.return_depth(),
+  }
+}
+
+// No run has a return in it, so each added subroutine has just one, at its end.
+fn describe_added(
+  code: [Instruction],
+  depths: Stacks,
+  first_added: Int,
+  rounds: [Round],
+) -> List<Subroutine> {
+  addresses = image.addresses(code)
+  var added = List<Subroutine>(), entry = first_added
+  for round in rounds {
+    added.push(Subroutine { round, address: addresses[entry], effect: depths.effect(entry) })
+    while code[entry].op is not :ret { entry += 1 }
+    entry += 1
+  }
+
+  added
+}

@@ -1,0 +1,74 @@
+import random
+import ./cutter
+import ./helpers { assemble, random_inputs, tangled_code }
+import ./instructions { rom_size }
+import ./model
+import ./sample
+
+// The shrunken firmware takes more steps. So if the original is cut off at the limit, the other
+// gets far longer, and has to begin with the same movements.
+fn expect_same_movements(original: [u8], shrunk: [u8], inputs: [i16], max_steps: Size) {
+  before = cutter.run(original, inputs, max_steps)
+  after = cutter.run(shrunk, inputs, 17 * max_steps)  // A step can gain 8 calls and 8 returns.
+  if before.stop is :out_of_steps {
+    expect after.movements.first_items(before.movements.size) == before.movements
+    expect after.stop is :halted | :out_of_input | :out_of_steps
+  } else {
+    expect after == before
+  }
+}
+
+test "tangled code moves the blade as it did, and keeps within the return stack" (seed: u64) {
+  var rng = random.new(seed)
+  original = image.encode(tangled_code(edit rng))
+  shrunk = shrink(original)
+  for _ in 0..4 {
+    expect_same_movements(original, shrunk.image, random_inputs(edit rng), 500)
+  }
+
+  code = image.decode(shrunk.image)
+  deepest = model.deepest_return_stack(model.reachable_states(code))
+  expect deepest <= 8 and deepest == shrunk.return_depth_after
+  expect shrunk.image.size == original.size - shrunk.added.sum(added => added.round.saving)
+  expect model.best_saving(code) == 0
+}
+
+test "the sample fits the ROM, and cuts every piece as it did" {
+  original = image.encode(sample.firmware(1, sample.default_styles))
+  shrunk = shrink(original)
+  expect original.size > 12_000 and shrunk.image.size <= rom_size
+
+  jobs = List.filled_by(36, index => i16(36 - index)) + [99, 0]
+  for size in [i16(100), 69, 137, 0, -32_768] {
+    before = cutter.run(original, [size] + jobs, 1_000_000)
+    expect before.stop == :halted
+    expect cutter.run(shrunk.image, [size] + jobs, 1_000_000) == before
+  }
+}
+
+test "subroutines nest only as deep as the return stack has room" {
+  stashed = each(0..=8)
+  original = image.encode(assemble("input stash ".repeat(stashed) + "lower ".repeat(3000) + "halt"))
+  shrunk = shrink(original)
+
+  // Given room, the first subroutine gets two levels inside it, and its calls get two around them.
+  expect shrunk.return_depth_after == min(stashed + 5, 8)
+  expect_same_movements(original, shrunk.image, List.filled(8, i16(0)), 4000)
+}
+
+test "each added subroutine is described" {
+  run = "push_word=1 add push_word=2 add move "
+  shrunk = shrink(image.encode(assemble("input input {run} input dup {run} halt")))
+  expect shrunk.added == [
+    Subroutine {
+      round: Round { run_size: 9, copies: 2, saving: 2 },
+      address: 11,
+      effect: Effect { takes: 2, leaves: 0 },
+    },
+  ]
+}
+
+test "code with nothing to gain is left as it is" {
+  original = image.encode(assemble("lower input input move raise halt"))
+  expect shrink(original).image == original
+}
