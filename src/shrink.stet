@@ -1,4 +1,5 @@
 // Outlines the best run, again and again, until none saves anything.
+import ./audit
 import ./image
 import ./instructions { Instruction }
 import ./malformed { Malformed }
@@ -13,17 +14,32 @@ pub data Subroutine { round: Round, address: Int, effect: Effect }
 
 pub data Shrunk {
   image: List<u8>,
+  first_added: Size,        // The instructions from this index on are the added subroutines.
   added: List<Subroutine>,  // These are in the order of their rounds, and of their addresses.
   return_depth_before: Int,
   return_depth_after: Int,
 }
 
 pub fn shrink(original: [u8]) -> Shrunk fails Malformed {
+  // Both of these hold because the answer is checked on every call.
+  claim if succeeds {
+    audit.is_faithful(original, result.image, result.first_added)
+  }
+
+  claim if succeeds { result.image.size <= original.size }
+
+  shrunk = outline_repeatedly(original)
+  is_sound = audit.is_faithful(original, shrunk.image, shrunk.first_added)
+    and shrunk.image.size <= original.size
+  if not is_sound { panic("the shrunken image failed its audit") }
+  shrunk
+}
+
+fn outline_repeatedly(original: [u8]) -> Shrunk fails Malformed {
   var code = image.decode(original)
   var depths = stacks.analyze(code), rounds = List<Round>()
   return_depth_before = depths.return_depth()
 
-  // The instructions from this one on are the added subroutines.
   var first_added = code.size
   while search.best_run(code, depths) is some(choice) {
     run = code[choice.starts[0]..choice.starts[0] + choice.length]
@@ -40,6 +56,7 @@ pub fn shrink(original: [u8]) -> Shrunk fails Malformed {
 
   Shrunk {
     image: image.encode(code),
+    first_added,
     added: describe_added(code, depths, first_added, rounds),
     return_depth_before,
     return_depth_after: depths.return_depth(),
