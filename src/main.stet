@@ -6,14 +6,17 @@ import ./cutter
 import ./image
 import ./instructions { max_image_size }
 import ./malformed { Malformed }
+import ./report
 import ./sample
+import ./shrink
 import ./stacks
 
 // Shrinks a pattern cutter's firmware to fit its ROM.
 data Options { command: Command }
 
 type Command =
-  | sample(output: cli.File, SampleOptions)  // write repetitive sample firmware
+  | shrink(image: cli.File, output: cli.File)  // move repeated runs into subroutines
+  | sample(output: cli.File, SampleOptions)    // write repetitive sample firmware
   // print a simulated cutter's blade movements
   | run(image: cli.File, inputs: List<i16>, RunOptions)
 
@@ -46,9 +49,25 @@ fn main() -> u8 {
 
 fn perform(command: Command) -> u8 {
   match command {
+    :shrink(file, output) => shrink_file(file.path(), output.path())
     :sample(output, options) => write_sample(output.path(), options)
     :run(file, inputs, options) => simulate_cutter(file.path(), inputs, options.max_steps)
   }
+}
+
+fn shrink_file(file: Path, output: Path) -> u8 {
+  // Nothing is written for a malformed image, or for a result that failed its audit.
+  claim before io.save(_, _) { shrink.shrink returned _ }
+
+  if io.is_same_file(file, output) {
+    return complain(exit_bad_file, "the output would replace the original")
+  }
+
+  original = read_image(file)
+  shrunk = shrink.shrink(original)
+  io.save(output, shrunk.image)
+  io.write_stdout(report.report(original.size, shrunk))
+  if report.fit(shrunk.image.size) is :spare(_) { 0 } else { exit_fell_short }
 }
 
 fn write_sample(output: Path, options: SampleOptions) -> u8 {

@@ -1,5 +1,7 @@
 // These tests run the real main on a simulated machine.
-import server/scenarios { CommandResult, read_file_bytes, run_command, write_file }
+import server/scenarios {
+  CommandResult, check_all_or_nothing, read_file_bytes, run_command, write_file,
+}
 import ./helpers { assemble }
 
 fn with_tool(scene: fn()) { scenarios.run(main, autostart: false, scene) }
@@ -48,5 +50,77 @@ test "sample writes firmware that runs" with scenarios {
       == CommandResult { stdout: "Wrote {size.with_commas()} bytes, which cut pieces 1 to 6.\n" }
     expect run_command("run fw 100 6 0").stdout.starts_with("lower\nmove ")
     expect run_command("sample fw --styles 31").exit_code == 2
+  })
+}
+
+const repetitive =
+  "input input " + "push_word=1 add push_word=2 add move input dup ".repeat(3) + "halt"
+
+test "shrink writes the image, and reports what it saved" with scenarios {
+  with_tool(() => {
+    write_code("big", repetitive)
+    stdout = """
+      Subroutine  Takes  Leaves  Run bytes  Copies  Saved
+      0x000c          2       2         11       3     12
+
+      Original:      36 bytes
+      Shrunken:      24 bytes
+      Saved:         12 bytes (33%), with 1 subroutine
+      Return stack:  1 of 8 places at the deepest, and 0 before
+
+      The image fits the 8,192-byte ROM, with 8,168 bytes to spare.
+
+      """
+    expect run_command("shrink big small") == CommandResult { stdout }
+    expect read_file_bytes("small")?.size == 24
+    expect run_command("run small 1 2 3 4 5") == run_command("run big 1 2 3 4 5")
+  })
+}
+
+test "shrink says so if the image still doesn't fit, and writes it anyway" with scenarios {
+  with_tool(() => {
+    var text = ""
+    for number in 0..2048 { text.add("push_word={number} drop ") }
+    write_code("big", "{text} halt")
+    result = run_command("shrink big small")
+    expect result.exit_code == 1
+    expect result.stdout.starts_with("No safe repeat is worth a subroutine.\n")
+    expect result.stdout.ends_with("DOES NOT FIT the 8,192-byte ROM. It is 1 byte too large.\n")
+    expect read_file_bytes("small") == read_file_bytes("big")
+  })
+}
+
+fn refusal(bytes: [u8]) -> Text {
+  write_file("bad", bytes)
+  result = run_command("shrink bad out")
+  expect result.exit_code == 3 and result.stdout == "" and read_file_bytes("out") is none
+  result.stderr.trim_prefix("shrinker: malformed bytecode: ").trim()
+}
+
+test "shrink refuses malformed bytecode, and writes nothing" with scenarios {
+  with_tool(() => {
+    expect refusal([]) == "at 0x0000, the image is empty"
+    expect refusal([0x21, 0xff]) == "at 0x0001, there's no such opcode"
+    expect refusal([0x40, 0x01, 0x00]) == "at 0x0000, the target is in the middle of an instruction"
+    expect refusal([0x21]) == "at 0x0000, the code runs off the end of the image"
+    expect refusal(List.filled(70_000, u8(0x45)))
+      == "at 0xffff, the image is too large for 16-bit addresses"
+  })
+}
+
+test "shrink never replaces the original" with scenarios {
+  with_tool(() => {
+    write_code("big", repetitive)
+    expect run_command("shrink big ./big")
+      == CommandResult { exit_code: 2, stderr: "shrinker: the output would replace the original\n" }
+    expect read_file_bytes("big")?.size == 36
+  })
+}
+
+test "whatever fails, the output is never half an image" with scenarios {
+  with_tool(() => {
+    write_code("big", repetitive)
+    write_code("small", "halt")
+    check_all_or_nothing("shrink big small")
   })
 }
