@@ -14,11 +14,13 @@ pub data Repeat {
 
 pub type Index { suffixes: List<u16>, pub readonly repeats: List<Repeat> }
 
-pub fn index(tokens: [u32]) -> Index {
-  require tokens.size <= u16.max_value()
+// `limits` has the length of the longest run that's of any use from each start. A run is left out
+// unless it's within the limits of at least two of its starts.
+pub fn index(tokens: [u32], limits: [u16]) -> Index {
+  require tokens.size <= u16.max_value(), limits.size == tokens.size
 
   (suffixes, ranks) = sort_suffixes(tokens)
-  repeats = find_repeats(suffixes, shared_lengths(tokens, suffixes, ranks))
+  repeats = find_repeats(suffixes, shared_lengths(tokens, suffixes, ranks), limits)
   Index { suffixes, repeats }
 }
 
@@ -98,24 +100,33 @@ fn shared_lengths(tokens: [u32], suffixes: [u16], ranks: [u16]) -> List<u16> {
   shared
 }
 
-// A repeat that may still take in more suffixes.
-type Open { first_rank: u16, length: u16, leftmost: u16, rightmost: u16 }
+// A repeat that may still take in more suffixes. `limits` has the two highest of their limits.
+type Open { first_rank: u16, length: u16, leftmost: u16, rightmost: u16, limits: (u16, u16) }
 
 // Repeats nest like brackets, with longer ones inside, so one pass with a stack finds them all.
-fn find_repeats(suffixes: [u16], shared: [u16]) -> List<Repeat> {
+fn find_repeats(suffixes: [u16], shared: [u16], limits: [u16]) -> List<Repeat> {
   var repeats = List<Repeat>(), outer = List<Open>()
-  var open = Open { first_rank: 0, length: 0, leftmost: 0, rightmost: 0 }
+  var open = Open { first_rank: 0, length: 0, leftmost: 0, rightmost: 0, limits: (0, 0) }
   for rank, start in suffixes {
     length = shared[rank + 1]
-    var inner = Open { first_rank: u16(rank), length, leftmost: start, rightmost: start }
+    var inner = Open {
+      first_rank: u16(rank),
+      length,
+      leftmost: start,
+      rightmost: start,
+      limits: (limits[start], 0),
+    }
+
     while open.length > length {
       inner = Open { ..open.including(inner), length }
-      longest = open.length
+      longest = min(open.length, inner.limits.1)
       open = outer.pop() else panic("the outermost has length 0, and never closes")
+      shortest = max(open.length, length) + 1
+      if shortest > longest { continue }
       repeats.push(Repeat {
         first_rank: inner.first_rank,
         count: u16(rank + 1 - inner.first_rank),
-        shortest: max(open.length, length) + 1,
+        shortest,
         longest,
         leftmost: inner.leftmost,
         rightmost: inner.rightmost,
@@ -134,9 +145,15 @@ fn find_repeats(suffixes: [u16], shared: [u16]) -> List<Repeat> {
 }
 
 fn Open.including(self, inner: Open) -> Open {
+  (highest, second) = @limits
+  (other_highest, other_second) = inner.limits
   Open {
     ..self,
     leftmost: min(@leftmost, inner.leftmost),
     rightmost: max(@rightmost, inner.rightmost),
+    limits: (
+      max(highest, other_highest),
+      max(min(highest, other_highest), max(second, other_second)),
+    ),
   }
 }

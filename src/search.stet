@@ -25,7 +25,8 @@ type Search { safety: Safety, addresses: List<Int>, best: Choice? = none }
 // Returns none if no safe run saves anything.
 pub fn best_run(code: [Instruction], stacks: Stacks) -> Choice? {
   var search = Search { safety: safety.survey(code, stacks), addresses: image.addresses(code) }
-  index = repeats.index(tokens(code, search.safety))
+  limits = List.filled_by(code.size, start => u16(search.safety.longest_from(start)))
+  index = repeats.index(tokens(code, search.safety), limits)
   var leads = Heap.of(
     index.repeats.filter_map(repeat => {
       bound = search.bound(repeat, repeat.longest)
@@ -70,24 +71,12 @@ fn Search.bound(self, repeat: Repeat, length: Int) -> Int {
 // The longest run may be unsafe, or overlap itself, where a shorter one isn't. So this tries each
 // length that could still win.
 fn Search.examine(edit self, repeat: Repeat, starts: [u16]) {
-  longest = min(Int(repeat.longest), @longest_from_two(starts))
-  for length in reverse Int(repeat.shortest)..longest + 1 {
+  for length in reverse Int(repeat.shortest)..Int(repeat.longest) + 1 {
     if @bound(repeat, length) <= @best_saving() { break }
     usable = @usable_starts(starts, length)
     saved = saving(usable.size, @run_size(repeat, length))
     if saved > @best_saving() { @best = Choice { starts: usable, length, saving: saved } }
   }
-}
-
-// A run that's longer than this is allowed at one of the starts at most, and so saves nothing.
-fn Search.longest_from_two(self, starts: [u16]) -> Int {
-  var first = 0, second = 0
-  for start in starts {
-    length = @safety.longest_from(start)
-    (first, second) = (max(first, length), max(second, min(first, length)))
-  }
-
-  second
 }
 
 // Taking each safe copy that doesn't overlap the last one gives the most, as all are equally long.
