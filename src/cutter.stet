@@ -40,6 +40,8 @@ type Cutter {
 }
 
 pub fn run(image: [u8], inputs: [i16], max_steps: Size) -> Outcome {
+  claim never panics
+
   var cutter = Cutter {}
   for _ in 0..max_steps {
     cutter.step(image, inputs) catch stop { return Outcome { movements: cutter.movements, stop } }

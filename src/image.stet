@@ -2,7 +2,40 @@
 import ./instructions { Instruction, Op, max_image_size }
 import ./malformed { Malformed }
 
+// The instructions lie end to end and fill the image, and each jump or call holds the address at
+// which its target starts.
+pub spec fn is_image_of(bytes: [u8], code: [Instruction]) -> Bool {
+  bytes.size == size_of(code) and every index, instruction in code {
+    is_written_at(bytes, size_of(code[..index]), instruction.op, written_operand(code, instruction))
+      and (not instruction.op.has_target() or instruction.operand < code.size)
+  }
+}
+
+spec fn size_of(code: [Instruction]) -> Int { code.sum(instruction => instruction.op.size()) }
+
+spec fn written_operand(code: [Instruction], instruction: Instruction) -> Int {
+  if instruction.op.has_target() and instruction.operand < code.size {
+    size_of(code[..instruction.operand])
+  } else {
+    instruction.operand
+  }
+}
+
+spec fn is_written_at(bytes: [u8], address: Int, op: Op, operand: Int) -> Bool {
+  0 <= address
+    and address + op.size() <= bytes.size
+    and bytes[address] == op.opcode
+    and match op.operand {
+      :nothing => true
+      :byte => bytes[address + 1] == operand
+      :word | :target => bytes[address + 1] + 256 * bytes[address + 2] == operand
+    }
+}
+
 pub fn decode(bytes: [u8]) -> List<Instruction> fails Malformed {
+  claim never panics
+  claim if succeeds { is_image_of(bytes, result) }
+
   if bytes.is_empty() { fail Malformed { address: 0, problem: :empty } }
   if bytes.size > max_image_size {
     fail Malformed { address: max_image_size, problem: :too_large }
@@ -11,14 +44,33 @@ pub fn decode(bytes: [u8]) -> List<Instruction> fails Malformed {
   var code = List<Instruction>(), address = 0
   var index_at = List<u16?>.filled(bytes.size, none)
   while address < bytes.size {
+    invariant address == size_of(code) and code.size <= address <= bytes.size
+    invariant every index, each in code {
+      is_written_at(bytes, size_of(code[..index]), each.op, each.operand)
+    }
+
+    invariant every at, slot in index_at {
+      if slot is some(index) { index < code.size and size_of(code[..index]) == at }
+    }
+
     instruction = read_instruction(bytes, address)
     index_at[address] = u16(code.size)
     code.push(instruction)
     address += instruction.op.size()
   }
 
+  spec raw = code
   address = 0
-  for edit instruction in code {
+  for index in 0..code.size {
+    invariant code.size == raw.size and address == size_of(raw[..index])
+    invariant every at in 0..code.size { code[at].op == raw[at].op }
+    invariant every at in index..code.size { code[at] == raw[at] }
+    invariant every at in 0..index {
+      written_operand(raw, code[at]) == raw[at].operand
+        and (not code[at].op.has_target() or code[at].operand < code.size)
+    }
+
+    edit instruction = code[index]
     if instruction.op.has_target() {
       if instruction.operand >= bytes.size { fail Malformed { address, problem: :target_outside } }
       instruction.operand = index_at[instruction.operand]
@@ -28,12 +80,24 @@ pub fn decode(bytes: [u8]) -> List<Instruction> fails Malformed {
     address += instruction.op.size()
   }
 
+  prove every count in 0..=code.size { size_of(code[..count]) == size_of(raw[..count]) } by {
+    same_size(code, raw, count)
+  }
+
   code
+}
+
+proof fn same_size(a: [Instruction], b: [Instruction], count: Int) {
+  require 0 <= count <= a.size, a.size == b.size, every at in 0..a.size { a[at].op == b[at].op }
+  claim size_of(a[..count]) == size_of(b[..count])
+
+  if count > 0 { same_size(a, b, count - 1) }
 }
 
 // Reads the instruction at an address. If it has a target, that's still an address.
 fn read_instruction(bytes: [u8], address: Size) -> Instruction fails Malformed {
   require address < bytes.size
+  claim if succeeds { is_written_at(bytes, address, result.op, result.operand) }
 
   op = Op.from_opcode(bytes[address]) else fail Malformed { address, problem: :unknown_opcode }
   if address + op.size() > bytes.size { fail Malformed { address, problem: :truncated } }
@@ -47,9 +111,19 @@ fn read_instruction(bytes: [u8], address: Size) -> Instruction fails Malformed {
 }
 
 pub fn encode(code: [Instruction]) -> List<u8> {
+  require code.all(
+    instruction => not instruction.op.has_target() or instruction.operand < code.size
+  )
+  claim is_image_of(result, code)
+
   starts = addresses(code)
   var bytes = List<u8>()
-  for instruction in code {
+  for index, instruction in code {
+    invariant bytes.size == size_of(code[..index])
+    invariant every at in 0..index {
+      is_written_at(bytes, size_of(code[..at]), code[at].op, written_operand(code, code[at]))
+    }
+
     bytes.push(instruction.op.opcode)
     match instruction.op.operand {
       :nothing => {}
@@ -64,6 +138,9 @@ pub fn encode(code: [Instruction]) -> List<u8> {
 
 // Returns the address of each instruction, and then the size of the image.
 pub fn addresses(code: [Instruction]) -> List<Int> {
+  claim result.size == code.size + 1
+  claim every index, address in result { address == size_of(code[..index]) }
+
   var starts: List<Int> = [0], address = 0
   for instruction in code {
     address += instruction.op.size()
