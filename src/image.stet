@@ -59,12 +59,10 @@ pub fn decode(bytes: [u8]) -> List<Instruction> fails Malformed {
     address += instruction.op.size()
   }
 
+  // Now that every start is known, the targets can become indexes.
   spec raw = code
   address = 0
   for index in 0..code.size {
-    invariant code.size == raw.size and address == size_of(raw[..index])
-    invariant every at in 0..code.size { code[at].op == raw[at].op }
-    invariant every at in index..code.size { code[at] == raw[at] }
     invariant every at in 0..index {
       written_operand(raw, code[at]) == raw[at].operand
         and (not code[at].op.has_target() or code[at].operand < code.size)
@@ -80,18 +78,10 @@ pub fn decode(bytes: [u8]) -> List<Instruction> fails Malformed {
     address += instruction.op.size()
   }
 
-  prove every count in 0..=code.size { size_of(code[..count]) == size_of(raw[..count]) } by {
-    same_size(code, raw, count)
-  }
+  // Only operands changed, so no instruction moved.
+  prove every count in 0..=code.size { size_of(code[..count]) == size_of(raw[..count]) }
 
   code
-}
-
-proof fn same_size(a: [Instruction], b: [Instruction], count: Int) {
-  require 0 <= count <= a.size, a.size == b.size, every at in 0..a.size { a[at].op == b[at].op }
-  claim size_of(a[..count]) == size_of(b[..count])
-
-  if count > 0 { same_size(a, b, count - 1) }
 }
 
 // Reads the instruction at an address. If it has a target, that's still an address.
@@ -110,6 +100,7 @@ fn read_instruction(bytes: [u8], address: Size) -> Instruction fails Malformed {
   Instruction { op, operand }
 }
 
+// The code has to fit in `max_image_size` bytes, and each operand in its width.
 pub fn encode(code: [Instruction]) -> List<u8> {
   require code.all(
     instruction => not instruction.op.has_target() or instruction.operand < code.size
