@@ -45,3 +45,10 @@ test "it rejects an unreachable subroutine that calls itself, or has no end" {
   expect not accepts("halt lower", "halt call=new new: call=new ret")
   expect not accepts("halt lower", "halt call=new new: lower")
 }
+
+test "it rejects bytes that don't decode, and a wrong start for the added subroutines" {
+  expect is_faithful([0x21, 0x45], [0x21, 0x45], 2)
+  expect not is_faithful([0x21, 0x45], [0x21, 0xff], 2)
+  expect not is_faithful([0x21, 0xff], [0x21, 0x45], 2)
+  expect not is_faithful([0x21, 0x45], [0x21, 0x45], each(0, 1, 3))
+}

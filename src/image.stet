@@ -1,5 +1,5 @@
 // Converts between an image's bytes and its instructions.
-import ./instructions { Instruction, Op, max_image_size }
+import ./instructions { Instruction, Op, has_targets_inside, max_image_size }
 import ./malformed { Malformed }
 
 // The instructions lie end to end and fill the image, and each jump or call holds the address at
@@ -102,9 +102,7 @@ fn read_instruction(bytes: [u8], address: Size) -> Instruction fails Malformed {
 
 // The code has to fit in `max_image_size` bytes, and each operand in its width.
 pub fn encode(code: [Instruction]) -> List<u8> {
-  require code.all(
-    instruction => not instruction.op.has_target() or instruction.operand < code.size
-  )
+  require has_targets_inside(code)
   claim is_image_of(result, code)
 
   starts = addresses(code)

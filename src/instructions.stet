@@ -71,6 +71,11 @@ pub fn Op.is_jump(self) -> Bool { self is :jump | :jump_if_zero | :count_down }
 // decoded code has no way to point into the middle of an instruction.
 pub data Instruction { op: Op, operand: u16 = 0 }
 
+// This holds of all decoded code.
+pub fn has_targets_inside(code: [Instruction]) -> Bool {
+  code.all(instruction => not instruction.op.has_target() or instruction.operand < code.size)
+}
+
 test "each op has an opcode of its own" {
   op = each(Op.all)
   expect Op.from_opcode(op.opcode) == op

@@ -72,3 +72,27 @@ test "code with nothing to gain is left as it is" {
   original = image.encode(assemble("lower input input move raise halt"))
   expect shrink(original).image == original
 }
+
+test "a damaged image is refused, or else shrinks to one that acts the same" (seed: u64) {
+  var rng = random.new(seed)
+  sound = image.encode(tangled_code(edit rng))
+  for _ in 0..10 {
+    var damaged = copy sound
+    at = rng.below(damaged.size)
+    if rng.chance(0.1) { damaged.truncate(at) } else { damaged[at] ^= u8(1 << rng.below(8)) }
+    shrunk = shrink(damaged) catch _ { continue }
+    expect_same_movements(damaged, shrunk.image, random_inputs(edit rng), 500)
+  }
+}
+
+test "a run that loops forever becomes a subroutine that never returns" {
+  run = "push_word=1 push_word=2 move"
+  original = image.encode(
+    assemble("input jump_if_zero=b input jump_if_zero=c a: {run} jump=a b: {run} jump=b c: halt")
+  )
+  shrunk = shrink(original)
+  expect shrunk.added.map(added => added.effect) == [Effect { takes: 0, leaves: none }]
+  for inputs in [[i16(0), 0], [i16(1), 0], [i16(1), 1]] {
+    expect_same_movements(original, shrunk.image, inputs, 100)
+  }
+}

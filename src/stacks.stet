@@ -1,7 +1,7 @@
 // Works out how deep both stacks are at each instruction, on every path, and refuses code that
 // could break either. The main routine starts at 0, and any other at the target of a call.
 import ./image
-import ./instructions { Instruction, data_stack_size, return_stack_size }
+import ./instructions { Instruction, data_stack_size, has_targets_inside, return_stack_size }
 import ./malformed { Malformed, Problem }
 
 // What a routine does to the data stack. `leaves` is none if the routine never returns.
@@ -25,6 +25,8 @@ type Routine {
 pub type Stacks { sites: List<Site?>, routines: List<Routine> = [], callees_first: List<u16> = [] }
 
 pub fn analyze(code: [Instruction]) -> Stacks fails Malformed {
+  require not code.is_empty(), has_targets_inside(code)
+
   var stacks = Stacks { sites: List.filled(code.size, none) }
   _ = stacks.walk_routine(code, 0, 0)
   stacks.find_return_bases(code)
