@@ -3,12 +3,13 @@ import ./audit
 import ./image
 import ./instructions { Instruction }
 import ./malformed { Malformed }
-import ./outline { outline }
-import ./search
+import ./plain/shrink as plain
 import ./stacks { Effect, Stacks }
 
 // What one round did. `run_size` is the run's size in that round, which a later one may reduce.
 pub data Round { run_size: Int, copies: Int, saving: Int }
+
+pub data Outlined { code: List<Instruction>, first_added: Size, rounds: List<Round> }
 
 pub data Subroutine { round: Round, address: Int, effect: Effect }
 
@@ -28,32 +29,18 @@ pub fn shrink(original: [u8]) -> Shrunk fails Malformed {
 
   claim if succeeds { result.image.size <= original.size }
 
-  shrunk = outline_repeatedly(original)
+  shrunk = shrink_unchecked(original)
   is_sound = audit.is_faithful(original, shrunk.image, shrunk.first_added)
     and shrunk.image.size <= original.size
   if not is_sound { panic("the shrunken image failed its audit") }
   shrunk
 }
 
-fn outline_repeatedly(original: [u8]) -> Shrunk fails Malformed {
-  var code = image.decode(original)
-  var depths = stacks.analyze(code), rounds = List<Round>()
-  return_depth_before = depths.return_depth()
-
-  var first_added = code.size
-  while search.best_run(code, depths) is some(choice) {
-    run = code[choice.starts[0]..choice.starts[0] + choice.length]
-    rounds.push(Round {
-      run_size: run.sum(instruction => instruction.op.size()),
-      copies: choice.starts.size,
-      saving: choice.saving,
-    })
-
-    first_added -= choice.starts.count(start => start < first_added) * (choice.length - 1)
-    code = outline(code, choice)
-    depths = stacks.analyze(code) catch e { panic("outlining broke the code: {e}") }
-  }
-
+fn shrink_unchecked(original: [u8]) -> Shrunk fails Malformed {
+  decoded = image.decode(original)
+  return_depth_before = stacks.analyze(decoded).return_depth()
+  Outlined { code, first_added, rounds } = plain.outline_repeatedly(decoded)
+  depths = stacks.analyze(code) catch e { panic("outlining broke the code: {e}") }
   Shrunk {
     image: image.encode(code),
     first_added,

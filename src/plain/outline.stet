@@ -1,5 +1,5 @@
 // Moves one run into a subroutine.
-import ./instructions { Instruction }
+import ../instructions { Instruction }
 import ./search { Choice }
 
 // Returns the code with a call in place of each copy, and the new subroutine at its end.

@@ -1,7 +1,7 @@
 import random
-import ./helpers { assemble, tangled_code }
-import ./model
-import ./stacks { analyze }
+import ../helpers { assemble, tangled_code }
+import ../model
+import ../stacks { analyze }
 
 // Asks about the run between the brackets.
 fn allows_marked(text: Str) -> Bool {

@@ -3,11 +3,11 @@
 // Each repeat in the index gets a quick upper bound on its saving. They're then examined from the
 // highest bound down, until no bound that's left beats the best saving so far. That's usually after
 // a handful, and the answer is still exact.
-import ./image
-import ./instructions { Instruction, Op }
+import ../image
+import ../instructions { Instruction, Op }
 import ./repeats { Repeat }
 import ./safety { Safety }
-import ./stacks { Stacks }
+import ../stacks { Stacks }
 
 // A run of `length` instructions, and the places where a call is to replace it. Those are in order,
 // and don't overlap.

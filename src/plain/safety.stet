@@ -8,8 +8,8 @@
 // The data stack needs no rule, since a call doesn't touch it.
 //
 // Most of this is worked out once for each start and each end, so a question takes constant time.
-import ./instructions { Instruction, return_stack_size }
-import ./stacks { Stacks }
+import ../instructions { Instruction, return_stack_size }
+import ../stacks { Stacks }
 
 // What the rules need to know of one instruction. Where it has no target, or nothing leads to it
 // but the instruction before, its own index stands in, as that's inside any run that it's in.

@@ -1,7 +1,7 @@
 import random
-import ./helpers { assemble, tangled_code }
-import ./model
-import ./stacks { analyze }
+import ../helpers { assemble, tangled_code }
+import ../model
+import ../stacks { analyze }
 
 fn choose(text: Str) -> Choice? {
   code = assemble(text)

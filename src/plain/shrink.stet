@@ -1,0 +1,27 @@
+// The plain way to shrink, which works everything out afresh in each round. The tests compare the
+// real one with it, so this folder shares none of that one's search.
+import ../instructions { Instruction }
+import ../shrink { Outlined, Round }
+import ../stacks
+import ./outline { outline }
+import ./search
+
+// The code has to be well formed.
+pub fn outline_repeatedly(original: [Instruction]) -> Outlined {
+  var code = copy original, first_added = original.size, rounds = List<Round>()
+  loop {
+    depths = stacks.analyze(code) catch e { panic("outlining broke the code: {e}") }
+    choice = search.best_run(code, depths) else break
+    run = code[choice.starts[0]..choice.starts[0] + choice.length]
+    rounds.push(Round {
+      run_size: run.sum(instruction => instruction.op.size()),
+      copies: choice.starts.size,
+      saving: choice.saving,
+    })
+
+    first_added -= choice.starts.count(start => start < first_added) * (choice.length - 1)
+    code = outline(code, choice)
+  }
+
+  Outlined { code, first_added, rounds }
+}
