@@ -1,0 +1,279 @@
+// Holds the code while it's being shrunk, in slots that never move.
+//
+// A call takes the first slot of the copy that it replaces, and the copy's other slots become gaps.
+// The subroutine is added at the end, with whatever gaps the run had. So what's known about a slot
+// stays true from round to round. And since every call to one subroutine has as many gaps after it,
+// two runs are the same exactly when their slots are.
+import masks
+import ./instructions { Instruction, Op, has_targets_inside }
+
+// A token has an opcode in its third byte, and below it, what tells two such instructions apart: an
+// operand, how many instructions a jump goes, or the rank of a call's routine. Tokens are equal
+// if one instruction could stand for the other in a subroutine.
+pub const gap: u32 = 0
+
+// An instruction that can't move is pinned. It has a token of its own, which matches nothing.
+const pinned_opcode: u32 = 0xff
+
+// The tokens end with this, and then enough gaps for a whole vector to be read from any slot.
+const end_mark: u32 = 1
+pub const padding = 16
+
+// A run of `width` slots, and the places where a call is to replace it. Those are in order, and
+// don't overlap.
+pub data Choice { starts: List<u32>, width: Int, saving: Int }
+
+pub data Jump { slot: u32, target: u32 }
+
+// The sizes of the instructions in 64 slots, as two bits each. `within` and `before` count the
+// instructions in their upper halves, and the bytes in their lower.
+type Block { ones: u64 = 0, twos: u64 = 0, within: u32 = 0, before: u32 = 0 }
+
+// `operand` is a slot if the instruction has a target.
+type Pinned { op: Op, operand: u32 }
+
+pub type Tape {
+  pub readonly tokens: List<u32>,
+  pub readonly jumps: List<Jump>,  // These are in order, and have every jump that isn't pinned.
+  entries: List<u32>,              // where each routine that's called starts, by its rank
+  pinned: List<Pinned> = [],
+  blocks: List<Block> = [],
+}
+
+// Returns, halts and unreachable instructions start out pinned.
+pub fn Tape.new(code: [Instruction], is_reachable: fn(Int) -> Bool) -> Tape {
+  require has_targets_inside(code)
+
+  var entries = code.filter_map(each => if each.op is :call { u32(each.operand) } else { none })
+  entries.sort()
+  entries.dedup()
+
+  var tape = Tape { tokens: room_for_slots(code.size), jumps: [], entries }
+  for slot, instruction in code {
+    Instruction { op, operand } = instruction
+    token = if op is :ret | :halt or not is_reachable(slot) {
+      tape.new_pin(op, operand)
+    } else if op is :call {
+      token_for(op, u16(tape.entries.partition_point(entry => entry < operand)))
+    } else if op.is_jump() {
+      tape.jumps.push(Jump { slot: u32(slot), target: operand })
+      token_for(op, operand -% u16(slot))
+    } else {
+      token_for(op, operand << (8 * Int(op.operand is :byte)))
+    }
+
+    tape.tokens.push(token)
+  }
+
+  tape.close()
+  for first in 0..code.size by 64 {
+    edit block = tape.blocks[first / 64]
+    for bit, instruction in code[first..min(first + 64, code.size)] {
+      block.ones |= u64(instruction.op.size() & 1) << bit
+      block.twos |= u64(instruction.op.size() >> 1) << bit
+    }
+
+    block.within = block.totals(u64.max_value())
+  }
+
+  tape.add_up_blocks()
+  tape
+}
+
+// Returns an empty list that won't usually have to move as subroutines are added. Room that's never
+// used costs no memory.
+pub fn room_for_slots<T>(size: Size) -> List<T> {
+  var list = List<T>()
+  list.reserve_exact(size + size / 2 + 64)
+  list
+}
+
+pub inline fn Tape.width(self) -> Int { @tokens.size - 1 - padding }
+
+// How many bytes the slots from `start` up to `end` come to.
+pub inline fn Tape.size_of(self, start: Int, end: Int) -> Int {
+  Int((@totals_before(end) - @totals_before(start)) & 0xffff)
+}
+
+// How many instructions there are from `start` up to `end`.
+pub inline fn Tape.length_of(self, start: Int, end: Int) -> Int {
+  Int((@totals_before(end) - @totals_before(start)) >> 16)
+}
+
+// Returns none for a gap or a pinned instruction.
+pub inline fn Tape.movable_op(self, slot: Int) -> Op? { Op.from_opcode(u8(@tokens[slot] >> 16)) }
+
+pub inline fn Tape.is_jump(self, slot: Int) -> Bool {
+  @movable_op(slot) is some(op) and op.is_jump()
+}
+
+// Where the call in a slot goes.
+pub fn Tape.callee(self, slot: Int) -> Int { @entries[@tokens[slot] & 0xffff] }
+
+pub fn Tape.pin(edit self, slot: Int) {
+  op = @movable_op(slot) else panic("an instruction is only pinned once")
+  operand = if op is :call {
+    u32(@callee(slot))
+  } else if op.is_jump() {
+    @jumps[@jumps.partition_point(jump => jump.slot < slot)].target
+  } else {
+    plain_operand(op, @tokens[slot])
+  }
+
+  @tokens[slot] = @new_pin(op, operand)
+}
+
+// Puts a call in place of each copy, and the new subroutine at the end. Returns the other jumps
+// whose tokens have changed, in order.
+pub simd fn Tape.outline(edit self, choice: Choice) -> List<u32> {
+  (first, width, entry) = (Int(choice.starts[0]), choice.width, @width())
+  @tokens.grow_by(width + 1, gap)
+  @tokens.copy_items(first, entry, width)
+  @tokens[entry + width] = @new_pin(:ret, 0)
+  @tokens.truncate(entry + width + 1)
+  @close()
+  for slot in entry..entry + width {
+    if @movable_op(slot) is some(op) { @set_size(slot, op.size()) }
+  }
+
+  @set_size(entry + width, Op.ret.size())
+
+  call = token_for(:call, u16(@entries.size))
+  @entries.push(u32(entry))
+  for start in choice.starts {
+    @tokens[start..start + width].fill(gap)
+    @clear_sizes(start, start + width)
+    @tokens[start] = call
+    @set_size(start, Op.call.size())
+  }
+
+  @add_up_blocks()
+  @repair_jumps(choice, u32(entry - first))
+}
+
+pub simd fn Tape.code(self) -> List<Instruction> {
+  var code = List<Instruction>()
+  code.reserve_exact(@length_of(0, @width()))
+  for number, block in @blocks {
+    var used = block.ones | block.twos
+    while used != 0 {
+      code.push(@instruction(64 * number + masks.first_set_bit(used), code.size))
+      used = masks.clear_first_set_bit(used)
+    }
+  }
+
+  code
+}
+
+inline fn Tape.instruction(self, slot: Int, index: Int) -> Instruction {
+  token = @tokens[slot]
+  op = @movable_op(slot) else {
+    Pinned { op: pinned_op, operand } = @pinned[token & 0xffff]
+    index_or_number = if pinned_op.has_target() { @length_of(0, operand) } else { operand }
+    return Instruction { op: pinned_op, operand: u16(index_or_number) }
+  }
+
+  operand = if op is :call {
+    u16(@length_of(0, @callee(slot)))
+  } else if op.is_jump() {
+    u16(index) +% u16.wrap(token)
+  } else {
+    u16(plain_operand(op, token))
+  }
+
+  Instruction { op, operand }
+}
+
+// The first copy's jumps move to the subroutine, `shift` slots on. A jump over a copy gets shorter.
+simd fn Tape.repair_jumps(edit self, choice: Choice, shift: u32) -> List<u32> {
+  var shortened = List<u32>(), kept = 0, passed = 0
+  var last_start = -1, next_start = Int(choice.starts[0])
+  old_count = @jumps.size
+  for number in 0..old_count {
+    Jump { slot, target } = @jumps[number]
+    while next_start <= slot - choice.width {
+      passed += 1
+      last_start = next_start
+      next_start = if passed < choice.starts.size { choice.starts[passed] } else { Int.max_value() }
+    }
+
+    if next_start <= slot {
+      if passed == 0 {
+        @jumps.push(Jump { slot: slot + shift, target: target + shift })
+      }
+
+      continue
+    }
+
+    if next_start < target or last_start >= target {
+      op = @movable_op(slot) else continue
+      @tokens[slot] = token_for(op, u16(@length_of(0, target)) -% u16(@length_of(0, slot)))
+      shortened.push(slot)
+    }
+
+    @jumps[kept] = Jump { slot, target }
+    kept += 1
+  }
+
+  @jumps.remove_range(kept, old_count)
+  shortened
+}
+
+inline fn token_for(op: Op, detail: u16) -> u32 { (u32(op.opcode) << 16) | detail }
+
+// An operand of one byte is kept next to the opcode.
+inline fn plain_operand(op: Op, token: u32) -> u32 {
+  (token & 0xffff) >> (8 * Int(op.operand is :byte))
+}
+
+fn Tape.new_pin(edit self, op: Op, operand: u32) -> u32 {
+  @pinned.push(Pinned { op, operand })
+  (pinned_opcode << 16) | u16(@pinned.size - 1)
+}
+
+fn Tape.close(edit self) {
+  @blocks.grow_to(@tokens.size / 64 + 1, Block {})
+  @tokens.push(end_mark)
+  @tokens.grow_by(padding, gap)
+}
+
+inline fn Block.totals(self, mask: u64) -> u32 {
+  length = ((@ones | @twos) & mask).count_ones()
+  u32((length << 16) + (@ones & mask).count_ones() + 2 * (@twos & mask).count_ones())
+}
+
+inline fn Tape.totals_before(self, slot: Int) -> u32 {
+  block = @blocks[slot >> 6]
+  block.before + block.totals((u64(1) << (slot & 63)) - 1)
+}
+
+// The slot has to be a gap so far.
+inline fn Tape.set_size(edit self, slot: Int, size: Int) {
+  edit block = @blocks[slot >> 6]
+  block.ones |= u64(size & 1) << (slot & 63)
+  block.twos |= u64(size >> 1) << (slot & 63)
+  block.within += u32((1 << 16) + size)
+}
+
+inline fn Tape.clear_sizes(edit self, start: Int, end: Int) {
+  for number in start >> 6..=(end - 1) >> 6 {
+    edit block = @blocks[number]
+    cleared = slots_in_block(64 * number, start, end)
+    block.within -= block.totals(cleared)
+    block.ones &= ~cleared
+    block.twos &= ~cleared
+  }
+}
+
+// Of the 64 slots from `first` on, those from `start` up to `end`. There has to be at least one.
+pub inline fn slots_in_block(first: Int, start: Int, end: Int) -> u64 {
+  (u64.max_value() <<% max(start - first, 0)) & (u64.max_value() >> max(first + 64 - end, 0))
+}
+
+fn Tape.add_up_blocks(edit self) {
+  var totals: u32 = 0
+  for edit block in @blocks {
+    block.before = totals
+    totals += block.within
+  }
+}
