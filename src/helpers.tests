@@ -2,7 +2,9 @@
 import random
 import ./builder { Builder, Label }
 import ./instructions { Instruction, Op, return_stack_size }
+import ./plain/search
 import ./stacks
+import ./tape { Choice, Tape, gap }
 
 // Reads code such as "push_byte=1 top: dup jump_if_zero=top halt".
 pub fn assemble(text: Str) -> List<Instruction> {
@@ -126,4 +128,20 @@ fn after_stashing(count: Int, code: [Instruction]) -> List<Instruction> {
     shift = if instruction.op.has_target() { 2 * count } else { 0 }
     Instruction { ..instruction, operand: u16(instruction.operand + shift) }
   })
+}
+
+// Returns the slot of each instruction.
+pub fn used_slots(tape: Tape) -> List<u32> {
+  List.filled_by(tape.width(), slot => u32(slot)).filter(slot => tape.tokens[slot] != gap)
+}
+
+// Says where the plain search's choice is on a tape that holds the same code.
+pub fn in_slots(tape: Tape, choice: search.Choice) -> Choice {
+  slots = used_slots(tape)
+  starts = choice.starts.map(start => slots[start])
+  Choice {
+    starts,
+    width: slots[choice.starts[0] + choice.length] - starts[0],
+    saving: choice.saving,
+  }
 }

@@ -38,6 +38,13 @@ pub fn Stacks.stashed(self, index: Int) -> Int? {
   Int((try @sites.get(index))?.stashed else return none)
 }
 
+// Routines are numbered from 0, which is the main one. It's none if no path gets there.
+pub fn Stacks.routine_number(self, index: Int) -> u16? { @sites[index]?.routine }
+
+pub fn Stacks.which_routines_return(self) -> List<Bool> {
+  @routines.map(routine => routine.data_change is not none)
+}
+
 // The deepest that the return stack can be from the start of a reachable instruction to its end.
 // For a call, that covers all that the callee does.
 pub fn Stacks.return_depth_during(self, code: [Instruction], index: Int) -> Int {

@@ -1,18 +1,14 @@
 import random
-import ./helpers { assemble, tangled_code }
+import ./helpers { assemble, in_slots, tangled_code, used_slots }
 import ./image
 import ./plain/outline { outline }
 import ./plain/search
 import ./stacks { analyze }
 
-fn Tape.used_slots(self) -> List<u32> {
-  List.filled_by(@width(), slot => u32(slot)).filter(slot => @tokens[slot] != gap)
-}
-
 test "slots keep their places, and a jump over a copy is reported" {
   var tape = Tape(assemble("jump=b a: lower raise dup b: lower raise dup c: jump=c"), _ => true)
   expect tape.outline(Choice { starts: [1, 4], width: 3, saving: 0 }) == [0]
-  expect tape.used_slots() == [0, 1, 4, 7, 8, 9, 10, 11]
+  expect used_slots(tape) == [0, 1, 4, 7, 8, 9, 10, 11]
   expect tape.code() == assemble("jump=b call=new b: call=new c: jump=c new: lower raise dup ret")
 }
 
@@ -31,15 +27,12 @@ test "round after round, it holds the code that the plain way makes" (seed: u64)
   original = analyze(code)
   var tape = Tape(code, index => original.stashed(index) is not none)
   while search.best_run(code, analyze(code)) is some(choice) {
-    slots = tape.used_slots()
-    starts = choice.starts.map(start => slots[start])
-    width = Int(slots[choice.starts[0] + choice.length] - starts[0])
-    _ = tape.outline(Choice { starts, width, saving: choice.saving })
+    _ = tape.outline(in_slots(tape, choice))
     code = outline(code, choice)
     expect tape.code() == code
 
     addresses = image.addresses(code)
-    for index, slot in tape.used_slots() {
+    for index, slot in used_slots(tape) {
       expect tape.length_of(0, slot) == index and tape.size_of(0, slot) == addresses[index]
     }
   }

@@ -1,0 +1,49 @@
+import random
+import ./helpers { assemble, in_slots, tangled_code, used_slots }
+import ./plain/outline { outline }
+import ./plain/safety as plain
+import ./plain/search
+import ./stacks { analyze }
+
+// Makes the plain search's choices, and asks about every run before each of them.
+fn expect_plain_answers(original: [Instruction]) {
+  // Where the last instruction could be in a run, the first subroutine would change what follows
+  // it.
+  var code = original + assemble("halt")
+  stacks = analyze(code)
+  var tape = Tape(code, index => stacks.stashed(index) is not none), safety = Safety(code, stacks)
+  loop {
+    _ = safety.pin_crowded(edit tape)
+    expected = plain.survey(code, analyze(code))
+    slots = used_slots(tape)
+    for start in 0..code.size {
+      var is_movable = true, longest = 0
+      for end in start + 1..code.size {
+        is_movable = is_movable and tape.movable_op(slots[end - 1]) is not none
+        expect (is_movable and safety.allows(slots[start], slots[end]))
+          == expected.allows(start, end)
+        longest += Int(is_movable and slots[end] - slots[start] <= safety.widest_from(slots[start]))
+      }
+
+      expect longest == expected.longest_from(start)
+    }
+
+    choice = search.best_run(code, analyze(code)) else return
+    placed = in_slots(tape, choice)
+    _ = tape.outline(placed)
+    safety.add_subroutine(tape, placed)
+    code = outline(code, choice)
+  }
+}
+
+test "round after round, it allows just the runs that a fresh survey does" (seed: u64) {
+  var rng = random.new(seed)
+  expect_plain_answers(tangled_code(edit rng))
+}
+
+test "no run may end at a return that's never reached" {
+  run = "push_word=1 push_word=2 move push_word=1 push_word=2 move"
+  start = "input jump_if_zero=b input jump_if_zero=c"
+  expect_plain_answers(assemble("{start} a: {run} jump=a b: {run} jump=b c: halt"))
+  expect_plain_answers(assemble("{start} {run} call=f b: {run} call=f c: halt f: halt"))
+}
