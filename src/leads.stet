@@ -1,0 +1,154 @@
+// Keeps the repeats that might save something, in the order of their tokens, and finds the best.
+//
+// Each has a quick upper bound on its saving. It's only examined once that could win, and the
+// answer is then kept until the repeat changes.
+import masks
+import ./ties { Rival }
+
+// The runs wider than `parent_width`, and up to `width`, that all occur at the same `count` places.
+// Those are the index's suffixes from `first` on, and no more than `most_copies` can be used at
+// once.
+pub data Lead {
+  key: u64,
+  first: u32,
+  count: u16,
+  most_copies: u16,
+  parent_width: u16,
+  width: u16,
+  is_examined: Bool = false,
+}
+
+pub data Bounded { lead: Lead, bound: i32 }
+
+// `ceilings` has a lead's saving once it's examined, and till then its bound. Both are 0 for a lead
+// that's gone but still has its place, and in the block of padding at the end.
+pub type Leads {
+  leads: List<Lead> = [],
+  bounds: List<i32> = List.filled(block_size, i32(0)),
+  ceilings: List<i32> = List.filled(block_size, i32(0)),
+  gone: Int = 0,
+}
+
+const block_size = 32
+
+pub fn Leads.new(room: Size) -> Leads {
+  var leads = Leads {}
+  leads.leads.reserve_exact(room)
+  leads.bounds.reserve_exact(room)
+  leads.ceilings.reserve_exact(room)
+  leads
+}
+
+// Replaces the leads that have this key. Keys are in the order of the tokens that leads start with.
+pub fn Leads.put(edit self, key: u64, fresh: [Bounded]) {
+  is_last = @leads.last() is some(last) and last.key < key
+  first = if is_last { @leads.size } else { @leads.partition_point(lead => lead.key < key) }
+  var end = first
+  while end < @leads.size and @leads[end].key == key {
+    @gone += Int(@bounds[end] > 0)
+    (@bounds[end], @ceilings[end]) = (0, 0)
+    end += 1
+  }
+
+  if fresh.size > end - first {
+    extra = fresh.size - (end - first)
+    open_up(edit @leads, end, extra, fresh[0].lead)
+    open_up(edit @bounds, end, extra, 0)
+    open_up(edit @ceilings, end, extra, 0)
+    @gone += extra
+  }
+
+  @gone -= fresh.size
+  for number, each in fresh {
+    @leads[first + number] = each.lead
+    (@bounds[first + number], @ceilings[first + number]) = (each.bound, each.bound)
+  }
+}
+
+// Returns the lead that saves most, with the width at which it does, or none if none saves
+// anything. `examine` returns a lead's best saving, or 0, and narrows it to the width that gives
+// that.
+pub simd fn Leads.best(edit self, examine: fn(edit Lead) -> Int) -> Lead? {
+  if 4 * @gone > @leads.size + block_size { @close_up() }
+
+  var highs = List.filled_by(@leads.size.ceil_div(block_size), block => @high_in(block))
+  loop {
+    most = highest(highs)
+    if most == 0 { return none }
+    block = highs.find(most) else panic("it's the highest of them")
+    ceilings = @ceilings[block_size * block..][..block_size]
+    place = block_size * block + masks.bitmask_x32(lane => ceilings[lane] == most).trailing_zeros()
+    if @saving(place, examine) == most { return @leads[@settle_tie(place, examine)] }
+    highs[block] = @high_in(block)
+  }
+}
+
+inline fn Leads.saving(edit self, place: Int, examine: fn(edit Lead) -> Int) -> i32 {
+  if not @leads[place].is_examined {
+    @ceilings[place] = i32(examine(edit @leads[place]))
+    @leads[place].is_examined = true
+  }
+
+  @ceilings[place]
+}
+
+// No lead saves more than the one at `found`, but others may save as much.
+inline fn Leads.settle_tie(edit self, found: Int, examine: fn(edit Lead) -> Int) -> Int {
+  most = @ceilings[found]
+  var rivals = List<Rival>(), places = List<u32>(), lead_count = 0, may_tie = 0
+  rivals.reserve(block_size)
+  places.reserve(block_size)
+  for first in 0..@leads.size by block_size {
+    bounds = @bounds[first..first + block_size]
+    present = masks.bitmask_x32(lane => bounds[lane] > 0)
+    var high = masks.bitmask_x32(lane => bounds[lane] >= most)
+    while high != 0 {
+      lane = high.trailing_zeros()
+      rank = lead_count + (present & ((u32(1) << lane) - 1)).count_ones()
+      rivals.push(Rival { rank: u16(rank), bound: bounds[lane] })
+      places.push(u32(first + lane))
+      may_tie += Int(@ceilings[first + lane] == most)
+      high &= high - 1
+    }
+
+    lead_count += present.count_ones()
+  }
+
+  if may_tie == 1 { return found }
+  places[
+    ties.first_out(rivals, lead_count, number => {
+      @ceilings[places[number]] == most and @saving(places[number], examine) == most
+    })
+  ]
+}
+
+inline fn Leads.high_in(self, block: Int) -> i32 {
+  highest(@ceilings[block_size * block..][..block_size])
+}
+
+inline fn highest(numbers: [i32]) -> i32 {
+  var high: i32 = 0
+  for number in numbers { high = max(high, number) }
+  high
+}
+
+fn Leads.close_up(edit self) {
+  var kept = 0
+  for place in 0..@leads.size {
+    bound = @bounds[place]
+    (@leads[kept], @bounds[kept], @ceilings[kept]) = (@leads[place], bound, @ceilings[place])
+    kept += Int(bound > 0)
+  }
+
+  @bounds.remove_range(kept, @leads.size)
+  @ceilings.remove_range(kept, @leads.size)
+  @leads.truncate(kept)
+  @gone = 0
+}
+
+// Makes room for `count` items at `place`, which the caller is to fill.
+inline fn open_up<T: Plain + Copy>(edit list: List<T>, place: Int, count: Int, filler: T) {
+  later = list.size - place
+  list.grow_by(count, filler)
+  list.copy_items(place, place + count, later)
+}
