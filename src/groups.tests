@@ -1,0 +1,52 @@
+import random
+import ./helpers { assemble, in_slots, tangled_code, used_slots }
+import ./plain/outline { outline }
+import ./plain/search
+import ./stacks { analyze }
+
+fn shared_between(tape: Tape, first: Int, second: Int) -> Int {
+  tape.tokens[first..].common_prefix(tape.tokens[second..]).size
+}
+
+// Any two suffixes with one key are in one group, which says how much they share.
+fn expect_up_to_date(index: Groups, tape: Tape) {
+  var places = Map<Int, (Int, Int)>()
+  for number in 0..index.groups.size {
+    for rank, member in index.members(number) { places[start_of(member)] = (number, rank) }
+  }
+
+  slots = used_slots(tape).filter(slot => key_at(tape, slot) != no_key)
+  for first in slots {
+    for second in slots {
+      if first == second or key_at(tape, first) != key_at(tape, second) { continue }
+      ((number, rank), (other_number, other_rank)) = (places[first], places[second])
+      expect number == other_number and index.groups[number].key == key_at(tape, first)
+      if rank > other_rank { continue }
+      between = index.members(number)[rank + 1..other_rank + 1]
+      expect between.map(member => shared_of(member)).min() == shared_between(tape, first, second)
+    }
+  }
+}
+
+test "round after round, the groups hold every repeat" (seed: u64) {
+  var rng = random.new(seed)
+  var code = tangled_code(edit rng) + assemble("halt")
+  var tape = Tape(code, _ => true)
+  var index = Groups(edit tape)
+  expect_up_to_date(index, tape)
+  while search.best_run(code, analyze(code)) is some(choice) {
+    placed = in_slots(tape, choice)
+    altered = tape.outline(placed)
+    index.update(tape, placed, altered)
+    expect_up_to_date(index, tape)
+    code = outline(code, choice)
+  }
+}
+
+test "a jump back is pinned unless its whole loop might be repeated" {
+  twice = "lower raise lower raise"
+  code = assemble("a: {twice} jump=a b: {twice} jump=b c: dup {twice} jump=c")
+  var tape = Tape(code, _ => true)
+  _ = Groups(edit tape)
+  expect [4, 9, 15].map(slot => tape.is_jump(slot)) == [true, true, false]
+}
