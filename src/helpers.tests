@@ -108,6 +108,95 @@ fn add_phrase(edit b: Builder, edit rng: random.Rng, callees: [Label], nesting: 
   }
 }
 
+// Returns well-formed code that takes many rounds to shrink, with ties between them. It's made of a
+// few short statements, which stutter, and has jumps that come to match by chance.
+pub fn patchy_code(edit rng: random.Rng) -> List<Instruction> {
+  var b = Builder()
+  patch = Patch {
+    kinds: rng.between(2, 8),
+    numbers: rng.between(1, 6),
+    phrases: List.filled_by(rng.between(1, 12), _ => rng.next()),
+  }
+
+  (helper, stopper, top) = (b.label(), b.label(), b.label())
+  b.go(:jump, top)
+  b.place(helper)
+  add_patches(edit b, edit rng, patch, [], rng.below(6), 1)
+  b.ops([:ret])
+  b.place(stopper)
+  b.ops([:halt])
+  b.place(top)
+  for _ in 0..rng.below(4) { b.ops([:input, :stash]) }
+  again = b.here()
+  add_patches(edit b, edit rng, patch, [helper, stopper], rng.between(1, 60), 2)
+  last = b.here()
+  add_patches(edit b, edit rng, patch, [], rng.below(3), 0)
+  match rng.below(4) {
+    0 => b.go(:jump, again)
+    1 => b.go(:jump, last)
+    2 => b.go(:call, stopper)
+    else => b.ops([:halt])
+  }
+
+  b.finish()
+}
+
+// `phrases` has the seeds of the statements that recur.
+type Patch { kinds: Int, numbers: Int, phrases: List<u64> }
+
+fn add_patches(
+  edit b: Builder,
+  edit rng: random.Rng,
+  patch: Patch,
+  callees: [Label],
+  count: Int,
+  nesting: Int,
+) {
+  for _ in 0..count {
+    seed = if rng.chance(0.6) { patch.phrases[rng.below(patch.phrases.size)] } else { rng.next() }
+    for _ in 0..if rng.chance(0.1) { rng.between(2, 9) } else { 1 } {
+      var own = random.new(seed)
+      for _ in 0..own.between(1, 3) { add_patch(edit b, edit own, patch, callees, nesting) }
+    }
+  }
+}
+
+fn add_patch(edit b: Builder, edit rng: random.Rng, patch: Patch, callees: [Label], nesting: Int) {
+  count = rng.below(3)
+  match rng.below(if nesting == 0 { min(patch.kinds, 4) } else { patch.kinds }) {
+    0 => b.ops([if rng.below(patch.numbers) == 0 { :lower } else { :raise }])
+    1 => {
+      b.push(rng.below(patch.numbers) * 100)
+      b.ops([:drop])
+    }
+    2 => {
+      b.load(u8(rng.below(patch.numbers)))
+      b.ops([:dup, :move])
+    }
+    3 => if callees.first() is some(helper) { b.go(:call, helper) }
+    4 => {
+      b.ops([:input])
+      b.when((edit then) => add_patches(edit then, edit rng, patch, callees, count, nesting - 1))
+    }
+    5 => b.repeat(
+      2,
+      (edit body) => add_patches(edit body, edit rng, patch, callees, count, nesting - 1),
+    )
+    6 => {
+      top = b.here()
+      b.ops([:input])
+      b.when((edit then) => {
+        add_patches(edit then, edit rng, patch, callees, count, nesting - 1)
+        then.go(:jump, top)
+      })
+    }
+    else => if callees.last() is some(stopper) {
+      b.ops([:input])
+      b.when((edit then) => then.go(:call, stopper))
+    }
+  }
+}
+
 // Gives one instruction a new way out, which may well make the code malformed.
 fn with_stray_exit(take code: List<Instruction>, edit rng: random.Rng) -> List<Instruction> {
   target = u16(rng.below(code.size))

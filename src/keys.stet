@@ -12,7 +12,7 @@ import ./tape { Tape, gap, padding }
 // A suffix has this if a pinned instruction, or the end of the code, comes too soon.
 pub const no_key: u64 = 0
 
-const key_size = 4
+pub const key_size = 4
 
 pub inline fn key_at(tape: Tape, start: Int) -> u64 {
   var key: u64 = 0, size = 0, slot = start

@@ -3,7 +3,7 @@ import ./audit
 import ./image
 import ./instructions { Instruction }
 import ./malformed { Malformed }
-import ./plain/shrink as plain
+import ./search { Search }
 import ./stacks { Effect, Stacks }
 
 // What one round did. `run_size` is the run's size in that round, which a later one may reduce.
@@ -38,8 +38,9 @@ pub fn shrink(original: [u8]) -> Shrunk fails Malformed {
 
 fn shrink_unchecked(original: [u8]) -> Shrunk fails Malformed {
   decoded = image.decode(original)
-  return_depth_before = stacks.analyze(decoded).return_depth()
-  Outlined { code, first_added, rounds } = plain.outline_repeatedly(decoded)
+  before = stacks.analyze(decoded)
+  return_depth_before = before.return_depth()
+  Outlined { code, first_added, rounds } = outline_repeatedly(decoded, before)
   depths = stacks.analyze(code) catch e { panic("outlining broke the code: {e}") }
   Shrunk {
     image: image.encode(code),
@@ -48,6 +49,17 @@ fn shrink_unchecked(original: [u8]) -> Shrunk fails Malformed {
     return_depth_before,
     return_depth_after: depths.return_depth(),
   }
+}
+
+fn outline_repeatedly(take code: List<Instruction>, take depths: Stacks) -> Outlined {
+  var search = Search(code, depths), rounds = List<Round>()
+  while search.best_run() is some(choice) {
+    run_size = search.run_size(choice)
+    rounds.push(Round { run_size, copies: choice.starts.size, saving: choice.saving })
+    search.outline(choice)
+  }
+
+  Outlined { code: search.code(), first_added: search.first_added(), rounds }
 }
 
 // No run has a return in it, so each added subroutine has just one, at its end.

@@ -1,8 +1,9 @@
 import random
 import ./cutter
-import ./helpers { assemble, random_inputs, tangled_code }
+import ./helpers { assemble, patchy_code, random_inputs, tangled_code }
 import ./instructions { rom_size }
 import ./model
+import ./plain/shrink as plain
 import ./sample
 
 // The shrunken firmware takes more steps. So if the original is cut off at the limit, the other
@@ -95,4 +96,23 @@ test "a run that loops forever becomes a subroutine that never returns" {
   for inputs in [[i16(0), 0], [i16(1), 0], [i16(1), 1]] {
     expect_same_movements(original, shrunk.image, inputs, 100)
   }
+}
+
+fn expect_plain_result(code: [Instruction]) {
+  expect outline_repeatedly(code, stacks.analyze(code)) == plain.outline_repeatedly(code)
+}
+
+test "tangled code shrinks just as it does the plain way" (seed: u64) {
+  var rng = random.new(seed)
+  expect_plain_result(tangled_code(edit rng))
+}
+
+test "so does code with many rounds, ties and overlaps" (seed: u64) {
+  var rng = random.new(seed)
+  expect_plain_result(patchy_code(edit rng))
+}
+
+test "so does the sample" {
+  set_time_limit(120s)
+  expect_plain_result(sample.firmware(each(1, 2), sample.default_styles))
 }

@@ -1,0 +1,120 @@
+// Finds the run whose outlining saves most, round after round.
+//
+// The repeats are indexed once. After that, each round mends only what its own changes touched.
+import sorted/numbers
+import ./groups { Groups }
+import ./instructions { Instruction }
+import ./leads { Lead, Leads }
+import ./repeats { Repeats, saving }
+import ./safety { Safety }
+import ./stacks { Stacks }
+import ./suffixes { Suffix, start_of }
+import ./tape { Choice, Tape, gap }
+
+pub type Search {
+  tape: Tape,
+  safety: Safety,
+  index: Groups,
+  repeats: Repeats,
+  leads: Leads,
+  first_added_slot: Int,
+}
+
+pub fn Search.new(take code: List<Instruction>, take depths: Stacks) -> Search {
+  var (tape, safety) = survey(code, depths)
+  _ = safety.pin_crowded(edit tape)
+  index = Groups(edit tape)
+  var repeats = Repeats(), leads = Leads(index.suffixes.size / 2)
+  repeats.refresh(tape, safety, index, 0, edit leads)
+  Search { first_added_slot: tape.width(), tape, safety, index, repeats, leads }
+}
+
+// The code and its analysis are dropped here, so that the index can have their memory.
+fn survey(take code: List<Instruction>, take depths: Stacks) -> (Tape, Safety) {
+  (Tape(code, index => depths.stashed(index) is not none), Safety(code, depths))
+}
+
+pub fn Search.code(self) -> List<Instruction> { @tape.code() }
+
+// The instructions from this index on are the added subroutines.
+pub fn Search.first_added(self) -> Size { @tape.length_of(0, @first_added_slot) }
+
+pub fn Search.run_size(self, choice: Choice) -> Int {
+  @tape.size_of(choice.starts[0], choice.starts[0] + choice.width)
+}
+
+// Returns none if no safe run saves anything.
+pub fn Search.best_run(edit self) -> Choice? {
+  lead = try @leads.best((edit each) => examine(@tape, @safety, @index.suffixes, edit each))
+  var starts = List<u32>()
+  for_each_usable(
+    @safety,
+    sorted_starts(@index.suffixes, lead),
+    lead.width,
+    start => starts.push(start),
+  )
+  size = @tape.size_of(starts[0], starts[0] + lead.width)
+  Choice { width: lead.width, saving: saving(starts.size, size), starts }
+}
+
+pub fn Search.outline(edit self, choice: Choice) {
+  length = @tape.length_of(choice.starts[0], choice.starts[0] + choice.width)
+  is_open_ended = @tape.movable_op(@tape.width() - 1) is not none
+  var altered = @tape.outline(choice)
+
+  // A repeat might now run on from the last instruction into the subroutine, which the index can't
+  // follow. That's only so in the first round, since the code then ends with a return.
+  if is_open_ended { return @start_over() }
+
+  @safety.add_subroutine(@tape, choice)
+  pinned = @safety.pin_crowded(edit @tape)
+  if not pinned.is_empty() {
+    altered.append(pinned)
+    numbers.sort_u32s(edit altered)
+  }
+
+  @index.update(@tape, choice, altered)
+  @repeats.refresh(@tape, @safety, @index, choice.starts.size * (length - 1), edit @leads)
+}
+
+fn Search.start_over(edit self) {
+  (code, first_added) = (@code(), @first_added())
+  depths = stacks.analyze(code) catch e { panic("outlining broke the code: {e}") }
+  self = Search { ..Search(code, depths), first_added_slot: first_added }
+}
+
+// The widest run may be unsafe, or overlap itself, where a narrower one isn't. So this tries each
+// width that could still be the lead's best.
+simd fn examine(tape: Tape, safety: Safety, suffixes: [Suffix], edit lead: Lead) -> Int {
+  starts = sorted_starts(suffixes, lead)
+  first = Int(starts[0])
+  var best = 0
+  for width in reverse Int(lead.parent_width) + 1..Int(lead.width) + 1 {
+    if tape.tokens[first + width] == gap { continue }
+    size = tape.size_of(first, first + width)
+    if saving(lead.most_copies, size) <= best { break }
+
+    var copies = 0
+    for_each_usable(safety, starts, width, _ => copies += 1)
+    if saving(copies, size) > best { (best, lead.width) = (saving(copies, size), u16(width)) }
+  }
+
+  best
+}
+
+fn sorted_starts(suffixes: [Suffix], lead: Lead) -> List<u32> {
+  var starts = suffixes[lead.first..lead.first + lead.count].map(each => u32(start_of(each)))
+  numbers.sort_u32s(edit starts)
+  starts
+}
+
+// Taking each safe copy that doesn't overlap the last one gives the most, as all are equally wide.
+inline fn for_each_usable(safety: Safety, starts: [u32], width: Int, use: fn(u32)) {
+  var free_from = 0
+  for start in starts {
+    if start >= free_from and safety.allows(start, start + width) {
+      use(start)
+      free_from = start + width
+    }
+  }
+}
