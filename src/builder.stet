@@ -9,6 +9,9 @@ pub type Builder { code: List<Instruction> = [], places: List<u16?> = [] }
 
 pub fn Builder.new() -> Builder { Builder {} }
 
+// How many instructions there are so far.
+pub fn Builder.length(self) -> Int { @code.size }
+
 // Adds instructions that have no operands.
 pub fn Builder.ops(edit self, ops: [Op]) {
   require ops.all(op => op.operand is :nothing)

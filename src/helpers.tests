@@ -155,6 +155,7 @@ fn add_patches(
   for _ in 0..count {
     seed = if rng.chance(0.6) { patch.phrases[rng.below(patch.phrases.size)] } else { rng.next() }
     for _ in 0..if rng.chance(0.1) { rng.between(2, 9) } else { 1 } {
+      if b.length() > 10_000 { return }  // Much more might not fit in an image.
       var own = random.new(seed)
       for _ in 0..own.between(1, 3) { add_patch(edit b, edit own, patch, callees, nesting) }
     }
