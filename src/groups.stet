@@ -130,7 +130,9 @@ fn Groups.pin_lone_loops(self, edit tape: Tape) {
   var last_alone = -1, searched = 0
   for number in 0..tape.jumps.size {
     jump = tape.jumps[number]
-    if jump.target > jump.slot { continue }
+
+    // A token has only 16 bits for the distance, so a long way back can match a long way forward.
+    if jump.target > jump.slot or jump.slot - jump.target + tape.width() > 1 << 16 { continue }
     if @reaches[searched..jump.slot + 1].find_last(0) is some(at) { last_alone = searched + at }
     searched = jump.slot + 1
     if last_alone >= jump.target and tape.is_jump(jump.slot) { tape.pin(jump.slot) }

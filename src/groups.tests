@@ -43,10 +43,17 @@ test "round after round, the groups hold every repeat" (seed: u64) {
   }
 }
 
-test "a jump back is pinned unless its whole loop might be repeated" {
+test "a jump back isn't pinned if its whole loop might be repeated" {
   twice = "lower raise lower raise"
   code = assemble("a: {twice} jump=a b: {twice} jump=b c: dup {twice} jump=c")
   var tape = Tape(code, _ => true)
   _ = Groups(edit tape)
   expect [4, 9, 15].map(slot => tape.is_jump(slot)) == [true, true, false]
+}
+
+test "nor is one pinned whose token a jump forward could have" {
+  code = assemble("a: dup " + "lower ".repeat(33_000) + "jump=a")
+  var tape = Tape(code, _ => true)
+  _ = Groups(edit tape)
+  expect tape.is_jump(code.size - 1)
 }
