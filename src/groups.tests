@@ -8,17 +8,25 @@ fn shared_between(tape: Tape, first: Int, second: Int) -> Int {
   tape.tokens[first..].common_prefix(tape.tokens[second..]).size
 }
 
-// Any two suffixes with one key are in one group, which says how much they share.
+// Any two suffixes with one key are in one group, which says how much they share. They can only be
+// in none if all the suffixes with that key couldn't save anything by it.
 fn expect_up_to_date(index: Groups, tape: Tape) {
   var places = Map<Int, (Int, Int)>()
   for number in 0..index.groups.size {
-    for rank, member in index.members(number) { places[start_of(member)] = (number, rank) }
+    for rank, member in index.members(number) { places[Int(start_of(member))] = (number, rank) }
   }
 
   slots = used_slots(tape).filter(slot => key_at(tape, slot) != no_key)
   for first in slots {
     for second in slots {
       if first == second or key_at(tape, first) != key_at(tape, second) { continue }
+      if not places.has(first) {
+        count = slots.count(slot => key_at(tape, slot) == key_at(tape, first))
+        size = tape.size_of(first, first + shared_between(tape, first, second))
+        expect saving(count, size) <= 0 and not places.has(second)
+        continue
+      }
+
       ((number, rank), (other_number, other_rank)) = (places[first], places[second])
       expect number == other_number and index.groups[number].key == key_at(tape, first)
       if rank > other_rank { continue }

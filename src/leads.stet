@@ -6,23 +6,15 @@ import masks
 import ./ties { Rival }
 
 // The runs wider than `parent_width`, and up to `width`, that all occur at the same `count` places.
-// Those are the index's suffixes from `first` on, and no more than `most_copies` can be used at
-// once.
-pub data Lead {
-  key: u64,
-  first: u32,
-  count: u16,
-  most_copies: u16,
-  parent_width: u16,
-  width: u16,
-  is_examined: Bool = false,
-}
+// Those are the index's suffixes from `first` on.
+pub data Lead { first: u32, count: u16, parent_width: u16, width: u16, is_examined: Bool = false }
 
 pub data Bounded { lead: Lead, bound: i32 }
 
 // `ceilings` has a lead's saving once it's examined, and till then its bound. Both are 0 for a lead
 // that's gone but still has its place, and in the block of padding at the end.
 pub type Leads {
+  keys: List<u64> = [],
   leads: List<Lead> = [],
   bounds: List<i32> = List.filled(block_size, i32(0)),
   ceilings: List<i32> = List.filled(block_size, i32(0)),
@@ -33,6 +25,7 @@ const block_size = 32
 
 pub fn Leads.new(room: Size) -> Leads {
   var leads = Leads {}
+  leads.keys.reserve_exact(room)
   leads.leads.reserve_exact(room)
   leads.bounds.reserve_exact(room)
   leads.ceilings.reserve_exact(room)
@@ -41,28 +34,54 @@ pub fn Leads.new(room: Size) -> Leads {
 
 // Replaces the leads that have this key. Keys are in the order of the tokens that leads start with.
 pub fn Leads.put(edit self, key: u64, fresh: [Bounded]) {
-  is_last = @leads.last() is some(last) and last.key < key
-  first = if is_last { @leads.size } else { @leads.partition_point(lead => lead.key < key) }
-  var end = first
-  while end < @leads.size and @leads[end].key == key {
-    @gone += Int(@bounds[end] > 0)
+  if @keys.is_empty() or @keys[@keys.size - 1] < key {
+    for each in fresh { @push(key, each) }
+    return
+  }
+
+  first = count_below(@keys, key)
+  var end = first, gone = @gone - fresh.size
+  while end < @keys.size and @keys[end] == key {
+    gone += Int(@bounds[end] > 0)
     (@bounds[end], @ceilings[end]) = (0, 0)
     end += 1
   }
 
-  if fresh.size > end - first {
-    extra = fresh.size - (end - first)
+  extra = fresh.size - (end - first)
+  if extra > 0 {
+    open_up(edit @keys, end, extra, key)
     open_up(edit @leads, end, extra, fresh[0].lead)
     open_up(edit @bounds, end, extra, 0)
     open_up(edit @ceilings, end, extra, 0)
-    @gone += extra
+    gone += extra
   }
 
-  @gone -= fresh.size
+  @gone = gone
   for number, each in fresh {
-    @leads[first + number] = each.lead
+    (@keys[first + number], @leads[first + number]) = (key, each.lead)
     (@bounds[first + number], @ceilings[first + number]) = (each.bound, each.bound)
   }
+}
+
+inline fn Leads.push(edit self, key: u64, fresh: Bounded) {
+  (@bounds[@keys.size], @ceilings[@keys.size]) = (fresh.bound, fresh.bound)
+  @keys.push(key)
+  @leads.push(fresh.lead)
+  @bounds.push(0)
+  @ceilings.push(0)
+}
+
+// A binary search that doesn't branch on what it reads.
+inline fn count_below(keys: [u64], key: u64) -> Int {
+  if keys.is_empty() { return 0 }
+  var low = 0, size = keys.size
+  while size > 1 {
+    half = size >> 1
+    low += half & -Int(keys[low + half - 1] < key)
+    size -= half
+  }
+
+  low + Int(keys[low] < key)
 }
 
 // Returns the lead that saves most, with the width at which it does, or none if none saves
@@ -137,11 +156,13 @@ fn Leads.close_up(edit self) {
   for place in 0..@leads.size {
     bound = @bounds[place]
     (@leads[kept], @bounds[kept], @ceilings[kept]) = (@leads[place], bound, @ceilings[place])
+    @keys[kept] = @keys[place]
     kept += Int(bound > 0)
   }
 
   @bounds.remove_range(kept, @leads.size)
   @ceilings.remove_range(kept, @leads.size)
+  @keys.truncate(kept)
   @leads.truncate(kept)
   @gone = 0
 }

@@ -1,10 +1,10 @@
 import random
 
 // Here a lead's `first` names it, and its `count` is what it turns out to save.
-fn random_lead(edit rng: random.Rng, key: u64, name: Int) -> Bounded {
+fn random_lead(edit rng: random.Rng, name: Int) -> Bounded {
   bound = rng.between(1, 6)
   count = u16(if rng.chance(0.5) { bound } else { rng.below(bound) })
-  lead = Lead { key, first: u32(name), count, most_copies: 0, parent_width: 0, width: 0 }
+  lead = Lead { first: u32(name), count, parent_width: 0, width: 0 }
   Bounded { lead, bound: i32(bound) }
 }
 
@@ -22,7 +22,7 @@ test "as leads come and go, the best is the one that a fresh heap gives" (seed: 
   for step in 0..200 {
     key = rng.below(by_key.size)
     size = if step > 100 and rng.chance(0.8) { 0 } else { rng.below(8) }
-    by_key[key] = List.filled_by(size, n => random_lead(edit rng, u64(key), 8 * step + n))
+    by_key[key] = List.filled_by(size, n => random_lead(edit rng, 8 * step + n))
     leads.put(u64(key), by_key[key])
     expect leads.best((edit lead) => lead.count)?.first == plain_best(by_key.flatten())
   }

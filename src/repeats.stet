@@ -1,40 +1,51 @@
 // Finds the repeats in each group of suffixes, and bounds what each could save.
+import hint
+import masks
 import ./groups { Group, Groups }
-import ./instructions { Op }
 import ./keys { key_at }
 import ./leads { Bounded, Lead, Leads }
 import ./safety { Safety }
-import ./suffixes { count_shared, shared_of, start_of }
-import ./tape { Tape }
+import ./suffixes { Suffix, count_shared, shared_of, start_of }
+import ./tape { Tape, saving }
 
-// Each copy gives way to a call, and the subroutine costs one more copy and a return.
-pub inline fn saving(copies: Int, run_size: Int) -> Int {
-  copies * (run_size - Op.call.size()) - run_size - Op.ret.size()
+// The suffixes from rank `first` on that share `width` slots. `highest` and `second` are the two
+// greatest widths that runs from their starts are allowed.
+type Open {
+  first: u16 = 0,
+  width: u16 = 0,
+  highest: u16 = 0,
+  second: u16 = 0,
+  leftmost: u32 = 0,
+  rightmost: u32 = 0,
 }
 
-// A repeat that may still take in more suffixes. `highest` and `second` are the two greatest widths
-// that runs from its starts are allowed.
-type Open { first: u16, width: u16, highest: u16, second: u16, leftmost: u32, rightmost: u32 }
+// `parent_width` is 0 for a group's outermost.
+type Repeat { first: u16, count: u16, parent_width: u16, width: u16, leftmost: u32, rightmost: u32 }
 
 // Copies that overlap can't all be used, so a bound can fall when the code between them gets
-// shorter, though their group hasn't changed. It's looked at again once the code has lost more
-// instructions than `expiry`. `outsider` is the suffix of another group that shares most with this
-// one, if known.
-type Watch { expiry: i32 = never_expires, outsider: Outsider? = none }
+// shorter, though their group hasn't changed. The group is looked at again once the code has lost
+// more instructions than its expiry.
+const never_expires = i32.max_value()
+
+// `outsider` is the suffix of another group that shares most with this one, if that's known.
+type Notes { has_leads: Bool = false, outsider: Outsider? = none }
 
 type Outsider { start: u32, shared: u16 }
 
-const never_expires = i32.max_value()
-
 pub type Repeats {
-  watches: List<Watch> = [],  // by group
+  // These go by group.
+  notes: List<Notes> = [],
+  expiries: List<i32> = [],
   soonest_expiry: i32 = never_expires,
   removed: i32 = 0,
 
   // These are only kept to save allocating them.
   outer: List<Open> = [],
+  repeats: List<Repeat> = [],
   found: List<Bounded> = [],
 }
+
+const block_size = 32
 
 pub fn Repeats.new() -> Repeats { Repeats {} }
 
@@ -48,21 +59,29 @@ pub simd fn Repeats.refresh(
   edit leads: Leads,
 ) {
   @removed += i32(removed)
-  @watches.grow_to(index.groups.size, Watch {})
+  @notes.grow_to(index.groups.size, Notes {})
+  @expiries.grow_to(index.groups.size.round_up(block_size), never_expires)
   for number in index.changed {
-    @watches[number].outsider = none
+    @notes[number].outsider = none
     @scan(tape, safety, index, number, edit leads)
   }
 
   if @removed <= @soonest_expiry { return }
-  @soonest_expiry = never_expires
-  for number in 0..@watches.size {
-    if @removed > @watches[number].expiry { @scan(tape, safety, index, number, edit leads) }
-    @soonest_expiry = min(@soonest_expiry, @watches[number].expiry)
+  now = @removed
+  for first in 0..@expiries.size by block_size {
+    expiries = @expiries[first..first + block_size]
+    var expired = masks.bitmask_x32(lane => expiries[lane] < now)
+    while expired != 0 {
+      @scan(tape, safety, index, first + expired.trailing_zeros(), edit leads)
+      expired &= expired - 1
+    }
   }
+
+  var soonest = never_expires
+  for expiry in @expiries { soonest = min(soonest, expiry) }
+  @soonest_expiry = soonest
 }
 
-// Repeats nest like brackets, with longer ones inside, so one pass with a stack finds them all.
 simd fn Repeats.scan(
   edit self,
   tape: Tape,
@@ -72,40 +91,66 @@ simd fn Repeats.scan(
   edit leads: Leads,
 ) {
   group = index.groups[number]
-  members = index.members(number)
   @found.clear()
-  @watches[number].expiry = never_expires
+  @expiries[number] = never_expires
+  if group.count > 0 {
+    @repeats.clear()
+    find_repeats(index.members(number), safety, edit @outer, edit @repeats)
+    for at in 0..@repeats.size { @consider(tape, group, number, @repeats[at]) }
+  }
 
-  var open = Open { first: 0, width: 0, highest: 0, second: 0, leftmost: 0, rightmost: 0 }
+  had_leads = replace(edit @notes[number].has_leads, not @found.is_empty())
+  if had_leads or not @found.is_empty() { leads.put(group.key, @found) }
+}
+
+// Repeats nest like brackets, with longer ones inside, so one pass with a stack finds them all. One
+// is left out unless a run of its own is allowed from two of its starts.
+fn find_repeats(
+  members: [Suffix],
+  safety: Safety,
+  edit outer: List<Open>,
+  edit repeats: List<Repeat>,
+) {
+  require members.size <= u16.max_value()
+
+  hint.no_inline()
+
+  var open = Open {}
   for rank, member in members {
-    width = if rank + 1 < members.size { u16(shared_of(members[rank + 1])) } else { 0 }
-    start = u32(start_of(member))
-    var inner = Open {
+    width = if rank + 1 < members.size { shared_of(members[rank + 1]) } else { 0 }
+    start = start_of(member)
+    leaf = Open {
       first: u16(rank),
       width,
       highest: safety.widest_from(start),
-      second: 0,
       leftmost: start,
       rightmost: start,
     }
 
-    while open.width > width {
-      closed = open.including(inner)
-      open = @outer.pop() else panic("the outermost has width 0, and never closes")
-      @consider(tape, group, number, closed, rank + 1 - closed.first, max(open.width, width))
-      inner = Open { ..closed, width }
+    if width > open.width {
+      outer.push(open)
+      open = leaf
+      continue
     }
 
-    if open.width == width {
-      open = open.including(inner)
-    } else {
-      @outer.push(open)
-      open = inner
+    open = open.including(leaf)
+    while open.width > width {
+      parent = outer[outer.size - 1]
+      (parent_width, allowed) = (max(parent.width, width), min(open.width, open.second))
+      if allowed > parent_width {
+        Open { first, leftmost, rightmost, .. } = open
+        count = u16(rank + 1 - first)
+        repeats.push(Repeat { first, count, parent_width, width: allowed, leftmost, rightmost })
+      }
+
+      if parent.width < width {
+        open.width = width
+      } else {
+        open = parent.including(open)
+        outer.pop()
+      }
     }
   }
-
-  @soonest_expiry = min(@soonest_expiry, @watches[number].expiry)
-  leads.put(group.key, @found)
 }
 
 inline fn Open.including(self, inner: Open) -> Open {
@@ -118,93 +163,64 @@ inline fn Open.including(self, inner: Open) -> Open {
   }
 }
 
-// Makes a lead of a repeat, if it might save something. `parent_width` is 0 for the group's
-// outermost.
-inline fn Repeats.consider(
-  edit self,
-  tape: Tape,
-  group: Group,
-  number: Int,
-  repeat: Open,
-  count: Int,
-  parent_width: u16,
-) {
-  width = min(repeat.width, repeat.second)
-  if width <= parent_width { return }
-  size = tape.size_of(repeat.leftmost, repeat.leftmost + width)
+// Makes a lead of a repeat, if it might save something.
+inline fn Repeats.consider(edit self, tape: Tape, group: Group, number: Int, repeat: Repeat) {
+  Repeat { first, count, parent_width, width, leftmost, .. } = repeat
+  size = u16(tape.size_of(leftmost, Int(leftmost) + width))
   if saving(count, size) <= 0 { return }
 
   may_overlap = group.closest <= if parent_width > 0 { parent_width } else { width }
-  copies = if may_overlap {
-    @most_copies(tape, group.key, number, repeat, count, parent_width)
-  } else {
-    count
-  }
-
-  bound = saving(copies, size)
+  bound =
+    saving(if may_overlap { @most_copies(tape, group.key, number, repeat) } else { count }, size)
   if bound <= 0 { return }
 
-  first = group.first + repeat.first
-  lead = Lead {
-    key: group.key,
-    first,
-    count: u16(count),
-    most_copies: u16(copies),
-    parent_width,
-    width,
-  }
-
+  lead = Lead { first: group.first + first, count, parent_width, width }
   @found.push(Bounded { lead, bound: i32(bound) })
 }
 
 // How many copies of the repeat's shortest run would fit from its first start to its last.
-inline fn Repeats.most_copies(
-  edit self,
-  tape: Tape,
-  key: u64,
-  number: Int,
-  repeat: Open,
-  count: Int,
-  parent_width: u16,
-) -> Int {
-  start = Int(repeat.leftmost)
-  span = tape.length_of(start, repeat.rightmost)
-  shortest = if parent_width > 0 {
-    tape.length_of(start, start + parent_width) + 1
-  } else {
+simd fn Repeats.most_copies(edit self, tape: Tape, key: u64, number: Int, repeat: Repeat) -> u16 {
+  Repeat { count, parent_width, leftmost: start, rightmost, .. } = repeat
+  span = tape.length_of(start, rightmost)
+  is_outermost = parent_width == 0
+  shortest = if is_outermost {
     keys.key_size
+  } else {
+    tape.length_of(start, start + parent_width) + 1
   }
 
   slack = span - (count - 1) * shortest
 
-  edit watch = @watches[number]
-  watch.expiry = min(watch.expiry, @removed + i32(max(slack, 0)))
+  @expiries[number] = min(@expiries[number], @removed + i32(max(slack, 0)))
+  @soonest_expiry = min(@soonest_expiry, @expiries[number])
   if slack >= 0 { return count }
-  if parent_width > 0 { return span / shortest + 1 }
+  if not is_outermost { return u16(span / shortest + 1) }
 
   // The outermost's shortest run is one instruction more than any other group shares of it. That
   // can only go down while the group stays as it is.
-  outsider = match watch.outsider {
-    some(known)
-      if known.shared == 0 or count_shared(tape.tokens, start, known.start, 0) == known.shared =>
-        known
-    else => closest_outsider(tape, key, start)
+  edit known = @notes[number].outsider
+  outsider = if known is some(last) and last.still_shares(tape, start) {
+    last
+  } else {
+    closest_outsider(tape, key, start)
   }
 
-  watch.outsider = outsider
-  min(count, span / (tape.length_of(start, start + outsider.shared) + 1) + 1)
+  known = outsider
+  u16(min(Int(count), span / (tape.length_of(start, start + outsider.shared) + 1) + 1))
 }
 
-simd fn closest_outsider(tape: Tape, key: u64, start: Int) -> Outsider {
+inline fn Outsider.still_shares(self, tape: Tape, member: u32) -> Bool {
+  @shared == 0 or count_shared(tape.tokens, member, @start, 0) == @shared
+}
+
+simd fn closest_outsider(tape: Tape, key: u64, start: u32) -> Outsider {
   var closest = Outsider { start: 0, shared: 0 }, other = 0
   while tape.tokens[other..].find(tape.tokens[start]) is some(skipped) {
     other += skipped
     if tape.tokens[other + closest.shared] == tape.tokens[start + closest.shared]
         and key_at(tape, other) != key {
-      shared = count_shared(tape.tokens, start, other, 0)
-      if shared > closest.shared {
-        closest = Outsider { start: u32(other), shared: u16(shared) }
-      }
+      shared = count_shared(tape.tokens, start, u32(other), 0)
+      if shared > closest.shared { closest = Outsider { start: u32(other), shared } }
     }
 
     other += 1

@@ -5,11 +5,11 @@ import sorted/numbers
 import ./groups { Groups }
 import ./instructions { Instruction }
 import ./leads { Lead, Leads }
-import ./repeats { Repeats, saving }
+import ./repeats { Repeats }
 import ./safety { Safety }
 import ./stacks { Stacks }
 import ./suffixes { Suffix, start_of }
-import ./tape { Choice, Tape, gap }
+import ./tape { Choice, Tape, gap, saving }
 
 pub type Search {
   tape: Tape,
@@ -47,7 +47,7 @@ pub fn Search.run_size(self, choice: Choice) -> Int {
 pub fn Search.best_run(edit self) -> Choice? {
   lead = try @leads.best((edit each) => examine(@tape, @safety, @index.suffixes, edit each))
   var starts = List<u32>()
-  for_each_usable(
+  _ = for_each_usable(
     @safety,
     sorted_starts(@index.suffixes, lead),
     lead.width,
@@ -88,33 +88,40 @@ fn Search.start_over(edit self) {
 simd fn examine(tape: Tape, safety: Safety, suffixes: [Suffix], edit lead: Lead) -> Int {
   starts = sorted_starts(suffixes, lead)
   first = Int(starts[0])
-  var best = 0
-  for width in reverse Int(lead.parent_width) + 1..Int(lead.width) + 1 {
-    if tape.tokens[first + width] == gap { continue }
-    size = tape.size_of(first, first + width)
-    if saving(lead.most_copies, size) <= best { break }
+  var best = 0, end = first + lead.width
+  while end > first + lead.parent_width {
+    (width, size) = (end - first, tape.size_of(first, end))
+    if saving(starts.size, size) <= best { break }
 
     var copies = 0
-    for_each_usable(safety, starts, width, _ => copies += 1)
+    widest_better = for_each_usable(safety, starts, width, _ => copies += 1)
     if saving(copies, size) > best { (best, lead.width) = (saving(copies, size), u16(width)) }
+    end = tape.used_before(first + widest_better + 1) else break
   }
 
   best
 }
 
 fn sorted_starts(suffixes: [Suffix], lead: Lead) -> List<u32> {
-  var starts = suffixes[lead.first..lead.first + lead.count].map(each => u32(start_of(each)))
+  var starts = suffixes[lead.first..lead.first + lead.count].map(each => start_of(each))
   numbers.sort_u32s(edit starts)
   starts
 }
 
 // Taking each safe copy that doesn't overlap the last one gives the most, as all are equally wide.
-inline fn for_each_usable(safety: Safety, starts: [u32], width: Int, use: fn(u32)) {
-  var free_from = 0
+// Returns the greatest width at which more copies might be usable, or 0.
+inline fn for_each_usable(safety: Safety, starts: [u32], width: Int, use: fn(u32)) -> Int {
+  var last = -width, widest_better = 0
   for start in starts {
-    if start >= free_from and safety.allows(start, start + width) {
+    if start - last < width {
+      widest_better = max(widest_better, start - last)
+    } else if safety.allows(start, start + width) {
       use(start)
-      free_from = start + width
+      last = start
+    } else {
+      widest_better = width - 1
     }
   }
+
+  widest_better
 }

@@ -5,13 +5,14 @@ fn closed(tokens: [u32]) -> List<u32> { tokens + [u32(99)] + List.filled(padding
 fn plainly_sorted(tokens: [u32], starts: [Int]) -> List<Suffix> {
   order = starts.sorted_by(start => copy tokens[start..])
   List.filled_by(order.size, rank => {
-    if rank == 0 { return suffix(order[0]) }
-    suffix(order[rank], tokens[order[rank]..].common_prefix(tokens[order[rank - 1]..]).size)
+    if rank == 0 { return suffix(u32(order[0])) }
+    shared = tokens[order[rank]..].common_prefix(tokens[order[rank - 1]..]).size
+    suffix(u32(order[rank]), u16(shared))
   })
 }
 
 fn expect_sorted(tokens: [u32], starts: [Int]) {
-  var suffixes = starts.map(start => suffix(start))
+  var suffixes = starts.map(start => suffix(u32(start)))
   sort(tokens, edit suffixes)
   expect suffixes == plainly_sorted(tokens, starts)
 }
@@ -36,5 +37,15 @@ test "two sorted lists merge into one" (drawn: List<(Token, Bool)>) {
   var suffixes = List.filled(more.size, suffix(0))
   suffixes.extend(plainly_sorted(tokens, starts.filter(start => not drawn[start].1)))
   merge(tokens, edit suffixes, more)
+  expect suffixes == plainly_sorted(tokens, starts)
+}
+
+test "loose suffixes are put back, whatever their order" (drawn: List<(Token, Bool)>) {
+  tokens = closed(drawn.map(((token, _)) => u32(token)))
+  starts = List.filled_by(drawn.size, start => start)
+  var loose = starts.filter(start => drawn[start].1).map(start => suffix(u32(start)))
+  var suffixes = copy loose
+  suffixes.extend(plainly_sorted(tokens, starts.filter(start => not drawn[start].1)))
+  put_back(tokens, edit suffixes, edit loose)
   expect suffixes == plainly_sorted(tokens, starts)
 }

@@ -19,14 +19,23 @@ const pinned_opcode: u32 = 0xff
 const end_mark: u32 = 1
 pub const padding = 16
 
+// A tape starts with under 2^16 slots, and none can be copied into more than eight nested
+// subroutines.
+pub type Slot = Int where 0 <= it < 1 << 20
+
 // A run of `width` slots, and the places where a call is to replace it. Those are in order, and
 // don't overlap.
 pub data Choice { starts: List<u32>, width: Int, saving: Int }
 
+// Each copy gives way to a call, and the subroutine costs one more copy and a return.
+pub inline fn saving(copies: Int, run_size: Int) -> Int {
+  copies * (run_size - Op.call.size()) - run_size - Op.ret.size()
+}
+
 pub data Jump { slot: u32, target: u32 }
 
 // The sizes of the instructions in 64 slots, as two bits each. `within` and `before` count the
-// instructions in their upper halves, and the bytes in their lower.
+// instructions in their upper halves, and the bytes in their lower, so that one sum adds up both.
 type Block { ones: u64 = 0, twos: u64 = 0, within: u32 = 0, before: u32 = 0 }
 
 // `operand` is a slot if the instruction has a target.
@@ -76,7 +85,7 @@ pub fn Tape.new(code: [Instruction], is_reachable: fn(Int) -> Bool) -> Tape {
     block.within = block.totals(u64.max_value())
   }
 
-  tape.add_up_blocks()
+  tape.add_up_blocks(0)
   tape
 }
 
@@ -92,12 +101,33 @@ pub inline fn Tape.width(self) -> Int { @tokens.size - 1 - padding }
 
 // How many bytes the slots from `start` up to `end` come to.
 pub inline fn Tape.size_of(self, start: Int, end: Int) -> Int {
-  Int((@totals_before(end) - @totals_before(start)) & 0xffff)
+  Int(@address(end)) - @address(start)
 }
 
 // How many instructions there are from `start` up to `end`.
-pub inline fn Tape.length_of(self, start: Int, end: Int) -> Int {
-  Int((@totals_before(end) - @totals_before(start)) >> 16)
+pub inline fn Tape.length_of(self, start: Int, end: Int) -> Int { Int(@index(end)) - @index(start) }
+
+inline fn Tape.address(self, slot: Int) -> u32 {
+  Block { ones, twos, before, .. } = @blocks[slot >> 6]
+  mask = (u64(1) << (slot & 63)) - 1
+  (before & 0xffff) + u32((ones & mask).count_ones() + 2 * (twos & mask).count_ones())
+}
+
+inline fn Tape.index(self, slot: Int) -> u32 {
+  Block { ones, twos, before, .. } = @blocks[slot >> 6]
+  (before >> 16) + u32(((ones | twos) & ((u64(1) << (slot & 63)) - 1)).count_ones())
+}
+
+// The slot of the instruction before, if there is one.
+pub inline fn Tape.used_before(self, slot: Slot) -> Slot? {
+  var number = slot >> 6, mask = (u64(1) << (slot & 63)) - 1
+  while number >= 0 {
+    used = (@blocks[number].ones | @blocks[number].twos) & mask
+    if used != 0 { return 64 * number + used.bit_width() - 1 }
+    (number, mask) = (number - 1, u64.max_value())
+  }
+
+  none
 }
 
 // Returns none for a gap or a pinned instruction.
@@ -147,13 +177,13 @@ pub simd fn Tape.outline(edit self, choice: Choice) -> List<u32> {
     @set_size(start, Op.call.size())
   }
 
-  @add_up_blocks()
+  @add_up_blocks(first / 64)
   @repair_jumps(choice, u32(entry - first))
 }
 
 pub simd fn Tape.code(self) -> List<Instruction> {
   var code = List<Instruction>()
-  code.reserve_exact(@length_of(0, @width()))
+  code.reserve_exact(@index(@width()))
   for number, block in @blocks {
     var used = block.ones | block.twos
     while used != 0 {
@@ -169,12 +199,12 @@ inline fn Tape.instruction(self, slot: Int, index: Int) -> Instruction {
   token = @tokens[slot]
   op = @movable_op(slot) else {
     Pinned { op: pinned_op, operand } = @pinned[token & 0xffff]
-    index_or_number = if pinned_op.has_target() { @length_of(0, operand) } else { operand }
+    index_or_number = if pinned_op.has_target() { @index(operand) } else { operand }
     return Instruction { op: pinned_op, operand: u16(index_or_number) }
   }
 
   operand = if op is :call {
-    u16(@length_of(0, @callee(slot)))
+    u16(@index(@callee(slot)))
   } else if op.is_jump() {
     u16(index) +% u16.wrap(token)
   } else {
@@ -207,7 +237,7 @@ simd fn Tape.repair_jumps(edit self, choice: Choice, shift: u32) -> List<u32> {
 
     if next_start < target or last_start >= target {
       op = @movable_op(slot) else continue
-      @tokens[slot] = token_for(op, u16(@length_of(0, target)) -% u16(@length_of(0, slot)))
+      @tokens[slot] = token_for(op, u16(@index(target)) -% u16(@index(slot)))
       shortened.push(slot)
     }
 
@@ -242,11 +272,6 @@ inline fn Block.totals(self, mask: u64) -> u32 {
   u32((length << 16) + (@ones & mask).count_ones() + 2 * (@twos & mask).count_ones())
 }
 
-inline fn Tape.totals_before(self, slot: Int) -> u32 {
-  block = @blocks[slot >> 6]
-  block.before + block.totals((u64(1) << (slot & 63)) - 1)
-}
-
 // The slot has to be a gap so far.
 inline fn Tape.set_size(edit self, slot: Int, size: Int) {
   edit block = @blocks[slot >> 6]
@@ -270,9 +295,9 @@ pub inline fn slots_in_block(first: Int, start: Int, end: Int) -> u64 {
   (u64.max_value() <<% max(start - first, 0)) & (u64.max_value() >> max(first + 64 - end, 0))
 }
 
-fn Tape.add_up_blocks(edit self) {
-  var totals: u32 = 0
-  for edit block in @blocks {
+fn Tape.add_up_blocks(edit self, first: Int) {
+  var totals = @blocks[first].before
+  for edit block in @blocks[first..] {
     block.before = totals
     totals += block.within
   }
