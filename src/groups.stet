@@ -1,25 +1,40 @@
 // A suffix array that's kept up to date as runs are outlined.
 //
 // It's in groups, one for each key that two or more suffixes have. A change to the code can only
-// move a suffix whose match with its neighbors reaches that far. So just those are sorted again,
-// and a round's work depends on what it changed, and hardly on the size of the code.
+// move a suffix whose match with its neighbors reaches that far. Such a suffix is marked, and its
+// group is stale until someone needs it, and has it mended. So a round's work depends on what it
+// changed, and hardly on the size of the code.
 import masks
 import sorted/numbers
 import ./keys { key_at, no_key }
 import ./suffixes { Suffix, everything, shared_of, start_of, suffix }
-import ./tape { Choice, Slot, Tape, room_for_slots, saving }
+import ./tape { Choice, Slot, Tape, gap, room_for_slots, saving }
 
 // The members are `count` of the suffixes, from `first` on. No two start within `closest` slots of
 // each other, unless they're in different routines.
-pub data Group { key: u64, first: u32, count: u16, closest: u16, is_changed: Bool = true }
+pub data Group { key: u64, first: u32, count: u16, closest: u16 }
 
+// A member of a run's first copy has a twin in the subroutine, which joins its group when that's
+// mended. Each group's twins are a linked list.
+type Twin { start: u32, earlier: Link }
+
+type Link = i32
+
+const no_twin: Link = -1
 const block_size = 32
 
 pub type Groups {
-  pub readonly groups: List<Group> = [],
   pub readonly suffixes: List<Suffix>,
-  pub readonly changed: List<u16> = [],  // the groups that are new, different or gone in this round
+
+  // These go by group.
+  pub readonly groups: List<Group> = [],
+  pub readonly is_stale: List<Bool> = [],
+  last_twins: List<Link> = [],
+
+  pub readonly mended: List<u16> = [],  // the groups that the latest mending made, changed or ended
+  stale: List<u16> = [],                // every stale group, and some that have been mended since
   unused: List<u16> = [],
+  twins: List<Twin> = [],
 
   // These go by slot. A suffix's reach is where the tokens that decide its place end, counted from
   // the start of its block. It's 0 if the suffix is in no group.
@@ -43,9 +58,16 @@ pub simd fn Groups.new(edit tape: Tape) -> Groups {
   }
 
   index.cover(tape)
-  index.form_groups(0, number => number)
+  index.form_groups(0, 0, slot => slot)
   index.pin_lone_loops(edit tape)
-  for number in 0..index.groups.size { index.sort(tape, number) }
+  for number in 0..index.groups.size {
+    edit group = index.groups[number]
+    edit members = index.suffixes[group.first..group.first + group.count]
+    group.closest = least_step(members)
+    suffixes.sort(tape.tokens, edit members)
+    index.settle(tape, number)
+  }
+
   index
 }
 
@@ -54,55 +76,128 @@ pub inline fn Groups.members(self, number: Int) -> [Suffix] {
   @suffixes[first..first + count]
 }
 
-// Catches up with the tape, which has outlined `choice`. `altered` has the other slots whose tokens
-// are different, in order.
-pub simd fn Groups.update(edit self, tape: Tape, choice: Choice, altered: [u32]) {
-  for at in 0..@changed.size {
-    edit group = @groups[@changed[at]]
-    group.is_changed = false
-    if group.count == 0 { @unused.push(@changed[at]) }
+// Marks what the tape has disturbed by outlining `choice`. `altered` has the other slots whose
+// tokens are different, in order.
+pub simd fn Groups.note_outlining(edit self, tape: Tape, choice: Choice, altered: [u32]) {
+  @cover(tape)
+  (origin, entry) = (choice.starts[0], u32(tape.width() - 1 - choice.width))
+  for offset in 0..u32(choice.width) {
+    if @reaches[origin + offset] > 0 { @add_twin(@owners[origin + offset], entry + offset) }
   }
 
-  @changed.clear()
-  @leavers.clear()
-  @cover(tape)
-
+  // A key can end at a jump that's no part of the match, and then it changes along with the jump.
+  may_end_keys = tape.is_jump(entry) or tape.movable_op(entry) is none
   var done = 0
-  first_leaver = @suffixes.size
   for start in choice.starts {
-    @touch(done, start, start + choice.width, may_match: false)
-    @change_keys(tape, start)
-    @reaches[start..start + choice.width].fill(0)
+    @touch(done, start, start + choice.width, even_at_mismatch: may_end_keys)
+    @reaches[start + 1..start + choice.width].fill(0)
     done = start + choice.width
   }
 
+  // A jump that gets shorter can come to match another.
   done = 0
   for slot in altered {
-    @touch(done, slot, slot + 1, may_match: true)
-    if not tape.is_jump(slot) { @change_keys(tape, slot) }
+    @touch(done, slot, slot + 1, even_at_mismatch: true)
     done = slot + 1
   }
+}
 
-  first_new = @changed.size
-  for at in 0..first_new { @mend(tape, @changed[at], choice) }
+// Returns a group that's stale, if there is one.
+pub fn Groups.next_stale(edit self) -> u16? {
+  while @stale.pop() is some(number) {
+    if @is_stale[number] { return number }
+  }
 
-  // The leavers' keys have the new call in them, so they can only be grouped with each other.
+  none
+}
+
+// Takes out a stale group's misplaced members, and puts back those that still have its key. The
+// others' keys have new calls in them, so they can only be grouped with each other.
+pub simd fn Groups.mend(edit self, tape: Tape, number: u16) {
+  for at in 0..@mended.size {
+    if @groups[@mended[at]].count == 0 { @unused.push(@mended[at]) }
+  }
+
+  @mended.clear()
+  @mended.push(number)
+  @is_stale[number] = false
+
+  Group { key, first, count, closest } = @groups[number]
+  @loose.grow_to(count, 0)
+  kept = take_out(edit @suffixes[first..first + count], edit @is_misplaced, edit @loose)
+  @loose.truncate(count - kept)
+  var link = replace(edit @last_twins[number], no_twin)
+  while link != no_twin {
+    Twin { start, earlier } = @twins[link]
+    @loose.push(suffix(start))
+    (@is_misplaced[start], link) = (false, earlier)
+  }
+
+  first_leaver = @suffixes.size
+  @leavers.clear()
+  staying = @sift_loose(tape, key)
+  @groups[number].count = u16(kept + staying)
+  if staying > 0 {
+    edit members = @suffixes[first..first + kept + staying]
+    members.copy_items(0, staying, kept)
+    suffixes.put_back(tape.tokens, edit members, edit @loose[..staying])
+  }
+
+  @settle(tape, number)
+  if @leavers.size < 2 {
+    @suffixes.truncate(first_leaver)
+  } else {
+    @regroup(tape, first_leaver, closest)
+  }
+}
+
+// Keeps the loose suffixes that have this key, and returns how many. Those with another go on the
+// end of `suffixes`, as their keys and their numbers among the leavers.
+inline fn Groups.sift_loose(edit self, tape: Tape, key: u64) -> Int {
+  var staying = 0
+  for at in 0..@loose.size {
+    start = start_of(@loose[at])
+    if tape.tokens[start] == gap { continue }
+    new_key = key_at(tape, start)
+    if new_key == key {
+      @loose[staying] = suffix(start)
+      staying += 1
+      continue
+    }
+
+    @reaches[start] = 0
+    if new_key != no_key {
+      @suffixes.push(new_key | u16(@leavers.size))
+      @leavers.push(start)
+    }
+  }
+
+  staying
+}
+
+simd fn Groups.regroup(edit self, tape: Tape, first_leaver: Int, closest: u16) {
   leavers = @leavers.take()
-  @form_groups(first_leaver, number => leavers[number])
+  @form_groups(first_leaver, closest, number => leavers[number])
   @leavers = leavers
-  for at in first_new..@changed.size { @sort(tape, @changed[at]) }
+  for at in 1..@mended.size {
+    Group { first, count, .. } = @groups[@mended[at]]
+    edit members = @suffixes[first..first + count]
+    @loose[..count].copy_from(members)
+    suffixes.put_back(tape.tokens, edit members, edit @loose[..count])
+    @settle(tape, @mended[at])
+  }
 }
 
 fn Groups.cover(edit self, tape: Tape) {
-  blocks = tape.width() / block_size + 1
-  @reaches.grow_to(block_size * blocks, 0)
-  @owners.grow_to(block_size * blocks, 0)
-  @is_misplaced.grow_to(block_size * blocks, false)
+  size = (tape.width() + 1).round_up(block_size)
+  @reaches.grow_to(size, 0)
+  @owners.grow_to(size, 0)
+  @is_misplaced.grow_to(size, false)
 }
 
 // Turns the suffixes from `first` on into groups. Till then, each is a key and a number, which
-// `slot_of` turns into a slot and keeps in order.
-inline fn Groups.form_groups(edit self, first: Int, slot_of: fn(Int) -> Int) {
+// `slot_of` turns into a slot.
+inline fn Groups.form_groups(edit self, first: Int, closest: u16, slot_of: fn(u16) -> u32) {
   numbers.sort_u64s(edit @suffixes[first..])
   var next = first, kept = first
   while next < @suffixes.size {
@@ -110,24 +205,44 @@ inline fn Groups.form_groups(edit self, first: Int, slot_of: fn(Int) -> Int) {
     var end = next + 1
     while end < @suffixes.size and @suffixes[end] & ~0xffff == key { end += 1 }
     if end - next > 1 {
-      number = @unused.pop() else u16(@groups.size)
-      var group = Group { key, first: u32(kept), count: u16(end - next), closest: everything }
-      var last_slot = -everything
+      number = @add_group(Group { key, first: u32(kept), count: u16(end - next), closest })
       for at in next..end {
-        slot = slot_of(Int(@suffixes[at] & 0xffff))
-        group.closest = u16(min(Int(group.closest), slot - last_slot))
-        (@suffixes[kept], @owners[slot], @reaches[slot]) = (suffix(u32(slot)), number, 1)
-        (kept, last_slot) = (kept + 1, slot)
+        slot = slot_of(u16(@suffixes[at] & 0xffff))
+        (@suffixes[kept], @owners[slot], @reaches[slot]) = (suffix(slot), number, 1)
+        kept += 1
       }
-
-      if number == @groups.size { @groups.push(group) } else { @groups[number] = group }
-      @changed.push(number)
     }
 
     next = end
   }
 
   @suffixes.truncate(kept)
+}
+
+fn Groups.add_group(edit self, group: Group) -> u16 {
+  number = @unused.pop() else {
+    @groups.push(group)
+    @is_stale.push(false)
+    @last_twins.push(no_twin)
+    u16(@groups.size - 1)
+  }
+
+  @groups[number] = group
+  @mended.push(number)
+  number
+}
+
+// The members have to be in the order of their starts.
+inline fn least_step(members: [Suffix]) -> u16 {
+  var least: u64 = everything
+  for rank in 1..members.size { least = min(least, members[rank] - members[rank - 1]) }
+  u16(least)
+}
+
+inline fn Groups.add_twin(edit self, number: u16, start: u32) {
+  @twins.push(Twin { start, earlier: @last_twins[number] })
+  @last_twins[number] = Link(@twins.size - 1)
+  (@owners[start], @reaches[start]) = (number, u16(start % block_size) + 1)
 }
 
 // A run can only hold a jump back if it holds the whole loop, and a loop can't be repeated if it
@@ -143,12 +258,6 @@ fn Groups.pin_lone_loops(self, edit tape: Tape) {
     searched = jump.slot + 1
     if last_alone >= jump.target and tape.is_jump(jump.slot) { tape.pin(jump.slot) }
   }
-}
-
-inline fn Groups.sort(edit self, tape: Tape, number: Int) {
-  Group { first, count, .. } = @groups[number]
-  suffixes.sort(tape.tokens, edit @suffixes[first..first + count])
-  @settle(tape, number)
 }
 
 // Notes how far a sorted group's members reach, or else breaks it up if it can never save anything.
@@ -188,17 +297,12 @@ inline fn is_hopeless(tape: Tape, members: [Suffix]) -> Bool {
   true
 }
 
-inline fn Groups.note_change(edit self, slot: Int) {
-  number = @owners[slot]
-  if not replace(edit @groups[number].is_changed, true) { @changed.push(number) }
-}
-
 // The tokens from `start` up to `end` have changed. The suffixes before `done` that reach them also
 // reach an earlier change, and have been seen to.
 //
-// A suffix that differs from its neighbors just at `start` still does, unless the new token may
-// match another. So its group has the same repeats, and it can wait to be put in its place.
-inline fn Groups.touch(edit self, done: Slot, start: Slot, end: Slot, may_match: Bool) {
+// A suffix whose mismatch with its neighbors is just at `start` usually still differs there. Its
+// group then has the same repeats, and isn't stale, unless `even_at_mismatch` says so.
+inline fn Groups.touch(edit self, done: Slot, start: Slot, end: Slot, even_at_mismatch: Bool) {
   for block in max(done, start - @most_shared) / block_size..=(end - 1) / block_size {
     first = block_size * block
     reaches = @reaches[first..first + block_size]
@@ -215,74 +319,17 @@ inline fn Groups.touch(edit self, done: Slot, start: Slot, end: Slot, may_match:
     }
 
     var changed = reached & (u32.max_value() >> (block_size - count))
-    if not may_match and start >= first and distance < u16.max_value() {
+    if not even_at_mismatch and start >= first and distance < u16.max_value() {
       just_past = distance + 1
       changed &= masks.bitmask_x32(lane => reaches[lane] != just_past)
     }
 
     while changed != 0 {
-      @note_change(first + changed.trailing_zeros())
+      number = @owners[first + changed.trailing_zeros()]
+      if not replace(edit @is_stale[number], true) { @stale.push(number) }
       changed &= changed - 1
     }
   }
-}
-
-// The instruction in a slot is now a call, or is pinned. The suffixes whose keys took it in leave
-// their groups. Those that have new keys go on the end of `suffixes`, with their numbers as
-// leavers.
-inline fn Groups.change_keys(edit self, tape: Tape, changed_slot: Int) {
-  var slot = changed_slot, size = 0
-  while size < keys.key_size {
-    if @reaches[slot] > 0 {
-      @note_change(slot)
-      @reaches[slot] = 0
-      key = key_at(tape, slot)
-      if key != no_key {
-        @suffixes.push(key | u16(@leavers.size))
-        @leavers.push(u32(slot))
-      }
-    }
-
-    slot = tape.used_before(slot) else return
-    op = tape.movable_op(slot) else return
-    if op.is_jump() { return }
-    size += op.size()
-  }
-}
-
-// Takes out a group's misplaced members, and puts back those that are still its own. One that was
-// in the first copy of the run has a twin in the subroutine, which may take its place.
-simd fn Groups.mend(edit self, tape: Tape, number: Int, choice: Choice) {
-  Group { key, first, count, .. } = @groups[number]
-  edit members = @suffixes[first..first + count]
-  @loose.grow_to(count, 0)
-  kept = take_out(edit members, edit @is_misplaced, edit @loose)
-
-  (origin, entry) = (choice.starts[0], u32(tape.width() - 1 - choice.width))
-  edit loose = @loose[..count - kept]
-  var staying = 0
-  for at in 0..loose.size {
-    start = start_of(loose[at])
-    if @reaches[start] > 0 {
-      loose[staying] = suffix(start)
-      staying += 1
-    } else if (origin <= start) & (start < origin + choice.width) {
-      twin = start - origin + entry
-      if key_at(tape, twin) != key { continue }
-      (loose[staying], @owners[twin]) = (suffix(twin), u16(number))
-      staying += 1
-    }
-  }
-
-  @groups[number].count = u16(kept + staying)
-  if staying > 0 and kept + staying > 1 {
-    members.copy_items(0, staying, kept)
-    suffixes.put_back(tape.tokens, edit members[..kept + staying], edit loose[..staying])
-  } else if staying > 0 {
-    members[0] = loose[0]
-  }
-
-  @settle(tape, number)
 }
 
 // Moves the misplaced members to `loose`, closes up the others, and returns how many those are.

@@ -36,7 +36,12 @@ fn expect_up_to_date(index: Groups, tape: Tape) {
   }
 }
 
-test "round after round, the groups hold every repeat" (seed: u64) {
+fn caught_up(take index: Groups, tape: Tape) -> Groups {
+  while index.next_stale() is some(number) { index.mend(tape, number) }
+  index
+}
+
+test "round after round, the groups hold every repeat, however late they're mended" (seed: u64) {
   var rng = random.new(seed)
   var code = tangled_code(edit rng) + assemble("halt")
   var tape = Tape(code, _ => true)
@@ -45,9 +50,13 @@ test "round after round, the groups hold every repeat" (seed: u64) {
   while search.best_run(code, analyze(code)) is some(choice) {
     placed = in_slots(tape, choice)
     altered = tape.outline(placed)
-    index.update(tape, placed, altered)
-    expect_up_to_date(index, tape)
+    index.note_outlining(tape, placed, altered)
     code = outline(code, choice)
+    for number in 0..index.groups.size {
+      if index.is_stale[number] and rng.chance(0.3) { index.mend(tape, u16(number)) }
+    }
+
+    expect_up_to_date(caught_up(index, tape), tape)
   }
 }
 

@@ -1,13 +1,21 @@
 // Keeps the repeats that might save something, in the order of their tokens, and finds the best.
 //
 // Each has a quick upper bound on its saving. It's only examined once that could win, and the
-// answer is then kept until the repeat changes.
+// answer is then kept. Outlining one run never lets another save more, so even when a group is
+// stale, nothing that has become of it can beat its old leads.
 import masks
 import ./ties { Rival }
 
 // The runs wider than `parent_width`, and up to `width`, that all occur at the same `count` places.
 // Those are the index's suffixes from `first` on.
-pub data Lead { first: u32, count: u16, parent_width: u16, width: u16, is_examined: Bool = false }
+pub data Lead {
+  group: u16,
+  first: u32,
+  count: u16,
+  parent_width: u16,
+  width: u16,
+  is_examined: Bool = false,
+}
 
 pub data Bounded { lead: Lead, bound: i32 }
 
@@ -19,6 +27,7 @@ pub type Leads {
   bounds: List<i32> = List.filled(block_size, i32(0)),
   ceilings: List<i32> = List.filled(block_size, i32(0)),
   gone: Int = 0,
+  highs: List<i32> = [],  // each block's highest ceiling, while `judge` is at work
 }
 
 const block_size = 32
@@ -84,21 +93,37 @@ inline fn count_below(keys: [u64], key: u64) -> Int {
   low + Int(keys[low] < key)
 }
 
-// Returns the lead that saves most, with the width at which it does, or none if none saves
-// anything. `examine` returns a lead's best saving, or 0, and narrows it to the width that gives
-// that.
-pub simd fn Leads.best(edit self, examine: fn(edit Lead) -> Int) -> Lead? {
+pub type Verdict = nothing_saves | stale(group: u16) | won(Lead) | tied(saving: i32)
+
+// Looks for the lead that saves most, and stops if one that could is in a stale group. `examine`
+// returns a lead's best saving, or 0, and narrows the lead to the width that gives that.
+pub simd fn Leads.judge(edit self, is_stale: [Bool], examine: fn(edit Lead) -> Int) -> Verdict {
   if 4 * @gone > @leads.size + block_size { @close_up() }
 
-  var highs = List.filled_by(@leads.size.ceil_div(block_size), block => @high_in(block))
+  @highs.clear()
+  for block in 0..@leads.size.ceil_div(block_size) { @highs.push(@high_in(block)) }
   loop {
-    most = highest(highs)
-    if most == 0 { return none }
-    block = highs.find(most) else panic("it's the highest of them")
-    ceilings = @ceilings[block_size * block..][..block_size]
-    place = block_size * block + masks.bitmask_x32(lane => ceilings[lane] == most).trailing_zeros()
-    if @saving(place, examine) == most { return @leads[@settle_tie(place, examine)] }
-    highs[block] = @high_in(block)
+    most = highest(@highs)
+    if most == 0 { return :nothing_saves }
+
+    var winner: Lead? = none
+    for block in 0..@highs.size {
+      if @highs[block] < most { continue }
+      ceilings = @ceilings[block_size * block..][..block_size]
+      var lanes = masks.bitmask_x32(lane => ceilings[lane] == most)
+      while lanes != 0 {
+        place = block_size * block + lanes.trailing_zeros()
+        lanes &= lanes - 1
+        if is_stale[@leads[place].group] { return :stale(@leads[place].group) }
+        if @saving(place, examine) < most { continue }
+        if winner is not none { return :tied(most) }
+        winner = @leads[place]
+      }
+
+      @highs[block] = @high_in(block)
+    }
+
+    if winner is some(lead) { return :won(lead) }
   }
 }
 
@@ -111,10 +136,9 @@ inline fn Leads.saving(edit self, place: Int, examine: fn(edit Lead) -> Int) -> 
   @ceilings[place]
 }
 
-// No lead saves more than the one at `found`, but others may save as much.
-inline fn Leads.settle_tie(edit self, found: Int, examine: fn(edit Lead) -> Int) -> Int {
-  most = @ceilings[found]
-  var rivals = List<Rival>(), places = List<u32>(), lead_count = 0, may_tie = 0
+// Chooses among the leads that save `most`, which none can beat. No group may be stale.
+pub simd fn Leads.settle_tie(edit self, most: i32, examine: fn(edit Lead) -> Int) -> Lead {
+  var rivals = List<Rival>(), places = List<u32>(), lead_count = 0
   rivals.reserve(block_size)
   places.reserve(block_size)
   for first in 0..@leads.size by block_size {
@@ -126,19 +150,17 @@ inline fn Leads.settle_tie(edit self, found: Int, examine: fn(edit Lead) -> Int)
       rank = lead_count + (present & ((u32(1) << lane) - 1)).count_ones()
       rivals.push(Rival { rank: u16(rank), bound: bounds[lane] })
       places.push(u32(first + lane))
-      may_tie += Int(@ceilings[first + lane] == most)
       high &= high - 1
     }
 
     lead_count += present.count_ones()
   }
 
-  if may_tie == 1 { return found }
-  places[
-    ties.first_out(rivals, lead_count, number => {
-      @ceilings[places[number]] == most and @saving(places[number], examine) == most
-    })
-  ]
+  winner = ties.first_out(rivals, lead_count, number => {
+    @ceilings[places[number]] >= most and @saving(places[number], examine) == most
+  })
+
+  @leads[places[winner]]
 }
 
 inline fn Leads.high_in(self, block: Int) -> i32 {

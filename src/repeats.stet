@@ -49,23 +49,32 @@ const block_size = 32
 
 pub fn Repeats.new() -> Repeats { Repeats {} }
 
-// Brings the leads up to date, after `removed` instructions were taken out of the code.
-pub simd fn Repeats.refresh(
+// Replaces the leads of the groups that have just been mended.
+pub simd fn Repeats.scan_mended(
   edit self,
   tape: Tape,
   safety: Safety,
   index: Groups,
-  removed: Int,
   edit leads: Leads,
 ) {
-  @removed += i32(removed)
   @notes.grow_to(index.groups.size, Notes {})
   @expiries.grow_to(index.groups.size.round_up(block_size), never_expires)
-  for number in index.changed {
+  for number in index.mended {
     @notes[number].outsider = none
     @scan(tape, safety, index, number, edit leads)
   }
+}
 
+pub fn Repeats.note_removal(edit self, instructions: Int) { @removed += i32(instructions) }
+
+// Makes every bound exact, which only matters in a tie. No group may be stale.
+pub simd fn Repeats.scan_expired(
+  edit self,
+  tape: Tape,
+  safety: Safety,
+  index: Groups,
+  edit leads: Leads,
+) {
   if @removed <= @soonest_expiry { return }
   now = @removed
   for first in 0..@expiries.size by block_size {
@@ -174,7 +183,7 @@ inline fn Repeats.consider(edit self, tape: Tape, group: Group, number: Int, rep
     saving(if may_overlap { @most_copies(tape, group.key, number, repeat) } else { count }, size)
   if bound <= 0 { return }
 
-  lead = Lead { first: group.first + first, count, parent_width, width }
+  lead = Lead { group: u16(number), first: group.first + first, count, parent_width, width }
   @found.push(Bounded { lead, bound: i32(bound) })
 }
 

@@ -1,6 +1,7 @@
 // Finds the run whose outlining saves most, round after round.
 //
-// The repeats are indexed once. After that, each round mends only what its own changes touched.
+// The repeats are indexed once. After that, a part of the index that a round has disturbed is only
+// mended when it might hold the winner, or when there's a tie, since settling one takes every lead.
 import sorted/numbers
 import ./groups { Groups }
 import ./instructions { Instruction }
@@ -18,6 +19,7 @@ pub type Search {
   repeats: Repeats,
   leads: Leads,
   first_added_slot: Int,
+  was_tied: Bool = false,
 }
 
 pub fn Search.new(take code: List<Instruction>, take depths: Stacks) -> Search {
@@ -25,7 +27,7 @@ pub fn Search.new(take code: List<Instruction>, take depths: Stacks) -> Search {
   _ = safety.pin_crowded(edit tape)
   index = Groups(edit tape)
   var repeats = Repeats(), leads = Leads(index.suffixes.size / 2)
-  repeats.refresh(tape, safety, index, 0, edit leads)
+  repeats.scan_mended(tape, safety, index, edit leads)
   Search { first_added_slot: tape.width(), tape, safety, index, repeats, leads }
 }
 
@@ -45,7 +47,7 @@ pub fn Search.run_size(self, choice: Choice) -> Int {
 
 // Returns none if no safe run saves anything.
 pub fn Search.best_run(edit self) -> Choice? {
-  lead = try @leads.best((edit each) => examine(@tape, @safety, @index.suffixes, edit each))
+  lead = try @best_lead()
   var starts = List<u32>()
   _ = for_each_usable(
     @safety,
@@ -55,6 +57,39 @@ pub fn Search.best_run(edit self) -> Choice? {
   )
   size = @tape.size_of(starts[0], starts[0] + lead.width)
   Choice { width: lead.width, saving: saving(starts.size, size), starts }
+}
+
+fn Search.best_lead(edit self) -> Lead? {
+  // Ties come in streaks, and it's quicker to mend everything than to be stopped for each group.
+  if replace(edit @was_tied, false) { @mend_all() }
+  loop {
+    match @leads.judge(
+      @index.is_stale,
+      (edit each) => examine(@tape, @safety, @index.suffixes, edit each),
+    ) {
+      :nothing_saves => return none
+      :won(lead) => return lead
+      :stale(group) => @mend(group)
+      :tied(most) => {
+        @was_tied = true
+        @mend_all()
+        @repeats.scan_expired(@tape, @safety, @index, edit @leads)
+        return @leads.settle_tie(
+          most,
+          (edit each) => examine(@tape, @safety, @index.suffixes, edit each),
+        )
+      }
+    }
+  }
+}
+
+fn Search.mend(edit self, group: u16) {
+  @index.mend(@tape, group)
+  @repeats.scan_mended(@tape, @safety, @index, edit @leads)
+}
+
+fn Search.mend_all(edit self) {
+  while @index.next_stale() is some(group) { @mend(group) }
 }
 
 pub fn Search.outline(edit self, choice: Choice) {
@@ -73,8 +108,8 @@ pub fn Search.outline(edit self, choice: Choice) {
     numbers.sort_u32s(edit altered)
   }
 
-  @index.update(@tape, choice, altered)
-  @repeats.refresh(@tape, @safety, @index, choice.starts.size * (length - 1), edit @leads)
+  @index.note_outlining(@tape, choice, altered)
+  @repeats.note_removal(choice.starts.size * (length - 1))
 }
 
 fn Search.start_over(edit self) {
