@@ -86,7 +86,7 @@ pub simd fn Groups.note_outlining(edit self, tape: Tape, choice: Choice, altered
   }
 
   // A key can end at a jump that's no part of the match, and then it changes along with the jump.
-  may_end_keys = tape.is_jump(entry) or tape.movable_op(entry) is none
+  may_end_keys = tape.has_jump(entry) or tape.movable_op(entry) is none
   var done = 0
   for start in choice.starts {
     @touch(done, start, start + choice.width, even_at_mismatch: may_end_keys)
@@ -256,7 +256,7 @@ fn Groups.pin_lone_loops(self, edit tape: Tape) {
     if jump.target > jump.slot or jump.slot - jump.target + tape.width() > 1 << 16 { continue }
     if @reaches[searched..jump.slot + 1].find_last(0) is some(at) { last_alone = searched + at }
     searched = jump.slot + 1
-    if last_alone >= jump.target and tape.is_jump(jump.slot) { tape.pin(jump.slot) }
+    if last_alone >= jump.target and tape.has_jump(jump.slot) { tape.pin(jump.slot) }
   }
 }
 
@@ -291,7 +291,7 @@ inline fn is_hopeless(tape: Tape, members: [Suffix]) -> Bool {
   for rank in 1..members.size {
     (start, shared) = (Int(start_of(members[rank])), shared_of(members[rank]))
     if saving(members.size, tape.size_of(start, start + shared)) > 0 { return false }
-    if tape.is_jump(start + shared) { return false }
+    if tape.has_jump(start + shared) { return false }
   }
 
   true

@@ -65,12 +65,12 @@ test "a jump back isn't pinned if its whole loop might be repeated" {
   code = assemble("a: {twice} jump=a b: {twice} jump=b c: dup {twice} jump=c")
   var tape = Tape(code, _ => true)
   _ = Groups(edit tape)
-  expect [4, 9, 15].map(slot => tape.is_jump(slot)) == [true, true, false]
+  expect [4, 9, 15].map(slot => tape.has_jump(slot)) == [true, true, false]
 }
 
 test "nor is one pinned whose token a jump forward could have" {
   code = assemble("a: dup " + "lower ".repeat(33_000) + "jump=a")
   var tape = Tape(code, _ => true)
   _ = Groups(edit tape)
-  expect tape.is_jump(code.size - 1)
+  expect tape.has_jump(code.size - 1)
 }

@@ -61,6 +61,15 @@ pub fn Op.from_opcode(opcode: u8) -> Op? { ops_by_opcode[opcode] }
 
 pub fn Op.size(self) -> Count { 1 + @operand.size }
 
+const sizes_by_opcode: List<Count> = List.filled_by(256, byte => ops_by_opcode[byte]?.size() else 0)
+
+// An instruction's size in one step, where the next instruction waits on it. It's 0 for no opcode.
+pub inline fn size_for_opcode(opcode: u8) -> Count { sizes_by_opcode[opcode] }
+
+// Whether it leaves the return stack alone, and always goes on to the next instruction. The table
+// lists all of those first.
+pub fn Op.is_plain(self) -> Bool { Int(self) < Int(Op.stash) }
+
 // Whether the operand is a place in the code, as it is for a jump or a call.
 pub fn Op.has_target(self) -> Bool { @operand is :target }
 
@@ -82,3 +91,10 @@ test "each op has an opcode of its own" {
 }
 
 expect Op.from_opcode(0x00) is none and Op.from_opcode(0xff) is none
+
+test "the shortcuts agree with the table" {
+  op = each(Op.all)
+  expect size_for_opcode(op.opcode) == op.size()
+  uses_stash = op.takes_stashed + op.leaves_stashed > 0
+  expect op.is_plain() == not (uses_stash or op.has_target() or op is :ret | :halt)
+}

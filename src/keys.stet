@@ -6,8 +6,8 @@
 //
 // The bytes are in the top 48 bits, so keys are in the order of their tokens.
 import masks
-import ./instructions { Op }
-import ./tape { Tape, gap, padding }
+import ./instructions { Count, size_for_opcode }
+import ./tape { Tape, gap, is_jump, opcode_of, padding, room_for_slots }
 
 // A suffix has this if a pinned instruction, or the end of the code, comes too soon.
 pub const no_key: u64 = 0
@@ -17,41 +17,49 @@ pub const key_size = 4
 pub inline fn key_at(tape: Tape, start: Int) -> u64 {
   var key: u64 = 0, size = 0, slot = start
   loop {
-    op = tape.movable_op(slot) else return no_key
-    key |= bytes_of(op, tape.tokens[slot]) >> (8 * size)
-    size += op.size()
-    if size >= key_size or op.is_jump() { return key }
-    slot = skip_gaps(tape.tokens, slot + 1)
+    token = tape.tokens[slot]
+    if is_jump(token) { return key | (bytes_of(token & opcode_bits) >> (8 * size)) }
+    if size_of(token) == 0 { return no_key }
+    key |= bytes_of(token) >> (8 * size)
+    size += size_of(token)
+    if size >= key_size { return key }
+    slot += 1
+    if tape.tokens[slot] == gap { slot = skip_gaps(tape.tokens, slot) }
   }
 }
 
 // Returns each key of a tape that has no gaps yet, with its slot in the lowest 16 bits.
 pub simd fn all_keys(tape: Tape) -> List<u64> {
-  var keys = List<u64>()
-  keys.reserve_exact(2 * tape.width())
+  tokens = tape.tokens[..tape.width()]
+  var keys = room_for_slots<u64>(tokens.size)
 
   // Bit n of `stops` is set if a key could stop after n of the `bytes`.
-  var bytes: u64 = 0, stops: u32 = 0
-  for slot in reverse 0..tape.width() {
-    op = tape.movable_op(slot) else {
-      stops = 0
-      continue
+  var bytes: u64 = 0, stops: u64 = 0
+  for slot, token in reverse tokens {
+    size = size_of(token)
+    bytes = bytes_of(token) | (bytes >> (8 * size))
+    stops = (stops | 1) <<% size
+    if is_jump(token) {
+      (bytes, stops) = (bytes_of(token & opcode_bits), u64.max_value())
     }
 
-    if op.is_jump() { (bytes, stops) = (0, u32.max_value()) }
-    bytes = bytes_of(op, tape.tokens[slot]) | (bytes >> (8 * op.size()))
-    stops = (stops | 1) <<% op.size()
-    if stops >> key_size == 0 { continue }
-    size = key_size + (stops >> key_size).trailing_zeros()
-    keys.push((bytes & ~(u64.max_value() >> (8 * size))) | u16(slot))
+    if size == 0 { stops = 0 }
+    late_stops = (stops >> key_size) & 7
+    if late_stops == 0 { continue }
+    keys.push(
+      (bytes & ~(u64.max_value() >> (8 * (key_size + late_stops.trailing_zeros())))) | u16(slot)
+    )
   }
 
   keys
 }
 
-inline fn bytes_of(op: Op, token: u32) -> u64 {
-  u64(if op.is_jump() { token & 0xff_0000 } else { token }) << 40
-}
+const opcode_bits: u32 = 0xff_0000
+
+inline fn bytes_of(token: u32) -> u64 { u64(token & 0xff_ffff) << 40 }
+
+// This is 0 for what isn't a movable instruction.
+inline fn size_of(token: u32) -> Count { size_for_opcode(opcode_of(token)) }
 
 inline fn skip_gaps(tokens: [u32], start: Int) -> Int {
   var slot = start

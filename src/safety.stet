@@ -16,7 +16,8 @@ import ./stacks { Stacks }
 import ./tape { Choice, Tape, room_for_slots }
 
 // No run that starts here may be wider than `ahead`, and none that ends here, than `behind`.
-type Facts { ahead: u16, behind: u16, routine: u16, stashed: i8 }
+// `is_plain` is for a reachable, plain instruction that nothing jumps to or calls.
+type Facts { ahead: u16, behind: u16, routine: u16, stashed: i8, is_plain: Bool }
 
 // This stands in for `stashed`.
 const unreachable: i8 = -1
@@ -25,23 +26,28 @@ const unreachable: i8 = -1
 pub type Safety { facts: List<Facts>, nesting: Nesting, returns: List<Bool> }
 
 pub fn Safety.new(code: [Instruction], stacks: Stacks) -> Safety {
+  require code.size <= u16.max_value()
+
   returns = stacks.which_routines_return()
   var safety = Safety { facts: room_for_slots(code.size), nesting: Nesting(returns.size), returns }
 
   // At first, `ahead` holds one more than the first instruction that leads to the slot, and
   // `behind` holds the last. The slot itself stands in for the instruction before.
-  for slot in 0..code.size {
+  for slot, instruction in code {
+    stashed = stacks.stashed(slot) else unreachable
     safety.facts.push(Facts {
       ahead: u16(slot + 1),
       behind: u16(slot),
       routine: stacks.routine_number(slot) else 0,
-      stashed: i8(stacks.stashed(slot) else unreachable),
+      stashed,
+      is_plain: instruction.op.is_plain() & (stashed != unreachable),
     })
   }
 
   // Unreachable jumps count too, since they also have to land where they did.
   for slot, instruction in code {
     Instruction { op, operand } = instruction
+    if op.is_plain() { continue }
     if op is :stash { safety.note_stash(slot) }
     if not op.has_target() { continue }
     if op is :call { safety.note_call(slot, operand) }
@@ -50,6 +56,7 @@ pub fn Safety.new(code: [Instruction], stacks: Stacks) -> Safety {
     edit landing = safety.facts[operand]
     landing.ahead = if op is :call { 0 } else { min(landing.ahead, u16(slot + 1)) }
     landing.behind = max(landing.behind, u16(slot))
+    landing.is_plain = false
   }
 
   look_ahead(code, edit safety.facts)
@@ -139,7 +146,9 @@ fn look_ahead(code: [Instruction], edit facts: [Facts]) {
   require facts.size == code.size
 
   var next = Hurdle { slot: code.size, latest_start: -1, most_stashed: 0 }, later = List<Hurdle>()
-  for slot in reverse 0..code.size {
+  var slot = code.size
+  while slot > 0 {
+    slot -= 1
     Instruction { op, operand } = code[slot]
     stashed = Int(facts[slot].stashed)
     while slot <= next.latest_start and stashed <= next.most_stashed {
@@ -160,6 +169,14 @@ fn look_ahead(code: [Instruction], edit facts: [Facts]) {
       later.push(next)
       next = hurdle
     }
+
+    // Plain instructions in a row all meet the same hurdle.
+    if not facts[slot].is_plain { continue }
+    var ahead = facts[slot].ahead
+    while slot > 0 and facts[slot - 1].is_plain {
+      (slot, ahead) = (slot - 1, ahead + 1)
+      facts[slot].ahead = ahead
+    }
   }
 }
 
@@ -176,6 +193,7 @@ fn look_behind(code: [Instruction], edit facts: [Facts]) {
     while last.latest_end < slot { last = earlier.pop() else panic("the first tie never ends") }
     last_source = Int(facts[slot].behind)
     facts[slot].behind = u16(slot - last.earliest_start)
+    if facts[slot].is_plain { continue }
     if last_source > slot {
       earlier.push(last)
       last = Tie { earliest_start: slot, latest_end: last_source }

@@ -1,7 +1,7 @@
 // Works out how deep both stacks are at each instruction, on every path, and refuses code that
 // could break either. The main routine starts at 0, and any other at the target of a call.
 import ./image
-import ./instructions { Instruction, data_stack_size, has_targets_inside, return_stack_size }
+import ./instructions { Instruction, data_stack_size, return_stack_size }
 import ./malformed { Malformed, Problem }
 
 // What a routine does to the data stack. `leaves` is none if the routine never returns.
@@ -14,50 +14,34 @@ type Site { routine: u16, data: i8, stashed: i8 }
 type Routine {
   entry: Int,
   is_finished: Bool = false,
-  calls: List<Int> = [],
   takes: Int = 0,
   data_change: Int? = none,  // This is none until a return is found.
   data_peak: Int = 0,        // The peaks count from the routine's start, and include what it calls.
   return_peak: Int = 0,
-  return_base: Int = 0,  // The deepest that the return stack can be when the routine starts.
 }
 
-pub type Stacks { sites: List<Site?>, routines: List<Routine> = [], callees_first: List<u16> = [] }
+pub type Stacks { sites: List<Site?>, routines: List<Routine> = [] }
 
 pub fn analyze(code: [Instruction]) -> Stacks fails Malformed {
-  require not code.is_empty(), has_targets_inside(code)
+  require not code.is_empty()
 
   var stacks = Stacks { sites: List.filled(code.size, none) }
   _ = stacks.walk_routine(code, 0, 0)
-  stacks.find_return_bases(code)
   stacks
 }
 
 // How many numbers the instruction's routine has stashed. It's none if no path gets there.
-pub fn Stacks.stashed(self, index: Int) -> Int? {
-  Int((try @sites.get(index))?.stashed else return none)
-}
+pub inline fn Stacks.stashed(self, index: Int) -> i8? { @sites[index]?.stashed }
 
 // Routines are numbered from 0, which is the main one. It's none if no path gets there.
-pub fn Stacks.routine_number(self, index: Int) -> u16? { @sites[index]?.routine }
+pub inline fn Stacks.routine_number(self, index: Int) -> u16? { @sites[index]?.routine }
 
 pub fn Stacks.which_routines_return(self) -> List<Bool> {
   @routines.map(routine => routine.data_change is not none)
 }
 
-// The deepest that the return stack can be from the start of a reachable instruction to its end.
-// For a call, that covers all that the callee does.
-pub fn Stacks.return_depth_during(self, code: [Instruction], index: Int) -> Int {
-  site = @site(index)
-  instruction = code[index]
-  growth = if instruction.op is :call {
-    1 + @routine_at(instruction.operand).return_peak
-  } else {
-    max(instruction.op.leaves_stashed - instruction.op.takes_stashed, 0)
-  }
-
-  @routines[site.routine].return_base + site.stashed + growth
-}
+// The most that a routine and its callees put on the return stack.
+pub fn Stacks.return_peak(self, entry: Int) -> Int { @routine_at(entry).return_peak }
 
 // The deepest that the return stack can ever be.
 pub fn Stacks.return_depth(self) -> Int { @routines[0].return_peak }
@@ -82,7 +66,8 @@ fn Stacks.walk_routine(edit self, code: [Instruction], entry: Int, nesting: Int)
   @sites[entry] = Site { routine: number, data: 0, stashed: 0 }
 
   var pending: List<Int> = [entry]
-  while pending.pop() is some(index) {
+  while pending.pop() is some(start) {
+    index = walk_straight(code, start, edit @sites, edit @routines[number])
     instruction = code[index]
     after = match instruction.op {
       :halt => continue
@@ -104,8 +89,37 @@ fn Stacks.walk_routine(edit self, code: [Instruction], entry: Int, nesting: Int)
   }
 
   @routines[number].is_finished = true
-  @callees_first.push(number)
   number
+}
+
+// Most of the work, in a tight loop: goes through instructions that lead straight on to code that's
+// new, and break no rule. Returns the index of the first that's any different.
+fn walk_straight(
+  code: [Instruction],
+  start: Size,
+  edit sites: [Site?],
+  edit routine: Routine,
+) -> Int {
+  require sites.size == code.size
+
+  site = sites[start] else panic("a path got here")
+  floor = if site.routine == 0 { 0 } else { -data_stack_size }
+  var index = start, data = Int(site.data), lowest = -routine.takes, highest = routine.data_peak
+  while index + 1 < code.size {
+    op = code[index].op
+    low = data - op.takes
+    high = low + op.leaves
+    if not op.is_plain() or low < floor or high > data_stack_size or sites[index + 1] is not none {
+      break
+    }
+
+    (data, lowest, highest) = (high, min(lowest, low), max(highest, high))
+    index += 1
+    sites[index] = Site { ..site, data: i8(data) }
+  }
+
+  (routine.takes, routine.data_peak) = (-lowest, highest)
+  index
 }
 
 // Returns true if this is the first path to get there.
@@ -153,7 +167,6 @@ fn Stacks.after_call(edit self, code: [Instruction], index: Int, nesting: Int) -
     site.data + data_peak,
     site.stashed + 1 + return_peak,
   )
-  @routines[site.routine].calls.push(index)
   Site { ..site, data: i8(site.data + try data_change) }
 }
 
@@ -190,17 +203,6 @@ fn Stacks.note_extremes(
   routine.takes = max(routine.takes, -data_low)
   routine.data_peak = max(routine.data_peak, data_high)
   routine.return_peak = max(routine.return_peak, return_high)
-}
-
-// Takes callers before their callees, so that each base is final by the time that it's passed on.
-fn Stacks.find_return_bases(edit self, code: [Instruction]) {
-  for caller in reverse copy @callees_first {
-    for index in copy @routines[caller].calls {
-      base = @routines[caller].return_base + @site(index).stashed + 1
-      edit callee = @routines[@site(code[index].operand).routine]
-      callee.return_base = max(callee.return_base, base)
-    }
-  }
 }
 
 fn fault(code: [Instruction], index: Int, problem: Problem) -> Malformed {

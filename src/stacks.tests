@@ -49,13 +49,6 @@ test "the stacks may be filled, and no more" {
   expect verdict(chain_of_calls(10_000)) == "return_overflow at 32"
 }
 
-test "an instruction's depth is that of its deepest caller" {
-  code = assemble("call=g input stash call=f halt f: call=g ret g: lower ret")
-  stacks = analyze(code)
-  expect List.filled_by(code.size, i => stacks.return_depth_during(code, i))
-    == [1, 0, 1, 3, 1, 3, 2, 3, 3]
-}
-
 test "a routine's effect includes what its callees take" {
   stacks =
     analyze(assemble("input input input call=f call=h f: drop call=g ret g: swap over ret h: halt"))

@@ -5,7 +5,8 @@
 // stays true from round to round. And since every call to one subroutine has as many gaps after it,
 // two runs are the same exactly when their slots are.
 import masks
-import ./instructions { Instruction, Op, has_targets_inside }
+import sorted/numbers
+import ./instructions { Instruction, Op, size_for_opcode }
 
 // A token has an opcode in its third byte, and below it, what tells two such instructions apart: an
 // operand, how many instructions a jump goes, or the rank of a call's routine. Tokens are equal
@@ -50,43 +51,67 @@ pub type Tape {
 }
 
 // Returns, halts and unreachable instructions start out pinned.
-pub fn Tape.new(code: [Instruction], is_reachable: fn(Int) -> Bool) -> Tape {
-  require has_targets_inside(code)
+pub simd fn Tape.new(code: [Instruction], is_reachable: fn(Int) -> Bool) -> Tape {
+  require code.size <= u16.max_value()
 
-  var entries = code.filter_map(each => if each.op is :call { u32(each.operand) } else { none })
-  entries.sort()
-  entries.dedup()
-
-  var tape = Tape { tokens: room_for_slots(code.size), jumps: [], entries }
-  for slot, instruction in code {
-    Instruction { op, operand } = instruction
-    token = if op is :ret | :halt or not is_reachable(slot) {
-      tape.new_pin(op, operand)
-    } else if op is :call {
-      token_for(op, u16(tape.entries.partition_point(entry => entry < operand)))
-    } else if op.is_jump() {
-      tape.jumps.push(Jump { slot: u32(slot), target: operand })
-      token_for(op, operand -% u16(slot))
-    } else {
-      token_for(op, operand << (8 * Int(op.operand is :byte)))
-    }
-
-    tape.tokens.push(token)
-  }
-
+  var tape = Tape { tokens: room_for_slots(code.size), jumps: [], entries: [] }
+  tape.tokens.grow_to(code.size, gap)
   tape.close()
+
+  var others = List<u16>()
   for first in 0..code.size by 64 {
+    end = min(first + 64, code.size)
     edit block = tape.blocks[first / 64]
-    for bit, instruction in code[first..min(first + 64, code.size)] {
-      block.ones |= u64(instruction.op.size() & 1) << bit
-      block.twos |= u64(instruction.op.size() >> 1) << bit
+    var is_other = write_plainly(code[first..end], edit tape.tokens[first..end], edit block)
+    for slot in first..end {
+      is_other |= u64(Int(not is_reachable(slot))) << ((slot - first) & 63)
     }
 
-    block.within = block.totals(u64.max_value())
+    while is_other != 0 {
+      others.push(u16(first + is_other.trailing_zeros()))
+      is_other &= is_other - 1
+    }
   }
 
   tape.add_up_blocks(0)
+  for slot in others {
+    if code[slot].op is :call { tape.entries.push(code[slot].operand) }
+  }
+
+  numbers.sort_u32s(edit tape.entries)
+  tape.entries.dedup()
+  for slot in others {
+    Instruction { op, operand } = code[slot]
+    if op is :ret | :halt or not is_reachable(slot) {
+      tape.tokens[slot] = tape.new_pin(op, operand)
+    } else if op is :call {
+      tape.tokens[slot] = token_for(op, u16(tape.entries.partition_point(entry => entry < operand)))
+    } else if op.is_jump() {
+      tape.jumps.push(Jump { slot, target: operand })
+      tape.tokens[slot] = token_for(op, operand -% slot)
+    }
+  }
+
   tape
+}
+
+// Gives a block of instructions the tokens that they have if they're plain, and returns a bit for
+// each that isn't.
+inline fn write_plainly(code: [Instruction], edit tokens: [u32], edit block: Block) -> u64 {
+  require tokens.size == code.size <= 64
+
+  var ones: u64 = 0, twos: u64 = 0, others: u64 = 0
+  for at in reverse 0..code.size {
+    Instruction { op, operand } = code[at]
+    size = u64(size_for_opcode(op.opcode))
+    tokens[at] = (u32(op.opcode) << 16) | (u32(operand) << (8 * Int(size == 2)))
+    (ones, twos) = ((ones <<% 1) | (size & 1), (twos <<% 1) | (size >> 1))
+    others = (others <<% 1) | u64(Int(not op.is_plain()))
+  }
+
+  block = Block { ones, twos }
+  block.within = block.totals(u64.max_value())
+  others
 }
 
 // Returns an empty list that won't usually have to move as subroutines are added. Room that's never
@@ -131,11 +156,15 @@ pub inline fn Tape.used_before(self, slot: Slot) -> Slot? {
 }
 
 // Returns none for a gap or a pinned instruction.
-pub inline fn Tape.movable_op(self, slot: Int) -> Op? { Op.from_opcode(u8(@tokens[slot] >> 16)) }
+pub inline fn Tape.movable_op(self, slot: Int) -> Op? { Op.from_opcode(opcode_of(@tokens[slot])) }
 
-pub inline fn Tape.is_jump(self, slot: Int) -> Bool {
-  @movable_op(slot) is some(op) and op.is_jump()
+pub inline fn opcode_of(token: u32) -> u8 { u8((token >> 16) & 0xff) }
+
+pub inline fn is_jump(token: u32) -> Bool {
+  Op.jump.opcode <= opcode_of(token) <= Op.count_down.opcode
 }
+
+pub inline fn Tape.has_jump(self, slot: Int) -> Bool { is_jump(@tokens[slot]) }
 
 // Where the call in a slot goes.
 pub fn Tape.callee(self, slot: Int) -> Int { @entries[@tokens[slot] & 0xffff] }

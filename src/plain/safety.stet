@@ -10,6 +10,7 @@
 // Most of this is worked out once for each start and each end, so a question takes constant time.
 import ../instructions { Instruction, return_stack_size }
 import ../stacks { Stacks }
+import ./depths { return_depths }
 
 // What the rules need to know of one instruction. Where it has no target, or nothing leads to it
 // but the instruction before, its own index stands in, as that's inside any run that it's in.
@@ -46,14 +47,15 @@ pub fn Safety.longest_from(self, start: Int) -> Int { @latest_ends[start] - star
 pub fn Safety.is_movable(self, index: Int) -> Bool { @facts[index].is_movable }
 
 fn gather_facts(code: [Instruction], stacks: Stacks) -> List<Facts> {
+  depths = return_depths(code, stacks)
   var facts = List.filled_by(code.size, index => {
     Instruction { op, operand } = code[index]
     stashed = stacks.stashed(index)
     Facts {
-      is_movable: stashed is not none
-        and op is not :ret | :halt
-        and stacks.return_depth_during(code, index) < return_stack_size,
-      stashed: stashed.map(count => i8(count)),
+      is_movable: depths[index] is some(depth)
+        and depth < return_stack_size
+        and op is not :ret | :halt,
+      stashed,
       stashed_untouched: i8((stashed else 0) - op.takes_stashed),
       target: if op.is_jump() { operand } else { u16(index) },
       first_source: i32(index),

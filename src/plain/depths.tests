@@ -1,0 +1,7 @@
+import ../helpers { assemble }
+import ../stacks { analyze }
+
+test "an instruction's depth is that of its deepest caller" {
+  code = assemble("call=g input stash call=f halt f: call=g ret g: lower ret")
+  expect return_depths(code, analyze(code)) == [1, 0, 1, 3, 1, 3, 2, 3, 3]
+}
