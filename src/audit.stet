@@ -5,59 +5,112 @@
 // calling one does the same as having its body there. So it's enough to paste each body back over
 // its calls, and find the original code again, with every jump and call going where it went.
 import ./image
-import ./instructions { Instruction, return_stack_size }
-import ./stacks
+import ./instructions { Instruction, return_stack_size, size_for_opcode }
+import ./stacks { Stacks }
+
+// The shrunken image, as it was decoded and analyzed for the audit.
+pub data Passed { code: List<Instruction>, depths: Stacks }
 
 // `first_added` is the index of the first instruction of the added subroutines. A wrong one can't
 // get a bad image through.
-pub fn is_faithful(original: [u8], shrunk: [u8], first_added: Size) -> Bool {
-  expected = image.decode(original) catch _ { return false }
-  code = image.decode(shrunk) catch _ { return false }
-  _ = stacks.analyze(code) catch _ { return false }
-  if first_added > code.size { return false }
-
-  var pasted = List<Instruction>()
-  places = paste(code, first_added, 0, first_added, 0, edit pasted) else return false
-  for edit instruction in pasted {
-    if instruction.op is :call {
-      instruction.operand = u16.of(places[instruction.operand]) else return false
-    }
-  }
-
-  pasted == expected
+pub fn audit(original: [u8], shrunk: [u8], first_added: Size) -> Passed? {
+  code = image.decode(shrunk) catch _ { return none }
+  depths = stacks.analyze(code) catch _ { return none }
+  if first_added > code.size or not pastes_back(original, code, first_added) { return none }
+  Passed { code, depths }
 }
 
-// Adds the instructions from `start` up to `end` to `pasted`, with the bodies of the added
-// subroutines in place of their calls. Returns where each instruction went, and then where they
-// end, or none if they can't be pasted. The other calls' targets are left for the caller to repair.
-fn paste(
+pub fn is_faithful(original: [u8], shrunk: [u8], first_added: Size) -> Bool {
+  audit(original, shrunk, first_added) is not none
+}
+
+// A jump or a call at `address` in the original, which has to lead to where `target` is pasted.
+type Link { address: u16, target: u16 }
+
+// Nothing is really pasted: each instruction is compared with the original at the address where it
+// would go. `places` has that address for each, or for one in a subroutine, the latest.
+type Paster { first_added: Size, places: List<u16>, jumps: List<Link> = [], calls: List<Link> = [] }
+
+fn pastes_back(original: [u8], code: [Instruction], first_added: Size) -> Bool {
+  if original.size > u16.max_value() { return false }
+
+  var paster = Paster { first_added, places: List.filled(code.size + 1, u16(0)) }
+  paster.paste(original, code, 0, 0, 0) == original.size
+    and paster.calls.all(call => paster.is_linked(original, call))
+}
+
+// Pastes the instructions from `entry` on at `start`, with the bodies of the added subroutines in
+// place of their calls. That's up to the first subroutine if `nesting` is 0, and else up to a
+// return. Returns the address where they end, or none if they aren't the original's.
+fn Paster.paste(
+  edit self,
+  original: [u8],
   code: [Instruction],
-  first_added: Size,
+  entry: Size,
   start: Size,
-  end: Size,
   nesting: Int,
-  edit pasted: List<Instruction>,
-) -> List<Int>? {
-  if nesting > return_stack_size or pasted.size > u16.max_value() { return none }
+) -> Size? {
+  if nesting > return_stack_size { return none }
 
-  var places = List<Int>()
-  for instruction in code[start..end] {
-    places.push(pasted.size)
-    if instruction.op is :call and instruction.operand >= first_added {
-      entry = Int(instruction.operand)
-      length = try code[entry..].find_where(each => each.op is :ret)
-      _ = try paste(code, first_added, entry, entry + length, nesting + 1, edit pasted)
-    } else {
-      pasted.push(instruction)
+  (first_jump, end) = (@jumps.size, if nesting == 0 { @first_added } else { code.size })
+  var index = entry, address = start
+  loop {
+    (index, address) = try match_plain(original, code[..end], index, address, edit @places)
+    if index == end {
+      if nesting == 0 { break } else { return none }
     }
+
+    Instruction { op, operand } = code[index]
+    if op is :ret and nesting > 0 { break }
+    index += 1
+    if op is :call and operand >= @first_added {
+      address = try @paste(original, code, operand, address, nesting + 1)
+      continue
+    }
+
+    if address + op.size() > original.size or original[address] != op.opcode { return none }
+    link = Link { address: u16(address), target: operand }
+    if op is :call { @calls.push(link) } else if op.is_jump() { @jumps.push(link) }
+    address += op.size()
   }
 
-  places.push(pasted.size)
-  for offset, instruction in code[start..end] {
-    if instruction.op.is_jump() {
-      pasted[places[offset]].operand = try u16.of(try places.get(instruction.operand - start))
-    }
+  // A jump can go to a body's end, but not to the end of the image.
+  last_target = if nesting == 0 { index - 1 } else { index }
+  for jump in @jumps[first_jump..] {
+    if not entry <= jump.target <= last_target or not @is_linked(original, jump) { return none }
   }
 
-  places
+  @jumps.truncate(first_jump)
+  address
+}
+
+fn Paster.is_linked(self, original: [u8], link: Link) -> Bool {
+  original.load_le16(link.address + 1) == @places[link.target]
+}
+
+// Matches plain instructions, and returns the index and address of the first other one, or of the
+// end. That gets its place too.
+inline fn match_plain(
+  original: [u8],
+  code: [Instruction],
+  first: Size,
+  start: Size,
+  edit places: [u16],
+) -> (Size, Size)? {
+  var index = first, address = start
+  loop {
+    places[index] = u16(address)
+    if index == code.size or not code[index].op.is_plain() { return (index, address) }
+
+    Instruction { op, operand } = code[index]
+    size = size_for_opcode(op.opcode)
+    if address + size > original.size { return none }
+
+    // A byte that the operand doesn't have is read from within the instruction and ignored, which
+    // spares a branch.
+    low = u16(original[address + Int(size > 1)]) * u16(Int(size > 1))
+    high = u16(original[address + size - 1]) * u16(Int(size > 2))
+    if (original[address] != op.opcode) | (low + 256 * high != operand) { return none }
+    (index, address) = (index + 1, address + size)
+  }
 }

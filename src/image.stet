@@ -1,5 +1,5 @@
 // Converts between an image's bytes and its instructions.
-import ./instructions { Instruction, Op, has_targets_inside, max_image_size }
+import ./instructions { Instruction, Op, has_targets_inside, max_image_size, size_for_opcode }
 import ./malformed { Malformed }
 
 // The instructions lie end to end and fill the image, and each jump or call holds the address at
@@ -42,21 +42,23 @@ pub fn decode(bytes: [u8]) -> List<Instruction> fails Malformed {
   }
 
   var code = List<Instruction>(), address = 0
-  var index_at = List<u16?>.filled(bytes.size, none)
+  code.reserve_exact(bytes.size)
+
+  // This has one more than the index of the instruction that starts at each address, or else 0.
+  var numbers = List.filled(bytes.size, u16(0))
   while address < bytes.size {
     invariant address == size_of(code) and code.size <= address <= bytes.size
     invariant every index, each in code {
       is_written_at(bytes, size_of(code[..index]), each.op, each.operand)
     }
 
-    invariant every at, slot in index_at {
-      if slot is some(index) { index < code.size and size_of(code[..index]) == at }
+    invariant every at, number in numbers {
+      if number > 0 { number <= code.size and size_of(code[..number - 1]) == at }
     }
 
-    instruction = read_instruction(bytes, address)
-    index_at[address] = u16(code.size)
-    code.push(instruction)
-    address += instruction.op.size()
+    code.push(read_instruction(bytes, address))
+    numbers[address] = u16(code.size)
+    address += size_for_opcode(bytes[address])
   }
 
   // Now that every start is known, the targets can become indexes.
@@ -71,8 +73,9 @@ pub fn decode(bytes: [u8]) -> List<Instruction> fails Malformed {
     edit instruction = code[index]
     if instruction.op.has_target() {
       if instruction.operand >= bytes.size { fail Malformed { address, problem: :target_outside } }
-      instruction.operand = index_at[instruction.operand]
-        else fail Malformed { address, problem: :target_misaligned }
+      number = numbers[instruction.operand]
+      if number == 0 { fail Malformed { address, problem: :target_misaligned } }
+      instruction.operand = number - 1
     }
 
     address += instruction.op.size()
@@ -85,19 +88,20 @@ pub fn decode(bytes: [u8]) -> List<Instruction> fails Malformed {
 }
 
 // Reads the instruction at an address. If it has a target, that's still an address.
-fn read_instruction(bytes: [u8], address: Size) -> Instruction fails Malformed {
+inline fn read_instruction(bytes: [u8], address: Size) -> Instruction fails Malformed {
   require address < bytes.size
   claim if succeeds { is_written_at(bytes, address, result.op, result.operand) }
+  claim if succeeds { result.op.size() == size_for_opcode(bytes[address]) }
 
   op = Op.from_opcode(bytes[address]) else fail Malformed { address, problem: :unknown_opcode }
-  if address + op.size() > bytes.size { fail Malformed { address, problem: :truncated } }
-  operand: u16 = match op.operand {
-    :nothing => 0
-    :byte => bytes[address + 1]
-    :word | :target => bytes.load_le16(address + 1)
-  }
+  size = size_for_opcode(bytes[address])
+  if address + size > bytes.size { fail Malformed { address, problem: :truncated } }
 
-  Instruction { op, operand }
+  // A byte that the operand doesn't have is read from within the instruction and ignored, which
+  // spares a branch that's hard to predict.
+  low = Int(bytes[address + Int(size > 1)]) * Int(size > 1)
+  high = Int(bytes[address + size - 1]) * Int(size > 2)
+  Instruction { op, operand: u16(low + 256 * high) }
 }
 
 // The code has to fit in `max_image_size` bytes, and each operand in its width.
@@ -107,6 +111,7 @@ pub fn encode(code: [Instruction]) -> List<u8> {
 
   starts = addresses(code)
   var bytes = List<u8>()
+  bytes.reserve_exact(starts[code.size])
   for index, instruction in code {
     invariant bytes.size == size_of(code[..index])
     invariant every at in 0..index {
@@ -131,6 +136,7 @@ pub fn addresses(code: [Instruction]) -> List<Int> {
   claim every index, address in result { address == size_of(code[..index]) }
 
   var starts: List<Int> = [0], address = 0
+  starts.reserve_exact(code.size)
   for instruction in code {
     address += instruction.op.size()
     starts.push(address)

@@ -1,5 +1,5 @@
 // Tells the user what shrinking saved, and whether that was enough.
-import unicode
+import arrays
 import ./instructions { return_stack_size, rom_size }
 import ./shrink { Shrunk, Subroutine }
 
@@ -47,21 +47,48 @@ fn verdict(size: Size) -> Text {
   }
 }
 
+const headings: [Str; 5] = ["Takes", "Leaves", "Run bytes", "Copies", "Saved"]
+
+// An address is under the first heading, and each number is set to the right under one of the
+// others.
 fn table_of(added: [Subroutine]) -> Text {
-  var rows: List<List<Text>> = [["Subroutine", "Takes", "Leaves", "Run bytes", "Copies", "Saved"]]
+  var widths = arrays.map(headings, heading => heading.size)
   for subroutine in added {
-    Subroutine { round, address, effect } = subroutine
-    rows.push([
-      "0x{address.hex(4)}",
-      "{effect.takes}",
-      if effect.leaves is some(count) { "{count}" } else { "-" },
-      round.run_size.with_commas(),
-      round.copies.with_commas(),
-      round.saving.with_commas(),
-    ])
+    for column, number in figures(subroutine) {
+      widths[column] = max(widths[column], width_of(number))
+    }
   }
 
-  unicode.format_table(rows, [:left, :right, :right, :right, :right, :right])
+  var text = "Subroutine"
+  text.reserve((added.size + 1) * (text.size + widths.sum(width => 2 + width) + 1))
+  for column, heading in headings { text.add(heading.pad_start(2 + widths[column])) }
+  for subroutine in added {
+    text.add("\n0x{subroutine.address.hex(4)}    ")
+    for column, number in figures(subroutine) {
+      text.add(spaces[..2 + widths[column] - width_of(number)])
+      match number {
+        none => text.push('-')
+        some(count) if count < 1000 => text.add_int(count)
+        some(count) => text.add(count.with_commas())
+      }
+    }
+  }
+
+  text.push('\n')
+  text
+}
+
+// This is enough for the widest column, and the gap before it.
+const spaces = "           "
+
+inline fn figures(subroutine: Subroutine) -> [Int?; 5] {
+  Subroutine { round, effect, .. } = subroutine
+  [effect.takes, effect.leaves, round.run_size, round.copies, round.saving]
+}
+
+inline fn width_of(number: Int?) -> Int {
+  count = number else return 1
+  if count < 1000 { 1 + Int(count >= 10) + Int(count >= 100) } else { count.with_commas().size }
 }
 
 fn in_bytes(count: Int) -> Text {

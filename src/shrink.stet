@@ -29,25 +29,21 @@ pub fn shrink(original: [u8]) -> Shrunk fails Malformed {
 
   claim if succeeds { result.image.size <= original.size }
 
-  shrunk = shrink_unchecked(original)
-  is_sound = audit.is_faithful(original, shrunk.image, shrunk.first_added)
-    and shrunk.image.size <= original.size
-  if not is_sound { panic("the shrunken image failed its audit") }
-  shrunk
-}
-
-fn shrink_unchecked(original: [u8]) -> Shrunk fails Malformed {
   decoded = image.decode(original)
   before = stacks.analyze(decoded)
   return_depth_before = before.return_depth()
   Outlined { code, first_added, rounds } = outline_repeatedly(decoded, before)
-  depths = stacks.analyze(code) catch e { panic("outlining broke the code: {e}") }
+  bytes = image.encode(code)
+
+  passed =
+    audit.audit(original, bytes, first_added) else panic("the shrunken image failed its audit")
+  if bytes.size > original.size { panic("the image grew") }
   Shrunk {
-    image: image.encode(code),
+    image: bytes,
     first_added,
-    added: describe_added(code, depths, first_added, rounds),
+    added: describe_added(passed.code, passed.depths, first_added, rounds),
     return_depth_before,
-    return_depth_after: depths.return_depth(),
+    return_depth_after: passed.depths.return_depth(),
   }
 }
 
@@ -69,12 +65,15 @@ fn describe_added(
   first_added: Int,
   rounds: [Round],
 ) -> List<Subroutine> {
-  addresses = image.addresses(code)
   var added = List<Subroutine>(), entry = first_added
+  var address = code[..entry].sum(instruction => instruction.op.size())
+  added.reserve_exact(rounds.size)
   for round in rounds {
-    added.push(Subroutine { round, address: addresses[entry], effect: depths.effect(entry) })
-    while code[entry].op is not :ret { entry += 1 }
-    entry += 1
+    added.push(Subroutine { round, address, effect: depths.effect(entry) })
+    for instruction in code[entry..] {
+      (entry, address) = (entry + 1, address + instruction.op.size())
+      if instruction.op is :ret { break }
+    }
   }
 
   added
