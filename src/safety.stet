@@ -15,75 +15,114 @@ import ./nesting { Nesting }
 import ./stacks { Stacks }
 import ./tape { Choice, Tape, room_for_slots }
 
-// No run that starts here may be wider than `ahead`, and none that ends here, than `behind`.
-// `is_plain` is for a reachable, plain instruction that nothing jumps to or calls.
-type Facts { ahead: u16, behind: u16, routine: u16, stashed: i8, is_plain: Bool }
+// Slots in a row that have the same facts. An instruction has a stretch to itself unless it's plain
+// and reachable, and nothing jumps to it or calls it. No run that ends here may start before
+// `earliest_start`.
+type Stretch { earliest_start: u32, routine: u16, stashed: i8 }
 
 // This stands in for `stashed`.
 const unreachable: i8 = -1
 
-// `returns` says whether each routine can.
-pub type Safety { facts: List<Facts>, nesting: Nesting, returns: List<Bool> }
+// A bit for each of 64 slots that starts a stretch, and how many stretches start before those.
+type Block { starts: u64 = 0, before: u32 = 0 }
 
-pub fn Safety.new(code: [Instruction], stacks: Stacks) -> Safety {
+pub type Safety {
+  widest: List<u16>,  // No run that starts at a slot may be wider than this.
+  blocks: List<Block>,
+  stretches: List<Stretch> = [],
+  nesting: Nesting,
+  returns: List<Bool>,  // whether each routine can
+}
+
+// Where a stretch starts, and the first and last instructions that lead to it. Its own start stands
+// in for the instruction before.
+type Entrance { slot: u16, first_source: i32, last_source: u16 }
+
+pub simd fn Safety.new(code: [Instruction], stacks: Stacks) -> Safety {
   require code.size <= u16.max_value()
 
   returns = stacks.which_routines_return()
-  var safety = Safety { facts: room_for_slots(code.size), nesting: Nesting(returns.size), returns }
+  var safety = Safety {
+    widest: room_for_slots(code.size),
+    blocks: mark_stretches(code, stacks),
+    nesting: Nesting(returns.size),
+    returns,
+  }
 
-  // At first, `ahead` holds one more than the first instruction that leads to the slot, and
-  // `behind` holds the last. The slot itself stands in for the instruction before.
-  for slot, instruction in code {
-    stashed = stacks.stashed(slot) else unreachable
-    safety.facts.push(Facts {
-      ahead: u16(slot + 1),
-      behind: u16(slot),
-      routine: stacks.routine_number(slot) else 0,
-      stashed,
-      is_plain: instruction.op.is_plain() & (stashed != unreachable),
-    })
+  var entrances = List<Entrance>()
+  for number in 0..safety.blocks.size {
+    safety.blocks[number].before = u32(entrances.size)
+    var starts = safety.blocks[number].starts
+    while starts != 0 {
+      slot = u16(64 * number + starts.trailing_zeros())
+      starts &= starts - 1
+      entrances.push(Entrance { slot, first_source: slot, last_source: slot })
+      (routine, stashed) =
+        (stacks.routine_number(slot) else 0, stacks.stashed(slot) else unreachable)
+      safety.stretches.push(Stretch { earliest_start: 0, routine, stashed })
+    }
   }
 
   // Unreachable jumps count too, since they also have to land where they did.
-  for slot, instruction in code {
-    Instruction { op, operand } = instruction
-    if op.is_plain() { continue }
+  for number in 0..entrances.size {
+    slot = entrances[number].slot
+    Instruction { op, operand } = code[slot]
     if op is :stash { safety.note_stash(slot) }
     if not op.has_target() { continue }
     if op is :call { safety.note_call(slot, operand) }
 
     // A call counts as coming from before every run, so a routine's start is never in one's middle.
-    edit landing = safety.facts[operand]
-    landing.ahead = if op is :call { 0 } else { min(landing.ahead, u16(slot + 1)) }
-    landing.behind = max(landing.behind, u16(slot))
-    landing.is_plain = false
+    edit landing = entrances[safety.stretch_number(operand)]
+    landing.first_source = if op is :call { -1 } else { min(landing.first_source, i32(slot)) }
+    landing.last_source = max(landing.last_source, slot)
   }
 
-  look_ahead(code, edit safety.facts)
-  look_behind(code, edit safety.facts)
+  safety.widest.grow_to(code.size, 0)
+  look_ahead(code, entrances, safety.stretches, edit safety.widest)
+  look_behind(code, entrances, edit safety.stretches)
   safety
 }
 
+fn mark_stretches(code: [Instruction], stacks: Stacks) -> List<Block> {
+  var blocks = List.filled(code.size / 64 + 1, Block {})
+  mark(edit blocks, 0)
+  for slot, instruction in code {
+    if instruction.op.is_plain() and stacks.stashed(slot) is not none { continue }
+    mark(edit blocks, slot)
+    if slot + 1 < code.size { mark(edit blocks, slot + 1) }
+    if not instruction.op.has_target() { continue }
+    mark(edit blocks, instruction.operand)
+    if instruction.operand < code.size - 1 { mark(edit blocks, instruction.operand + 1) }
+  }
+
+  blocks
+}
+
+inline fn mark(edit blocks: [Block], slot: Int) {
+  blocks[slot >> 6].starts |= u64(1) << (slot & 63)
+}
+
+inline fn Safety.stretch_number(self, slot: Int) -> Int {
+  Block { starts, before } = @blocks[slot >> 6]
+  before + (starts <<% (63 - (slot & 63))).count_ones() - 1
+}
+
+inline fn Safety.facts(self, slot: Int) -> Stretch { @stretches[@stretch_number(slot)] }
+
 // Whether the slots from `start` up to `end` may be replaced by a call, if none is pinned.
 pub inline fn Safety.allows(self, start: Int, end: Int) -> Bool {
-  end - start <= @facts[start].ahead
-    and end < @facts.size
-    and end - start <= @facts[end].behind
-    and @facts[start].stashed == @facts[end].stashed
+  if end - start > @widest[start] or end == @widest.size { return false }
+  after = @facts(end)
+  start >= after.earliest_start and @facts(start).stashed == after.stashed
 }
 
 // No run that begins at `start` and is wider than this is allowed.
-pub inline fn Safety.widest_from(self, start: Int) -> u16 { @facts[start].ahead }
+pub inline fn Safety.widest_from(self, start: Int) -> u16 { @widest[start] }
 
 // Takes in the subroutine that the tape has just been given.
-pub fn Safety.add_subroutine(edit self, tape: Tape, choice: Choice) {
-  (first, entry) = (Int(choice.starts[0]), @facts.size)
-  routine = @nesting.add_routine()
-  stashed_outside = @facts[first].stashed
-  for slot in first..=first + choice.width {
-    facts = @facts[slot]
-    @facts.push(Facts { ..facts, routine, stashed: facts.stashed - stashed_outside })
-  }
+pub simd fn Safety.add_subroutine(edit self, tape: Tape, choice: Choice) {
+  entry = @widest.size
+  @inherit(choice.starts[0], choice.width, @nesting.add_routine())
 
   var falls_through = true
   for slot in entry..entry + choice.width {
@@ -92,7 +131,7 @@ pub fn Safety.add_subroutine(edit self, tape: Tape, choice: Choice) {
     if op is :call { @note_call(slot, tape.callee(slot)) }
     falls_through = match op {
       :jump => false
-      :call => @returns[@facts[tape.callee(slot)].routine]
+      :call => @returns[@facts(tape.callee(slot)).routine]
       else => true
     }
   }
@@ -100,19 +139,46 @@ pub fn Safety.add_subroutine(edit self, tape: Tape, choice: Choice) {
   for start in choice.starts { @note_call(start, entry) }
 
   exit = entry + choice.width
-  returns = falls_through or tape.jumps.any(jump => jump.target == exit)
+  own_jumps = tape.jumps[tape.jumps.partition_point(jump => jump.slot < entry)..]
+  returns = falls_through or own_jumps.any(jump => jump.target == exit)
   @returns.push(returns)
-  if not returns { @facts[exit].stashed = unreachable }
+  if not returns { @stretches[@stretch_number(exit)].stashed = unreachable }
+}
+
+// Adds slots like those of the run at `first`, and one like the slot after it, for the return.
+inline fn Safety.inherit(edit self, first: Int, width: Int, routine: u16) {
+  entry = @widest.size
+  @widest.grow_by(width + 1, 0)
+  @widest.copy_items(first, entry, width)
+
+  stashed_outside = @facts(first).stashed
+  var last_number = -1
+  for offset in 0..=width {
+    if entry + offset == 64 * @blocks.size { @blocks.push(Block { before: u32(@stretches.size) }) }
+    number = @stretch_number(first + offset)
+    if number == last_number and offset < width { continue }
+
+    Stretch { earliest_start, stashed, .. } = @stretches[number]
+    mark(edit @blocks, entry + offset)
+    @stretches.push(Stretch {
+      earliest_start: earliest_start + u32(entry - first),
+      routine,
+      stashed: stashed - stashed_outside,
+    })
+
+    last_number = number
+  }
 }
 
 // Pins each instruction during which the return stack can now be full, and returns their slots.
-pub fn Safety.pin_crowded(edit self, edit tape: Tape) -> List<u32> {
+pub simd fn Safety.pin_crowded(edit self, edit tape: Tape) -> List<u32> {
   var pinned = List<u32>()
   if not @nesting.has_newly_filled() { return pinned }
-  for slot, facts in @facts {
+  for slot in 0..tape.width() {
     op = tape.movable_op(slot) else continue
+    facts = @facts(slot)
     growth = if op is :call {
-      1 + @nesting.peak(@facts[tape.callee(slot)].routine)
+      1 + @nesting.peak(@facts(tape.callee(slot)).routine)
     } else {
       Int(op is :stash)
     }
@@ -126,14 +192,14 @@ pub fn Safety.pin_crowded(edit self, edit tape: Tape) -> List<u32> {
   pinned
 }
 
-fn Safety.note_stash(edit self, slot: Int) {
-  Facts { routine, stashed, .. } = @facts[slot]
+inline fn Safety.note_stash(edit self, slot: Int) {
+  Stretch { routine, stashed, .. } = @facts(slot)
   if stashed != unreachable { @nesting.raise_peak(routine, stashed + 1) }
 }
 
-fn Safety.note_call(edit self, slot: Int, entry: Int) {
-  Facts { routine, stashed, .. } = @facts[slot]
-  if stashed != unreachable { @nesting.add_call(routine, stashed, @facts[entry].routine) }
+inline fn Safety.note_call(edit self, slot: Int, entry: Int) {
+  Stretch { routine, stashed, .. } = @facts(slot)
+  if stashed != unreachable { @nesting.add_call(routine, stashed, @facts(entry).routine) }
 }
 
 // An instruction that a run can only take in if the run starts no later than `latest_start`, and
@@ -142,41 +208,35 @@ type Hurdle { slot: Int, latest_start: Int, most_stashed: Int }
 
 // Finds the first instruction that a run from each start can't take in. A hurdle that one start
 // clears can be dropped: an earlier start clears it too, or else meets another first.
-fn look_ahead(code: [Instruction], edit facts: [Facts]) {
-  require facts.size == code.size
-
+inline fn look_ahead(
+  code: [Instruction],
+  entrances: [Entrance],
+  stretches: [Stretch],
+  edit widest: [u16],
+) {
   var next = Hurdle { slot: code.size, latest_start: -1, most_stashed: 0 }, later = List<Hurdle>()
-  var slot = code.size
-  while slot > 0 {
-    slot -= 1
-    Instruction { op, operand } = code[slot]
-    stashed = Int(facts[slot].stashed)
+  var end = code.size
+  for number, entrance in reverse entrances {
+    (slot, stashed) = (Int(entrance.slot), Int(stretches[number].stashed))
     while slot <= next.latest_start and stashed <= next.most_stashed {
       next = later.pop() else panic("no start clears the end of the code")
     }
 
+    Instruction { op, operand } = code[slot]
     is_stuck = stashed == unreachable or op is :ret | :halt
     target = if is_stuck { -1 } else if op.is_jump() { Int(operand) } else { slot }
-    hurdle = Hurdle {
+    if target >= slot and op.takes_stashed == 0 {
+      for start in slot..end { widest[start] = u16(next.slot - start) }
+    }
+
+    later.push(next)
+    next = Hurdle {
       slot,
-      latest_start: min(target, Int(facts[slot].ahead) - 1),
+      latest_start: min(target, Int(entrance.first_source)),
       most_stashed: stashed - op.takes_stashed,
     }
 
-    can_start = (target >= slot) & (op.takes_stashed == 0)
-    facts[slot].ahead = if can_start { u16(next.slot - slot) } else { 0 }
-    if slot > 0 and (hurdle.latest_start < slot or hurdle.most_stashed < facts[slot - 1].stashed) {
-      later.push(next)
-      next = hurdle
-    }
-
-    // Plain instructions in a row all meet the same hurdle.
-    if not facts[slot].is_plain { continue }
-    var ahead = facts[slot].ahead
-    while slot > 0 and facts[slot - 1].is_plain {
-      (slot, ahead) = (slot - 1, ahead + 1)
-      facts[slot].ahead = ahead
-    }
+    end = slot
   }
 }
 
@@ -185,23 +245,21 @@ type Tie { earliest_start: Int, latest_end: Int }
 
 // The mirror image: finds how far back from each end a run can begin, and not be tied to later
 // code.
-fn look_behind(code: [Instruction], edit facts: [Facts]) {
-  require facts.size == code.size
-
+fn look_behind(code: [Instruction], entrances: [Entrance], edit stretches: [Stretch]) {
   var last = Tie { earliest_start: 0, latest_end: code.size }, earlier = List<Tie>()
-  for slot, instruction in code {
+  for number, entrance in entrances {
+    Entrance { slot, last_source, .. } = entrance
     while last.latest_end < slot { last = earlier.pop() else panic("the first tie never ends") }
-    last_source = Int(facts[slot].behind)
-    facts[slot].behind = u16(slot - last.earliest_start)
-    if facts[slot].is_plain { continue }
+    stretches[number].earliest_start = u32(last.earliest_start)
     if last_source > slot {
       earlier.push(last)
       last = Tie { earliest_start: slot, latest_end: last_source }
     }
 
-    if instruction.op.is_jump() and instruction.operand > slot {
+    Instruction { op, operand } = code[slot]
+    if op.is_jump() and operand > slot {
       earlier.push(last)
-      last = Tie { earliest_start: slot + 1, latest_end: instruction.operand - 1 }
+      last = Tie { earliest_start: slot + 1, latest_end: operand - 1 }
     }
   }
 }
