@@ -27,7 +27,9 @@ pub type Leads {
   bounds: List<i32> = List.filled(block_size, i32(0)),
   ceilings: List<i32> = List.filled(block_size, i32(0)),
   gone: Int = 0,
-  highs: List<i32> = [],  // each block's highest ceiling, while `judge` is at work
+
+  // Each block's highest ceiling, for as many blocks as haven't moved since it was worked out.
+  highs: List<i32> = [],
 }
 
 const block_size = 32
@@ -42,8 +44,9 @@ pub fn Leads.new(room: Size) -> Leads {
 }
 
 // Replaces the leads that have this key. Keys are in the order of the tokens that leads start with.
-pub fn Leads.put(edit self, key: u64, fresh: [Bounded]) {
+pub simd fn Leads.put(edit self, key: u64, fresh: [Bounded]) {
   if @keys.is_empty() or @keys[@keys.size - 1] < key {
+    @highs.truncate(@keys.size / block_size)
     for each in fresh { @push(key, each) }
     return
   }
@@ -63,12 +66,17 @@ pub fn Leads.put(edit self, key: u64, fresh: [Bounded]) {
     open_up(edit @bounds, end, extra, 0)
     open_up(edit @ceilings, end, extra, 0)
     gone += extra
+    @highs.truncate(first / block_size)
   }
 
   @gone = gone
   for number, each in fresh {
     (@keys[first + number], @leads[first + number]) = (key, each.lead)
     (@bounds[first + number], @ceilings[first + number]) = (each.bound, each.bound)
+  }
+
+  for block in first / block_size..min(end.ceil_div(block_size), @highs.size) {
+    @highs[block] = @high_in(block)
   }
 }
 
@@ -100,8 +108,7 @@ pub type Verdict = nothing_saves | stale(group: u16) | won(Lead) | tied(saving: 
 pub simd fn Leads.judge(edit self, is_stale: [Bool], examine: fn(edit Lead) -> Int) -> Verdict {
   if 4 * @gone > @leads.size + block_size { @close_up() }
 
-  @highs.clear()
-  for block in 0..@leads.size.ceil_div(block_size) { @highs.push(@high_in(block)) }
+  for block in @highs.size..@leads.size.ceil_div(block_size) { @highs.push(@high_in(block)) }
   loop {
     most = highest(@highs)
     if most == 0 { return :nothing_saves }
@@ -119,8 +126,6 @@ pub simd fn Leads.judge(edit self, is_stale: [Bool], examine: fn(edit Lead) -> I
         if winner is not none { return :tied(most) }
         winner = @leads[place]
       }
-
-      @highs[block] = @high_in(block)
     }
 
     if winner is some(lead) { return :won(lead) }
@@ -131,6 +136,9 @@ inline fn Leads.saving(edit self, place: Int, examine: fn(edit Lead) -> Int) -> 
   if not @leads[place].is_examined {
     @ceilings[place] = i32(examine(edit @leads[place]))
     @leads[place].is_examined = true
+    if place / block_size < @highs.size {
+      @highs[place / block_size] = @high_in(place / block_size)
+    }
   }
 
   @ceilings[place]
@@ -186,6 +194,7 @@ fn Leads.close_up(edit self) {
   @ceilings.remove_range(kept, @leads.size)
   @keys.truncate(kept)
   @leads.truncate(kept)
+  @highs.clear()
   @gone = 0
 }
 

@@ -109,11 +109,14 @@ inline fn Safety.stretch_number(self, slot: Int) -> Int {
 
 inline fn Safety.facts(self, slot: Int) -> Stretch { @stretches[@stretch_number(slot)] }
 
-// Whether the slots from `start` up to `end` may be replaced by a call, if none is pinned.
-pub inline fn Safety.allows(self, start: Int, end: Int) -> Bool {
-  if end - start > @widest[start] or end == @widest.size { return false }
-  after = @facts(end)
-  start >= after.earliest_start and @facts(start).stashed == after.stashed
+// Returns `width` if that many slots from `start` may be replaced by a call, given that none is
+// pinned. Otherwise it returns less, and no width between the two is allowed either.
+pub inline fn Safety.narrow(self, start: Int, width: Int) -> Int {
+  if width > @widest[start] { return @widest[start] }
+  if start + width == @widest.size { return width - 1 }
+  after = @facts(start + width)
+  if start < after.earliest_start { return min(after.earliest_start - start, width - 1) }
+  width - Int(@facts(start).stashed != after.stashed)
 }
 
 // No run that begins at `start` and is wider than this is allowed.

@@ -17,12 +17,15 @@ fn expect_plain_answers(original: [Instruction]) {
     expected = plain.survey(code, analyze(code))
     slots = used_slots(tape)
     for start in 0..code.size {
-      var is_movable = true, longest = 0
+      var is_movable = true, longest = 0, widest_allowed = 0
       for end in start + 1..code.size {
         is_movable = is_movable and tape.movable_op(slots[end - 1]) is not none
-        expect (is_movable and safety.allows(slots[start], slots[end]))
-          == expected.allows(start, end)
-        longest += Int(is_movable and slots[end] - slots[start] <= safety.widest_from(slots[start]))
+        width = Int(slots[end] - slots[start])
+        narrowed = safety.narrow(slots[start], width)
+        expect (is_movable and narrowed == width) == expected.allows(start, end)
+        if expected.allows(start, end) { widest_allowed = width }
+        if is_movable { expect widest_allowed <= narrowed <= width }
+        longest += Int(is_movable and width <= safety.widest_from(slots[start]))
       }
 
       expect longest == expected.longest_from(start)

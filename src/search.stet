@@ -46,7 +46,7 @@ pub fn Search.run_size(self, choice: Choice) -> Int {
 }
 
 // Returns none if no safe run saves anything.
-pub fn Search.best_run(edit self) -> Choice? {
+pub simd fn Search.best_run(edit self) -> Choice? {
   lead = try @best_lead()
   var starts = List<u32>()
   _ = for_each_usable(
@@ -92,7 +92,7 @@ fn Search.mend_all(edit self) {
   while @index.next_stale() is some(group) { @mend(group) }
 }
 
-pub fn Search.outline(edit self, choice: Choice) {
+pub simd fn Search.outline(edit self, choice: Choice) {
   length = @tape.length_of(choice.starts[0], choice.starts[0] + choice.width)
   is_open_ended = @tape.movable_op(@tape.width() - 1) is not none
   var altered = @tape.outline(choice)
@@ -148,13 +148,12 @@ fn sorted_starts(suffixes: [Suffix], lead: Lead) -> List<u32> {
 inline fn for_each_usable(safety: Safety, starts: [u32], width: Int, use: fn(u32)) -> Int {
   var last = -width, widest_better = 0
   for start in starts {
-    if start - last < width {
-      widest_better = max(widest_better, start - last)
-    } else if safety.allows(start, start + width) {
+    room = if start - last < width { start - last } else { safety.narrow(start, width) }
+    if room == width {
       use(start)
       last = start
     } else {
-      widest_better = width - 1
+      widest_better = max(widest_better, room)
     }
   }
 
