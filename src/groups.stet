@@ -60,14 +60,8 @@ pub simd fn Groups.new(edit tape: Tape) -> Groups {
   index.cover(tape)
   index.form_groups(0, 0, slot => slot)
   index.pin_lone_loops(edit tape)
-  for number in 0..index.groups.size {
-    edit group = index.groups[number]
-    edit members = index.suffixes[group.first..group.first + group.count]
-    group.closest = least_step(members)
-    suffixes.sort(tape.tokens, edit members)
-    index.settle(tape, number)
-  }
-
+  index.sort_all(tape)
+  for number in 0..index.groups.size { index.settle(tape, number) }
   index
 }
 
@@ -230,6 +224,60 @@ fn Groups.add_group(edit self, group: Group) -> u16 {
   @groups[number] = group
   @mended.push(number)
   number
+}
+
+// Takes the groups in the order of their first starts, so that one which always follows another can
+// copy that one's order.
+inline fn Groups.sort_all(edit self, tape: Tape) {
+  var order = List<u32>()
+  order.reserve_exact(@groups.size)
+  for number in 0..@groups.size {
+    @groups[number].closest = least_step(@members(number))
+    order.push((start_of(@members(number)[0]) << 16) | u16(number))
+  }
+
+  numbers.sort_u32s(edit order)
+  var is_sorted = List.filled(@groups.size, false)
+  for each in order {
+    number = each & 0xffff
+    Group { first, count, .. } = @groups[number]
+    if not is_sorted[number] {
+      suffixes.sort(tape.tokens, edit @suffixes[first..first + count])
+    }
+
+    @pass_order_on(first, first + count, edit is_sorted)
+  }
+}
+
+// Suffixes that share their first token are in the same order without it. So where some neighbors
+// in a sorted group are followed by the whole of another group, that one needs no sorting.
+inline fn Groups.pass_order_on(edit self, first: Int, end: Int, edit is_sorted: [Bool]) {
+  var rank = first
+  while rank < end {
+    (run_start, next_slot) = (rank, start_of(@suffixes[rank]) + 1)
+    rank += 1
+    if @reaches[next_slot] == 0 { continue }
+
+    number = @owners[next_slot]
+    while rank < end
+        and shared_of(@suffixes[rank]) > 0
+        and @is_in(number, start_of(@suffixes[rank]) + 1) {
+      rank += 1
+    }
+
+    follower = @groups[number]
+    if rank - run_start < follower.count { continue }
+    is_sorted[number] = true
+    @suffixes[follower.first] = suffix(next_slot)
+    for at in 1..follower.count {
+      leader = @suffixes[run_start + at]
+      @suffixes[follower.first + at] = suffix(start_of(leader) + 1, shared_of(leader) - 1)
+    }
+  }
+}
+
+inline fn Groups.is_in(self, number: u16, slot: Int) -> Bool {
+  (@reaches[slot] > 0) & (@owners[slot] == number)
 }
 
 // The members have to be in the order of their starts.
