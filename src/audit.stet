@@ -27,14 +27,29 @@ pub fn is_faithful(original: [u8], shrunk: [u8], first_added: Size) -> Bool {
 // A jump or a call at `address` in the original, which has to lead to where `target` is pasted.
 type Link { address: u16, target: u16 }
 
+// Where a body was pasted. Until it has been, `size` is 0.
+type Pasted { address: u16 = 0, size: u16 = 0 }
+
 // Nothing is really pasted: each instruction is compared with the original at the address where it
 // would go. `places` has that address for each, or for one in a subroutine, the latest.
-type Paster { first_added: Size, places: List<u16>, jumps: List<Link> = [], calls: List<Link> = [] }
+type Paster {
+  first_added: Size,
+  places: List<u16>,
+  jumps: List<Link> = [],
+  calls: List<Link> = [],
+  jumps_seen: Int = 0,
+  jumpless_bodies: List<Pasted>,  // by entry, counting from `first_added`
+}
 
 fn pastes_back(original: [u8], code: [Instruction], first_added: Size) -> Bool {
   if original.size > u16.max_value() { return false }
 
-  var paster = Paster { first_added, places: List.filled(code.size + 1, u16(0)) }
+  var paster = Paster {
+    first_added,
+    places: List.filled(code.size + 1, u16(0)),
+    jumpless_bodies: List.filled(code.size - first_added, Pasted {}),
+  }
+
   paster.paste(original, code, 0, 0, 0) == original.size
     and paster.calls.all(call => paster.is_linked(original, call))
 }
@@ -64,11 +79,12 @@ fn Paster.paste(
     if op is :ret and nesting > 0 { break }
     index += 1
     if op is :call and operand >= @first_added {
-      address = try @paste(original, code, operand, address, nesting + 1)
+      address = try @paste_body(original, code, operand, address, nesting + 1)
       continue
     }
 
     if address + op.size() > original.size or original[address] != op.opcode { return none }
+    @jumps_seen += Int(op.is_jump())
     link = Link { address: u16(address), target: operand }
     if op is :call { @calls.push(link) } else if op.is_jump() { @jumps.push(link) }
     address += op.size()
@@ -82,6 +98,30 @@ fn Paster.paste(
 
   @jumps.truncate(first_jump)
   address
+}
+
+// A body with no jumps comes to the same bytes wherever it goes, so it's only walked once.
+inline fn Paster.paste_body(
+  edit self,
+  original: [u8],
+  code: [Instruction],
+  entry: Size,
+  start: Size,
+  nesting: Int,
+) -> Size? {
+  Pasted { address, size } = @jumpless_bodies[entry - @first_added]
+  if size > 0 {
+    is_same = original[start..].starts_with(original[address..address + size])
+    return if is_same { start + size } else { none }
+  }
+
+  jumps_before = @jumps_seen
+  end = try @paste(original, code, entry, start, nesting)
+  if @jumps_seen == jumps_before {
+    @jumpless_bodies[entry - @first_added] = Pasted { address: u16(start), size: u16(end - start) }
+  }
+
+  end
 }
 
 fn Paster.is_linked(self, original: [u8], link: Link) -> Bool {

@@ -1,4 +1,7 @@
-import ./helpers { assemble }
+import random
+import ./helpers { assemble, tangled_code }
+import ./plain/audit as plain
+import ./shrink { Shrunk, shrink }
 
 // In `shrunk`, the added subroutines start at the label "new".
 fn accepts(original: Str, shrunk: Str) -> Bool {
@@ -51,4 +54,27 @@ test "it rejects bytes that don't decode, and a wrong start for the added subrou
   expect not is_faithful([0x21, 0x45], [0x21, 0xff], 2)
   expect not is_faithful([0x21, 0xff], [0x21, 0x45], 2)
   expect not is_faithful([0x21, 0x45], [0x21, 0x45], each(0, 1, 3))
+}
+
+test "it rejects a later copy that differs from the first, or whose jump goes to the first" {
+  shrunk = "call=new call=new halt new: lower raise ret"
+  expect accepts("lower raise lower raise halt", shrunk)
+  expect not accepts("lower raise lower lower halt", shrunk)
+
+  looping = "call=outer call=outer halt new: input jump_if_zero=new ret outer: call=new ret"
+  expect accepts("a: input jump_if_zero=a b: input jump_if_zero=b halt", looping)
+  expect not accepts("a: input jump_if_zero=a input jump_if_zero=a halt", looping)
+}
+
+test "it agrees with really pasting the subroutines back" (seed: u64) {
+  var rng = random.new(seed)
+  original = image.encode(tangled_code(edit rng))
+  Shrunk { image: shrunk, first_added, .. } = shrink(original)
+  expect plain.is_faithful(original, shrunk, first_added)
+  for _ in 0..20 {
+    var before = copy original, after = copy shrunk
+    edit victim = if rng.chance(0.5) { before } else { after }
+    victim[rng.below(victim.size)] ^= u8(1 << rng.below(8))
+    expect is_faithful(before, after, first_added) == plain.is_faithful(before, after, first_added)
+  }
 }
