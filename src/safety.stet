@@ -36,7 +36,7 @@ pub type Safety {
 
 // Where a stretch starts, and the first and last instructions that lead to it. Its own start stands
 // in for the instruction before.
-type Entrance { slot: u16, first_source: i32, last_source: u16 }
+type Entrance { first_source: i32, slot: u16, last_source: u16 }
 
 pub simd fn Safety.new(code: [Instruction], stacks: Stacks) -> Safety {
   require code.size <= u16.max_value()
@@ -49,7 +49,10 @@ pub simd fn Safety.new(code: [Instruction], stacks: Stacks) -> Safety {
     returns,
   }
 
+  count = safety.blocks.sum(block => block.starts.count_ones())
   var entrances = List<Entrance>()
+  entrances.reserve_exact(count)
+  safety.stretches = room_for_slots(count)
   for number in 0..safety.blocks.size {
     safety.blocks[number].before = u32(entrances.size)
     var starts = safety.blocks[number].starts
@@ -207,7 +210,7 @@ inline fn Safety.note_call(edit self, slot: Int, entry: Int) {
 
 // An instruction that a run can only take in if the run starts no later than `latest_start`, and
 // with no more than `most_stashed`.
-type Hurdle { slot: Int, latest_start: Int, most_stashed: Int }
+type Hurdle { latest_start: i32, slot: u16, most_stashed: i8 }
 
 // Finds the first instruction that a run from each start can't take in. A hurdle that one start
 // clears can be dropped: an earlier start clears it too, or else meets another first.
@@ -217,7 +220,8 @@ inline fn look_ahead(
   stretches: [Stretch],
   edit widest: [u16],
 ) {
-  var next = Hurdle { slot: code.size, latest_start: -1, most_stashed: 0 }, later = List<Hurdle>()
+  var next = Hurdle { slot: u16(code.size), latest_start: -1, most_stashed: 0 }
+  var later = List<Hurdle>()
   var end = code.size
   for number, entrance in reverse entrances {
     (slot, stashed) = (Int(entrance.slot), Int(stretches[number].stashed))
@@ -234,9 +238,9 @@ inline fn look_ahead(
 
     later.push(next)
     next = Hurdle {
-      slot,
-      latest_start: min(target, Int(entrance.first_source)),
-      most_stashed: stashed - op.takes_stashed,
+      slot: entrance.slot,
+      latest_start: min(i32(target), entrance.first_source),
+      most_stashed: i8(stashed - op.takes_stashed),
     }
 
     end = slot
@@ -244,16 +248,16 @@ inline fn look_ahead(
 }
 
 // A jump that keeps a run from starting before `earliest_start`, if the run ends by `latest_end`.
-type Tie { earliest_start: Int, latest_end: Int }
+type Tie { earliest_start: u16, latest_end: u16 }
 
 // The mirror image: finds how far back from each end a run can begin, and not be tied to later
 // code.
 fn look_behind(code: [Instruction], entrances: [Entrance], edit stretches: [Stretch]) {
-  var last = Tie { earliest_start: 0, latest_end: code.size }, earlier = List<Tie>()
+  var last = Tie { earliest_start: 0, latest_end: u16(code.size) }, earlier = List<Tie>()
   for number, entrance in entrances {
     Entrance { slot, last_source, .. } = entrance
     while last.latest_end < slot { last = earlier.pop() else panic("the first tie never ends") }
-    stretches[number].earliest_start = u32(last.earliest_start)
+    stretches[number].earliest_start = last.earliest_start
     if last_source > slot {
       earlier.push(last)
       last = Tie { earliest_start: slot, latest_end: last_source }

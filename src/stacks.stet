@@ -11,30 +11,39 @@ pub data Effect { takes: Int, leaves: Int? }
 // so `data` is negative once the routine has used up some of its caller's numbers.
 type Site { routine: u16, data: i8, stashed: i8 }
 
-type Routine {
-  entry: Int,
-  is_finished: Bool = false,
-  takes: Int = 0,
-  data_change: Int? = none,  // This is none until a return is found.
-  data_peak: Int = 0,        // The peaks count from the routine's start, and include what it calls.
-  return_peak: Int = 0,
+// This stands for a site that no path has got to. An optional Site would be half as large again.
+const unreached = Site { routine: 0, data: 0, stashed: -1 }
+
+inline fn Site.if_reached(self) -> Site? {
+  if @stashed < 0 { none } else { self }
 }
 
-pub type Stacks { sites: List<Site?>, routines: List<Routine> = [] }
+type Routine {
+  entry: u16,
+  is_finished: Bool = false,
+  takes: i8 = 0,
+  data_change: i8? = none,  // This is none until a return is found.
+  data_peak: i8 = 0,        // The peaks count from the routine's start, and include what it calls.
+  return_peak: i8 = 0,
+}
+
+pub type Stacks { sites: List<Site>, routines: List<Routine> = [] }
 
 pub fn analyze(code: [Instruction]) -> Stacks fails Malformed {
   require not code.is_empty()
 
-  var stacks = Stacks { sites: List.filled(code.size, none) }
+  var stacks = Stacks { sites: List.filled(code.size, unreached) }
   _ = stacks.walk_routine(code, 0, 0)
   stacks
 }
 
 // How many numbers the instruction's routine has stashed. It's none if no path gets there.
-pub inline fn Stacks.stashed(self, index: Int) -> i8? { @sites[index]?.stashed }
+pub inline fn Stacks.stashed(self, index: Int) -> i8? { @sites[index].if_reached()?.stashed }
 
 // Routines are numbered from 0, which is the main one. It's none if no path gets there.
-pub inline fn Stacks.routine_number(self, index: Int) -> u16? { @sites[index]?.routine }
+pub inline fn Stacks.routine_number(self, index: Int) -> u16? {
+  @sites[index].if_reached()?.routine
+}
 
 pub fn Stacks.which_routines_return(self) -> List<Bool> {
   @routines.map(routine => routine.data_change is not none)
@@ -48,11 +57,14 @@ pub fn Stacks.return_depth(self) -> Int { @routines[0].return_peak }
 
 pub fn Stacks.effect(self, entry: Int) -> Effect {
   routine = @routine_at(entry)
-  Effect { takes: routine.takes, leaves: routine.data_change.map(change => routine.takes + change) }
+  Effect {
+    takes: routine.takes,
+    leaves: routine.data_change.map(change => Int(routine.takes) + change),
+  }
 }
 
 fn Stacks.site(self, index: Int) -> Site {
-  @sites[index] else panic("the instruction is reachable")
+  @sites[index].if_reached() else panic("the instruction is reachable")
 }
 
 fn Stacks.routine_at(self, index: Int) -> read Routine { @routines[@site(index).routine] }
@@ -62,7 +74,7 @@ fn Stacks.routine_at(self, index: Int) -> read Routine { @routines[@site(index).
 fn Stacks.walk_routine(edit self, code: [Instruction], entry: Int, nesting: Int) -> u16
     fails Malformed {
   number = u16(@routines.size)
-  @routines.push(Routine { entry })
+  @routines.push(Routine { entry: u16(entry) })
   @sites[entry] = Site { routine: number, data: 0, stashed: 0 }
 
   var pending: List<Int> = [entry]
@@ -97,19 +109,25 @@ fn Stacks.walk_routine(edit self, code: [Instruction], entry: Int, nesting: Int)
 fn walk_straight(
   code: [Instruction],
   start: Size,
-  edit sites: [Site?],
+  edit sites: [Site],
   edit routine: Routine,
 ) -> Int {
   require sites.size == code.size
 
-  site = sites[start] else panic("a path got here")
+  site = sites[start].if_reached() else panic("a path got here")
   floor = if site.routine == 0 { 0 } else { -data_stack_size }
-  var index = start, data = Int(site.data), lowest = -routine.takes, highest = routine.data_peak
+  var index = start
+  var data = Int(site.data)
+  var lowest = -Int(routine.takes)
+  var highest = Int(routine.data_peak)
   while index + 1 < code.size {
     op = code[index].op
     low = data - op.takes
     high = low + op.leaves
-    if not op.is_plain() or low < floor or high > data_stack_size or sites[index + 1] is not none {
+    if not op.is_plain()
+        or low < floor
+        or high > data_stack_size
+        or sites[index + 1].if_reached() is not none {
       break
     }
 
@@ -118,13 +136,13 @@ fn walk_straight(
     sites[index] = Site { ..site, data: i8(data) }
   }
 
-  (routine.takes, routine.data_peak) = (-lowest, highest)
+  (routine.takes, routine.data_peak) = (i8(-lowest), i8(highest))
   index
 }
 
 // Returns true if this is the first path to get there.
 fn Stacks.arrive(edit self, code: [Instruction], index: Int, site: Site) -> Bool fails Malformed {
-  known = @sites[index] else {
+  known = @sites[index].if_reached() else {
     @sites[index] = site
     return true
   }
@@ -148,7 +166,7 @@ fn Stacks.after_plain(edit self, code: [Instruction], index: Int) -> Site fails 
 fn Stacks.after_call(edit self, code: [Instruction], index: Int, nesting: Int) -> Site?
     fails Malformed {
   entry = code[index].operand
-  if @sites[entry] is none {
+  if @sites[entry].if_reached() is none {
     // This also keeps a long chain of calls from overflowing the shrinker's own stack.
     if nesting == return_stack_size { fail fault(code, index, :return_overflow) }
     _ = @walk_routine(code, entry, nesting + 1)
@@ -180,7 +198,7 @@ fn Stacks.note_return(edit self, code: [Instruction], index: Int) fails Malforme
     fail fault(code, index, :uneven_returns)
   }
 
-  routine.data_change = Int(site.data)
+  routine.data_change = site.data
 }
 
 // Records how far an instruction takes the stacks. The main routine starts with both empty, and its
@@ -200,9 +218,9 @@ fn Stacks.note_extremes(
   if return_high > return_stack_size { fail fault(code, index, :return_overflow) }
 
   edit routine = @routines[number]
-  routine.takes = max(routine.takes, -data_low)
-  routine.data_peak = max(routine.data_peak, data_high)
-  routine.return_peak = max(routine.return_peak, return_high)
+  routine.takes = i8(max(Int(routine.takes), -data_low))
+  routine.data_peak = i8(max(Int(routine.data_peak), data_high))
+  routine.return_peak = i8(max(Int(routine.return_peak), return_high))
 }
 
 fn fault(code: [Instruction], index: Int, problem: Problem) -> Malformed {
