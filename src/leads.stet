@@ -90,7 +90,8 @@ inline fn Leads.push(edit self, key: u64, fresh: Bounded) {
 
 // A binary search that doesn't branch on what it reads.
 inline fn count_below(keys: [u64], key: u64) -> Int {
-  if keys.is_empty() { return 0 }
+  require not keys.is_empty()
+
   var low = 0, size = keys.size
   while size > 1 {
     half = size >> 1

@@ -1,5 +1,4 @@
 // Finds the repeats in each group of suffixes, and bounds what each could save.
-import hint
 import masks
 import ./groups { Group, Groups }
 import ./keys { key_at }
@@ -121,8 +120,6 @@ fn find_repeats(
   edit repeats: List<Repeat>,
 ) {
   require members.size <= u16.max_value()
-
-  hint.no_inline()
 
   var open = Open {}
   for rank, member in members {

@@ -1,5 +1,4 @@
 // Tells the user what shrinking saved, and whether that was enough.
-import arrays
 import ./instructions { return_stack_size, rom_size }
 import ./shrink { Shrunk, Subroutine }
 
@@ -52,7 +51,7 @@ const headings: [Str; 5] = ["Takes", "Leaves", "Run bytes", "Copies", "Saved"]
 // An address is under the first heading, and each number is set to the right under one of the
 // others.
 fn table_of(added: [Subroutine]) -> Text {
-  var widths = arrays.map(headings, heading => heading.size)
+  var widths = headings.map(heading => heading.size)
   for subroutine in added {
     for column, number in figures(subroutine) {
       widths[column] = max(widths[column], width_of(number))
