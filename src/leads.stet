@@ -24,7 +24,7 @@ pub data Bounded { lead: Lead, bound: i32 }
 pub type Leads {
   keys: List<u64> = [],
   leads: List<Lead> = [],
-  bounds: List<i32> = List.filled(block_size, i32(0)),
+  pub readonly bounds: List<i32> = List.filled(block_size, i32(0)),
   ceilings: List<i32> = List.filled(block_size, i32(0)),
   gone: Int = 0,
 

@@ -10,7 +10,7 @@ import ./repeats { Repeats }
 import ./safety { Safety }
 import ./stacks { Stacks }
 import ./suffixes { Suffix, start_of }
-import ./tape { Choice, Tape, gap, saving }
+import ./tape { Choice, Tape, saving }
 
 pub type Search {
   tape: Tape,

@@ -5,7 +5,7 @@
 // a handful, and the answer is still exact.
 import ../image
 import ../instructions { Instruction, Op }
-import ./repeats { Repeat }
+import ./repeats { Index, Repeat }
 import ./safety { Safety }
 import ../stacks { Stacks }
 
@@ -24,22 +24,30 @@ type Search { safety: Safety, addresses: List<Int>, best: Choice? = none }
 
 // Returns none if no safe run saves anything.
 pub fn best_run(code: [Instruction], stacks: Stacks) -> Choice? {
-  var search = Search { safety: safety.survey(code, stacks), addresses: image.addresses(code) }
-  limits = List.filled_by(code.size, start => u16(search.safety.longest_from(start)))
-  index = repeats.index(tokens(code, search.safety), limits)
-  var leads = Heap.of(
-    index.repeats.filter_map(repeat => {
-      bound = search.bound(repeat, repeat.longest)
-      if bound > 0 { Lead { repeat, bound } } else { none }
-    }),
-    is_more_promising,
-  )
-
+  var (search, index, all_leads) = prepare(code, stacks)
+  var leads = Heap.of(all_leads, is_more_promising)
   while leads.pop(is_more_promising) is some(lead) and lead.bound > search.best_saving() {
     search.examine(lead.repeat, index.starts(lead.repeat))
   }
 
   search.best
+}
+
+// Returns each lead's bound, in the order of the index. These settle a tie.
+pub fn bounds(code: [Instruction], stacks: Stacks) -> List<Int> {
+  prepare(code, stacks).2.map(lead => lead.bound)
+}
+
+fn prepare(code: [Instruction], stacks: Stacks) -> (Search, Index, List<Lead>) {
+  search = Search { safety: safety.survey(code, stacks), addresses: image.addresses(code) }
+  limits = List.filled_by(code.size, start => u16(search.safety.longest_from(start)))
+  index = repeats.index(tokens(code, search.safety), limits)
+  leads = index.repeats.filter_map(repeat => {
+    bound = search.bound(repeat, repeat.longest)
+    if bound > 0 { Lead { repeat, bound } } else { none }
+  })
+
+  (search, index, leads)
 }
 
 fn is_more_promising(a: Lead, b: Lead) -> Bool { a.bound > b.bound }
