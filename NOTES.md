@@ -2,6 +2,7 @@
 ## Open questions
 - **Should an image that still doesn't fit be written?** The spec only asks the report to say so. It is written, and the exit code is 1, so that a build script stops before it burns a ROM.
 - **Should shrinking stop as soon as the image fits?** It doesn't. It goes round until no run saves a byte, which leaves the most room and costs the cutter some extra calls.
+- **Does it matter which run wins a tie?** The spec doesn't say, but it changes the output's bytes, and sometimes its size. So ties go as they always have. A simpler rule would be somewhat faster, and would change the output once.
 
 ## Rules that must always hold
 1. The shrunken firmware moves the blade exactly as the original does, for the same input.
@@ -18,7 +19,7 @@
 - So that the stacks' depths can be known, recursion is refused, and so are two routines that share code, and paths or returns that meet with different depths.
 - Unreachable code is kept and its targets are repaired, but it's never outlined. Nor is a run that has a return or a halt, or that unreachable code follows. A run may call a routine that halts.
 - A copy of a run that isn't safe where it stands is left there, and the other copies are still outlined.
-- If two runs save the same, either may be chosen, but the same image always gives the same result.
+- If two runs save the same, the winner is the one that src/plain/search.stet chooses, so the same image always gives the same result.
 - The movements stay the same, but not their timing: each added call costs two more steps.
 - `shrink` refuses to write over its own input. Any other output file is replaced whole or not at all.
 - `run` refuses malformed bytecode as `shrink` does, but doesn't mind an image that's too large for the ROM. It stops after 10,000,000 steps, unless `--max-steps` says otherwise.

@@ -16,7 +16,7 @@ The report has a row for each new subroutine: its address, what it takes from th
 
     The image fits the 8,192-byte ROM, with 4,937 bytes to spare.
 
-The sample shrinks in about 20 ms. The most awkward images that were tried take 0.2 s at 12 KB, and 4 s at the largest size, 65,535 bytes. `sample --styles 30` makes firmware that's too large to fit even when shrunk.
+A run on 12 KB takes about 2.5 ms, of which about 0.7 ms is starting up and saving durably, and one on 60 KB takes about 15 ms. The most awkward image that was tried takes 2 s at the largest size, 65,535 bytes. `bench/load.py OLD NEW` times two builds, and checks that they write the same. `sample --styles 30` makes firmware that's too large to fit even when shrunk.
 
 | Exit code | Meaning |
 |-|-|
@@ -43,12 +43,18 @@ It has a data stack of 32 numbers, a return stack of 8, and 256 cells of memory 
 | 43 `call`, 44 `ret`, 45 `halt` | Call the target, return, or stop |
 
 ## How it shrinks
-Each round does this, until no run saves a byte:
+First, just once:
 1. Follow both stacks along every path (src/stacks.stet).
-2. Work out which runs are safe to call (src/safety.stet). A run may hold calls, branches and whole loops.
-3. Index the repeats with a suffix array (src/repeats.stet).
-4. Pick the run that saves most, at 3 bytes for each call and 1 for the return (src/search.stet).
-5. Move it to the end of the image, and repair the targets (src/outline.stet).
+2. Lay the code out in slots that outlining never moves (src/tape.stet).
+3. Work out which runs are safe to call (src/safety.stet). A run may hold calls, branches and whole loops.
+4. Index the repeats with a suffix array, in groups by their first four bytes (src/groups.stet), and bound what each could save (src/repeats.stet).
+
+Then each round does this, until no run saves a byte (src/search.stet):
+1. Pick the run that saves most, at 3 bytes for each call and 1 for the return (src/leads.stet and src/ties.stet).
+2. Move it to the end of the image, and repair the targets.
+3. Mark the groups that this disturbed. One is only mended when it might hold a later round's winner, or when there's a tie.
+
+src/plain has the plain way, which works everything out afresh in each round. Only the tests use it.
 
 ## How sure it is
 **Proved:**
@@ -57,10 +63,11 @@ Each round does this, until no run saves a byte:
 - `shrink` saves a file only after shrinking, which includes the audit below, has succeeded.
 - A size counts as fitting exactly when it's at most 8,192 bytes.
 
-**Checked on every run, before anything is written** (src/audit.stet): the new bytes are decoded afresh, no path may overflow or misuse either stack, and pasting the new subroutines back over their calls has to give exactly the original code, with every target. The image also can't be larger than it was. A failure would be a bug, and stops the program with exit code 101.
+**Checked on every run, before anything is written** (src/audit.stet): the new bytes are decoded afresh, no path may overflow or misuse either stack, and pasting the new subroutines back over their calls has to give exactly the original bytes, with every target. The image also can't be larger than it was. A failure would be a bug, and stops the program with exit code 101.
 
 **Only tested:**
 - The blade moves as it did, on the simulated cutter, for the sample and for generated and damaged firmware.
 - The stack analysis and the audit are right, and so malformed bytecode is refused and the return stack never overflows.
-- The safe runs, and the best saving, match those of a slow model that compares every pair of runs.
+- The result is exactly that of the plain way, ties included, and so are the safe runs and the audit's verdicts.
+- The plain way's safe runs, and its best saving, match those of a slow model that compares every pair of runs.
 - The report's figures, and the speed.
