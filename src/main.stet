@@ -56,8 +56,26 @@ fn perform(command: Command) -> u8 {
 }
 
 fn shrink_file(file: Path, output: Path) -> u8 {
-  // Nothing is written for a malformed image, or for a result that failed its audit.
-  claim before io.save(_, _) { shrink.shrink returned _ }
+  // All that's ever written is the image that shrinking made of the file's bytes, to `output`. So
+  // nothing is written for a malformed image, or for a result that failed its audit.
+  claim never uses files except [files.read, io.save]
+  claim before io.save(path, saved) {
+    path == output and any io.read(from, _) returned bytes {
+      from == file
+        and any shrink.shrink(given) returned made { given == bytes and saved == made.image }
+    }
+  }
+
+  // The report is asked for with the size that was read, and the image that was saved.
+  claim before report.report(size, described) {
+    (any io.read(_, _) returned bytes { size == bytes.size })
+      and any io.save(_, saved) returned _ { saved == described.image }
+  }
+
+  // A build script that sees exit code 0 can burn the file into the ROM.
+  claim if succeeds {
+    (result == 0) == any io.save(_, saved) returned _ { saved.size <= 8 * 1024 }
+  }
 
   if io.is_same_file(file, output) {
     return complain(exit_bad_file, "the output would replace the original")
