@@ -2,6 +2,7 @@
 // return addresses and stashed numbers on one stack. It shares no reasoning with the shrinker, so
 // it can judge the shrinker's work.
 import ./instructions { Op, data_stack_size, return_stack_size }
+import ./machine { State, Work, is_outcome_of, is_stop_of, state_after }
 
 // A move is in millimeters, from wherever the blade is.
 pub type Movement = lower | raise | move(i16, i16)
@@ -42,15 +43,33 @@ type Cutter {
 pub fn run(image: [u8], inputs: [i16], max_steps: Size) -> Outcome {
   claim never panics
 
+  // It does what the claims about shrinking suppose that a cutter does.
+  spec end = state_after(image, inputs, max_steps)
+  claim end.status is :faulted or is_outcome_of(result, end)
+
   var cutter = Cutter {}
-  for _ in 0..max_steps {
+  for steps in 0..max_steps {
+    invariant end.status is :faulted or cutter.state() == state_after(image, inputs, steps)
+
+    proof machine.stays_stopped(image, inputs, steps + 1, max_steps)
     cutter.step(image, inputs) catch stop { return Outcome { movements: cutter.movements, stop } }
   }
 
   Outcome { movements: cutter.movements, stop: :out_of_steps }
 }
 
+spec fn Cutter.state(self) -> State {
+  work = Work { data: @data, memory: @memory, inputs_read: @inputs_read, movements: @movements }
+  State { status: :running, address: @address, saved: @returns, work }
+}
+
 fn Cutter.step(edit self, image: [u8], inputs: [i16]) fails Stop {
+  spec next = machine.step(image, inputs, old @state())
+  claim if succeeds and next.status is not :faulted { @state() == next }
+  claim if fails stop and next.status is not :faulted {
+    is_stop_of(stop, next.status) and @movements == next.work.movements
+  }
+
   op = Op.from_opcode(@fetch(image)) else fail :bad_instruction
   match op {
     :push_byte => @push(@fetch(image))

@@ -1,0 +1,155 @@
+// What the cutter does with an image, in the terms that the claims use. None of this is built.
+// The simulated cutter is proved to do the same, for as long as nothing faults.
+import ./cutter { Movement, Outcome, Stop }
+import ./instructions { Op }
+
+// A fault is a stack that overflows or underflows, or a byte that isn't an instruction.
+pub type Status = running | halted | out_of_input | faulted
+
+// All that a call and its return leave alone.
+pub spec data Work {
+  data: List<i16>,
+  memory: List<i16>,
+  inputs_read: Int,
+  movements: List<Movement>,
+}
+
+// `saved` is the return stack.
+pub spec data State { status: Status, address: u16, saved: List<u16>, work: Work }
+
+pub spec fn state_after(image: [u8], inputs: [i16], steps: Int) -> State {
+  if steps > 0 {
+    return step(image, inputs, state_after(image, inputs, steps - 1))
+  }
+
+  work = Work { data: [], memory: [i16(0); 256], inputs_read: 0, movements: [] }
+  State { status: :running, address: 0, saved: [], work }
+}
+
+// Whether this is what a run of the simulated cutter reports, if it ends in that state.
+pub spec fn is_outcome_of(outcome: Outcome, state: State) -> Bool {
+  outcome.movements == state.work.movements and is_stop_of(outcome.stop, state.status)
+}
+
+pub spec fn is_stop_of(stop: Stop, status: Status) -> Bool {
+  match status {
+    :running => stop is :out_of_steps
+    :halted => stop is :halted
+    :out_of_input => stop is :out_of_input
+    :faulted => false
+  }
+}
+
+pub spec fn step(image: [u8], inputs: [i16], state: State) -> State {
+  opaque
+
+  if state.status is not :running { return state }
+  at = Int(state.address)
+  op = Op.from_opcode(image.get(at) else 0) else return State { ..state, status: :faulted }
+  if at + op.size() > min(image.size, 65_535) { return State { ..state, status: :faulted } }
+
+  operand: Int = match op.operand {
+    :nothing => 0
+    :byte => image[at + 1]
+    :word | :target => image[at + 1] + 256 * image[at + 2]
+  }
+
+  execute(State { ..state, address: u16(at + op.size()) }, op, u16(operand), inputs)
+}
+
+// The state's address is already that of the next instruction.
+pub spec fn execute(state: State, op: Op, operand: u16, inputs: [i16]) -> State {
+  State { address, saved, work, .. } = state
+  if not has_room(op, work.data.size, saved.size) { return State { ..state, status: :faulted } }
+  if op is :halt { return State { ..state, status: :halted } }
+  if op is :input and inputs.get(work.inputs_read) is none {
+    return State { ..state, status: :out_of_input }
+  }
+
+  (top, last) = (work.data.last() else 0, saved.last() else 0)
+  State {
+    status: :running,
+    address: match op {
+      :jump | :call => operand
+      :jump_if_zero if top == 0 => operand
+      :count_down if last != 1 => operand
+      :ret => last
+      else => address
+    },
+    saved: match op {
+      :call => saved + [address]
+      :stash => saved + [u16.wrap(top)]
+      :unstash | :ret => saved[..saved.size - 1]
+      :count_down => saved[..saved.size - 1] + [last -% 1]
+      else => saved
+    },
+    work: worked(
+      work,
+      op,
+      if op.operand is :byte | :word { operand } else if op is :unstash | :peek { last } else { 0 },
+      inputs,
+    ),
+  }
+}
+
+// Whether stacks this deep have what the op takes, and room for what it leaves.
+pub spec fn has_room(op: Op, data: Int, saved: Int) -> Bool {
+  takes = op.takes_stashed + Int(op is :ret)
+  leaves = op.leaves_stashed + Int(op is :call)
+  op.takes <= data
+    and data - op.takes + op.leaves <= 32
+    and takes <= saved
+    and saved - takes + leaves <= 8
+}
+
+// `given` is the number that the op has as its operand, or reads from the return stack.
+pub spec fn worked(work: Work, op: Op, given: u16, inputs: [i16]) -> Work {
+  opaque
+
+  require op.takes <= work.data.size
+  claim result.data.size == work.data.size - op.takes + op.leaves
+  claim work.movements.is_prefix_of(result.movements)
+  claim if op is :call | :ret { result == work }
+
+  Work { data, memory, inputs_read, movements } = work
+  (a, b) = (data.get(data.size - 2) else 0, data.last() else 0)
+  left: List<i16> = match op {
+    :push_byte | :push_word | :unstash | :peek => [i16.wrap(given)]
+    :dup => [b, b]
+    :swap => [b, a]
+    :over => [a, b, a]
+    :load => [memory.get(given) else 0]
+    :add => [i16.wrap(a + b)]
+    :subtract => [i16.wrap(a - b)]
+    :multiply => [i16.wrap(a * b)]
+    :percent => [i16.wrap(a * b / 100)]
+    :negate => [i16.wrap(-b)]
+    :less => [i16(Int(a < b))]
+    :equal => [i16(Int(a == b))]
+    :input => [inputs.get(inputs_read) else 0]
+    else => []
+  }
+
+  Work {
+    data: data[..data.size - op.takes] + left,
+    memory: if op is :store and given < memory.size {
+      memory.with_item_at(given, b)
+    } else {
+      memory
+    },
+    inputs_read: inputs_read + Int(op is :input),
+    movements: match op {
+      :lower => movements + [:lower]
+      :raise => movements + [:raise]
+      :move => movements + [:move(a, b)]
+      else => movements
+    },
+  }
+}
+
+pub proof fn stays_stopped(image: [u8], inputs: [i16], steps: Int, more: Int) {
+  require 0 <= steps <= more
+
+  spec state = state_after(image, inputs, steps)
+  claim if state.status is not :running { state_after(image, inputs, more) == state }
+}
