@@ -4,6 +4,8 @@ import ./image
 import ./instructions { Instruction, data_stack_size, return_stack_size }
 import ./malformed { Malformed, Problem }
 
+part proofs/stacks
+
 // What a routine does to the data stack. `leaves` is none if the routine never returns.
 pub data Effect { takes: Int, leaves: Int? }
 
@@ -31,6 +33,7 @@ pub type Stacks { sites: List<Site>, routines: List<Routine> = [] }
 
 pub fn analyze(code: [Instruction]) -> Stacks fails Malformed {
   require not code.is_empty()
+  claim if succeeds { result.describes(code) }
 
   var stacks = Stacks { sites: List.filled(code.size, unreached) }
   _ = stacks.walk_routine(code, 0, 0)
@@ -73,35 +76,80 @@ fn Stacks.routine_at(self, index: Int) -> read Routine { @routines[@site(index).
 // led here.
 fn Stacks.walk_routine(edit self, code: [Instruction], entry: Int, nesting: Int) -> u16
     fails Malformed {
+  proved require @is_under_way(code) and not @is_reached(entry)
+  claim if succeeds {
+    @is_under_way(code)
+      and @extends(old self, old @routines.size)
+      and @has_site(entry, old @routines.size, 0, 0)
+      and @is_settled_since(code, old self, [])
+  }
+
   number = u16(@routines.size)
   @routines.push(Routine { entry: u16(entry) })
   @sites[entry] = Site { routine: number, data: 0, stashed: 0 }
 
   var pending: List<Int> = [entry]
   while pending.pop() is some(start) {
+    invariant @is_walking(code, number) and @extends(old self, number)
+    invariant @has_site(entry, number, 0, 0)
+    invariant every index in pending { @is_in(index, number) }
+    invariant @is_settled_since(code, old self, pending)
+
+    spec at_start = self
     index = walk_straight(code, start, edit @sites, edit @routines[number])
-    instruction = code[index]
-    after = match instruction.op {
-      :halt => continue
-      :ret => {
-        @note_return(code, index)
-        continue
-      }
-      :call => @after_call(code, index, nesting) else continue
-      else => @after_plain(code, index)
-    }
+    prove @is_walking(code, number)
+    proof stays_settled(code, at_start, self, number)
+    prove every passed in start..index { @is_settled(code, passed) }
+    prove @is_settled_since(code, old self, pending + [index])
 
-    if instruction.op.is_jump() and @arrive(code, instruction.operand, after) {
-      pending.push(instruction.operand)
-    }
+    spec at_index = self
+    @visit(code, index, nesting, edit pending)
+    proof stays_settled(code, at_index, self, number)
+  }
 
-    if instruction.op is :jump { continue }
+  spec at_end = self
+  @routines[number].is_finished = true
+  proof stays_settled(code, at_end, self, number)
+  number
+}
+
+// Follows one instruction to all that can come next, and adds those that are new to `pending`.
+fn Stacks.visit(edit self, code: [Instruction], index: Int, nesting: Int, edit pending: List<Int>)
+    fails Malformed {
+  proved require @is_reached(index) and @is_walking(code, @sites[index].routine)
+  spec number = (old @sites)[index].routine
+  claim if succeeds { @is_walking(code, number) and @extends(old self, number) }
+  claim if succeeds {
+    @is_settled(code, index) and @is_settled_since(code, old self, pending)
+  }
+
+  claim if succeeds {
+    every each in old pending { pending.has(each) }
+  }
+
+  claim if succeeds {
+    every each in pending { (old pending).has(each) or @is_in(each, number) }
+  }
+
+  instruction = code[index]
+  after = match instruction.op {
+    :halt => return
+    :ret => return @note_return(code, index)
+    :call => @after_call(code, index, nesting) else return
+    else => @after_plain(code, index)
+  }
+
+  spec noted = self
+  if instruction.op.is_jump() and @arrive(code, instruction.operand, after) {
+    pending.push(instruction.operand)
+  }
+
+  if instruction.op is not :jump {
     if index + 1 == code.size { fail fault(code, index, :runs_off_end) }
     if @arrive(code, index + 1, after) { pending.push(index + 1) }
   }
 
-  @routines[number].is_finished = true
-  number
+  proof stays_settled(code, noted, self, number)
 }
 
 // Most of the work, in a tight loop: goes through instructions that lead straight on to code that's
@@ -113,6 +161,12 @@ fn walk_straight(
   edit routine: Routine,
 ) -> Int {
   require sites.size == code.size
+  claim is_straight_walk(code, old sites, sites, start, result, -routine.takes, routine.data_peak)
+  claim routine == Routine { ..old routine, takes: routine.takes, data_peak: routine.data_peak }
+  claim old routine.takes
+    <= routine.takes
+    <= max(old routine.takes, if sites[start].routine == 0 { 0 } else { 32 })
+  claim old routine.data_peak <= routine.data_peak <= max(old routine.data_peak, 32)
 
   site = sites[start].if_reached() else panic("a path got here")
   floor = if site.routine == 0 { 0 } else { -data_stack_size }
@@ -121,6 +175,11 @@ fn walk_straight(
   var lowest = -Int(routine.takes)
   var highest = Int(routine.data_peak)
   while index + 1 < code.size {
+    invariant is_straight_walk(code, old sites, sites, start, index, lowest, highest)
+    invariant data == sites[index].data
+    invariant min(-routine.takes, floor) <= lowest <= -routine.takes
+    invariant routine.data_peak <= highest <= max(routine.data_peak, 32)
+
     op = code[index].op
     low = data - op.takes
     high = low + op.leaves
@@ -165,6 +224,25 @@ fn Stacks.after_plain(edit self, code: [Instruction], index: Int) -> Site fails 
 // Returns none if the callee never returns.
 fn Stacks.after_call(edit self, code: [Instruction], index: Int, nesting: Int) -> Site?
     fails Malformed {
+  proved require @is_reached(index) and @is_walking(code, @sites[index].routine)
+  spec caller = (old @sites)[index]
+  claim if succeeds {
+    @is_walking(code, caller.routine) and @extends(old self, caller.routine)
+  }
+
+  claim if succeeds { @is_settled_since(code, old self, []) }
+  claim if succeeds {
+    @callee(code[index].operand) is some(callee)
+      and @routines[caller.routine].covers_call(caller, callee)
+      and match callee.data_change {
+        none => result is none
+        some(change) => result is some(next)
+          and next.routine == caller.routine
+          and next.stashed == caller.stashed
+          and next.data == caller.data + change
+      }
+  }
+
   entry = code[index].operand
   if @sites[entry].if_reached() is none {
     // This also keeps a long chain of calls from overflowing the shrinker's own stack.
@@ -178,6 +256,7 @@ fn Stacks.after_call(edit self, code: [Instruction], index: Int, nesting: Int) -
   if not is_finished { fail fault(code, index, :recursion) }
 
   site = @site(index)
+  spec walked = self
   @note_extremes(
     code,
     index,
@@ -185,6 +264,7 @@ fn Stacks.after_call(edit self, code: [Instruction], index: Int, nesting: Int) -
     site.data + data_peak,
     site.stashed + 1 + return_peak,
   )
+  proof stays_settled(code, walked, self, caller.routine)
   Site { ..site, data: i8(site.data + try data_change) }
 }
 
