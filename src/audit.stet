@@ -6,6 +6,7 @@
 // its calls, and find the original code again, with every jump and call going where it went.
 import ./image
 import ./instructions { Instruction, return_stack_size, size_for_opcode }
+import ./machine
 import ./stacks { Stacks }
 
 // The shrunken image, as it was decoded and analyzed for the audit.
@@ -14,8 +15,11 @@ pub data Passed { code: List<Instruction>, depths: Stacks }
 // `first_added` is the index of the first instruction of the added subroutines. A wrong one can't
 // get a bad image through.
 pub fn audit(original: [u8], shrunk: [u8], first_added: Size) -> Passed? {
+  claim if result is not none { machine.never_faults(shrunk) }
+
   code = image.decode(shrunk) catch _ { return none }
   depths = stacks.analyze(code) catch _ { return none }
+  proof stacks.rules_out_faults(shrunk, code, depths)
   if first_added > code.size or not pastes_back(original, code, first_added) { return none }
   Passed { code, depths }
 }

@@ -1,6 +1,9 @@
 // Converts between an image's bytes and its instructions.
 import ./instructions { Instruction, Op, has_targets_inside, max_image_size, size_for_opcode }
+import ./machine { State }
 import ./malformed { Malformed }
+
+part proofs/image
 
 // The instructions lie end to end and fill the image, and each jump or call holds the address at
 // which its target starts.
@@ -21,7 +24,7 @@ spec fn written_operand(code: [Instruction], instruction: Instruction) -> Int {
   }
 }
 
-spec fn is_written_at(bytes: [u8], address: Int, op: Op, operand: Int) -> Bool {
+pub spec fn is_written_at(bytes: [u8], address: Int, op: Op, operand: Int) -> Bool {
   0 <= address
     and address + op.size() <= bytes.size
     and bytes[address] == op.opcode
@@ -34,7 +37,7 @@ spec fn is_written_at(bytes: [u8], address: Int, op: Op, operand: Int) -> Bool {
 
 pub fn decode(bytes: [u8]) -> List<Instruction> fails Malformed {
   claim never panics
-  claim if succeeds { is_image_of(bytes, result) }
+  claim if succeeds { is_image_of(bytes, result) and bytes.size <= 65_535 }
 
   if bytes.is_empty() { fail Malformed { address: 0, problem: :empty } }
   if bytes.size > max_image_size {

@@ -17,6 +17,15 @@ pub spec data Work {
 // `saved` is the return stack.
 pub spec data State { status: Status, address: u16, saved: List<u16>, work: Work }
 
+// Any input, and any number of steps.
+pub spec data Run { inputs: List<i16>, steps: Int }
+
+pub spec fn never_faults(image: [u8]) -> Bool {
+  every run: Run {
+    state_after(image, run.inputs, run.steps).status is not :faulted
+  }
+}
+
 pub spec fn state_after(image: [u8], inputs: [i16], steps: Int) -> State {
   if steps > 0 {
     return step(image, inputs, state_after(image, inputs, steps - 1))

@@ -2,6 +2,7 @@
 import ./audit
 import ./image
 import ./instructions { Instruction }
+import ./machine
 import ./malformed { Malformed }
 import ./search { Search }
 import ./stacks { Effect, Stacks }
@@ -22,7 +23,11 @@ pub data Shrunk {
 }
 
 pub fn shrink(original: [u8]) -> Shrunk fails Malformed {
-  // Both of these hold because the answer is checked on every call.
+  // An image that could fault on any input is refused.
+  claim if succeeds { machine.never_faults(original) }
+
+  // The rest hold because the answer is checked on every call.
+  claim if succeeds { machine.never_faults(result.image) }
   claim if succeeds {
     audit.is_faithful(original, result.image, result.first_added)
   }
@@ -31,6 +36,7 @@ pub fn shrink(original: [u8]) -> Shrunk fails Malformed {
 
   decoded = image.decode(original)
   before = stacks.analyze(decoded)
+  proof stacks.rules_out_faults(original, decoded, before)
   return_depth_before = before.return_depth()
   Outlined { code, first_added, rounds } = outline_repeatedly(decoded, before)
   bytes = image.encode(code)

@@ -1,10 +1,11 @@
 // Works out how deep both stacks are at each instruction, on every path, and refuses code that
 // could break either. The main routine starts at 0, and any other at the target of a call.
-import ./image
+import ./image { address_of, index_at, is_image_of }
 import ./instructions { Instruction, data_stack_size, return_stack_size }
+import ./machine { State }
 import ./malformed { Malformed, Problem }
 
-part proofs/stacks
+part proofs/stacks, proofs/faults
 
 // What a routine does to the data stack. `leaves` is none if the routine never returns.
 pub data Effect { takes: Int, leaves: Int? }
