@@ -26,6 +26,22 @@ pub spec fn never_faults(image: [u8]) -> Bool {
   }
 }
 
+// Whatever the input, and however long the shrunken image has run, it has done just what the
+// original had at some point, and has stopped only if that had. It never falls far behind, so it
+// goes on to do all that the original does.
+pub spec fn acts_like(shrunk: [u8], original: [u8]) -> Bool {
+  every run: Run { keeps_up(shrunk, original, run) }
+}
+
+// One step of the original can gain 8 returns and 8 calls.
+pub spec fn keeps_up(shrunk: [u8], original: [u8], run: Run) -> Bool {
+  state = state_after(shrunk, run.inputs, run.steps)
+  run.steps < 0 or any steps in run.steps / 17..=run.steps {
+    expected = state_after(original, run.inputs, steps)
+    state.status == expected.status and state.work == expected.work
+  }
+}
+
 pub spec fn state_after(image: [u8], inputs: [i16], steps: Int) -> State {
   if steps > 0 {
     return step(image, inputs, state_after(image, inputs, steps - 1))
@@ -161,4 +177,9 @@ pub proof fn stays_stopped(image: [u8], inputs: [i16], steps: Int, more: Int) {
 
   spec state = state_after(image, inputs, steps)
   claim if state.status is not :running { state_after(image, inputs, more) == state }
+}
+
+pub proof fn has_not_faulted(image: [u8], run: Run) {
+  require never_faults(image)
+  claim state_after(image, run.inputs, run.steps).status is not :faulted
 }
