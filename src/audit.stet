@@ -31,8 +31,8 @@ pub fn is_faithful(original: [u8], shrunk: [u8], first_added: Size) -> Bool {
 // A jump or a call at `address` in the original, which has to lead to where `target` is pasted.
 type Link { address: u16, target: u16 }
 
-// Where a body was pasted. Until it has been, `size` is 0.
-type Pasted { address: u16 = 0, size: u16 = 0 }
+// Where a body was pasted, and inside how many calls. Until it has been, `nesting` is 0.
+type Pasted { address: u16 = 0, size: u16 = 0, nesting: u8 = 0 }
 
 // Nothing is really pasted: each instruction is compared with the original at the address where it
 // would go. `places` has that address for each, or for one in a subroutine, the latest.
@@ -94,6 +94,8 @@ fn Paster.paste(
     address += op.size()
   }
 
+  if index == entry { return none }
+
   // A jump can go to a body's end, but not to the end of the image.
   last_target = if nesting == 0 { index - 1 } else { index }
   for jump in @jumps[first_jump..] {
@@ -104,7 +106,8 @@ fn Paster.paste(
   address
 }
 
-// A body with no jumps comes to the same bytes wherever it goes, so it's only walked once.
+// A body with no jumps comes to the same bytes wherever it goes, so it's only walked again if it's
+// nested more deeply than it has been.
 inline fn Paster.paste_body(
   edit self,
   original: [u8],
@@ -113,8 +116,8 @@ inline fn Paster.paste_body(
   start: Size,
   nesting: Int,
 ) -> Size? {
-  Pasted { address, size } = @jumpless_bodies[entry - @first_added]
-  if size > 0 {
+  Pasted { address, size, nesting: deepest } = @jumpless_bodies[entry - @first_added]
+  if nesting <= deepest {
     is_same = original[start..].starts_with(original[address..address + size])
     return if is_same { start + size } else { none }
   }
@@ -122,7 +125,11 @@ inline fn Paster.paste_body(
   jumps_before = @jumps_seen
   end = try @paste(original, code, entry, start, nesting)
   if @jumps_seen == jumps_before {
-    @jumpless_bodies[entry - @first_added] = Pasted { address: u16(start), size: u16(end - start) }
+    @jumpless_bodies[entry - @first_added] = Pasted {
+      address: u16(start),
+      size: u16(end - start),
+      nesting: u8(nesting),
+    }
   }
 
   end

@@ -6,7 +6,10 @@ import ./shrink { Shrunk, shrink }
 // In `shrunk`, the added subroutines start at the label "new".
 fn accepts(original: Str, shrunk: Str) -> Bool {
   first_added = assemble("{shrunk} jump=new").last()?.operand else panic("it ends with the jump")
-  is_faithful(image.encode(assemble(original)), image.encode(assemble(shrunk)), first_added)
+  (before, after) = (image.encode(assemble(original)), image.encode(assemble(shrunk)))
+  verdict = is_faithful(before, after, first_added)
+  expect verdict == plain.is_faithful(before, after, first_added)
+  verdict
 }
 
 test "it accepts nested subroutines, with jumps and calls in them" {
@@ -77,4 +80,23 @@ test "it agrees with really pasting the subroutines back" (seed: u64) {
     victim[rng.below(victim.size)] ^= u8(1 << rng.below(8))
     expect is_faithful(before, after, first_added) == plain.is_faithful(before, after, first_added)
   }
+}
+
+// The main routine halts, so the analysis has nothing to say about these calls.
+test "it rejects bodies nested nine deep, even if it has seen the innermost before" {
+  depth = each(8, 9)
+  var shrunk = "call=new halt call=f{depth} new: f1: lower ret"
+  for n in 2..=depth { shrunk.add(" f{n}: call=f{n - 1} ret") }
+  expect accepts("lower halt lower", shrunk) == (depth == 8)
+}
+
+test "it rejects an empty subroutine, which could hold the cutter up for any length of time" {
+  expect not accepts("lower halt", "call=new lower halt new: ret")
+}
+
+test "only an unreachable subroutine may start inside another, and its jumps still count" {
+  shrunk = "call=new halt new: call=tail tail: input jump_if_zero=tail ret"
+  expect not accepts("a: input jump_if_zero=a b: input jump_if_zero=b halt", shrunk)
+  expect accepts("halt a: input jump_if_zero=a b: input jump_if_zero=b halt", "halt {shrunk}")
+  expect not accepts("halt a: input jump_if_zero=a input jump_if_zero=a halt", "halt {shrunk}")
 }

@@ -33,7 +33,7 @@ fn paste(
   nesting: Int,
   edit pasted: List<Instruction>,
 ) -> List<Int>? {
-  if nesting > return_stack_size or pasted.size > u16.max_value() { return none }
+  if nesting > return_stack_size or start == end or pasted.size > u16.max_value() { return none }
 
   var places = List<Int>()
   for instruction in code[start..end] {
