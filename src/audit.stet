@@ -7,7 +7,10 @@
 import ./image
 import ./instructions { Instruction, return_stack_size, size_for_opcode }
 import ./machine
+import ./pasting { Body, Pasting, keeps_movements, next_return, outermost }
 import ./stacks { Stacks }
+
+part proofs/audit
 
 // The shrunken image, as it was decoded and analyzed for the audit.
 pub data Passed { code: List<Instruction>, depths: Stacks }
@@ -16,11 +19,21 @@ pub data Passed { code: List<Instruction>, depths: Stacks }
 // get a bad image through.
 pub fn audit(original: [u8], shrunk: [u8], first_added: Size) -> Passed? {
   claim if result is not none { machine.never_faults(shrunk) }
+  claim if result is not none and machine.never_faults(original) {
+    machine.acts_like(shrunk, original)
+  }
+
+  // Pasting gives the original again, with every jump and call going where it went.
+  claim if result is some(passed) {
+    image.is_image_of(shrunk, passed.code)
+      and Pasting { original, code: passed.code, first_added }.gives_original()
+  }
 
   code = image.decode(shrunk) catch _ { return none }
   depths = stacks.analyze(code) catch _ { return none }
   proof stacks.rules_out_faults(shrunk, code, depths)
   if first_added > code.size or not pastes_back(original, code, first_added) { return none }
+  proof keeps_movements(Pasting { original, code, first_added }, shrunk, depths)
   Passed { code, depths }
 }
 
@@ -35,10 +48,10 @@ type Link { address: u16, target: u16 }
 type Pasted { address: u16 = 0, size: u16 = 0, nesting: u8 = 0 }
 
 // Nothing is really pasted: each instruction is compared with the original at the address where it
-// would go. `places` has that address for each, or for one in a subroutine, the latest.
+// would go. `places` is a stack of those addresses, for each body that's under way.
 type Paster {
   first_added: Size,
-  places: List<u16>,
+  places: List<u16> = [],
   jumps: List<Link> = [],
   calls: List<Link> = [],
   jumps_seen: Int = 0,
@@ -46,16 +59,20 @@ type Paster {
 }
 
 fn pastes_back(original: [u8], code: [Instruction], first_added: Size) -> Bool {
+  require first_added <= code.size
+  spec pasting = Pasting { original, code, first_added }
+  claim if result { pasting.gives_original() }
+
   if original.size > u16.max_value() { return false }
 
   var paster = Paster {
     first_added,
-    places: List.filled(code.size + 1, u16(0)),
     jumpless_bodies: List.filled(code.size - first_added, Pasted {}),
   }
 
+  paster.places.reserve_exact(code.size + 1)
   paster.paste(original, code, 0, 0, 0) == original.size
-    and paster.calls.all(call => paster.is_linked(original, call))
+    and are_linked_at(original, paster.calls, 0, paster.places)
 }
 
 // Pastes the instructions from `entry` on at `start`, with the bodies of the added subroutines in
@@ -67,20 +84,42 @@ fn Paster.paste(
   code: [Instruction],
   entry: Size,
   start: Size,
-  nesting: Int,
+  nesting: Size,
 ) -> Size? {
+  proved require @is_sound(Pasting { original, code, first_added: @first_added })
+  spec pasting = Pasting { original, code, first_added: old @first_added }
+  spec body = Body { entry, start, nesting }
+  claim if result is some(reached) { @has_pasted(old self, pasting, body, reached) }
+  claim if result is not none {
+    adds_places(pasting, body, old @places, @places, entry, pasting.end(body) + 1)
+  }
+
   if nesting > return_stack_size { return none }
 
-  (first_jump, end) = (@jumps.size, if nesting == 0 { @first_added } else { code.size })
+  (first_place, first_jump) = (@places.size, @jumps.size)
+  end = if nesting == 0 { @first_added } else { code.size }
   var index = entry, address = start
   loop {
-    (index, address) = try match_plain(original, code[..end], index, address, edit @places)
+    invariant @has_walked(old self, pasting, body, index) and address == pasting.place(body, index)
+    invariant adds_places(pasting, body, old @places, @places, entry, index)
+
+    (index, address) = try match_plain(
+      original,
+      code[..end],
+      index,
+      address,
+      edit @places,
+      proof_only((pasting, body)),
+    )
+    prove @has_walked(old self, pasting, body, index)
+    prove adds_places(pasting, body, old @places, @places, entry, index + 1)
     if index == end {
       if nesting == 0 { break } else { return none }
     }
 
     Instruction { op, operand } = code[index]
     if op is :ret and nesting > 0 { break }
+    prove index < pasting.end(body)
     index += 1
     if op is :call and operand >= @first_added {
       address = try @paste_body(original, code, operand, address, nesting + 1)
@@ -88,20 +127,21 @@ fn Paster.paste(
     }
 
     if address + op.size() > original.size or original[address] != op.opcode { return none }
-    @jumps_seen += Int(op.is_jump())
     link = Link { address: u16(address), target: operand }
+    spec unnoted = self
+    @jumps_seen += Int(op.is_jump())
     if op is :call { @calls.push(link) } else if op.is_jump() { @jumps.push(link) }
+    proof notes_link(pasting, body, old self, unnoted, self, index - 1, link)
     address += op.size()
   }
 
   if index == entry { return none }
+  prove index == pasting.end(body)
 
   // A jump can go to a body's end, but not to the end of the image.
-  last_target = if nesting == 0 { index - 1 } else { index }
-  for jump in @jumps[first_jump..] {
-    if not entry <= jump.target <= last_target or not @is_linked(original, jump) { return none }
-  }
-
+  landings = @places[first_place..@places.size - Int(nesting == 0)]
+  if not are_linked_at(original, @jumps[first_jump..], entry, landings) { return none }
+  prove are_jumps_right(pasting, body, @jumps[first_jump..])
   @jumps.truncate(first_jump)
   address
 }
@@ -114,16 +154,25 @@ inline fn Paster.paste_body(
   code: [Instruction],
   entry: Size,
   start: Size,
-  nesting: Int,
+  nesting: Size,
 ) -> Size? {
-  Pasted { address, size, nesting: deepest } = @jumpless_bodies[entry - @first_added]
-  if nesting <= deepest {
-    is_same = original[start..].starts_with(original[address..address + size])
-    return if is_same { start + size } else { none }
+  proved require nesting > 0 and @is_sound(Pasting { original, code, first_added: @first_added })
+  spec pasting = Pasting { original, code, first_added: old @first_added }
+  spec body = Body { entry, start, nesting }
+  claim if result is some(reached) {
+    @has_pasted(old self, pasting, body, reached) and @places == old @places
   }
 
-  jumps_before = @jumps_seen
+  known = @jumpless_bodies[entry - @first_added]
+  if nesting <= known.nesting {
+    if not original[start..].starts_with(original[known.address..][..known.size]) { return none }
+    proof reuses(pasting, body, known, @are_calls_right(pasting))
+    return start + known.size
+  }
+
+  (first_place, jumps_before) = (@places.size, @jumps_seen)
   end = try @paste(original, code, entry, start, nesting)
+  @places.truncate(first_place)
   if @jumps_seen == jumps_before {
     @jumpless_bodies[entry - @first_added] = Pasted {
       address: u16(start),
@@ -135,8 +184,15 @@ inline fn Paster.paste_body(
   end
 }
 
-fn Paster.is_linked(self, original: [u8], link: Link) -> Bool {
-  original.load_le16(link.address + 1) == @places[link.target]
+// `places` has those of the instructions from `entry` on.
+fn are_linked_at(original: [u8], links: [Link], entry: Size, places: [u16]) -> Bool {
+  claim if result {
+    every link in links {
+      places.get(link.target - entry) is some(place) and leads_to(original, link, place)
+    }
+  }
+
+  links.all(link => places.get(link.target - entry) == original.load_le16(link.address + 1))
 }
 
 // Matches plain instructions, and returns the index and address of the first other one, or of the
@@ -146,15 +202,35 @@ inline fn match_plain(
   code: [Instruction],
   first: Size,
   start: Size,
-  edit places: [u16],
+  edit places: List<u16>,
+  within_body: ProofOnly<(Pasting, Body)>,
 ) -> (Size, Size)? {
+  spec pasting = within_body.0
+  spec body = within_body.1
+  proved require original == pasting.original and code.is_prefix_of(pasting.code)
+  proved require body.nesting <= 8 and body.entry <= first and start == pasting.place(body, first)
+  claim if result is some((end, reached)) {
+    end <= code.size
+      and (end == code.size or not code[end].op.is_plain())
+      and are_plain_copies(pasting, body, first, end)
+      and reached == pasting.place(body, end)
+      and adds_places(pasting, body, old places, places, first, end + 1)
+  }
+
   var index = first, address = start
   loop {
-    places[index] = u16(address)
+    invariant are_plain_copies(pasting, body, first, index)
+    invariant address == pasting.place(body, index)
+    invariant adds_places(pasting, body, old places, places, first, index)
+
+    places.push(u16(address))
     if index == code.size or not code[index].op.is_plain() { return (index, address) }
 
     Instruction { op, operand } = code[index]
     size = size_for_opcode(op.opcode)
+    prove size == op.size() by { cases op }
+    prove pasting.code[index] == code[index]
+    prove pasting.place(body, index + 1) == address + size
     if address + size > original.size { return none }
 
     // A byte that the operand doesn't have is read from within the instruction and ignored, which

@@ -28,6 +28,7 @@ pub fn shrink(original: [u8]) -> Shrunk fails Malformed {
 
   // The rest hold because the answer is checked on every call.
   claim if succeeds { machine.never_faults(result.image) }
+  claim if succeeds { machine.acts_like(result.image, original) }
   claim if succeeds {
     audit.is_faithful(original, result.image, result.first_added)
   }
