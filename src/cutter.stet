@@ -2,7 +2,7 @@
 // return addresses and stashed numbers on one stack. It shares no reasoning with the shrinker, so
 // it can judge the shrinker's work.
 import ./instructions { Op, data_stack_size, return_stack_size }
-import ./machine { State, Work, is_outcome_of, is_stop_of, state_after }
+import ./machine { Run, State, Work, is_outcome_of, is_stop_of, state_after }
 
 // A move is in millimeters, from wherever the blade is.
 pub type Movement = lower | raise | move(i16, i16)
@@ -51,11 +51,35 @@ pub fn run(image: [u8], inputs: [i16], max_steps: Size) -> Outcome {
   for steps in 0..max_steps {
     invariant end.status is :faulted or cutter.state() == state_after(image, inputs, steps)
 
-    proof machine.stays_stopped(image, inputs, steps + 1, max_steps)
+    proof machine.goes_forward(image, inputs, steps + 1, max_steps)
     cutter.step(image, inputs) catch stop { return Outcome { movements: cutter.movements, stop } }
   }
 
   Outcome { movements: cutter.movements, stop: :out_of_steps }
+}
+
+// `shrink` claims all that this requires. So whatever the input, the simulation never shows a
+// movement that's lost, one that's added, a different ending or a stack that overflows.
+pub proof fn cuts_the_same(original: [u8], shrunk: [u8], inputs: [i16], steps: u32) {
+  require machine.acts_like(shrunk, original)
+  require machine.never_faults(original), machine.never_faults(shrunk)
+  claim if run(original, inputs, steps) returns expected
+      and run(shrunk, inputs, steps) returns cut {
+    cut.movements.is_prefix_of(expected.movements)
+      and (cut.stop is :out_of_steps or cut == expected)
+      and cut.stop is :halted | :out_of_input | :out_of_steps
+  }
+
+  claim if run(original, inputs, steps) returns expected
+      and run(shrunk, inputs, 17 * steps) returns cut {
+    expected.movements.is_prefix_of(cut.movements)
+      and (expected.stop is :out_of_steps or cut == expected)
+  }
+
+  machine.has_not_faulted(original, Run { inputs, steps })
+  machine.has_not_faulted(shrunk, Run { inputs, steps })
+  machine.has_not_faulted(shrunk, Run { inputs, steps: 17 * steps })
+  machine.is_never_ahead_or_far_behind(shrunk, original, inputs, steps)
 }
 
 spec fn Cutter.state(self) -> State {

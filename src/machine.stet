@@ -172,11 +172,40 @@ pub spec fn worked(work: Work, op: Op, given: u16, inputs: [i16]) -> Work {
   }
 }
 
-pub proof fn stays_stopped(image: [u8], inputs: [i16], steps: Int, more: Int) {
-  require 0 <= steps <= more
+// The later state has all the movements of the earlier, and no more if that had stopped.
+pub spec fn leads_up_to(earlier: State, later: State) -> Bool {
+  earlier.work.movements.is_prefix_of(later.work.movements)
+    and (earlier.status is :running
+      or (later.status == earlier.status and later.work == earlier.work))
+}
 
-  spec state = state_after(image, inputs, steps)
-  claim if state.status is not :running { state_after(image, inputs, more) == state }
+pub proof fn goes_forward(image: [u8], inputs: [i16], steps: Int, more: Int) {
+  require 0 <= steps <= more
+  claim leads_up_to(state_after(image, inputs, steps), state_after(image, inputs, more))
+
+  if more > steps { goes_forward(image, inputs, steps, more - 1) }
+}
+
+pub proof fn is_never_ahead_or_far_behind(shrunk: [u8], original: [u8], inputs: [i16], steps: Int) {
+  require acts_like(shrunk, original), steps >= 0
+
+  spec expected = state_after(original, inputs, steps)
+  claim leads_up_to(state_after(shrunk, inputs, steps), expected)
+  claim leads_up_to(expected, state_after(shrunk, inputs, 17 * steps))
+
+  prove keeps_up(shrunk, original, Run { inputs, steps })
+  prove keeps_up(shrunk, original, Run { inputs, steps: 17 * steps })
+  prove every fewer in 0..=steps {
+    leads_up_to(state_after(original, inputs, fewer), expected)
+  } by {
+    goes_forward(original, inputs, fewer, steps)
+  }
+
+  prove every more in steps..=17 * steps {
+    leads_up_to(expected, state_after(original, inputs, more))
+  } by {
+    goes_forward(original, inputs, steps, more)
+  }
 }
 
 pub proof fn has_not_faulted(image: [u8], run: Run) {

@@ -5,6 +5,7 @@ import system
 import ./cutter
 import ./image
 import ./instructions { max_image_size }
+import ./machine
 import ./malformed { Malformed }
 import ./report
 import ./sample
@@ -61,8 +62,9 @@ fn shrink_file(file: Path, output: Path) -> u8 {
   claim never uses files except [files.read, io.save]
   claim before io.save(path, saved) {
     path == output and any io.read(from, _) returned bytes {
-      from == file
-        and any shrink.shrink(given) returned made { given == bytes and saved == made.image }
+      from == file and any shrink.shrink(given) returned made {
+        given == bytes and saved == made.image and machine.acts_like(saved, bytes)
+      }
     }
   }
 
