@@ -44,21 +44,62 @@ pub fn best_saving(code: [Instruction]) -> Int {
     for first in starts {
       twins = starts.filter(start => start >= first and is_same_run(code, first, start, length))
       if twins.size < 2 { continue }
-
-      var calls = 0, free_from = 0
-      for start in twins {
-        if start >= free_from and is_safe_to_outline(code, states, start, start + length) {
-          calls += 1
-          free_from = start + length
-        }
-      }
-
-      size = code[first..first + length].sum(instruction => 1 + instruction.op.operand.size)
-      best = max(best, calls * size - (calls * 3 + size + 1))
+      best = max(
+        best,
+        saving_of(
+          code,
+          twins,
+          length,
+          start => is_safe_to_outline(code, states, start, start + length),
+        ),
+      )
     }
   }
 
   best
+}
+
+// Whether outlining some safe run would save more than `saving`. This is quick enough for large
+// code, as it only compares two runs if they were the same without their last instructions.
+pub fn can_save_more(code: [Instruction], states: States, saving: Int) -> Bool {
+  var pending: List<(Int, List<Int>)> = [(1, indexes(0, code.size))]
+  while pending.pop() is some((length, starts)) {
+    by_last = starts.filter(start => start + length <= code.size).group_by(start => {
+      Instruction { op, operand } = code[start + length - 1]
+      (op.opcode, Int(operand) - if op is :jump | :jump_if_zero | :count_down { start } else { 0 })
+    })
+
+    for _, twins in by_last {
+      if twins.size < 2 { continue }
+      if saving_of(code, twins, length, _ => true) > saving
+          and saving_of(
+            code,
+            twins,
+            length,
+            start => is_safe_to_outline(code, states, start, start + length),
+          ) > saving {
+        return true
+      }
+
+      pending.push((length + 1, twins))
+    }
+  }
+
+  false
+}
+
+// What it saves to call the run in place of each copy that's allowed, and doesn't overlap the last.
+pub fn saving_of(code: [Instruction], starts: [Int], length: Int, allows: fn(Int) -> Bool) -> Int {
+  var calls = 0, free_from = 0
+  for start in starts {
+    if start >= free_from and allows(start) {
+      calls += 1
+      free_from = start + length
+    }
+  }
+
+  size = code[starts[0]..starts[0] + length].sum(instruction => 1 + instruction.op.operand.size)
+  calls * size - (calls * 3 + size + 1)
 }
 
 pub fn is_same_run(code: [Instruction], first: Int, second: Int, length: Int) -> Bool {
@@ -74,10 +115,13 @@ pub fn is_same_run(code: [Instruction], first: Int, second: Int, length: Int) ->
 }
 
 pub fn is_safe_to_outline(code: [Instruction], states: States, start: Int, end: Int) -> Bool {
-  is_entered_at_top(code, start, end)
-    and is_left_at_bottom(code, start, end)
-    and indexes(start, end + 1).all(index => states.any(((at, _)) => at == index))
-    and keeps_to_its_own_stash(code, states, start, end)
+  if not is_left_at_bottom(code, start, end) or not is_entered_at_top(code, start, end) {
+    return false
+  }
+
+  inside = Set.of(states.filter_map(state => if start <= state.0 <= end { state } else { none }))
+  indexes(start, end + 1).all(index => inside.any(((at, _)) => at == index))
+    and keeps_to_its_own_stash(code, inside, start, end)
     and has_room_for_a_call(states, start, end)
 }
 
