@@ -213,6 +213,27 @@ fn with_stray_exit(take code: List<Instruction>, edit rng: random.Rng) -> List<I
   code
 }
 
+// Returns code that still decodes, with one instruction replaced, moved or given another operand.
+pub fn mutated(take code: List<Instruction>, edit rng: random.Rng) -> List<Instruction> {
+  at = rng.below(code.size)
+  if rng.chance(0.2) {
+    code.swap(at, (at + 1) % code.size)
+    return code
+  }
+
+  op = if rng.chance(0.5) { code[at].op } else { Op.all[rng.below(Op.all.size)] }
+  operand = match op.operand {
+    :nothing => 0
+    :byte => rng.below(3)
+    :word => rng.below(3) * 256
+    :target if rng.chance(0.5) => (code[at].operand + rng.between(-2, 2)).floor_mod(code.size)
+    :target => rng.below(code.size)
+  }
+
+  code[at] = Instruction { op, operand: u16(operand) }
+  code
+}
+
 fn after_stashing(count: Int, code: [Instruction]) -> List<Instruction> {
   assemble("push_byte=1 stash ".repeat(count)) + code.map(instruction => {
     shift = if instruction.op.has_target() { 2 * count } else { 0 }

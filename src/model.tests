@@ -35,6 +35,84 @@ pub fn deepest_return_stack(states: States) -> Int {
   states.map(((_, stack)) => stack.size).max() else 0
 }
 
+// A routine that's under way, and how deep the data stack was when it began.
+type Frame { entry: Int, return_to: Int, data_at_entry: Int, stashed: Int = 0 }
+
+// Where a path has got to. The depth of the data stack counts from where the path began.
+type Visit { index: Int, data: Int, frame: Frame, callers: List<Frame> }
+
+// Follows every path from `entry`, until it halts, returns from there or `visit` refuses a step.
+// Returns false for that last. The code may be malformed, if `visit` refuses what can't go on.
+fn follow_paths(code: [Instruction], entry: Int, visit: fn(Visit) -> Bool) -> Bool {
+  first = Frame { entry, return_to: 0, data_at_entry: 0 }
+  var seen = Set<Visit>()
+  var pending: List<Visit> = [Visit { index: entry, data: 0, frame: first, callers: [] }]
+  while pending.pop() is some(now) {
+    if seen.has(now) { continue }
+    seen.add(now)
+    if not visit(now) { return false }
+
+    Instruction { op, operand } = code[now.index]
+    var next = Visit { ..now, index: now.index + 1, data: now.data - op.takes + op.leaves }
+    match op {
+      :halt => continue
+      :jump => next.index = operand
+      :jump_if_zero | :count_down => pending.push(Visit { ..next, index: operand })
+      :stash => next.frame.stashed += 1
+      :unstash => next.frame.stashed -= 1
+      :call => {
+        next.callers.push(now.frame)
+        next.frame = Frame { entry: operand, return_to: now.index + 1, data_at_entry: now.data }
+        next.index = operand
+      }
+      :ret => {
+        next.frame = next.callers.pop() else continue
+        next.index = now.frame.return_to
+      }
+      else => {}
+    }
+
+    pending.push(next)
+  }
+
+  true
+}
+
+// The rules for paths in NOTES.md. Recursion needs none of its own, as it overflows the stack.
+pub fn is_well_formed(code: [Instruction]) -> Bool {
+  var arrivals = Map<Int, (Int, Int, Int)>(), changes = Map<Int, Int>()
+  follow_paths(code, 0, now => {
+    Visit { index, data, frame, callers } = now
+    op = code.get(index)?.op else return false
+    change = data - frame.data_at_entry
+    arrival = (frame.entry, change, frame.stashed)
+    if arrivals.get_or_insert(index, arrival) != arrival { return false }
+    if not op.takes <= data <= 32 { return false }
+    if frame.stashed + callers.sum(caller => caller.stashed + 1) > 8 { return false }
+    match op {
+      :unstash | :peek | :count_down => frame.stashed > 0
+      :ret => frame.stashed == 0
+        and callers.size > 0
+        and changes.get_or_insert(frame.entry, change) == change
+      else => true
+    }
+  })
+}
+
+// How many of its caller's numbers a routine can reach, and how many it leaves in their place, if
+// it can return.
+pub fn takes_and_leaves(code: [Instruction], entry: Int) -> (Int, Int?) {
+  var takes = 0, change: Int? = none
+  _ = follow_paths(code, entry, now => {
+    op = code[now.index].op
+    takes = max(takes, op.takes - now.data)
+    if op is :ret and now.callers.is_empty() { change = now.data }
+    true
+  })
+
+  (takes, change.map(amount => takes + amount))
+}
+
 // Compares every safe run with every other, and returns the most that outlining one would save.
 pub fn best_saving(code: [Instruction]) -> Int {
   states = reachable_states(code)

@@ -1,6 +1,7 @@
 import random
 import ./cutter
-import ./helpers { assemble, random_inputs, wild_code }
+import ./helpers { assemble, mutated, random_inputs, tangled_code, wild_code }
+import ./model
 
 fn verdict(text: Str) -> Text {
   stacks = analyze(assemble(text)) catch e { return "{e.problem.name} at {e.address}" }
@@ -64,5 +65,46 @@ test "code that's accepted never faults on the cutter" (seed: u64) {
     _ = analyze(code) catch _ { continue }
     stop = cutter.run(image.encode(code), random_inputs(edit rng), 200).stop
     expect stop is :halted | :out_of_input | :out_of_steps
+  }
+}
+
+fn expect_model_verdict(code: [Instruction]) {
+  stacks = analyze(code) catch _ {
+    expect not model.is_well_formed(code)
+    return
+  }
+
+  expect model.is_well_formed(code)
+  expect stacks.return_depth() == model.deepest_return_stack(model.reachable_states(code))
+  for routine in stacks.routines {
+    Effect { takes, leaves } = stacks.effect(routine.entry)
+    expect (takes, leaves) == model.takes_and_leaves(code, routine.entry)
+  }
+}
+
+test "it refuses just what the model does, and finds the same depths and effects" (seed: u64) {
+  var rng = random.new(seed)
+  for _ in 0..100 { expect_model_verdict(wild_code(edit rng)) }
+
+  var code = tangled_code(edit rng)
+  for _ in 0..50 {
+    changed = mutated(code, edit rng)
+    expect_model_verdict(changed)
+    if model.is_well_formed(changed) { code = changed }
+  }
+}
+
+test "so it does for all code of four instructions, with one op of each kind" {
+  var choices = assemble("input drop stash unstash ret halt")
+  for target in 0..4 {
+    choices.append(
+      assemble("jump={target} jump_if_zero={target} count_down={target} call={target}")
+    )
+  }
+
+  for number in 0..choices.size.pow(4) {
+    expect_model_verdict(
+      List.filled_by(4, at => choices[number / choices.size.pow(at) % choices.size])
+    )
   }
 }
