@@ -1,8 +1,11 @@
 // These tests run the real main on a simulated machine.
+import random
 import server/scenarios {
   CommandResult, check_all_or_nothing, read_file_bytes, run_command, write_file,
 }
-import ./helpers { assemble }
+import ./helpers { assemble, patchy_code, tangled_code }
+import ./instructions { Instruction }
+import ./model
 
 fn with_tool(scene: fn()) { scenarios.run(main, autostart: false, scene) }
 
@@ -75,6 +78,61 @@ test "shrink writes the image, and reports what it saved" with scenarios {
     expect read_file_bytes("small")?.size == 24
     expect run_command("run small 1 2 3 4 5") == run_command("run big 1 2 3 4 5")
   })
+}
+
+fn model_depth(code: [Instruction]) -> Int {
+  model.deepest_return_stack(model.reachable_states(code))
+}
+
+fn figure(word: Str) -> Int? { word.replace(",", "").to_int() }
+
+// Works out what the report should say from the two files, by the model.
+fn expect_true_report(original: [Instruction]) {
+  big = image.encode(original)
+  write_file("big", big)
+  stdout = run_command("shrink big small").stdout
+  small = read_file_bytes("small") else panic("nothing was written")
+  code = image.decode(small)
+  expect stdout.contains("Original:      {big.size.with_commas()} byte")
+  expect stdout.contains("Shrunken:      {small.size.with_commas()} byte")
+  expect stdout.contains("Saved:         {(big.size - small.size).with_commas()} byte")
+  expect stdout.contains(
+    "{model_depth(code)} of 8 places at the deepest, and {model_depth(original)} before"
+  )
+
+  // The subroutines lie end to end, at the end of the image.
+  rows = stdout.lines().filter(line => line.starts_with("0x"))
+  expect rows.size == code.count(each => each.op is :ret) - original.count(each => each.op is :ret)
+  addresses = image.addresses(code)
+  var end = code.size, total = 0
+  for row in reverse rows {
+    [address, takes, leaves, size, copies, saved] =
+      row.words().list() else panic("a row has 6 columns")
+    entry = addresses.find_where(each => each == address[2..].parse_digits(16))
+      else panic("no such start")
+    expect code[entry..].find_where(each => each.op is :ret) == end - entry - 1
+    (expected_takes, expected_leaves) = model.takes_and_leaves(code, entry)
+    expect figure(takes) == expected_takes and figure(leaves) == expected_leaves
+
+    (some(bytes), some(calls)) = (figure(size), figure(copies)) else panic("these are numbers")
+    saving = calls * bytes - (calls * 3 + bytes + 1)
+    expect figure(saved) == saving
+    (end, total) = (entry, total + saving)
+  }
+
+  expect total == big.size - small.size
+}
+
+test "the report's figures are true of the files" (seed: u64) with scenarios {
+  with_tool(() => {
+    var rng = random.new(seed)
+    expect_true_report(tangled_code(edit rng))
+    expect_true_report(patchy_code(edit rng))
+  })
+}
+
+test "so they are for the sample" with scenarios {
+  with_tool(() => expect_true_report(sample.firmware(1, sample.default_styles)))
 }
 
 test "shrink says so if the image still doesn't fit, and writes it anyway" with scenarios {

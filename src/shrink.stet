@@ -34,6 +34,9 @@ pub fn shrink(original: [u8]) -> Shrunk fails Malformed {
   }
 
   claim if succeeds { result.image.size <= original.size }
+  claim if succeeds {
+    result.image.size == original.size - result.added.sum(each => each.round.saving)
+  }
 
   decoded = image.decode(original)
   before = stacks.analyze(decoded)
@@ -45,10 +48,15 @@ pub fn shrink(original: [u8]) -> Shrunk fails Malformed {
   passed =
     audit.audit(original, bytes, first_added) else panic("the shrunken image failed its audit")
   if bytes.size > original.size { panic("the image grew") }
+  added = describe_added(passed.code, passed.depths, first_added, rounds)
+  if bytes.size != original.size - added.sum(each => each.round.saving) {
+    panic("the rounds didn't save what the search expected")
+  }
+
   Shrunk {
     image: bytes,
     first_added,
-    added: describe_added(passed.code, passed.depths, first_added, rounds),
+    added,
     return_depth_before,
     return_depth_after: passed.depths.return_depth(),
   }
