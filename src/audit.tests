@@ -1,6 +1,7 @@
 import random
-import ./helpers { assemble, tangled_code }
+import ./helpers { assemble, mutated, patchy_code, tangled_code }
 import ./plain/audit as plain
+import ./sample
 import ./shrink { Shrunk, shrink }
 
 // In `shrunk`, the added subroutines start at the label "new".
@@ -99,4 +100,34 @@ test "only an unreachable subroutine may start inside another, and its jumps sti
   expect not accepts("a: input jump_if_zero=a b: input jump_if_zero=b halt", shrunk)
   expect accepts("halt a: input jump_if_zero=a b: input jump_if_zero=b halt", "halt {shrunk}")
   expect not accepts("halt a: input jump_if_zero=a input jump_if_zero=a halt", "halt {shrunk}")
+}
+
+// A flipped bit often stops at the decoder. These changes never do.
+fn expect_plain_verdicts(code: [Instruction], tries: Int, edit rng: random.Rng) {
+  Shrunk { image: shrunk, first_added, .. } = shrink(image.encode(code))
+  expect plain.is_faithful(image.encode(code), shrunk, first_added)
+  for _ in 0..tries {
+    var before = copy code, after = image.decode(shrunk), boundary = Int(first_added)
+    for _ in 0..rng.between(1, 2) {
+      match rng.below(5) {
+        0 => boundary = max(boundary + rng.between(-8, 8), 0)
+        1 | 2 => before = mutated(before, edit rng)
+        else => after = mutated(after, edit rng)
+      }
+    }
+
+    (big, small) = (image.encode(before), image.encode(after))
+    expect is_faithful(big, small, boundary) == plain.is_faithful(big, small, boundary)
+  }
+}
+
+test "so it does when whole instructions change, in small code and large" (seed: u64) {
+  var rng = random.new(seed)
+  expect_plain_verdicts(tangled_code(edit rng), 20, edit rng)
+  expect_plain_verdicts(patchy_code(edit rng), 10, edit rng)
+}
+
+test "so it does on the largest sample" {
+  var rng = random.new(1)
+  expect_plain_verdicts(sample.firmware(1, 30), 30, edit rng)
 }
