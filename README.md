@@ -16,7 +16,7 @@ The report has a row for each new subroutine: its address, what it takes from th
 
     The image fits the 8,192-byte ROM, with 4,937 bytes to spare.
 
-A run on 12 KB takes about 2.5 ms, of which about 0.7 ms is starting up and saving durably, and one on 60 KB takes about 15 ms. The most awkward image that was tried takes 2 s at the largest size, 65,535 bytes. `bench/load.py OLD NEW` times two builds, and checks that they write the same. `sample --styles 30` makes firmware that's too large to fit even when shrunk.
+A run on 12 KB takes about 2.5 ms, of which about 0.7 ms is starting up and saving durably, and one on 60 KB takes about 15 ms. The most awkward image that was tried has thousands of rounds, all of them ties. It takes 0.2 s at 12 KB, and about 5 s at the largest size, 65,535 bytes, since that time grows with the square of the size. `bench/load.py OLD NEW` times two builds, and checks that they write the same. `sample --styles 30` makes firmware that's too large to fit even when shrunk.
 
 | Exit code | Meaning |
 |-|-|

@@ -4,3 +4,9 @@ stet 55 sha384:26ddffcae810c9e652173bd82c143449b901fbec22662ef3d37be99e9c436ea6b
 limits src/main.stet
   may edit args
   only src/main may use files
+
+// This script runs the built program, in an empty folder.
+limits test/awkward.stet
+  may edit .
+  may run $PROGRAM shrink big.bin small.bin
+  only test/awkward may use files

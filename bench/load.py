@@ -106,6 +106,7 @@ def odd_images():
         "overlapping jumps": jumps + noise[len(jumps):],
         "a round for each pair": sum(runs + rng.sample(runs, len(runs)), []),
         "short stutters": sum((([PUSH_WORD] + word(n) + [DROP]) * 8 for n in range(size // 32)), []),
+        "shortest stutters": sum((([PUSH_WORD] + word(n) + [DROP]) * 4 for n in range(size // 16)), []),
     }
     return {name: [bytes(code + [HALT])] for name, code in shapes.items()}
 
