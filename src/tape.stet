@@ -8,6 +8,8 @@ import masks
 import sorted/numbers
 import ./instructions { Instruction, Op, size_for_opcode }
 
+part proofs/counts
+
 // A token has an opcode in its third byte, and below it, what tells two such instructions apart: an
 // operand, how many instructions a jump goes, or the rank of a call's routine. Tokens are equal
 // if one instruction could stand for the other in a subroutine.
@@ -133,12 +135,20 @@ pub inline fn Tape.size_of(self, start: Int, end: Int) -> Int {
 pub inline fn Tape.length_of(self, start: Int, end: Int) -> Int { Int(@index(end)) - @index(start) }
 
 inline fn Tape.address(self, slot: Int) -> u32 {
+  claim if are_counted(@blocks) { result == bytes_before(@blocks, slot) } by {
+    unpacks(@blocks, slot)
+  }
+
   Block { ones, twos, before, .. } = @blocks[slot >> 6]
   mask = (u64(1) << (slot & 63)) - 1
   (before & 0xffff) + u32((ones & mask).count_ones() + 2 * (twos & mask).count_ones())
 }
 
 inline fn Tape.index(self, slot: Int) -> u32 {
+  claim if are_counted(@blocks) { result == instructions_before(@blocks, slot) } by {
+    unpacks(@blocks, slot)
+  }
+
   Block { ones, twos, before, .. } = @blocks[slot >> 6]
   (before >> 16) + u32(((ones | twos) & ((u64(1) << (slot & 63)) - 1)).count_ones())
 }
@@ -297,34 +307,101 @@ fn Tape.close(edit self) {
 }
 
 inline fn Block.totals(self, mask: u64) -> u32 {
+  claim result == @packed(mask)
+
   length = ((@ones | @twos) & mask).count_ones()
   u32((length << 16) + (@ones & mask).count_ones() + 2 * (@twos & mask).count_ones())
 }
 
 // The slot has to be a gap so far.
 inline fn Tape.set_size(edit self, slot: Int, size: Int) {
-  edit block = @blocks[slot >> 6]
-  block.ones |= u64(size & 1) << (slot & 63)
-  block.twos |= u64(size >> 1) << (slot & 63)
-  block.within += u32((1 << 16) + size)
+  claim @has_only_resized(old self)
+  claim if size_at(old @blocks, slot) == 0 and 1 <= size <= 3 {
+    (if are_totaled(old @blocks) { are_totaled(@blocks) }) and every each in 0..64 * @blocks.size {
+      size_at(@blocks, each) == if each == slot { size } else { size_at(old @blocks, each) }
+    }
+  }
+
+  @blocks[slot >> 6].set_size(slot & 63, size)
+}
+
+inline fn Block.set_size(edit self, lane: Int, size: Int) {
+  require 0 <= lane < 64
+  claim @before == old @before
+  claim if (old self).size_at(lane) == 0 and 1 <= size <= 3 {
+    (if (old self).is_totaled() { @is_totaled() }) and every each in 0..64 {
+      @size_at(each) == if each == lane { size } else { (old self).size_at(each) }
+    }
+  }
+
+  proof if @size_at(lane) == 0 {
+    adds_one(@ones, lane)
+    adds_one(@twos, lane)
+    adds_one(@ones | @twos, lane)
+  }
+
+  @ones |= u64(size & 1) << lane
+  @twos |= u64(size >> 1) << lane
+  @within += u32((1 << 16) + size)
+  prove if 1 <= size <= 3 { @ones | @twos == (old @ones | old @twos) | (u64(1) << lane) }
 }
 
 inline fn Tape.clear_sizes(edit self, start: Int, end: Int) {
-  for number in start >> 6..=(end - 1) >> 6 {
-    edit block = @blocks[number]
-    cleared = slots_in_block(64 * number, start, end)
-    block.within -= block.totals(cleared)
-    block.ones &= ~cleared
-    block.twos &= ~cleared
+  claim @has_only_resized(old self)
+  claim if are_totaled(old @blocks) { are_totaled(@blocks) }
+  claim if start < end {
+    every slot in 0..64 * @blocks.size {
+      size_at(@blocks, slot) == if start <= slot < end { 0 } else { size_at(old @blocks, slot) }
+    }
   }
+
+  for number in start >> 6..((end - 1) >> 6) + 1 {
+    invariant @has_only_resized(old self)
+    invariant if are_totaled(old @blocks) { are_totaled(@blocks) }
+    invariant if start < end {
+      every slot in 0..64 * @blocks.size {
+        size_at(@blocks, slot)
+          == if start <= slot < min(end, 64 * number) { 0 } else { size_at(old @blocks, slot) }
+      }
+    }
+
+    @blocks[number].clear_sizes(slots_in_block(64 * number, start, end))
+  }
+}
+
+inline fn Block.clear_sizes(edit self, cleared: u64) {
+  claim @before == old @before
+  claim if (old self).is_totaled() { @is_totaled() }
+  claim every lane in 0..64 {
+    @size_at(lane) == if has_bit(cleared, lane) { 0 } else { (old self).size_at(lane) }
+  }
+
+  proof splits_ones(@ones, cleared)
+  proof splits_ones(@twos, cleared)
+  proof splits_ones(@ones | @twos, cleared)
+  @within -= @totals(cleared)
+  @ones &= ~cleared
+  @twos &= ~cleared
+  prove @ones | @twos == (old @ones | old @twos) & ~cleared
 }
 
 // Of the 64 slots from `first` on, those from `start` up to `end`. There has to be at least one.
 pub inline fn slots_in_block(first: Int, start: Int, end: Int) -> u64 {
+  claim if start < first + 64 and first < end {
+    every lane in 0..64 { has_bit(result, lane) == (start <= first + lane < end) }
+  }
+
   (u64.max_value() <<% max(start - first, 0)) & (u64.max_value() >> max(first + 64 - end, 0))
 }
 
 fn Tape.add_up_blocks(edit self, first: Int) {
+  claim identical(self, Tape { ..old self, blocks: @blocks }) and @blocks.size == old @blocks.size
+  claim every number, block in @blocks {
+    block == Block { ..(old @blocks)[number], before: block.before }
+  }
+
+  claim if are_added_up(old @blocks, first + 1) { are_added_up(@blocks, @blocks.size) }
+
   var totals = @blocks[first].before
   for edit block in @blocks[first..] {
     block.before = totals
