@@ -8,7 +8,7 @@ import masks
 import sorted/numbers
 import ./instructions { Instruction, Op, size_for_opcode }
 
-part proofs/counts
+part proofs/counts, proofs/tape
 
 // A token has an opcode in its third byte, and below it, what tells two such instructions apart: an
 // operand, how many instructions a jump goes, or the rank of a call's routine. Tokens are equal
@@ -52,61 +52,227 @@ pub type Tape {
   blocks: List<Block> = [],
 }
 
+// An instruction, as the claims see it. If it has a target, `operand` is that one's slot.
+spec data Placed { op: Op, operand: Int }
+
+// What a slot holds. This is none for a gap.
+spec fn Tape.at(self, slot: Int) -> Placed? {
+  if not 0 <= slot < @width() or @tokens[slot] == gap { return none }
+  token = @tokens[slot]
+  op = op_of(token) else {
+    pinned = try @pinned.get(token & 0xffff)
+    return Placed { op: pinned.op, operand: pinned.operand }
+  }
+
+  operand: Int = if op is :call {
+    try @entries.get(token & 0xffff)
+  } else if op.is_jump() {
+    target_of(@jumps, slot)
+  } else {
+    plain_operand(op, token)
+  }
+
+  Placed { op, operand }
+}
+
+// The tokens, the jumps and the blocks all agree, and no jump or call leads to a gap.
+spec fn Tape.is_sound(self) -> Bool {
+  @has_true_blocks()
+    and (every slot in 0..@width() { @is_sound_at(slot) })
+    and are_in_order(@jumps)
+    and every jump in @jumps { @is_measured(jump) }
+}
+
+// Each instruction is in the slot of its own index.
+spec fn Tape.holds(self, code: [Instruction]) -> Bool {
+  @width() == code.size and every slot, instruction in code {
+    @at(slot) == Placed { op: instruction.op, operand: instruction.operand }
+  }
+}
+
+// This holds of all code that comes from an image.
+spec fn is_decoded(code: [Instruction]) -> Bool {
+  code.sum(instruction => instruction.op.size()) <= 65_535 and every instruction in code {
+    has_small_operand(instruction)
+      and (not instruction.op.has_target() or instruction.operand < code.size)
+  }
+}
+
 // Returns, halts and unreachable instructions start out pinned.
 pub simd fn Tape.new(code: [Instruction], is_reachable: fn(Int) -> Bool) -> Tape {
   require code.size <= u16.max_value()
+  claim if is_decoded(code) { result.holds(code) and result.is_sound() }
 
   var tape = Tape { tokens: room_for_slots(code.size), jumps: [], entries: [] }
   tape.tokens.grow_to(code.size, gap)
   tape.close()
 
+  others = tape.write_all_plainly(code, is_reachable)
+  spec unadded = tape.blocks
+  tape.add_up_blocks(0)
+  proof keeps_sizes(unadded, tape.blocks)
+  tape.list_entries(code, others)
+  tape.write_others(code, others, is_reachable)
+  proof if is_decoded(code) { is_sound_when_filled(tape, code) }
+  tape
+}
+
+// Gives every instruction the token that it has if it's plain, and returns the slots of those that
+// aren't, or aren't reachable.
+inline fn Tape.write_all_plainly(
+  edit self,
+  code: [Instruction],
+  is_reachable: fn(Int) -> Bool,
+) -> List<u16> {
+  proved require @width() == code.size <= 65_535 and @blocks.size == code.size / 64 + 1
+  proved require every block in @blocks { block == Block {} }
+  claim identical(self, Tape { ..old self, tokens: @tokens, blocks: @blocks })
+  claim @has_written(old self, code, code.size)
+  claim are_rising(result, code.size) and has_unplain(result, code, code.size)
+
   var others = List<u16>()
-  for first in 0..code.size by 64 {
+  for number in 0..code.size.ceil_div(64) {
+    invariant @has_written(old self, code, min(64 * number, code.size))
+    invariant are_rising(others, min(64 * number, code.size))
+      and has_unplain(others, code, min(64 * number, code.size))
+
+    first = 64 * number
     end = min(first + 64, code.size)
-    edit block = tape.blocks[first / 64]
-    var is_other = write_plainly(code[first..end], edit tape.tokens[first..end], edit block)
+    spec earlier = self
+    var is_other = write_plainly(code[first..end], edit @tokens[first..end], edit @blocks[number])
+    prove every slot in 0..64 * @blocks.size {
+      size_at(@blocks, slot)
+        == if first <= slot < first + 64 {
+          @blocks[number].size_at(slot - first)
+        } else {
+          size_at(earlier.blocks, slot)
+        }
+    }
+
+    prove @has_written(old self, code, end)
     for slot in first..end {
+      invariant every lane in 0..64 {
+        if first + lane < end {
+          code[first + lane].op.is_plain() or has_bit(is_other, lane)
+        } else {
+          not has_bit(is_other, lane)
+        }
+      }
+
       is_other |= u64(Int(not is_reachable(slot))) << ((slot - first) & 63)
     }
 
+    spec var done = first
     while is_other != 0 {
-      others.push(u16(first + is_other.trailing_zeros()))
-      is_other &= is_other - 1
+      invariant first <= done <= end
+        and are_rising(others, done)
+        and has_unplain(others, code, done)
+      invariant every slot in first..first + 64 {
+        if done <= slot < end {
+          code[slot].op.is_plain() or has_bit(is_other, slot - first)
+        } else {
+          not has_bit(is_other, slot - first)
+        }
+      }
+
+      slot = first + masks.first_set_bit(is_other)
+      prove done <= slot < end
+      others.push(u16(slot))
+      is_other = masks.clear_first_set_bit(is_other)
+      spec done = slot + 1
     }
   }
 
-  tape.add_up_blocks(0)
-  for slot in others {
-    if code[slot].op is :call { tape.entries.push(code[slot].operand) }
+  others
+}
+
+inline fn Tape.list_entries(edit self, code: [Instruction], others: [u16]) {
+  claim identical(self, Tape { ..old self, entries: @entries })
+  claim @has_entries_for(code, others)
+
+  for number, slot in others {
+    invariant every each in others[..number] {
+      each < code.size and (code[each].op is not :call or @entries.has(code[each].operand))
+    }
+
+    if code[slot].op is :call { @entries.push(code[slot].operand) }
   }
 
-  numbers.sort_u32s(edit tape.entries)
-  tape.entries.dedup()
-  for slot in others {
+  numbers.sort_u32s(edit @entries)
+  @entries.dedup()
+}
+
+inline fn Tape.write_others(
+  edit self,
+  code: [Instruction],
+  others: [u16],
+  is_reachable: fn(Int) -> Bool,
+) {
+  proved require @width() == code.size and @jumps.is_empty() and @has_entries_for(code, others)
+  proved require are_rising(others, code.size) and has_unplain(others, code, code.size)
+  proved require are_plain_tokens(@tokens, code, 0, code.size)
+  claim @blocks == old @blocks and @width() == code.size
+  claim @has_first_jumps(code.size) and @is_filled(code, code.size)
+
+  spec var done = 0
+  for number, slot in others {
+    invariant @width() == code.size and done == if number == 0 { 0 } else { others[number - 1] + 1 }
+    invariant @has_first_jumps(done) and @is_filled(code, done)
+    invariant are_plain_tokens(@tokens, code, done, code.size)
+
+    prove every between in done..slot {
+      not others.has(u16(between)) and code[between].op.is_plain()
+    }
+
+    prove @is_filled(code, slot)
+    spec earlier = self
     Instruction { op, operand } = code[slot]
     if op is :ret | :halt or not is_reachable(slot) {
-      tape.tokens[slot] = tape.new_pin(op, operand)
+      @tokens[slot] = @new_pin(op, operand)
     } else if op is :call {
-      tape.tokens[slot] = token_for(op, u16(tape.entries.partition_point(entry => entry < operand)))
+      @tokens[slot] = token_for(op, u16(@entries.partition_point(entry => entry < operand)))
     } else if op.is_jump() {
-      tape.jumps.push(Jump { slot, target: operand })
-      tape.tokens[slot] = token_for(op, operand -% slot)
+      @jumps.push(Jump { slot, target: operand })
+      @tokens[slot] = token_for(op, operand -% slot)
     }
+
+    prove if has_small_operand(code[slot]) { @is_filled_at(code, slot) }
+    prove every each in 0..slot {
+      if earlier.is_filled_at(code, each) { @is_filled_at(code, each) }
+    }
+
+    spec done = slot + 1
   }
 
-  tape
+  prove every after in done..code.size { not others.has(u16(after)) and code[after].op.is_plain() }
 }
 
 // Gives a block of instructions the tokens that they have if they're plain, and returns a bit for
 // each that isn't.
 inline fn write_plainly(code: [Instruction], edit tokens: [u32], edit block: Block) -> u64 {
   require tokens.size == code.size <= 64
+  claim are_plain_tokens(tokens, code, 0, code.size) and block.is_totaled() and block.before == 0
+  claim every lane in 0..64 {
+    block.size_at(lane) == (code.get(lane)?.op.size() else 0)
+      and has_bit(result, lane) == (lane < code.size and not code[lane].op.is_plain())
+  }
 
   var ones: u64 = 0, twos: u64 = 0, others: u64 = 0
   for at in reverse 0..code.size {
+    invariant are_plain_tokens(tokens, code, at, code.size)
+    invariant every lane in 0..64 {
+      Block { ones, twos }.size_at(lane) == (code.get(at + lane)?.op.size() else 0)
+        and has_bit(others, lane) == (at + lane < code.size and not code[at + lane].op.is_plain())
+    }
+
     Instruction { op, operand } = code[at]
     size = u64(size_for_opcode(op.opcode))
+    prove size == op.size() by { cases op }
     tokens[at] = (u32(op.opcode) << 16) | (u32(operand) << (8 * Int(size == 2)))
+    prove if has_small_operand(code[at]) { is_plain_token(tokens[at], code[at]) } by { cases op }
+    proof shifts_in(ones, size & 1)
+    proof shifts_in(twos, size >> 1)
+    proof shifts_in(others, u64(Int(not op.is_plain())))
     (ones, twos) = ((ones <<% 1) | (size & 1), (twos <<% 1) | (size >> 1))
     others = (others <<% 1) | u64(Int(not op.is_plain()))
   }
@@ -166,7 +332,11 @@ pub inline fn Tape.used_before(self, slot: Slot) -> Slot? {
 }
 
 // Returns none for a gap or a pinned instruction.
-pub inline fn Tape.movable_op(self, slot: Int) -> Op? { Op.from_opcode(opcode_of(@tokens[slot])) }
+pub inline fn Tape.movable_op(self, slot: Int) -> Op? {
+  claim result == op_of(@tokens[slot])
+
+  Op.from_opcode(opcode_of(@tokens[slot]))
+}
 
 pub inline fn opcode_of(token: u32) -> u8 { u8((token >> 16) & 0xff) }
 
@@ -180,6 +350,11 @@ pub inline fn Tape.has_jump(self, slot: Int) -> Bool { is_jump(@tokens[slot]) }
 pub fn Tape.callee(self, slot: Int) -> Int { @entries[@tokens[slot] & 0xffff] }
 
 pub fn Tape.pin(edit self, slot: Int) {
+  claim if (old self).is_sound() and slot < @width() {
+    @is_sound() and every each in 0..@width() { @at(each) == (old self).at(each) }
+  }
+
+  proof if @is_sound() { finds_targets(@jumps) }
   op = @movable_op(slot) else panic("an instruction is only pinned once")
   operand = if op is :call {
     u32(@callee(slot))
@@ -221,20 +396,51 @@ pub simd fn Tape.outline(edit self, choice: Choice) -> List<u32> {
 }
 
 pub simd fn Tape.code(self) -> List<Instruction> {
+  // It has each instruction in order, and each target is the index of what's in the target's slot.
+  claim if @is_sound() { @is_listed_in(result, 64 * @blocks.size) }
+
   var code = List<Instruction>()
   code.reserve_exact(@index(@width()))
   for number, block in @blocks {
+    invariant if @is_sound() { @is_listed_in(code, 64 * number) }
+
     var used = block.ones | block.twos
+    spec var done = 64 * number
+    prove every slot in done..done + 64 { size_at(@blocks, slot) == block.size_at(slot - done) }
     while used != 0 {
-      code.push(@instruction(64 * number + masks.first_set_bit(used), code.size))
+      invariant 64 * number <= done <= 64 * number + 64
+      invariant every slot in 64 * number..64 * number + 64 {
+        has_bit(used, slot - 64 * number) == (slot >= done and size_at(@blocks, slot) > 0)
+      }
+
+      invariant if @is_sound() { @is_listed_in(code, done) }
+
+      slot = 64 * number + masks.first_set_bit(used)
+      prove slot >= done and size_at(@blocks, slot) > 0
+      proof if @is_sound() { lists_gaps(self, code, done, slot) }
+      code.push(@instruction(slot, code.size))
       used = masks.clear_first_set_bit(used)
+      spec done = slot + 1
     }
+
+    proof if @is_sound() { lists_gaps(self, code, done, 64 * number + 64) }
   }
 
   code
 }
 
 inline fn Tape.instruction(self, slot: Int, index: Int) -> Instruction {
+  claim if @is_sound()
+      and @at(slot) is some(placed)
+      and index == instructions_before(@blocks, slot) {
+    @is_written_as(placed, result)
+  }
+
+  proof if @is_sound() { finds_targets(@jumps) }
+  proof if @at(slot) is some(placed) and placed.operand <= 64 * @blocks.size {
+    counts_rise(@blocks, placed.operand, 64 * @blocks.size)
+  }
+
   token = @tokens[slot]
   op = @movable_op(slot) else {
     Pinned { op: pinned_op, operand } = @pinned[token & 0xffff]
@@ -288,7 +494,11 @@ simd fn Tape.repair_jumps(edit self, choice: Choice, shift: u32) -> List<u32> {
   shortened
 }
 
-inline fn token_for(op: Op, detail: u16) -> u32 { (u32(op.opcode) << 16) | detail }
+inline fn token_for(op: Op, detail: u16) -> u32 {
+  claim op_of(result) == op and result & 0xffff == detail by { cases op }
+
+  (u32(op.opcode) << 16) | detail
+}
 
 // An operand of one byte is kept next to the opcode.
 inline fn plain_operand(op: Op, token: u32) -> u32 {
@@ -296,6 +506,9 @@ inline fn plain_operand(op: Op, token: u32) -> u32 {
 }
 
 fn Tape.new_pin(edit self, op: Op, operand: u32) -> u32 {
+  claim identical(self, Tape { ..old self, pinned: old @pinned + [Pinned { op, operand }] })
+  claim result != gap and op_of(result) is none and result & 0xffff == old @pinned.size
+
   @pinned.push(Pinned { op, operand })
   (pinned_opcode << 16) | u16(@pinned.size - 1)
 }
