@@ -115,3 +115,15 @@ test "so do rounds all through the largest sample" {
   set_time_limit(120s)
   expect_best_choices(sample.firmware(1, 30), stride: 25)
 }
+
+// The tape's proofs suppose this of the search, so a run that broke it would be outside them.
+test "each choice is one that the tape is proved to outline well" (seed: u64) {
+  var rng = random.new(seed)
+  code = if rng.chance(0.5) { tangled_code(edit rng) } else { patchy_code(edit rng) }
+  var search = Search(code, analyze(code))
+  loop {
+    choice = search.best_run() else return
+    claim search.tape.is_sound() and search.tape.can_outline(choice)
+    search.outline(choice)
+  }
+}

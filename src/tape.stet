@@ -8,7 +8,7 @@ import masks
 import sorted/numbers
 import ./instructions { Instruction, Op, size_for_opcode }
 
-part proofs/counts, proofs/tape
+part proofs/counts, proofs/outlining, proofs/tape
 
 // A token has an opcode in its third byte, and below it, what tells two such instructions apart: an
 // operand, how many instructions a jump goes, or the rank of a call's routine. Tokens are equal
@@ -29,6 +29,17 @@ pub type Slot = Int where 0 <= it < 1 << 20
 // A run of `width` slots, and the places where a call is to replace it. Those are in order, and
 // don't overlap.
 pub data Choice { starts: List<u32>, width: Int, saving: Int }
+
+pub spec fn Choice.is_in_order(self) -> Bool {
+  @width > 0 and @starts.size > 0 and every later in 0..@starts.size {
+    every earlier in 0..later { @starts[earlier] + @width <= @starts[later] }
+  }
+}
+
+// Whether the slot is in one of the copies.
+spec fn Choice.covers(self, slot: Int) -> Bool {
+  any start in @starts { start <= slot < start + @width }
+}
 
 // Each copy gives way to a call, and the subroutine costs one more copy and a return.
 pub inline fn saving(copies: Int, run_size: Int) -> Int {
@@ -76,7 +87,7 @@ spec fn Tape.at(self, slot: Int) -> Placed? {
 }
 
 // The tokens, the jumps and the blocks all agree, and no jump or call leads to a gap.
-spec fn Tape.is_sound(self) -> Bool {
+pub spec fn Tape.is_sound(self) -> Bool {
   @has_true_blocks()
     and (every slot in 0..@width() { @is_sound_at(slot) })
     and are_in_order(@jumps)
@@ -367,32 +378,135 @@ pub fn Tape.pin(edit self, slot: Int) {
   @tokens[slot] = @new_pin(op, operand)
 }
 
+spec fn Tape.bytes_in(self, start: Int, width: Int) -> Int {
+  bytes_before(@blocks, start + width) - bytes_before(@blocks, start)
+}
+
+// Each copy gives way to a call of 3 bytes, and the subroutine ends with a return of 1.
+spec fn Tape.saving_by(self, choice: Choice) -> Int {
+  size = @bytes_in(choice.starts.first() else 0, choice.width)
+  choice.starts.size * (size - 3) - (size + 1)
+}
+
+// What the tape needs of a choice. The copies are in order, apart, of one size and worth a call.
+// Nothing that's kept leads into the middle of one, and the first starts with an instruction, and
+// has none that's pinned or that jumps out of it.
+pub spec fn Tape.can_outline(self, choice: Choice) -> Bool {
+  first = choice.starts.first() else return false
+  choice.is_in_order()
+    and @at(first) is not none
+    and @saving_by(choice) >= 0
+    and (every start in choice.starts {
+      start + choice.width <= @width()
+        and @bytes_in(start, choice.width) == @bytes_in(first, choice.width)
+    })
+    and every slot in 0..@width() {
+      if @at(slot) is some(placed) {
+        is_in_first = first <= slot < first + choice.width
+        if is_in_first and op_of(@tokens[slot]) is none {
+          false
+        } else if is_in_first and placed.op.is_jump() {
+          first <= placed.operand <= first + choice.width
+        } else if placed.op.has_target() and (is_in_first or not choice.covers(slot)) {
+          every start in choice.starts { not start < placed.operand < start + choice.width }
+        } else {
+          true
+        }
+      }
+    }
+}
+
+// What a slot should hold once the choice is outlined. Outside the copies, that's what it held, and
+// with the same target. The run's jumps move with it, so one to its end lands on the return.
+spec fn Tape.outlined_at(self, choice: Choice, slot: Int) -> Placed? {
+  entry = @width()
+  shift = entry - try choice.starts.first()
+  if any start in choice.starts { start == slot } { return Placed { op: :call, operand: entry } }
+  if choice.covers(slot) { return none }
+  if slot < entry { return @at(slot) }
+  if slot == entry + choice.width { return Placed { op: :ret, operand: 0 } }
+  Placed { op, operand } = try @at(slot - shift)
+  Placed { op, operand: if op.is_jump() { operand + shift } else { operand } }
+}
+
+spec fn Tape.is_outlining_of(self, earlier: Tape, choice: Choice) -> Bool {
+  @width() == earlier.width() + choice.width + 1
+    and every slot in 0..@width() { @at(slot) == earlier.outlined_at(choice, slot) }
+}
+
 // Puts a call in place of each copy, and the new subroutine at the end. Returns the other jumps
 // whose tokens have changed, in order.
 pub simd fn Tape.outline(edit self, choice: Choice) -> List<u32> {
-  (first, width, entry) = (Int(choice.starts[0]), choice.width, @width())
+  // It's left to the search to choose a run that's safe.
+  spec is_ready = (old self).is_sound() and (old self).can_outline(choice)
+  claim if is_ready { @is_sound() and @is_outlining_of(old self, choice) }
+  claim if is_ready {
+    @bytes_in(0, @width())
+      == (old self).bytes_in(0, (old self).width()) - (old self).saving_by(choice)
+  }
+
+  (first, entry) = (Int(choice.starts[0]), @width())
+  @add_subroutine(first, choice.width)
+  call = token_for(:call, u16(@entries.size))
+  @entries.push(u32(entry))
+  @replace_copies(choice, call)
+  spec unadded = @blocks
+  @add_up_blocks(first / 64)
+  proof keeps_sizes(unadded, @blocks)
+  proof if is_ready {
+    prove are_added_up(unadded, first / 64 + 1)
+    prove every slot in 0..@width() { @awaits_repair_at(old self, choice, slot) }
+    saves(old self, self, choice)
+    skips_gaps(@blocks, @width(), 64 * @blocks.size)
+    counts_rise(old @blocks, entry, 64 * old @blocks.size)
+    prove @has_true_blocks()
+    prove @awaits_repair(old self, choice)
+  }
+
+  spec unrepaired = self
+  shortened = @repair_jumps(choice, u32(entry - first))
+  proof if is_ready { repairs(old self, unrepaired, self, choice) }
+  shortened
+}
+
+inline fn Tape.add_subroutine(edit self, first: Int, width: Int) {
+  spec is_ready = (old self).has_true_blocks() and first + width <= (old self).width()
+  claim if is_ready {
+    @has_added(old self, first, width) and @has_sized(old self, @width())
+  }
+
+  entry = @width()
+  spec start = self
   @tokens.grow_by(width + 1, gap)
   @tokens.copy_items(first, entry, width)
   @tokens[entry + width] = @new_pin(:ret, 0)
   @tokens.truncate(entry + width + 1)
   @close()
+  proof if is_ready { adds_blocks(start.blocks, @blocks) }
   for slot in entry..entry + width {
+    invariant if is_ready {
+      @has_added(old self, first, width) and @has_sized(old self, slot)
+    }
+
     if @movable_op(slot) is some(op) { @set_size(slot, op.size()) }
   }
 
   @set_size(entry + width, Op.ret.size())
+}
 
-  call = token_for(:call, u16(@entries.size))
-  @entries.push(u32(entry))
-  for start in choice.starts {
-    @tokens[start..start + width].fill(gap)
-    @clear_sizes(start, start + width)
+inline fn Tape.replace_copies(edit self, choice: Choice, call: u32) {
+  spec is_ready = choice.is_in_order() and are_totaled(old @blocks)
+  claim identical(self, Tape { ..old self, tokens: @tokens, blocks: @blocks })
+  claim if is_ready { @has_replaced(old self, choice, choice.starts.size, call) }
+
+  for number, start in choice.starts {
+    invariant if is_ready { @has_replaced(old self, choice, number, call) }
+
+    @tokens[start..start + choice.width].fill(gap)
+    @clear_sizes(start, start + choice.width)
     @tokens[start] = call
     @set_size(start, Op.call.size())
   }
-
-  @add_up_blocks(first / 64)
-  @repair_jumps(choice, u32(entry - first))
 }
 
 pub simd fn Tape.code(self) -> List<Instruction> {
@@ -461,20 +575,54 @@ inline fn Tape.instruction(self, slot: Int, index: Int) -> Instruction {
 
 // The first copy's jumps move to the subroutine, `shift` slots on. A jump over a copy gets shorter.
 simd fn Tape.repair_jumps(edit self, choice: Choice, shift: u32) -> List<u32> {
+  spec is_ready = choice.is_in_order() and are_in_order(old @jumps) and are_counted(old @blocks)
+  claim identical(self, Tape { ..old self, tokens: @tokens, jumps: @jumps })
+    and @tokens.size == old @tokens.size
+  claim if is_ready { @has_repaired(old self, choice, shift) }
+
   var shortened = List<u32>(), kept = 0, passed = 0
   var last_start = -1, next_start = Int(choice.starts[0])
   old_count = @jumps.size
+  spec var stayed = List<Jump>()
+  spec var moved = List<Jump>()
   for number in 0..old_count {
+    invariant kept == stayed.size <= number
+      and @jumps.size == old_count + moved.size
+      and @tokens.size == old @tokens.size
+    invariant @jumps[..kept] == stayed and @jumps[old_count..] == moved
+    invariant every later in number..old_count { @jumps[later] == (old @jumps)[later] }
+    invariant if is_ready { choice.is_between(passed, last_start, next_start) }
+    invariant if is_ready and passed > 0 and number < old_count {
+      last_start + choice.width <= @jumps[number].slot
+    }
+
+    invariant if is_ready { @has_only_remeasured(old self, choice, number) }
+    invariant if is_ready { @has_kept(old self, choice, number, stayed) }
+    invariant if is_ready { has_moved(old @jumps, choice, number, moved, shift) }
+
     Jump { slot, target } = @jumps[number]
     while next_start <= slot - choice.width {
+      invariant if is_ready { choice.is_between(passed, last_start, next_start) }
+      invariant if is_ready and passed > 0 { last_start + choice.width <= slot }
+
       passed += 1
       last_start = next_start
       next_start = if passed < choice.starts.size { choice.starts[passed] } else { Int.max_value() }
     }
 
+    prove if is_ready { choice.covers(slot) == (next_start <= slot) }
+    prove if is_ready {
+      choice.is_in_first(slot) == (next_start <= slot and passed == 0)
+    }
+
+    prove if is_ready and next_start >= target > last_start and next_start > slot {
+      not choice.is_spanned_by(Jump { slot, target })
+    }
+
     if next_start <= slot {
       if passed == 0 {
         @jumps.push(Jump { slot: slot + shift, target: target + shift })
+        spec moved = moved + [@jumps[@jumps.size - 1]]
       }
 
       continue
@@ -487,10 +635,13 @@ simd fn Tape.repair_jumps(edit self, choice: Choice, shift: u32) -> List<u32> {
     }
 
     @jumps[kept] = Jump { slot, target }
+    spec stayed = stayed + [Jump { slot, target }]
     kept += 1
   }
 
   @jumps.remove_range(kept, old_count)
+  prove @jumps == stayed + moved
+  proof if is_ready { joins_jumps(old self, self, choice, shift, stayed, moved) }
   shortened
 }
 
@@ -528,7 +679,7 @@ inline fn Block.totals(self, mask: u64) -> u32 {
 
 // The slot has to be a gap so far.
 inline fn Tape.set_size(edit self, slot: Int, size: Int) {
-  claim @has_only_resized(old self)
+  claim @has_only_resized(old self, slot)
   claim if size_at(old @blocks, slot) == 0 and 1 <= size <= 3 {
     (if are_totaled(old @blocks) { are_totaled(@blocks) }) and every each in 0..64 * @blocks.size {
       size_at(@blocks, each) == if each == slot { size } else { size_at(old @blocks, each) }
@@ -560,7 +711,7 @@ inline fn Block.set_size(edit self, lane: Int, size: Int) {
 }
 
 inline fn Tape.clear_sizes(edit self, start: Int, end: Int) {
-  claim @has_only_resized(old self)
+  claim @has_only_resized(old self, start)
   claim if are_totaled(old @blocks) { are_totaled(@blocks) }
   claim if start < end {
     every slot in 0..64 * @blocks.size {
@@ -569,7 +720,7 @@ inline fn Tape.clear_sizes(edit self, start: Int, end: Int) {
   }
 
   for number in start >> 6..((end - 1) >> 6) + 1 {
-    invariant @has_only_resized(old self)
+    invariant @has_only_resized(old self, start)
     invariant if are_totaled(old @blocks) { are_totaled(@blocks) }
     invariant if start < end {
       every slot in 0..64 * @blocks.size {

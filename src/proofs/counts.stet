@@ -145,9 +145,15 @@ proof fn adds_one(word: u64, lane: Int) {
   claim (word | (u64(1) << lane)).count_ones() == word.count_ones() + 1
 }
 
-// Only sizes and their totals within blocks are different.
-spec fn Tape.has_only_resized(self, earlier: Tape) -> Bool {
+// The blocks before the slot's are as they were, and nothing has been added up again.
+spec fn are_kept_before(blocks: [Block], earlier: [Block], slot: Int) -> Bool {
+  earlier.size <= blocks.size and every number, block in earlier {
+    blocks[number].before == block.before and (number >= slot / 64 or blocks[number] == block)
+  }
+}
+
+spec fn Tape.has_only_resized(self, earlier: Tape, from: Int) -> Bool {
   identical(self, Tape { ..earlier, blocks: @blocks })
     and @blocks.size == earlier.blocks.size
-    and every number, block in @blocks { block.before == earlier.blocks[number].before }
+    and are_kept_before(@blocks, earlier.blocks, from)
 }

@@ -45,13 +45,15 @@ spec fn Tape.is_resolved(self, slot: Int) -> Bool {
   }
 }
 
-// The blocks have the instruction's size, and its target is an instruction, and not a gap.
 spec fn Tape.is_sound_at(self, slot: Int) -> Bool {
-  @is_resolved(slot) and match @at(slot) {
-    none => size_at(@blocks, slot) == 0
-    some(placed) => size_at(@blocks, slot) == placed.op.size()
-      and (not placed.op.has_target() or size_at(@blocks, placed.operand) > 0)
-  }
+  @is_resolved(slot) and is_sized(@blocks, slot, @at(slot))
+}
+
+// The blocks have the instruction's size, and its target is an instruction, and not a gap.
+spec fn is_sized(blocks: [Block], slot: Int, held: Placed?) -> Bool {
+  placed = held else return size_at(blocks, slot) == 0
+  size_at(blocks, slot) == placed.op.size()
+    and (not placed.op.has_target() or size_at(blocks, placed.operand) > 0)
 }
 
 // Unless the jump has been pinned, its token says how many instructions it goes.
