@@ -10,7 +10,7 @@ import ./repeats { Repeats }
 import ./safety { Safety }
 import ./stacks { Stacks }
 import ./suffixes { Suffix, start_of }
-import ./tape { Choice, Tape, saving }
+import ./tape { Choice, Tape, are_apart, saving }
 
 pub type Search {
   tape: Tape,
@@ -47,14 +47,15 @@ pub fn Search.run_size(self, choice: Choice) -> Int {
 
 // Returns none if no safe run saves anything.
 pub simd fn Search.best_run(edit self) -> Choice? {
+  // No two copies overlap, each is one that the safety rules allow, and the saving is the true one.
+  claim if result is some(choice) {
+    are_apart(choice.starts, choice.width)
+      and (every start in choice.starts { @safety.narrow(start, choice.width) == choice.width })
+      and if @tape.is_sound() { choice.saving == @tape.saving_by(choice) }
+  }
+
   lead = try @best_lead()
-  var starts = List<u32>()
-  _ = for_each_usable(
-    @safety,
-    sorted_starts(@index.suffixes, lead),
-    lead.width,
-    start => starts.push(start),
-  )
+  starts = usable_starts(@safety, sorted_starts(@index.suffixes, lead), lead.width)
   size = @tape.size_of(starts[0], starts[0] + lead.width)
   Choice { width: lead.width, saving: saving(starts.size, size), starts }
 }
@@ -128,34 +129,68 @@ simd fn examine(tape: Tape, safety: Safety, suffixes: [Suffix], edit lead: Lead)
     (width, size) = (end - first, tape.size_of(first, end))
     if saving(starts.size, size) <= best { break }
 
-    var copies = 0
-    widest_better = for_each_usable(safety, starts, width, _ => copies += 1)
+    var picker = Picker(width), copies = 0
+    for start in starts {
+      if picker.takes(safety, start) { copies += 1 }
+    }
+
     if saving(copies, size) > best { (best, lead.width) = (saving(copies, size), u16(width)) }
-    end = tape.used_before(first + widest_better + 1) else break
+    end = tape.used_before(first + picker.widest_better + 1) else break
   }
 
   best
 }
 
 fn sorted_starts(suffixes: [Suffix], lead: Lead) -> List<u32> {
+  claim result.is_sorted()
+
   var starts = suffixes[lead.first..lead.first + lead.count].map(each => start_of(each))
   numbers.sort_u32s(edit starts)
   starts
 }
 
 // Taking each safe copy that doesn't overlap the last one gives the most, as all are equally wide.
-// Returns the greatest width at which more copies might be usable, or 0.
-inline fn for_each_usable(safety: Safety, starts: [u32], width: Int, use: fn(u32)) -> Int {
-  var last = -width, widest_better = 0
-  for start in starts {
-    room = if start - last < width { start - last } else { safety.narrow(start, width) }
-    if room == width {
-      use(start)
-      last = start
-    } else {
-      widest_better = max(widest_better, room)
-    }
+inline fn usable_starts(safety: Safety, starts: [u32], width: Size) -> List<u32> {
+  proved require starts.is_sorted()
+  claim are_apart(result, width)
+  claim every start in result { starts.has(start) and safety.narrow(start, width) == width }
+
+  // A copy is only left out if it isn't safe, or if it overlaps an earlier one that was taken.
+  claim every start in starts {
+    result.has(start)
+      or (any taken in result { taken <= start < taken + width })
+      or safety.narrow(start, width) != width
   }
 
-  widest_better
+  var usable = List<u32>(), picker = Picker(width)
+  for number, start in starts {
+    invariant picker.width == width
+      and picker.last == if usable.is_empty() { -width } else { usable[usable.size - 1] }
+    invariant are_apart(usable, width)
+    invariant every each in usable {
+      starts[..number].has(each) and safety.narrow(each, width) == width
+    }
+
+    invariant every each in starts[..number] {
+      usable.has(each)
+        or (any taken in usable { taken <= each < taken + width })
+        or safety.narrow(each, width) != width
+    }
+
+    if picker.takes(safety, start) { usable.push(start) }
+  }
+
+  usable
+}
+
+// Goes through a run's copies in order. `widest_better` is the greatest width at which more of them
+// might be usable, or 0.
+type Picker { width: Int, last: Int, widest_better: Int = 0 }
+
+inline fn Picker.new(width: Int) -> Picker { Picker { width, last: -width } }
+
+inline fn Picker.takes(edit self, safety: Safety, start: u32) -> Bool {
+  room = if start - @last < @width { start - @last } else { safety.narrow(start, @width) }
+  if room == @width { @last = start } else { @widest_better = max(@widest_better, room) }
+  room == @width
 }

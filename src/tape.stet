@@ -30,9 +30,14 @@ pub type Slot = Int where 0 <= it < 1 << 20
 // don't overlap.
 pub data Choice { starts: List<u32>, width: Int, saving: Int }
 
-pub spec fn Choice.is_in_order(self) -> Bool {
-  @width > 0 and @starts.size > 0 and every later in 0..@starts.size {
-    every earlier in 0..later { @starts[earlier] + @width <= @starts[later] }
+spec fn Choice.is_in_order(self) -> Bool {
+  @width > 0 and @starts.size > 0 and are_apart(@starts, @width)
+}
+
+// Runs this wide at those starts are in order, and don't overlap.
+pub spec fn are_apart(starts: [u32], width: Int) -> Bool {
+  every later in 0..starts.size {
+    every earlier in 0..later { starts[earlier] + width <= starts[later] }
   }
 }
 
@@ -383,7 +388,7 @@ spec fn Tape.bytes_in(self, start: Int, width: Int) -> Int {
 }
 
 // Each copy gives way to a call of 3 bytes, and the subroutine ends with a return of 1.
-spec fn Tape.saving_by(self, choice: Choice) -> Int {
+pub spec fn Tape.saving_by(self, choice: Choice) -> Int {
   size = @bytes_in(choice.starts.first() else 0, choice.width)
   choice.starts.size * (size - 3) - (size + 1)
 }
