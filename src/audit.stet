@@ -111,15 +111,12 @@ fn Paster.paste(
       edit @places,
       proof_only((pasting, body)),
     )
-    prove @has_walked(old self, pasting, body, index)
-    prove adds_places(pasting, body, old @places, @places, entry, index + 1)
     if index == end {
       if nesting == 0 { break } else { return none }
     }
 
     Instruction { op, operand } = code[index]
     if op is :ret and nesting > 0 { break }
-    prove index < pasting.end(body)
     index += 1
     if op is :call and operand >= @first_added {
       address = try @paste_body(original, code, operand, address, nesting + 1)
@@ -128,20 +125,16 @@ fn Paster.paste(
 
     if address + op.size() > original.size or original[address] != op.opcode { return none }
     link = Link { address: u16(address), target: operand }
-    spec unnoted = self
     @jumps_seen += Int(op.is_jump())
     if op is :call { @calls.push(link) } else if op.is_jump() { @jumps.push(link) }
-    proof notes_link(pasting, body, old self, unnoted, self, index - 1, link)
     address += op.size()
   }
 
   if index == entry { return none }
-  prove index == pasting.end(body)
 
   // A jump can go to a body's end, but not to the end of the image.
   landings = @places[first_place..@places.size - Int(nesting == 0)]
   if not are_linked_at(original, @jumps[first_jump..], entry, landings) { return none }
-  prove are_jumps_right(pasting, body, @jumps[first_jump..])
   @jumps.truncate(first_jump)
   address
 }
@@ -219,18 +212,13 @@ inline fn match_plain(
 
   var index = first, address = start
   loop {
-    invariant are_plain_copies(pasting, body, first, index)
     invariant address == pasting.place(body, index)
-    invariant adds_places(pasting, body, old places, places, first, index)
 
     places.push(u16(address))
     if index == code.size or not code[index].op.is_plain() { return (index, address) }
 
     Instruction { op, operand } = code[index]
     size = size_for_opcode(op.opcode)
-    prove size == op.size() by { cases op }
-    prove pasting.code[index] == code[index]
-    prove pasting.place(body, index + 1) == address + size
     if address + size > original.size { return none }
 
     // A byte that the operand doesn't have is read from within the instruction and ignored, which

@@ -76,9 +76,6 @@ pub proof fn cuts_the_same(original: [u8], shrunk: [u8], inputs: [i16], steps: u
       and (expected.stop is :out_of_steps or cut == expected)
   }
 
-  machine.has_not_faulted(original, Run { inputs, steps })
-  machine.has_not_faulted(shrunk, Run { inputs, steps })
-  machine.has_not_faulted(shrunk, Run { inputs, steps: 17 * steps })
   machine.is_never_ahead_or_far_behind(shrunk, original, inputs, steps)
 }
 

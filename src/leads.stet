@@ -100,19 +100,7 @@ pub simd fn Leads.put(edit self, key: u64, fresh: [Bounded]) {
 
   if @keys.is_empty() or @keys[@keys.size - 1] < key {
     @highs.truncate(@keys.size / block_size)
-    for number, each in fresh {
-      invariant @leads.size == old @leads.size + number and block_size * @highs.size <= @keys.size
-      invariant every place in 0..old @leads.size { @entry(place) == (old self).entry(place) }
-      invariant every place in old @leads.size..@leads.size {
-        @entry(place) == new_entry(key, fresh[place - old @leads.size])
-      }
-
-      invariant every known in @keys { known <= key }
-
-      @push(key, each)
-    }
-
-    prove every number, each in fresh { @entry(old @leads.size + number) == new_entry(key, each) }
+    for each in fresh { @push(key, each) }
     return
   }
 
@@ -156,9 +144,7 @@ pub simd fn Leads.put(edit self, key: u64, fresh: [Bounded]) {
     @highs[block] = high_in(@ceilings, block)
   }
 
-  prove every place in 0..first { @entry(place) == (old self).entry(place) }
   prove every place in end..old @leads.size { @entry(place + shift) == (old self).entry(place) }
-  prove every number, each in fresh { @entry(first + number) == new_entry(key, each) }
 }
 
 inline fn Leads.push(edit self, key: u64, fresh: Bounded) {
@@ -184,7 +170,6 @@ inline fn count_below(keys: [u64], key: u64) -> Int {
 
   var low = 0, size = keys.size
   while size > 1 {
-    invariant 0 <= low and 1 <= size and low + size <= keys.size
     invariant if are_in_order(keys) {
       every place, each in keys {
         if place < low { each < key } else { place < low + size or each >= key }
@@ -354,16 +339,9 @@ fn Leads.close_up(edit self) {
   spec var sources = List<Int>()
   for place in 0..@leads.size {
     invariant kept == sources.size <= place
-    invariant every at in place..@leads.size { @entry(at) == (old self).entry(at) }
     invariant every at, source in sources {
       0 <= source < place and @entry(at) == (old self).entry(source)
     }
-
-    invariant every later in 0..kept {
-      every earlier in 0..later { sources[earlier] < sources[later] }
-    }
-
-    invariant every at in 0..place { (old @bounds)[at] <= 0 or sources.has(at) }
 
     bound = @bounds[place]
     (@leads[kept], @bounds[kept], @ceilings[kept]) = (@leads[place], bound, @ceilings[place])

@@ -193,8 +193,6 @@ pub proof fn is_never_ahead_or_far_behind(shrunk: [u8], original: [u8], inputs: 
   claim leads_up_to(state_after(shrunk, inputs, steps), expected)
   claim leads_up_to(expected, state_after(shrunk, inputs, 17 * steps))
 
-  prove keeps_up(shrunk, original, Run { inputs, steps })
-  prove keeps_up(shrunk, original, Run { inputs, steps: 17 * steps })
   prove every fewer in 0..=steps {
     leads_up_to(state_after(original, inputs, fewer), expected)
   } by {
@@ -203,8 +201,6 @@ pub proof fn is_never_ahead_or_far_behind(shrunk: [u8], original: [u8], inputs: 
 
   prove every more in steps..=17 * steps {
     leads_up_to(expected, state_after(original, inputs, more))
-  } by {
-    goes_forward(original, inputs, steps, more)
   }
 }
 

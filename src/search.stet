@@ -166,7 +166,6 @@ inline fn usable_starts(safety: Safety, starts: [u32], width: Size) -> List<u32>
   for number, start in starts {
     invariant picker.width == width
       and picker.last == if usable.is_empty() { -width } else { usable[usable.size - 1] }
-    invariant are_apart(usable, width)
     invariant every each in usable {
       starts[..number].has(each) and safety.narrow(each, width) == width
     }

@@ -92,7 +92,6 @@ fn Stacks.walk_routine(edit self, code: [Instruction], entry: Int, nesting: Int)
   var pending: List<Int> = [entry]
   while pending.pop() is some(start) {
     invariant @is_walking(code, number) and @extends(old self, number)
-    invariant @has_site(entry, number, 0, 0)
     invariant every index in pending { @is_in(index, number) }
     invariant @is_settled_since(code, old self, pending)
 
@@ -176,10 +175,7 @@ fn walk_straight(
   var lowest = -Int(routine.takes)
   var highest = Int(routine.data_peak)
   while index + 1 < code.size {
-    invariant is_straight_walk(code, old sites, sites, start, index, lowest, highest)
     invariant data == sites[index].data
-    invariant min(-routine.takes, floor) <= lowest <= -routine.takes
-    invariant routine.data_peak <= highest <= max(routine.data_peak, 32)
 
     op = code[index].op
     low = data - op.takes

@@ -165,16 +165,7 @@ inline fn Tape.write_all_plainly(
         }
     }
 
-    prove @has_written(old self, code, end)
     for slot in first..end {
-      invariant every lane in 0..64 {
-        if first + lane < end {
-          code[first + lane].op.is_plain() or has_bit(is_other, lane)
-        } else {
-          not has_bit(is_other, lane)
-        }
-      }
-
       is_other |= u64(Int(not is_reachable(slot))) << ((slot - first) & 63)
     }
 
@@ -192,7 +183,6 @@ inline fn Tape.write_all_plainly(
       }
 
       slot = first + masks.first_set_bit(is_other)
-      prove done <= slot < end
       others.push(u16(slot))
       is_other = masks.clear_first_set_bit(is_other)
       spec done = slot + 1
@@ -240,8 +230,6 @@ inline fn Tape.write_others(
       not others.has(u16(between)) and code[between].op.is_plain()
     }
 
-    prove @is_filled(code, slot)
-    spec earlier = self
     Instruction { op, operand } = code[slot]
     if op is :ret | :halt or not is_reachable(slot) {
       @tokens[slot] = @new_pin(op, operand)
@@ -252,15 +240,8 @@ inline fn Tape.write_others(
       @tokens[slot] = token_for(op, operand -% slot)
     }
 
-    prove if has_small_operand(code[slot]) { @is_filled_at(code, slot) }
-    prove every each in 0..slot {
-      if earlier.is_filled_at(code, each) { @is_filled_at(code, each) }
-    }
-
     spec done = slot + 1
   }
-
-  prove every after in done..code.size { not others.has(u16(after)) and code[after].op.is_plain() }
 }
 
 // Gives a block of instructions the tokens that they have if they're plain, and returns a bit for
@@ -275,20 +256,11 @@ inline fn write_plainly(code: [Instruction], edit tokens: [u32], edit block: Blo
 
   var ones: u64 = 0, twos: u64 = 0, others: u64 = 0
   for at in reverse 0..code.size {
-    invariant are_plain_tokens(tokens, code, at, code.size)
-    invariant every lane in 0..64 {
-      Block { ones, twos }.size_at(lane) == (code.get(at + lane)?.op.size() else 0)
-        and has_bit(others, lane) == (at + lane < code.size and not code[at + lane].op.is_plain())
-    }
-
     Instruction { op, operand } = code[at]
     size = u64(size_for_opcode(op.opcode))
-    prove size == op.size() by { cases op }
+    prove size == op.size()
     tokens[at] = (u32(op.opcode) << 16) | (u32(operand) << (8 * Int(size == 2)))
-    prove if has_small_operand(code[at]) { is_plain_token(tokens[at], code[at]) } by { cases op }
-    proof shifts_in(ones, size & 1)
-    proof shifts_in(twos, size >> 1)
-    proof shifts_in(others, u64(Int(not op.is_plain())))
+    prove if has_small_operand(code[at]) { is_plain_token(tokens[at], code[at]) }
     (ones, twos) = ((ones <<% 1) | (size & 1), (twos <<% 1) | (size >> 1))
     others = (others <<% 1) | u64(Int(not op.is_plain()))
   }
@@ -459,13 +431,9 @@ pub simd fn Tape.outline(edit self, choice: Choice) -> List<u32> {
   @add_up_blocks(first / 64)
   proof keeps_sizes(unadded, @blocks)
   proof if is_ready {
-    prove are_added_up(unadded, first / 64 + 1)
-    prove every slot in 0..@width() { @awaits_repair_at(old self, choice, slot) }
     saves(old self, self, choice)
     skips_gaps(@blocks, @width(), 64 * @blocks.size)
     counts_rise(old @blocks, entry, 64 * old @blocks.size)
-    prove @has_true_blocks()
-    prove @awaits_repair(old self, choice)
   }
 
   spec unrepaired = self
@@ -481,13 +449,11 @@ inline fn Tape.add_subroutine(edit self, first: Int, width: Int) {
   }
 
   entry = @width()
-  spec start = self
   @tokens.grow_by(width + 1, gap)
   @tokens.copy_items(first, entry, width)
   @tokens[entry + width] = @new_pin(:ret, 0)
   @tokens.truncate(entry + width + 1)
   @close()
-  proof if is_ready { adds_blocks(start.blocks, @blocks) }
   for slot in entry..entry + width {
     invariant if is_ready {
       @has_added(old self, first, width) and @has_sized(old self, slot)
@@ -504,9 +470,7 @@ inline fn Tape.replace_copies(edit self, choice: Choice, call: u32) {
   claim identical(self, Tape { ..old self, tokens: @tokens, blocks: @blocks })
   claim if is_ready { @has_replaced(old self, choice, choice.starts.size, call) }
 
-  for number, start in choice.starts {
-    invariant if is_ready { @has_replaced(old self, choice, number, call) }
-
+  for start in choice.starts {
     @tokens[start..start + choice.width].fill(gap)
     @clear_sizes(start, start + choice.width)
     @tokens[start] = call
@@ -525,7 +489,6 @@ pub simd fn Tape.code(self) -> List<Instruction> {
 
     var used = block.ones | block.twos
     spec var done = 64 * number
-    prove every slot in done..done + 64 { size_at(@blocks, slot) == block.size_at(slot - done) }
     while used != 0 {
       invariant 64 * number <= done <= 64 * number + 64
       invariant every slot in 64 * number..64 * number + 64 {
@@ -535,14 +498,11 @@ pub simd fn Tape.code(self) -> List<Instruction> {
       invariant if @is_sound() { @is_listed_in(code, done) }
 
       slot = 64 * number + masks.first_set_bit(used)
-      prove slot >= done and size_at(@blocks, slot) > 0
       proof if @is_sound() { lists_gaps(self, code, done, slot) }
       code.push(@instruction(slot, code.size))
       used = masks.clear_first_set_bit(used)
       spec done = slot + 1
     }
-
-    proof if @is_sound() { lists_gaps(self, code, done, 64 * number + 64) }
   }
 
   code
@@ -591,15 +551,9 @@ simd fn Tape.repair_jumps(edit self, choice: Choice, shift: u32) -> List<u32> {
   spec var stayed = List<Jump>()
   spec var moved = List<Jump>()
   for number in 0..old_count {
-    invariant kept == stayed.size <= number
-      and @jumps.size == old_count + moved.size
-      and @tokens.size == old @tokens.size
     invariant @jumps[..kept] == stayed and @jumps[old_count..] == moved
     invariant every later in number..old_count { @jumps[later] == (old @jumps)[later] }
     invariant if is_ready { choice.is_between(passed, last_start, next_start) }
-    invariant if is_ready and passed > 0 and number < old_count {
-      last_start + choice.width <= @jumps[number].slot
-    }
 
     invariant if is_ready { @has_only_remeasured(old self, choice, number) }
     invariant if is_ready { @has_kept(old self, choice, number, stayed) }
@@ -615,13 +569,13 @@ simd fn Tape.repair_jumps(edit self, choice: Choice, shift: u32) -> List<u32> {
       next_start = if passed < choice.starts.size { choice.starts[passed] } else { Int.max_value() }
     }
 
-    prove if is_ready { choice.covers(slot) == (next_start <= slot) }
+    // The copies are in order, so only the two on either side of the jump matter.
     prove if is_ready {
-      choice.is_in_first(slot) == (next_start <= slot and passed == 0)
-    }
-
-    prove if is_ready and next_start >= target > last_start and next_start > slot {
-      not choice.is_spanned_by(Jump { slot, target })
+      choice.covers(slot) == (next_start <= slot)
+        and (next_start <= slot
+          or next_start < target
+          or last_start >= target
+          or not choice.is_spanned_by(Jump { slot, target }))
     }
 
     if next_start <= slot {
@@ -645,13 +599,11 @@ simd fn Tape.repair_jumps(edit self, choice: Choice, shift: u32) -> List<u32> {
   }
 
   @jumps.remove_range(kept, old_count)
-  prove @jumps == stayed + moved
-  proof if is_ready { joins_jumps(old self, self, choice, shift, stayed, moved) }
   shortened
 }
 
 inline fn token_for(op: Op, detail: u16) -> u32 {
-  claim op_of(result) == op and result & 0xffff == detail by { cases op }
+  claim op_of(result) == op and result & 0xffff == detail
 
   (u32(op.opcode) << 16) | detail
 }
@@ -725,8 +677,6 @@ inline fn Tape.clear_sizes(edit self, start: Int, end: Int) {
   }
 
   for number in start >> 6..((end - 1) >> 6) + 1 {
-    invariant @has_only_resized(old self, start)
-    invariant if are_totaled(old @blocks) { are_totaled(@blocks) }
     invariant if start < end {
       every slot in 0..64 * @blocks.size {
         size_at(@blocks, slot)
@@ -745,9 +695,7 @@ inline fn Block.clear_sizes(edit self, cleared: u64) {
     @size_at(lane) == if has_bit(cleared, lane) { 0 } else { (old self).size_at(lane) }
   }
 
-  proof splits_ones(@ones, cleared)
   proof splits_ones(@twos, cleared)
-  proof splits_ones(@ones | @twos, cleared)
   @within -= @totals(cleared)
   @ones &= ~cleared
   @twos &= ~cleared

@@ -110,40 +110,6 @@ spec fn Paster.has_walked(self, earlier: Paster, pasting: Pasting, body: Body, e
     and if @jumps_seen == earlier.jumps_seen { is_jumpless(pasting, body.entry, end, body.nesting) }
 }
 
-// An instruction that isn't plain needs only its opcode, and a note of any target.
-proof fn notes_link(
-  pasting: Pasting,
-  body: Body,
-  earlier: Paster,
-  unnoted: Paster,
-  noted: Paster,
-  index: Int,
-  link: Link,
-) {
-  require unnoted.has_walked(earlier, pasting, body, index), index < pasting.end(body)
-  require 0 <= index < pasting.code.size, not pasting.is_added_call(index)
-
-  spec op = pasting.code[index].op
-
-  require not op.is_plain(), link.target == pasting.code[index].operand
-  require link.address == pasting.place(body, index)
-  require link.address + op.size() <= pasting.original.size
-  require pasting.original[link.address] == op.opcode
-  require noted.first_added == unnoted.first_added, noted.jumpless_bodies == unnoted.jumpless_bodies
-  require noted.calls == if op is :call { unnoted.calls + [link] } else { unnoted.calls }
-  require noted.jumps == if op.is_jump() { unnoted.jumps + [link] } else { unnoted.jumps }
-  require noted.jumps_seen == unnoted.jumps_seen + Int(op.is_jump())
-
-  claim noted.has_walked(earlier, pasting, body, index + 1)
-
-  prove if noted.are_calls_right(pasting) { unnoted.are_calls_right(pasting) }
-  if noted.are_calls_right(pasting)
-      and are_jumps_right(pasting, body, noted.jumps[earlier.jumps.size..]) {
-    prove are_jumps_right(pasting, body, unnoted.jumps[earlier.jumps.size..])
-    prove pasting.is_copied(body, index)
-  }
-}
-
 // Less nesting changes nothing about a body that had room.
 proof fn needs_no_nesting(pasting: Pasting, entry: Int, end: Int, nesting: Int, less: Int) {
   require is_jumpless(pasting, entry, end, nesting), less <= nesting
@@ -186,12 +152,7 @@ proof fn fits_again(pasting: Pasting, first: Body, again: Body, end: Int) {
     needs_no_nesting(pasting, first.entry, end - 1, first.nesting, again.nesting)
     if pasting.is_added_call(end - 1) {
       inner = pasting.inner(first, end - 1)
-      prove pasting.fits(inner)
       fits_again(pasting, inner, pasting.inner(again, end - 1), pasting.end(inner))
-      prove pasting.fits(pasting.inner(again, end - 1))
-    } else {
-      prove pasting.is_copied(first, end - 1)
-      prove pasting.is_copied(again, end - 1)
     }
   }
 }

@@ -112,28 +112,9 @@ proof fn unpacks(blocks: [Block], slot: Int) {
       + 2 * (block.twos & mask).count_ones()
     == bytes_before(blocks, slot)
 
-  spec first = slot - slot % 64
   packs_slots(blocks, slot)
-  packs_slots(blocks, first)
-  counts_rise(blocks, first, slot)
   counts_rise(blocks, slot, 64 * blocks.size)
   prove block.packed(0) == 0
-  prove block.before == 65_536 * instructions_before(blocks, first) + bytes_before(blocks, first)
-  counts_lanes(blocks, slot)
-}
-
-proof fn counts_lanes(blocks: [Block], slot: Int) {
-  require 0 <= slot < 64 * blocks.size
-
-  spec block = blocks[slot / 64]
-  claim ((block.ones | block.twos) & lanes_below(slot % 64)).count_ones()
-    == instructions_before(blocks, slot) - instructions_before(blocks, slot - slot % 64)
-
-  if slot % 64 > 0 {
-    counts_lanes(blocks, slot - 1)
-    counts_lane(block.ones | block.twos, slot % 64 - 1)
-    prove size_at(blocks, slot - 1) == block.size_at(slot % 64 - 1)
-  }
 }
 
 proof fn splits_ones(word: u64, mask: u64) {

@@ -157,23 +157,6 @@ spec fn Tape.keeps_jump(self, earlier: Tape, choice: Choice, jump: Jump, listed:
   }
 }
 
-proof fn joins_jumps(
-  earlier: Tape,
-  tape: Tape,
-  choice: Choice,
-  shift: Int,
-  stayed: [Jump],
-  moved: [Jump],
-) {
-  spec count = earlier.jumps.size
-
-  require tape.jumps == stayed + moved, tape.has_only_remeasured(earlier, choice, count)
-  require tape.has_kept(earlier, choice, count, stayed),
-    has_moved(earlier.jumps, choice, count, moved, shift)
-
-  claim tape.has_repaired(earlier, choice, shift)
-}
-
 // All of the outlining has been done, apart from the repair of jumps.
 spec fn Tape.awaits_repair(self, earlier: Tape, choice: Choice) -> Bool {
   @has_true_blocks()
@@ -222,22 +205,13 @@ proof fn shortens(earlier: Tape, tape: Tape, choice: Choice, count: Int, end: In
 
   decreases count
 
-  prove every slot in gap_start..end {
-    not choice.covers(slot) and tape.awaits_repair_at(earlier, choice, slot)
-  }
-
   counts_alike(earlier.blocks, gap_start, tape.blocks, 0, end)
   if count > 0 {
     spec start = Int(choice.starts[count - 1])
     shortens(earlier, tape, choice, count - 1, start)
-    prove every slot in start..gap_start {
-      choice.covers(slot) and tape.awaits_repair_at(earlier, choice, slot)
-    }
 
     prove size_at(tape.blocks, start) == 3
     skips_gaps(tape.blocks, start + 1, gap_start)
-    prove bytes_before(tape.blocks, gap_start) == bytes_before(tape.blocks, start) + 3
-    prove earlier.bytes_in(start, choice.width) == earlier.bytes_in(choice.starts[0], choice.width)
   }
 }
 
@@ -250,9 +224,6 @@ proof fn saves(earlier: Tape, tape: Tape, choice: Choice) {
   spec first = choice.starts[0]
   spec shift = earlier.width() - first
   shortens(earlier, tape, choice, choice.starts.size, earlier.width())
-  prove every slot in first..=first + choice.width {
-    not choice.covers(slot + shift) and tape.awaits_repair_at(earlier, choice, slot + shift)
-  }
 
   counts_alike(earlier.blocks, first, tape.blocks, shift, first + choice.width)
   prove size_at(tape.blocks, tape.width() - 1) == 1
@@ -268,10 +239,9 @@ proof fn keeps_distance(earlier: Tape, tape: Tape, choice: Choice, jump: Jump) {
 
   spec low = min(jump.slot, jump.target)
   spec high = max(jump.slot, jump.target)
-  prove every slot in low..high {
-    not choice.covers(slot) and tape.awaits_repair_at(earlier, choice, slot)
-  }
 
+  // Neither end is inside a copy, so no slot between them has changed.
+  prove every slot in low..high { not choice.covers(slot) }
   counts_alike(earlier.blocks, low, tape.blocks, 0, high)
 }
 
@@ -289,9 +259,6 @@ proof fn moves_distance(earlier: Tape, tape: Tape, choice: Choice, source: Jump,
 
   spec low = min(source.slot, source.target)
   spec high = max(source.slot, source.target)
-  prove every slot in low..high {
-    not choice.covers(slot + shift) and tape.awaits_repair_at(earlier, choice, slot + shift)
-  }
 
   counts_alike(earlier.blocks, low, tape.blocks, shift, high)
 }
@@ -304,22 +271,14 @@ proof fn measures(earlier: Tape, unrepaired: Tape, tape: Tape, choice: Choice, j
   finds_targets(earlier.jumps)
   if earlier.jumps.has(jump) and not choice.covers(jump.slot) {
     prove earlier.is_measured(jump) and earlier.is_sound_at(jump.slot)
-    prove unrepaired.awaits_repair_at(earlier, choice, jump.slot)
     prove tape.keeps_jump(unrepaired, choice, jump, tape.jumps)
     if op_of(earlier.tokens[jump.slot]) is some(op) and not choice.is_spanned_by(jump) {
-      prove earlier.at(jump.slot) == Placed { op, operand: jump.target }
       keeps_distance(earlier, unrepaired, choice, jump)
     }
   } else if earlier.jumps.first_where(
     each => choice.is_in_first(each.slot) and is_shifted(each, jump, shift)
   ) is some(source) {
     prove earlier.is_measured(source) and earlier.is_sound_at(source.slot)
-    prove not choice.covers(jump.slot) and unrepaired.awaits_repair_at(earlier, choice, jump.slot)
-    prove not is_listed(earlier.jumps, jump.slot)
-    prove tape.tokens[jump.slot] == earlier.tokens[source.slot]
-    prove earlier.at(source.slot) is some(placed)
-      and placed.op.is_jump()
-      and placed.operand == source.target
     moves_distance(earlier, unrepaired, choice, source, jump)
   }
 }
@@ -333,15 +292,11 @@ proof fn keeps_slot(earlier: Tape, unrepaired: Tape, tape: Tape, choice: Choice,
   require is_outlined_by(earlier, unrepaired, tape, choice), 0 <= slot < earlier.width()
   claim tape.is_resolved(slot) and tape.at(slot) == earlier.outlined_at(choice, slot)
 
-  keeps_order(earlier, unrepaired, tape, choice)
-  finds_targets(earlier.jumps)
   finds_targets(tape.jumps)
   prove unrepaired.awaits_repair_at(earlier, choice, slot) and earlier.is_sound_at(slot)
   if not choice.covers(slot)
       and earlier.jumps.first_where(each => each.slot == slot) is some(jump) {
     prove earlier.is_measured(jump) and tape.keeps_jump(unrepaired, choice, jump, tape.jumps)
-  } else {
-    prove tape.tokens[slot] == unrepaired.tokens[slot]
   }
 }
 
@@ -352,15 +307,12 @@ proof fn moves_slot(earlier: Tape, unrepaired: Tape, tape: Tape, choice: Choice,
   spec shift = earlier.width() - choice.starts[0]
   keeps_order(earlier, unrepaired, tape, choice)
   finds_targets(earlier.jumps)
-  finds_targets(tape.jumps)
   prove not choice.covers(slot) and unrepaired.awaits_repair_at(earlier, choice, slot)
   prove not is_listed(earlier.jumps, slot)
-  prove tape.tokens[slot] == unrepaired.tokens[slot]
   if slot < tape.width() - 1 {
     prove earlier.is_sound_at(slot - shift) and choice.is_in_first(slot - shift)
     if earlier.jumps.first_where(each => each.slot == slot - shift) is some(source) {
       prove any jump in tape.jumps { is_shifted(source, jump, shift) }
-      prove is_listed(tape.jumps, slot) and target_of(tape.jumps, slot) == source.target + shift
     }
   }
 }
@@ -372,24 +324,14 @@ proof fn sizes_slot(earlier: Tape, tape: Tape, choice: Choice, slot: Int) {
   claim is_sized(tape.blocks, slot, earlier.outlined_at(choice, slot))
 
   spec shift = earlier.width() - choice.starts[0]
-  prove tape.awaits_repair_at(earlier, choice, slot)
-  prove tape.awaits_repair_at(earlier, choice, earlier.width())
-  prove slot < earlier.width() or not choice.covers(slot)
   spec source = if slot < earlier.width() { slot } else { slot - shift }
-  if not choice.covers(slot) and slot < tape.width() - 1 {
-    prove earlier.is_sound_at(source)
-    if earlier.outlined_at(choice, slot) is some(placed) and placed.op.has_target() {
-      prove 0 <= placed.operand < tape.width()
-      prove tape.awaits_repair_at(earlier, choice, placed.operand)
-    }
-  }
+  if not choice.covers(slot) and slot < tape.width() - 1 { prove earlier.is_sound_at(source) }
 }
 
 proof fn repairs(earlier: Tape, unrepaired: Tape, tape: Tape, choice: Choice) {
   require is_outlined_by(earlier, unrepaired, tape, choice)
   claim tape.is_sound() and tape.is_outlining_of(earlier, choice)
 
-  keeps_order(earlier, unrepaired, tape, choice)
   prove every jump in tape.jumps { tape.is_measured(jump) } by {
     measures(earlier, unrepaired, tape, choice, jump)
   }
@@ -425,14 +367,4 @@ spec fn Choice.is_between(self, passed: Int, last_start: Int, next_start: Int) -
   0 <= passed <= @starts.size
     and last_start == (@starts.get(passed - 1).map(start => Int(start)) else -1)
     and next_start == (@starts.get(passed).map(start => Int(start)) else Int.max_value())
-}
-
-proof fn adds_blocks(earlier: [Block], blocks: [Block]) {
-  require earlier.is_prefix_of(blocks),
-    every number in earlier.size..blocks.size { blocks[number] == Block {} }
-  claim if are_totaled(earlier) { are_totaled(blocks) }
-  claim every slot in 0..64 * blocks.size { size_at(blocks, slot) == size_at(earlier, slot) }
-  claim every slot in 64 * earlier.size..64 * blocks.size { size_at(blocks, slot) == 0 }
-
-  prove Block {}.is_totaled()
 }

@@ -171,9 +171,7 @@ proof fn follows_added_call(pair: Pair, inputs: [i16], state: State) {
   inner = pair.pasting.inner(pair.body(pair.below(state)), index)
   stacks.foresees_step(pair.shrunk, code, pair.depths, inputs, state)
   image.steps_at(pair.shrunk, code, inputs, state, index)
-  image.finds_index(code, index + 1)
   image.finds_index(code, inner.entry)
-  prove pair.index(next) == inner.entry and pair.below(next) == next.saved
   prove pair.call(next.saved) == index and pair.below_caller(next.saved) == pair.below(state)
   prove pair.body(next.saved) == inner and pair.pasting.fits(inner)
 }

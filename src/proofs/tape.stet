@@ -110,8 +110,6 @@ proof fn lists_gaps(tape: Tape, code: [Instruction], start: Int, end: Int) {
   require tape.is_sound(), tape.is_listed_in(code, start)
   require 0 <= start <= end, every slot in start..end { size_at(tape.blocks, slot) == 0 }
   claim tape.is_listed_in(code, end)
-
-  skips_gaps(tape.blocks, start, end)
 }
 
 // The token has this op and operand, as it should if the op has no target.
@@ -187,19 +185,11 @@ proof fn is_sound_when_filled(tape: Tape, code: [Instruction]) {
   require every slot in 0..code.size { tape.is_filled_at(code, slot) }
   claim tape.holds(code) and tape.is_sound()
 
-  finds_targets(tape.jumps)
-  prove every slot in 0..=code.size { instructions_before(tape.blocks, slot) == slot } by {
-    adds_sizes(tape.blocks, code, slot)
-  }
+  prove every slot in 0..=code.size { instructions_before(tape.blocks, slot) == slot }
 
   adds_sizes(tape.blocks, code, code.size)
   skips_gaps(tape.blocks, code.size, 64 * tape.blocks.size)
   prove tape.has_true_blocks()
-  prove tape.holds(code)
-  prove every slot in 0..code.size { tape.is_sound_at(slot) }
-  prove every jump in tape.jumps {
-    tape.is_filled_at(code, jump.slot) and jump.target == code[jump.slot].operand
-  }
 }
 
 spec fn are_plain_tokens(tokens: [u32], code: [Instruction], start: Int, end: Int) -> Bool {
@@ -233,12 +223,5 @@ spec fn Tape.has_entries_for(self, code: [Instruction], slots: [u16]) -> Bool {
 spec fn Tape.is_filled(self, code: [Instruction], end: Int) -> Bool {
   end <= code.size and every slot in 0..end {
     if has_small_operand(code[slot]) { @is_filled_at(code, slot) }
-  }
-}
-
-proof fn shifts_in(word: u64, bit: u64) {
-  require bit <= 1
-  claim every lane in 0..64 {
-    has_bit((word <<% 1) | bit, lane) == if lane == 0 { bit == 1 } else { has_bit(word, lane - 1) }
   }
 }
