@@ -98,3 +98,16 @@ test "the shortcuts agree with the table" {
   uses_stash = op.takes_stashed + op.leaves_stashed > 0
   expect op.is_plain() == not (uses_stash or op.has_target() or op is :ret | :halt)
 }
+
+// The claims and the code share the table, so a wrong opcode would get past every proof.
+test "the opcodes and their sizes are those that README.md gives" {
+  listed = Op.all.map(op => "{op.opcode.hex(2)}:{op.name}:{op.size()}")
+  expect listed
+    == """
+      01:push_byte:2 02:push_word:3 03:dup:1 04:drop:1 05:swap:1 06:over:1 07:load:2 08:store:2
+      10:add:1 11:subtract:1 12:multiply:1 13:percent:1 14:negate:1 15:less:1 16:equal:1
+      20:input:1 21:lower:1 22:raise:1 23:move:1 30:stash:1 31:unstash:1 32:peek:1
+      40:jump:3 41:jump_if_zero:3 42:count_down:3 43:call:3 44:ret:1 45:halt:1
+      """.words()
+      .map(word => "{word}")
+}
