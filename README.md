@@ -16,7 +16,7 @@ The report has a row for each new subroutine: its address, what it takes from th
 
     The image fits the 8,192-byte ROM, with 4,937 bytes to spare.
 
-A run on 12 KB takes about 2.5 ms, of which about 0.7 ms is starting up and saving durably, and one on 60 KB takes about 15 ms. The most awkward image that was tried has thousands of rounds, all of them ties. It takes 0.2 s at 12 KB, and about 5 s at the largest size, 65,535 bytes, since that time grows with the square of the size. `bench/load.py OLD NEW` times two builds, and checks that they write the same. `sample --styles 30` makes firmware that's too large to fit even when shrunk.
+A run on 12 KB takes about 5 ms, of which about 1.5 ms is starting up and saving durably, and one on 60 KB takes about 25 ms. The most awkward image that was tried has thousands of rounds, all of them ties. It takes 0.2 s at 12 KB, and about 5 s at the largest size, 65,535 bytes, since that time grows with the square of the size. `bench/load.py OLD NEW` times two builds, and checks that they write the same. `sample --styles 30` makes firmware that's too large to fit even when shrunk.
 
 | Exit code | Meaning |
 |-|-|
@@ -57,17 +57,36 @@ Then each round does this, until no run saves a byte (src/search.stet):
 src/plain has the plain way, which works everything out afresh in each round. Only the tests use it.
 
 ## How sure it is
-**Proved:**
-- When an image is decoded, each jump or call is tied to the instruction that starts at its address. When code is encoded, each one gets the address at which that instruction now starts. That the decoder accepts every good image is only tested.
-- No bytes can crash the decoder or the simulated cutter.
-- `shrink` saves a file only after shrinking, which includes the audit below, has succeeded.
-- A size counts as fitting exactly when it's at most 8,192 bytes.
+The claims are about the cutter that src/machine.stet describes, and take the opcode table in src/instructions.stet as given. The longer proofs are in src/proofs.
 
-**Checked on every run, before anything is written** (src/audit.stet): the new bytes are decoded afresh, no path may overflow or misuse either stack, and pasting the new subroutines back over their calls has to give exactly the original bytes, with every target. The image also can't be larger than it was. A failure would be a bug, and stops the program with exit code 101.
+**Checked on every run, before anything is written** (src/audit.stet): the new bytes are decoded afresh, no path may overflow or misuse either stack, and pasting the new subroutines back over their calls has to give exactly the original bytes, with every target. The image also can't be larger than it was, and has to have lost just the bytes that the report's rows add up to. A failure would be a bug, and stops the program with exit code 101.
+
+**Proved, of any image that passes that check:**
+- For every input, it moves the blade as the original does, and ends the same way. It takes at most 17 steps for each of the original's.
+- It never overflows or underflows either stack, and never runs into bytes that aren't an instruction.
+- It pastes back to the original, so every jump and call lands on the start of the instruction that it was meant for.
+
+That the search's result always passes is only tested.
+
+**Proved, of the command:**
+- `shrink` writes nothing but the checked image of the bytes that it read, and only to the output file. The report is made from that image and the size that was read.
+- Its result is 0 only if it saved an image of at most 8,192 bytes, and a size counts as fitting exactly when it's that small. The report's wording, and `main` passing the result on as the exit code, are only tested.
+- `shrink` refuses bytes that aren't whole instructions with their targets on instructions, and any image that some input could make fault in one of the ways above. That it refuses the other things that NOTES.md calls malformed, such as two routines that share code, and that it accepts every good image, are only tested.
+- The simulated cutter does what src/machine.stet says, for as long as nothing faults. No bytes can crash it, or the decoder.
+
+**Proved, of parts of the search:**
+- Laying the code out, pinning an instruction and reading the code back keep every instruction and its target (src/tape.stet).
+- Outlining a run leaves every other instruction with its target, moves the run's own jumps with it, and saves just the bytes that were expected. That supposes that the code came from an image, that the copies are of one size and worth a call, and that the run is entered only at the top and has no jump out of it. That the search keeps to this is only tested.
+- The chosen copies don't overlap, and src/safety.stet allows each. One is left out only if it isn't allowed, or overlaps one that was taken.
+- Replacing one group's leads loses no other's. A lead wins outright only if its saving is above every other lead's bound or saving, and the search stops only if none is left above 0. A tie goes to a lead that saves the tied amount (src/leads.stet).
+
+These proofs don't join up into one. Nothing is proved about the index of repeats, the bounds, the trying of narrower runs or the rules in src/safety.stet, or that the search never panics. So that each round picks the best run is only tested.
 
 **Only tested:**
-- The blade moves as it did, on the simulated cutter, for the sample and for generated and damaged firmware.
-- The stack analysis and the audit are right, and so malformed bytecode is refused and the return stack never overflows.
-- The result is exactly that of the plain way, ties included, and so are the safe runs and the audit's verdicts.
-- The plain way's safe runs, and its best saving, match those of a slow model that compares every pair of runs.
-- The report's figures, and the speed.
+- In every round, the run that's chosen is safe and no safe run saves more, by a slow model that shares none of the search. That's on generated code and the 12 KB sample, and on every 25th round of the largest sample.
+- The result is exactly that of the plain way, ties included. That's on generated code and the samples, and on ten awkward shapes at 12 KB and at the largest size (test/awkward.stet).
+- The stack analysis refuses just what a model that follows every path does, and finds the same depths.
+- The audit gives the plain audit's verdicts, when bits or whole instructions are changed, in small code and large.
+- The report's figures, including each row's Takes and Leaves, match what a model works out from the two files.
+- The opcodes are those above, `run` refuses malformed bytecode, and the output is never half an image.
+- The speed.
