@@ -69,15 +69,15 @@ The claims are about the cutter that src/machine.stet describes, and take the op
 That the search's result always passes is only tested.
 
 **Proved, of the command:**
-- `shrink` writes nothing but the checked image of the bytes that it read, and only to the output file. The report is made from that image and the size that was read.
+- `shrink` saves nothing but the checked image of the bytes that it read, and only to the output file. The report is made from that image and the size that was read.
 - Its result is 0 only if it saved an image of at most 8,192 bytes, and a size counts as fitting exactly when it's that small. The report's wording, and `main` passing the result on as the exit code, are only tested.
 - `shrink` refuses bytes that aren't whole instructions with their targets on instructions, and any image that some input could make fault in one of the ways above. That it refuses the other things that NOTES.md calls malformed, such as two routines that share code, and that it accepts every good image, are only tested.
 - The simulated cutter does what src/machine.stet says, for as long as nothing faults. No bytes can crash it, or the decoder.
 
 **Proved, of parts of the search:**
-- Laying the code out, pinning an instruction and reading the code back keep every instruction and its target (src/tape.stet).
-- Outlining a run leaves every other instruction with its target, moves the run's own jumps with it, and saves just the bytes that were expected. That supposes that the code came from an image, that the copies are of one size and worth a call, and that the run is entered only at the top and has no jump out of it. That the search keeps to this is only tested.
-- The chosen copies don't overlap, and src/safety.stet allows each. One is left out only if it isn't allowed, or overlaps one that was taken.
+- Laying decoded code out, pinning an instruction and reading the code back keep every instruction and its target (src/tape.stet).
+- Outlining a run leaves every other instruction with its target, moves the run's own jumps with it, and saves just the bytes that were expected. That supposes that the copies are of one size and worth a call, and that the run is entered only at the top, and has nothing pinned and no jump out of it. That the search keeps to this is only tested.
+- The chosen copies don't overlap, and src/safety.stet allows each. Of the copies that the index found, one is left out only if it isn't allowed, or overlaps one that was taken.
 - Replacing one group's leads loses no other's. A lead wins outright only if its saving is above every other lead's bound or saving, and the search stops only if none is left above 0. A tie goes to a lead that saves the tied amount (src/leads.stet).
 
 These proofs don't join up into one. Nothing is proved about the index of repeats, the bounds, the trying of narrower runs or the rules in src/safety.stet, or that the search never panics. So that each round picks the best run is only tested.

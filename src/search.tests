@@ -118,6 +118,7 @@ test "so do rounds all through the largest sample" {
 
 // The tape's proofs suppose this of the search, so a run that broke it would be outside them.
 test "each choice is one that the tape is proved to outline well" (seed: u64) {
+  set_time_limit(120s)
   var rng = random.new(seed)
   code = if rng.chance(0.5) { tangled_code(edit rng) } else { patchy_code(edit rng) }
   var search = Search(code, analyze(code))
