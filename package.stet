@@ -10,3 +10,9 @@ limits test/awkward.stet
   may edit .
   may run $PROGRAM shrink big.bin small.bin
   only test/awkward may use files
+
+// So does this one.
+limits test/speed.stet
+  may edit .
+  may run $PROGRAM shrink big.bin small.bin
+  only test/speed may use files
