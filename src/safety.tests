@@ -24,7 +24,12 @@ fn expect_plain_answers(original: [Instruction]) {
         narrowed = safety.narrow(slots[start], width)
         expect (is_movable and narrowed == width) == expected.allows(start, end)
         if expected.allows(start, end) { widest_allowed = width }
-        if is_movable { expect widest_allowed <= narrowed <= width }
+
+        // One question finds the widest. Going down a width at a time would be slow on long runs.
+        if is_movable {
+          expect tape.used_before(slots[start] + narrowed + 1) == slots[start] + widest_allowed
+        }
+
         longest += Int(is_movable and width <= safety.widest_from(slots[start]))
       }
 
