@@ -9,7 +9,8 @@ import ./ties { Rival }
 part proofs/leads
 
 // The runs wider than `parent_width`, and up to `width`, that all occur at the same `count` places.
-// Those are the index's suffixes from `first` on.
+// Those are the index's suffixes from `first` on. A lead with no such runs saves nothing, but its
+// bound still counts in a tie.
 pub data Lead {
   group: u16,
   first: u32,

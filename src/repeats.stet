@@ -7,19 +7,38 @@ import ./safety { Safety }
 import ./suffixes { Suffix, count_shared, shared_of, start_of }
 import ./tape { Tape, saving }
 
-// The suffixes from rank `first` on that share `width` slots. `highest` and `second` are the two
-// greatest widths that runs from their starts are allowed.
+// The two greatest of some widths. A run needs two copies, so it's the second that limits it.
+type TopTwo { highest: u16 = 0, second: u16 = 0 }
+
+inline fn TopTwo.including(self, other: TopTwo) -> TopTwo {
+  TopTwo {
+    highest: max(@highest, other.highest),
+    second: max(min(@highest, other.highest), max(@second, other.second)),
+  }
+}
+
+// The suffixes from rank `first` on that share `width` slots. Each has a limit on the runs from its
+// start, and within that, a widest that's both safe and repeated.
 type Open {
   first: u16 = 0,
   width: u16 = 0,
-  highest: u16 = 0,
-  second: u16 = 0,
+  limits: TopTwo = TopTwo {},
+  safe_widths: TopTwo = TopTwo {},
   leftmost: u32 = 0,
   rightmost: u32 = 0,
 }
 
-// `parent_width` is 0 for a group's outermost.
-type Repeat { first: u16, count: u16, parent_width: u16, width: u16, leftmost: u32, rightmost: u32 }
+// `parent_width` is 0 for a group's outermost. The bound goes by `width`, as the plain way's does,
+// since bounds settle ties. But no run that's wider than `safe_width` has two safe copies.
+type Repeat {
+  first: u16,
+  count: u16,
+  parent_width: u16,
+  width: u16,
+  safe_width: u16,
+  leftmost: u32,
+  rightmost: u32,
+}
 
 // Copies that overlap can't all be used, so a bound can fall when the code between them gets
 // shorter, though their group hasn't changed. The group is looked at again once the code has lost
@@ -128,7 +147,8 @@ fn find_repeats(
     leaf = Open {
       first: u16(rank),
       width,
-      highest: safety.widest_from(start),
+      limits: TopTwo { highest: safety.widest_from(start) },
+      safe_widths: TopTwo { highest: u16(safety.narrow(start, max(shared_of(member), width))) },
       leftmost: start,
       rightmost: start,
     }
@@ -142,11 +162,20 @@ fn find_repeats(
     open = open.including(leaf)
     while open.width > width {
       parent = outer[outer.size - 1]
-      (parent_width, allowed) = (max(parent.width, width), min(open.width, open.second))
+      (parent_width, allowed) = (max(parent.width, width), min(open.width, open.limits.second))
       if allowed > parent_width {
         Open { first, leftmost, rightmost, .. } = open
         count = u16(rank + 1 - first)
-        repeats.push(Repeat { first, count, parent_width, width: allowed, leftmost, rightmost })
+        safe_width = min(allowed, open.safe_widths.second)
+        repeats.push(Repeat {
+          first,
+          count,
+          parent_width,
+          width: allowed,
+          safe_width,
+          leftmost,
+          rightmost,
+        })
       }
 
       if parent.width < width {
@@ -162,8 +191,8 @@ fn find_repeats(
 inline fn Open.including(self, inner: Open) -> Open {
   Open {
     ..self,
-    highest: max(@highest, inner.highest),
-    second: max(min(@highest, inner.highest), max(@second, inner.second)),
+    limits: @limits.including(inner.limits),
+    safe_widths: @safe_widths.including(inner.safe_widths),
     leftmost: min(@leftmost, inner.leftmost),
     rightmost: max(@rightmost, inner.rightmost),
   }
@@ -171,7 +200,7 @@ inline fn Open.including(self, inner: Open) -> Open {
 
 // Makes a lead of a repeat, if it might save something.
 inline fn Repeats.consider(edit self, tape: Tape, group: Group, number: Int, repeat: Repeat) {
-  Repeat { first, count, parent_width, width, leftmost, .. } = repeat
+  Repeat { first, count, parent_width, width, safe_width, leftmost, .. } = repeat
   size = u16(tape.size_of(leftmost, Int(leftmost) + width))
   if saving(count, size) <= 0 { return }
 
@@ -180,7 +209,14 @@ inline fn Repeats.consider(edit self, tape: Tape, group: Group, number: Int, rep
     saving(if may_overlap { @most_copies(tape, group.key, number, repeat) } else { count }, size)
   if bound <= 0 { return }
 
-  lead = Lead { group: u16(number), first: group.first + first, count, parent_width, width }
+  lead = Lead {
+    group: u16(number),
+    first: group.first + first,
+    count,
+    parent_width,
+    width: safe_width,
+  }
+
   @found.push(Bounded { lead, bound: i32(bound) })
 }
 

@@ -11,14 +11,14 @@
 // each slot: outlining moves only what's tied to nothing outside it, so it changes no other run's
 // answer, and a subroutine inherits the facts of the copy that it was made from.
 import ./instructions { Instruction, return_stack_size }
+import ./minima { Minima }
 import ./nesting { Nesting }
 import ./stacks { Stacks }
 import ./tape { Choice, Tape, room_for_slots }
 
 // Slots in a row that have the same facts. An instruction has a stretch to itself unless it's plain
-// and reachable, and nothing jumps to it or calls it. No run that ends here may start before
-// `earliest_start`.
-type Stretch { earliest_start: u32, routine: u16, stashed: i8 }
+// and reachable, and nothing jumps to it or calls it.
+type Stretch { first_slot: u32, routine: u16, stashed: i8 }
 
 // This stands in for `stashed`.
 const unreachable: i8 = -1
@@ -30,6 +30,7 @@ pub type Safety {
   widest: List<u16>,  // No run that starts at a slot may be wider than this.
   blocks: List<Block>,
   stretches: List<Stretch> = [],
+  earliest_starts: Minima = Minima(),  // No run that ends in a stretch may start before this.
   nesting: Nesting,
   returns: List<Bool>,  // whether each routine can
 }
@@ -62,7 +63,7 @@ pub simd fn Safety.new(code: [Instruction], stacks: Stacks) -> Safety {
       entrances.push(Entrance { slot, first_source: slot, last_source: slot })
       (routine, stashed) =
         (stacks.routine_number(slot) else 0, stacks.stashed(slot) else unreachable)
-      safety.stretches.push(Stretch { earliest_start: 0, routine, stashed })
+      safety.stretches.push(Stretch { first_slot: slot, routine, stashed })
     }
   }
 
@@ -82,7 +83,7 @@ pub simd fn Safety.new(code: [Instruction], stacks: Stacks) -> Safety {
 
   safety.widest.grow_to(code.size, 0)
   look_ahead(code, entrances, safety.stretches, edit safety.widest)
-  look_behind(code, entrances, edit safety.stretches)
+  safety.earliest_starts = look_behind(code, entrances, safety.stretches)
   safety
 }
 
@@ -112,14 +113,18 @@ inline fn Safety.stretch_number(self, slot: Int) -> Int {
 
 inline fn Safety.facts(self, slot: Int) -> Stretch { @stretches[@stretch_number(slot)] }
 
-// Returns `width` if that many slots from `start` may be replaced by a call, given that none is
-// pinned. Otherwise it returns less, and no width between the two is allowed either.
+// Returns the most slots from `start`, up to `width`, that may be replaced by a call, given that
+// none is pinned. If they end among a call's gaps, the run that's allowed stops before that call.
 pub inline fn Safety.narrow(self, start: Int, width: Int) -> Int {
-  if width > @widest[start] { return @widest[start] }
-  if start + width == @widest.size { return width - 1 }
-  after = @facts(start + width)
-  if start < after.earliest_start { return min(after.earliest_start - start, width - 1) }
-  width - Int(@facts(start).stashed != after.stashed)
+  end = min(start + min(width, @widest[start]), @widest.size - 1)
+  last = @stretch_number(end)
+  if start >= @earliest_starts.at(last) and @facts(start).stashed == @stretches[last].stashed {
+    return end - start
+  }
+
+  // No earlier end has less stashed than the start, and `earliest_starts` rules out any with more.
+  found = @earliest_starts.find_last(last, start) else panic("a run can end where it starts")
+  @stretches[found + 1].first_slot - 1 - start
 }
 
 // No run that begins at `start` and is wider than this is allowed.
@@ -164,14 +169,10 @@ inline fn Safety.inherit(edit self, first: Int, width: Int, routine: u16) {
     number = @stretch_number(first + offset)
     if number == last_number and offset < width { continue }
 
-    Stretch { earliest_start, stashed, .. } = @stretches[number]
     mark(edit @blocks, entry + offset)
-    @stretches.push(Stretch {
-      earliest_start: earliest_start + u32(entry - first),
-      routine,
-      stashed: stashed - stashed_outside,
-    })
-
+    stashed = @stretches[number].stashed - stashed_outside
+    @stretches.push(Stretch { first_slot: u32(entry + offset), routine, stashed })
+    @earliest_starts.push(@earliest_starts.at(number) + u32(entry - first))
     last_number = number
   }
 }
@@ -251,13 +252,18 @@ inline fn look_ahead(
 type Tie { earliest_start: u16, latest_end: u16 }
 
 // The mirror image: finds how far back from each end a run can begin, and not be tied to later
-// code.
-fn look_behind(code: [Instruction], entrances: [Entrance], edit stretches: [Stretch]) {
+// code, by a jump or by a number that it leaves stashed.
+fn look_behind(code: [Instruction], entrances: [Entrance], stretches: [Stretch]) -> Minima {
+  var earliest_starts = Minima()
   var last = Tie { earliest_start: 0, latest_end: u16(code.size) }, earlier = List<Tie>()
+  var stashed_since = List<u16>()  // the slot from which each stashed number has been there
   for number, entrance in entrances {
     Entrance { slot, last_source, .. } = entrance
     while last.latest_end < slot { last = earlier.pop() else panic("the first tie never ends") }
-    stretches[number].earliest_start = last.earliest_start
+    stashed = max(Int(stretches[number].stashed), 0)
+    stashed_since.truncate(stashed)
+    stashed_since.grow_to(stashed, slot)
+    earliest_starts.push(max(last.earliest_start, stashed_since.last() else 0))
     if last_source > slot {
       earlier.push(last)
       last = Tie { earliest_start: slot, latest_end: last_source }
@@ -269,4 +275,6 @@ fn look_behind(code: [Instruction], entrances: [Entrance], edit stretches: [Stre
       last = Tie { earliest_start: slot + 1, latest_end: operand - 1 }
     }
   }
+
+  earliest_starts
 }

@@ -122,10 +122,12 @@ fn Search.start_over(edit self) {
 // The widest run may be unsafe, or overlap itself, where a narrower one isn't. So this tries each
 // width that could still be the lead's best.
 simd fn examine(tape: Tape, safety: Safety, suffixes: [Suffix], edit lead: Lead) -> Int {
+  if lead.width <= lead.parent_width { return 0 }
+
   starts = sorted_starts(suffixes, lead)
   first = Int(starts[0])
-  var best = 0, end = first + lead.width
-  while end > first + lead.parent_width {
+  var best = 0, widest = Int(lead.width)
+  while tape.used_before(first + widest + 1) is some(end) and end > first + lead.parent_width {
     (width, size) = (end - first, tape.size_of(first, end))
     if saving(starts.size, size) <= best { break }
 
@@ -135,7 +137,7 @@ simd fn examine(tape: Tape, safety: Safety, suffixes: [Suffix], edit lead: Lead)
     }
 
     if saving(copies, size) > best { (best, lead.width) = (saving(copies, size), u16(width)) }
-    end = tape.used_before(first + picker.widest_better + 1) else break
+    widest = picker.widest_better
   }
 
   best
