@@ -7,6 +7,7 @@
 import masks
 import sorted/numbers
 import ./keys { key_at, no_key }
+import ./matches { Matches }
 import ./suffixes { Suffix, everything, shared_of, start_of, suffix }
 import ./tape { Choice, Slot, Tape, gap, room_for_slots, saving }
 
@@ -35,6 +36,7 @@ pub type Groups {
   stale: List<u16> = [],                // every stale group, and some that have been mended since
   unused: List<u16> = [],
   twins: List<Twin> = [],
+  matches: Matches = Matches(),
 
   // These go by slot. A suffix's reach is where the tokens that decide its place end, counted from
   // the start of its block. It's 0 if the suffix is in no group.
@@ -74,6 +76,7 @@ pub inline fn Groups.members(self, number: Int) -> [Suffix] {
 // tokens are different, in order.
 pub simd fn Groups.note_outlining(edit self, tape: Tape, choice: Choice, altered: [u32]) {
   @cover(tape)
+  @matches.forget()
   (origin, entry) = (choice.starts[0], u32(tape.width() - 1 - choice.width))
   for offset in 0..u32(choice.width) {
     if @reaches[origin + offset] > 0 { @add_twin(@owners[origin + offset], entry + offset) }
@@ -134,7 +137,7 @@ pub simd fn Groups.mend(edit self, tape: Tape, number: u16) {
   if staying > 0 {
     edit members = @suffixes[first..first + kept + staying]
     members.copy_items(0, staying, kept)
-    suffixes.put_back(tape.tokens, edit members, edit @loose[..staying])
+    suffixes.put_back(tape.tokens, edit @matches, edit members, edit @loose[..staying])
   }
 
   @settle(tape, number)
@@ -177,7 +180,7 @@ simd fn Groups.regroup(edit self, tape: Tape, first_leaver: Int, closest: u16) {
     Group { first, count, .. } = @groups[@mended[at]]
     edit members = @suffixes[first..first + count]
     @loose[..count].copy_from(members)
-    suffixes.put_back(tape.tokens, edit members, edit @loose[..count])
+    suffixes.put_back(tape.tokens, edit @matches, edit members, edit @loose[..count])
     @settle(tape, @mended[at])
   }
 }
@@ -242,7 +245,7 @@ inline fn Groups.sort_all(edit self, tape: Tape) {
     number = each & 0xffff
     Group { first, count, .. } = @groups[number]
     if not is_sorted[number] {
-      suffixes.sort(tape.tokens, edit @suffixes[first..first + count])
+      suffixes.sort(tape.tokens, edit @matches, edit @suffixes[first..first + count])
     }
 
     @pass_order_on(first, first + count, edit is_sorted)

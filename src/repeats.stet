@@ -3,8 +3,9 @@ import masks
 import ./groups { Group, Groups }
 import ./keys { key_at }
 import ./leads { Bounded, Lead, Leads }
+import ./matches { count_shared }
 import ./safety { Safety }
-import ./suffixes { Suffix, count_shared, shared_of, start_of }
+import ./suffixes { Suffix, shared_of, start_of }
 import ./tape { Tape, saving }
 
 // The two greatest of some widths. A run needs two copies, so it's the second that limits it.

@@ -2,8 +2,8 @@
 // Suffixes that begin alike are then neighbors, so all the places where a run occurs are one slice.
 //
 // The tokens have to be below 2^24, and to end as a tape's do, with one that's unique and padding.
-import masks
 import sorted/numbers
+import ./matches { Matches, count_shared }
 import ./tape { Slot, padding }
 
 // A suffix's start is in the lower half, and what it shares is in the upper.
@@ -22,18 +22,6 @@ pub inline fn start_of(suffix: Suffix) -> u32 { u32(suffix & 0xffff_ffff) }
 
 pub inline fn shared_of(suffix: Suffix) -> u16 { u16((suffix >> 32) & 0xffff) }
 
-// How many tokens two different suffixes share, given that they share `known`.
-pub inline fn count_shared(tokens: [u32], first: u32, second: u32, known: u16) -> u16 {
-  var shared = Int(known)
-  loop {
-    a = tokens[first + shared..first + shared + padding]
-    b = tokens[second + shared..second + shared + padding]
-    differences = masks.bitmask_x16(lane => a[lane] != b[lane])
-    if differences != 0 { return u16(shared + differences.trailing_zeros()) }
-    shared += padding
-  }
-}
-
 // Whether one suffix comes before another, given just how much they share.
 inline fn is_before(tokens: [u32], first: u32, second: u32, shared: u16) -> Bool {
   tokens[Int(first) + shared] < tokens[Int(second) + shared]
@@ -43,10 +31,12 @@ inline fn is_before(tokens: [u32], first: u32, second: u32, shared: u16) -> Bool
 //
 // Each is compared with one pivot, a vector at a time. Where it leaves the pivot, and by which
 // token, gives its place, so only those that leave together have to be looked at again.
-pub simd fn sort(tokens: [u32], edit suffixes: [Suffix], known: u16 = 0) {
+pub simd fn sort(tokens: [u32], edit matches: Matches, edit suffixes: [Suffix], known: u16 = 0) {
   if suffixes.size < 2 { return }
-  if suffixes.size == 2 { return sort_pair(tokens, edit suffixes, known) }
-  if not rank_by_pivot(tokens, edit suffixes, known) { numbers.sort_u64s(edit suffixes) }
+  if suffixes.size == 2 { return sort_pair(tokens, edit matches, edit suffixes, known) }
+  if not rank_by_pivot(tokens, edit matches, edit suffixes, known) {
+    numbers.sort_u64s(edit suffixes)
+  }
 
   var first = 0, last_with_pivot = 0
   while first < suffixes.size {
@@ -59,15 +49,18 @@ pub simd fn sort(tokens: [u32], edit suffixes: [Suffix], known: u16 = 0) {
 
     distance = Int(place >> token_bits)
     with_pivot = min(distance, 2 * everything - distance)
-    if end - first > 1 { sort(tokens, edit suffixes[first..end], u16(with_pivot + 1)) }
+    if end - first > 1 {
+      sort(tokens, edit matches, edit suffixes[first..end], u16(with_pivot + 1))
+    }
+
     suffixes[first] = suffix(start_of(suffixes[first]), u16(min(last_with_pivot, with_pivot)))
     (first, last_with_pivot) = (end, with_pivot)
   }
 }
 
-inline fn sort_pair(tokens: [u32], edit suffixes: [Suffix], known: u16) {
+inline fn sort_pair(tokens: [u32], edit matches: Matches, edit suffixes: [Suffix], known: u16) {
   (a, b) = (start_of(suffixes[0]), start_of(suffixes[1]))
-  shared = count_shared(tokens, a, b, known)
+  shared = matches.count(tokens, a, b, known)
   first = if is_before(tokens, a, b, shared) { a } else { b }
   (suffixes[0], suffixes[1]) = (suffix(first), suffix(a ^ b ^ first, shared))
 }
@@ -75,7 +68,12 @@ inline fn sort_pair(tokens: [u32], edit suffixes: [Suffix], known: u16) {
 // Gives each suffix its place, above its start, and returns whether they're in that order already.
 // Those that are less than the pivot are in the order of how much they share with it, and those
 // that are greater, in the opposite order.
-inline fn rank_by_pivot(tokens: [u32], edit suffixes: [Suffix], known: u16) -> Bool {
+inline fn rank_by_pivot(
+  tokens: [u32],
+  edit matches: Matches,
+  edit suffixes: [Suffix],
+  known: u16,
+) -> Bool {
   pivot = start_of(suffixes[suffixes.size / 2])
   var period = Period {}, last_start: u32 = 0, last_shared: u16 = 0
   var last_rank: u64 = 0, is_in_order = true
@@ -93,7 +91,7 @@ inline fn rank_by_pivot(tokens: [u32], edit suffixes: [Suffix], known: u16) -> B
         known
       }
 
-      shared = count_shared(tokens, pivot, start, sure)
+      shared = matches.count(tokens, pivot, start, sure)
       is_greater = u32(Int(is_before(tokens, pivot, start, shared)))
       distance = u32(shared) + is_greater * 2 * (everything - u32(shared))
       each = ranked(start, distance, tokens[Int(start) + shared])
@@ -128,18 +126,23 @@ const most_runs = 3
 //
 // They were sorted before the code changed, and it often changed all of them alike. So they're
 // first checked for runs that are still in order.
-pub simd fn put_back(tokens: [u32], edit suffixes: [Suffix], edit loose: [Suffix]) {
+pub simd fn put_back(
+  tokens: [u32],
+  edit matches: Matches,
+  edit suffixes: [Suffix],
+  edit loose: [Suffix],
+) {
   var run_starts = [0; most_runs], runs = 1
   for at in 1..loose.size {
     (last, start) = (start_of(loose[at - 1]), start_of(loose[at]))
-    shared = count_shared(tokens, last, start, 0)
+    shared = matches.count(tokens, last, start, 0)
     if is_before(tokens, last, start, shared) {
       loose[at] = suffix(start, shared)
     } else if runs < most_runs {
       run_starts[runs] = at
       runs += 1
     } else {
-      sort(tokens, edit loose)
+      sort(tokens, edit matches, edit loose)
       runs = 1
       break
     }
@@ -147,7 +150,7 @@ pub simd fn put_back(tokens: [u32], edit suffixes: [Suffix], edit loose: [Suffix
 
   var end = loose.size
   for run in reverse 0..runs {
-    merge(tokens, edit suffixes[run_starts[run]..], loose[run_starts[run]..end])
+    merge(tokens, edit matches, edit suffixes[run_starts[run]..], loose[run_starts[run]..end])
     end = run_starts[run]
   }
 }
@@ -156,7 +159,7 @@ pub simd fn put_back(tokens: [u32], edit suffixes: [Suffix], edit loose: [Suffix
 // places.
 //
 // Whichever shares more with the last one out comes next, so tokens are only read when those tie.
-inline fn merge(tokens: [u32], edit suffixes: [Suffix], more: [Suffix]) {
+inline fn merge(tokens: [u32], edit matches: Matches, edit suffixes: [Suffix], more: [Suffix]) {
   var next = more.size, out = 0
   for each in more {
     start = start_of(each)
@@ -165,7 +168,7 @@ inline fn merge(tokens: [u32], edit suffixes: [Suffix], more: [Suffix]) {
       (rival, rival_shared) = (start_of(suffixes[next]), shared_of(suffixes[next]))
       if rival_shared < shared { break }
       if rival_shared == shared {
-        between = count_shared(tokens, start, rival, shared)
+        between = matches.count(tokens, start, rival, shared)
         if is_before(tokens, start, rival, between) {
           suffixes[next] = suffix(rival, between)
           break

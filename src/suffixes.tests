@@ -13,7 +13,8 @@ fn plainly_sorted(tokens: [u32], starts: [Int]) -> List<Suffix> {
 
 fn expect_sorted(tokens: [u32], starts: [Int]) {
   var suffixes = starts.map(start => suffix(u32(start)))
-  sort(tokens, edit suffixes)
+  var matches = Matches()
+  sort(tokens, edit matches, edit suffixes)
   expect suffixes == plainly_sorted(tokens, starts)
 }
 
@@ -36,7 +37,8 @@ test "two sorted lists merge into one" (drawn: List<(Token, Bool)>) {
   more = plainly_sorted(tokens, starts.filter(start => drawn[start].1))
   var suffixes = List.filled(more.size, suffix(0))
   suffixes.extend(plainly_sorted(tokens, starts.filter(start => not drawn[start].1)))
-  merge(tokens, edit suffixes, more)
+  var matches = Matches()
+  merge(tokens, edit matches, edit suffixes, more)
   expect suffixes == plainly_sorted(tokens, starts)
 }
 
@@ -46,6 +48,7 @@ test "loose suffixes are put back, whatever their order" (drawn: List<(Token, Bo
   var loose = starts.filter(start => drawn[start].1).map(start => suffix(u32(start)))
   var suffixes = copy loose
   suffixes.extend(plainly_sorted(tokens, starts.filter(start => not drawn[start].1)))
-  put_back(tokens, edit suffixes, edit loose)
+  var matches = Matches()
+  put_back(tokens, edit matches, edit suffixes, edit loose)
   expect suffixes == plainly_sorted(tokens, starts)
 }
