@@ -94,7 +94,7 @@ fn write_sample(output: Path, options: SampleOptions) -> u8 {
   bytes = image.encode(sample.firmware(options.seed, options.styles))
   io.save(output, bytes)
   pieces = sample.piece_count(options.styles)
-  Console.print("Wrote {bytes.size.with_commas()} bytes, which cut pieces 1 to {pieces}.")
+  io.write_stdout("Wrote {bytes.size.with_commas()} bytes, which cut pieces 1 to {pieces}.\n")
   0
 }
 
@@ -102,7 +102,7 @@ fn simulate_cutter(file: Path, inputs: [i16], max_steps: Size) -> u8 {
   bytes = read_image(file)
   _ = stacks.analyze(image.decode(bytes))
   outcome = cutter.run(bytes, inputs, max_steps)
-  for movement in outcome.movements { Console.print("{movement}") }
+  io.with_stdout(add => for movement in outcome.movements { add("{movement}\n") })
   if outcome.stop is :halted { 0 } else { complain(exit_fell_short, outcome.stop.message) }
 }
 
