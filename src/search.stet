@@ -145,6 +145,7 @@ simd fn examine(tape: Tape, safety: Safety, suffixes: [Suffix], edit lead: Lead)
 
 fn sorted_starts(suffixes: [Suffix], lead: Lead) -> List<u32> {
   claim result.is_sorted()
+  claim every rank in lead.first..lead.first + lead.count { result.has(start_of(suffixes[rank])) }
 
   var starts = suffixes[lead.first..lead.first + lead.count].map(each => start_of(each))
   numbers.sort_u32s(edit starts)
