@@ -16,3 +16,9 @@ limits test/speed.stet
   may edit .
   may run $PROGRAM shrink big.bin small.bin
   only test/speed may use files
+
+// And this one, which is run by hand.
+limits slow/largest.stet
+  may edit .
+  may run $PROGRAM shrink big.bin small.bin
+  only slow/largest may use files

@@ -21,6 +21,7 @@ pub data Section {
   pastes: Int = 1,
   checks: Int = 1,
   stutters: Int = 0,
+  first_number: Int = 256,       // Sections that start from the same number have the same runs.
   is_nested: Bool = false,       // whether the cases, or the table, are in reverse order
   is_run_guarded: Bool = false,  // whether each run starts as a check does, with a branch around it
 }
@@ -33,6 +34,7 @@ pub fn random_sections(edit rng: random.Rng) -> List<Section> {
       pastes: rng.between(1, 3),
       checks: rng.between(1, 4),
       stutters: rng.between(Int(kind is none), 4),
+      first_number: [256, 9000][rng.below(2)],
       is_nested: rng.chance(0.5),
       is_run_guarded: rng.chance(0.3),
     }
@@ -72,9 +74,9 @@ fn Section.add_paste(self, edit b: Builder, count: Int, paste: Int, edit rng: ra
     for _ in 0..@stutters {
       if @is_run_guarded {
         b.ops([:input])
-        b.when((edit then) => add_run(edit then, 256 + statement))
+        b.when((edit then) => add_run(edit then, @first_number + statement))
       } else {
-        add_run(edit b, 256 + statement)
+        add_run(edit b, @first_number + statement)
       }
     }
   }
