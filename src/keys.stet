@@ -28,6 +28,11 @@ pub inline fn key_at(tape: Tape, start: Int) -> u64 {
   }
 }
 
+// Whether the instruction in `slot`, which is in the key at `start`, is the one that completes it.
+pub inline fn is_last_of_key(tape: Tape, start: Int, slot: Int) -> Bool {
+  tape.has_jump(slot) or tape.size_of(start, slot + 1) >= key_size
+}
+
 // Returns each key of a tape that has no gaps yet, with its slot in the lowest 16 bits.
 pub simd fn all_keys(tape: Tape) -> List<u64> {
   tokens = tape.tokens[..tape.width()]

@@ -264,6 +264,7 @@ simd fn closest_outsider(tape: Tape, key: u64, start: u32) -> Outsider {
         and key_at(tape, other) != key {
       shared = count_shared(tape.tokens, start, u32(other), 0)
       if shared > closest.shared { closest = Outsider { start: u32(other), shared } }
+      if keys.is_last_of_key(tape, start, start + shared) { break }  // None can share more.
     }
 
     other += 1
