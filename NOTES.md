@@ -2,7 +2,7 @@
 ## Open questions
 - **Should an image that still doesn't fit be written?** The spec only asks the report to say so. It is written, and the exit code is 1, so that a build script stops before it burns a ROM.
 - **Should shrinking stop as soon as the image fits?** It doesn't. It goes round until no run saves a byte, which leaves the most room and costs the cutter some extra calls.
-- **Does it matter which run wins a tie?** The spec doesn't say, but it changes the output's bytes, and sometimes its size. So ties go as they always have. A simpler rule would be somewhat faster, and would change the output once.
+- **Does it matter which run wins a tie?** The spec doesn't say, but it changes the output's bytes, and sometimes its size. So ties go as they always have. Settling them takes most of the time on awkward images, which is up to 15 s at 65,535 bytes. A simpler rule should be faster, and would change the output once.
 
 ## Rules that must always hold
 1. The shrunken firmware moves the blade exactly as the original does, for the same input.

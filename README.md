@@ -16,13 +16,13 @@ The report has a row for each new subroutine: its address, what it takes from th
 
     The image fits the 8,192-byte ROM, with 4,937 bytes to spare.
 
-A run on 12 KB takes about 5 ms, of which about 1.5 ms is starting up and saving durably, and one on 60 KB takes about 25 ms. The most awkward image that was tried has thousands of rounds, all of them ties. It takes 0.2 s at 12 KB, and about 5 s at the largest size, 65,535 bytes, since that time grows with the square of the size. `bench/load.py OLD NEW` times two builds, and checks that they write the same. `sample --styles 30` makes firmware that's too large to fit even when shrunk.
+A run on 12 KB takes about 5 ms, of which about 1.5 ms is starting up and saving durably, and one on 60 KB takes about 25 ms. The most awkward images that were tried have a round for every few bytes, all of them ties, and long matches that branches make unsafe. They take about 0.3 s at 12 KB, and up to 15 s at the largest size, 65,535 bytes, since that time grows a little faster than the square of the size. `bench/load.py OLD NEW` times two builds, and checks that they write the same. `sample --styles 30` makes firmware that's too large to fit even when shrunk.
 
 | Exit code | Meaning |
 |-|-|
 | 0 | The image fits, or the simulated cutter halted |
 | 1 | The image still doesn't fit, or the cutter ran out of input or steps |
-| 2 | A wrong argument, or a file that can't be read or written |
+| 2 | A wrong argument, or a file that can't be read or written, including standard output |
 | 3 | Malformed bytecode. The message gives the address and the reason |
 
 ## The cutter
@@ -89,4 +89,4 @@ These proofs don't join up into one. Nothing is proved about the index of repeat
 - The audit gives the plain audit's verdicts, when bits or whole instructions are changed, in small code and large.
 - The report's figures, including each row's Takes and Leaves, match what a model works out from the two files.
 - The opcodes are those above, `run` refuses malformed bytecode, and the output is never half an image.
-- The speed.
+- The speed: on those shapes, and on 300 mixes of branches and repeats at 12 KB (test/speed.stet). slow/largest.stet, which is run by hand, times the slowest at the largest size.

@@ -9,7 +9,7 @@ pub type Shape =
   | a_round_for_each_pair
   | two_halves_alike
   | short_stutters
-  // This is the slowest that's known: thousands of rounds, and all of them ties.
+  // This takes thousands of rounds, and all of them are ties.
   | shortest_stutters
   | nearly_full_stack
   | maze
