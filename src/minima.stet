@@ -36,6 +36,7 @@ pub fn Minima.find_last(self, end: Size, limit: Int) -> Size? {
 
   var rest = end
   while rest > 0 {
+    // All that has been passed or skipped is too high.
     invariant rest <= end and every place in rest..end { @entries[place].number > limit }
 
     entry = @entries[rest - 1]
