@@ -7,6 +7,8 @@ Moves repeated runs of stack bytecode into shared subroutines, so that a fabric 
     tmp/shrinker shrink tmp/big.bin tmp/small.bin     # writes the image, and prints the report
     tmp/shrinker run tmp/small.bin 100 1 6 0          # at size 100%, cuts pieces 1 and 6
 
+`sample` refuses to replace an existing file, or the file that a link leads to, unless it's given `--force`. `shrink` replaces its output without asking.
+
 The report has a row for each new subroutine: its address, what it takes from the data stack and leaves there, and the size, copies and saving of its run. It ends like this:
 
     Original:      12,297 bytes
@@ -22,7 +24,7 @@ A run on 12 KB takes about 5 ms, of which about 1.5 ms is starting up and saving
 |-|-|
 | 0 | The image fits, or the simulated cutter halted |
 | 1 | The image still doesn't fit, or the cutter ran out of input or steps |
-| 2 | A wrong argument, or a file that can't be read or written, including standard output |
+| 2 | A wrong argument, a file that can't be read or written, including standard output, or one that `sample` would need `--force` to replace |
 | 3 | Malformed bytecode. The message gives the address and the reason |
 
 ## The cutter

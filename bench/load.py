@@ -76,7 +76,9 @@ def sample(program, seed, styles):
     command = [program, "sample", "sample.bin", "--seed", str(seed), "--styles", str(styles)]
     subprocess.run(command, stdout=subprocess.DEVNULL, check=True)
     with open("sample.bin", "rb") as file:
-        return file.read()
+        image = file.read()
+    os.remove("sample.bin")
+    return image
 
 
 def batch(program):

@@ -24,6 +24,7 @@ type Command =
 data SampleOptions {
   seed: u64 = 1,                                  // chooses the measurements
   styles: sample.Styles = sample.default_styles,  // garment styles, of about 2 KB each
+  force: Bool,                                    // replace the output if it's an existing file
 }
 
 data RunOptions {
@@ -31,7 +32,11 @@ data RunOptions {
 }
 
 Options is cli.Cli { command as "COMMAND" }
-SampleOptions is cli.Cli { seed as "--seed N", styles as "--styles N" }
+
+SampleOptions is cli.Cli {
+  seed as "--seed N", styles as "--styles N", force as "--force"
+}
+
 RunOptions is cli.Cli { max_steps as "--max-steps N" }
 
 const exit_fell_short: u8 = 1
@@ -91,11 +96,48 @@ fn shrink_file(file: Path, output: Path) -> u8 {
 }
 
 fn write_sample(output: Path, options: SampleOptions) -> u8 {
+  // Without --force, the only write that could replace anything comes after a look that found the
+  // name taken by something other than a file.
+  claim never uses files except [files.read, io.save, io.save_new]
+  claim before io.save(path, _) {
+    options.force or (io.exists(path) returned true and leads_to_a_file(path) returned false)
+  }
+
   bytes = image.encode(sample.firmware(options.seed, options.styles))
-  io.save(output, bytes)
+  if options.force {
+    io.save(output, bytes)
+  } else if not save_unless_a_file(output, bytes) {
+    return complain(exit_bad_file, "{io.error(output, :exists)}, and --force replaces it")
+  }
+
   pieces = sample.piece_count(options.styles)
   io.write_stdout("Wrote {bytes.size.with_commas()} bytes, which cut pieces 1 to {pieces}.\n")
   0
+}
+
+// Returns false, and writes nothing, if `output` is a file or a link to one.
+fn save_unless_a_file(output: Path, bytes: [u8]) -> Bool {
+  if not io.exists(output) {
+    // Another program may take the name meanwhile.
+    io.save_new(output, bytes) catch io.Error { reason: :exists, .. } { return false }
+    return true
+  }
+
+  if leads_to_a_file(output) { return false }
+
+  // It's a folder, a pipe, a device or a link that leads nowhere, which a save writes or refuses.
+  io.save(output, bytes)
+  true
+}
+
+fn leads_to_a_file(path: Path) -> Bool {
+  claim if succeeds {
+    result == any io.stat(seen) returned found { seen == path and found?.kind == :file }
+  }
+
+  // Links that go round in a circle are invalid.
+  found = io.stat(path) catch io.Error { reason: :invalid, .. } { return false }
+  found?.kind == :file
 }
 
 fn simulate_cutter(file: Path, inputs: [i16], max_steps: Size) -> u8 {

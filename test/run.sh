@@ -5,7 +5,7 @@ set -eu
 # Shrinks a sample of $1 styles within $2 seconds, expects the exit code $3, and compares how the
 # two images cut every piece.
 try_sample() {
-  "$PROGRAM" sample big.bin --styles "$1"
+  "$PROGRAM" sample big.bin --styles "$1" --force
   code=0
   timeout "$2" "$PROGRAM" shrink big.bin small.bin > report || code=$?
   test "$code" = "$3"
