@@ -1,45 +1,73 @@
 import random
 
-// Here a lead's `first` names it, and its `count` is what it turns out to save.
-fn random_lead(edit rng: random.Rng, name: Int) -> Bounded {
-  bound = rng.between(1, 6)
-  count = u16(if rng.chance(0.5) { bound } else { rng.below(bound) })
-  lead = Lead { group: 0, first: u32(name), count, parent_width: 0, width: 0 }
-  Bounded { lead, bound: i32(bound) }
-}
-
-fn plain_best(all: [Bounded]) -> u32? {
-  var heap = Heap.of(copy all, (a, b) => a.bound > b.bound), best: Lead? = none
-  while heap.pop((a, b) => a.bound > b.bound) is some(each) {
-    if each.lead.count > (best?.count else 0) { best = each.lead }
+// Small numbers make many ties. A lead's `first` is where its merit is in `merits`.
+fn random_lead(edit rng: random.Rng, group: Int, edit merits: List<Merit>) -> Lead {
+  merit = Merit {
+    saving: i32(rng.below(4)),
+    size: u16(rng.between(4, 6)),
+    start: u32(10_000 * rng.between(1, 3) + merits.size),
   }
 
-  best?.first
+  ceiling = Merit {
+    saving: merit.saving + i32(rng.below(2)),
+    size: merit.size + u16(rng.below(2)),
+    start: merit.start - u32(10_000 * rng.below(2)),
+  }
+
+  merits.push(merit)
+  Lead {
+    ceiling,
+    group: u16(group),
+    first: u32(merits.size - 1),
+    count: 2,
+    parent_width: 0,
+    width: 0,
+  }
 }
 
-test "as leads come and go, the best is the one that a fresh heap gives" (seed: u64) {
-  var rng = random.new(seed), leads = Leads(0), by_key = List.filled(40, List<Bounded>())
+test "as leads come and go, the winner saves most, then is longest, then is first" (seed: u64) {
+  var rng = random.new(seed), leads = Leads(0), merits = List<Merit>()
+  var by_group = List.filled(40, List<Lead>())
   for step in 0..200 {
-    key = rng.below(by_key.size)
+    group = rng.below(by_group.size)
     size = if step > 100 and rng.chance(0.8) { 0 } else { rng.below(8) }
-    by_key[key] = List.filled_by(size, n => random_lead(edit rng, 8 * step + n))
-    leads.put(u64(key), by_key[key])
-    best: u32? = match leads.judge([false], (edit lead) => lead.count) {
+    by_group[group] = List.filled_by(size, _ => random_lead(edit rng, group, edit merits))
+    leads.put(u16(group), by_group[group])
+    best: Merit? = match leads.judge([false; 40], (edit lead) => merits[lead.first]) {
       :nothing_saves | :stale(_) => none
-      :won(lead) => lead.first
-      :tied(saving) => leads.settle_tie(saving, (edit lead) => lead.count).first
+      :won(lead) => merits[lead.first]
     }
 
-    expect best == plain_best(by_key.flatten())
+    saving = by_group.flatten().map(lead => merits[lead.first]).filter(merit => merit.saving > 0)
+    expect best == saving.max_by(merit => (merit.saving, merit.size, -Int(merit.start)))
   }
 }
 
-test "a stale group only holds things up if its old lead could win or tie" {
-  ceiling = each(4, 5, 6)
-  lead = Lead { group: 0, first: 0, count: 5, parent_width: 0, width: 0 }
+fn lead_of(group: u16, ceiling: Merit) -> Lead {
+  Lead { ceiling, group, first: 0, count: 2, parent_width: 0, width: 0 }
+}
+
+test "a stale group only holds things up if its old lead could win" {
+  (saving, size, start, could_win) = each(
+    (4, 9, 0, false),
+    (5, 7, 0, false),
+    (5, 8, 21, false),
+    (5, 8, 19, true),
+    (5, 9, 99, true),
+    (6, 4, 99, true),
+  )
+
+  lead = lead_of(0, Merit { saving: 5, size: 8, start: 20 })
   var leads = Leads(0)
-  leads.put(1, [Bounded { lead, bound: 5 }])
-  leads.put(2, [Bounded { lead: Lead { ..lead, group: 1 }, bound: i32(ceiling) }])
-  expect leads.judge([false, true], (edit each) => each.count)
-    == if ceiling < 5 { :won(Lead { ..lead, is_examined: true }) } else { :stale(1) }
+  leads.put(0, [lead])
+  leads.put(1, [lead_of(1, Merit { saving: i32(saving), size: u16(size), start: u32(start) })])
+  expect leads.judge([false, true], (edit each) => each.ceiling)
+    == if could_win { :stale(1) } else { :won(Lead { ..lead, is_examined: true }) }
+}
+
+test "leads that have been replaced don't pile up" {
+  var leads = Leads(0)
+  fresh = List.filled(10, lead_of(0, Merit { saving: 1, size: 8, start: 0 }))
+  for _ in 0..1000 { leads.put(0, fresh) }
+  expect leads.heap.size <= 20
 }

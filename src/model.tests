@@ -113,33 +113,43 @@ pub fn takes_and_leaves(code: [Instruction], entry: Int) -> (Int, Int?) {
   (takes, change.map(amount => takes + amount))
 }
 
-// Compares every safe run with every other, and returns the most that outlining one would save.
-pub fn best_saving(code: [Instruction]) -> Int {
+// A run of `length` instructions, and the copies of it that calls replace.
+pub data Run { starts: List<Int>, length: Int }
+
+// The greater score wins: it's the saving, then the run's bytes, then how early its first replaced
+// copy is.
+pub type Score = (Int, Int, Int)
+
+// Every run that saves a byte scores more than this, and no other does.
+pub const no_gain: Score = (0, Int.max_value(), 0)
+
+pub fn score(code: [Instruction], run: Run) -> Score {
+  first = run.starts.first() else return no_gain
+  calls = run.starts.size
+  size = code[first..first + run.length].sum(instruction => 1 + instruction.op.operand.size)
+  (calls * size - (calls * 3 + size + 1), size, -first)
+}
+
+// Compares every safe run with every other, and returns the winner, if it saves anything.
+pub fn best_run(code: [Instruction]) -> Run? {
   states = reachable_states(code)
-  var best = 0
+  var best: Run? = none, best_score = no_gain
   for length in 1..=code.size / 2 {
     starts = indexes(0, code.size - length + 1)
     for first in starts {
       twins = starts.filter(start => start >= first and is_same_run(code, first, start, length))
       if twins.size < 2 { continue }
-      best = max(
-        best,
-        saving_of(
-          code,
-          twins,
-          length,
-          start => is_safe_to_outline(code, states, start, start + length),
-        ),
-      )
+      run = safe_copies(code, states, twins, length)
+      if score(code, run) > best_score { (best_score, best) = (score(code, run), run) }
     }
   }
 
   best
 }
 
-// Whether outlining some safe run would save more than `saving`. This is quick enough for large
-// code, as it only compares two runs if they were the same without their last instructions.
-pub fn can_save_more(code: [Instruction], states: States, saving: Int) -> Bool {
+// Whether some safe run scores more than `to_beat`. This is quick enough for large code, as it only
+// compares two runs if they were the same without their last instructions.
+pub fn can_beat(code: [Instruction], states: States, to_beat: Score) -> Bool {
   var pending: List<(Int, List<Int>)> = [(1, indexes(0, code.size))]
   while pending.pop() is some((length, starts)) {
     by_last = starts.filter(start => start + length <= code.size).group_by(start => {
@@ -149,13 +159,8 @@ pub fn can_save_more(code: [Instruction], states: States, saving: Int) -> Bool {
 
     for _, twins in by_last {
       if twins.size < 2 { continue }
-      if saving_of(code, twins, length, _ => true) > saving
-          and saving_of(
-            code,
-            twins,
-            length,
-            start => is_safe_to_outline(code, states, start, start + length),
-          ) > saving {
+      if score(code, take_copies(twins, length, _ => true)) > to_beat
+          and score(code, safe_copies(code, states, twins, length)) > to_beat {
         return true
       }
 
@@ -166,21 +171,30 @@ pub fn can_save_more(code: [Instruction], states: States, saving: Int) -> Bool {
   false
 }
 
-// What it saves to call the run in place of each copy that's allowed, and doesn't overlap the last.
-pub fn saving_of(code: [Instruction], starts: [Int], length: Int, allows: fn(Int) -> Bool) -> Int {
-  var calls = 0, free_from = 0
-  for start in starts {
+// The copies that are replaced, if the run of `length` instructions at `start` is outlined.
+pub fn run_at(code: [Instruction], states: States, start: Int, length: Int) -> Run {
+  twins = indexes(0, code.size - length + 1).filter(each => is_same_run(code, start, each, length))
+  safe_copies(code, states, twins, length)
+}
+
+fn safe_copies(code: [Instruction], states: States, twins: [Int], length: Int) -> Run {
+  take_copies(twins, length, start => is_safe_to_outline(code, states, start, start + length))
+}
+
+// From the lowest up, takes each copy that's allowed, and doesn't overlap the last one taken.
+fn take_copies(twins: [Int], length: Int, allows: fn(Int) -> Bool) -> Run {
+  var starts = List<Int>(), free_from = 0
+  for start in twins {
     if start >= free_from and allows(start) {
-      calls += 1
+      starts.push(start)
       free_from = start + length
     }
   }
 
-  size = code[starts[0]..starts[0] + length].sum(instruction => 1 + instruction.op.operand.size)
-  calls * size - (calls * 3 + size + 1)
+  Run { starts, length }
 }
 
-pub fn is_same_run(code: [Instruction], first: Int, second: Int, length: Int) -> Bool {
+fn is_same_run(code: [Instruction], first: Int, second: Int, length: Int) -> Bool {
   for offset in 0..length {
     (a, b) = (code[first + offset], code[second + offset])
     is_jump = a.op is :jump | :jump_if_zero | :count_down

@@ -1,11 +1,11 @@
-// Finds the run whose outlining saves most, round after round.
+// Finds the run whose outlining saves most, then the longest, then the first, round after round.
 //
 // The repeats are indexed once. After that, a part of the index that a round has disturbed is only
-// mended when it might hold the winner, or when there's a tie, since settling one takes every lead.
+// mended when it might hold the winner.
 import sorted/numbers
 import ./groups { Groups }
 import ./instructions { Instruction }
-import ./leads { Lead, Leads }
+import ./leads { Lead, Leads, Merit, worthless }
 import ./repeats { Repeats }
 import ./safety { Safety }
 import ./stacks { Stacks }
@@ -19,7 +19,6 @@ pub type Search {
   repeats: Repeats,
   leads: Leads,
   first_added_slot: Int,
-  was_tied: Bool = false,
 }
 
 pub fn Search.new(take code: List<Instruction>, take depths: Stacks) -> Search {
@@ -61,8 +60,6 @@ pub simd fn Search.best_run(edit self) -> Choice? {
 }
 
 fn Search.best_lead(edit self) -> Lead? {
-  // Ties come in streaks, and it's quicker to mend everything than to be stopped for each group.
-  if replace(edit @was_tied, false) { @mend_all() }
   loop {
     match @leads.judge(
       @index.is_stale,
@@ -71,15 +68,6 @@ fn Search.best_lead(edit self) -> Lead? {
       :nothing_saves => return none
       :won(lead) => return lead
       :stale(group) => @mend(group)
-      :tied(most) => {
-        @was_tied = true
-        @mend_all()
-        @repeats.scan_expired(@tape, @safety, @index, edit @leads)
-        return @leads.settle_tie(
-          most,
-          (edit each) => examine(@tape, @safety, @index.suffixes, edit each),
-        )
-      }
     }
   }
 }
@@ -89,12 +77,7 @@ fn Search.mend(edit self, group: u16) {
   @repeats.scan_mended(@tape, @safety, @index, edit @leads)
 }
 
-fn Search.mend_all(edit self) {
-  while @index.next_stale() is some(group) { @mend(group) }
-}
-
 pub simd fn Search.outline(edit self, choice: Choice) {
-  length = @tape.length_of(choice.starts[0], choice.starts[0] + choice.width)
   is_open_ended = @tape.movable_op(@tape.width() - 1) is not none
   var altered = @tape.outline(choice)
 
@@ -110,7 +93,6 @@ pub simd fn Search.outline(edit self, choice: Choice) {
   }
 
   @index.note_outlining(@tape, choice, altered)
-  @repeats.note_removal(choice.starts.size * (length - 1))
 }
 
 fn Search.start_over(edit self) {
@@ -121,22 +103,27 @@ fn Search.start_over(edit self) {
 
 // The widest run may be unsafe, or overlap itself, where a narrower one isn't. So this tries each
 // width that could still be the lead's best.
-simd fn examine(tape: Tape, safety: Safety, suffixes: [Suffix], edit lead: Lead) -> Int {
-  if lead.width <= lead.parent_width { return 0 }
-
+simd fn examine(tape: Tape, safety: Safety, suffixes: [Suffix], edit lead: Lead) -> Merit {
   starts = sorted_starts(suffixes, lead)
   first = Int(starts[0])
-  var best = 0, widest = Int(lead.width)
+  var best = worthless, widest = Int(lead.width)
   while tape.used_before(first + widest + 1) is some(end) and end > first + lead.parent_width {
+    // A narrower run has fewer bytes, so it loses a tie.
     (width, size) = (end - first, tape.size_of(first, end))
-    if saving(starts.size, size) <= best { break }
+    if saving(starts.size, size) <= best.saving { break }
 
-    var picker = Picker(width), copies = 0
+    var picker = Picker(width), copies = 0, first_taken: u32 = 0
     for start in starts {
-      if picker.takes(safety, start) { copies += 1 }
+      if not picker.takes(safety, start) { continue }
+      if copies == 0 { first_taken = start }
+      copies += 1
     }
 
-    if saving(copies, size) > best { (best, lead.width) = (saving(copies, size), u16(width)) }
+    if saving(copies, size) > best.saving {
+      best = Merit { saving: i32(saving(copies, size)), size: u16(size), start: first_taken }
+      lead.width = u16(width)
+    }
+
     widest = picker.widest_better
   }
 

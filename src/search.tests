@@ -1,28 +1,48 @@
 import random
-import ./helpers { assemble, patchy_code, tangled_code, used_slots }
+import ./helpers { assemble, in_slots, patchy_code, tangled_code, used_slots }
 import ./model
 import ./plain/search as plain
 import ./sample
 import ./stacks { analyze }
 
 fn Search.catch_up(edit self) {
-  @mend_all()
-  @repeats.scan_expired(@tape, @safety, @index, edit @leads)
+  while @index.is_stale.find(true) is some(group) { @mend(u16(group)) }
 }
 
-// A wrong lead seldom changes the result, since it only matters in a tie. So this compares them all
-// in each round. It catches up on a copy, and only now and then on the search itself.
+// Examines every lead, and returns the merits of those that save anything.
+fn Search.all_merits(take self) -> List<Merit> {
+  @catch_up()
+  var merits = List<Merit>()
+  for lead in @leads.current() {
+    var examined = copy lead
+    merit = examine(@tape, @safety, @index.suffixes, edit examined)
+    expect not merit.beats(lead.ceiling) and (merit == lead.ceiling or not lead.is_examined)
+    if merit.saving > 0 { merits.push(merit) }
+  }
+
+  merits
+}
+
+fn merit_of(tape: Tape, choice: Choice) -> Merit {
+  start = choice.starts[0]
+  Merit { saving: i32(choice.saving), size: u16(tape.size_of(start, start + choice.width)), start }
+}
+
+fn in_order(merits: [Merit]) -> List<Merit> { merits.sorted_by(merit => (merit.start, merit.size)) }
+
+// A wrong lead only changes the result if it comes to win. So this compares them all in each round.
+// It catches up on a copy, and only now and then on the search itself.
 fn expect_plain_leads(code: [Instruction], edit rng: random.Rng) {
   var search = Search(code, analyze(code))
   loop {
     if rng.chance(0.3) { search.catch_up() }
-    var caught_up = copy search
-    caught_up.catch_up()
     current = search.code()
-    bounds = caught_up.leads.bounds.filter(bound => bound > 0).map(bound => Int(bound))
-    expect bounds == plain.bounds(current, analyze(current))
+    expected = plain.best_of_each_repeat(current, analyze(current))
+    expect in_order(search.all_merits())
+      == in_order(expected.map(each => merit_of(search.tape, in_slots(search.tape, each))))
     choice = search.best_run()
-    expect choice?.saving == plain.best_run(current, analyze(current))?.saving
+    expect choice
+      == plain.best_run(current, analyze(current)).map(each => in_slots(search.tape, each))
     search.outline(choice else return)
   }
 }
@@ -64,42 +84,50 @@ fn expect_best_choices(original: [Instruction], stride: Int) {
   }
 
   code = search.code()
-  expect not model.can_save_more(code, model.reachable_states(code), 0)
+  expect not model.can_beat(code, model.reachable_states(code), model.no_gain)
 }
 
-fn expect_best_choice(tape: Tape, choice: Choice) {
-  (code, slots) = (tape.code(), used_slots(tape))
-  states = model.reachable_states(code)
-  starts = choice.starts.map(start => Int(slots.find(start) else panic("a copy starts in a gap")))
-  length = slots.count(slot => choice.starts[0] <= slot < choice.starts[0] + choice.width)
-  for n, start in starts {
-    expect model.is_same_run(code, starts[0], start, length)
-    expect model.is_safe_to_outline(code, states, start, start + length)
-    expect n == 0 or start >= starts[n - 1] + length
+fn as_run(tape: Tape, choice: Choice) -> model.Run {
+  slots = used_slots(tape)
+  model.Run {
+    starts: choice.starts.map(start => Int(slots.find(start) else panic("a copy starts in a gap"))),
+    length: slots.count(slot => choice.starts[0] <= slot < choice.starts[0] + choice.width),
   }
-
-  expect choice.saving == model.saving_of(code, starts, length, _ => true) and choice.saving > 0
-  expect not model.can_save_more(code, states, choice.saving)
 }
 
-test "each round saves as much as comparing every pair of runs does" (seed: u64) {
+// No two runs have the same score, so one that none beats is the winner.
+fn expect_best_choice(tape: Tape, choice: Choice) {
+  (code, run) = (tape.code(), as_run(tape, choice))
+  states = model.reachable_states(code)
+  expect run == model.run_at(code, states, run.starts[0], run.length)
+
+  score = model.score(code, run)
+  expect choice.saving == score.0 and choice.saving > 0
+  expect not model.can_beat(code, states, score)
+}
+
+test "each round's winner is the one that comparing every pair of runs gives" (seed: u64) {
   var rng = random.new(seed)
   original = tangled_code(edit rng)
   var search = Search(original, analyze(original))
   loop {
     code = search.code()
-    (best, states) = (model.best_saving(code), model.reachable_states(code))
+    (best, states) = (model.best_run(code), model.reachable_states(code))
     choice = search.best_run()
-    expect (choice?.saving else 0) == best
+    expect choice.map(each => as_run(search.tape, each)) == best
 
     // The quicker model, which judges larger code, agrees too.
-    expect not model.can_save_more(code, states, best)
-    expect best == 0 or model.can_save_more(code, states, best - 1)
+    (saving, size, earliness) = best.map(run => model.score(code, run)) else model.no_gain
+    expect (choice?.saving else 0) == saving
+    expect not model.can_beat(code, states, (saving, size, earliness))
+    expect best is none or model.can_beat(code, states, (saving, size, earliness - 1))
     search.outline(choice else return)
   }
 }
 
-test "each round outlines a safe run, and no safe run saves more" (seed: u64) {
+test "each round outlines the safe run that saves most, then the longest, then the first" (
+  seed: u64,
+) {
   set_time_limit(120s)
   var rng = random.new(seed)
   expect_best_choices(tangled_code(edit rng), stride: 1)

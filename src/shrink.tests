@@ -31,7 +31,7 @@ test "tangled code moves the blade as it did, and keeps within the return stack"
   deepest = model.deepest_return_stack(model.reachable_states(code))
   expect deepest <= 8 and deepest == shrunk.return_depth_after
   expect shrunk.image.size == original.size - shrunk.added.sum(added => added.round.saving)
-  expect model.best_saving(code) == 0
+  expect model.best_run(code) is none
 }
 
 test "the sample fits the ROM, and cuts every piece as it did" {

@@ -1,8 +1,8 @@
-// Finds the run whose outlining saves most.
+// Finds the run whose outlining saves most, then the longest of those, then the first.
 //
 // Each repeat in the index gets a quick upper bound on its saving. They're then examined from the
-// highest bound down, until no bound that's left beats the best saving so far. That's usually after
-// a handful, and the answer is still exact.
+// highest bound down, until no bound that's left reaches the best saving so far. That's usually
+// after a handful, and the answer is still exact.
 import ../image
 import ../instructions { Instruction, Op }
 import ./repeats { Index, Repeat }
@@ -26,16 +26,20 @@ type Search { safety: Safety, addresses: List<Int>, best: Choice? = none }
 pub fn best_run(code: [Instruction], stacks: Stacks) -> Choice? {
   var (search, index, all_leads) = prepare(code, stacks)
   var leads = Heap.of(all_leads, is_more_promising)
-  while leads.pop(is_more_promising) is some(lead) and lead.bound > search.best_saving() {
+  while leads.pop(is_more_promising) is some(lead) and lead.bound >= search.saving_needed() {
     search.examine(lead.repeat, index.starts(lead.repeat))
   }
 
   search.best
 }
 
-// Returns each lead's bound, in the order of the index. These settle a tie.
-pub fn bounds(code: [Instruction], stacks: Stacks) -> List<Int> {
-  prepare(code, stacks).2.map(lead => lead.bound)
+// Returns the best run of each repeat that can save anything.
+pub fn best_of_each_repeat(code: [Instruction], stacks: Stacks) -> List<Choice> {
+  var (search, index, leads) = prepare(code, stacks)
+  leads.filter_map(lead => {
+    search.examine(lead.repeat, index.starts(lead.repeat))
+    search.best.take()
+  })
 }
 
 fn prepare(code: [Instruction], stacks: Stacks) -> (Search, Index, List<Lead>) {
@@ -63,7 +67,19 @@ fn tokens(code: [Instruction], safety: Safety) -> List<u32> {
   })
 }
 
-fn Search.best_saving(self) -> Int { @best?.saving else 0 }
+// A run that saves less than this can't win.
+fn Search.saving_needed(self) -> Int { @best?.saving else 1 }
+
+fn Search.beats_best(self, choice: Choice) -> Bool {
+  if choice.saving < @saving_needed() { return false }
+  best = @best else return true
+  @standing(choice) > @standing(best)
+}
+
+fn Search.standing(self, choice: Choice) -> (Int, Int, Int) {
+  address = @addresses[choice.starts[0]]
+  (choice.saving, @addresses[choice.starts[0] + choice.length] - address, -address)
+}
 
 fn Search.run_size(self, repeat: Repeat, length: Int) -> Int {
   @addresses[repeat.leftmost + length] - @addresses[repeat.leftmost]
@@ -80,10 +96,11 @@ fn Search.bound(self, repeat: Repeat, length: Int) -> Int {
 // length that could still win.
 fn Search.examine(edit self, repeat: Repeat, starts: [u16]) {
   for length in reverse Int(repeat.shortest)..Int(repeat.longest) + 1 {
-    if @bound(repeat, length) <= @best_saving() { break }
+    if @bound(repeat, length) < @saving_needed() { break }
     usable = @usable_starts(starts, length)
     saved = saving(usable.size, @run_size(repeat, length))
-    if saved > @best_saving() { @best = Choice { starts: usable, length, saving: saved } }
+    choice = Choice { starts: usable, length, saving: saved }
+    if @beats_best(choice) { @best = choice }
   }
 }
 

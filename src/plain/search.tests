@@ -42,17 +42,11 @@ test "a whole loop can be a run" {
   expect choose("{looping} {other} halt") == Choice { starts: [0, 5], length: 5, saving: 2 }
 }
 
-test "it saves as much as comparing every pair of runs does" (seed: u64) {
+test "it picks the run that comparing every pair of runs does" (seed: u64) {
   var rng = random.new(seed)
   code = tangled_code(edit rng)
   choice = best_run(code, analyze(code))
-  expect (choice?.saving else 0) == model.best_saving(code)
-
-  Choice { starts, length, .. } = choice else return
-  states = model.reachable_states(code)
-  for n, start in starts {
-    expect model.is_same_run(code, starts[0], start, length)
-    expect model.is_safe_to_outline(code, states, start, start + length)
-    expect n == 0 or start >= starts[n - 1] + length
-  }
+  expected = model.best_run(code)
+  expect choice.map(each => model.Run { starts: each.starts, length: each.length }) == expected
+  expect choice?.saving == expected.map(run => model.score(code, run).0)
 }
