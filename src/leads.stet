@@ -21,7 +21,6 @@ pub inline fn Merit.beats(self, other: Merit) -> Bool {
 // is examined, the best of them is `width` wide, and has just that merit.
 pub data Lead {
   ceiling: Merit,
-  group: u16,
   first: u32,
   count: u16,
   parent_width: u16,
@@ -29,44 +28,33 @@ pub data Lead {
   is_examined: Bool = false,
 }
 
-// A group's leads are replaced by starting a new edition. The old ones are dropped as they're met.
-data Entry { lead: Lead, edition: u32 }
+// A group, with the ceiling that its top lead had. It's out of date if that has changed since.
+data Entry { ceiling: Merit, group: u16 }
 
-pub type Leads {
-  heap: Heap<Entry> = Heap(),
-  editions: List<u32> = [],  // These go by group.
-  sweep_at: Int = 0,         // the size at which the heap is next rid of old editions
-}
+// Mending a group replaces all its leads, and few of them ever come near winning. So each group has
+// a heap of its own, and only its top lead is in the queue.
+pub type Leads { by_group: List<Heap<Lead>> = [], queue: Heap<Entry> = Heap() }
 
-inline fn is_ahead(a: Entry, b: Entry) -> Bool { a.lead.ceiling.beats(b.lead.ceiling) }
+inline fn is_higher(a: Lead, b: Lead) -> Bool { a.ceiling.beats(b.ceiling) }
 
-inline fn Entry.is_current(self, editions: [u32]) -> Bool { @edition == editions[@lead.group] }
+inline fn is_ahead(a: Entry, b: Entry) -> Bool { a.ceiling.beats(b.ceiling) }
 
-pub fn Leads.new(room: Size) -> Leads {
-  var leads = Leads { sweep_at: room }
-  leads.heap.reserve(room)
-  leads
-}
+pub fn Leads.new() -> Leads { Leads {} }
 
 // Replaces a group's leads.
 pub fn Leads.put(edit self, group: u16, fresh: [Lead]) {
-  @editions.grow_to(Int(group) + 1, 0)
-  @editions[group] += 1
-  if @heap.size > @sweep_at { @sweep() }
-  for lead in fresh {
-    @heap.push(Entry { lead, edition: @editions[group] }, is_ahead)
-  }
+  @by_group.grow_to(Int(group) + 1, Heap())
+  @by_group[group] = Heap.of(copy fresh, is_higher)
+  @enqueue(group)
+}
+
+inline fn Leads.enqueue(edit self, group: u16) {
+  top = @by_group[group].peek() else return
+  if top.ceiling.saving > 0 { @queue.push(Entry { ceiling: top.ceiling, group }, is_ahead) }
 }
 
 // Returns every group's leads, in no order.
-pub fn Leads.current(self) -> List<Lead> {
-  @heap.unordered().filter(entry => entry.is_current(@editions)).map(entry => entry.lead)
-}
-
-fn Leads.sweep(edit self) {
-  @heap.retain(entry => entry.is_current(@editions), is_ahead)
-  @sweep_at = max(@sweep_at, 2 * @heap.size)
-}
+pub fn Leads.current(self) -> List<Lead> { @by_group.flat_map(heap => copy heap.unordered()) }
 
 pub type Verdict = nothing_saves | stale(group: u16) | won(Lead)
 
@@ -74,17 +62,20 @@ pub type Verdict = nothing_saves | stale(group: u16) | won(Lead)
 // lead to its best run, and returns that run's merit.
 pub simd fn Leads.judge(edit self, is_stale: [Bool], examine: fn(edit Lead) -> Merit) -> Verdict {
   loop {
-    var top = @heap.peek() else return :nothing_saves
-    if not top.is_current(@editions) or top.lead.ceiling.saving <= 0 {
-      @heap.pop(is_ahead)
+    Entry { ceiling, group } = @queue.peek() else return :nothing_saves
+    if @by_group[group].peek()?.ceiling != ceiling {
+      @queue.pop(is_ahead)
       continue
     }
 
-    if is_stale[top.lead.group] { return :stale(top.lead.group) }
-    if top.lead.is_examined { return :won(top.lead) }
+    if is_stale[group] { return :stale(group) }
+    var top = @by_group[group].peek() else panic("it has that ceiling")
+    if top.is_examined { return :won(top) }
 
-    top.lead.ceiling = examine(edit top.lead)
-    top.lead.is_examined = true
-    @heap.replace_first(top, is_ahead)
+    top.ceiling = examine(edit top)
+    top.is_examined = true
+    @by_group[group].replace_first(top, is_higher)
+    @queue.pop(is_ahead)
+    @enqueue(group)
   }
 }

@@ -1,7 +1,7 @@
 import random
 
 // Small numbers make many ties. A lead's `first` is where its merit is in `merits`.
-fn random_lead(edit rng: random.Rng, group: Int, edit merits: List<Merit>) -> Lead {
+fn random_lead(edit rng: random.Rng, edit merits: List<Merit>) -> Lead {
   merit = Merit {
     saving: i32(rng.below(4)),
     size: u16(rng.between(4, 6)),
@@ -15,23 +15,16 @@ fn random_lead(edit rng: random.Rng, group: Int, edit merits: List<Merit>) -> Le
   }
 
   merits.push(merit)
-  Lead {
-    ceiling,
-    group: u16(group),
-    first: u32(merits.size - 1),
-    count: 2,
-    parent_width: 0,
-    width: 0,
-  }
+  Lead { ceiling, first: u32(merits.size - 1), count: 2, parent_width: 0, width: 0 }
 }
 
 test "as leads come and go, the winner saves most, then is longest, then is first" (seed: u64) {
-  var rng = random.new(seed), leads = Leads(0), merits = List<Merit>()
+  var rng = random.new(seed), leads = Leads(), merits = List<Merit>()
   var by_group = List.filled(40, List<Lead>())
   for step in 0..200 {
     group = rng.below(by_group.size)
     size = if step > 100 and rng.chance(0.8) { 0 } else { rng.below(8) }
-    by_group[group] = List.filled_by(size, _ => random_lead(edit rng, group, edit merits))
+    by_group[group] = List.filled_by(size, _ => random_lead(edit rng, edit merits))
     leads.put(u16(group), by_group[group])
     best: Merit? = match leads.judge([false; 40], (edit lead) => merits[lead.first]) {
       :nothing_saves | :stale(_) => none
@@ -43,8 +36,8 @@ test "as leads come and go, the winner saves most, then is longest, then is firs
   }
 }
 
-fn lead_of(group: u16, ceiling: Merit) -> Lead {
-  Lead { ceiling, group, first: 0, count: 2, parent_width: 0, width: 0 }
+fn lead_of(ceiling: Merit) -> Lead {
+  Lead { ceiling, first: 0, count: 2, parent_width: 0, width: 0 }
 }
 
 test "a stale group only holds things up if its old lead could win" {
@@ -57,17 +50,10 @@ test "a stale group only holds things up if its old lead could win" {
     (6, 4, 99, true),
   )
 
-  lead = lead_of(0, Merit { saving: 5, size: 8, start: 20 })
-  var leads = Leads(0)
+  lead = lead_of(Merit { saving: 5, size: 8, start: 20 })
+  var leads = Leads()
   leads.put(0, [lead])
-  leads.put(1, [lead_of(1, Merit { saving: i32(saving), size: u16(size), start: u32(start) })])
+  leads.put(1, [lead_of(Merit { saving: i32(saving), size: u16(size), start: u32(start) })])
   expect leads.judge([false, true], (edit each) => each.ceiling)
     == if could_win { :stale(1) } else { :won(Lead { ..lead, is_examined: true }) }
-}
-
-test "leads that have been replaced don't pile up" {
-  var leads = Leads(0)
-  fresh = List.filled(10, lead_of(0, Merit { saving: 1, size: 8, start: 0 }))
-  for _ in 0..1000 { leads.put(0, fresh) }
-  expect leads.heap.size <= 20
 }

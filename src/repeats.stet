@@ -52,7 +52,7 @@ pub simd fn Repeats.scan_mended(
       if ceiling.saving <= 0 { continue }
       Repeat { count, parent_width, width, .. } = repeat
       first = index.groups[number].first + repeat.first
-      @found.push(Lead { ceiling, group: number, first, count, parent_width, width })
+      @found.push(Lead { ceiling, first, count, parent_width, width })
     }
 
     leads.put(number, @found)

@@ -25,7 +25,7 @@ pub fn Search.new(take code: List<Instruction>, take depths: Stacks) -> Search {
   var (tape, safety) = survey(code, depths)
   _ = safety.pin_crowded(edit tape)
   index = Groups(edit tape)
-  var repeats = Repeats(), leads = Leads(index.suffixes.size / 2)
+  var repeats = Repeats(), leads = Leads()
   repeats.scan_mended(tape, safety, index, edit leads)
   Search { first_added_slot: tape.width(), tape, safety, index, repeats, leads }
 }
