@@ -1,6 +1,6 @@
 // Finds the repeats in each group of suffixes, and bounds what each could save.
 import ./groups { Groups }
-import ./leads { Lead, Leads, Merit }
+import ./leads { Lead, Leads, Merit, worthless }
 import ./safety { Safety }
 import ./suffixes { Suffix, shared_of, start_of }
 import ./tape { Tape, saving }
@@ -116,10 +116,22 @@ inline fn Open.including(self, inner: Open) -> Open {
   }
 }
 
-// None of the repeat's runs has more bytes than the widest, starts before the first, or has more
-// copies than the narrowest could fit from the first start to the last.
+// None of the repeat's runs beats this. Copies that overlap can't all be used, so it goes by how
+// many would fit from the first start to the last.
 inline fn Repeat.ceiling(self, tape: Tape) -> Merit {
-  size = tape.size_of(@leftmost, Int(@leftmost) + @width)
-  copies = min(u32(@count), (@rightmost - @leftmost) / (u32(@parent_width) + 1) + 1)
+  span = Int(@rightmost - @leftmost)
+  if span >= (@count - 1) * Int(@width) { return @merit_with(tape, @count, @width) }
+
+  most = min(Int(@count), span / (@parent_width + 1) + 1)
+  if most < 2 { return worthless }
+
+  // A run that's too wide to fit that many has at least one fewer.
+  with_most = @merit_with(tape, most, min(span / (most - 1), Int(@width)))
+  with_fewer = @merit_with(tape, most - 1, @width)
+  if with_most.beats(with_fewer) { with_most } else { with_fewer }
+}
+
+inline fn Repeat.merit_with(self, tape: Tape, copies: Int, width: Int) -> Merit {
+  size = tape.size_of(@leftmost, @leftmost + width)
   Merit { saving: i32(saving(copies, size)), size: u16(size), start: @leftmost }
 }
