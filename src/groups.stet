@@ -11,9 +11,8 @@ import ./matches { Matches }
 import ./suffixes { Suffix, everything, shared_of, start_of, suffix }
 import ./tape { Choice, Slot, Tape, gap, room_for_slots, saving }
 
-// The members are `count` of the suffixes, from `first` on. No two start within `closest` slots of
-// each other, unless they're in different routines.
-pub data Group { key: u64, first: u32, count: u16, closest: u16 }
+// The members are `count` of the suffixes, from `first` on.
+pub data Group { key: u64, first: u32, count: u16 }
 
 // A member of a run's first copy has a twin in the subroutine, which joins its group when that's
 // mended. Each group's twins are a linked list.
@@ -33,7 +32,6 @@ pub type Groups {
   last_twins: List<Link> = [],
 
   pub readonly mended: List<u16> = [],  // the groups that the latest mending made, changed or ended
-  stale: List<u16> = [],                // every stale group, and some that have been mended since
   unused: List<u16> = [],
   twins: List<Twin> = [],
   matches: Matches = Matches(),
@@ -60,7 +58,7 @@ pub simd fn Groups.new(edit tape: Tape) -> Groups {
   }
 
   index.cover(tape)
-  index.form_groups(0, 0, slot => slot)
+  index.form_groups(0, slot => slot)
   index.pin_lone_loops(edit tape)
   index.sort_all(tape)
   for number in 0..index.groups.size { index.settle(tape, number) }
@@ -99,15 +97,6 @@ pub simd fn Groups.note_outlining(edit self, tape: Tape, choice: Choice, altered
   }
 }
 
-// Returns a group that's stale, if there is one.
-pub fn Groups.next_stale(edit self) -> u16? {
-  while @stale.pop() is some(number) {
-    if @is_stale[number] { return number }
-  }
-
-  none
-}
-
 // Takes out a stale group's misplaced members, and puts back those that still have its key. The
 // others' keys have new calls in them, so they can only be grouped with each other.
 pub simd fn Groups.mend(edit self, tape: Tape, number: u16) {
@@ -119,7 +108,7 @@ pub simd fn Groups.mend(edit self, tape: Tape, number: u16) {
   @mended.push(number)
   @is_stale[number] = false
 
-  Group { key, first, count, closest } = @groups[number]
+  Group { key, first, count } = @groups[number]
   @loose.grow_to(count, 0)
   kept = take_out(edit @suffixes[first..first + count], edit @is_misplaced, edit @loose)
   @loose.truncate(count - kept)
@@ -141,11 +130,7 @@ pub simd fn Groups.mend(edit self, tape: Tape, number: u16) {
   }
 
   @settle(tape, number)
-  if @leavers.size < 2 {
-    @suffixes.truncate(first_leaver)
-  } else {
-    @regroup(tape, first_leaver, closest)
-  }
+  if @leavers.size < 2 { @suffixes.truncate(first_leaver) } else { @regroup(tape, first_leaver) }
 }
 
 // Keeps the loose suffixes that have this key, and returns how many. Those with another go on the
@@ -172,9 +157,9 @@ inline fn Groups.sift_loose(edit self, tape: Tape, key: u64) -> Int {
   staying
 }
 
-simd fn Groups.regroup(edit self, tape: Tape, first_leaver: Int, closest: u16) {
+simd fn Groups.regroup(edit self, tape: Tape, first_leaver: Int) {
   leavers = @leavers.take()
-  @form_groups(first_leaver, closest, number => leavers[number])
+  @form_groups(first_leaver, number => leavers[number])
   @leavers = leavers
   for at in 1..@mended.size {
     Group { first, count, .. } = @groups[@mended[at]]
@@ -194,7 +179,7 @@ fn Groups.cover(edit self, tape: Tape) {
 
 // Turns the suffixes from `first` on into groups. Till then, each is a key and a number, which
 // `slot_of` turns into a slot.
-inline fn Groups.form_groups(edit self, first: Int, closest: u16, slot_of: fn(u16) -> u32) {
+inline fn Groups.form_groups(edit self, first: Int, slot_of: fn(u16) -> u32) {
   numbers.sort_u64s(edit @suffixes[first..])
   var next = first, kept = first
   while next < @suffixes.size {
@@ -202,7 +187,7 @@ inline fn Groups.form_groups(edit self, first: Int, closest: u16, slot_of: fn(u1
     var end = next + 1
     while end < @suffixes.size and @suffixes[end] & ~0xffff == key { end += 1 }
     if end - next > 1 {
-      number = @add_group(Group { key, first: u32(kept), count: u16(end - next), closest })
+      number = @add_group(Group { key, first: u32(kept), count: u16(end - next) })
       for at in next..end {
         slot = slot_of(u16(@suffixes[at] & 0xffff))
         (@suffixes[kept], @owners[slot], @reaches[slot]) = (suffix(slot), number, 1)
@@ -235,7 +220,6 @@ inline fn Groups.sort_all(edit self, tape: Tape) {
   var order = List<u32>()
   order.reserve_exact(@groups.size)
   for number in 0..@groups.size {
-    @groups[number].closest = least_step(@members(number))
     order.push((start_of(@members(number)[0]) << 16) | u16(number))
   }
 
@@ -281,13 +265,6 @@ inline fn Groups.pass_order_on(edit self, first: Int, end: Int, edit is_sorted: 
 
 inline fn Groups.is_in(self, number: u16, slot: Int) -> Bool {
   (@reaches[slot] > 0) & (@owners[slot] == number)
-}
-
-// The members have to be in the order of their starts.
-inline fn least_step(members: [Suffix]) -> u16 {
-  var least: u64 = everything
-  for rank in 1..members.size { least = min(least, members[rank] - members[rank - 1]) }
-  u16(least)
 }
 
 inline fn Groups.add_twin(edit self, number: u16, start: u32) {
@@ -376,8 +353,7 @@ inline fn Groups.touch(edit self, done: Slot, start: Slot, end: Slot, even_at_mi
     }
 
     while changed != 0 {
-      number = @owners[first + changed.trailing_zeros()]
-      if not replace(edit @is_stale[number], true) { @stale.push(number) }
+      @is_stale[@owners[first + changed.trailing_zeros()]] = true
       changed &= changed - 1
     }
   }

@@ -37,7 +37,7 @@ fn expect_up_to_date(index: Groups, tape: Tape) {
 }
 
 fn caught_up(take index: Groups, tape: Tape) -> Groups {
-  while index.next_stale() is some(number) { index.mend(tape, number) }
+  while index.is_stale.find(true) is some(number) { index.mend(tape, u16(number)) }
   index
 }
 

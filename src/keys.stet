@@ -4,7 +4,7 @@
 // A key stops early at a jump's opcode. How far the jump goes can change, and leaving that out
 // means that outlining only ever splits a set of suffixes with one key, and never joins two.
 //
-// The bytes are in the top 48 bits, so keys are in the order of their tokens.
+// The bytes are in the top 48 bits, which leaves room for a slot.
 import masks
 import ./instructions { Count, size_for_opcode }
 import ./tape { Tape, gap, is_jump, opcode_of, padding, room_for_slots }
@@ -26,11 +26,6 @@ pub inline fn key_at(tape: Tape, start: Int) -> u64 {
     slot += 1
     if tape.tokens[slot] == gap { slot = skip_gaps(tape.tokens, slot) }
   }
-}
-
-// Whether the instruction in `slot`, which is in the key at `start`, is the one that completes it.
-pub inline fn is_last_of_key(tape: Tape, start: Int, slot: Int) -> Bool {
-  tape.has_jump(slot) or tape.size_of(start, slot + 1) >= key_size
 }
 
 // Returns each key of a tape that has no gaps yet, with its slot in the lowest 16 bits.

@@ -127,9 +127,6 @@ pub inline fn Safety.narrow(self, start: Int, width: Int) -> Int {
   @stretches[found + 1].first_slot - 1 - start
 }
 
-// No run that begins at `start` and is wider than this is allowed.
-pub inline fn Safety.widest_from(self, start: Int) -> u16 { @widest[start] }
-
 // Takes in the subroutine that the tape has just been given.
 pub simd fn Safety.add_subroutine(edit self, tape: Tape, choice: Choice) {
   entry = @widest.size

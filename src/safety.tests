@@ -17,7 +17,7 @@ fn expect_plain_answers(original: [Instruction]) {
     expected = plain.survey(code, analyze(code))
     slots = used_slots(tape)
     for start in 0..code.size {
-      var is_movable = true, longest = 0, widest_allowed = 0
+      var is_movable = true, widest_allowed = 0
       for end in start + 1..code.size {
         is_movable = is_movable and tape.movable_op(slots[end - 1]) is not none
         width = Int(slots[end] - slots[start])
@@ -29,11 +29,7 @@ fn expect_plain_answers(original: [Instruction]) {
         if is_movable {
           expect tape.used_before(slots[start] + narrowed + 1) == slots[start] + widest_allowed
         }
-
-        longest += Int(is_movable and width <= safety.widest_from(slots[start]))
       }
-
-      expect longest == expected.longest_from(start)
     }
 
     choice = search.best_run(code, analyze(code)) else return
