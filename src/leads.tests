@@ -26,7 +26,7 @@ test "as leads come and go, the winner saves most, then is longest, then is firs
     size = if step > 100 and rng.chance(0.8) { 0 } else { rng.below(8) }
     by_group[group] = List.filled_by(size, _ => random_lead(edit rng, edit merits))
     leads.put(u16(group), by_group[group])
-    best: Merit? = match leads.judge([false; 40], (edit lead) => merits[lead.first]) {
+    best: Merit? = match leads.judge([false; 40], lead => (merits[lead.first], lead.width)) {
       :nothing_saves | :stale(_) => none
       :won(lead) => merits[lead.first]
     }
@@ -54,6 +54,6 @@ test "a stale group only holds things up if its old lead could win" {
   var leads = Leads()
   leads.put(0, [lead])
   leads.put(1, [lead_of(Merit { saving: i32(saving), size: u16(size), start: u32(start) })])
-  expect leads.judge([false, true], (edit each) => each.ceiling)
+  expect leads.judge([false, true], rival => (rival.ceiling, rival.width))
     == if could_win { :stale(1) } else { :won(Lead { ..lead, is_examined: true }) }
 }

@@ -61,10 +61,7 @@ pub simd fn Search.best_run(edit self) -> Choice? {
 
 fn Search.best_lead(edit self) -> Lead? {
   loop {
-    match @leads.judge(
-      @index.is_stale,
-      (edit each) => examine(@tape, @safety, @index.suffixes, edit each),
-    ) {
+    match @leads.judge(@index.is_stale, each => examine(@tape, @safety, @index.suffixes, each)) {
       :nothing_saves => return none
       :won(lead) => return lead
       :stale(group) => @mend(group)
@@ -101,12 +98,12 @@ fn Search.start_over(edit self) {
   self = Search { ..Search(code, depths), first_added_slot: first_added }
 }
 
-// The widest run may be unsafe, or overlap itself, where a narrower one isn't. So this tries each
-// width that could still be the lead's best.
-simd fn examine(tape: Tape, safety: Safety, suffixes: [Suffix], edit lead: Lead) -> Merit {
+// Returns the merit and the width of the lead's best run. The widest may be unsafe, or overlap
+// itself, where a narrower one isn't. So this tries each width that could still be the best.
+simd fn examine(tape: Tape, safety: Safety, suffixes: [Suffix], lead: Lead) -> (Merit, u16) {
   starts = sorted_starts(suffixes, lead)
   first = Int(starts[0])
-  var best = worthless, widest = Int(lead.width)
+  var best = worthless, best_width: u16 = 0, widest = Int(lead.width)
   while tape.used_before(first + widest + 1) is some(end) and end > first + lead.parent_width {
     // A narrower run has fewer bytes, so it loses a tie.
     (width, size) = (end - first, tape.size_of(first, end))
@@ -121,13 +118,13 @@ simd fn examine(tape: Tape, safety: Safety, suffixes: [Suffix], edit lead: Lead)
 
     if saving(copies, size) > best.saving {
       best = Merit { saving: i32(saving(copies, size)), size: u16(size), start: first_taken }
-      lead.width = u16(width)
+      best_width = u16(width)
     }
 
     widest = picker.widest_better
   }
 
-  best
+  (best, best_width)
 }
 
 fn sorted_starts(suffixes: [Suffix], lead: Lead) -> List<u32> {

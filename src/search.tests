@@ -14,8 +14,7 @@ fn Search.all_merits(take self) -> List<Merit> {
   @catch_up()
   var merits = List<Merit>()
   for lead in @leads.current() {
-    var examined = copy lead
-    merit = examine(@tape, @safety, @index.suffixes, edit examined)
+    (merit, _) = examine(@tape, @safety, @index.suffixes, lead)
     expect not merit.beats(lead.ceiling) and (merit == lead.ceiling or not lead.is_examined)
     if merit.saving > 0 { merits.push(merit) }
   }
