@@ -149,6 +149,8 @@ inline fn Tape.write_all_plainly(
   var others = List<u16>()
   for number in 0..code.size.ceil_div(64) {
     invariant @has_written(old self, code, min(64 * number, code.size))
+
+    // So far, the others are in order, and have every instruction that isn't plain.
     invariant are_rising(others, min(64 * number, code.size))
       and has_unplain(others, code, min(64 * number, code.size))
 
@@ -561,6 +563,7 @@ simd fn Tape.repair_jumps(edit self, choice: Choice, shift: u32) -> List<u32> {
 
     Jump { slot, target } = @jumps[number]
     while next_start <= slot - choice.width {
+      // The two starts are those of the last copy that was passed, and of the one after it.
       invariant if is_ready { choice.is_between(passed, last_start, next_start) }
       invariant if is_ready and passed > 0 { last_start + choice.width <= slot }
 

@@ -210,7 +210,6 @@ proof fn shortens(earlier: Tape, tape: Tape, choice: Choice, count: Int, end: In
     spec start = Int(choice.starts[count - 1])
     shortens(earlier, tape, choice, count - 1, start)
 
-    prove size_at(tape.blocks, start) == 3
     skips_gaps(tape.blocks, start + 1, gap_start)
   }
 }
