@@ -32,7 +32,7 @@ fn shrink_in_time(case: Case) {
   program = Env.get("PROGRAM") else panic("PROGRAM isn't set")
 
   // The limits leave room for a slow, busy machine.
-  timeout = if case.original.size < 16_384 { 2s } else { 40s }
+  timeout = if case.original.size < 16_384 { 2s } else { 5s }
   status = exec.run("{program} shrink big.bin small.bin", timeout: timeout).status
   check(case, status is :exited(0 | 1), "it ended with {status}")
 
