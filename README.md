@@ -18,7 +18,7 @@ The report has a row for each new subroutine: its address, what it takes from th
 
     The image fits the 8,192-byte ROM, with 4,937 bytes to spare.
 
-A run on 12 KB takes about 5 ms, of which about 1.5 ms is starting up and saving durably, and one on 60 KB takes about 25 ms. The most awkward images that were tried have a round for every few bytes, all of them ties, and long matches that branches make unsafe. They take about 0.3 s at 12 KB, and up to 15 s at the largest size, 65,535 bytes, since that time grows a little faster than the square of the size. `bench/load.py OLD NEW` times two builds, and checks that they write the same. `sample --styles 30` makes firmware that's too large to fit even when shrunk.
+A run on 12 KB takes about 5 ms, of which about 1.5 ms is starting up and saving durably, and one on 60 KB takes about 17 ms. The most awkward images that were tried have a round for every few bytes, and thousands of short repeats that all begin with the same branch, so that each round disturbs them all. They take about 0.1 s at 12 KB, and about 3 s at the largest size, 65,535 bytes, since that time grows with the square of the size. Ties cost nothing extra: an image of that size with 4,000 tied rounds takes about 20 ms. `bench/load.py OLD NEW` times two builds, and checks that they write the same. `sample --styles 30` makes firmware that's too large to fit even when shrunk.
 
 | Exit code | Meaning |
 |-|-|
@@ -44,6 +44,12 @@ It has a data stack of 32 numbers, a return stack of 8, and 256 cells of memory 
 | 42 `count_down` | Subtract 1 from the top of the return stack, and go to the target unless it's now zero |
 | 43 `call`, 44 `ret`, 45 `halt` | Call the target, return, or stop |
 
+## Which run is outlined
+A run's copies are taken from the lowest address up: each safe one that doesn't overlap the last one taken. In every round:
+1. The run that saves most wins, at 3 bytes for each call and 1 for the return.
+2. Of runs that save the same, the one with the most bytes wins, since it adds the fewest calls.
+3. If those are the same size too, the winner is the one whose first replaced copy has the lowest address. That's its address in the image as it stands in that round, with the subroutines made so far at its end. A copy that's left in place because it isn't safe doesn't count.
+
 ## How it shrinks
 First, just once:
 1. Follow both stacks along every path (src/stacks.stet).
@@ -52,9 +58,9 @@ First, just once:
 4. Index the repeats with a suffix array, in groups by their first four bytes (src/groups.stet), and bound what each could save (src/repeats.stet).
 
 Then each round does this, until no run saves a byte (src/search.stet):
-1. Pick the run that saves most, at 3 bytes for each call and 1 for the return (src/leads.stet and src/ties.stet).
+1. Pick the winner (src/leads.stet). A repeat is only examined once its bound could win.
 2. Move it to the end of the image, and repair the targets.
-3. Mark the groups that this disturbed. One is only mended when it might hold a later round's winner, or when there's a tie.
+3. Mark the groups that this disturbed. One is only mended when it might hold a later round's winner.
 
 src/plain has the plain way, which works everything out afresh in each round. Only the tests use it.
 
@@ -74,21 +80,23 @@ That the search's result always passes is only tested.
 - `shrink` saves nothing but the checked image of the bytes that it read, and only to the output file. The report is made from that image and the size that was read.
 - Its result is 0 only if it saved an image of at most 8,192 bytes, and a size counts as fitting exactly when it's that small. The report's wording, and `main` passing the result on as the exit code, are only tested.
 - `shrink` refuses bytes that aren't whole instructions with their targets on instructions, and any image that some input could make fault in one of the ways above. That it refuses the other things that NOTES.md calls malformed, such as two routines that share code, and that it accepts every good image, are only tested.
+- Without `--force`, `sample` writes only by a save that can't replace anything, or else after it has seen that the name is taken, and not by a file or a link to one. So the one file that it could replace is one that another program puts behind such a name, as behind a link that led nowhere, in the moment after that look. Its message and exit code are only tested.
 - The simulated cutter does what src/machine.stet says, for as long as nothing faults. No bytes can crash it, or the decoder.
 
 **Proved, of parts of the search:**
 - Laying decoded code out, pinning an instruction and reading the code back keep every instruction and its target (src/tape.stet).
 - Outlining a run leaves every other instruction with its target, moves the run's own jumps with it, and saves just the bytes that were expected. That supposes that the copies are of one size and worth a call, and that the run is entered only at the top, and has nothing pinned and no jump out of it. That the search keeps to this is only tested.
 - The chosen copies don't overlap, and src/safety.stet allows each. Of the copies that the index found, one is left out only if it isn't allowed, or overlaps one that was taken.
-- Replacing one group's leads loses no other's. A lead wins outright only if its saving is above every other lead's bound or saving, and the search stops only if none is left above 0. A tie goes to a lead that saves the tied amount (src/leads.stet).
+- Replacing one group's leads loses no other's, and nor does looking for the winner. A lead wins only if it has been examined, its group isn't stale, and no other lead's bound or best run beats it, by saving, then by bytes, then by first copy. The search stops only if no lead is left that could save a byte (src/leads.stet).
 
-These proofs don't join up into one. Nothing is proved about the index of repeats, the bounds, the trying of narrower runs or the rules in src/safety.stet, or that the search never panics. So that each round picks the best run is only tested.
+These proofs don't join up into one. Nothing is proved about the index of repeats, the bounds, the examining of a lead or the rules in src/safety.stet, or that the search never panics. So that each round picks the best run is only tested.
 
 **Only tested:**
-- In every round, the run that's chosen is safe and no safe run saves more, by a slow model that shares none of the search. That's on generated code and the 12 KB sample, and on every 25th round of the largest sample.
+- In every round, the run that's chosen is the exact winner, with just the right copies, by a slow model that shares none of the search. That's on generated code and the 12 KB sample, and on every 25th round of the largest sample.
 - The result is exactly that of the plain way, ties included. That's on generated code and the samples, and on ten awkward shapes at 12 KB and at the largest size (test/awkward.stet).
 - The stack analysis refuses just what a model that follows every path does, and finds the same depths.
 - The audit gives the plain audit's verdicts, when bits or whole instructions are changed, in small code and large.
 - The report's figures, including each row's Takes and Leaves, match what a model works out from the two files.
 - The opcodes are those above, `run` refuses malformed bytecode, and the output is never half an image.
+- `sample` leaves a file alone that was there, or that takes a free name while it runs, and treats what isn't a file as it does with `--force`.
 - The speed: on those shapes, and on 300 mixes of branches and repeats at 12 KB (test/speed.stet). slow/largest.stet, which is run by hand, times the slowest at the largest size.
