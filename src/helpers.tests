@@ -23,6 +23,11 @@ pub fn assemble(text: Str) -> List<Instruction> {
   })
 }
 
+// The index of the instruction that has the label.
+pub fn label_index(text: Str, label: Str) -> Int {
+  assemble("{text} jump={label}").last()?.operand else panic("it ends with the jump")
+}
+
 // Returns a few instructions that jump and call anywhere. Most such code is malformed.
 pub fn wild_code(edit rng: random.Rng) -> List<Instruction> {
   ops: List<Op> =

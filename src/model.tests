@@ -6,9 +6,10 @@ type Entry = stashed_number | return_to(Int)
 // Each instruction, with every return stack that it can start with.
 pub type States = Set<(Int, List<Entry>)>
 
-// Runs well-formed code down every path at once.
-pub fn reachable_states(code: [Instruction]) -> States {
+// Runs well-formed code down every path at once, from 0 and from each of `entries`.
+pub fn reachable_states(code: [Instruction], entries: [Int] = []) -> States {
   var states = States(), pending: List<(Int, List<Entry>)> = [(0, [])]
+  for entry in entries { pending.push((entry, [])) }
   while pending.pop() is some((index, stack)) {
     if states.has((index, stack)) { continue }
     states.add((index, stack))
@@ -35,18 +36,19 @@ pub fn deepest_return_stack(states: States) -> Int {
   states.map(((_, stack)) => stack.size).max() else 0
 }
 
-// A routine that's under way, and how deep the data stack was when it began.
-type Frame { entry: Int, return_to: Int, data_at_entry: Int, stashed: Int = 0 }
+// A routine that's under way, and how deep the data stack was when it began. `entry` is where it
+// was called, and is none for the one that the paths begin in.
+type Frame { entry: Int?, return_to: Int, data_at_entry: Int, stashed: Int = 0 }
 
 // Where a path has got to. The depth of the data stack counts from where the path began.
 type Visit { index: Int, data: Int, frame: Frame, callers: List<Frame> }
 
-// Follows every path from `entry`, until it halts, returns from there or `visit` refuses a step.
+// Follows every path from `starts`, until it halts, returns from there or `visit` refuses a step.
 // Returns false for that last. The code may be malformed, if `visit` refuses what can't go on.
-fn follow_paths(code: [Instruction], entry: Int, visit: fn(Visit) -> Bool) -> Bool {
-  first = Frame { entry, return_to: 0, data_at_entry: 0 }
+fn follow_paths(code: [Instruction], starts: [Int], visit: fn(Visit) -> Bool) -> Bool {
+  first = Frame { entry: none, return_to: 0, data_at_entry: 0 }
   var seen = Set<Visit>()
-  var pending: List<Visit> = [Visit { index: entry, data: 0, frame: first, callers: [] }]
+  var pending = starts.map(index => Visit { index, data: 0, frame: first, callers: [] })
   while pending.pop() is some(now) {
     if seen.has(now) { continue }
     seen.add(now)
@@ -79,9 +81,9 @@ fn follow_paths(code: [Instruction], entry: Int, visit: fn(Visit) -> Bool) -> Bo
 }
 
 // The rules for paths in NOTES.md. Recursion needs none of its own, as it overflows the stack.
-pub fn is_well_formed(code: [Instruction]) -> Bool {
-  var arrivals = Map<Int, (Int, Int, Int)>(), changes = Map<Int, Int>()
-  follow_paths(code, 0, now => {
+pub fn is_well_formed(code: [Instruction], entries: [Int] = []) -> Bool {
+  var arrivals = Map<Int, (Int?, Int, Int)>(), changes = Map<Int?, Int>()
+  follow_paths(code, [0] + entries, now => {
     Visit { index, data, frame, callers } = now
     op = code.get(index)?.op else return false
     change = data - frame.data_at_entry
@@ -103,7 +105,7 @@ pub fn is_well_formed(code: [Instruction]) -> Bool {
 // it can return.
 pub fn takes_and_leaves(code: [Instruction], entry: Int) -> (Int, Int?) {
   var takes = 0, change: Int? = none
-  _ = follow_paths(code, entry, now => {
+  _ = follow_paths(code, [entry], now => {
     op = code[now.index].op
     takes = max(takes, op.takes - now.data)
     if op is :ret and now.callers.is_empty() { change = now.data }

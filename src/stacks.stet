@@ -1,5 +1,6 @@
 // Works out how deep both stacks are at each instruction, on every path, and refuses code that
-// could break either. The main routine starts at 0, and any other at the target of a call.
+// could break either. The main routine starts at 0 and at each entry, and any other at the target
+// of a call.
 import ./image { address_of, index_at, is_image_of }
 import ./instructions { Instruction, data_stack_size, return_stack_size }
 import ./machine { State }
@@ -32,12 +33,16 @@ type Routine {
 
 pub type Stacks { sites: List<Site>, routines: List<Routine> = [] }
 
-pub fn analyze(code: [Instruction]) -> Stacks fails Malformed {
+// `entries` has the indexes of the other instructions at which the cutter may start.
+pub fn analyze(code: [Instruction], entries: [Int] = []) -> Stacks fails Malformed {
   require not code.is_empty()
   claim if succeeds { result.describes(code) }
+  claim if succeeds {
+    every entry in entries { result.is_entry(entry) }
+  }
 
   var stacks = Stacks { sites: List.filled(code.size, unreached) }
-  _ = stacks.walk_routine(code, 0, 0)
+  _ = stacks.walk_routine(code, 0, entries, 0)
   stacks
 }
 
@@ -74,22 +79,31 @@ fn Stacks.site(self, index: Int) -> Site {
 fn Stacks.routine_at(self, index: Int) -> read Routine { @routines[@site(index).routine] }
 
 // Visits all that a new routine can reach, and returns its number. `nesting` counts the calls that
-// led here.
-fn Stacks.walk_routine(edit self, code: [Instruction], entry: Int, nesting: Int) -> u16
-    fails Malformed {
+// led here. Only the main routine has `other_entries`.
+fn Stacks.walk_routine(
+  edit self,
+  code: [Instruction],
+  entry: Int,
+  other_entries: [Int],
+  nesting: Int,
+) -> u16 fails Malformed {
   proved require @is_under_way(code) and not @is_reached(entry)
+  proved require every other in other_entries { not @is_reached(other) }
   claim if succeeds {
     @is_under_way(code)
       and @extends(old self, old @routines.size)
       and @has_site(entry, old @routines.size, 0, 0)
+      and (every other in other_entries { @has_site(other, old @routines.size, 0, 0) })
       and @is_settled_since(code, old self, [])
   }
 
   number = u16(@routines.size)
   @routines.push(Routine { entry: u16(entry) })
-  @sites[entry] = Site { routine: number, data: 0, stashed: 0 }
+  var pending: List<Int> = other_entries + [entry]
+  for start in pending {
+    @sites[start] = Site { routine: number, data: 0, stashed: 0 }
+  }
 
-  var pending: List<Int> = [entry]
   while pending.pop() is some(start) {
     invariant @is_walking(code, number) and @extends(old self, number)
     invariant every index in pending { @is_in(index, number) }
@@ -244,7 +258,7 @@ fn Stacks.after_call(edit self, code: [Instruction], index: Int, nesting: Int) -
   if @sites[entry].if_reached() is none {
     // This also keeps a long chain of calls from overflowing the shrinker's own stack.
     if nesting == return_stack_size { fail fault(code, index, :return_overflow) }
-    _ = @walk_routine(code, entry, nesting + 1)
+    _ = @walk_routine(code, entry, [], nesting + 1)
   }
 
   Routine { entry: owner_entry, is_finished, takes, data_change, data_peak, return_peak, .. } =

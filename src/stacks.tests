@@ -1,10 +1,10 @@
 import random
 import ./cutter
-import ./helpers { assemble, mutated, random_inputs, tangled_code, wild_code }
+import ./helpers { assemble, label_index, mutated, random_inputs, tangled_code, wild_code }
 import ./model
 
-fn verdict(text: Str) -> Text {
-  stacks = analyze(assemble(text)) catch e { return "{e.problem.name} at {e.address}" }
+fn verdict(text: Str, entries: [Int] = []) -> Text {
+  stacks = analyze(assemble(text), entries) catch e { return "{e.problem.name} at {e.address}" }
   "depth {stacks.return_depth()}"
 }
 
@@ -29,6 +29,26 @@ test verdict {
   "call=f halt f: call=g ret g: call=f ret" => "recursion at 8"
   "call=f call=g halt f: lower g: ret"      => "shared_code at 8"
   "call=g call=f halt f: lower g: ret"      => "shared_code at 8"
+}
+
+fn verdict_with_entry(text: Str) -> Text { verdict(text, [label_index(text, "e")]) }
+
+test verdict_with_entry {
+  "e: halt"                                => "depth 0"
+  "halt e: input stash call=f halt f: ret" => "depth 2"
+  "lower e: raise halt"                    => "depth 0"
+  "input x: drop halt e: input jump=x"     => "depth 0"
+  "input x: drop halt e: jump=x"           => "uneven_stacks at 1"
+  "input e: halt"                          => "uneven_stacks at 1"
+  "input stash e: halt"                    => "uneven_stacks at 2"
+  "halt e: drop halt"                      => "data_underflow at 1"
+  "halt e: lower"                          => "runs_off_end at 1"
+  "halt e: ret"                            => "return_from_main at 1"
+  "call=e halt e: ret"                     => "shared_code at 4"
+  "call=e e: halt"                         => "shared_code at 3"
+  "call=f f: lower e: halt"                => "shared_code at 4"
+  "call=f f: halt e: jump=f"               => "shared_code at 3"
+  "top: halt e: call=top"                  => "recursion at 1"
 }
 
 // The main routine calls the first of these, and each calls the next.
@@ -68,14 +88,14 @@ test "code that's accepted never faults on the cutter" (seed: u64) {
   }
 }
 
-fn expect_model_verdict(code: [Instruction]) {
-  stacks = analyze(code) catch _ {
-    expect not model.is_well_formed(code)
+fn expect_model_verdict(code: [Instruction], entries: [Int] = []) {
+  stacks = analyze(code, entries) catch _ {
+    expect not model.is_well_formed(code, entries)
     return
   }
 
-  expect model.is_well_formed(code)
-  expect stacks.return_depth() == model.deepest_return_stack(model.reachable_states(code))
+  expect model.is_well_formed(code, entries)
+  expect stacks.return_depth() == model.deepest_return_stack(model.reachable_states(code, entries))
   for routine in stacks.routines {
     Effect { takes, leaves } = stacks.effect(routine.entry)
     expect (takes, leaves) == model.takes_and_leaves(code, routine.entry)
@@ -94,7 +114,17 @@ test "it refuses just what the model does, and finds the same depths and effects
   }
 }
 
-test "so it does for all code of four instructions, with one op of each kind" {
+test "so it does with entries anywhere" (seed: u64) {
+  var rng = random.new(seed)
+  tangled = tangled_code(edit rng)
+  for number in 0..120 {
+    code = if number < 20 { tangled } else { wild_code(edit rng) }
+    expect_model_verdict(code, List.filled_by(rng.between(1, 3), _ => rng.below(code.size)))
+  }
+}
+
+test "so it does for all code of four instructions, with one op of each kind, and any one entry" {
+  entries: List<Int> = each([], [1], [2], [3])
   var choices = assemble("input drop stash unstash ret halt")
   for target in 0..4 {
     choices.append(
@@ -104,7 +134,8 @@ test "so it does for all code of four instructions, with one op of each kind" {
 
   for number in 0..choices.size.pow(4) {
     expect_model_verdict(
-      List.filled_by(4, at => choices[number / choices.size.pow(at) % choices.size])
+      List.filled_by(4, at => choices[number / choices.size.pow(at) % choices.size]),
+      entries,
     )
   }
 }

@@ -4,13 +4,13 @@ part of stacks
 
 // What a finished analysis has established. It's all about one instruction at a time.
 pub spec fn Stacks.describes(self, code: [Instruction]) -> Bool {
-  @sites.size == code.size > 0
-    and @is_sound()
-    and @has_site(0, 0, 0, 0)
-    and every index in 0..code.size {
-      if @is_reached(index) { @is_settled(code, index) }
-    }
+  @sites.size == code.size > 0 and @is_sound() and @is_entry(0) and every index in 0..code.size {
+    if @is_reached(index) { @is_settled(code, index) }
+  }
 }
+
+// The cutter may start there: it's in the main routine, and both stacks are empty.
+pub spec fn Stacks.is_entry(self, index: Int) -> Bool { @has_site(index, 0, 0, 0) }
 
 pub spec fn Stacks.is_reached(self, index: Int) -> Bool {
   0 <= index < @sites.size and @sites[index].stashed >= 0
