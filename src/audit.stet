@@ -6,7 +6,7 @@
 // its calls, and find the original code again, with every jump and call going where it went.
 import ./image
 import ./instructions { Instruction, return_stack_size, size_for_opcode }
-import ./machine
+import ./machine { Program }
 import ./pasting { Body, Pasting, keeps_movements, next_return, outermost }
 import ./stacks { Stacks }
 
@@ -18,9 +18,9 @@ pub data Passed { code: List<Instruction>, depths: Stacks }
 // `first_added` is the index of the first instruction of the added subroutines. A wrong one can't
 // get a bad image through.
 pub fn audit(original: [u8], shrunk: [u8], first_added: Size) -> Passed? {
-  claim if result is not none { machine.never_faults(shrunk) }
-  claim if result is not none and machine.never_faults(original) {
-    machine.acts_like(shrunk, original)
+  claim if result is not none { machine.never_faults(Program { image: shrunk, start: 0 }) }
+  claim if result is not none and machine.never_faults(Program { image: original, start: 0 }) {
+    machine.acts_like(Program { image: shrunk, start: 0 }, Program { image: original, start: 0 })
   }
 
   // Pasting gives the original again, with every jump and call going where it went.
@@ -31,9 +31,9 @@ pub fn audit(original: [u8], shrunk: [u8], first_added: Size) -> Passed? {
 
   code = image.decode(shrunk) catch _ { return none }
   depths = stacks.analyze(code) catch _ { return none }
-  proof stacks.rules_out_faults(shrunk, code, depths)
+  proof stacks.rules_out_faults(Program { image: shrunk, start: 0 }, code, depths, 0)
   if first_added > code.size or not pastes_back(original, code, first_added) { return none }
-  proof keeps_movements(Pasting { original, code, first_added }, shrunk, depths)
+  proof keeps_movements(Pasting { original, code, first_added }, shrunk, depths, 0)
   Passed { code, depths }
 }
 

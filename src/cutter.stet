@@ -2,7 +2,7 @@
 // return addresses and stashed numbers on one stack. It shares no reasoning with the shrinker, so
 // it can judge the shrinker's work.
 import ./instructions { Op, data_stack_size, return_stack_size }
-import ./machine { Run, State, Work, is_outcome_of, is_stop_of, state_after }
+import ./machine { Program, Run, State, Work, is_outcome_of, is_stop_of, state_after }
 
 // A move is in millimeters, from wherever the blade is.
 pub type Movement = lower | raise | move(i16, i16)
@@ -40,18 +40,19 @@ type Cutter {
   movements: List<Movement> = [],
 }
 
-pub fn run(image: [u8], inputs: [i16], max_steps: Size) -> Outcome {
+pub fn run(image: [u8], inputs: [i16], max_steps: Size, start: u16 = 0) -> Outcome {
   claim never panics
 
   // It does what the claims about shrinking suppose that a cutter does.
-  spec end = state_after(image, inputs, max_steps)
+  spec program = Program { image, start }
+  spec end = state_after(program, inputs, max_steps)
   claim end.status is :faulted or is_outcome_of(result, end)
 
-  var cutter = Cutter {}
+  var cutter = Cutter { address: start }
   for steps in 0..max_steps {
-    invariant end.status is :faulted or cutter.state() == state_after(image, inputs, steps)
+    invariant end.status is :faulted or cutter.state() == state_after(program, inputs, steps)
 
-    proof machine.goes_forward(image, inputs, steps + 1, max_steps)
+    proof machine.goes_forward(program, inputs, steps + 1, max_steps)
     cutter.step(image, inputs) catch stop { return Outcome { movements: cutter.movements, stop } }
   }
 
@@ -60,23 +61,34 @@ pub fn run(image: [u8], inputs: [i16], max_steps: Size) -> Outcome {
 
 // `shrink` claims all that this requires. So whatever the input, the simulation never shows a
 // movement that's lost, one that's added, a different ending or a stack that overflows.
-pub proof fn cuts_the_same(original: [u8], shrunk: [u8], inputs: [i16], steps: u32) {
-  require machine.acts_like(shrunk, original)
-  require machine.never_faults(original), machine.never_faults(shrunk)
-  claim if run(original, inputs, steps) returns expected
-      and run(shrunk, inputs, steps) returns cut {
+pub proof fn cuts_the_same(
+  original: [u8],
+  old_start: u16,
+  shrunk: [u8],
+  new_start: u16,
+  inputs: [i16],
+  steps: u32,
+) {
+  spec before = Program { image: original, start: old_start }
+  spec after = Program { image: shrunk, start: new_start }
+
+  require machine.acts_like(after, before)
+  require machine.never_faults(before), machine.never_faults(after)
+
+  claim if run(original, inputs, steps, old_start) returns expected
+      and run(shrunk, inputs, steps, new_start) returns cut {
     cut.movements.is_prefix_of(expected.movements)
       and (cut.stop is :out_of_steps or cut == expected)
       and cut.stop is :halted | :out_of_input | :out_of_steps
   }
 
-  claim if run(original, inputs, steps) returns expected
-      and run(shrunk, inputs, 17 * steps) returns cut {
+  claim if run(original, inputs, steps, old_start) returns expected
+      and run(shrunk, inputs, 17 * steps, new_start) returns cut {
     expected.movements.is_prefix_of(cut.movements)
       and (expected.stop is :out_of_steps or cut == expected)
   }
 
-  machine.is_never_ahead_or_far_behind(shrunk, original, inputs, steps)
+  machine.is_never_ahead_or_far_behind(after, before, inputs, steps)
 }
 
 spec fn Cutter.state(self) -> State {

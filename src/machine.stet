@@ -17,24 +17,27 @@ pub spec data Work {
 // `saved` is the return stack.
 pub spec data State { status: Status, address: u16, saved: List<u16>, work: Work }
 
+// An image, and the address at which the cutter starts it, with empty stacks and zeroed memory.
+pub spec data Program { image: List<u8>, start: Int }
+
 // Any input, and any number of steps.
 pub spec data Run { inputs: List<i16>, steps: Int }
 
-pub spec fn never_faults(image: [u8]) -> Bool {
+pub spec fn never_faults(program: Program) -> Bool {
   every run: Run {
-    state_after(image, run.inputs, run.steps).status is not :faulted
+    state_after(program, run.inputs, run.steps).status is not :faulted
   }
 }
 
 // Whatever the input, and however long the shrunken image has run, it has done just what the
 // original had at some point, and has stopped only if that had. It never falls far behind, so it
 // goes on to do all that the original does.
-pub spec fn acts_like(shrunk: [u8], original: [u8]) -> Bool {
+pub spec fn acts_like(shrunk: Program, original: Program) -> Bool {
   every run: Run { keeps_up(shrunk, original, run) }
 }
 
 // One step of the original can gain 8 returns and 8 calls.
-pub spec fn keeps_up(shrunk: [u8], original: [u8], run: Run) -> Bool {
+pub spec fn keeps_up(shrunk: Program, original: Program, run: Run) -> Bool {
   state = state_after(shrunk, run.inputs, run.steps)
   run.steps < 0 or any steps in run.steps / 17..=run.steps {
     expected = state_after(original, run.inputs, steps)
@@ -42,13 +45,15 @@ pub spec fn keeps_up(shrunk: [u8], original: [u8], run: Run) -> Bool {
   }
 }
 
-pub spec fn state_after(image: [u8], inputs: [i16], steps: Int) -> State {
+pub spec fn state_after(program: Program, inputs: [i16], steps: Int) -> State {
   if steps > 0 {
-    return step(image, inputs, state_after(image, inputs, steps - 1))
+    return step(program.image, inputs, state_after(program, inputs, steps - 1))
   }
 
   work = Work { data: [], memory: [i16(0); 256], inputs_read: 0, movements: [] }
-  State { status: :running, address: 0, saved: [], work }
+  address = u16.of(program.start)
+    else return State { status: :faulted, address: 0, saved: [], work }
+  State { status: :running, address, saved: [], work }
 }
 
 // Whether this is what a run of the simulated cutter reports, if it ends in that state.
@@ -179,14 +184,19 @@ pub spec fn leads_up_to(earlier: State, later: State) -> Bool {
       or (later.status == earlier.status and later.work == earlier.work))
 }
 
-pub proof fn goes_forward(image: [u8], inputs: [i16], steps: Int, more: Int) {
+pub proof fn goes_forward(program: Program, inputs: [i16], steps: Int, more: Int) {
   require 0 <= steps <= more
-  claim leads_up_to(state_after(image, inputs, steps), state_after(image, inputs, more))
+  claim leads_up_to(state_after(program, inputs, steps), state_after(program, inputs, more))
 
-  if more > steps { goes_forward(image, inputs, steps, more - 1) }
+  if more > steps { goes_forward(program, inputs, steps, more - 1) }
 }
 
-pub proof fn is_never_ahead_or_far_behind(shrunk: [u8], original: [u8], inputs: [i16], steps: Int) {
+pub proof fn is_never_ahead_or_far_behind(
+  shrunk: Program,
+  original: Program,
+  inputs: [i16],
+  steps: Int,
+) {
   require acts_like(shrunk, original), steps >= 0
 
   spec expected = state_after(original, inputs, steps)
@@ -204,7 +214,7 @@ pub proof fn is_never_ahead_or_far_behind(shrunk: [u8], original: [u8], inputs: 
   }
 }
 
-pub proof fn has_not_faulted(image: [u8], run: Run) {
-  require never_faults(image)
-  claim state_after(image, run.inputs, run.steps).status is not :faulted
+pub proof fn has_not_faulted(program: Program, run: Run) {
+  require never_faults(program)
+  claim state_after(program, run.inputs, run.steps).status is not :faulted
 }

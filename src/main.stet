@@ -5,8 +5,9 @@ import system
 import ./cutter
 import ./image
 import ./instructions { max_image_size }
-import ./machine
+import ./machine { Program }
 import ./malformed { Malformed }
+import ./marks { Address, Marks }
 import ./report
 import ./sample
 import ./shrink
@@ -28,7 +29,8 @@ data SampleOptions {
 }
 
 data RunOptions {
-  max_steps: Size = 10_000_000,  // give up after this many instructions
+  max_steps: Size = 10_000_000,           // give up after this many instructions
+  start: Address = Address { value: 0 },  // where the cutter starts
 }
 
 Options is cli.Cli { command as "COMMAND" }
@@ -37,17 +39,17 @@ SampleOptions is cli.Cli {
   seed as "--seed N", styles as "--styles N", force as "--force"
 }
 
-RunOptions is cli.Cli { max_steps as "--max-steps N" }
+RunOptions is cli.Cli { max_steps as "--max-steps N", start as "--start ADDRESS" }
 
 const exit_fell_short: u8 = 1
-const exit_bad_file: u8 = 2
+const exit_bad_argument: u8 = 2
 const exit_malformed: u8 = 3
 
 fn main() -> u8 {
   options = cli.read<Options>("shrinker") catch e { return cli.report(e) }
   perform(options.command) catch e {
     match e {
-      io.Error(reason) => complain(exit_bad_file, "{reason}")
+      io.Error(reason) => complain(exit_bad_argument, "{reason}")
       Malformed(reason) => complain(exit_malformed, "malformed bytecode: {reason}")
     }
   }
@@ -57,7 +59,7 @@ fn perform(command: Command) -> u8 {
   match command {
     :shrink(file, output) => shrink_file(file.path(), output.path())
     :sample(output, options) => write_sample(output.path(), options)
-    :run(file, inputs, options) => simulate_cutter(file.path(), inputs, options.max_steps)
+    :run(file, inputs, options) => simulate_cutter(file.path(), inputs, options)
   }
 }
 
@@ -68,7 +70,12 @@ fn shrink_file(file: Path, output: Path) -> u8 {
   claim before io.save(path, saved) {
     path == output and any io.read(from, _) returned bytes {
       from == file and any shrink.shrink(given) returned made {
-        given == bytes and saved == made.image and machine.acts_like(saved, bytes)
+        given == bytes
+          and saved == made.image
+          and machine.acts_like(
+            Program { image: saved, start: 0 },
+            Program { image: bytes, start: 0 },
+          )
       }
     }
   }
@@ -85,7 +92,7 @@ fn shrink_file(file: Path, output: Path) -> u8 {
   }
 
   if io.is_same_file(file, output) {
-    return complain(exit_bad_file, "the output would replace the original")
+    return complain(exit_bad_argument, "the output would replace the original")
   }
 
   original = read_image(file)
@@ -107,7 +114,7 @@ fn write_sample(output: Path, options: SampleOptions) -> u8 {
   if options.force {
     io.save(output, bytes)
   } else if not save_unless_a_file(output, bytes) {
-    return complain(exit_bad_file, "{io.error(output, :exists)}, and --force replaces it")
+    return complain(exit_bad_argument, "{io.error(output, :exists)}, and --force replaces it")
   }
 
   pieces = sample.piece_count(options.styles)
@@ -140,10 +147,15 @@ fn leads_to_a_file(path: Path) -> Bool {
   found?.kind == :file
 }
 
-fn simulate_cutter(file: Path, inputs: [i16], max_steps: Size) -> u8 {
+fn simulate_cutter(file: Path, inputs: [i16], options: RunOptions) -> u8 {
   bytes = read_image(file)
-  _ = stacks.analyze(image.decode(bytes))
-  outcome = cutter.run(bytes, inputs, max_steps)
+  code = image.decode(bytes)
+  marks = Marks { entries: [options.start.value] }.to_indexes(code) catch _ {
+    return refuse_address("--start", options.start)
+  }
+
+  _ = stacks.analyze(code, marks.entries)
+  outcome = cutter.run(bytes, inputs, options.max_steps, u16(options.start.value))
   io.with_stdout(add => for movement in outcome.movements { add("{movement}\n") })
   if outcome.stop is :halted { 0 } else { complain(exit_fell_short, outcome.stop.message) }
 }
@@ -152,6 +164,10 @@ fn read_image(file: Path) -> List<u8> {
   io.read(file, max_bytes: max_image_size) catch io.Error { reason: :too_large, .. } {
     fail Malformed { address: max_image_size, problem: :too_large }
   }
+}
+
+fn refuse_address(option: Str, address: Address) -> u8 {
+  complain(exit_bad_argument, "{option}: {address} isn't the start of an instruction")
 }
 
 fn complain(exit_code: u8, message: Str) -> u8 {

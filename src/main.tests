@@ -46,6 +46,36 @@ test "run refuses an image that's malformed or missing" with scenarios {
   })
 }
 
+test "run starts where it's told, and checks the image from there and from 0" with scenarios {
+  with_tool(() => {
+    write_code("fw", "load=1 halt raise halt drop halt")
+    expect run_command("run fw --start {each("3", "0x03")}") == CommandResult { stdout: "raise\n" }
+    expect run_command("run fw --start 5") == CommandResult {
+      exit_code: 3,
+      stderr: "shrinker: malformed bytecode: at 0x0005, the data stack can underflow\n",
+    }
+
+    write_code("bad", "drop halt raise halt")
+    expect run_command("run bad --start 2").exit_code == 3
+  })
+}
+
+test "run refuses a start that isn't an instruction's, once the bytes have decoded" with scenarios {
+  with_tool(() => {
+    write_code("fw", "load=1 halt")
+    address = each("0x0001", "0x0003", "0x10000")
+    expect run_command("run fw --start {address}") == CommandResult {
+      exit_code: 2,
+      stderr: "shrinker: --start: {address} isn't the start of an instruction\n",
+    }
+
+    write_file("bad", [u8(0x07), 0x01, 0xff])
+    expect run_command("run bad --start {address}").exit_code == 3
+    result = run_command("run bad --start 1f")
+    expect result.exit_code == 2 and result.stderr.contains("--start")
+  })
+}
+
 test "sample writes firmware that runs" with scenarios {
   with_tool(() => {
     result = run_command("sample fw --styles 1 --seed 7")

@@ -2,7 +2,7 @@
 // is built. The audit is proved to establish it, and it's proved to keep the blade's movements.
 import ./image { address_of, index_at, is_image_of, is_written_at }
 import ./instructions { Instruction, Op }
-import ./machine { Run, State, state_after, step }
+import ./machine { Program, Run, State, state_after, step }
 import ./stacks { Stacks }
 
 part proofs/pasting

@@ -2,7 +2,7 @@
 import ./audit
 import ./image
 import ./instructions { Instruction }
-import ./machine
+import ./machine { Program }
 import ./malformed { Malformed }
 import ./search { Search }
 import ./stacks { Effect, Stacks }
@@ -24,11 +24,20 @@ pub data Shrunk {
 
 pub fn shrink(original: [u8]) -> Shrunk fails Malformed {
   // An image that could fault on any input is refused.
-  claim if succeeds { machine.never_faults(original) }
+  claim if succeeds { machine.never_faults(Program { image: original, start: 0 }) }
 
   // The rest hold because the answer is checked on every call.
-  claim if succeeds { machine.never_faults(result.image) }
-  claim if succeeds { machine.acts_like(result.image, original) }
+  claim if succeeds {
+    machine.never_faults(Program { image: result.image, start: 0 })
+  }
+
+  claim if succeeds {
+    machine.acts_like(
+      Program { image: result.image, start: 0 },
+      Program { image: original, start: 0 },
+    )
+  }
+
   claim if succeeds {
     audit.is_faithful(original, result.image, result.first_added)
   }
@@ -40,7 +49,7 @@ pub fn shrink(original: [u8]) -> Shrunk fails Malformed {
 
   decoded = image.decode(original)
   before = stacks.analyze(decoded)
-  proof stacks.rules_out_faults(original, decoded, before)
+  proof stacks.rules_out_faults(Program { image: original, start: 0 }, decoded, before, 0)
   return_depth_before = before.return_depth()
   Outlined { code, first_added, rounds } = outline_repeatedly(decoded, before)
   bytes = image.encode(code)

@@ -3,7 +3,7 @@
 // of a call.
 import ./image { address_of, index_at, is_image_of }
 import ./instructions { Instruction, data_stack_size, return_stack_size }
-import ./machine { State }
+import ./machine { Program, State }
 import ./malformed { Malformed, Problem }
 
 part proofs/stacks, proofs/faults

@@ -76,34 +76,37 @@ pub proof fn foresees_step(
 }
 
 pub proof fn foresees_run(
-  bytes: [u8],
+  program: Program,
   code: [Instruction],
   stacks: Stacks,
+  entry: Int,
   inputs: [i16],
   steps: Int,
 ) {
-  require is_image_of(bytes, code), bytes.size <= 65_535, stacks.describes(code)
+  require is_image_of(program.image, code), program.image.size <= 65_535, stacks.describes(code)
+  require stacks.is_entry(entry), program.start == address_of(code, entry)
 
-  spec state = machine.state_after(bytes, inputs, steps)
+  spec state = machine.state_after(program, inputs, steps)
   claim state.status is not :faulted
   claim if state.status is :running { stacks.foresees(code, state) }
 
   if steps <= 0 {
-    image.finds_index(code, 0)
+    image.finds_index(code, entry)
   } else {
-    foresees_run(bytes, code, stacks, inputs, steps - 1)
-    previous = machine.state_after(bytes, inputs, steps - 1)
-    if previous.status is :running { foresees_step(bytes, code, stacks, inputs, previous) }
+    foresees_run(program, code, stacks, entry, inputs, steps - 1)
+    previous = machine.state_after(program, inputs, steps - 1)
+    if previous.status is :running { foresees_step(program.image, code, stacks, inputs, previous) }
   }
 }
 
-pub proof fn rules_out_faults(bytes: [u8], code: [Instruction], stacks: Stacks) {
-  require is_image_of(bytes, code), bytes.size <= 65_535, stacks.describes(code)
-  claim machine.never_faults(bytes)
+pub proof fn rules_out_faults(program: Program, code: [Instruction], stacks: Stacks, entry: Int) {
+  require is_image_of(program.image, code), program.image.size <= 65_535, stacks.describes(code)
+  require stacks.is_entry(entry), program.start == address_of(code, entry)
+  claim machine.never_faults(program)
 
   prove every run: machine.Run {
-    machine.state_after(bytes, run.inputs, run.steps).status is not :faulted
+    machine.state_after(program, run.inputs, run.steps).status is not :faulted
   } by {
-    foresees_run(bytes, code, stacks, run.inputs, run.steps)
+    foresees_run(program, code, stacks, entry, run.inputs, run.steps)
   }
 }

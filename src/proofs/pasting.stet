@@ -3,14 +3,18 @@
 // call or return leaves that state as it is, and any other step is the original's next step.
 part of pasting
 
-pub proof fn keeps_movements(pasting: Pasting, shrunk: [u8], depths: Stacks) {
-  require Pair { pasting, shrunk, depths }.has_passed()
-  claim if machine.never_faults(pasting.original) { machine.acts_like(shrunk, pasting.original) }
+pub proof fn keeps_movements(pasting: Pasting, shrunk: [u8], depths: Stacks, entry: Int) {
+  spec pair = Pair { pasting, shrunk, depths }
+  spec before = pair.before(entry)
+  spec after = pair.after(entry)
 
-  pair = Pair { pasting, shrunk, depths }
-  if machine.never_faults(pasting.original) {
-    prove every run: Run { machine.keeps_up(shrunk, pasting.original, run) } by {
-      if run.steps >= 0 { follows_run(pair, run.inputs, run.steps) }
+  require pair.has_passed(), pair.may_start(entry)
+
+  claim if machine.never_faults(before) { machine.acts_like(after, before) }
+
+  if machine.never_faults(before) {
+    prove every run: Run { machine.keeps_up(after, before, run) } by {
+      if run.steps >= 0 { follows_run(pair, entry, run.inputs, run.steps) }
     }
   }
 }
@@ -23,6 +27,20 @@ spec fn Pair.has_passed(self) -> Bool {
     and @shrunk.size <= 65_535
     and @depths.describes(@pasting.code)
     and @pasting.gives_original()
+}
+
+spec fn Pair.may_start(self, entry: Int) -> Bool {
+  @depths.is_entry(entry) and entry < @pasting.first_added
+}
+
+// The shrunken image, started at one of its instructions.
+spec fn Pair.after(self, entry: Int) -> Program {
+  Program { image: @shrunk, start: address_of(@pasting.code, entry) }
+}
+
+// The original, started where that instruction is pasted.
+spec fn Pair.before(self, entry: Int) -> Program {
+  Program { image: @pasting.original, start: @pasting.place(outermost(), entry) }
 }
 
 spec fn Pair.index(self, state: State) -> Int { index_at(@pasting.code, state.address) }
@@ -99,31 +117,33 @@ spec fn Pair.delay(self, state: State) -> Int {
 }
 
 // How many of the shrunken image's first steps are the original's too.
-spec fn Pair.original_steps(self, inputs: [i16], steps: Int) -> Int {
+spec fn Pair.original_steps(self, entry: Int, inputs: [i16], steps: Int) -> Int {
   claim 0 <= result <= max(steps, 0)
 
   if steps <= 0 { return 0 }
-  @original_steps(inputs, steps - 1) + Int(@delay(state_after(@shrunk, inputs, steps - 1)) == 0)
+  @original_steps(entry, inputs, steps - 1)
+    + Int(@delay(state_after(@after(entry), inputs, steps - 1)) == 0)
 }
 
-proof fn follows_run(pair: Pair, inputs: [i16], steps: Int) {
-  require pair.has_passed(), machine.never_faults(pair.pasting.original), steps >= 0
+proof fn follows_run(pair: Pair, entry: Int, inputs: [i16], steps: Int) {
+  require pair.has_passed(), pair.may_start(entry), machine.never_faults(pair.before(entry))
+  require steps >= 0
 
-  spec state = state_after(pair.shrunk, inputs, steps)
-  spec count = pair.original_steps(inputs, steps)
-  claim pair.matches(state, state_after(pair.pasting.original, inputs, count))
+  spec state = state_after(pair.after(entry), inputs, steps)
+  spec count = pair.original_steps(entry, inputs, steps)
+  claim pair.matches(state, state_after(pair.before(entry), inputs, count))
   claim 0 <= pair.delay(state) <= 17 * count + 16 - steps
 
   if steps == 0 {
-    image.finds_index(pair.pasting.code, 0)
+    image.finds_index(pair.pasting.code, entry)
   } else {
-    follows_run(pair, inputs, steps - 1)
-    stacks.foresees_run(pair.shrunk, pair.pasting.code, pair.depths, inputs, steps - 1)
-    previous = state_after(pair.shrunk, inputs, steps - 1)
-    done = pair.original_steps(inputs, steps - 1)
-    machine.has_not_faulted(pair.pasting.original, Run { inputs, steps: done + 1 })
+    follows_run(pair, entry, inputs, steps - 1)
+    stacks.foresees_run(pair.after(entry), pair.pasting.code, pair.depths, entry, inputs, steps - 1)
+    previous = state_after(pair.after(entry), inputs, steps - 1)
+    done = pair.original_steps(entry, inputs, steps - 1)
+    machine.has_not_faulted(pair.before(entry), Run { inputs, steps: done + 1 })
     if previous.status is :running {
-      follows_step(pair, inputs, previous, state_after(pair.pasting.original, inputs, done))
+      follows_step(pair, inputs, previous, state_after(pair.before(entry), inputs, done))
     }
   }
 }
