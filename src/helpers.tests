@@ -2,6 +2,7 @@
 import random
 import ./builder { Builder, Label }
 import ./instructions { Instruction, Op, return_stack_size }
+import ./marks { Marks }
 import ./plain/search
 import ./stacks
 import ./tape { Choice, Tape, gap }
@@ -203,6 +204,27 @@ fn add_patch(edit b: Builder, edit rng: random.Rng, patch: Patch, callees: [Labe
   }
 }
 
+// Well-formed code, with marks that are indexes.
+pub data Marked { code: List<Instruction>, marks: Marks }
+
+// Marks well-formed code at random. It often gains a service routine, which is much like the rest,
+// and which nothing leads to unless it has an entry.
+pub fn with_marks(take code: List<Instruction>, edit rng: random.Rng) -> Marked {
+  var marks = Marks {}
+  if rng.chance(0.5) {
+    if rng.chance(0.8) { marks.entries.push(code.size) }
+    code = joined(code, if rng.chance(0.5) { copy code } else { tangled_code(edit rng) })
+  }
+
+  for _ in 0..rng.below(20) {
+    entries = marks.entries + [rng.below(code.size)]
+    _ = stacks.analyze(code, entries) catch _ { continue }
+    marks.entries = entries
+  }
+
+  Marked { code, marks }
+}
+
 // Gives one instruction a new way out, which may well make the code malformed.
 fn with_stray_exit(take code: List<Instruction>, edit rng: random.Rng) -> List<Instruction> {
   target = u16(rng.below(code.size))
@@ -240,8 +262,12 @@ pub fn mutated(take code: List<Instruction>, edit rng: random.Rng) -> List<Instr
 }
 
 fn after_stashing(count: Int, code: [Instruction]) -> List<Instruction> {
-  assemble("push_byte=1 stash ".repeat(count)) + code.map(instruction => {
-    shift = if instruction.op.has_target() { 2 * count } else { 0 }
+  joined(assemble("push_byte=1 stash ".repeat(count)), code)
+}
+
+fn joined(first: [Instruction], second: [Instruction]) -> List<Instruction> {
+  first + second.map(instruction => {
+    shift = if instruction.op.has_target() { first.size } else { 0 }
     Instruction { ..instruction, operand: u16(instruction.operand + shift) }
   })
 }

@@ -1,5 +1,6 @@
 // The spec's rules, written in the slow and obvious way. It calls nothing of the shrinker's.
 import ./instructions { Instruction }
+import ./marks { Marks }
 
 type Entry = stashed_number | return_to(Int)
 
@@ -115,6 +116,14 @@ pub fn takes_and_leaves(code: [Instruction], entry: Int) -> (Int, Int?) {
   (takes, change.map(amount => takes + amount))
 }
 
+// What decides whether a copy is safe, besides the code.
+pub data Facts { states: States, entries: List<Int> }
+
+pub fn facts_of(code: [Instruction], marks: Marks) -> Facts {
+  states = reachable_states(code, marks.entries)
+  Facts { states, entries: marks.entries }
+}
+
 // A run of `length` instructions, and the copies of it that calls replace.
 pub data Run { starts: List<Int>, length: Int }
 
@@ -133,15 +142,15 @@ pub fn score(code: [Instruction], run: Run) -> Score {
 }
 
 // Compares every safe run with every other, and returns the winner, if it saves anything.
-pub fn best_run(code: [Instruction]) -> Run? {
-  states = reachable_states(code)
+pub fn best_run(code: [Instruction], marks: Marks = Marks {}) -> Run? {
+  facts = facts_of(code, marks)
   var best: Run? = none, best_score = no_gain
   for length in 1..=code.size / 2 {
     starts = indexes(0, code.size - length + 1)
     for first in starts {
       twins = starts.filter(start => start >= first and is_same_run(code, first, start, length))
       if twins.size < 2 { continue }
-      run = safe_copies(code, states, twins, length)
+      run = safe_copies(code, facts, twins, length)
       if score(code, run) > best_score { (best_score, best) = (score(code, run), run) }
     }
   }
@@ -151,7 +160,7 @@ pub fn best_run(code: [Instruction]) -> Run? {
 
 // Whether some safe run scores more than `to_beat`. This is quick enough for large code, as it only
 // compares two runs if they were the same without their last instructions.
-pub fn can_beat(code: [Instruction], states: States, to_beat: Score) -> Bool {
+pub fn can_beat(code: [Instruction], facts: Facts, to_beat: Score) -> Bool {
   var pending: List<(Int, List<Int>)> = [(1, indexes(0, code.size))]
   while pending.pop() is some((length, starts)) {
     by_last = starts.filter(start => start + length <= code.size).group_by(start => {
@@ -162,7 +171,7 @@ pub fn can_beat(code: [Instruction], states: States, to_beat: Score) -> Bool {
     for _, twins in by_last {
       if twins.size < 2 { continue }
       if score(code, take_copies(twins, length, _ => true)) > to_beat
-          and score(code, safe_copies(code, states, twins, length)) > to_beat {
+          and score(code, safe_copies(code, facts, twins, length)) > to_beat {
         return true
       }
 
@@ -174,13 +183,13 @@ pub fn can_beat(code: [Instruction], states: States, to_beat: Score) -> Bool {
 }
 
 // The copies that are replaced, if the run of `length` instructions at `start` is outlined.
-pub fn run_at(code: [Instruction], states: States, start: Int, length: Int) -> Run {
+pub fn run_at(code: [Instruction], facts: Facts, start: Int, length: Int) -> Run {
   twins = indexes(0, code.size - length + 1).filter(each => is_same_run(code, start, each, length))
-  safe_copies(code, states, twins, length)
+  safe_copies(code, facts, twins, length)
 }
 
-fn safe_copies(code: [Instruction], states: States, twins: [Int], length: Int) -> Run {
-  take_copies(twins, length, start => is_safe_to_outline(code, states, start, start + length))
+fn safe_copies(code: [Instruction], facts: Facts, twins: [Int], length: Int) -> Run {
+  take_copies(twins, length, start => is_safe_to_outline(code, facts, start, start + length))
 }
 
 // From the lowest up, takes each copy that's allowed, and doesn't overlap the last one taken.
@@ -208,7 +217,9 @@ fn is_same_run(code: [Instruction], first: Int, second: Int, length: Int) -> Boo
   true
 }
 
-pub fn is_safe_to_outline(code: [Instruction], states: States, start: Int, end: Int) -> Bool {
+pub fn is_safe_to_outline(code: [Instruction], facts: Facts, start: Int, end: Int) -> Bool {
+  Facts { states, entries } = facts
+  if entries.any(entry => start < entry < end) { return false }
   if not is_left_at_bottom(code, start, end) or not is_entered_at_top(code, start, end) {
     return false
   }

@@ -1,5 +1,6 @@
 // Says whether a run of instructions may be replaced by a call. It may if:
-// - it's entered only at the top: nothing outside jumps or calls into its middle;
+// - it's entered only at the top: its middle has no entry, and nothing outside jumps or calls
+//   there;
 // - it's left only at the bottom: it has no return or halt, and jumps only within itself or to its
 //   end;
 // - it takes nothing from the return stack that it didn't put there, and leaves nothing, since the
@@ -17,7 +18,7 @@ import ./stacks { Stacks }
 import ./tape { Choice, Tape, room_for_slots }
 
 // Slots in a row that have the same facts. An instruction has a stretch to itself unless it's plain
-// and reachable, and nothing jumps to it or calls it.
+// and reachable, isn't an entry, and nothing jumps to it or calls it.
 type Stretch { first_slot: u32, routine: u16, stashed: i8 }
 
 // This stands in for `stashed`.
@@ -39,13 +40,13 @@ pub type Safety {
 // in for the instruction before.
 type Entrance { first_source: i32, slot: u16, last_source: u16 }
 
-pub simd fn Safety.new(code: [Instruction], stacks: Stacks) -> Safety {
+pub simd fn Safety.new(code: [Instruction], stacks: Stacks, entries: [Int]) -> Safety {
   require code.size <= u16.max_value()
 
   returns = stacks.which_routines_return()
   var safety = Safety {
     widest: room_for_slots(code.size),
-    blocks: mark_stretches(code, stacks),
+    blocks: mark_stretches(code, stacks, entries),
     nesting: Nesting(returns.size),
     returns,
   }
@@ -81,15 +82,23 @@ pub simd fn Safety.new(code: [Instruction], stacks: Stacks) -> Safety {
     landing.last_source = max(landing.last_source, slot)
   }
 
+  // The cutter comes to an entry from outside every run, as a call does.
+  for entry in entries { entrances[safety.stretch_number(entry)].first_source = -1 }
+
   safety.widest.grow_to(code.size, 0)
   look_ahead(code, entrances, safety.stretches, edit safety.widest)
   safety.earliest_starts = look_behind(code, entrances, safety.stretches)
   safety
 }
 
-fn mark_stretches(code: [Instruction], stacks: Stacks) -> List<Block> {
+fn mark_stretches(code: [Instruction], stacks: Stacks, entries: [Int]) -> List<Block> {
   var blocks = List.filled(code.size / 64 + 1, Block {})
   mark(edit blocks, 0)
+  for entry in entries {
+    mark(edit blocks, entry)
+    if entry + 1 < code.size { mark(edit blocks, entry + 1) }
+  }
+
   for slot, instruction in code {
     if instruction.op.is_plain() and stacks.stashed(slot) is not none { continue }
     mark(edit blocks, slot)

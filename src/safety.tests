@@ -1,5 +1,6 @@
 import random
 import ./helpers { assemble, in_slots, tangled_code, used_slots }
+import ./marks { Marks }
 import ./plain/outline { outline }
 import ./plain/safety as plain
 import ./plain/search
@@ -11,10 +12,11 @@ fn expect_plain_answers(original: [Instruction]) {
   // it.
   var code = original + assemble("halt")
   stacks = analyze(code)
-  var tape = Tape(code, index => stacks.stashed(index) is not none), safety = Safety(code, stacks)
+  var tape = Tape(code, index => stacks.stashed(index) is not none)
+  var safety = Safety(code, stacks, [])
   loop {
     _ = safety.pin_crowded(edit tape)
-    expected = plain.survey(code, analyze(code))
+    expected = plain.survey(code, analyze(code), Marks {})
     slots = used_slots(tape)
     for start in 0..code.size {
       var is_movable = true, widest_allowed = 0

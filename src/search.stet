@@ -6,6 +6,7 @@ import sorted/numbers
 import ./groups { Groups }
 import ./instructions { Instruction }
 import ./leads { Lead, Leads, Merit, worthless }
+import ./marks { Marks }
 import ./repeats { Repeats }
 import ./safety { Safety }
 import ./stacks { Stacks }
@@ -19,26 +20,38 @@ pub type Search {
   repeats: Repeats,
   leads: Leads,
   first_added_slot: Int,
+  marked_slots: Marks,
 }
 
-pub fn Search.new(take code: List<Instruction>, take depths: Stacks) -> Search {
-  var (tape, safety) = survey(code, depths)
+pub fn Search.new(take code: List<Instruction>, take depths: Stacks, marks: Marks) -> Search {
+  var (tape, safety) = survey(code, depths, marks)
   _ = safety.pin_crowded(edit tape)
   index = Groups(edit tape)
   var repeats = Repeats(), leads = Leads()
   repeats.scan_mended(tape, safety, index, edit leads)
-  Search { first_added_slot: tape.width(), tape, safety, index, repeats, leads }
+  Search {
+    first_added_slot: tape.width(),
+    marked_slots: marks,
+    tape,
+    safety,
+    index,
+    repeats,
+    leads,
+  }
 }
 
 // The code and its analysis are dropped here, so that the index can have their memory.
-fn survey(take code: List<Instruction>, take depths: Stacks) -> (Tape, Safety) {
-  (Tape(code, index => depths.stashed(index) is not none), Safety(code, depths))
+fn survey(take code: List<Instruction>, take depths: Stacks, marks: Marks) -> (Tape, Safety) {
+  (Tape(code, index => depths.stashed(index) is not none), Safety(code, depths, marks.entries))
 }
 
 pub fn Search.code(self) -> List<Instruction> { @tape.code() }
 
 // The instructions from this index on are the added subroutines.
 pub fn Search.first_added(self) -> Size { @tape.length_of(0, @first_added_slot) }
+
+// A call takes its copy's first slot, so an entry there has moved to the call.
+pub fn Search.marks(self) -> Marks { @marked_slots.moved(slot => @tape.length_of(0, slot)) }
 
 pub fn Search.run_size(self, choice: Choice) -> Int {
   @tape.size_of(choice.starts[0], choice.starts[0] + choice.width)
@@ -93,9 +106,9 @@ pub simd fn Search.outline(edit self, choice: Choice) {
 }
 
 fn Search.start_over(edit self) {
-  (code, first_added) = (@code(), @first_added())
-  depths = stacks.analyze(code) catch e { panic("outlining broke the code: {e}") }
-  self = Search { ..Search(code, depths), first_added_slot: first_added }
+  (code, first_added, marks) = (@code(), @first_added(), @marks())
+  depths = stacks.analyze(code, marks.entries) catch e { panic("outlining broke the code: {e}") }
+  self = Search { ..Search(code, depths, marks), first_added_slot: first_added }
 }
 
 // Returns the merit and the width of the lead's best run. The widest may be unsafe, or overlap

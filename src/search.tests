@@ -1,5 +1,5 @@
 import random
-import ./helpers { assemble, in_slots, patchy_code, tangled_code, used_slots }
+import ./helpers { Marked, assemble, in_slots, patchy_code, tangled_code, used_slots, with_marks }
 import ./model
 import ./plain/search as plain
 import ./sample
@@ -31,17 +31,17 @@ fn in_order(merits: [Merit]) -> List<Merit> { merits.sorted_by(merit => (merit.s
 
 // A wrong lead only changes the result if it comes to win. So this compares them all in each round.
 // It catches up on a copy, and only now and then on the search itself.
-fn expect_plain_leads(code: [Instruction], edit rng: random.Rng) {
-  var search = Search(code, analyze(code))
+fn expect_plain_leads(code: [Instruction], edit rng: random.Rng, marks: Marks = Marks {}) {
+  var search = Search(code, analyze(code, marks.entries), marks)
   loop {
     if rng.chance(0.3) { search.catch_up() }
-    current = search.code()
-    expected = plain.best_of_each_repeat(current, analyze(current))
+    (current, moved) = (search.code(), search.marks())
+    depths = analyze(current, moved.entries)
+    expected = plain.best_of_each_repeat(current, depths, moved)
     expect in_order(search.all_merits())
       == in_order(expected.map(each => merit_of(search.tape, in_slots(search.tape, each))))
     choice = search.best_run()
-    expect choice
-      == plain.best_run(current, analyze(current)).map(each => in_slots(search.tape, each))
+    expect choice == plain.best_run(current, depths, moved).map(each => in_slots(search.tape, each))
     search.outline(choice else return)
   }
 }
@@ -50,6 +50,14 @@ test "in each round, the leads are those of a fresh index" (seed: u64) {
   var rng = random.new(seed)
   expect_plain_leads(tangled_code(edit rng), edit rng)
   expect_plain_leads(patchy_code(edit rng), edit rng)
+}
+
+test "so they are in marked code" (seed: u64) {
+  var rng = random.new(seed)
+  for unmarked in [tangled_code(edit rng), patchy_code(edit rng)] {
+    Marked { code, marks } = with_marks(unmarked, edit rng)
+    expect_plain_leads(code, edit rng, marks)
+  }
 }
 
 test "so they are when the start of a stutter stops occurring anywhere else" {
@@ -74,16 +82,16 @@ test "a run at the end of the image can be outlined once a subroutine follows it
 
 // Has the model judge the search's own choice, with no help from the plain way. It does so in one
 // round out of every `stride`, and when the search stops.
-fn expect_best_choices(original: [Instruction], stride: Int) {
-  var search = Search(original, analyze(original)), round = 0
+fn expect_best_choices(original: [Instruction], stride: Int, marks: Marks = Marks {}) {
+  var search = Search(original, analyze(original, marks.entries), marks), round = 0
   while search.best_run() is some(choice) {
-    if round % stride == 0 { expect_best_choice(search.tape, choice) }
+    if round % stride == 0 { expect_best_choice(search.tape, search.marks(), choice) }
     search.outline(choice)
     round += 1
   }
 
   code = search.code()
-  expect not model.can_beat(code, model.reachable_states(code), model.no_gain)
+  expect not model.can_beat(code, model.facts_of(code, search.marks()), model.no_gain)
 }
 
 fn as_run(tape: Tape, choice: Choice) -> model.Run {
@@ -95,31 +103,31 @@ fn as_run(tape: Tape, choice: Choice) -> model.Run {
 }
 
 // No two runs have the same score, so one that none beats is the winner.
-fn expect_best_choice(tape: Tape, choice: Choice) {
+fn expect_best_choice(tape: Tape, marks: Marks, choice: Choice) {
   (code, run) = (tape.code(), as_run(tape, choice))
-  states = model.reachable_states(code)
-  expect run == model.run_at(code, states, run.starts[0], run.length)
+  facts = model.facts_of(code, marks)
+  expect run == model.run_at(code, facts, run.starts[0], run.length)
 
   score = model.score(code, run)
   expect choice.saving == score.0 and choice.saving > 0
-  expect not model.can_beat(code, states, score)
+  expect not model.can_beat(code, facts, score)
 }
 
 test "each round's winner is the one that comparing every pair of runs gives" (seed: u64) {
   var rng = random.new(seed)
   original = tangled_code(edit rng)
-  var search = Search(original, analyze(original))
+  var search = Search(original, analyze(original), Marks {})
   loop {
     code = search.code()
-    (best, states) = (model.best_run(code), model.reachable_states(code))
+    (best, facts) = (model.best_run(code), model.facts_of(code, Marks {}))
     choice = search.best_run()
     expect choice.map(each => as_run(search.tape, each)) == best
 
     // The quicker model, which judges larger code, agrees too.
     (saving, size, earliness) = best.map(run => model.score(code, run)) else model.no_gain
     expect (choice?.saving else 0) == saving
-    expect not model.can_beat(code, states, (saving, size, earliness))
-    expect best is none or model.can_beat(code, states, (saving, size, earliness - 1))
+    expect not model.can_beat(code, facts, (saving, size, earliness))
+    expect best is none or model.can_beat(code, facts, (saving, size, earliness - 1))
     search.outline(choice else return)
   }
 }
@@ -131,6 +139,14 @@ test "each round outlines the safe run that saves most, then the longest, then t
   var rng = random.new(seed)
   expect_best_choices(tangled_code(edit rng), stride: 1)
   expect_best_choices(patchy_code(edit rng), stride: 1)
+}
+
+test "so does each round in marked code" (seed: u64) {
+  set_time_limit(120s)
+  var rng = random.new(seed)
+  unmarked = if rng.chance(0.5) { tangled_code(edit rng) } else { patchy_code(edit rng) }
+  Marked { code, marks } = with_marks(unmarked, edit rng)
+  expect_best_choices(code, 1, marks)
 }
 
 test "so does each round on the sample" {
@@ -148,7 +164,7 @@ test "each choice is one that the tape is proved to outline well" (seed: u64) {
   set_time_limit(120s)
   var rng = random.new(seed)
   code = if rng.chance(0.5) { tangled_code(edit rng) } else { patchy_code(edit rng) }
-  var search = Search(code, analyze(code))
+  var search = Search(code, analyze(code), Marks {})
   loop {
     choice = search.best_run() else return
     claim search.tape.is_sound() and search.tape.can_outline(choice)

@@ -4,13 +4,14 @@ import ./image
 import ./instructions { Instruction }
 import ./machine { Program }
 import ./malformed { Malformed }
+import ./marks { Marks }
 import ./search { Search }
 import ./stacks { Effect, Stacks }
 
 // What one round did. `run_size` is the run's size in that round, which a later one may reduce.
 pub data Round { run_size: Int, copies: Int, saving: Int }
 
-pub data Outlined { code: List<Instruction>, first_added: Size, rounds: List<Round> }
+pub data Outlined { code: List<Instruction>, first_added: Size, marks: Marks, rounds: List<Round> }
 
 pub data Subroutine { round: Round, address: Int, effect: Effect }
 
@@ -51,7 +52,7 @@ pub fn shrink(original: [u8]) -> Shrunk fails Malformed {
   before = stacks.analyze(decoded)
   proof stacks.rules_out_faults(Program { image: original, start: 0 }, decoded, before, 0)
   return_depth_before = before.return_depth()
-  Outlined { code, first_added, rounds } = outline_repeatedly(decoded, before)
+  Outlined { code, first_added, rounds, .. } = outline_repeatedly(decoded, before, Marks {})
   bytes = image.encode(code)
 
   passed =
@@ -71,15 +72,15 @@ pub fn shrink(original: [u8]) -> Shrunk fails Malformed {
   }
 }
 
-fn outline_repeatedly(take code: List<Instruction>, take depths: Stacks) -> Outlined {
-  var search = Search(code, depths), rounds = List<Round>()
+fn outline_repeatedly(take code: List<Instruction>, take depths: Stacks, marks: Marks) -> Outlined {
+  var search = Search(code, depths, marks), rounds = List<Round>()
   while search.best_run() is some(choice) {
     run_size = search.run_size(choice)
     rounds.push(Round { run_size, copies: choice.starts.size, saving: choice.saving })
     search.outline(choice)
   }
 
-  Outlined { code: search.code(), first_added: search.first_added(), rounds }
+  Outlined { code: search.code(), first_added: search.first_added(), marks: search.marks(), rounds }
 }
 
 // No run has a return in it, so each added subroutine has just one, at its end.

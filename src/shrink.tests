@@ -1,6 +1,6 @@
 import random
 import ./cutter
-import ./helpers { assemble, patchy_code, random_inputs, tangled_code }
+import ./helpers { Marked, assemble, patchy_code, random_inputs, tangled_code, with_marks }
 import ./instructions { rom_size }
 import ./model
 import ./plain/shrink as plain
@@ -98,8 +98,9 @@ test "a run that loops forever becomes a subroutine that never returns" {
   }
 }
 
-fn expect_plain_result(code: [Instruction]) {
-  expect outline_repeatedly(code, stacks.analyze(code)) == plain.outline_repeatedly(code)
+fn expect_plain_result(code: [Instruction], marks: Marks = Marks {}) {
+  expect outline_repeatedly(code, stacks.analyze(code, marks.entries), marks)
+    == plain.outline_repeatedly(code, marks)
 }
 
 test "tangled code shrinks just as it does the plain way" (seed: u64) {
@@ -110,6 +111,14 @@ test "tangled code shrinks just as it does the plain way" (seed: u64) {
 test "so does code with many rounds, ties and overlaps" (seed: u64) {
   var rng = random.new(seed)
   expect_plain_result(patchy_code(edit rng))
+}
+
+test "so does marked code, and its marks move the same way" (seed: u64) {
+  var rng = random.new(seed)
+  for unmarked in [tangled_code(edit rng), patchy_code(edit rng)] {
+    Marked { code, marks } = with_marks(unmarked, edit rng)
+    expect_plain_result(code, marks)
+  }
 }
 
 test "so does the sample" {

@@ -1,5 +1,6 @@
 // Says whether a run of instructions may be replaced by a call. It may if:
-// - it's entered only at the top: nothing outside jumps or calls into its middle;
+// - it's entered only at the top: its middle has no entry, and nothing outside jumps or calls
+//   there;
 // - it's left only at the bottom: it has no return or halt, and jumps only within itself or to its
 //   end;
 // - it takes nothing from the return stack that it didn't put there, and leaves nothing, since the
@@ -9,6 +10,7 @@
 //
 // Most of this is worked out once for each start and each end, so a question takes constant time.
 import ../instructions { Instruction, return_stack_size }
+import ../marks { Marks }
 import ../stacks { Stacks }
 import ./depths { return_depths }
 
@@ -25,8 +27,8 @@ type Facts {
 
 pub type Safety { facts: List<Facts>, latest_ends: List<u16>, earliest_starts: List<u16> }
 
-pub fn survey(code: [Instruction], stacks: Stacks) -> Safety {
-  facts = gather_facts(code, stacks)
+pub fn survey(code: [Instruction], stacks: Stacks, marks: Marks) -> Safety {
+  facts = gather_facts(code, stacks, marks)
   Safety { latest_ends: latest_ends(facts), earliest_starts: earliest_starts(facts), facts }
 }
 
@@ -46,7 +48,7 @@ pub fn Safety.longest_from(self, start: Int) -> Int { @latest_ends[start] - star
 // If this is false, no run with the instruction in it is allowed.
 pub fn Safety.is_movable(self, index: Int) -> Bool { @facts[index].is_movable }
 
-fn gather_facts(code: [Instruction], stacks: Stacks) -> List<Facts> {
+fn gather_facts(code: [Instruction], stacks: Stacks, marks: Marks) -> List<Facts> {
   depths = return_depths(code, stacks)
   var facts = List.filled_by(code.size, index => {
     Instruction { op, operand } = code[index]
@@ -74,6 +76,7 @@ fn gather_facts(code: [Instruction], stacks: Stacks) -> List<Facts> {
     landing.last_source = max(landing.last_source, u16(index))
   }
 
+  for entry in marks.entries { facts[entry].first_source = -1 }
   facts
 }
 

@@ -1,5 +1,5 @@
 import random
-import ../helpers { assemble, tangled_code }
+import ../helpers { Marked, assemble, tangled_code, with_marks }
 import ../model
 import ../stacks { analyze }
 
@@ -8,7 +8,7 @@ fn allows_marked(text: Str) -> Bool {
   words = text.words().filter(word => not word.ends_with(":"))
   (some(open), some(close)) = (words.find("["), words.find("]")) else panic("no run is marked")
   code = assemble(text.replace("[", "").replace("]", ""))
-  survey(code, analyze(code)).allows(open, close - 1)
+  survey(code, analyze(code), Marks {}).allows(open, close - 1)
 }
 
 test allows_marked {
@@ -37,14 +37,23 @@ test "a run needs one free place on the return stack, however it's reached" {
   expect not allows_marked("call=f " + "input stash ".repeat(7) + "call=f halt f: [ lower ] ret")
 }
 
-test "it allows just the runs that the model does" (seed: u64) {
-  var rng = random.new(seed)
-  code = tangled_code(edit rng)
-  safety = survey(code, analyze(code))
-  states = model.reachable_states(code)
+fn expect_model_answers(code: [Instruction], marks: Marks) {
+  safety = survey(code, analyze(code, marks.entries), marks)
+  facts = model.facts_of(code, marks)
   for start in 0..code.size {
     for end in start + 1..=code.size {
-      expect safety.allows(start, end) == model.is_safe_to_outline(code, states, start, end)
+      expect safety.allows(start, end) == model.is_safe_to_outline(code, facts, start, end)
     }
   }
+}
+
+test "it allows just the runs that the model does" (seed: u64) {
+  var rng = random.new(seed)
+  expect_model_answers(tangled_code(edit rng), Marks {})
+}
+
+test "so it does in marked code" (seed: u64) {
+  var rng = random.new(seed)
+  Marked { code, marks } = with_marks(tangled_code(edit rng), edit rng)
+  expect_model_answers(code, marks)
 }

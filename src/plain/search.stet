@@ -5,6 +5,7 @@
 // after a handful, and the answer is still exact.
 import ../image
 import ../instructions { Instruction, Op }
+import ../marks { Marks }
 import ./repeats { Index, Repeat }
 import ./safety { Safety }
 import ../stacks { Stacks }
@@ -23,8 +24,8 @@ type Lead { repeat: Repeat, bound: Int }
 type Search { safety: Safety, addresses: List<Int>, best: Choice? = none }
 
 // Returns none if no safe run saves anything.
-pub fn best_run(code: [Instruction], stacks: Stacks) -> Choice? {
-  var (search, index, all_leads) = prepare(code, stacks)
+pub fn best_run(code: [Instruction], stacks: Stacks, marks: Marks = Marks {}) -> Choice? {
+  var (search, index, all_leads) = prepare(code, stacks, marks)
   var leads = Heap.of(all_leads, is_more_promising)
   while leads.pop(is_more_promising) is some(lead) and lead.bound >= search.saving_needed() {
     search.examine(lead.repeat, index.starts(lead.repeat))
@@ -34,16 +35,16 @@ pub fn best_run(code: [Instruction], stacks: Stacks) -> Choice? {
 }
 
 // Returns the best run of each repeat that can save anything.
-pub fn best_of_each_repeat(code: [Instruction], stacks: Stacks) -> List<Choice> {
-  var (search, index, leads) = prepare(code, stacks)
+pub fn best_of_each_repeat(code: [Instruction], stacks: Stacks, marks: Marks) -> List<Choice> {
+  var (search, index, leads) = prepare(code, stacks, marks)
   leads.filter_map(lead => {
     search.examine(lead.repeat, index.starts(lead.repeat))
     search.best.take()
   })
 }
 
-fn prepare(code: [Instruction], stacks: Stacks) -> (Search, Index, List<Lead>) {
-  search = Search { safety: safety.survey(code, stacks), addresses: image.addresses(code) }
+fn prepare(code: [Instruction], stacks: Stacks, marks: Marks) -> (Search, Index, List<Lead>) {
+  search = Search { safety: safety.survey(code, stacks, marks), addresses: image.addresses(code) }
   limits = List.filled_by(code.size, start => u16(search.safety.longest_from(start)))
   index = repeats.index(tokens(code, search.safety), limits)
   leads = index.repeats.filter_map(repeat => {
