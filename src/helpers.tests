@@ -2,7 +2,7 @@
 import random
 import ./builder { Builder, Label }
 import ./instructions { Instruction, Op, return_stack_size }
-import ./marks { Marks }
+import ./marks { Marks, Range }
 import ./plain/search
 import ./stacks
 import ./tape { Choice, Tape, gap }
@@ -220,6 +220,17 @@ pub fn with_marks(take code: List<Instruction>, edit rng: random.Rng) -> Marked 
     entries = marks.entries + [rng.below(code.size)]
     _ = stacks.analyze(code, entries) catch _ { continue }
     marks.entries = entries
+  }
+
+  for _ in 0..rng.below(5) {
+    // Many ranges start at a call, so that whole routines are kept.
+    var start = rng.below(code.size)
+    if rng.chance(0.3) and code[start..].find_where(each => each.op is :call) is some(at) {
+      start += at
+    }
+
+    end = start + rng.between(1, if rng.chance(0.2) { 60 } else { 4 })
+    marks.kept.push(Range { start, end: min(end, code.size) })
   }
 
   Marked { code, marks }

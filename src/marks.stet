@@ -1,6 +1,7 @@
 // The places in an image that matter to its owner.
 import ./image
 import ./instructions { Instruction }
+import ./stacks { Stacks }
 
 // An address on the command line, in decimal or as 0x and hex digits.
 pub data Address { value: Int }
@@ -41,27 +42,87 @@ test parse_address {
   "9223372036854775808" => none
 }
 
-// The cutter may start at each of `entries`, as well as at 0. Like a jump's target, a mark is an
-// address in an image, and an instruction's index in decoded code.
-pub data Marks { entries: List<Int> = [] }
+// The instructions from `start` up to `end`.
+pub data Range { start: Int, end: Int }
 
-pub fn Marks.moved(self, new_place: fn(Int) -> Int) -> Marks {
-  Marks { entries: @entries.map(entry => new_place(entry)) }
+pub Range is Shown {
+  fn text(self) -> Text { "{Address { value: @start }}-{Address { value: @end }}" }
 }
 
-// A mark whose address isn't the start of an instruction.
-pub type Misplaced = | entry(Address)
+pub Range is FromText {
+  misfit = "has to be START-END, with START below END, such as 21-30 or 0x15-0x1e"
+
+  fn read(text: Str) -> Range? { parse_range(text) }
+}
+
+fn parse_range(text: Str) -> Range? {
+  (first, second) = text.cut('-')
+  (start, end) = (try parse_address(first), try parse_address(try second))
+  if start < end { Range { start, end } } else { none }
+}
+
+test parse_range {
+  "8-0xb" => Range { start: 8, end: 11 }
+  "8-8"   => none
+  "9-8"   => none
+  "8"     => none
+  "8-"    => none
+  "-8"    => none
+  "1-2-3" => none
+}
+
+// The cutter may start at each of `entries`, as well as at 0. Like a jump's target, a mark is an
+// address in an image, and an instruction's index in decoded code.
+pub data Marks { entries: List<Int> = [], kept: List<Range> = [] }
+
+pub fn Marks.moved(self, new_place: fn(Int) -> Int) -> Marks {
+  Marks {
+    entries: @entries.map(entry => new_place(entry)),
+    kept: @kept.map(range => Range { start: new_place(range.start), end: new_place(range.end) }),
+  }
+}
+
+// A mark whose address isn't the start of an instruction. A range may also end with the image.
+pub type Misplaced = entry(Address) | kept(Address)
 
 pub fn Marks.to_indexes(self, code: [Instruction]) -> Marks fails Misplaced {
   if self == Marks {} { return self }
 
   addresses = image.addresses(code)
   indexes = @moved(address => addresses.partition_point(each => each < address))
+  starts = addresses[..code.size]
   for number, entry in @entries {
-    if addresses[..code.size].get(indexes.entries[number]) != entry {
-      fail :entry(Address { value: entry })
-    }
+    if starts.get(indexes.entries[number]) != entry { fail :entry(Address { value: entry }) }
+  }
+
+  for number, range in @kept {
+    Range { start, end } = indexes.kept[number]
+    if starts.get(start) != range.start { fail :kept(Address { value: range.start }) }
+    if addresses.get(end) != range.end { fail :kept(Address { value: range.end }) }
   }
 
   indexes
+}
+
+// Says of each instruction whether it's in a kept range, or in a routine that a reachable call
+// there leads to, directly or through others.
+pub fn which_are_kept(code: [Instruction], depths: Stacks, ranges: [Range]) -> List<Bool> {
+  var is_kept = List.filled(code.size, false)
+  for range in ranges { is_kept[range.start..range.end].fill(true) }
+
+  // Each pass follows the calls at least one level down, and they only nest eight deep.
+  var is_called = List.filled(depths.routine_count(), false), has_more = not ranges.is_empty()
+  while has_more {
+    has_more = false
+    for index, instruction in code {
+      routine = depths.routine_number(index) else continue
+      if is_called[routine] { is_kept[index] = true }
+      if not is_kept[index] or instruction.op is not :call { continue }
+
+      callee = depths.routine_number(instruction.operand) else panic("the call is reachable")
+      if not is_called[callee] { (is_called[callee], has_more) = (true, true) }
+    }
+  }
+
+  is_kept
 }

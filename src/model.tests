@@ -117,11 +117,21 @@ pub fn takes_and_leaves(code: [Instruction], entry: Int) -> (Int, Int?) {
 }
 
 // What decides whether a copy is safe, besides the code.
-pub data Facts { states: States, entries: List<Int> }
+pub data Facts { states: States, entries: List<Int>, kept: Set<Int> }
 
 pub fn facts_of(code: [Instruction], marks: Marks) -> Facts {
   states = reachable_states(code, marks.entries)
-  Facts { states, entries: marks.entries }
+  ranged = Set.of(marks.kept.flat_map(range => indexes(range.start, range.end)))
+
+  // An instruction is also kept if it can run while a call in one of the ranges waits for it.
+  var kept = copy ranged
+  for (index, stack) in states {
+    if stack.any(entry => entry is :return_to(after_call) and ranged.has(after_call - 1)) {
+      kept.add(index)
+    }
+  }
+
+  Facts { states, entries: marks.entries, kept }
 }
 
 // A run of `length` instructions, and the copies of it that calls replace.
@@ -218,7 +228,8 @@ fn is_same_run(code: [Instruction], first: Int, second: Int, length: Int) -> Boo
 }
 
 pub fn is_safe_to_outline(code: [Instruction], facts: Facts, start: Int, end: Int) -> Bool {
-  Facts { states, entries } = facts
+  Facts { states, entries, kept } = facts
+  if indexes(start, end).any(index => kept.has(index)) { return false }
   if entries.any(entry => start < entry < end) { return false }
   if not is_left_at_bottom(code, start, end) or not is_entered_at_top(code, start, end) {
     return false

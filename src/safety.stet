@@ -1,4 +1,5 @@
 // Says whether a run of instructions may be replaced by a call. It may if:
+// - it has no kept instruction;
 // - it's entered only at the top: its middle has no entry, and nothing outside jumps or calls
 //   there;
 // - it's left only at the bottom: it has no return or halt, and jumps only within itself or to its

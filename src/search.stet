@@ -6,7 +6,7 @@ import sorted/numbers
 import ./groups { Groups }
 import ./instructions { Instruction }
 import ./leads { Lead, Leads, Merit, worthless }
-import ./marks { Marks }
+import ./marks { Marks, which_are_kept }
 import ./repeats { Repeats }
 import ./safety { Safety }
 import ./stacks { Stacks }
@@ -42,7 +42,9 @@ pub fn Search.new(take code: List<Instruction>, take depths: Stacks, marks: Mark
 
 // The code and its analysis are dropped here, so that the index can have their memory.
 fn survey(take code: List<Instruction>, take depths: Stacks, marks: Marks) -> (Tape, Safety) {
-  (Tape(code, index => depths.stashed(index) is not none), Safety(code, depths, marks.entries))
+  is_kept = which_are_kept(code, depths, marks.kept)
+  tape = Tape(code, index => depths.stashed(index) is not none and not is_kept[index])
+  (tape, Safety(code, depths, marks.entries))
 }
 
 pub fn Search.code(self) -> List<Instruction> { @tape.code() }

@@ -114,8 +114,8 @@ spec fn is_decoded(code: [Instruction]) -> Bool {
   }
 }
 
-// Returns, halts and unreachable instructions start out pinned.
-pub simd fn Tape.new(code: [Instruction], is_reachable: fn(Int) -> Bool) -> Tape {
+// Returns and halts start out pinned, and so does all that may not move.
+pub simd fn Tape.new(code: [Instruction], may_move: fn(Int) -> Bool) -> Tape {
   require code.size <= u16.max_value()
   claim if is_decoded(code) { result.holds(code) and result.is_sound() }
 
@@ -123,22 +123,22 @@ pub simd fn Tape.new(code: [Instruction], is_reachable: fn(Int) -> Bool) -> Tape
   tape.tokens.grow_to(code.size, gap)
   tape.close()
 
-  others = tape.write_all_plainly(code, is_reachable)
+  others = tape.write_all_plainly(code, may_move)
   spec unadded = tape.blocks
   tape.add_up_blocks(0)
   proof keeps_sizes(unadded, tape.blocks)
   tape.list_entries(code, others)
-  tape.write_others(code, others, is_reachable)
+  tape.write_others(code, others, may_move)
   proof if is_decoded(code) { is_sound_when_filled(tape, code) }
   tape
 }
 
 // Gives every instruction the token that it has if it's plain, and returns the slots of those that
-// aren't, or aren't reachable.
+// aren't, or may not move.
 inline fn Tape.write_all_plainly(
   edit self,
   code: [Instruction],
-  is_reachable: fn(Int) -> Bool,
+  may_move: fn(Int) -> Bool,
 ) -> List<u16> {
   proved require @width() == code.size <= 65_535 and @blocks.size == code.size / 64 + 1
   proved require every block in @blocks { block == Block {} }
@@ -168,7 +168,7 @@ inline fn Tape.write_all_plainly(
     }
 
     for slot in first..end {
-      is_other |= u64(Int(not is_reachable(slot))) << ((slot - first) & 63)
+      is_other |= u64(Int(not may_move(slot))) << ((slot - first) & 63)
     }
 
     spec var done = first
@@ -214,7 +214,7 @@ inline fn Tape.write_others(
   edit self,
   code: [Instruction],
   others: [u16],
-  is_reachable: fn(Int) -> Bool,
+  may_move: fn(Int) -> Bool,
 ) {
   proved require @width() == code.size and @jumps.is_empty() and @has_entries_for(code, others)
   proved require are_rising(others, code.size) and has_unplain(others, code, code.size)
@@ -233,7 +233,7 @@ inline fn Tape.write_others(
     }
 
     Instruction { op, operand } = code[slot]
-    if op is :ret | :halt or not is_reachable(slot) {
+    if op is :ret | :halt or not may_move(slot) {
       @tokens[slot] = @new_pin(op, operand)
     } else if op is :call {
       @tokens[slot] = token_for(op, u16(@entries.partition_point(entry => entry < operand)))

@@ -1,4 +1,5 @@
 // Says whether a run of instructions may be replaced by a call. It may if:
+// - it has no kept instruction;
 // - it's entered only at the top: its middle has no entry, and nothing outside jumps or calls
 //   there;
 // - it's left only at the bottom: it has no return or halt, and jumps only within itself or to its
@@ -50,13 +51,15 @@ pub fn Safety.is_movable(self, index: Int) -> Bool { @facts[index].is_movable }
 
 fn gather_facts(code: [Instruction], stacks: Stacks, marks: Marks) -> List<Facts> {
   depths = return_depths(code, stacks)
+  is_kept = kept_instructions(code, stacks, marks)
   var facts = List.filled_by(code.size, index => {
     Instruction { op, operand } = code[index]
     stashed = stacks.stashed(index)
     Facts {
       is_movable: depths[index] is some(depth)
         and depth < return_stack_size
-        and op is not :ret | :halt,
+        and op is not :ret | :halt
+        and not is_kept[index],
       stashed,
       stashed_untouched: i8((stashed else 0) - op.takes_stashed),
       target: if op.is_jump() { operand } else { u16(index) },
@@ -78,6 +81,25 @@ fn gather_facts(code: [Instruction], stacks: Stacks, marks: Marks) -> List<Facts
 
   for entry in marks.entries { facts[entry].first_source = -1 }
   facts
+}
+
+fn kept_instructions(code: [Instruction], stacks: Stacks, marks: Marks) -> List<Bool> {
+  var is_kept = List.filled(code.size, false), pending = List<Int>(), callees = Set<u16>()
+  for range in marks.kept {
+    for index in range.start..range.end { pending.push(index) }
+  }
+
+  while pending.pop() is some(index) {
+    is_kept[index] = true
+    Instruction { op, operand } = code[index]
+    if op is not :call or stacks.stashed(index) is none or callees.has(operand) { continue }
+    callees.add(operand)
+    for other in 0..code.size {
+      if stacks.routine_number(other) == stacks.routine_number(operand) { pending.push(other) }
+    }
+  }
+
+  is_kept
 }
 
 // For each start, the first instruction that a run from there can't take in, because it can't move,

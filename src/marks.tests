@@ -1,0 +1,38 @@
+import random
+import ./helpers { Marked, assemble, label_index, tangled_code, with_marks }
+import ./model
+import ./stacks { analyze }
+
+test "a mark has to be at an instruction's start, but a range may end with the image" {
+  code = assemble("load=1 drop jump=0")
+  expect Marks { entries: [3, 0, 3], kept: [Range { start: 2, end: 6 }] }.to_indexes(code)
+    == Marks { entries: [2, 0, 2], kept: [Range { start: 1, end: 3 }] }
+  expect Marks { entries: [0, each(1, 4, 6, 7)] }.to_indexes(code) fails :entry(_)
+
+  for (start, end) in [(1, 2), (0, 1), (4, 5), (3, 7), (6, 7)] {
+    expect Marks { kept: [Range { start, end }] }.to_indexes(code) fails :kept(_)
+  }
+}
+
+// Keeps the instruction at the label "k", and shows a # for each that's kept.
+fn kept_in(text: Str) -> Text {
+  (code, start) = (assemble(text), label_index(text, "k"))
+  is_kept = which_are_kept(code, analyze(code), [Range { start, end: start + 1 }])
+  is_kept.map(each => if each { "#" } else { "." }).join("")
+}
+
+test kept_in {
+  "lower k: jump=x x: halt"                    => ".#."
+  "call=f halt f: lower k: raise ret"          => "...#."
+  "jump=k g: ret f: call=g ret k: call=f halt" => ".####."
+  "k: call=f jump=x f: jump=y x: halt y: ret"  => "#.#.#"
+  "call=f halt k: call=f f: ret"               => "..#."
+}
+
+test "it keeps just what the model does" (seed: u64) {
+  var rng = random.new(seed)
+  Marked { code, marks } = with_marks(tangled_code(edit rng), edit rng)
+  expected = model.facts_of(code, marks).kept
+  expect which_are_kept(code, analyze(code, marks.entries), marks.kept)
+    == List.filled_by(code.size, index => expected.has(index))
+}
