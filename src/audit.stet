@@ -3,10 +3,12 @@
 //
 // If the added subroutines leave their return addresses alone, and the stacks never overflow, then
 // calling one does the same as having its body there. So it's enough to paste each body back over
-// its calls, and find the original code again, with every jump and call going where it went.
+// its calls, and find the original code again, with every jump and call going where it went, and
+// every mark where it was.
 import ./image
 import ./instructions { Instruction, return_stack_size, size_for_opcode }
-import ./machine { Program }
+import ./machine
+import ./marks { Moves, which_are_kept }
 import ./pasting { Body, Pasting, keeps_movements, next_return, outermost }
 import ./stacks { Stacks }
 
@@ -17,10 +19,15 @@ pub data Passed { code: List<Instruction>, depths: Stacks }
 
 // `first_added` is the index of the first instruction of the added subroutines. A wrong one can't
 // get a bad image through.
-pub fn audit(original: [u8], shrunk: [u8], first_added: Size) -> Passed? {
-  claim if result is not none { machine.never_faults(Program { image: shrunk, start: 0 }) }
-  claim if result is not none and machine.never_faults(Program { image: original, start: 0 }) {
-    machine.acts_like(Program { image: shrunk, start: 0 }, Program { image: original, start: 0 })
+pub fn audit(original: [u8], shrunk: [u8], first_added: Size, moves: Moves) -> Passed? {
+  claim if result is not none { moves.after.entries.size == moves.before.entries.size }
+  claim if result is not none {
+    every number in 0..=moves.before.entries.size {
+      (before, after) =
+        (moves.before.started(original, number), moves.after.started(shrunk, number))
+      machine.never_faults(after)
+        and if machine.never_faults(before) { machine.acts_like(after, before) }
+    }
   }
 
   // Pasting gives the original again, with every jump and call going where it went.
@@ -30,15 +37,34 @@ pub fn audit(original: [u8], shrunk: [u8], first_added: Size) -> Passed? {
   }
 
   code = image.decode(shrunk) catch _ { return none }
-  depths = stacks.analyze(code) catch _ { return none }
-  proof stacks.rules_out_faults(Program { image: shrunk, start: 0 }, code, depths, 0)
-  if first_added > code.size or not pastes_back(original, code, first_added) { return none }
-  proof keeps_movements(Pasting { original, code, first_added }, shrunk, depths, 0)
+  marks = moves.after.to_indexes(code) catch _ { return none }
+  depths = stacks.analyze(code, marks.entries) catch _ { return none }
+  if first_added > code.size or not marks.are_before(first_added) { return none }
+
+  places = try paste_back(original, code, first_added)
+  if marks.moved(index => places[index]) != moves.before { return none }
+  if has_added_call(code, first_added, which_are_kept(code, depths, marks.kept)) { return none }
   Passed { code, depths }
 }
 
-pub fn is_faithful(original: [u8], shrunk: [u8], first_added: Size) -> Bool {
-  audit(original, shrunk, first_added) is not none
+pub fn is_faithful(
+  original: [u8],
+  shrunk: [u8],
+  first_added: Size,
+  moves: Moves = Moves {},
+) -> Bool {
+  audit(original, shrunk, first_added, moves) is not none
+}
+
+// Only an added call, and its return, take steps that the original doesn't.
+fn has_added_call(code: [Instruction], first_added: Size, is_kept: [Bool]) -> Bool {
+  for index, instruction in code {
+    if is_kept[index] and instruction.op is :call and instruction.operand >= first_added {
+      return true
+    }
+  }
+
+  false
 }
 
 // A jump or a call at `address` in the original, which has to lead to where `target` is pasted.
@@ -58,12 +84,16 @@ type Paster {
   jumpless_bodies: List<Pasted>,  // by entry, counting from `first_added`
 }
 
-fn pastes_back(original: [u8], code: [Instruction], first_added: Size) -> Bool {
+// Returns the original's address for each instruction before the added subroutines, and for their
+// end.
+fn paste_back(original: [u8], code: [Instruction], first_added: Size) -> List<u16>? {
   require first_added <= code.size
   spec pasting = Pasting { original, code, first_added }
-  claim if result { pasting.gives_original() }
+  claim if result is some(places) {
+    pasting.gives_original() and adds_places(pasting, outermost(), [], places, 0, first_added + 1)
+  }
 
-  if original.size > u16.max_value() { return false }
+  if original.size > u16.max_value() { return none }
 
   var paster = Paster {
     first_added,
@@ -71,8 +101,9 @@ fn pastes_back(original: [u8], code: [Instruction], first_added: Size) -> Bool {
   }
 
   paster.places.reserve_exact(code.size + 1)
-  paster.paste(original, code, 0, 0, 0) == original.size
-    and are_linked_at(original, paster.calls, 0, paster.places)
+  if paster.paste(original, code, 0, 0, 0) != original.size { return none }
+  if not are_linked_at(original, paster.calls, 0, paster.places) { return none }
+  paster.places
 }
 
 // Pastes the instructions from `entry` on at `start`, with the bodies of the added subroutines in

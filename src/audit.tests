@@ -1,12 +1,13 @@
 import random
-import ./helpers { assemble, mutated, patchy_code, tangled_code }
+import ./helpers { assemble, label_index, mutated, patchy_code, tangled_code }
+import ./marks { Marks, Range }
 import ./plain/audit as plain
 import ./sample
 import ./shrink { Shrunk, shrink }
 
 // In `shrunk`, the added subroutines start at the label "new".
 fn accepts(original: Str, shrunk: Str) -> Bool {
-  first_added = assemble("{shrunk} jump=new").last()?.operand else panic("it ends with the jump")
+  first_added = label_index(shrunk, "new")
   (before, after) = (image.encode(assemble(original)), image.encode(assemble(shrunk)))
   verdict = is_faithful(before, after, first_added)
   expect verdict == plain.is_faithful(before, after, first_added)
@@ -130,4 +131,38 @@ test "so it does when whole instructions change, in small code and large" (seed:
 test "so it does on the largest sample" {
   var rng = random.new(1)
   expect_plain_verdicts(sample.firmware(1, 30), 30, edit rng)
+}
+
+fn accepts_moves(original: Str, shrunk: Str, before: Marks, after: Marks) -> Bool {
+  expect accepts(original, shrunk)
+  (big, small) = (image.encode(assemble(original)), image.encode(assemble(shrunk)))
+  is_faithful(big, small, label_index(shrunk, "new"), Moves { before, after })
+}
+
+test "an entry has to move to its own instruction, or to the call of a copy that it starts" {
+  (original, shrunk) = ("halt lower raise halt", "halt call=new halt new: lower raise ret")
+  (was, now) = (each(0..5), each(0..9))
+  expect accepts_moves(original, shrunk, Marks { entries: [was] }, Marks { entries: [now] })
+    == [(0, 0), (1, 1), (3, 4)].has((was, now))
+  expect not accepts_moves(original, shrunk, Marks { entries: [was] }, Marks {})
+}
+
+test "it rejects a call that overflows the return stack only from an entry" {
+  stashed = each(7, 8)
+  (start, marks) = ("halt " + "input stash ".repeat(stashed), Marks { entries: [1] })
+  expect accepts_moves("{start} lower halt", "{start} call=new halt new: lower ret", marks, marks)
+    == (stashed == 7)
+}
+
+fn keeping(start: Int, end: Int) -> Marks { Marks { kept: [Range { start, end }] } }
+
+test "it rejects a kept range that's misplaced, has an added call, or leads to one" {
+  original = "raise call=f halt f: call=g ret g: load=1 drop ret"
+  shrunk = "raise call=f halt f: call=g ret g: call=new ret new: load=1 drop ret"
+  expect accepts_moves(original, shrunk, keeping(0, 1), keeping(0, 1))
+  expect accepts_moves(original, shrunk, keeping(12, 13), keeping(12, 13))
+  expect not accepts_moves(original, shrunk, keeping(12, 13), keeping(8, 9))
+  expect not accepts_moves(original, shrunk, keeping(9, 12), keeping(13, 16))
+  expect not accepts_moves(original, shrunk, keeping(9, 12), keeping(9, 12))
+  expect not accepts_moves(original, shrunk, keeping(1, 4), keeping(1, 4))
 }

@@ -5,9 +5,9 @@ import system
 import ./cutter
 import ./image
 import ./instructions { max_image_size }
-import ./machine { Program }
+import ./machine
 import ./malformed { Malformed }
-import ./marks { Address, Marks }
+import ./marks { Address, Marks, Misplaced }
 import ./report
 import ./sample
 import ./shrink
@@ -50,6 +50,8 @@ fn main() -> u8 {
   perform(options.command) catch e {
     match e {
       io.Error(reason) => complain(exit_bad_argument, "{reason}")
+      Misplaced(:entry(address)) => refuse_address("--entry", address)
+      Misplaced(:kept(address)) => refuse_address("--keep", address)
       Malformed(reason) => complain(exit_malformed, "malformed bytecode: {reason}")
     }
   }
@@ -70,12 +72,7 @@ fn shrink_file(file: Path, output: Path) -> u8 {
   claim before io.save(path, saved) {
     path == output and any io.read(from, _) returned bytes {
       from == file and any shrink.shrink(given) returned made {
-        given == bytes
-          and saved == made.image
-          and machine.acts_like(
-            Program { image: saved, start: 0 },
-            Program { image: bytes, start: 0 },
-          )
+        given == bytes and saved == made.image and made.stands_in_for(bytes)
       }
     }
   }

@@ -1,6 +1,7 @@
 // The places in an image that matter to its owner.
 import ./image
 import ./instructions { Instruction }
+import ./machine { Program }
 import ./stacks { Stacks }
 
 // An address on the command line, in decimal or as 0x and hex digits.
@@ -75,11 +76,23 @@ test parse_range {
 // address in an image, and an instruction's index in decoded code.
 pub data Marks { entries: List<Int> = [], kept: List<Range> = [] }
 
+// The same marks, as addresses in the original and in the shrunken image.
+pub data Moves { before: Marks = Marks {}, after: Marks = Marks {} }
+
+// The image, started at the entry with that number. The number after the last stands for address 0.
+pub spec fn Marks.started(self, bytes: [u8], number: Int) -> Program {
+  Program { image: bytes, start: @entries.get(number) else 0 }
+}
+
 pub fn Marks.moved(self, new_place: fn(Int) -> Int) -> Marks {
   Marks {
     entries: @entries.map(entry => new_place(entry)),
     kept: @kept.map(range => Range { start: new_place(range.start), end: new_place(range.end) }),
   }
+}
+
+pub fn Marks.are_before(self, end: Int) -> Bool {
+  @entries.all(entry => entry < end) and @kept.all(range => range.start < range.end <= end)
 }
 
 // A mark whose address isn't the start of an instruction. A range may also end with the image.
@@ -102,6 +115,13 @@ pub fn Marks.to_indexes(self, code: [Instruction]) -> Marks fails Misplaced {
   }
 
   indexes
+}
+
+pub fn Marks.to_addresses(self, code: [Instruction]) -> Marks {
+  if self == Marks {} { return self }
+
+  addresses = image.addresses(code)
+  @moved(index => addresses[index])
 }
 
 // Says of each instruction whether it's in a kept range, or in a routine that a reachable call

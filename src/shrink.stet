@@ -2,9 +2,9 @@
 import ./audit
 import ./image
 import ./instructions { Instruction }
-import ./machine { Program }
+import ./machine
 import ./malformed { Malformed }
-import ./marks { Marks }
+import ./marks { Marks, Misplaced, Moves }
 import ./search { Search }
 import ./stacks { Effect, Stacks }
 
@@ -21,26 +21,33 @@ pub data Shrunk {
   added: List<Subroutine>,  // These are in the order of their rounds, and of their addresses.
   return_depth_before: Int,
   return_depth_after: Int,
+  moves: Moves,
 }
 
-pub fn shrink(original: [u8]) -> Shrunk fails Malformed {
-  // An image that could fault on any input is refused.
-  claim if succeeds { machine.never_faults(Program { image: original, start: 0 }) }
+// Started at any entry's new address, or at 0, it never faults, and acts as the original does from
+// the old one.
+pub spec fn Shrunk.stands_in_for(self, original: [u8]) -> Bool {
+  Moves { before, after } = @moves
+  after.entries.size == before.entries.size and every number in 0..=before.entries.size {
+    machine.never_faults(after.started(@image, number))
+      and machine.acts_like(after.started(@image, number), before.started(original, number))
+  }
+}
+
+// `marks` has addresses in the original.
+pub fn shrink(original: [u8], marks: Marks = Marks {}) -> Shrunk fails Malformed | Misplaced {
+  // An image that could fault on any input, from any entry, is refused.
+  claim if succeeds {
+    every number in 0..=marks.entries.size { machine.never_faults(marks.started(original, number)) }
+  }
 
   // The rest hold because the answer is checked on every call.
   claim if succeeds {
-    machine.never_faults(Program { image: result.image, start: 0 })
+    result.moves.before == marks and result.stands_in_for(original)
   }
 
   claim if succeeds {
-    machine.acts_like(
-      Program { image: result.image, start: 0 },
-      Program { image: original, start: 0 },
-    )
-  }
-
-  claim if succeeds {
-    audit.is_faithful(original, result.image, result.first_added)
+    audit.is_faithful(original, result.image, result.first_added, result.moves)
   }
 
   claim if succeeds { result.image.size <= original.size }
@@ -49,14 +56,16 @@ pub fn shrink(original: [u8]) -> Shrunk fails Malformed {
   }
 
   decoded = image.decode(original)
-  before = stacks.analyze(decoded)
-  proof stacks.rules_out_faults(Program { image: original, start: 0 }, decoded, before, 0)
+  indexes = marks.to_indexes(decoded)
+  before = stacks.analyze(decoded, indexes.entries)
   return_depth_before = before.return_depth()
-  Outlined { code, first_added, rounds, .. } = outline_repeatedly(decoded, before, Marks {})
+  Outlined { code, first_added, marks: moved, rounds } =
+    outline_repeatedly(decoded, before, indexes)
   bytes = image.encode(code)
+  moves = Moves { before: marks, after: moved.to_addresses(code) }
 
-  passed =
-    audit.audit(original, bytes, first_added) else panic("the shrunken image failed its audit")
+  passed = audit.audit(original, bytes, first_added, moves)
+    else panic("the shrunken image failed its audit")
   if bytes.size > original.size { panic("the image grew") }
   added = describe_added(passed.code, passed.depths, first_added, rounds)
   if bytes.size != original.size - added.sum(each => each.round.saving) {
@@ -69,6 +78,7 @@ pub fn shrink(original: [u8]) -> Shrunk fails Malformed {
     added,
     return_depth_before,
     return_depth_after: passed.depths.return_depth(),
+    moves,
   }
 }
 

@@ -8,9 +8,18 @@ import ./sample
 
 // The shrunken firmware takes more steps. So if the original is cut off at the limit, the other
 // gets far longer, and has to begin with the same movements.
-fn expect_same_movements(original: [u8], shrunk: [u8], inputs: [i16], max_steps: Size) {
-  before = cutter.run(original, inputs, max_steps)
-  after = cutter.run(shrunk, inputs, 17 * max_steps)  // A step can gain 8 calls and 8 returns.
+fn expect_same_movements(
+  original: [u8],
+  shrunk: [u8],
+  inputs: [i16],
+  max_steps: Size,
+  old_start: u16 = 0,
+  new_start: u16 = 0,
+) {
+  before = cutter.run(original, inputs, max_steps, old_start)
+
+  // A step can gain 8 calls and 8 returns.
+  after = cutter.run(shrunk, inputs, 17 * max_steps, new_start)
   if before.stop is :out_of_steps {
     expect after.movements.first_items(before.movements.size) == before.movements
     expect after.stop is :halted | :out_of_input | :out_of_steps
@@ -32,6 +41,33 @@ test "tangled code moves the blade as it did, and keeps within the return stack"
   expect deepest <= 8 and deepest == shrunk.return_depth_after
   expect shrunk.image.size == original.size - shrunk.added.sum(added => added.round.saving)
   expect model.best_run(code) is none
+}
+
+test "so does marked code, from every entry" (seed: u64) {
+  var rng = random.new(seed)
+  for unmarked in [tangled_code(edit rng), patchy_code(edit rng)] {
+    Marked { code, marks } = with_marks(unmarked, edit rng)
+    (original, before) = (image.encode(code), marks.to_addresses(code))
+    shrunk = shrink(original, before)
+    new_starts = [0] + shrunk.moves.after.entries
+    for number, start in [0] + before.entries {
+      inputs = random_inputs(edit rng)
+      expect_same_movements(
+        original,
+        shrunk.image,
+        inputs,
+        500,
+        u16(start),
+        u16(new_starts[number]),
+      )
+    }
+
+    small = image.decode(shrunk.image)
+    states = model.reachable_states(small, shrunk.moves.after.to_indexes(small).entries)
+    expect shrunk.return_depth_after == model.deepest_return_stack(states) <= 8
+    expect shrunk.return_depth_before
+      == model.deepest_return_stack(model.reachable_states(code, marks.entries))
+  }
 }
 
 test "the sample fits the ROM, and cuts every piece as it did" {
