@@ -7,7 +7,7 @@ import ./image
 import ./instructions { max_image_size }
 import ./machine
 import ./malformed { Malformed }
-import ./marks { Address, Marks, Misplaced }
+import ./marks { Address, Marks, Misplaced, Range }
 import ./report
 import ./sample
 import ./shrink
@@ -17,10 +17,15 @@ import ./stacks
 data Options { command: Command }
 
 type Command =
-  | shrink(image: cli.File, output: cli.File)  // move repeated runs into subroutines
-  | sample(output: cli.File, SampleOptions)    // write repetitive sample firmware
+  | shrink(image: cli.File, output: cli.File, ShrinkOptions)  // move repeated runs into subroutines
+  | sample(output: cli.File, SampleOptions)                   // write repetitive sample firmware
   // print a simulated cutter's blade movements
   | run(image: cli.File, inputs: List<i16>, RunOptions)
+
+data ShrinkOptions {
+  entries: List<Address>,  // the cutter may also start there
+  kept: List<Range>,  // keep the timing of the code from START up to END, and of all that it calls
+}
 
 data SampleOptions {
   seed: u64 = 1,                                  // chooses the measurements
@@ -34,6 +39,8 @@ data RunOptions {
 }
 
 Options is cli.Cli { command as "COMMAND" }
+
+ShrinkOptions is cli.Cli { entries as "--entry ADDRESS", kept as "--keep START-END" }
 
 SampleOptions is cli.Cli {
   seed as "--seed N", styles as "--styles N", force as "--force"
@@ -59,20 +66,26 @@ fn main() -> u8 {
 
 fn perform(command: Command) -> u8 {
   match command {
-    :shrink(file, output) => shrink_file(file.path(), output.path())
+    :shrink(file, output, options) => {
+      marks = Marks { entries: options.entries.map(entry => entry.value), kept: options.kept }
+      shrink_file(file.path(), output.path(), marks)
+    }
     :sample(output, options) => write_sample(output.path(), options)
     :run(file, inputs, options) => simulate_cutter(file.path(), inputs, options)
   }
 }
 
-fn shrink_file(file: Path, output: Path) -> u8 {
+fn shrink_file(file: Path, output: Path, marks: Marks) -> u8 {
   // All that's ever written is the image that shrinking made of the file's bytes, to `output`. So
   // nothing is written for a malformed image, or for a result that failed its audit.
   claim never uses files except [files.read, io.save]
   claim before io.save(path, saved) {
     path == output and any io.read(from, _) returned bytes {
-      from == file and any shrink.shrink(given) returned made {
-        given == bytes and saved == made.image and made.stands_in_for(bytes)
+      from == file and any shrink.shrink(given, _) returned made {
+        given == bytes
+          and saved == made.image
+          and made.moves.before == marks
+          and made.stands_in_for(bytes)
       }
     }
   }
@@ -93,7 +106,7 @@ fn shrink_file(file: Path, output: Path) -> u8 {
   }
 
   original = read_image(file)
-  shrunk = shrink.shrink(original)
+  shrunk = shrink.shrink(original, marks)
   io.save(output, shrunk.image)
   io.write_stdout(report.report(original.size, shrunk))
   if report.fit(shrunk.image.size) is :spare(_) { 0 } else { exit_fell_short }

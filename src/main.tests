@@ -163,10 +163,10 @@ test "shrink writes the image, and reports what it saved" with scenarios {
   })
 }
 
-fn expect_shrunk(before: Str, after: Str, stdout: Str) {
+fn expect_shrunk(before: Str, after: Str, stdout: Str, options: Str = "") {
   with_tool(() => {
     write_code("in.bin", before)
-    expect run_command("shrink in.bin out.bin") == CommandResult { stdout }
+    expect run_command("shrink in.bin out.bin {options}") == CommandResult { stdout }
     expect read_file_bytes("out.bin") == image.encode(assemble(after))
   })
 }
@@ -263,6 +263,155 @@ test "a run that has moved to a subroutine counts where it now stands" with scen
       + "t: call=c {middle} call=c ret s: {scale} ret c: {cut} ret",
     stdout,
   )
+}
+
+test "an entry's code is outlined, and runs from its new address" with scenarios {
+  stdout = """
+    Subroutine  Takes  Leaves  Run bytes  Copies  Saved
+    0x0010          0       0          8       3      6
+
+    Original:      31 bytes
+    Shrunken:      25 bytes
+    Saved:         6 bytes (19%), with 1 subroutine
+    Return stack:  1 of 8 places at the deepest, and 0 before
+    Entry:         0x000a is now 0x0005
+
+    The image fits the 8,192-byte ROM, with 8,167 bytes to spare.
+
+    """
+  with_tool(() => {
+    write_code("in.bin", "raise {cut} halt {cut} input dup move {cut} raise halt")
+    expect run_command("shrink in.bin out.bin --entry 0x0A") == CommandResult { stdout }
+    cuts = "move 20 30\nlower\nraise\nlower\n"
+    expect run_command("run out.bin 7 --start 0x5")
+      == CommandResult { stdout: "{cuts}move 7 7\n{cuts}raise\n" }
+  })
+}
+
+test "a copy stays if an entry is in its middle, or fills the stack before it" with scenarios {
+  full = "input stash ".repeat(8)
+  stdout = """
+    Subroutine  Takes  Leaves  Run bytes  Copies  Saved
+    0x002b          0       0          8       2      1
+
+    Original:      53 bytes
+    Shrunken:      52 bytes
+    Saved:         1 byte (1%), with 1 subroutine
+    Return stack:  8 of 8 places at the deepest, and 8 before
+    Entry:         0x001c is now 0x0012
+    Entry:         0x000f is now 0x000a
+
+    The image fits the 8,192-byte ROM, with 8,140 bytes to spare.
+
+    """
+  expect_shrunk(
+    "{cut} input drop {cut} raise {cut} halt {full} {cut} halt",
+    "call=c input drop {cut} raise call=c halt {full} {cut} halt c: {cut} ret",
+    stdout,
+    "--entry 28 --entry 15",
+  )
+}
+
+test "a copy stays if it has a kept instruction, or if a kept call leads to it" with scenarios {
+  (head, routines) = (cut.trim_suffix("lower"), "f: {cut} call=g ret g: {cut} ret lower ret")
+  stdout = """
+    Subroutine  Takes  Leaves  Run bytes  Copies  Saved
+    0x0029          0       0          7       3      4
+
+    Original:      53 bytes
+    Shrunken:      49 bytes
+    Saved:         4 bytes (7%), with 1 subroutine
+    Return stack:  2 of 8 places at the deepest, and 2 before
+    Kept:          0x0008-0x000b is now 0x0004-0x0007
+    Kept:          0x001c-0x001d is now 0x0010-0x0011
+    Kept:          0x0033-0x0035 is now 0x0027-0x0029
+
+    The image fits the 8,192-byte ROM, with 8,143 bytes to spare.
+
+    """
+  expect_shrunk(
+    "{cut} call=f {cut} input drop {cut} halt {routines}",
+    "call=h lower call=f call=h lower input drop call=h lower halt {routines} h: {head} ret",
+    stdout,
+    "--keep 8-0xb --keep 28-29 --keep 0x33-0x35",
+  )
+}
+
+const two_cuts = "{cut} push_word=300 store=9 {cut}"
+const with_service = "{two_cuts} input {cut} halt {two_cuts} raise halt"
+
+const service_report = """
+  Subroutine  Takes  Leaves  Run bytes  Copies  Saved
+  0x0012          0       0         21       2     14
+  0x001e          0       0          8       2      1
+
+  Original:      54 bytes
+  Shrunken:      39 bytes
+  Saved:         15 bytes (27%), with 2 subroutines
+  Return stack:  2 of 8 places at the deepest, and 0 before
+  Entry:         0x001f is now 0x000d
+  Kept:          0x0015-0x001e is now 0x0003-0x000c
+
+  The image fits the 8,192-byte ROM, with 8,153 bytes to spare.
+
+  """
+
+test "the report has the entries first, whatever the order of the options" with scenarios {
+  expect_shrunk(
+    with_service,
+    "call=t input {cut} halt call=t raise halt t: call=c push_word=300 store=9 call=c ret c: {cut} ret",
+    service_report,
+    "--keep 21-30 --entry 31",
+  )
+}
+
+test "marks may repeat and overlap, and each has its line" with scenarios {
+  with_tool(() => {
+    write_code("in.bin", with_service)
+    options = "--entry 31 --keep 22-31 --entry 0 --keep 21-30 --entry 31 --keep 22-31"
+    expect run_command("shrink in.bin out.bin {options}").stdout.contains("""
+      Entry:         0x001f is now 0x000d
+      Entry:         0x0000 is now 0x0000
+      Entry:         0x001f is now 0x000d
+      Kept:          0x0016-0x001f is now 0x0004-0x000d
+      Kept:          0x0015-0x001e is now 0x0003-0x000c
+      Kept:          0x0016-0x001f is now 0x0004-0x000d
+
+      """)
+  })
+}
+
+// Shrinks in.bin, and expects a refusal whose message has `words` in it.
+fn expect_refusal(options: Str, exit_code: Int, words: Str) {
+  original = read_file_bytes("in.bin")
+  result = run_command("shrink in.bin out.bin {options}")
+  expect result.exit_code == exit_code and result.stdout == "" and result.stderr.contains(words)
+  expect read_file_bytes("in.bin") == original and read_file_bytes("out.bin") is none
+}
+
+test "a mark that's badly written or misplaced is refused by its option's name" with scenarios {
+  with_tool(() => {
+    write_code("in.bin", "{cut} {cut} halt")
+    for address in ["", "x", "0x", "0X2", "-2", "1", "17", "65536", "9".repeat(30)] {
+      expect_refusal("--keep 0-2 --entry={address}", 2, "--entry")
+    }
+
+    for range in ["", "2", "2-", "2-2", "4-2", "1-4", "0-18", "17-18"] {
+      expect_refusal("--entry 0 --keep={range}", 2, "--keep")
+    }
+
+    expect_refusal("--keep 0-3", 2, "--keep: 0x0003 isn't the start of an instruction")
+  })
+}
+
+test "the bytes are checked first, then the addresses, and then the paths" with scenarios {
+  with_tool(() => {
+    write_code("in.bin", "call=f halt f: {cut} ret")
+    expect_refusal("--entry 4", 3, "malformed")
+    expect_refusal("--entry 4 --keep 0-1", 2, "--keep")
+    write_file("in.bin", [u8(0x40), 0x01, 0x00])
+    expect_refusal("--entry 70000 --keep 0-1", 3, "malformed")
+  })
 }
 
 fn model_depth(code: [Instruction]) -> Int {

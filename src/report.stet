@@ -1,5 +1,6 @@
 // Tells the user what shrinking saved, and whether that was enough.
 import ./instructions { return_stack_size, rom_size }
+import ./marks { Address, Moves }
 import ./shrink { Shrunk, Subroutine }
 
 pub type Fit = spare(Int) | over(Int)
@@ -32,10 +33,24 @@ pub fn report(original_size: Size, shrunk: Shrunk) -> Text {
     Shrunken:      {in_bytes(size)}
     Saved:         {in_bytes(saved)} ({100 * saved / original_size}%), with {subroutines}
     Return stack:  {depth}, and {shrunk.return_depth_before} before
-
+    {lines_for(shrunk.moves)}
     {verdict(size)}
 
     """
+}
+
+fn lines_for(moves: Moves) -> Text {
+  var text = ""
+  for number, entry in moves.before.entries {
+    (was, now) = (Address { value: entry }, Address { value: moves.after.entries[number] })
+    text.add("Entry:         {was} is now {now}\n")
+  }
+
+  for number, range in moves.before.kept {
+    text.add("Kept:          {range} is now {moves.after.kept[number]}\n")
+  }
+
+  text
 }
 
 fn verdict(size: Size) -> Text {
