@@ -1,0 +1,113 @@
+import random
+import ./helpers { Marked, assemble, patchy_code, tangled_code, with_marks }
+import ./marks { Marks }
+import ./shrink { shrink }
+
+test "unreachable instructions have lines too, and so do the original's calls" {
+  original = image.encode(assemble("call=f call=f call=f ".repeat(2) + "halt load=1 f: ret"))
+  expect map_of(shrink(original)) == """
+    0x0000 0x000a via 0x0000
+    0x0003 0x000d via 0x0000
+    0x0006 0x0010 via 0x0000
+    0x0009 0x000a via 0x0003
+    0x000c 0x000d via 0x0003
+    0x000f 0x0010 via 0x0003
+    0x0012 0x0006
+    0x0013 0x0007
+    0x0015 0x0009
+
+    """
+}
+
+// One path through an image. `calls` has the indexes of those that are waiting for a return.
+type Walk { code: List<Instruction>, addresses: List<Int>, index: Int, calls: List<Int> = [] }
+
+fn Walk.new(bytes: [u8], start: Int) -> Walk {
+  code = image.decode(bytes)
+  addresses = image.addresses(code)
+  Walk { index: addresses.find(start) else panic("no instruction starts there"), code, addresses }
+}
+
+fn Walk.now(self) -> Instruction { @code[@index] }
+
+fn Walk.step(edit self, takes_branch: Bool) {
+  Instruction { op, operand } = @now()
+  if op is :call { @calls.push(@index) }
+  @index = match op {
+    :jump | :call => Int(operand)
+    :jump_if_zero | :count_down if takes_branch => Int(operand)
+    :ret => 1 + (@calls.pop() else panic("the code is well formed"))
+    else => @index + 1
+  }
+}
+
+fn Walk.hex(self, index: Int) -> Text { "0x{@addresses[index].hex(4)}" }
+
+fn Walk.is_in_kept_code(self, marks: Marks) -> Bool {
+  ([@index] + @calls).any(
+    index => marks.kept.any(range => range.start <= @addresses[index] < range.end)
+  )
+}
+
+// Takes the same branches through both images. The map has to say where the shrunken one is at each
+// of the original's steps, and no other step may come between two of kept code.
+fn expect_true_on_a_path(
+  original: [u8],
+  shrunk: Shrunk,
+  lines: Set<Str>,
+  number: Int,
+  edit rng: random.Rng,
+) {
+  var big = Walk(original, ([0] + shrunk.moves.before.entries)[number])
+  var small = Walk(shrunk.image, ([0] + shrunk.moves.after.entries)[number])
+  var was_kept = false
+  for _ in 0..300 {
+    is_kept = big.is_in_kept_code(shrunk.moves.before)
+    while (small.now().op is :call and small.now().operand >= shrunk.first_added)
+        or (small.now().op is :ret and small.index >= shrunk.first_added) {
+      expect not (was_kept and is_kept)
+      small.step(false)
+    }
+
+    // One of the original's routines has just one copy, whichever subroutine calls it.
+    own_call = small.calls.find_last_where(call => small.code[call].operand < shrunk.first_added)
+    via = small.calls[(own_call else -1) + 1..]
+    line = "{big.hex(big.index)} {small.hex(small.index)} via {via.map(call => small.hex(call)).join(" ")}"
+    expect lines.has(line.trim_suffix(" via ")) and small.now().op == big.now().op
+    if big.now().op is :halt { return }
+
+    takes_branch = rng.chance(0.5)
+    big.step(takes_branch)
+    small.step(takes_branch)
+    was_kept = is_kept
+  }
+}
+
+test "the map is true on paths from every entry, and kept code gains no steps" (seed: u64) {
+  var rng = random.new(seed)
+  for unmarked in [tangled_code(edit rng), patchy_code(edit rng)] {
+    Marked { code, marks } = with_marks(unmarked, edit rng)
+    original = image.encode(code)
+    shrunk = shrink(original, marks.to_addresses(code))
+    text = map_of(shrunk)
+    lines = text.lines()
+    expect lines.map(line => address_in(line, 0)) + [original.size] == image.addresses(code)
+
+    for number in 0..=marks.entries.size {
+      expect_true_on_a_path(original, shrunk, Set.of(lines), number, edit rng)
+    }
+
+    // A kept range moves as a whole, to where the report says.
+    for number, range in marks.kept {
+      (was, now) = (shrunk.moves.before.kept[number], shrunk.moves.after.kept[number])
+      expect now.end - now.start == was.end - was.start
+      for line in lines[range.start..range.end] {
+        expect address_in(line, 1) - now.start == address_in(line, 0) - was.start
+      }
+    }
+  }
+}
+
+fn address_in(line: Str, column: Int) -> Int {
+  line.words().list()[column][2..].parse_digits(16) else panic("it isn't an address")
+}
