@@ -1,5 +1,6 @@
 // The command line. This is the only module that touches files.
 import cli
+import file_details
 import io
 import system
 import ./cutter
@@ -7,6 +8,7 @@ import ./image
 import ./instructions { max_image_size }
 import ./machine
 import ./malformed { Malformed }
+import ./map { map_of }
 import ./marks { Address, Marks, Misplaced, Range }
 import ./report
 import ./sample
@@ -25,6 +27,7 @@ type Command =
 data ShrinkOptions {
   entries: List<Address>,  // the cutter may also start there
   kept: List<Range>,  // keep the timing of the code from START up to END, and of all that it calls
+  map: cli.File?,  // write each instruction's old and new address there
 }
 
 data SampleOptions {
@@ -40,7 +43,9 @@ data RunOptions {
 
 Options is cli.Cli { command as "COMMAND" }
 
-ShrinkOptions is cli.Cli { entries as "--entry ADDRESS", kept as "--keep START-END" }
+ShrinkOptions is cli.Cli {
+  entries as "--entry ADDRESS", kept as "--keep START-END", map as "--map FILE"
+}
 
 SampleOptions is cli.Cli {
   seed as "--seed N", styles as "--styles N", force as "--force"
@@ -68,24 +73,26 @@ fn perform(command: Command) -> u8 {
   match command {
     :shrink(file, output, options) => {
       marks = Marks { entries: options.entries.map(entry => entry.value), kept: options.kept }
-      shrink_file(file.path(), output.path(), marks)
+      shrink_file(file.path(), output.path(), options.map?.path(), marks)
     }
     :sample(output, options) => write_sample(output.path(), options)
     :run(file, inputs, options) => simulate_cutter(file.path(), inputs, options)
   }
 }
 
-fn shrink_file(file: Path, output: Path, marks: Marks) -> u8 {
-  // All that's ever written is the image that shrinking made of the file's bytes, to `output`. So
-  // nothing is written for a malformed image, or for a result that failed its audit.
+fn shrink_file(file: Path, output: Path, map: Path?, marks: Marks) -> u8 {
+  // All that's ever written is the image that shrinking made of the file's bytes, to `output`, and
+  // its map. So nothing is written for a malformed image, or for a result that failed its audit.
   claim never uses files except [files.read, io.save]
   claim before io.save(path, saved) {
-    path == output and any io.read(from, _) returned bytes {
+    any io.read(from, _) returned bytes {
       from == file and any shrink.shrink(given, _) returned made {
         given == bytes
-          and saved == made.image
           and made.moves.before == marks
           and made.stands_in_for(bytes)
+          and ((path == output and saved == made.image)
+            or (map == path
+              and any map_of(traced) returned text { traced == made and saved == text.bytes }))
       }
     }
   }
@@ -105,11 +112,27 @@ fn shrink_file(file: Path, output: Path, marks: Marks) -> u8 {
     return complain(exit_bad_argument, "the output would replace the original")
   }
 
+  if map is some(path) {
+    if is_same_place(path, file) {
+      return complain(exit_bad_argument, "--map would replace the original")
+    }
+
+    if is_same_place(path, output) { return complain(exit_bad_argument, "--map names the output") }
+  }
+
   original = read_image(file)
   shrunk = shrink.shrink(original, marks)
+  if map is some(path) { io.save(path, map_of(shrunk)) }
   io.save(output, shrunk.image)
   io.write_stdout(report.report(original.size, shrunk))
   if report.fit(shrunk.image.size) is :spare(_) { 0 } else { exit_fell_short }
+}
+
+// Whether two names are one file, or would be once it's saved. Only a file that exists can be
+// compared as such, and `is_within` doesn't follow a link that leads nowhere, though a save does.
+fn is_same_place(first: Path, second: Path) -> Bool {
+  (a, b) = (file_details.resolve_link(first), file_details.resolve_link(second))
+  io.is_same_file(a, b) or (io.is_within(a, b) and io.is_within(b, a))
 }
 
 fn write_sample(output: Path, options: SampleOptions) -> u8 {

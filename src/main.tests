@@ -2,7 +2,8 @@
 import random
 import sim
 import server/scenarios {
-  CommandResult, check_all_or_nothing, check_concurrent, read_file_bytes, run_command, write_file,
+  CommandResult, check_all_or_nothing, check_concurrent, read_file, read_file_bytes, run_command,
+  write_file,
 }
 import ./helpers { assemble, patchy_code, tangled_code }
 import ./instructions { Instruction }
@@ -387,6 +388,7 @@ fn expect_refusal(options: Str, exit_code: Int, words: Str) {
   result = run_command("shrink in.bin out.bin {options}")
   expect result.exit_code == exit_code and result.stdout == "" and result.stderr.contains(words)
   expect read_file_bytes("in.bin") == original and read_file_bytes("out.bin") is none
+  expect read_file_bytes("out.map") is none
 }
 
 test "a mark that's badly written or misplaced is refused by its option's name" with scenarios {
@@ -407,10 +409,49 @@ test "a mark that's badly written or misplaced is refused by its option's name" 
 test "the bytes are checked first, then the addresses, and then the paths" with scenarios {
   with_tool(() => {
     write_code("in.bin", "call=f halt f: {cut} ret")
-    expect_refusal("--entry 4", 3, "malformed")
+    expect_refusal("--entry 4 --map out.map", 3, "malformed")
     expect_refusal("--entry 4 --keep 0-1", 2, "--keep")
     write_file("in.bin", [u8(0x40), 0x01, 0x00])
     expect_refusal("--entry 70000 --keep 0-1", 3, "malformed")
+  })
+}
+
+test "the map replaces its file, and has a line for each original instruction" with scenarios {
+  with_tool(() => {
+    write_code("in.bin", with_service)
+    write_file("out.map", "stale\n".repeat(500))
+    expect run_command("shrink in.bin out.bin --keep 21-30 --entry 31 --map out.map")
+      == CommandResult { stdout: service_report }
+    text = read_file("out.map") else panic("nothing was written")
+    expect text.lines().size == 38
+    for line in ["0x0008 0x0015 via 0x0000", "0x000d 0x001e via 0x0000 0x001a", "0x0015 0x0003"] {
+      expect text.lines().has(line)
+    }
+  })
+}
+
+test "it's written even if the image doesn't fit" with scenarios {
+  with_tool(() => {
+    write_code("in.bin", "lower ".repeat(9000) + "halt")
+    result = run_command("shrink in.bin out.bin --keep 0-9001 --map out.map")
+    expect result.exit_code == 1 and result.stdout.contains("0x0000-0x2329 is now 0x0000-0x2329")
+    expect read_file("out.map")?.ends_with("\n0x2328 0x2328\n") == true
+  })
+}
+
+test "a map can't be the input, or an output that doesn't exist yet" with scenarios {
+  with_tool(() => {
+    write_code("in.bin", "lower raise halt")
+    expect_refusal("--map {each("in.bin", "./in.bin", "out.bin", "./out.bin")}", 2, "--map")
+  })
+}
+
+test "if the map can't be written, the output stays as it was" with scenarios {
+  with_tool(() => {
+    write_code("in.bin", repetitive)
+    write_file("out.bin", "old")
+    result = run_command("shrink in.bin out.bin --map missing/out.map")
+    expect result.exit_code == 2 and result.stdout == "" and read_file("out.bin") == "old"
   })
 }
 
