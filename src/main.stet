@@ -1,5 +1,6 @@
 // The command line. This is the only module that touches files.
 import cli
+import file_changes { Writer, save_by_writer }
 import file_details
 import io
 import system
@@ -83,7 +84,7 @@ fn perform(command: Command) -> u8 {
 fn shrink_file(file: Path, output: Path, map: Path?, marks: Marks) -> u8 {
   // All that's ever written is the image that shrinking made of the file's bytes, to `output`, and
   // its map. So nothing is written for a malformed image, or for a result that failed its audit.
-  claim never uses files except [files.read, io.save]
+  claim never uses files except [files.read, io.save, save_by_writer, Writer.add, Writer.sync]
   claim before io.save(path, saved) {
     any io.read(from, _) returned bytes {
       from == file and any shrink.shrink(given, _) returned made {
@@ -97,15 +98,32 @@ fn shrink_file(file: Path, output: Path, map: Path?, marks: Marks) -> u8 {
     }
   }
 
+  // A save by a writer keeps to the same rule: it's of that image, once, and to `output`.
+  claim before save_by_writer(path, _) { path == output }
+  claim Writer.add.calls.size <= 1 and save_by_writer.calls.size <= 1
+  claim Writer.add returned _ or not (save_by_writer returned _)
+  claim before Writer.add(_, saved) {
+    any io.read(from, _) returned bytes {
+      from == file and any shrink.shrink(given, _) returned made {
+        given == bytes
+          and made.moves.before == marks
+          and made.stands_in_for(bytes)
+          and saved == made.image
+      }
+    }
+  }
+
   // The report is asked for with the size that was read, and the image that was saved.
   claim before report.report(size, described) {
     (any io.read(_, _) returned bytes { size == bytes.size })
-      and any io.save(_, saved) returned _ { saved == described.image }
+      and ((any io.save(path, saved) returned _ { path == output and saved == described.image })
+        or (save_by_writer returned _
+          and any Writer.add(_, saved) returned _ { saved == described.image }))
   }
 
-  // A build script that sees exit code 0 can burn the file into the ROM.
+  // So a build script that sees exit code 0 can burn the file into the ROM.
   claim if succeeds {
-    (result == 0) == any io.save(_, saved) returned _ { saved.size <= 8 * 1024 }
+    (result == 0) == any report.report(_, described) returned _ { described.image.size <= 8 * 1024 }
   }
 
   if io.is_same_file(file, output) {
@@ -122,10 +140,31 @@ fn shrink_file(file: Path, output: Path, map: Path?, marks: Marks) -> u8 {
 
   original = read_image(file)
   shrunk = shrink.shrink(original, marks)
-  if map is some(path) { io.save(path, map_of(shrunk)) }
-  io.save(output, shrunk.image)
+  match map {
+    none => io.save(output, shrunk.image)
+    some(path) => save_with_map(output, shrunk.image, path, map_of(shrunk))
+  }
+
   io.write_stdout(report.report(original.size, shrunk))
   if report.fit(shrunk.image.size) is :spare(_) { 0 } else { exit_fell_short }
+}
+
+// The image is written out before the map is saved, and takes the output's name after. So if either
+// can't be written, both files stay as they were, and an old map still fits its image.
+fn save_with_map(output: Path, bytes: [u8], map: Path, text: Str) {
+  var has_begun = false
+  save_by_writer(output, (edit writer) => {
+    has_begun = true
+    writer.add(bytes)
+    writer.sync()
+    io.save(map, text)
+  }) catch e {
+    if has_begun or e.reason is not :invalid or not io.exists(output) { fail e }
+
+    // A device can only be written directly.
+    io.save(map, text)
+    io.save(output, bytes)
+  }
 }
 
 // Whether two names are one file, or would be once it's saved. Only a file that exists can be

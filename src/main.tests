@@ -2,8 +2,8 @@
 import random
 import sim
 import server/scenarios {
-  CommandResult, check_all_or_nothing, check_concurrent, read_file, read_file_bytes, run_command,
-  write_file,
+  CommandResult, check_all_or_nothing, check_concurrent, main_host, read_file, read_file_bytes,
+  run_command, write_file,
 }
 import ./helpers { assemble, patchy_code, tangled_code }
 import ./instructions { Instruction }
@@ -452,6 +452,35 @@ test "if the map can't be written, the output stays as it was" with scenarios {
     write_file("out.bin", "old")
     result = run_command("shrink in.bin out.bin --map missing/out.map")
     expect result.exit_code == 2 and result.stdout == "" and read_file("out.bin") == "old"
+  })
+}
+
+test "if the disk fills up, the map and the output are both old or both new" with scenarios {
+  with_tool(() => {
+    write_code("in.bin", "lower raise halt")
+    for name in ["out.bin", "out.map"] { write_file(name, "") }
+    room = each(0..=50)
+    main_host().edit_disk((edit disk) => { disk.free_bytes = room })
+
+    // The image has 3 bytes, and the map 42.
+    exit_code = run_command("shrink in.bin out.bin --map out.map").exit_code
+    sizes = ["out.bin", "out.map"].filter_map(name => read_file_bytes(name)?.size)
+    if room < 45 {
+      expect exit_code == 2 and sizes == [0, 0]
+    } else {
+      expect exit_code == 0 and sizes == [3, 42]
+    }
+  })
+}
+
+test "whatever fails, neither of them is half written" with scenarios {
+  with_tool(() => {
+    write_code("in.bin", repetitive)
+    expect run_command("shrink in.bin out.bin --map out.map").exit_code == 0
+
+    // A crash can come between the two files, so each is tried with the other up to date.
+    write_file(each("out.map", "out.bin"), "old")
+    check_all_or_nothing("shrink in.bin out.bin --map out.map")
   })
 }
 

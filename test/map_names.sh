@@ -42,10 +42,15 @@ for name in "$PWD/new.bin" folder/../new.bin to-inner/../../new.bin to-new to-li
   expect_failure "$name" to-new --map
 done
 
-for unwritable in folder pipe loop missing/file in.bin/file; do
+for unwritable in folder pipe loop missing/ missing/file in.bin/file; do
   expect_failure old.bin "$unwritable" "$unwritable"
   expect_failure new.bin "$unwritable" "$unwritable"
+  expect_failure "$unwritable" old.bin "$unwritable"
+  expect_failure "$unwritable" new.bin "$unwritable"
 done
+
+"$PROGRAM" shrink in.bin /dev/null --map only.map > /dev/null
+test -s only.map
 
 # The same name in another folder is another file, and a link to a new map is followed.
 "$PROGRAM" shrink in.bin folder/new.bin --map to-new > /dev/null
