@@ -74,7 +74,7 @@ inline fn rank_by_pivot(
   edit suffixes: [Suffix],
   known: u16,
 ) -> Bool {
-  pivot = start_of(suffixes[suffixes.size / 2])
+  pivot = start_of(suffixes[pivot_among(suffixes.size)])
   var period = Period {}, last_start: u32 = 0, last_shared: u16 = 0
   var last_rank: u64 = 0, is_in_order = true
   for edit each in suffixes {
@@ -103,6 +103,11 @@ inline fn rank_by_pivot(
 
   is_in_order
 }
+
+// This is a hash, since any fixed place is a bad one for some code. Where a kept instruction cuts a
+// long stutter in half, the middle suffix is the longest time after time, and sets few others
+// apart.
+inline fn pivot_among(count: Size) -> Int { (Int(u32(count) *% 0x9e37_79b9) * count) >> 32 }
 
 inline fn ranked(start: Slot, distance: u32, token: u32) -> u64 {
   (((u64(distance) << token_bits) | token) << start_bits) | u64(start)

@@ -4,6 +4,7 @@ import random
 pub type Shape =
   | noise
   | one_instruction
+  | stutter_cut_in_half
   | repeats_within_repeats
   | overlapping_jumps
   | a_round_for_each_pair
@@ -32,6 +33,7 @@ pub fn Shape.image(self, size: Size, seed: u64) -> List<u8> {
   body = match self {
     :noise => noise(room, edit rng)
     :one_instruction => List.filled(room, lower)
+    :stutter_cut_in_half => List.filled_by(room, at => if at == size / 2 { raise } else { lower })
     :repeats_within_repeats => fibonacci_word(room)
     :overlapping_jumps => {
       chain = List.filled_by(room / 8, n => [input] + with_word(jump_if_zero, 4 * n + 8)).flatten()
