@@ -17,6 +17,12 @@ limits test/speed.stet
   may run $PROGRAM shrink big.bin small.bin
   only test/speed may use files
 
+// And this one, with options.
+limits test/marked.stet
+  may edit .
+  may run $PROGRAM shrink big.bin small.bin --map map *
+  only test/marked may use files
+
 // And this one, which is run by hand.
 limits slow/largest.stet
   may edit .

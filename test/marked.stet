@@ -1,0 +1,92 @@
+// Awkward images have to shrink in time with hundreds of entries and kept ranges, and a map, at the
+// spec's size and the largest. At the spec's, they have to give the plain way's bytes and
+// addresses.
+import cores
+import exec { any_argument }
+import io
+import random
+import ../src/image
+import ../src/instructions { Instruction }
+import ../src/marks { Marks, Range }
+import ../src/plain/shrink { outline_repeatedly }
+import ../src/sample
+import ../src/stacks
+import ./sections { firmware, random_sections }
+import ./shapes { Shape }
+
+type Case { name: Text, is_large: Bool, code: List<Instruction>, marks: Marks }
+
+type Outcome { case: Case, shrunk: List<u8>, report: Text }
+
+fn main() {
+  var cases = List<Case>(), rng = random.new(1)
+  for (size, styles) in [(65_535, 30), (12_288, 6)] {
+    for shape in Shape.all {
+      cases.push(marked("{shape.name}-{size}", shape.image(size, seed: 1), edit rng))
+    }
+
+    cases.push(marked("sample-{styles}", image.encode(sample.firmware(1, styles)), edit rng))
+  }
+
+  for _ in 0..20 {
+    sections = random_sections(edit rng)
+    cases.push(marked("{sections}", firmware(sections, 12_288), edit rng))
+  }
+
+  // The timed runs go first, so that the plain way doesn't slow them.
+  outcomes = cases.map(case => shrink_in_time(case))
+  _ = cores.map(outcomes.filter(outcome => not outcome.case.is_large), outcome => compare(outcome))
+}
+
+// Marks that crowd one half are the slowest, since the other's long repeats then look better than
+// they are.
+fn marked(name: Str, original: [u8], edit rng: random.Rng) -> Case {
+  code = image.decode(original)
+  var marks = Marks {}
+  for _ in 0..1500 {
+    entry = rng.below(code.size / 2)
+    _ = stacks.analyze(code, [entry]) catch _ { continue }
+    marks.entries.push(entry)
+  }
+
+  for _ in 0..300 {
+    start = rng.below(code.size / 8)
+    marks.kept.push(Range { start, end: start + rng.between(1, 4) })
+  }
+
+  Case { name, is_large: original.size > 16_384, code, marks }
+}
+
+fn shrink_in_time(case: Case) -> Outcome {
+  original = image.encode(case.code)
+  io.save("big.bin", original, durable: false)
+  program = Env.get("PROGRAM") else panic("PROGRAM isn't set")
+  addresses = case.marks.to_addresses(case.code)
+  entries = addresses.entries.map(entry => "{entry}")
+  kept = addresses.kept.map(range => "{range}")
+
+  // The limits leave room for a slow, busy machine.
+  timeout = if case.is_large { 10s } else { 2s }
+  result = exec.run(
+    "{program} shrink big.bin small.bin --map map --entry={any_argument(entries)} --keep={any_argument(kept)}",
+    timeout: timeout,
+  )
+  check(case, result.status is :exited(0 | 1), "it ended with {result.status}")
+  check(case, io.read_text("map").lines().size == case.code.size, "the map's length is wrong")
+  Outcome { case, shrunk: io.read("small.bin"), report: result.unchecked_output.utf8_lossy() }
+}
+
+fn compare(outcome: Outcome) {
+  Outcome { case, shrunk, report } = outcome
+  expected = outline_repeatedly(case.code, case.marks)
+  check(case, shrunk == image.encode(expected.code), "the plain way gives other bytes")
+
+  Marks { entries, kept } = expected.marks.to_addresses(expected.code)
+  places = entries.map(entry => "0x{entry.hex(4)}") + kept.map(range => "{range}")
+  reported = report.lines().filter_map(line => line.cut_text(" is now ").1)
+  check(case, reported.join(" ") == places.join(" "), "the plain way gives other addresses")
+}
+
+fn check(case: Case, holds: Bool, problem: Str) {
+  if not holds { panic("{case.name}: {problem}") }
+}
