@@ -22,12 +22,7 @@ pub data Passed { code: List<Instruction>, depths: Stacks }
 pub fn audit(original: [u8], shrunk: [u8], first_added: Size, moves: Moves) -> Passed? {
   claim if result is not none { moves.after.entries.size == moves.before.entries.size }
   claim if result is not none {
-    every number in 0..=moves.before.entries.size {
-      (before, after) =
-        (moves.before.started(original, number), moves.after.started(shrunk, number))
-      machine.never_faults(after)
-        and if machine.never_faults(before) { machine.acts_like(after, before) }
-    }
+    every number in 0..=moves.before.entries.size { keeps_entry(original, shrunk, moves, number) }
   }
 
   // Pasting gives the original again, with every jump and call going where it went.
@@ -44,7 +39,19 @@ pub fn audit(original: [u8], shrunk: [u8], first_added: Size, moves: Moves) -> P
   places = try paste_back(original, code, first_added)
   if marks.moved(index => places[index]) != moves.before { return none }
   if has_added_call(code, first_added, which_are_kept(code, depths, marks.kept)) { return none }
+
+  prove every number in 0..=marks.entries.size { keeps_entry(original, shrunk, moves, number) } by {
+    stacks.rules_out_faults(moves.after.started(shrunk, number), code, depths, marks.start(number))
+    keeps_movements(Pasting { original, code, first_added }, shrunk, depths, marks.start(number))
+  }
+
   Passed { code, depths }
+}
+
+pub spec fn keeps_entry(original: [u8], shrunk: [u8], moves: Moves, number: Int) -> Bool {
+  (before, after) = (moves.before.started(original, number), moves.after.started(shrunk, number))
+  machine.never_faults(after)
+    and if machine.never_faults(before) { machine.acts_like(after, before) }
 }
 
 pub fn is_faithful(

@@ -1,5 +1,5 @@
 // The places in an image that matter to its owner.
-import ./image
+import ./image { address_of }
 import ./instructions { Instruction }
 import ./machine { Program }
 import ./stacks { Stacks }
@@ -79,9 +79,11 @@ pub data Marks { entries: List<Int> = [], kept: List<Range> = [] }
 // The same marks, as addresses in the original and in the shrunken image.
 pub data Moves { before: Marks = Marks {}, after: Marks = Marks {} }
 
-// The image, started at the entry with that number. The number after the last stands for address 0.
+// The entry with that number. The number after the last stands for 0, which is always an entry.
+pub spec fn Marks.start(self, number: Int) -> Int { @entries.get(number) else 0 }
+
 pub spec fn Marks.started(self, bytes: [u8], number: Int) -> Program {
-  Program { image: bytes, start: @entries.get(number) else 0 }
+  Program { image: bytes, start: @start(number) }
 }
 
 pub fn Marks.moved(self, new_place: fn(Int) -> Int) -> Marks {
@@ -99,6 +101,12 @@ pub fn Marks.are_before(self, end: Int) -> Bool {
 pub type Misplaced = entry(Address) | kept(Address)
 
 pub fn Marks.to_indexes(self, code: [Instruction]) -> Marks fails Misplaced {
+  claim if succeeds {
+    result.entries.size == @entries.size and every number, index in result.entries {
+      0 <= index < code.size and address_of(code, index) == @entries[number]
+    }
+  }
+
   if self == Marks {} { return self }
 
   addresses = image.addresses(code)

@@ -58,6 +58,12 @@ pub fn shrink(original: [u8], marks: Marks = Marks {}) -> Shrunk fails Malformed
   decoded = image.decode(original)
   indexes = marks.to_indexes(decoded)
   before = stacks.analyze(decoded, indexes.entries)
+  prove every number in 0..=marks.entries.size {
+    machine.never_faults(marks.started(original, number))
+  } by {
+    stacks.rules_out_faults(marks.started(original, number), decoded, before, indexes.start(number))
+  }
+
   return_depth_before = before.return_depth()
   Outlined { code, first_added, marks: moved, rounds } =
     outline_repeatedly(decoded, before, indexes)

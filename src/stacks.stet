@@ -102,8 +102,14 @@ fn Stacks.walk_routine(
   number = u16(@routines.size)
   @routines.push(Routine { entry: u16(entry) })
   var pending: List<Int> = other_entries + [entry]
-  for start in pending {
-    @sites[start] = Site { routine: number, data: 0, stashed: 0 }
+  first_site = Site { routine: number, data: 0, stashed: 0 }
+  for done, start in pending {
+    invariant every index in pending[..done] { 0 <= index < code.size }
+    invariant every index, site in @sites {
+      site == if pending[..done].has(index) { first_site } else { (old @sites)[index] }
+    }
+
+    @sites[start] = first_site
   }
 
   while pending.pop() is some(start) {
