@@ -9,7 +9,7 @@ import ./image
 import ./instructions { Instruction, return_stack_size, size_for_opcode }
 import ./machine
 import ./marks { Moves, which_are_kept }
-import ./pasting { Body, Pasting, keeps_movements, next_return, outermost }
+import ./pasting { Body, Pasting, keeps_movements, keeps_timing, next_return, outermost }
 import ./stacks { Stacks }
 
 part proofs/audit
@@ -38,11 +38,19 @@ pub fn audit(original: [u8], shrunk: [u8], first_added: Size, moves: Moves) -> P
 
   places = try paste_back(original, code, first_added)
   if marks.moved(index => places[index]) != moves.before { return none }
-  if has_added_call(code, first_added, which_are_kept(code, depths, marks.kept)) { return none }
+  is_kept = which_are_kept(code, depths, marks.kept)
+  if not keeps_nothing_added(code, first_added, is_kept) { return none }
 
   prove every number in 0..=marks.entries.size { keeps_entry(original, shrunk, moves, number) } by {
-    stacks.rules_out_faults(moves.after.started(shrunk, number), code, depths, marks.start(number))
-    keeps_movements(Pasting { original, code, first_added }, shrunk, depths, marks.start(number))
+    (before, after) = (moves.before.started(original, number), moves.after.started(shrunk, number))
+    (pasting, entry) = (Pasting { original, code, first_added }, marks.start(number))
+    stacks.rules_out_faults(after, code, depths, entry)
+    keeps_movements(pasting, shrunk, depths, entry)
+    if machine.never_faults(before) {
+      prove every range in moves.after.kept { machine.keeps_time(after, before, range) } by {
+        keeps_timing(pasting, shrunk, depths, entry, range, is_kept)
+      }
+    }
   }
 
   Passed { code, depths }
@@ -51,7 +59,10 @@ pub fn audit(original: [u8], shrunk: [u8], first_added: Size, moves: Moves) -> P
 pub spec fn keeps_entry(original: [u8], shrunk: [u8], moves: Moves, number: Int) -> Bool {
   (before, after) = (moves.before.started(original, number), moves.after.started(shrunk, number))
   machine.never_faults(after)
-    and if machine.never_faults(before) { machine.acts_like(after, before) }
+    and if machine.never_faults(before) {
+      machine.acts_like(after, before)
+        and every range in moves.after.kept { machine.keeps_time(after, before, range) }
+    }
 }
 
 pub fn is_faithful(
@@ -64,14 +75,14 @@ pub fn is_faithful(
 }
 
 // Only an added call, and its return, take steps that the original doesn't.
-fn has_added_call(code: [Instruction], first_added: Size, is_kept: [Bool]) -> Bool {
+fn keeps_nothing_added(code: [Instruction], first_added: Size, is_kept: [Bool]) -> Bool {
   for index, instruction in code {
-    if is_kept[index] and instruction.op is :call and instruction.operand >= first_added {
-      return true
-    }
+    if not is_kept[index] { continue }
+    if index >= first_added { return false }
+    if instruction.op is :call and instruction.operand >= first_added { return false }
   }
 
-  false
+  true
 }
 
 // A jump or a call at `address` in the original, which has to lead to where `target` is pasted.

@@ -2,6 +2,7 @@
 // The simulated cutter is proved to do the same, for as long as nothing faults.
 import ./cutter { Movement, Outcome, Stop }
 import ./instructions { Op }
+import ./marks { Range }
 
 // A fault is a stack that overflows or underflows, or a byte that isn't an instruction.
 pub type Status = running | halted | out_of_input | faulted
@@ -40,8 +41,55 @@ pub spec fn acts_like(shrunk: Program, original: Program) -> Bool {
 pub spec fn keeps_up(shrunk: Program, original: Program, run: Run) -> Bool {
   state = state_after(shrunk, run.inputs, run.steps)
   run.steps < 0 or any steps in run.steps / 17..=run.steps {
-    expected = state_after(original, run.inputs, steps)
-    state.status == expected.status and state.work == expected.work
+    are_alike(state, state_after(original, run.inputs, steps))
+  }
+}
+
+pub spec fn are_alike(a: State, b: State) -> Bool { a.status == b.status and a.work == b.work }
+
+// The `length` steps of a run that come after its `first` steps.
+pub spec data Span { inputs: List<i16>, first: Int, length: Int }
+
+// For as long as the shrunken image stays in the range, or in calls that were made from there, it
+// goes step for step with the original.
+pub spec fn keeps_time(shrunk: Program, original: Program, range: Range) -> Bool {
+  every span: Span {
+    if stays_in_kept_code(shrunk, range, span) { is_in_step(shrunk, original, span) }
+  }
+}
+
+pub spec fn stays_in_kept_code(program: Program, range: Range, span: Span) -> Bool {
+  span.first >= 0 and every steps in span.first..span.first + span.length {
+    range.has(state_after(program, span.inputs, steps).address)
+      or kept_call_floor(program, range, span.inputs, steps) is not none
+  }
+}
+
+// If a call from the range has yet to return, how deep the return stack was before the first such.
+pub spec fn kept_call_floor(program: Program, range: Range, inputs: [i16], steps: Int) -> Int? {
+  if steps <= 0 { return none }
+  if kept_call_floor(program, range, inputs, steps - 1) is some(floor) {
+    return if state_after(program, inputs, steps).saved.size > floor { floor } else { none }
+  }
+
+  State { address, saved, .. } = state_after(program, inputs, steps - 1)
+  if range.has(address) and program.image.get(address) == Op.call.opcode {
+    saved.size
+  } else {
+    none
+  }
+}
+
+pub spec fn is_in_step(shrunk: Program, original: Program, span: Span) -> Bool {
+  any matched in span.first / 17..=span.first { is_in_step_from(shrunk, original, span, matched) }
+}
+
+pub spec fn is_in_step_from(shrunk: Program, original: Program, span: Span, matched: Int) -> Bool {
+  every more in 0..=span.length {
+    are_alike(
+      state_after(shrunk, span.inputs, span.first + more),
+      state_after(original, span.inputs, matched + more),
+    )
   }
 }
 

@@ -46,6 +46,8 @@ test parse_address {
 // The instructions from `start` up to `end`.
 pub data Range { start: Int, end: Int }
 
+pub spec fn Range.has(self, place: Int) -> Bool { @start <= place < @end }
+
 pub Range is Shown {
   fn text(self) -> Text { "{Address { value: @start }}-{Address { value: @end }}" }
 }
@@ -107,6 +109,14 @@ pub fn Marks.to_indexes(self, code: [Instruction]) -> Marks fails Misplaced {
     }
   }
 
+  claim if succeeds {
+    result.kept.size == @kept.size and every number, range in result.kept {
+      every index in 0..code.size {
+        range.has(index) == @kept[number].has(address_of(code, index))
+      }
+    }
+  }
+
   if self == Marks {} { return self }
 
   addresses = image.addresses(code)
@@ -135,14 +145,30 @@ pub fn Marks.to_addresses(self, code: [Instruction]) -> Marks {
 // Says of each instruction whether it's in a kept range, or in a routine that a reachable call
 // there leads to, directly or through others.
 pub fn which_are_kept(code: [Instruction], depths: Stacks, ranges: [Range]) -> List<Bool> {
+  claim has_all_of(result, ranges) and depths.keeps_callees(code, result)
+
   var is_kept = List.filled(code.size, false)
   for range in ranges { is_kept[range.start..range.end].fill(true) }
 
   // Each pass follows the calls at least one level down, and they only nest eight deep.
   var is_called = List.filled(depths.routine_count(), false), has_more = not ranges.is_empty()
   while has_more {
+    invariant has_all_of(is_kept, ranges) and (has_more or depths.keeps_callees(code, is_kept))
+
     has_more = false
     for index, instruction in code {
+      invariant has_all_of(is_kept, ranges)
+      invariant has_more or every done in 0..index {
+        (every number in 0..is_called.size {
+          if is_called[number] and depths.is_in(done, number) { is_kept[done] }
+        })
+          and if is_kept[done] and depths.is_reached(done) and code[done].op is :call {
+            any number in 0..is_called.size {
+              is_called[number] and depths.is_in(code[done].operand, number)
+            }
+          }
+      }
+
       routine = depths.routine_number(index) else continue
       if is_called[routine] { is_kept[index] = true }
       if not is_kept[index] or instruction.op is not :call { continue }
@@ -153,4 +179,12 @@ pub fn which_are_kept(code: [Instruction], depths: Stacks, ranges: [Range]) -> L
   }
 
   is_kept
+}
+
+spec fn has_all_of(is_kept: [Bool], ranges: [Range]) -> Bool {
+  every range in ranges {
+    every index in 0..is_kept.size {
+      if range.has(index) { is_kept[index] }
+    }
+  }
 }

@@ -2,10 +2,11 @@
 // is built. The audit is proved to establish it, and it's proved to keep the blade's movements.
 import ./image { address_of, index_at, is_image_of, is_written_at }
 import ./instructions { Instruction, Op }
-import ./machine { Program, Run, State, state_after, step }
+import ./machine { Program, Run, Span, State, state_after, step }
+import ./marks { Range }
 import ./stacks { Stacks }
 
-part proofs/pasting
+part proofs/pasting, proofs/timing
 
 // The instructions from `first_added` on are the added subroutines.
 pub spec data Pasting { original: List<u8>, code: List<Instruction>, first_added: Int }

@@ -25,12 +25,14 @@ pub data Shrunk {
 }
 
 // Started at any entry's new address, or at 0, it never faults, and acts as the original does from
-// the old one.
+// the old one. In kept code, it does so step for step.
 pub spec fn Shrunk.stands_in_for(self, original: [u8]) -> Bool {
   Moves { before, after } = @moves
   after.entries.size == before.entries.size and every number in 0..=before.entries.size {
-    machine.never_faults(after.started(@image, number))
-      and machine.acts_like(after.started(@image, number), before.started(original, number))
+    (was, now) = (before.started(original, number), after.started(@image, number))
+    machine.never_faults(now)
+      and machine.acts_like(now, was)
+      and every range in after.kept { machine.keeps_time(now, was, range) }
   }
 }
 

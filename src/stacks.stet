@@ -6,7 +6,7 @@ import ./instructions { Instruction, data_stack_size, return_stack_size }
 import ./machine { Program, State }
 import ./malformed { Malformed, Problem }
 
-part proofs/stacks, proofs/faults
+part proofs/stacks, proofs/faults, proofs/kept
 
 // What a routine does to the data stack. `leaves` is none if the routine never returns.
 pub data Effect { takes: Int, leaves: Int? }

@@ -1,0 +1,119 @@
+// Why kept code takes as many steps as it did: only an added call or return is a step that the
+// original doesn't take, and the cutter meets neither while it's in kept code.
+part of pasting
+
+// No kept instruction is an added call, or is in an added subroutine.
+pub spec fn Pasting.adds_nothing_to(self, is_kept: [Bool]) -> Bool {
+  every index in 0..is_kept.size {
+    if is_kept[index] { index < @first_added and not @is_added_call(index) }
+  }
+}
+
+// `is_kept` has every instruction in the range of addresses, with all that they call, and nothing
+// that was added.
+spec fn Pair.keeps(self, range: Range, is_kept: [Bool]) -> Bool {
+  @depths.keeps_callees(@pasting.code, is_kept)
+    and @pasting.adds_nothing_to(is_kept)
+    and every index in 0..is_kept.size {
+      if range.has(address_of(@pasting.code, index)) { is_kept[index] }
+    }
+}
+
+pub proof fn keeps_timing(
+  pasting: Pasting,
+  shrunk: [u8],
+  depths: Stacks,
+  entry: Int,
+  range: Range,
+  is_kept: [Bool],
+) {
+  spec pair = Pair { pasting, shrunk, depths }
+  spec before = pair.before(entry)
+  spec after = pair.after(entry)
+
+  require pair.has_passed(),
+    pair.may_start(entry),
+    pair.keeps(range, is_kept),
+    machine.never_faults(before)
+
+  claim machine.keeps_time(after, before, range)
+
+  prove every span: Span {
+    if machine.stays_in_kept_code(after, range, span) { machine.is_in_step(after, before, span) }
+  } by {
+    Span { inputs, first, length } = span
+    matched = pair.original_steps(entry, inputs, first)
+    follows_run(pair, entry, inputs, first)
+    prove every more in 0..=length {
+      machine.are_alike(
+        state_after(after, inputs, first + more),
+        state_after(before, inputs, matched + more),
+      )
+    } by {
+      gains_no_steps(pair, entry, range, is_kept, span, more)
+      follows_run(pair, entry, inputs, first + more)
+    }
+
+    prove machine.is_in_step_from(after, before, span, matched)
+  }
+}
+
+proof fn gains_no_steps(
+  pair: Pair,
+  entry: Int,
+  range: Range,
+  is_kept: [Bool],
+  span: Span,
+  more: Int,
+) {
+  require pair.has_passed(), pair.may_start(entry), pair.keeps(range, is_kept)
+  require machine.stays_in_kept_code(pair.after(entry), range, span), 0 <= more <= span.length
+  claim pair.original_steps(entry, span.inputs, span.first + more)
+    == pair.original_steps(entry, span.inputs, span.first) + more
+
+  if more > 0 {
+    gains_no_steps(pair, entry, range, is_kept, span, more - 1)
+    steps = span.first + more - 1
+    follows_kept_calls(pair, entry, range, is_kept, span.inputs, steps)
+    stacks.foresees_run(
+      pair.after(entry),
+      pair.pasting.code,
+      pair.depths,
+      entry,
+      span.inputs,
+      steps,
+    )
+    state = state_after(pair.after(entry), span.inputs, steps)
+    prove if state.status is :running { is_kept[pair.index(state)] }
+    prove pair.delay(state) == 0
+  }
+}
+
+proof fn follows_kept_calls(
+  pair: Pair,
+  entry: Int,
+  range: Range,
+  is_kept: [Bool],
+  inputs: [i16],
+  steps: Int,
+) {
+  require pair.has_passed(), pair.may_start(entry), pair.keeps(range, is_kept)
+
+  spec program = pair.after(entry)
+  spec code = pair.pasting.code
+  spec state = state_after(program, inputs, steps)
+  claim if state.status is :running
+      and machine.kept_call_floor(program, range, inputs, steps) is some(floor) {
+    pair.depths.is_in_kept_call(code, is_kept, state, floor)
+  }
+
+  if state.status is :running
+      and machine.kept_call_floor(program, range, inputs, steps) is some(floor) {
+    follows_kept_calls(pair, entry, range, is_kept, inputs, steps - 1)
+    stacks.foresees_run(program, code, pair.depths, entry, inputs, steps - 1)
+    previous = state_after(program, inputs, steps - 1)
+    prove previous.status is :running
+    prove pair.shrunk.get(previous.address) == code[pair.index(previous)].op.opcode
+    stacks.stays_in_kept_call(pair.shrunk, code, pair.depths, is_kept, inputs, previous, floor)
+  }
+}
