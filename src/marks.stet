@@ -103,6 +103,7 @@ pub fn Marks.are_before(self, end: Int) -> Bool {
 pub type Misplaced = entry(Address) | kept(Address)
 
 pub fn Marks.to_indexes(self, code: [Instruction]) -> Marks fails Misplaced {
+  // Each entry is the instruction at its address, and each range has just the instructions in it.
   claim if succeeds {
     result.entries.size == @entries.size and every number, index in result.entries {
       0 <= index < code.size and address_of(code, index) == @entries[number]
@@ -153,11 +154,9 @@ pub fn which_are_kept(code: [Instruction], depths: Stacks, ranges: [Range]) -> L
   // Each pass follows the calls at least one level down, and they only nest eight deep.
   var is_called = List.filled(depths.routine_count(), false), has_more = not ranges.is_empty()
   while has_more {
-    invariant has_all_of(is_kept, ranges) and (has_more or depths.keeps_callees(code, is_kept))
-
     has_more = false
     for index, instruction in code {
-      invariant has_all_of(is_kept, ranges)
+      // Unless this pass has found a new routine, it has left out nothing so far.
       invariant has_more or every done in 0..index {
         (every number in 0..is_called.size {
           if is_called[number] and depths.is_in(done, number) { is_kept[done] }

@@ -85,6 +85,8 @@ proof fn gains_no_steps(
     )
     state = state_after(pair.after(entry), span.inputs, steps)
     prove if state.status is :running { is_kept[pair.index(state)] }
+
+    // So its next step is the original's too.
     prove pair.delay(state) == 0
   }
 }
