@@ -24,11 +24,38 @@ A run on 12 KB takes about 5 ms, of which about 1.5 ms is starting up and saving
 |-|-|
 | 0 | The image fits, or the simulated cutter halted |
 | 1 | The image still doesn't fit, or the cutter ran out of input or steps |
-| 2 | A wrong argument, a file that can't be read or written, including standard output, or one that `sample` would need `--force` to replace |
+| 2 | A wrong argument or address, a file that can't be read or written, including standard output, or one that `sample` would need `--force` to replace |
 | 3 | Malformed bytecode. The message gives the address and the reason |
 
+## Entries, kept code and the map
+    tmp/shrinker shrink in.bin out.bin --entry 31 --keep 21-30 --map out.map
+    tmp/shrinker run out.bin --start 0x0d
+
+An address is in decimal, or is `0x` and hex digits. It has to be the start of an instruction in the image that the command reads, though END may be that image's size. `--entry` and `--keep` may be given many times, and may repeat or overlap.
+
+| Option | What it does |
+|-|-|
+| `--entry ADDRESS` | Says that the cutter may also start there, with empty stacks and zeroed memory, as it may at 0. All that an entry reaches is checked and outlined. Each is a start of the main routine, so it can't lead to a return, or run into a called routine |
+| `--keep START-END` | Keeps the timing of the instructions from START up to, but not including, END, and of every routine that a reachable call among them leads to. They may move, but are never outlined. Jumps out of the range aren't followed, and keeping makes nothing reachable |
+| `--map FILE` | Writes a line for every original instruction, even if the image doesn't fit. FILE can't be the input or the output |
+| `run --start ADDRESS` | Starts there, after checking the image as that one `--entry` would |
+
+The report says where each entry, and then each range, has gone:
+
+    Entry:         0x001f is now 0x000d
+    Kept:          0x0015-0x001e is now 0x0003-0x000c
+
+A line of the map has the old address, and that of the instruction that now does its work. If that's in an added subroutine, `via` gives the added calls that lead there for this copy, outermost first:
+
+    0x000d 0x001e via 0x0000 0x001a
+    0x0015 0x0003
+
+Each file is replaced whole or not at all, and the map goes first. If either can't be written, both are left as they were. But a new map can end up beside the old image if the program is killed between the two, if the disk fails just then, or if the output is a device that refuses the write.
+
+With 900 entries or ranges, the slowest images that were tried take about 0.2 s at 12 KB.
+
 ## The cutter
-It has a data stack of 32 numbers, a return stack of 8, and 256 cells of memory that start at zero. Numbers are signed, and wrap at 16 bits. An image is just its instructions, and starts at address 0. An instruction is an opcode and then its operand, low byte first. A target is a two-byte address.
+It has a data stack of 32 numbers, a return stack of 8, and 256 cells of memory that start at zero. Numbers are signed, and wrap at 16 bits. An image is just its instructions, and starts at address 0, or at another entry. An instruction is an opcode and then its operand, low byte first. A target is a two-byte address.
 
 | Opcodes, in hex | What they do |
 |-|-|
@@ -52,9 +79,9 @@ A run's copies are taken from the lowest address up: each safe one that doesn't 
 
 ## How it shrinks
 First, just once:
-1. Follow both stacks along every path (src/stacks.stet).
-2. Lay the code out in slots that outlining never moves (src/tape.stet).
-3. Work out which runs are safe to call (src/safety.stet). A run may hold calls, branches and whole loops.
+1. Follow both stacks along every path from every entry (src/stacks.stet).
+2. Lay the code out in slots that outlining never moves (src/tape.stet), and pin what's kept (src/marks.stet).
+3. Work out which runs are safe to call (src/safety.stet). A run may hold calls, branches and whole loops, but a copy can't have an entry after its first instruction.
 4. Index the repeats with a suffix array, in groups by their first four bytes (src/groups.stet), and bound what each could save (src/repeats.stet).
 
 Then each round does this, until no run saves a byte (src/search.stet):
@@ -67,17 +94,18 @@ src/plain has the plain way, which works everything out afresh in each round. On
 ## How sure it is
 The claims are about the cutter that src/machine.stet describes, and take the opcode table in src/instructions.stet as given. The longer proofs are in src/proofs.
 
-**Checked on every run, before anything is written** (src/audit.stet): the new bytes are decoded afresh, no path may overflow or misuse either stack, and pasting the new subroutines back over their calls has to give exactly the original bytes, with every target. The image also can't be larger than it was, and has to have lost just the bytes that the report's rows add up to. A failure would be a bug, and stops the program with exit code 101.
+**Checked on every run, before anything is written** (src/audit.stet): the new bytes are decoded afresh, no path from any entry may overflow or misuse either stack, and pasting the new subroutines back over their calls has to give exactly the original bytes, with every target. Each entry's new address, and both ends of each kept range, have to paste back to the old ones, and kept code can't hold or lead to an added call. The image also can't be larger than it was, and has to have lost just the bytes that the report's rows add up to. A failure would be a bug, and stops the program with exit code 101.
 
 **Proved, of any image that passes that check:**
-- For every input, it moves the blade as the original does, and ends the same way. It takes at most 17 steps for each of the original's.
-- It never overflows or underflows either stack, and never runs into bytes that aren't an instruction.
+- Started at 0 or at any entry's new address, for every input, it moves the blade as the original does from the old one, and ends the same way. It takes at most 17 steps for each of the original's.
+- From those starts, it never overflows or underflows either stack, and never runs into bytes that aren't an instruction.
+- For as long as the cutter stays within a kept range's new addresses, or in calls that were made from there, it goes step for step with the original.
 - It pastes back to the original, so every jump and call lands on the start of the instruction that it was meant for.
 
 That the search's result always passes is only tested.
 
 **Proved, of the command:**
-- `shrink` saves nothing but the checked image of the bytes that it read, and only to the output file. The report is made from that image and the size that was read.
+- `shrink` saves nothing but the checked image of the bytes that it read, to the output file, and the map that's made from it, to the map's file. The report is made from that image, its checked addresses and the size that was read. What the map says is only tested.
 - Its result is 0 only if it saved an image of at most 8,192 bytes, and a size counts as fitting exactly when it's that small. The report's wording, and `main` passing the result on as the exit code, are only tested.
 - `shrink` refuses bytes that aren't whole instructions with their targets on instructions, and any image that some input could make fault in one of the ways above. That it refuses the other things that NOTES.md calls malformed, such as two routines that share code, and that it accepts every good image, are only tested.
 - Without `--force`, `sample` writes only by a save that can't replace anything, or else after it has seen that the name is taken, and not by a file or a link to one. So the one file that it could replace is one that another program puts behind such a name, as behind a link that led nowhere, in the moment after that look. Its message and exit code are only tested.
@@ -92,11 +120,14 @@ That the search's result always passes is only tested.
 These proofs don't join up into one. Nothing is proved about the index of repeats, the bounds, the examining of a lead or the rules in src/safety.stet, or that the search never panics. So that each round picks the best run is only tested.
 
 **Only tested:**
-- In every round, the run that's chosen is the exact winner, with just the right copies, by a slow model that shares none of the search. That's on generated code and the 12 KB sample, and on every 25th round of the largest sample.
-- The result is exactly that of the plain way, ties included. That's on generated code and the samples, and on ten awkward shapes at 12 KB and at the largest size (test/awkward.stet).
+- In every round, the run that's chosen is the exact winner, with just the right copies, by a slow model that shares none of the search. That's on generated code, with and without entries and kept ranges, and the 12 KB sample, and on every 25th round of the largest sample.
+- The result is exactly that of the plain way, ties included. That's on generated code and the samples, and on eleven awkward shapes at 12 KB and at the largest size (test/awkward.stet), and at 12 KB with hundreds of entries and ranges (test/marked.stet).
+- No more is kept than the ranges and what they call, by a model that follows every path.
+- The map has each original instruction in order, and says where the shrunken image is at each step, on random paths from every entry of generated code.
+- The options are read and refused as above, a map is refused by any name of the input or the output (test/map_names.sh), and a failure leaves the two files as above.
 - The stack analysis refuses just what a model that follows every path does, and finds the same depths.
 - The audit gives the plain audit's verdicts, when bits or whole instructions are changed, in small code and large.
 - The report's figures, including each row's Takes and Leaves, match what a model works out from the two files.
 - The opcodes are those above, `run` refuses malformed bytecode, and the output is never half an image.
 - `sample` leaves a file alone that was there, or that takes a free name while it runs, and treats what isn't a file as it does with `--force`.
-- The speed: on those shapes, and on 300 mixes of branches and repeats at 12 KB (test/speed.stet). slow/largest.stet, which is run by hand, times the slowest at the largest size.
+- The speed: on those shapes, with and without entries and ranges, and on 300 mixes of branches and repeats at 12 KB (test/speed.stet). slow/largest.stet, which is run by hand, times the slowest at the largest size.
