@@ -115,13 +115,18 @@ fn shrink_file(file: Path, output: Path, map: Path?, marks: Marks) -> u8 {
 
   // The report is asked for with the size that was read, and the image that was saved.
   claim before report.report(size, described) {
-    (any io.read(_, _) returned bytes { size == bytes.size })
-      and ((any io.save(path, saved) returned _ { path == output and saved == described.image })
-        or (save_by_writer returned _
-          and any Writer.add(_, saved) returned _ { saved == described.image }))
+    (any io.read(_, _) returned bytes { size == bytes.size }) and has_saved(output, described.image)
   }
 
-  // So a build script that sees exit code 0 can burn the file into the ROM.
+  // Unless it meets an error, it gives 0 exactly when it has saved an image that fits. So a build
+  // script can go by the exit code, and burn the file into the ROM.
+  claim if succeeds {
+    (result == 0) == any shrink.shrink(_, _) returned made {
+      made.image.size <= 8 * 1024 and has_saved(output, made.image)
+    }
+  }
+
+  // And exactly when it has reported on one that fits.
   claim if succeeds {
     (result == 0) == any report.report(_, described) returned _ { described.image.size <= 8 * 1024 }
   }
@@ -147,6 +152,12 @@ fn shrink_file(file: Path, output: Path, map: Path?, marks: Marks) -> u8 {
 
   io.write_stdout(report.report(original.size, shrunk))
   if report.fit(shrunk.image.size) is :spare(_) { 0 } else { exit_fell_short }
+}
+
+// A writer's path is left to the claim that it's always the output.
+spec fn has_saved(output: Path, bytes: [u8]) -> Bool {
+  (any io.save(path, saved) returned _ { path == output and saved == bytes })
+    or (save_by_writer returned _ and any Writer.add(_, saved) returned _ { saved == bytes })
 }
 
 // The image is written out before the map is saved, and takes the output's name after. So if either

@@ -552,6 +552,15 @@ test "shrink says so if the image still doesn't fit, and writes it anyway" with 
   })
 }
 
+test "an image that just fills the ROM gives 0, with or without a map" with scenarios {
+  with_tool(() => {
+    size = each(8191..=8193)
+    write_code("big", "halt ".repeat(size))
+    result = run_command("shrink big small {each("", "--map map")}")
+    expect result.exit_code == Int(size > 8192) and read_file_bytes("small")?.size == size
+  })
+}
+
 fn refusal(bytes: [u8]) -> Text {
   write_file("bad", bytes)
   result = run_command("shrink bad out")
