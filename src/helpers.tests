@@ -236,6 +236,36 @@ pub fn with_marks(take code: List<Instruction>, edit rng: random.Rng) -> Marked 
   Marked { code, marks }
 }
 
+// Returns marked code with unreachable pieces all through it, which may jump and call anywhere.
+pub fn littered_code(edit rng: random.Rng) -> Marked {
+  var code = if rng.chance(0.5) { tangled_code(edit rng) } else { patchy_code(edit rng) }
+  for _ in 0..rng.below(8) {
+    (at, from) = (rng.between(1, code.size), rng.below(code.size))
+    litter = if rng.chance(0.5) { wild_code(edit rng) } else { copy code[from..].first_items(12) }
+    var piece = litter.map(each => Instruction {
+      ..each,
+      operand: if each.op.has_target() {
+        u16(rng.below(code.size + litter.size))
+      } else {
+        each.operand
+      },
+    })
+
+    // If the cutter could run into the piece, it has to jump over.
+    if at < code.size and code[at - 1].op is not :jump | :ret | :halt {
+      piece.insert(0, Instruction { op: :jump, operand: u16(at + piece.size + 1) })
+    }
+
+    for edit each in code {
+      if each.op.has_target() and each.operand >= at { each.operand += u16(piece.size) }
+    }
+
+    code = code[..at] + piece + code[at..]
+  }
+
+  with_marks(code, edit rng)
+}
+
 // Gives one instruction a new way out, which may well make the code malformed.
 fn with_stray_exit(take code: List<Instruction>, edit rng: random.Rng) -> List<Instruction> {
   target = u16(rng.below(code.size))

@@ -134,6 +134,43 @@ pub fn facts_of(code: [Instruction], marks: Marks) -> Facts {
   Facts { states, entries: marks.entries, kept }
 }
 
+// What's left of some code and its marks, and the old indexes of the rest.
+pub data Remains { code: List<Instruction>, marks: Marks, dropped: List<Int> }
+
+pub fn without_unreachable(code: [Instruction], marks: Marks) -> Remains {
+  Facts { states, kept, .. } = facts_of(code, marks)
+  reached = Set.of(states.map(((index, _)) => index))
+
+  // No kept jump or call may lose its target, or anything that the target leads to.
+  var spared = Set<Int>()
+  for index in kept {
+    Instruction { op, operand } = code[index]
+    if op.has_target() and not kept.has(operand) { spared.add(operand) }
+  }
+
+  var known = 0
+  while spared.size > known {
+    known = spared.size
+    for index in spared.keys().filter(each => not reached.has(each)) {
+      Instruction { op, operand } = code[index]
+      if op.has_target() { spared.add(operand) }
+      if op is not :jump | :ret | :halt and index + 1 < code.size { spared.add(index + 1) }
+    }
+  }
+
+  stays = reached.union(kept).union(spared)
+  left = stays.keys().sorted()
+  Remains {
+    code: left.map(index => {
+      Instruction { op, operand } = code[index]
+      if not op.has_target() { return code[index] }
+      Instruction { op, operand: u16(left.find(operand) else panic("the target was dropped")) }
+    }),
+    marks: marks.moved(mark => left.count(index => index < mark)),
+    dropped: indexes(0, code.size).filter(index => not stays.has(index)),
+  }
+}
+
 // A run of `length` instructions, and the copies of it that calls replace.
 pub data Run { starts: List<Int>, length: Int }
 
