@@ -4,9 +4,10 @@ import ./image
 import ./instructions { Instruction }
 import ./machine
 import ./malformed { Malformed }
-import ./marks { Marks, Misplaced, Moves }
+import ./marks { Marks, Misplaced, Moves, Range }
 import ./search { Search }
 import ./stacks { Effect, Stacks }
+import ./trim { trim }
 
 // What one round did. `run_size` is the run's size in that round, which a later one may reduce.
 pub data Round { run_size: Int, copies: Int, saving: Int }
@@ -22,7 +23,11 @@ pub data Shrunk {
   return_depth_before: Int,
   return_depth_after: Int,
   moves: Moves,
+  // The original's addresses of each dropped instruction, in order, if dropping was asked for.
+  dropped: List<Range>? = none,
 }
+
+pub fn Shrunk.dropped_size(self) -> Int? { @dropped?.sum(range => range.end - range.start) }
 
 // Started at any entry's new address, or at 0, it never faults, and acts as the original does from
 // the old one. In kept code, it does so step for step.
@@ -37,7 +42,16 @@ pub spec fn Shrunk.stands_in_for(self, original: [u8]) -> Bool {
 }
 
 // `marks` has addresses in the original.
-pub fn shrink(original: [u8], marks: Marks = Marks {}) -> Shrunk fails Malformed | Misplaced {
+pub fn shrink(original: [u8], marks: Marks = Marks {}, drops_unreachable: Bool = false) -> Shrunk
+    fails Malformed | Misplaced {
+  if not drops_unreachable { return shrink_whole(original, marks) }
+
+  trimmed = trim(original, marks)
+  shrunk = shrink_whole(trimmed.image, trimmed.marks) catch _ { panic("dropping broke the code") }
+  Shrunk { ..shrunk, moves: Moves { ..shrunk.moves, before: marks }, dropped: trimmed.dropped }
+}
+
+fn shrink_whole(original: [u8], marks: Marks) -> Shrunk fails Malformed | Misplaced {
   // An image that could fault on any input, from any entry, is refused.
   claim if succeeds {
     every number in 0..=marks.entries.size { machine.never_faults(marks.started(original, number)) }

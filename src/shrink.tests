@@ -1,6 +1,8 @@
 import random
 import ./cutter
-import ./helpers { Marked, assemble, patchy_code, random_inputs, tangled_code, with_marks }
+import ./helpers {
+  Marked, assemble, littered_code, patchy_code, random_inputs, tangled_code, with_marks,
+}
 import ./instructions { rom_size }
 import ./model
 import ./plain/shrink as plain
@@ -43,31 +45,33 @@ test "tangled code moves the blade as it did, and keeps within the return stack"
   expect model.best_run(code) is none
 }
 
+fn expect_same_from_every_entry(marked: Marked, drops_unreachable: Bool, edit rng: random.Rng) {
+  Marked { code, marks } = marked
+  (original, before) = (image.encode(code), marks.to_addresses(code))
+  shrunk = shrink(original, before, drops_unreachable)
+  new_starts = [0] + shrunk.moves.after.entries
+  for number, start in [0] + before.entries {
+    inputs = random_inputs(edit rng)
+    expect_same_movements(original, shrunk.image, inputs, 500, u16(start), u16(new_starts[number]))
+  }
+
+  small = image.decode(shrunk.image)
+  states = model.reachable_states(small, shrunk.moves.after.to_indexes(small).entries)
+  expect shrunk.return_depth_after == model.deepest_return_stack(states) <= 8
+  expect shrunk.return_depth_before
+    == model.deepest_return_stack(model.reachable_states(code, marks.entries))
+}
+
 test "so does marked code, from every entry" (seed: u64) {
   var rng = random.new(seed)
   for unmarked in [tangled_code(edit rng), patchy_code(edit rng)] {
-    Marked { code, marks } = with_marks(unmarked, edit rng)
-    (original, before) = (image.encode(code), marks.to_addresses(code))
-    shrunk = shrink(original, before)
-    new_starts = [0] + shrunk.moves.after.entries
-    for number, start in [0] + before.entries {
-      inputs = random_inputs(edit rng)
-      expect_same_movements(
-        original,
-        shrunk.image,
-        inputs,
-        500,
-        u16(start),
-        u16(new_starts[number]),
-      )
-    }
-
-    small = image.decode(shrunk.image)
-    states = model.reachable_states(small, shrunk.moves.after.to_indexes(small).entries)
-    expect shrunk.return_depth_after == model.deepest_return_stack(states) <= 8
-    expect shrunk.return_depth_before
-      == model.deepest_return_stack(model.reachable_states(code, marks.entries))
+    expect_same_from_every_entry(with_marks(unmarked, edit rng), false, edit rng)
   }
+}
+
+test "so it does once what's unreachable has been dropped" (seed: u64) {
+  var rng = random.new(seed)
+  expect_same_from_every_entry(littered_code(edit rng), true, edit rng)
 }
 
 test "the sample fits the ROM, and cuts every piece as it did" {
@@ -160,4 +164,18 @@ test "so does marked code, and its marks move the same way" (seed: u64) {
 test "so does the sample" {
   set_time_limit(120s)
   expect_plain_result(sample.firmware(each(1, 2), sample.default_styles))
+}
+
+test "after dropping, the rounds are the plain way's on what the model leaves" (seed: u64) {
+  var rng = random.new(seed)
+  Marked { code, marks } = littered_code(edit rng)
+  (original, before) = (image.encode(code), marks.to_addresses(code))
+  shrunk = shrink(original, before, drops_unreachable: true)
+
+  remains = model.without_unreachable(code, marks)
+  expected = plain.outline_repeatedly(remains.code, remains.marks)
+  expect shrunk.image == image.encode(expected.code)
+  expect shrunk.added.map(added => added.round) == expected.rounds
+  expect shrunk.moves == Moves { before, after: expected.marks.to_addresses(expected.code) }
+  expect shrunk.dropped_size() == original.size - image.encode(remains.code).size
 }
