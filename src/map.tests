@@ -1,6 +1,7 @@
 import random
-import ./helpers { Marked, assemble, patchy_code, tangled_code, with_marks }
+import ./helpers { Marked, assemble, littered_code, patchy_code, tangled_code, with_marks }
 import ./marks { Marks }
+import ./model
 import ./shrink { shrink }
 
 test "unreachable instructions have lines too, and so do the original's calls" {
@@ -15,6 +16,29 @@ test "unreachable instructions have lines too, and so do the original's calls" {
     0x0012 0x0006
     0x0013 0x0007
     0x0015 0x0009
+
+    """
+}
+
+test "so do dropped ones, at the end, or inside a run that has closed up" {
+  run = "jump=next load=1 next: load=2 load=3 move raise"
+  original = image.encode(assemble("{run} {run.replace("next", "later")} halt drop ret"))
+  expect map_of(shrink(original, drops_unreachable: true)) == """
+    0x0000 0x0007 via 0x0000
+    0x0003 dropped
+    0x0005 0x000a via 0x0000
+    0x0007 0x000c via 0x0000
+    0x0009 0x000e via 0x0000
+    0x000a 0x000f via 0x0000
+    0x000b 0x0007 via 0x0003
+    0x000e dropped
+    0x0010 0x000a via 0x0003
+    0x0012 0x000c via 0x0003
+    0x0014 0x000e via 0x0003
+    0x0015 0x000f via 0x0003
+    0x0016 0x0006
+    0x0017 dropped
+    0x0018 dropped
 
     """
 }
@@ -83,29 +107,41 @@ fn expect_true_on_a_path(
   }
 }
 
+fn expect_true_map(marked: Marked, drops_unreachable: Bool, edit rng: random.Rng) {
+  Marked { code, marks } = marked
+  original = image.encode(code)
+  shrunk = shrink(original, marks.to_addresses(code), drops_unreachable)
+  text = map_of(shrunk)
+  lines = text.lines()
+  expect lines.map(line => address_in(line, 0)) + [original.size] == image.addresses(code)
+
+  dropped = if drops_unreachable { model.without_unreachable(code, marks).dropped } else { [] }
+  for index, line in lines { expect line.ends_with(" dropped") == dropped.has(index) }
+
+  for number in 0..=marks.entries.size {
+    expect_true_on_a_path(original, shrunk, Set.of(lines), number, edit rng)
+  }
+
+  // A kept range moves as a whole, to where the report says.
+  for number, range in marks.kept {
+    (was, now) = (shrunk.moves.before.kept[number], shrunk.moves.after.kept[number])
+    expect now.end - now.start == was.end - was.start
+    for line in lines[range.start..range.end] {
+      expect address_in(line, 1) - now.start == address_in(line, 0) - was.start
+    }
+  }
+}
+
 test "the map is true on paths from every entry, and kept code gains no steps" (seed: u64) {
   var rng = random.new(seed)
   for unmarked in [tangled_code(edit rng), patchy_code(edit rng)] {
-    Marked { code, marks } = with_marks(unmarked, edit rng)
-    original = image.encode(code)
-    shrunk = shrink(original, marks.to_addresses(code))
-    text = map_of(shrunk)
-    lines = text.lines()
-    expect lines.map(line => address_in(line, 0)) + [original.size] == image.addresses(code)
-
-    for number in 0..=marks.entries.size {
-      expect_true_on_a_path(original, shrunk, Set.of(lines), number, edit rng)
-    }
-
-    // A kept range moves as a whole, to where the report says.
-    for number, range in marks.kept {
-      (was, now) = (shrunk.moves.before.kept[number], shrunk.moves.after.kept[number])
-      expect now.end - now.start == was.end - was.start
-      for line in lines[range.start..range.end] {
-        expect address_in(line, 1) - now.start == address_in(line, 0) - was.start
-      }
-    }
+    expect_true_map(with_marks(unmarked, edit rng), false, edit rng)
   }
+}
+
+test "so it is once what's unreachable has been dropped" (seed: u64) {
+  var rng = random.new(seed)
+  expect_true_map(littered_code(edit rng), true, edit rng)
 }
 
 fn address_in(line: Str, column: Int) -> Int {
