@@ -29,6 +29,7 @@ data ShrinkOptions {
   entries: List<Address>,  // the cutter may also start there
   kept: List<Range>,  // keep the timing of the code from START up to END, and of all that it calls
   map: cli.File?,  // write each instruction's old and new address there
+  drop_unreachable: Bool,  // drop the code that no entry reaches, unless it's kept
 }
 
 data SampleOptions {
@@ -45,7 +46,10 @@ data RunOptions {
 Options is cli.Cli { command as "COMMAND" }
 
 ShrinkOptions is cli.Cli {
-  entries as "--entry ADDRESS", kept as "--keep START-END", map as "--map FILE"
+  entries as "--entry ADDRESS",
+  kept as "--keep START-END",
+  map as "--map FILE",
+  drop_unreachable as "--drop-unreachable"
 }
 
 SampleOptions is cli.Cli {
@@ -74,14 +78,14 @@ fn perform(command: Command) -> u8 {
   match command {
     :shrink(file, output, options) => {
       marks = Marks { entries: options.entries.map(entry => entry.value), kept: options.kept }
-      shrink_file(file.path(), output.path(), options.map?.path(), marks)
+      shrink_file(file.path(), output.path(), options.map?.path(), marks, options.drop_unreachable)
     }
     :sample(output, options) => write_sample(output.path(), options)
     :run(file, inputs, options) => simulate_cutter(file.path(), inputs, options)
   }
 }
 
-fn shrink_file(file: Path, output: Path, map: Path?, marks: Marks) -> u8 {
+fn shrink_file(file: Path, output: Path, map: Path?, marks: Marks, drops_unreachable: Bool) -> u8 {
   // All that's ever written is the image that shrinking made of the file's bytes, to `output`, and
   // its map. So nothing is written for a malformed image, or for a result that failed its audit.
   claim never uses files except [files.read, io.save, save_by_writer, Writer.add, Writer.sync]
@@ -144,7 +148,7 @@ fn shrink_file(file: Path, output: Path, map: Path?, marks: Marks) -> u8 {
   }
 
   original = read_image(file)
-  shrunk = shrink.shrink(original, marks)
+  shrunk = shrink.shrink(original, marks, drops_unreachable)
   match map {
     none => io.save(output, shrunk.image)
     some(path) => save_with_map(output, shrunk.image, path, map_of(shrunk))

@@ -5,7 +5,7 @@ import server/scenarios {
   CommandResult, check_all_or_nothing, check_concurrent, main_host, read_file, read_file_bytes,
   run_command, write_file,
 }
-import ./helpers { assemble, patchy_code, tangled_code }
+import ./helpers { assemble, littered_code, patchy_code, tangled_code }
 import ./instructions { Instruction }
 import ./model
 
@@ -484,6 +484,160 @@ test "whatever fails, neither of them is half written" with scenarios {
   })
 }
 
+test "a routine is dropped if only dropped code calls it, and the map says so" with scenarios {
+  stdout = """
+    No safe repeat is worth a subroutine.
+
+    Original:      20 bytes
+    Shrunken:      10 bytes
+    Saved:         10 bytes (50%), with 0 subroutines
+    Dropped:       10 bytes of unreachable code
+    Return stack:  1 of 8 places at the deepest, and 1 before
+
+    The image fits the 8,192-byte ROM, with 8,182 bytes to spare.
+
+    """
+  with_tool(() => {
+    unused = "call=g lower ret g: push_byte=5 dup move ret"
+    write_code("in.bin", "call=f raise halt {unused} f: input dup move lower ret")
+    expect run_command("shrink in.bin out.bin --drop-unreachable --map out.map")
+      == CommandResult { stdout }
+    text = read_file("out.map") else panic("nothing was written")
+    expect text.lines().size == 15 and text.contains("\n0x000e dropped\n0x000f 0x0005\n")
+    expect run_command("run out.bin 7") == CommandResult { stdout: "move 7 7\nlower\nraise\n" }
+  })
+}
+
+test "a dropped jump no longer stops a run being outlined" with scenarios {
+  stdout = """
+    Subroutine  Takes  Leaves  Run bytes  Copies  Saved
+    0x0009          0       0          8       2      1
+
+    Original:      23 bytes
+    Shrunken:      18 bytes
+    Saved:         5 bytes (21%), with 1 subroutine
+    Dropped:       4 bytes of unreachable code
+    Return stack:  1 of 8 places at the deepest, and 0 before
+
+    The image fits the 8,192-byte ROM, with 8,174 bytes to spare.
+
+    """
+  expect_shrunk(
+    "{cut} input drop {cut.replace("20", "20 x:")} halt raise jump=x",
+    "call=c input drop call=c halt c: {cut} ret",
+    stdout,
+    "--drop-unreachable",
+  )
+}
+
+test "what an entry reaches stays, and its old address is the input's" with scenarios {
+  stdout = """
+    Subroutine  Takes  Leaves  Run bytes  Copies  Saved
+    0x000c          0       0          8       3      6
+
+    Original:      31 bytes
+    Shrunken:      21 bytes
+    Saved:         10 bytes (32%), with 1 subroutine
+    Dropped:       4 bytes of unreachable code
+    Return stack:  1 of 8 places at the deepest, and 0 before
+    Entry:         0x000c is now 0x0004
+
+    The image fits the 8,192-byte ROM, with 8,171 bytes to spare.
+
+    """
+  expect_shrunk(
+    "{cut} halt lower raise halt {cut} raise {cut} halt negate",
+    "call=c halt call=c raise call=c halt c: {cut} ret",
+    stdout,
+    "--drop-unreachable --entry 12",
+  )
+}
+
+test "a kept range stays, with no warning that nothing reaches it" with scenarios {
+  stdout = """
+    Subroutine  Takes  Leaves  Run bytes  Copies  Saved
+    0x0016          0       0          8       2      1
+
+    Original:      36 bytes
+    Shrunken:      31 bytes
+    Saved:         5 bytes (13%), with 1 subroutine
+    Dropped:       4 bytes of unreachable code
+    Return stack:  1 of 8 places at the deepest, and 0 before
+    Kept:          0x0015-0x0022 is now 0x0009-0x0016
+
+    The image fits the 8,192-byte ROM, with 8,161 bytes to spare.
+
+    """
+  service = "k: {cut} input jump_if_zero=k halt"
+  expect_shrunk(
+    "{cut} input drop {cut} halt raise halt {service} lower halt",
+    "call=c input drop call=c halt {service} c: {cut} ret",
+    stdout,
+    "--drop-unreachable --keep 21-34",
+  )
+}
+
+test "what follows a call that never returns is dropped" with scenarios {
+  stdout = """
+    No safe repeat is worth a subroutine.
+
+    Original:      7 bytes
+    Shrunken:      6 bytes
+    Saved:         1 byte (14%), with 0 subroutines
+    Dropped:       1 byte of unreachable code
+    Return stack:  1 of 8 places at the deepest, and 1 before
+
+    The image fits the 8,192-byte ROM, with 8,186 bytes to spare.
+
+    """
+  expect_shrunk(
+    "lower call=f lower f: raise halt",
+    "lower call=f f: raise halt",
+    stdout,
+    "--drop-unreachable",
+  )
+}
+
+test "every branch goes both ways, and the report has its line even for 0 bytes" with scenarios {
+  stdout = """
+    No safe repeat is worth a subroutine.
+
+    Original:      9 bytes
+    Shrunken:      9 bytes
+    Saved:         0 bytes (0%), with 0 subroutines
+    Dropped:       0 bytes of unreachable code
+    Return stack:  0 of 8 places at the deepest, and 0 before
+
+    The image fits the 8,192-byte ROM, with 8,183 bytes to spare.
+
+    """
+  code = "push_byte=1 jump_if_zero=x lower halt x: raise halt"
+  expect_shrunk(code, code, stdout, "--drop-unreachable")
+}
+
+test "a kept call keeps its routine, though nothing reaches either" with scenarios {
+  with_tool(() => {
+    write_code("in.bin", "halt drop call=f halt drop f: lower raise ret drop")
+    result = run_command("shrink in.bin out.bin --drop-unreachable --keep 2-6")
+    expect result.stderr == "" and result.stdout.contains("Dropped:       3 bytes")
+    expect read_file_bytes("out.bin")
+      == image.encode(assemble("halt call=f halt f: lower raise ret"))
+    expect run_command("run out.bin --start 1") == CommandResult { stdout: "lower\nraise\n" }
+  })
+}
+
+test "the input is refused as ever, even for a fault in what would be dropped" with scenarios {
+  with_tool(() => {
+    write_file("in.bin", [u8(0x21), 0x22, 0x45, 0x7f])
+    expect_refusal("--drop-unreachable --map out.map", 3, "malformed bytecode: at 0x0003")
+    write_file("in.bin", [u8(0x45), 0x40, 0x02, 0x00])
+    expect_refusal("--drop-unreachable", 3, "malformed bytecode: at 0x0001")
+    write_code("in.bin", "jump=x load=1 x: drop halt")
+    expect_refusal("--drop-unreachable", 3, "malformed bytecode: at 0x0005")
+    expect_refusal("--drop-unreachable --keep 3-4", 2, "--keep: 0x0004")
+  })
+}
+
 fn model_depth(code: [Instruction]) -> Int {
   model.deepest_return_stack(model.reachable_states(code))
 }
@@ -491,10 +645,11 @@ fn model_depth(code: [Instruction]) -> Int {
 fn figure(word: Str) -> Int? { word.replace(",", "").to_int() }
 
 // Works out what the report should say from the two files, by the model.
-fn expect_true_report(original: [Instruction]) {
+fn expect_true_report(original: [Instruction], drops_unreachable: Bool = false) {
   big = image.encode(original)
   write_file("big", big)
-  stdout = run_command("shrink big small").stdout
+  options = if drops_unreachable { "--drop-unreachable" } else { "" }
+  stdout = run_command("shrink big small {options}").stdout
   small = read_file_bytes("small") else panic("nothing was written")
   code = image.decode(small)
   expect stdout.contains("Original:      {big.size.with_commas()} byte")
@@ -504,9 +659,18 @@ fn expect_true_report(original: [Instruction]) {
     "{model_depth(code)} of 8 places at the deepest, and {model_depth(original)} before"
   )
 
+  left = if drops_unreachable {
+    model.without_unreachable(original, Marks {}).code
+  } else {
+    original
+  }
+
+  dropped = big.size - image.encode(left).size
+  expect stdout.contains("Dropped:       {dropped.with_commas()} byte") == drops_unreachable
+
   // The subroutines lie end to end, at the end of the image.
   rows = stdout.lines().filter(line => line.starts_with("0x"))
-  expect rows.size == code.count(each => each.op is :ret) - original.count(each => each.op is :ret)
+  expect rows.size == code.count(each => each.op is :ret) - left.count(each => each.op is :ret)
   addresses = image.addresses(code)
   var end = code.size, total = 0
   for row in reverse rows {
@@ -524,7 +688,7 @@ fn expect_true_report(original: [Instruction]) {
     (end, total) = (entry, total + saving)
   }
 
-  expect total == big.size - small.size
+  expect dropped + total == big.size - small.size
 }
 
 test "the report's figures are true of the files" (seed: u64) with scenarios {
@@ -532,6 +696,7 @@ test "the report's figures are true of the files" (seed: u64) with scenarios {
     var rng = random.new(seed)
     expect_true_report(tangled_code(edit rng))
     expect_true_report(patchy_code(edit rng))
+    expect_true_report(littered_code(edit rng).code, drops_unreachable: true)
   })
 }
 

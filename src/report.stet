@@ -27,11 +27,16 @@ pub fn report(original_size: Size, shrunk: Shrunk) -> Text {
     table_of(shrunk.added)
   }
 
+  dropped = match shrunk.dropped_size() {
+    none => ""
+    some(bytes) => "\nDropped:       {in_bytes(bytes)} of unreachable code"
+  }
+
   """
     {rounds}
     Original:      {in_bytes(original_size)}
     Shrunken:      {in_bytes(size)}
-    Saved:         {in_bytes(saved)} ({100 * saved / original_size}%), with {subroutines}
+    Saved:         {in_bytes(saved)} ({100 * saved / original_size}%), with {subroutines}{dropped}
     Return stack:  {depth}, and {shrunk.return_depth_before} before
     {lines_for(shrunk.moves)}
     {verdict(size)}
