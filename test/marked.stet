@@ -1,6 +1,6 @@
 // Awkward images have to shrink in time with hundreds of entries and kept ranges, and a map, at the
 // spec's size and the largest. At the spec's, they have to give the plain way's bytes and
-// addresses.
+// addresses. So it is once they have unreachable code in them, and that's dropped.
 import cores
 import exec { any_argument }
 import io
@@ -14,7 +14,8 @@ import ../src/stacks
 import ./sections { firmware, random_sections }
 import ./shapes { Shape }
 
-type Case { name: Text, is_large: Bool, code: List<Instruction>, marks: Marks }
+// `litter` is how many bytes of unreachable code the input gains.
+type Case { name: Text, is_large: Bool, code: List<Instruction>, marks: Marks, litter: Size = 0 }
 
 type Outcome { case: Case, shrunk: List<u8>, report: Text }
 
@@ -31,6 +32,15 @@ fn main() {
   for _ in 0..20 {
     sections = random_sections(edit rng)
     cases.push(marked("{sections}", firmware(sections, 12_288), edit rng))
+  }
+
+  // At the largest size, the search's slowest shapes are above. The maze has the most to repair.
+  for (shape, size) in Shape.all.map(each => (each, 12_288)) + [(Shape.maze, 65_535)] {
+    var bytes = shape.image(size - 1000, seed: 1)
+
+    // Nothing reaches the maze's last halt, and only the litter may be dropped.
+    if shape is :maze { _ = bytes.pop() }
+    cases.push(Case { ..marked("littered {shape.name}-{size}", bytes, edit rng), litter: 1000 })
   }
 
   // The timed runs go first, so that the plain way doesn't slow them.
@@ -57,22 +67,47 @@ fn marked(name: Str, original: [u8], edit rng: random.Rng) -> Case {
   Case { name, is_large: original.size > 16_384, code, marks }
 }
 
+// Shares the litter out among the places after a return or a halt that isn't kept.
+fn littered(case: Case) -> (List<Instruction>, Marks) {
+  gaps = List.filled_by(case.code.size, index => index).filter(index => {
+    case.code[index].op is :ret | :halt
+      and not case.marks.kept.any(range => range.start <= index < range.end)
+  })
+
+  var code = List<Instruction>(), places = List<Int>()
+  for index, instruction in case.code {
+    places.push(code.size)
+    code.push(instruction)
+    if gaps.has(index) {
+      code.grow_by(case.litter / gaps.size, Instruction { op: :lower })
+    }
+  }
+
+  for edit each in code {
+    if each.op.has_target() { each.operand = u16(places[each.operand]) }
+  }
+
+  (code, case.marks.moved(index => places[index]))
+}
+
 fn shrink_in_time(case: Case) -> Outcome {
-  original = image.encode(case.code)
-  io.save("big.bin", original, durable: false)
+  (code, marks) = littered(case)
+  io.save("big.bin", image.encode(code), durable: false)
   program = Env.get("PROGRAM") else panic("PROGRAM isn't set")
-  addresses = case.marks.to_addresses(case.code)
+  addresses = marks.to_addresses(code)
   entries = addresses.entries.map(entry => "{entry}")
   kept = addresses.kept.map(range => "{range}")
+  command: Command = if case.litter > 0 {
+    "{program} shrink big.bin small.bin --map map --drop-unreachable --entry={any_argument(entries)} --keep={any_argument(kept)}"
+  } else {
+    "{program} shrink big.bin small.bin --map map --entry={any_argument(entries)} --keep={any_argument(kept)}"
+  }
 
   // The limits leave room for a slow, busy machine.
   timeout = if case.is_large { 10s } else { 2s }
-  result = exec.run(
-    "{program} shrink big.bin small.bin --map map --entry={any_argument(entries)} --keep={any_argument(kept)}",
-    timeout: timeout,
-  )
+  result = exec.run(command, timeout: timeout)
   check(case, result.status is :exited(0 | 1), "it ended with {result.status}")
-  check(case, io.read_text("map").lines().size == case.code.size, "the map's length is wrong")
+  check(case, io.read_text("map").lines().size == code.size, "the map's length is wrong")
   Outcome { case, shrunk: io.read("small.bin"), report: result.unchecked_output.utf8_lossy() }
 }
 
