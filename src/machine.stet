@@ -47,6 +47,21 @@ pub spec fn keeps_up(shrunk: Program, original: Program, run: Run) -> Bool {
 
 pub spec fn are_alike(a: State, b: State) -> Bool { a.status == b.status and a.work == b.work }
 
+// Whatever the input, the two have done just the same after any number of steps.
+pub spec fn goes_in_step(a: Program, b: Program) -> Bool {
+  every run: Run {
+    are_alike(state_after(a, run.inputs, run.steps), state_after(b, run.inputs, run.steps))
+  }
+}
+
+// Whatever the input, the cutter never runs an instruction that starts in the range.
+pub spec fn never_reaches(program: Program, range: Range) -> Bool {
+  every run: Run {
+    state = state_after(program, run.inputs, run.steps)
+    not (state.status is :running and range.has(state.address))
+  }
+}
+
 // The `length` steps of a run that come after its `first` steps.
 pub spec data Span { inputs: List<i16>, first: Int, length: Int }
 
@@ -265,4 +280,54 @@ pub proof fn is_never_ahead_or_far_behind(
 pub proof fn has_not_faulted(program: Program, run: Run) {
   require never_faults(program)
   claim state_after(program, run.inputs, run.steps).status is not :faulted
+}
+
+pub proof fn is_alike_after(a: Program, b: Program, run: Run) {
+  require goes_in_step(a, b)
+  claim are_alike(state_after(a, run.inputs, run.steps), state_after(b, run.inputs, run.steps))
+}
+
+// What acts like the trimmed image acts like its original too.
+pub proof fn acts_like_both(shrunk: Program, trimmed: Program, original: Program) {
+  require acts_like(shrunk, trimmed), goes_in_step(trimmed, original)
+  claim acts_like(shrunk, original)
+
+  prove every run: Run { keeps_up(shrunk, original, run) } by {
+    prove keeps_up(shrunk, trimmed, run)
+    prove every steps in run.steps / 17..=run.steps {
+      are_alike(state_after(trimmed, run.inputs, steps), state_after(original, run.inputs, steps))
+    } by {
+      is_alike_after(trimmed, original, Run { inputs: run.inputs, steps })
+    }
+  }
+}
+
+pub proof fn keeps_time_with_both(
+  shrunk: Program,
+  trimmed: Program,
+  original: Program,
+  range: Range,
+) {
+  require keeps_time(shrunk, trimmed, range), goes_in_step(trimmed, original)
+  claim keeps_time(shrunk, original, range)
+
+  prove every span: Span {
+    if stays_in_kept_code(shrunk, range, span) { is_in_step(shrunk, original, span) }
+  } by {
+    prove is_in_step(shrunk, trimmed, span)
+    prove every matched in span.first / 17..=span.first {
+      if is_in_step_from(shrunk, trimmed, span, matched) {
+        is_in_step_from(shrunk, original, span, matched)
+      }
+    } by {
+      prove every more in 0..=span.length {
+        are_alike(
+          state_after(shrunk, span.inputs, span.first + more),
+          state_after(original, span.inputs, matched + more),
+        )
+      } by {
+        is_alike_after(trimmed, original, Run { inputs: span.inputs, steps: matched + more })
+      }
+    }
+  }
 }

@@ -30,7 +30,7 @@ pub data Shrunk {
 pub fn Shrunk.dropped_size(self) -> Int? { @dropped?.sum(range => range.end - range.start) }
 
 // Started at any entry's new address, or at 0, it never faults, and acts as the original does from
-// the old one. In kept code, it does so step for step.
+// the old one. In kept code, it does so step for step. The original never runs what was dropped.
 pub spec fn Shrunk.stands_in_for(self, original: [u8]) -> Bool {
   Moves { before, after } = @moves
   after.entries.size == before.entries.size and every number in 0..=before.entries.size {
@@ -38,19 +38,62 @@ pub spec fn Shrunk.stands_in_for(self, original: [u8]) -> Bool {
     machine.never_faults(now)
       and machine.acts_like(now, was)
       and every range in after.kept { machine.keeps_time(now, was, range) }
+      and every range in (@dropped else []) { machine.never_reaches(was, range) }
   }
 }
 
 // `marks` has addresses in the original.
 pub fn shrink(original: [u8], marks: Marks = Marks {}, drops_unreachable: Bool = false) -> Shrunk
     fails Malformed | Misplaced {
+  // An image that could fault on any input, from any entry, is refused.
+  claim if succeeds {
+    every number in 0..=marks.entries.size { machine.never_faults(marks.started(original, number)) }
+  }
+
+  // The rest hold because dropping is proved, and what the rounds then do is checked on every call.
+  claim if succeeds {
+    result.moves.before == marks and result.stands_in_for(original)
+  }
+
+  claim if succeeds and not drops_unreachable {
+    result.dropped is none
+      and audit.is_faithful(original, result.image, result.first_added, result.moves)
+  }
+
+  claim if succeeds and drops_unreachable {
+    trimmed = trim(original, marks)
+    moves = Moves { ..result.moves, before: trimmed.marks }
+    result.dropped == trimmed.dropped
+      and audit.is_faithful(trimmed.image, result.image, result.first_added, moves)
+  }
+
+  claim if succeeds { result.image.size <= original.size }
+  claim if succeeds {
+    original.size - result.image.size
+      == (result.dropped_size() else 0) + result.added.sum(each => each.round.saving)
+  }
+
   if not drops_unreachable { return shrink_whole(original, marks) }
 
   trimmed = trim(original, marks)
   shrunk = shrink_whole(trimmed.image, trimmed.marks) catch _ { panic("dropping broke the code") }
+  prove every number in 0..=marks.entries.size {
+    (was, now) = (marks.started(original, number), shrunk.moves.after.started(shrunk.image, number))
+    machine.acts_like(now, was)
+      and every range in shrunk.moves.after.kept { machine.keeps_time(now, was, range) }
+  } by {
+    (was, now) = (marks.started(original, number), shrunk.moves.after.started(shrunk.image, number))
+    between = trimmed.marks.started(trimmed.image, number)
+    machine.acts_like_both(now, between, was)
+    prove every range in shrunk.moves.after.kept { machine.keeps_time(now, was, range) } by {
+      machine.keeps_time_with_both(now, between, was, range)
+    }
+  }
+
   Shrunk { ..shrunk, moves: Moves { ..shrunk.moves, before: marks }, dropped: trimmed.dropped }
 }
 
+// Drops nothing.
 fn shrink_whole(original: [u8], marks: Marks) -> Shrunk fails Malformed | Misplaced {
   // An image that could fault on any input, from any entry, is refused.
   claim if succeeds {
@@ -59,7 +102,7 @@ fn shrink_whole(original: [u8], marks: Marks) -> Shrunk fails Malformed | Mispla
 
   // The rest hold because the answer is checked on every call.
   claim if succeeds {
-    result.moves.before == marks and result.stands_in_for(original)
+    result.moves.before == marks and result.dropped is none and result.stands_in_for(original)
   }
 
   claim if succeeds {

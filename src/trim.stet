@@ -1,9 +1,13 @@
 // Drops the instructions that the cutter never reaches.
-import ./image
-import ./instructions { Instruction }
+import ./image { address_of, index_at, is_image_of }
+import ./instructions { Instruction, has_targets_inside }
+import ./machine { Program, Run, State, state_after, step }
 import ./malformed { Malformed }
 import ./marks { Marks, Misplaced, Range, which_are_kept }
+import ./pasting
 import ./stacks { Stacks }
+
+part proofs/trim
 
 pub data Trimmed {
   image: List<u8>,
@@ -11,30 +15,151 @@ pub data Trimmed {
   dropped: List<Range>,  // the original's addresses of each dropped instruction, in order
 }
 
+// Some code, which of its instructions stay, and the code that those make up.
+spec data Trimming { code: List<Instruction>, stays: List<Bool>, smaller: List<Instruction> }
+
+// The smaller code has just those that stay, in order, and each has the target that it had.
+spec fn Trimming.is_closed_up(self) -> Bool {
+  has_every_target(@code, @stays)
+    and @smaller.size == place_of(@stays, @code.size)
+    and has_copies(@code, @stays, @smaller, @code.size)
+}
+
+spec fn Trimming.accounts_for(self, original: [u8], trimmed: Trimmed) -> Bool {
+  is_image_of(original, @code)
+    and is_image_of(trimmed.image, @smaller)
+    and @is_closed_up()
+    and are_dropped(@code, @stays, trimmed.dropped, @code.size)
+}
+
+spec fn has_every_target(code: [Instruction], stays: [Bool]) -> Bool {
+  stays.size == code.size and every index, instruction in code {
+    if stays[index] and instruction.op.has_target() { stays.get(instruction.operand) == true }
+  }
+}
+
+spec fn has_copies(code: [Instruction], stays: [Bool], smaller: [Instruction], end: Int) -> Bool {
+  every index in 0..end {
+    if stays.get(index) == true {
+      code.get(index) is some(was)
+        and smaller.get(place_of(stays, index)) is some(now)
+        and now.op == was.op
+        and now.operand
+          == if was.op.has_target() { place_of(stays, was.operand) } else { was.operand }
+    }
+  }
+}
+
+// How many instructions stay before this one.
+spec fn place_of(stays: [Bool], index: Int) -> Int {
+  claim 0 <= result <= max(index, 0)
+
+  if index <= 0 {
+    0
+  } else {
+    place_of(stays, index - 1) + Int(stays.get(index - 1) == true)
+  }
+}
+
+// The ranges are those of the instructions that don't stay.
+spec fn are_dropped(code: [Instruction], stays: [Bool], ranges: [Range], end: Int) -> Bool {
+  (every range in ranges {
+    any index in 0..end {
+      stays.get(index) == false and is_range_of(code, index, range)
+    }
+  })
+    and every index in 0..end {
+      if stays.get(index) == false {
+        any range in ranges { is_range_of(code, index, range) }
+      }
+    }
+}
+
+spec fn is_range_of(code: [Instruction], index: Int, range: Range) -> Bool {
+  range.start == address_of(code, index) and range.end == address_of(code, index + 1)
+}
+
 // `marks` has addresses in the original, which is checked as a whole.
 pub fn trim(original: [u8], marks: Marks) -> Trimmed fails Malformed | Misplaced {
+  // From every entry, the two images go step for step, and the original runs nothing that's
+  // dropped.
+  claim if succeeds {
+    result.marks.entries.size == marks.entries.size and every number in 0..=marks.entries.size {
+      was = marks.started(original, number)
+      machine.never_faults(was)
+        and machine.goes_in_step(result.marks.started(result.image, number), was)
+        and every range in result.dropped { machine.never_reaches(was, range) }
+    }
+  }
+
+  // Nor is anything dropped from a kept range.
+  claim if succeeds {
+    every range in result.dropped {
+      every kept in marks.kept { not kept.has(range.start) }
+    }
+  }
+
+  // All that isn't listed stays, and every jump and call, reachable or not, lands where it did.
+  claim if succeeds {
+    any trimming: Trimming { trimming.accounts_for(original, result) }
+  }
+
+  claim if succeeds {
+    result.image.size == original.size - result.dropped.sum(range => range.end - range.start)
+      and result.image.size <= original.size
+  }
+
   code = image.decode(original)
   indexes = marks.to_indexes(code)
   depths = stacks.analyze(code, indexes.entries)
   stays = which_stay(code, depths, indexes.kept)
   places = new_indexes(stays)
   smaller = close_up(code, stays, places)
-  Trimmed {
+  spec trimming = Trimming { code, stays, smaller }
+  trimmed = Trimmed {
     image: image.encode(smaller),
     marks: indexes.moved(index => places[index]).to_addresses(smaller),
     dropped: dropped_ranges(code, stays),
   }
+
+  prove trimming.accounts_for(original, trimmed)
+  proof loses_bytes(trimming, code.size)
+  prove trimmed.marks.entries.size == marks.entries.size
+  prove every number in 0..=marks.entries.size {
+    was = marks.started(original, number)
+    machine.never_faults(was)
+      and machine.goes_in_step(trimmed.marks.started(trimmed.image, number), was)
+      and every range in trimmed.dropped { machine.never_reaches(was, range) }
+  } by {
+    (was, entry) = (marks.started(original, number), indexes.start(number))
+    pair = Pair { trimming, original, trimmed: trimmed.image, depths }
+    prove was == pair.before(entry)
+    prove trimmed.marks.started(trimmed.image, number) == pair.after(entry)
+    stacks.rules_out_faults(was, code, depths, entry)
+    keeps_steps(pair, entry)
+    drops_nothing_reached(pair, entry, trimmed.dropped)
+  }
+
+  trimmed
 }
 
 // An instruction stays if it's reachable or kept. Kept code that's unreachable may jump to others,
 // or call them. That has to land where it did, so they stay too, with all that they lead to.
 fn which_stay(code: [Instruction], depths: Stacks, ranges: [Range]) -> List<Bool> {
+  proved require has_targets_inside(code)
+  claim has_every_target(code, result)
+  claim every index, does_stay in result {
+    if depths.is_reached(index) or (any range in ranges { range.has(index) }) { does_stay }
+  }
+
   var is_followed = List.filled_by(code.size, index => depths.stashed(index) is not none)
   is_kept = which_are_kept(code, depths, ranges)
   var stays = List.filled_by(code.size, index => is_followed[index] or is_kept[index])
 
   var pending = List<Int>()
   for index, instruction in code {
+    invariant has_targets_or_awaits(code, stays, pending, index)
+
     if stays[index] and instruction.op.has_target() and not stays[instruction.operand] {
       pending.push(instruction.operand)
     }
@@ -42,6 +167,11 @@ fn which_stay(code: [Instruction], depths: Stacks, ranges: [Range]) -> List<Bool
 
   // Nothing has checked this code's paths, so one may run off the end.
   while pending.pop() is some(index) {
+    invariant has_targets_or_awaits(code, stays, pending, code.size)
+    invariant every at in 0..code.size {
+      if is_followed[at] or is_kept[at] or depths.is_reached(at) { stays[at] }
+    }
+
     if index == code.size or is_followed[index] { continue }
     (is_followed[index], stays[index]) = (true, true)
     Instruction { op, operand } = code[index]
@@ -54,14 +184,21 @@ fn which_stay(code: [Instruction], depths: Stacks, ranges: [Range]) -> List<Bool
 
 // Returns how many instructions stay before each, and then how many stay in all.
 fn new_indexes(stays: [Bool]) -> List<Int> {
+  claim are_places(stays, result)
+
   var places: List<Int> = [0]
   for index, does_stay in stays { places.push(places[index] + Int(does_stay)) }
   places
 }
 
 fn close_up(code: [Instruction], stays: [Bool], places: [Int]) -> List<Instruction> {
+  proved require has_every_target(code, stays) and are_places(stays, places)
+  claim Trimming { code, stays, smaller: result }.is_closed_up()
+
   var smaller = List<Instruction>()
   for index, instruction in code {
+    invariant smaller.size == place_of(stays, index) and has_copies(code, stays, smaller, index)
+
     if not stays[index] { continue }
     Instruction { op, operand } = instruction
     smaller.push(Instruction {
@@ -74,9 +211,15 @@ fn close_up(code: [Instruction], stays: [Bool], places: [Int]) -> List<Instructi
 }
 
 fn dropped_ranges(code: [Instruction], stays: [Bool]) -> List<Range> {
+  claim are_dropped(code, stays, result, stays.size)
+  claim result.sum(range => range.end - range.start) == bytes_dropped(code, stays, stays.size)
+
   addresses = image.addresses(code)
   var dropped = List<Range>()
   for index, does_stay in stays {
+    invariant are_dropped(code, stays, dropped, index)
+    invariant dropped.sum(range => range.end - range.start) == bytes_dropped(code, stays, index)
+
     if not does_stay {
       dropped.push(Range { start: addresses[index], end: addresses[index + 1] })
     }

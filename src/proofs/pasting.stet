@@ -259,7 +259,7 @@ proof fn follows_copied(pair: Pair, inputs: [i16], state: State) {
 
 // Apart from a call or a return, an op doesn't mind where it is, or what's below its routine's own
 // numbers on the return stack.
-proof fn executes_alike(
+pub proof fn executes_alike(
   a: State,
   b: State,
   below: ([u16], [u16]),
