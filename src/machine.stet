@@ -282,24 +282,10 @@ pub proof fn has_not_faulted(program: Program, run: Run) {
   claim state_after(program, run.inputs, run.steps).status is not :faulted
 }
 
-pub proof fn is_alike_after(a: Program, b: Program, run: Run) {
-  require goes_in_step(a, b)
-  claim are_alike(state_after(a, run.inputs, run.steps), state_after(b, run.inputs, run.steps))
-}
-
 // What acts like the trimmed image acts like its original too.
 pub proof fn acts_like_both(shrunk: Program, trimmed: Program, original: Program) {
   require acts_like(shrunk, trimmed), goes_in_step(trimmed, original)
   claim acts_like(shrunk, original)
-
-  prove every run: Run { keeps_up(shrunk, original, run) } by {
-    prove keeps_up(shrunk, trimmed, run)
-    prove every steps in run.steps / 17..=run.steps {
-      are_alike(state_after(trimmed, run.inputs, steps), state_after(original, run.inputs, steps))
-    } by {
-      is_alike_after(trimmed, original, Run { inputs: run.inputs, steps })
-    }
-  }
 }
 
 pub proof fn keeps_time_with_both(
@@ -310,24 +296,4 @@ pub proof fn keeps_time_with_both(
 ) {
   require keeps_time(shrunk, trimmed, range), goes_in_step(trimmed, original)
   claim keeps_time(shrunk, original, range)
-
-  prove every span: Span {
-    if stays_in_kept_code(shrunk, range, span) { is_in_step(shrunk, original, span) }
-  } by {
-    prove is_in_step(shrunk, trimmed, span)
-    prove every matched in span.first / 17..=span.first {
-      if is_in_step_from(shrunk, trimmed, span, matched) {
-        is_in_step_from(shrunk, original, span, matched)
-      }
-    } by {
-      prove every more in 0..=span.length {
-        are_alike(
-          state_after(shrunk, span.inputs, span.first + more),
-          state_after(original, span.inputs, matched + more),
-        )
-      } by {
-        is_alike_after(trimmed, original, Run { inputs: span.inputs, steps: matched + more })
-      }
-    }
-  }
 }

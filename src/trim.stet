@@ -197,6 +197,7 @@ fn close_up(code: [Instruction], stays: [Bool], places: [Int]) -> List<Instructi
 
   var smaller = List<Instruction>()
   for index, instruction in code {
+    // Each instruction that stays is pushed at its place.
     invariant smaller.size == place_of(stays, index) and has_copies(code, stays, smaller, index)
 
     if not stays[index] { continue }

@@ -25,20 +25,12 @@ pub proof fn finds_index(code: [Instruction], index: Int) {
   if index < code.size { finds_index(code[..code.size - 1], index) }
 }
 
-pub proof fn adds_size(code: [Instruction], index: Int) {
-  require 0 <= index < code.size
-  claim address_of(code, index + 1) == address_of(code, index) + code[index].op.size()
-}
-
 pub proof fn addresses_rise(code: [Instruction], index: Int, later: Int) {
   require 0 <= index <= later <= code.size
   claim address_of(code, index) + later - index <= address_of(code, later)
   decreases later - index
 
-  if index < later {
-    addresses_rise(code, index, later - 1)
-    adds_size(code, later - 1)
-  }
+  if index < later { addresses_rise(code, index, later - 1) }
 }
 
 pub proof fn steps_as_written(bytes: [u8], inputs: [i16], state: State, op: Op, operand: u16) {

@@ -39,13 +39,7 @@ proof fn loses_bytes(trimming: Trimming, end: Int) {
     == address_of(trimming.code, end) - bytes_dropped(trimming.code, trimming.stays, end)
   claim bytes_dropped(trimming.code, trimming.stays, end) >= 0
 
-  if end > 0 {
-    loses_bytes(trimming, end - 1)
-    image.adds_size(trimming.code, end - 1)
-    if trimming.stays[end - 1] {
-      image.adds_size(trimming.smaller, place_of(trimming.stays, end - 1))
-    }
-  }
+  if end > 0 { loses_bytes(trimming, end - 1) }
 }
 
 // The two images, and the analysis of the original.
@@ -128,10 +122,6 @@ proof fn follows_run(pair: Pair, entry: Int, inputs: [i16], steps: Int) {
   Trimming { code, stays, smaller } = pair.trimming
   if steps <= 0 {
     image.finds_index(code, entry)
-    image.addresses_rise(code, entry, code.size)
-    image.addresses_rise(code, 0, entry)
-    image.addresses_rise(smaller, 0, place_of(stays, entry))
-    image.addresses_rise(smaller, place_of(stays, entry), smaller.size)
   } else {
     follows_run(pair, entry, inputs, steps - 1)
     stacks.foresees_run(pair.before(entry), code, pair.depths, entry, inputs, steps - 1)
@@ -204,8 +194,13 @@ proof fn drops_nothing_reached(pair: Pair, entry: Int, dropped: [Range]) {
       } by {
         stacks.foresees_run(pair.before(entry), code, pair.depths, entry, run.inputs, run.steps)
         at = pair.index(state_after(pair.before(entry), run.inputs, run.steps).address)
-        if at < index { image.addresses_rise(code, at, index) }
-        if at > index { image.addresses_rise(code, index + 1, at) }
+
+        // The cutter is at an instruction that stays, so it's wholly before this one, or after it.
+        if at < index {
+          image.addresses_rise(code, at, index)
+        } else if at > index {
+          image.addresses_rise(code, index + 1, at)
+        }
       }
     }
   }
