@@ -52,7 +52,20 @@ A line of the map has the old address, and that of the instruction that now does
 
 Each file is replaced whole or not at all, and the map goes first. If either can't be written, both are left as they were. But a new map can end up beside the old image if the program is killed between the two, if the disk fails just then, or if the output is a device that refuses the write.
 
-With 900 entries or ranges, the slowest images that were tried take about 0.2 s at 12 KB.
+With 900 entries or ranges, the slowest images that were tried take about 0.2 s at 12 KB, and about 4 s at the largest size.
+
+## Dropping unreachable code
+    tmp/shrinker shrink in.bin out.bin --drop-unreachable
+
+The whole input is checked first, as it is without the option. Then every instruction that no entry reaches is dropped, unless `--keep` keeps it, and the rest is shrunk as if it had been the input. Every branch is taken to go both ways. So give an `--entry` for each place where the cutter may start, or the code there will be dropped.
+
+There's one exception. If kept code jumps to, or calls, an instruction that would be dropped, that instruction stays, with all that it leads to, since every jump has to land where it did. What a range merely runs on into at its end doesn't stay.
+
+The report gains a line after "Saved", which includes these bytes:
+
+    Dropped:       10 bytes of unreachable code
+
+"Original", and the old addresses in the options, the report and the map, are still the input's. A dropped instruction's line in the map is like `0x000e dropped`. Dropping takes about 10 ms at the largest size.
 
 ## The cutter
 It has a data stack of 32 numbers, a return stack of 8, and 256 cells of memory that start at zero. Numbers are signed, and wrap at 16 bits. An image is just its instructions, and starts at address 0, or at another entry. An instruction is an opcode and then its operand, low byte first. A target is a two-byte address.
@@ -78,6 +91,8 @@ A run's copies are taken from the lowest address up: each safe one that doesn't 
 3. If those are the same size too, the winner is the one whose first replaced copy has the lowest address. That's its address in the image as it stands in that round, with the subroutines made so far at its end. A copy that's left in place because it isn't safe doesn't count.
 
 ## How it shrinks
+With `--drop-unreachable`, src/trim.stet makes the smaller image, and all of this is done to that.
+
 First, just once:
 1. Follow both stacks along every path from every entry (src/stacks.stet).
 2. Lay the code out in slots that outlining never moves (src/tape.stet), and pin what's kept (src/marks.stet).
@@ -94,19 +109,27 @@ src/plain has the plain way, which works everything out afresh in each round. On
 ## How sure it is
 The claims are about the cutter that src/machine.stet describes, and take the opcode table in src/instructions.stet as given. The longer proofs are in src/proofs.
 
-**Checked on every run, before anything is written** (src/audit.stet): the new bytes are decoded afresh, no path from any entry may overflow or misuse either stack, and pasting the new subroutines back over their calls has to give exactly the original bytes, with every target. Each entry's new address, and both ends of each kept range, have to paste back to the old ones, and kept code can't hold or lead to an added call. The image also can't be larger than it was, and has to have lost just the bytes that the report's rows add up to. A failure would be a bug, and stops the program with exit code 101.
+**Checked on every run, before anything is written** (src/audit.stet): the new bytes are decoded afresh, no path from any entry may overflow or misuse either stack, and pasting the new subroutines back over their calls has to give exactly the original bytes, with every target. Each entry's new address, and both ends of each kept range, have to paste back to the old ones, and kept code can't hold or lead to an added call. The image also can't be larger than it was, and has to have lost just the bytes that the report's rows add up to. A failure would be a bug, and stops the program with exit code 101. With `--drop-unreachable`, the original in this check is the smaller image that dropping left.
 
-**Proved, of any image that passes that check:**
+**Proved, of dropping** (src/trim.stet):
+- No instruction is dropped that the cutter can reach from 0 or from an entry, on any input. Nor is any in a kept range.
+- The rest stay in order, and each jump and call among them lands on the instruction that it did, even if it's unreachable.
+- From every entry, the smaller image goes step for step with the input.
+- It's smaller by just the bytes that were dropped. So, given the check above, those and the table's savings add up to the difference between the two files.
+
+That all the rest is dropped, and where a kept range's ends move to in the smaller image, are only tested.
+
+**Proved, of any image that passes that check,** with or without dropping:
 - Started at 0 or at any entry's new address, for every input, it moves the blade as the original does from the old one, and ends the same way. It takes at most 17 steps for each of the original's.
 - From those starts, it never overflows or underflows either stack, and never runs into bytes that aren't an instruction.
 - For as long as the cutter stays within a kept range's new addresses, or in calls that were made from there, it goes step for step with the original.
-- It pastes back to the original, so every jump and call lands on the start of the instruction that it was meant for.
+- It pastes back to the original, less what was dropped, so every jump and call lands on the start of the instruction that it was meant for.
 
 That the search's result always passes is only tested.
 
 **Proved, of the command:**
 - `shrink` saves nothing but the checked image of the bytes that it read, to the output file, and the map that's made from it, to the map's file. The report is made from that image, its checked addresses and the size that was read. What the map says is only tested.
-- Its result is 0 only if it saved an image of at most 8,192 bytes, and a size counts as fitting exactly when it's that small. The report's wording, and `main` passing the result on as the exit code, are only tested.
+- Unless it meets an error, its result is 0 if it saved an image of at most 8,192 bytes, and only then, with or without a map. A size counts as fitting exactly when it's that small. The report's wording, and `main` passing the result on as the exit code, are only tested.
 - `shrink` refuses bytes that aren't whole instructions with their targets on instructions, and any image that some input could make fault in one of the ways above. That it refuses the other things that NOTES.md calls malformed, such as two routines that share code, and that it accepts every good image, are only tested.
 - Without `--force`, `sample` writes only by a save that can't replace anything, or else after it has seen that the name is taken, and not by a file or a link to one. So the one file that it could replace is one that another program puts behind such a name, as behind a link that led nowhere, in the moment after that look. Its message and exit code are only tested.
 - The simulated cutter does what src/machine.stet says, for as long as nothing faults. No bytes can crash it, or the decoder.
@@ -123,11 +146,12 @@ These proofs don't join up into one. Nothing is proved about the index of repeat
 - In every round, the run that's chosen is the exact winner, with just the right copies, by a slow model that shares none of the search. That's on generated code, with and without entries and kept ranges, and the 12 KB sample, and on every 25th round of the largest sample.
 - The result is exactly that of the plain way, ties included. That's on generated code and the samples, and on eleven awkward shapes at 12 KB and at the largest size (test/awkward.stet), and at 12 KB with hundreds of entries and ranges (test/marked.stet).
 - No more is kept than the ranges and what they call, by a model that follows every path.
-- The map has each original instruction in order, and says where the shrunken image is at each step, on random paths from every entry of generated code.
+- Dropping leaves just what that model does, and the rounds are then the plain way's on what's left. That's on generated code with unreachable pieces all through it. The awkward shapes are tried with unreachable code too, at 12 KB (test/marked.stet).
+- The map has each original instruction in order, says which were dropped, and says where the shrunken image is at each step, on random paths from every entry of generated code.
 - The options are read and refused as above, a map is refused by any name of the input or the output (test/map_names.sh), and a failure leaves the two files as above.
 - The stack analysis refuses just what a model that follows every path does, and finds the same depths.
 - The audit gives the plain audit's verdicts, when bits or whole instructions are changed, in small code and large.
-- The report's figures, including each row's Takes and Leaves, match what a model works out from the two files.
+- The report's figures, including each row's Takes and Leaves, and the dropped bytes, match what a model works out from the two files.
 - The opcodes are those above, `run` refuses malformed bytecode, and the output is never half an image.
 - `sample` leaves a file alone that was there, or that takes a free name while it runs, and treats what isn't a file as it does with `--force`.
-- The speed: on those shapes, with and without entries and ranges, and on 300 mixes of branches and repeats at 12 KB (test/speed.stet). slow/largest.stet, which is run by hand, times the slowest at the largest size.
+- The speed: on those shapes, with and without entries, ranges and dropping, and on 300 mixes of branches and repeats at 12 KB (test/speed.stet). slow/largest.stet, which is run by hand, times the slowest at the largest size.
