@@ -107,40 +107,44 @@ Then each round does this, until no run saves a byte (src/search.stet):
 src/plain has the plain way, which works everything out afresh in each round. Only the tests use it.
 
 ## How sure it is
-The claims are about the cutter that src/machine.stet describes, and take the opcode table in src/instructions.stet as given. The longer proofs are in src/proofs.
+The proofs are about the cutter that src/machine.stet describes, and take the opcode table in src/instructions.stet as given. The longer ones are in src/proofs. They all share two limits:
+- They cover a cutter that starts at 0 or at an `--entry`. They promise nothing if it starts anywhere else, even in a kept range.
+- They begin once the command line has been read. That `--entry`, `--keep` and `--drop-unreachable` are passed on as you gave them is only tested.
 
-**Checked on every run, before anything is written** (src/audit.stet): the new bytes are decoded afresh, no path from any entry may overflow or misuse either stack, and pasting the new subroutines back over their calls has to give exactly the original bytes, with every target. Each entry's new address, and both ends of each kept range, have to paste back to the old ones, and kept code can't hold or lead to an added call. The image also can't be larger than it was, and has to have lost just the bytes that the report's rows add up to. A failure would be a bug, and stops the program with exit code 101. With `--drop-unreachable`, the original in this check is the smaller image that dropping left.
+**Checked on every run, before anything is written** (src/audit.stet and src/shrink.stet):
+- The new bytes decode, and no path from any entry can overflow or misuse either stack.
+- Pasting the new subroutines back over their calls gives exactly the original bytes.
+- Each entry's new address, and both ends of each kept range, paste back to the old ones.
+- There's no added call in a kept range, or in a routine that a reachable call there leads to.
+- The image hasn't grown, and has lost just the bytes that the report's rows add up to.
 
-**Proved, of dropping** (src/trim.stet):
-- No instruction is dropped that the cutter can reach from 0 or from an entry, on any input. Nor is any in a kept range.
-- The rest stay in order, and each jump and call among them lands on the instruction that it did, even if it's unreachable.
-- From every entry, the smaller image goes step for step with the input.
-- It's smaller by just the bytes that were dropped. So, given the check above, those and the table's savings add up to the difference between the two files.
-
-That all the rest is dropped, and where a kept range's ends move to in the smaller image, are only tested.
+With `--drop-unreachable`, the original in this check is the smaller image that dropping left. A failure would be a bug, and stops the program with exit code 101. That good firmware never fails the check is only tested.
 
 **Proved, of any image that passes that check,** with or without dropping:
-- Started at 0 or at any entry's new address, for every input, it moves the blade as the original does from the old one, and ends the same way. It takes at most 17 steps for each of the original's.
-- From those starts, it never overflows or underflows either stack, and never runs into bytes that aren't an instruction.
-- For as long as the cutter stays within a kept range's new addresses, or in calls that were made from there, it goes step for step with the original.
-- It pastes back to the original, less what was dropped, so every jump and call lands on the start of the instruction that it was meant for.
+- Started at 0 or at an entry's new address, it moves the blade as the original does from the old one, and ends the same way, on any input. It takes at most 17 steps for each of the original's.
+- It never overflows or underflows either stack, and never runs into bytes that aren't an instruction.
+- Every jump and call lands on the start of the instruction that it was meant for.
+- While the cutter is within a kept range's new addresses, or in a call that was made from there, it goes step for step with the original. With dropping, that those are the right addresses for your range is only tested.
 
-That the search's result always passes is only tested.
+**Proved, of dropping** (src/trim.stet):
+- No instruction is dropped that the cutter can reach, on any input. Nor is any in a kept range. That the other unreachable code does get dropped is only tested.
+- What stays is in order, and each jump and call in it lands on the instruction that it did, even if it's unreachable.
+- What stays goes step for step with the input, from every entry.
+- The image loses just the bytes that were dropped. So, given the check above, those and the table's savings add up to the difference between the two files.
 
 **Proved, of the command:**
-- `shrink` saves nothing but the checked image of the bytes that it read, to the output file, and the map that's made from it, to the map's file. The report is made from that image, its checked addresses and the size that was read. What the map says is only tested.
-- Unless it meets an error, its result is 0 if it saved an image of at most 8,192 bytes, and only then, with or without a map. A size counts as fitting exactly when it's that small. The report's wording, and `main` passing the result on as the exit code, are only tested.
-- `shrink` refuses bytes that aren't whole instructions with their targets on instructions, and any image that some input could make fault in one of the ways above. That it refuses the other things that NOTES.md calls malformed, such as two routines that share code, and that it accepts every good image, are only tested.
-- Without `--force`, `sample` writes only by a save that can't replace anything, or else after it has seen that the name is taken, and not by a file or a link to one. So the one file that it could replace is one that another program puts behind such a name, as behind a link that led nowhere, in the moment after that look. Its message and exit code are only tested.
-- The simulated cutter does what src/machine.stet says, for as long as nothing faults. No bytes can crash it, or the decoder.
+- All that `shrink` can save is the checked image of its input, to the output file, and that image's map, to the map's file. That the map does get saved, and what it says, are only tested. So is the refusal to write over the input.
+- The report is made from the size that was read and the image that was saved. What it says is only tested, including the new addresses of entries and kept ranges.
+- Unless it meets an error, `shrink` gives 0 exactly when it has saved an image of at most 8,192 bytes, with or without a map. The other codes, and `main` passing the result on as the exit code, are only tested.
+- `shrink` refuses bytes that aren't whole instructions, a target that isn't the start of one, and code that some input could make overflow or underflow a stack, or run off the end. That it refuses the other things that NOTES.md calls malformed, such as two routines that share code, and that it accepts every good image, are only tested.
+- Without `--force`, `sample` doesn't replace a file, or one that a link leads to. There's one exception: if the name is taken by something else, such as a link that leads nowhere, and another program puts a file there just after `sample` has looked, that file is replaced. Its message and exit code are only tested.
+- The simulated cutter does what src/machine.stet says, up to any overflow, underflow or bad instruction. No bytes can crash it, or the decoder.
 
-**Proved, of parts of the search:**
-- Laying decoded code out, pinning an instruction and reading the code back keep every instruction and its target (src/tape.stet).
-- Outlining a run leaves every other instruction with its target, moves the run's own jumps with it, and saves just the bytes that were expected. That supposes that the copies are of one size and worth a call, and that the run is entered only at the top, and has nothing pinned and no jump out of it. That the search keeps to this is only tested.
-- The chosen copies don't overlap, and src/safety.stet allows each. Of the copies that the index found, one is left out only if it isn't allowed, or overlaps one that was taken.
-- Replacing one group's leads loses no other's, and nor does looking for the winner. A lead wins only if it has been examined, its group isn't stale, and no other lead's bound or best run beats it, by saving, then by bytes, then by first copy. The search stops only if no lead is left that could save a byte (src/leads.stet).
-
-These proofs don't join up into one. Nothing is proved about the index of repeats, the bounds, the examining of a lead or the rules in src/safety.stet, or that the search never panics. So that each round picks the best run is only tested.
+**Proved, of parts of the search.** These don't join up into one proof. So it's only tested that each round picks the best run, that the rounds go on until no run saves a byte, and that the search never crashes.
+- Laying the code out for the search, marking an instruction as not to be moved, and reading the code back keep every instruction and its target (src/tape.stet).
+- Outlining a run keeps every target right, and saves just the bytes that were expected. That supposes that its copies are of one size and worth a call, that it's entered only at the top, and that it has no jump out and nothing that mustn't move.
+- The chosen copies don't overlap, and the rules in src/safety.stet allow each. A copy that was found is left out only if they don't allow it, or if it overlaps one that was taken. Finding the copies, and those rules themselves, are only tested.
+- The queue of candidate runs loses none. It names a winner only if no other candidate is rated higher, by saving, then by bytes, then by first copy. It says that there's none only if no candidate is rated as saving a byte (src/leads.stet). Finding and rating the candidates are only tested.
 
 **Only tested:**
 - In every round, the run that's chosen is the exact winner, with just the right copies, by a slow model that shares none of the search. That's on generated code, with and without entries and kept ranges, and the 12 KB sample, and on every 25th round of the largest sample.
