@@ -626,6 +626,54 @@ test "a kept call keeps its routine, though nothing reaches either" with scenari
   })
 }
 
+test "what a kept range runs on into stays" with scenarios {
+  stdout = """
+    No safe repeat is worth a subroutine.
+
+    Original:      13 bytes
+    Shrunken:      13 bytes
+    Saved:         0 bytes (0%), with 0 subroutines
+    Dropped:       0 bytes of unreachable code
+    Return stack:  0 of 8 places at the deepest, and 0 before
+    Entry:         0x0008 is now 0x0008
+    Kept:          0x0001-0x0006 is now 0x0001-0x0006
+
+    The image fits the 8,192-byte ROM, with 8,179 bytes to spare.
+
+    """
+  with_tool(() => {
+    write_code("in.bin", "halt lower push_byte=5 dup move raise halt push_byte=99 dup move halt")
+    expect run_command("shrink in.bin out.bin --keep 1-6 --entry 8 --drop-unreachable")
+      == CommandResult { stdout }
+    expect run_command("run out.bin --start 1")
+      == CommandResult { stdout: "lower\nmove 5 5\nraise\n" }
+  })
+}
+
+test "a kept call runs on, unless an entry reaches it and it can't return" with scenarios {
+  stdout = """
+    No safe repeat is worth a subroutine.
+
+    Original:      21 bytes
+    Shrunken:      17 bytes
+    Saved:         4 bytes (19%), with 0 subroutines
+    Dropped:       4 bytes of unreachable code
+    Return stack:  1 of 8 places at the deepest, and 1 before
+    Kept:          0x0000-0x0004 is now 0x0000-0x0004
+    Kept:          0x0006-0x0009 is now 0x0005-0x0008
+    Kept:          0x000e-0x0011 is now 0x000c-0x000f
+
+    The image fits the 8,192-byte ROM, with 8,175 bytes to spare.
+
+    """
+  expect_shrunk(
+    "lower call=f raise f: halt call=g raise jump=f negate jump=f dup g: lower ret drop",
+    "lower call=f f: halt call=g raise jump=f jump=f g: lower ret",
+    stdout,
+    "--keep 0-4 --keep 6-9 --keep 14-17 --drop-unreachable",
+  )
+}
+
 test "the input is refused as ever, even for a fault in what would be dropped" with scenarios {
   with_tool(() => {
     write_file("in.bin", [u8(0x21), 0x22, 0x45, 0x7f])
