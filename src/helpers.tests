@@ -263,7 +263,20 @@ pub fn littered_code(edit rng: random.Rng) -> Marked {
     code = code[..at] + piece + code[at..]
   }
 
-  with_marks(code, edit rng)
+  var marked = with_marks(code, edit rng)
+  if rng.chance(0.5) { marked.keep_some_litter(edit rng) }
+  marked
+}
+
+// Adds ranges that start in unreachable code, often at a call.
+fn Marked.keep_some_litter(edit self, edit rng: random.Rng) {
+  depths = stacks.analyze(@code, @marks.entries) catch e { panic("the code is malformed: {e}") }
+  litter = List.filled_by(@code.size, at => at).filter(at => depths.stashed(at) is none)
+  calls = litter.filter(at => @code[at].op is :call)
+  for _ in 0..rng.between(1, 3) {
+    start = rng.choice(if rng.chance(0.5) { calls } else { litter }) else continue
+    @marks.kept.push(Range { start, end: min(start + rng.between(1, 3), @code.size) })
+  }
 }
 
 // Gives one instruction a new way out, which may well make the code malformed.

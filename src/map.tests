@@ -1,6 +1,6 @@
 import random
 import ./helpers { Marked, assemble, littered_code, patchy_code, tangled_code, with_marks }
-import ./marks { Marks }
+import ./marks { Marks, Moves }
 import ./model
 import ./shrink { shrink }
 
@@ -54,15 +54,20 @@ fn Walk.new(bytes: [u8], start: Int) -> Walk {
 
 fn Walk.now(self) -> Instruction { @code[@index] }
 
-fn Walk.step(edit self, takes_branch: Bool) {
+// Returns false if the path ends. Unless it began at an entry, it may return from there, or run off
+// the end.
+fn Walk.step(edit self, takes_branch: Bool) -> Bool {
   Instruction { op, operand } = @now()
   if op is :call { @calls.push(@index) }
   @index = match op {
     :jump | :call => Int(operand)
     :jump_if_zero | :count_down if takes_branch => Int(operand)
-    :ret => 1 + (@calls.pop() else panic("the code is well formed"))
+    :ret => 1 + (@calls.pop() else return false)
+    :halt => return false
     else => @index + 1
   }
+
+  @index < @code.size
 }
 
 fn Walk.hex(self, index: Int) -> Text { "0x{@addresses[index].hex(4)}" }
@@ -79,18 +84,17 @@ fn expect_true_on_a_path(
   original: [u8],
   shrunk: Shrunk,
   lines: Set<Str>,
-  number: Int,
+  starts: (Int, Int),
   edit rng: random.Rng,
 ) {
-  var big = Walk(original, ([0] + shrunk.moves.before.entries)[number])
-  var small = Walk(shrunk.image, ([0] + shrunk.moves.after.entries)[number])
-  var was_kept = false
+  var big = Walk(original, starts.0), small = Walk(shrunk.image, starts.1), was_kept = false
+  is_from_entry = ([0] + shrunk.moves.before.entries).has(starts.0)
   for _ in 0..300 {
     is_kept = big.is_in_kept_code(shrunk.moves.before)
     while (small.now().op is :call and small.now().operand >= shrunk.first_added)
         or (small.now().op is :ret and small.index >= shrunk.first_added) {
-      expect not (was_kept and is_kept)
-      small.step(false)
+      expect not (is_from_entry and was_kept and is_kept)
+      expect small.step(false)
     }
 
     // One of the original's routines has just one copy, whichever subroutine calls it.
@@ -98,11 +102,10 @@ fn expect_true_on_a_path(
     via = small.calls[(own_call else -1) + 1..]
     line = "{big.hex(big.index)} {small.hex(small.index)} via {via.map(call => small.hex(call)).join(" ")}"
     expect lines.has(line.trim_suffix(" via ")) and small.now().op == big.now().op
-    if big.now().op is :halt { return }
 
     takes_branch = rng.chance(0.5)
-    big.step(takes_branch)
-    small.step(takes_branch)
+    if not big.step(takes_branch) { return }
+    expect small.step(takes_branch)
     was_kept = is_kept
   }
 }
@@ -118,21 +121,30 @@ fn expect_true_map(marked: Marked, drops_unreachable: Bool, edit rng: random.Rng
   dropped = if drops_unreachable { model.without_unreachable(code, marks).dropped } else { [] }
   for index, line in lines { expect line.ends_with(" dropped") == dropped.has(index) }
 
-  for number in 0..=marks.entries.size {
-    expect_true_on_a_path(original, shrunk, Set.of(lines), number, edit rng)
-  }
+  Moves { before, after } = shrunk.moves
+  var starts: List<(Int, Int)> = [(0, 0)]
+  for number, entry in before.entries { starts.push((entry, after.entries[number])) }
 
   // A kept range moves as a whole, to where the report says.
   for number, range in marks.kept {
-    (was, now) = (shrunk.moves.before.kept[number], shrunk.moves.after.kept[number])
+    (was, now) = (before.kept[number], after.kept[number])
     expect now.end - now.start == was.end - was.start
     for line in lines[range.start..range.end] {
       expect address_in(line, 1) - now.start == address_in(line, 0) - was.start
     }
+
+    for line in [lines[range.start], lines[rng.between(range.start, range.end - 1)]] {
+      starts.push((address_in(line, 0), address_in(line, 1)))
+    }
+  }
+
+  line_set = Set.of(lines)
+  for pair in starts {
+    expect_true_on_a_path(original, shrunk, line_set, pair, edit rng)
   }
 }
 
-test "the map is true on paths from every entry, and kept code gains no steps" (seed: u64) {
+test "the map is true on paths from entries and kept code, and that gains no steps" (seed: u64) {
   var rng = random.new(seed)
   for unmarked in [tangled_code(edit rng), patchy_code(edit rng)] {
     expect_true_map(with_marks(unmarked, edit rng), false, edit rng)

@@ -134,31 +134,38 @@ pub fn facts_of(code: [Instruction], marks: Marks) -> Facts {
   Facts { states, entries: marks.entries, kept }
 }
 
+// `starts`, and all that they can lead to by a jump, a call or running on. A call that an entry
+// reaches runs on only if it can return, and every other call is taken to return.
+fn all_led_to(code: [Instruction], states: States, starts: [Int]) -> Set<Int> {
+  var found = Set.of(starts), known = 0
+  var never_return = Set.of(states.map(((index, _)) => index).filter(at => code[at].op is :call))
+  for (index, stack) in states {
+    if code[index].op is :ret and stack.last() is some(:return_to(after_call)) {
+      _ = never_return.swap_remove(after_call - 1)
+    }
+  }
+
+  while found.size > known {
+    newest = copy found.keys()[known..]
+    known = found.size
+    for index in newest {
+      Instruction { op, operand } = code[index]
+      if op.has_target() { found.add(operand) }
+      if op is :jump | :ret | :halt or never_return.has(index) { continue }
+      if index + 1 < code.size { found.add(index + 1) }
+    }
+  }
+
+  found
+}
+
 // What's left of some code and its marks, and the old indexes of the rest.
 pub data Remains { code: List<Instruction>, marks: Marks, dropped: List<Int> }
 
 pub fn without_unreachable(code: [Instruction], marks: Marks) -> Remains {
   Facts { states, kept, .. } = facts_of(code, marks)
   reached = Set.of(states.map(((index, _)) => index))
-
-  // No kept jump or call may lose its target, or anything that the target leads to.
-  var spared = Set<Int>()
-  for index in kept {
-    Instruction { op, operand } = code[index]
-    if op.has_target() and not kept.has(operand) { spared.add(operand) }
-  }
-
-  var known = 0
-  while spared.size > known {
-    known = spared.size
-    for index in spared.keys().filter(each => not reached.has(each)) {
-      Instruction { op, operand } = code[index]
-      if op.has_target() { spared.add(operand) }
-      if op is not :jump | :ret | :halt and index + 1 < code.size { spared.add(index + 1) }
-    }
-  }
-
-  stays = reached.union(kept).union(spared)
+  stays = reached.union(all_led_to(code, states, kept.keys()))
   left = stays.keys().sorted()
   Remains {
     code: left.map(index => {

@@ -1,4 +1,5 @@
 // Drops the instructions that the cutter never reaches.
+import ./flow
 import ./image { address_of, index_at, is_image_of }
 import ./instructions { Instruction, has_targets_inside }
 import ./machine { Program, Run, State, state_after, step }
@@ -30,6 +31,13 @@ spec fn Trimming.accounts_for(self, original: [u8], trimmed: Trimmed) -> Bool {
     and is_image_of(trimmed.image, @smaller)
     and @is_closed_up()
     and are_dropped(@code, @stays, trimmed.dropped, @code.size)
+}
+
+// All that can come after an instruction that stays, stays too.
+spec fn Trimming.cuts_no_path(self) -> Bool {
+  any depths: Stacks {
+    depths.describes(@code) and flow.is_closed(@code, depths, @stays)
+  }
 }
 
 spec fn has_every_target(code: [Instruction], stays: [Bool]) -> Bool {
@@ -99,9 +107,12 @@ pub fn trim(original: [u8], marks: Marks) -> Trimmed fails Malformed | Misplaced
     }
   }
 
-  // All that isn't listed stays, and every jump and call, reachable or not, lands where it did.
+  // All that isn't listed stays, and so does all that it can lead to. Every jump and call,
+  // reachable or not, lands where it did.
   claim if succeeds {
-    any trimming: Trimming { trimming.accounts_for(original, result) }
+    any trimming: Trimming {
+      trimming.accounts_for(original, result) and trimming.cuts_no_path()
+    }
   }
 
   claim if succeeds {
@@ -122,7 +133,7 @@ pub fn trim(original: [u8], marks: Marks) -> Trimmed fails Malformed | Misplaced
     dropped: dropped_ranges(code, stays),
   }
 
-  prove trimming.accounts_for(original, trimmed)
+  prove trimming.accounts_for(original, trimmed) and trimming.cuts_no_path()
   proof loses_bytes(trimming, code.size)
   prove trimmed.marks.entries.size == marks.entries.size
   prove every number in 0..=marks.entries.size {

@@ -96,6 +96,11 @@ pub spec fn Stacks.is_in(self, index: Int, number: Int) -> Bool {
   @is_reached(index) and @sites[index].routine == number
 }
 
+// Whether the routine that starts there can return.
+pub spec fn Stacks.has_return(self, entry: Int) -> Bool {
+  @sites.get(entry) is some(site) and @routines.get(site.routine)?.data_change is not none
+}
+
 spec fn Routine.extends(self, earlier: Routine) -> Bool {
   @entry == earlier.entry
     and @covers(-earlier.takes, earlier.data_peak, earlier.return_peak)
