@@ -1,7 +1,6 @@
 # Notes
 ## Open questions
-- What should `--drop-unreachable` do if kept code that no entry reaches jumps to, or calls, code that's neither reached nor kept? The ticket would drop the target, and rule 2 needs it. So the target stays, and so does all that it leads to, so that a routine isn't cut off after its first instruction. Keeping just the target would save more bytes.
-- Should it also spare the code that such a range runs on into at its end? No rule needs that, so it's dropped, as the ticket says. So a service routine still needs its `--entry` as well as its `--keep`.
+None.
 
 ## Rules that must always hold
 1. Started at any entry's new address, the shrunken firmware moves the blade exactly as the original does from the old one, for the same input, and never overflows a stack. Address 0 is always an entry.
@@ -15,7 +14,7 @@
 9. Kept code, with all that it calls, takes exactly as many steps as before.
 10. Every address in the report and the map is true of the saved image.
 11. A refusal writes nothing, and prints nothing on standard output. If the map can't be written, the output stays as it was.
-12. No instruction that the cutter can reach from an entry is dropped.
+12. No instruction that the cutter can reach from an entry is dropped, and nothing that kept code can lead to.
 13. The dropped bytes and the table's savings add up to the difference between the two files.
 14. A `shrink` that meets no error gives 0 exactly when it has saved an image that fits, with or without a map.
 
@@ -25,6 +24,8 @@
 - An image that doesn't fit is still written, with exit code 1.
 - Shrinking goes on after the image fits, until no run saves a byte.
 - `--keep` gives no warning of a range that no entry reaches, with or without `--drop-unreachable`.
+- Code can lead on by a jump, a call or running on. A call that an entry reaches runs on only if it can return, and every other call is taken to return.
+- What stays because kept code can lead to it isn't made reachable or kept by that.
 
 ## Other rules
 - Bytecode is malformed if it's empty, is over 65,535 bytes, or has an unknown opcode, a cut-off operand or a target that isn't the start of an instruction. That goes for unreachable code too, so an image can't hold data.
@@ -33,8 +34,8 @@
 - Every entry is a start of the main routine, with empty stacks. So it's malformed for one to lead to a return, to be called, to run into a called routine, or to be reached by another path with anything on either stack.
 - Code is reachable if any entry reaches it. Keeping it doesn't make it so.
 - Unreachable code that isn't dropped has its targets repaired, but it's never outlined. A run may call a routine that halts.
-- `--drop-unreachable` checks the whole input first. It then drops every instruction that no entry reaches, unless it's kept, or stays for a kept jump or call (see the first open question). The rest stay in order, and the rounds go as they would on that smaller image.
-- What follows a reachable call that never returns is unreachable, unless something else leads there. In code that stays for a kept jump or call, every call is taken to return.
+- `--drop-unreachable` checks the whole input first. It then drops every instruction that no entry reaches, unless it's kept, or kept code can lead to it. The rest stay in order, and the rounds go as they would on that smaller image.
+- What follows a reachable call that never returns is unreachable, unless something else leads there.
 - With that option, the report has a "Dropped" line, even for 0 bytes, and "Saved" includes those bytes. "Original", and every old address, are the input's. A dropped instruction's line in the map says `dropped`.
 - A run's copies are taken from the lowest address up: each safe one that doesn't overlap the last one taken. The others are left where they are, and don't count in a tie.
 - A tie goes by sizes and addresses in the image as it stands in that round, with the subroutines made so far at its end.

@@ -59,7 +59,7 @@ With 900 entries or ranges, the slowest images that were tried take about 0.2 s 
 
 The whole input is checked first, as it is without the option. Then every instruction that no entry reaches is dropped, unless `--keep` keeps it, and the rest is shrunk as if it had been the input. Every branch is taken to go both ways. So give an `--entry` for each place where the cutter may start, or the code there will be dropped.
 
-There's one exception. If kept code jumps to, or calls, an instruction that would be dropped, that instruction stays, with all that it leads to, since every jump has to land where it did. What a range merely runs on into at its end doesn't stay.
+All that kept code can lead to stays too, whether by a jump, a call or running on. A call that an entry reaches runs on only if it can return, and every other call is taken to return. Staying makes nothing reachable or kept.
 
 The report gains a line after "Saved", which includes these bytes:
 
@@ -127,7 +127,7 @@ With `--drop-unreachable`, the original in this check is the smaller image that 
 - While the cutter is within a kept range's new addresses, or in a call that was made from there, it goes step for step with the original. With dropping, that those are the right addresses for your range is only tested.
 
 **Proved, of dropping** (src/trim.stet):
-- No instruction is dropped that the cutter can reach, on any input. Nor is any in a kept range. That the other unreachable code does get dropped is only tested.
+- No instruction is dropped that the cutter can reach, on any input. Nor is any in a kept range, or any that such a range can lead to. That the other unreachable code does get dropped is only tested.
 - What stays is in order, and each jump and call in it lands on the instruction that it did, even if it's unreachable.
 - What stays goes step for step with the input, from every entry.
 - The image loses just the bytes that were dropped. So, given the check above, those and the table's savings add up to the difference between the two files.

@@ -2,19 +2,54 @@
 import ./instructions { Instruction }
 import ./stacks { Stacks }
 
-// All that a member can lead to, by a jump, a call or running on, is a member too.
-pub spec fn is_closed(code: [Instruction], depths: Stacks, members: [Bool]) -> Bool {
-  members.size == code.size and every index, instruction in code {
-    if members[index] {
-      (not instruction.op.has_target() or members.get(instruction.operand) == true)
-        and (not runs_on(code, depths, index) or members.get(index + 1) == true)
+// Returns the members, and all that they can lead to by a jump, a call or running on.
+pub fn with_all_led_to(
+  code: [Instruction],
+  depths: Stacks,
+  take members: List<Bool>,
+) -> List<Bool> {
+  require members.size == code.size
+  claim is_closed(code, depths, result)
+  claim every index, is_member in old members {
+    if is_member { result[index] }
+  }
+
+  var pending = List<Int>()
+  for index, is_member in members {
+    if is_member { pending.push(index) }
+  }
+
+  while pending.pop() is some(index) {
+    invariant members.size == code.size and every at in 0..code.size {
+      (if (old members)[at] { members[at] })
+        and if members[at] { pending.has(at) or has_all_after(code, depths, members, at) }
+    }
+
+    Instruction { op, operand } = code[index]
+    if op.has_target() and not replace(edit members[operand], true) { pending.push(operand) }
+    if runs_on(code, depths, index) and not replace(edit members[index + 1], true) {
+      pending.push(index + 1)
     }
   }
+
+  members
+}
+
+pub spec fn is_closed(code: [Instruction], depths: Stacks, members: [Bool]) -> Bool {
+  members.size == code.size and every index in 0..code.size {
+    if members[index] { has_all_after(code, depths, members, index) }
+  }
+}
+
+spec fn has_all_after(code: [Instruction], depths: Stacks, members: [Bool], index: Int) -> Bool {
+  Instruction { op, operand } = code.get(index) else return false
+  (not op.has_target() or members.get(operand) == true)
+    and (not may_run_on(code, depths, index) or members.get(index + 1) == true)
 }
 
 // A call that an entry reaches runs on only if it can return. Every other call is taken to return.
 // Nothing has checked unreachable code's paths, so one may run off the end, which leads nowhere.
-spec fn runs_on(code: [Instruction], depths: Stacks, index: Int) -> Bool {
+spec fn may_run_on(code: [Instruction], depths: Stacks, index: Int) -> Bool {
   Instruction { op, operand } = code.get(index) else return false
   op is not :jump | :ret | :halt
     and if depths.is_reached(index) {
@@ -22,4 +57,13 @@ spec fn runs_on(code: [Instruction], depths: Stacks, index: Int) -> Bool {
     } else {
       index + 1 < code.size
     }
+}
+
+fn runs_on(code: [Instruction], depths: Stacks, index: Int) -> Bool {
+  claim result == may_run_on(code, depths, index)
+
+  Instruction { op, operand } = code[index]
+  if op is :jump | :ret | :halt { return false }
+  if depths.stashed(index) is none { return index + 1 < code.size }
+  op is not :call or depths.effect(operand).leaves is not none
 }

@@ -1,7 +1,7 @@
-// Drops the instructions that the cutter never reaches.
+// Drops the instructions that neither an entry nor kept code can lead to.
 import ./flow
 import ./image { address_of, index_at, is_image_of }
-import ./instructions { Instruction, has_targets_inside }
+import ./instructions { Instruction }
 import ./machine { Program, Run, State, state_after, step }
 import ./malformed { Malformed }
 import ./marks { Marks, Misplaced, Range, which_are_kept }
@@ -154,43 +154,16 @@ pub fn trim(original: [u8], marks: Marks) -> Trimmed fails Malformed | Misplaced
   trimmed
 }
 
-// An instruction stays if it's reachable or kept. Kept code that's unreachable may jump to others,
-// or call them. That has to land where it did, so they stay too, with all that they lead to.
+// An instruction stays if it's reachable, or if kept code can lead to it.
 fn which_stay(code: [Instruction], depths: Stacks, ranges: [Range]) -> List<Bool> {
-  proved require has_targets_inside(code)
-  claim has_every_target(code, result)
+  claim flow.is_closed(code, depths, result)
   claim every index, does_stay in result {
     if depths.is_reached(index) or (any range in ranges { range.has(index) }) { does_stay }
   }
 
-  var is_followed = List.filled_by(code.size, index => depths.stashed(index) is not none)
   is_kept = which_are_kept(code, depths, ranges)
-  var stays = List.filled_by(code.size, index => is_followed[index] or is_kept[index])
-
-  var pending = List<Int>()
-  for index, instruction in code {
-    invariant has_targets_or_awaits(code, stays, pending, index)
-
-    if stays[index] and instruction.op.has_target() and not stays[instruction.operand] {
-      pending.push(instruction.operand)
-    }
-  }
-
-  // Nothing has checked this code's paths, so one may run off the end.
-  while pending.pop() is some(index) {
-    invariant has_targets_or_awaits(code, stays, pending, code.size)
-    invariant every at in 0..code.size {
-      if is_followed[at] or is_kept[at] or depths.is_reached(at) { stays[at] }
-    }
-
-    if index == code.size or is_followed[index] { continue }
-    (is_followed[index], stays[index]) = (true, true)
-    Instruction { op, operand } = code[index]
-    if op.has_target() { pending.push(operand) }
-    if op is not :jump | :ret | :halt { pending.push(index + 1) }
-  }
-
-  stays
+  starts = List.filled_by(code.size, index => depths.stashed(index) is not none or is_kept[index])
+  flow.with_all_led_to(code, depths, starts)
 }
 
 // Returns how many instructions stay before each, and then how many stay in all.

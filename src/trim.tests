@@ -14,13 +14,16 @@ test staying_in {
   "k: push_byte=1 jump_if_zero=x halt x: halt"      => "####"
   "k: call=f lower f: halt"                         => "#.#"
   "k: jump=x call=f x: halt f: ret"                 => "#.#."
-  "halt lower k: raise halt"                        => "#.#."
+  "halt lower k: raise halt"                        => "#.##"
   "x: halt k: jump=x lower"                         => "##."
   "halt k: jump=x lower x: raise halt lower"        => "##.##."
-  "halt g: ret ret f: call=g ret ret k: call=f ret" => "##.##.#."
+  "halt g: ret ret f: call=g ret ret k: call=f ret" => "##.##.##"
   "halt f: lower k: call=f ret ret"                 => "####."
   "halt k: jump=x ret x: jump_if_zero=x lower"      => "##.##"
   "halt k: jump=k lower"                            => "##."
+  "f: halt k: call=f lower halt raise"              => "####."
+  "x: call=f lower f: halt k: jump=x"               => "#.##"
+  "halt drop k: lower raise"                        => "#.##"
 }
 
 test "targets and marks move with their instructions, and a range may end at a dropped one" {

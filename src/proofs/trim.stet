@@ -3,18 +3,6 @@
 // same, except that its address and its return addresses have moved.
 part of trim
 
-spec fn has_targets_or_awaits(
-  code: [Instruction],
-  stays: [Bool],
-  pending: [Int],
-  end: Int,
-) -> Bool {
-  stays.size == code.size and end <= code.size and every index in 0..end {
-    Instruction { op, operand } = code[index]
-    if stays[index] and op.has_target() { stays.get(operand) == true or pending.has(operand) }
-  }
-}
-
 spec fn are_places(stays: [Bool], places: [Int]) -> Bool {
   places.size == stays.size + 1 and every index, place in places { place == place_of(stays, index) }
 }
