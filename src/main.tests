@@ -455,6 +455,17 @@ test "if the map can't be written, the output stays as it was" with scenarios {
   })
 }
 
+test "a folder is refused as the output, and the map stays as it was" with scenarios {
+  with_tool(() => {
+    write_code("in.bin", "raise halt")
+    write_code("build/fw.map", "lower raise halt")
+    output = each("build", "build/", "build/.", ".", "./")
+    expect run_command("shrink in.bin {output} --map build/fw.map")
+      == CommandResult { exit_code: 2, stderr: "shrinker: \"{output}\": it's a folder\n" }
+    expect run_command("run build/fw.map") == CommandResult { stdout: "lower\nraise\n" }
+  })
+}
+
 test "if the disk fills up, the map and the output are both old or both new" with scenarios {
   with_tool(() => {
     write_code("in.bin", "lower raise halt")
