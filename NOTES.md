@@ -13,7 +13,7 @@ None.
 8. Without `--force`, `sample` never changes a file that was already there.
 9. Kept code, with all that it calls, takes exactly as many steps as before.
 10. Every address in the report and the map is true of the saved image.
-11. A refusal writes nothing, and prints nothing on standard output. If the map can't be written, the output stays as it was.
+11. A refusal writes nothing, and prints nothing on standard output. If the map can't be written, the output stays as it was, and if the output is refused, the map stays as it was.
 12. No instruction that the cutter can reach from an entry is dropped, and nothing that kept code can lead to.
 13. The dropped bytes and the table's savings add up to the difference between the two files.
 14. A `shrink` that meets no error gives 0 exactly when it has saved an image that fits, with or without a map.
@@ -41,7 +41,8 @@ None.
 - A tie goes by sizes and addresses in the image as it stands in that round, with the subroutines made so far at its end.
 - The movements stay the same, but not their timing: each added call costs two more steps.
 - `shrink` refuses to write over its own input, and refuses a map that's the input or the output, even through a link that leads nowhere yet. Any other output or map is replaced without asking, whole or not at all.
-- If the output turns out to be unwritable, the map is left as it was too.
+- If the output turns out to be unwritable, the map is left as it was too, unless the output is a device.
+- An output or a map that's an existing folder is refused as one, however it's written. Like any other failure to save, that comes after the input's own faults.
 - An address has no sign, spaces or separators, and `0X` isn't `0x`. Leading zeros don't make it octal. A number of 2^63 or more counts as badly written.
 - The first fault is the one that's reported, in this order: how the options are written, which files they name, bytes that don't decode, addresses that aren't an instruction's start, and paths through the code.
 - If `sample`'s output is an existing file, even an empty one, or a link to one, it exits with 2, prints nothing on standard output, and names the file and `--force` in its message. A folder, a pipe, a device or a link that leads nowhere isn't such a file, so `--force` makes no difference to those.

@@ -7,7 +7,7 @@ Moves repeated runs of stack bytecode into shared subroutines, so that a fabric 
     tmp/shrinker shrink tmp/big.bin tmp/small.bin     # writes the image, and prints the report
     tmp/shrinker run tmp/small.bin 100 1 6 0          # at size 100%, cuts pieces 1 and 6
 
-`sample` refuses to replace an existing file, or the file that a link leads to, unless it's given `--force`. `shrink` replaces its output without asking.
+`sample` refuses to replace an existing file, or the file that a link leads to, unless it's given `--force`. `shrink` replaces its output without asking, but refuses a folder, however that's written.
 
 The report has a row for each new subroutine: its address, what it takes from the data stack and leaves there, and the size, copies and saving of its run. It ends like this:
 
@@ -152,7 +152,7 @@ With `--drop-unreachable`, the original in this check is the smaller image that 
 - No more is kept than the ranges and what they call, by a model that follows every path.
 - Dropping leaves just what that model does, and the rounds are then the plain way's on what's left. That's on generated code with unreachable pieces all through it. The awkward shapes are tried with unreachable code too, at 12 KB (test/marked.stet).
 - The map has each original instruction in order, says which were dropped, and says where the shrunken image is at each step, on random paths from every entry of generated code.
-- The options are read and refused as above, a map is refused by any name of the input or the output (test/map_names.sh), and a failure leaves the two files as above.
+- The options are read and refused as above, a map is refused by any name of the input or the output (test/map_names.sh), and a failure leaves the two files as above. A folder is refused by any name, and a refused name changes neither file (test/refused_outputs.sh).
 - The stack analysis refuses just what a model that follows every path does, and finds the same depths.
 - The audit gives the plain audit's verdicts, when bits or whole instructions are changed, in small code and large.
 - The report's figures, including each row's Takes and Leaves, and the dropped bytes, match what a model works out from the two files.

@@ -149,6 +149,11 @@ fn shrink_file(file: Path, output: Path, map: Path?, marks: Marks, drops_unreach
 
   original = read_image(file)
   shrunk = shrink.shrink(original, marks, drops_unreachable)
+
+  // A save only says that it's a folder if that's written as a bare name, and not as `build/`.
+  if is_folder(output) { fail io.error(output, :is_folder) }
+  if map is some(path) and is_folder(path) { fail io.error(path, :is_folder) }
+
   match map {
     none => io.save(output, shrunk.image)
     some(path) => save_with_map(output, shrunk.image, path, map_of(shrunk))
@@ -164,6 +169,8 @@ spec fn has_saved(output: Path, bytes: [u8]) -> Bool {
     or (save_by_writer returned _ and any Writer.add(_, saved) returned _ { saved == bytes })
 }
 
+fn is_folder(path: Path) -> Bool { io.stat(path)?.kind == :folder }
+
 // The image is written out before the map is saved, and takes the output's name after. So if either
 // can't be written, both files stay as they were, and an old map still fits its image.
 fn save_with_map(output: Path, bytes: [u8], map: Path, text: Str) {
@@ -174,9 +181,9 @@ fn save_with_map(output: Path, bytes: [u8], map: Path, text: Str) {
     writer.sync()
     io.save(map, text)
   }) catch e {
-    if has_begun or e.reason is not :invalid or not io.exists(output) { fail e }
+    if has_begun or e.reason is not :invalid or io.stat(output) is none { fail e }
 
-    // A device can only be written directly.
+    // The name leads to something, and that's no folder. A device can only be written directly.
     io.save(map, text)
     io.save(output, bytes)
   }
@@ -185,8 +192,13 @@ fn save_with_map(output: Path, bytes: [u8], map: Path, text: Str) {
 // Whether two names are one file, or would be once it's saved. Only a file that exists can be
 // compared as such, and `is_within` doesn't follow a link that leads nowhere, though a save does.
 fn is_same_place(first: Path, second: Path) -> Bool {
-  (a, b) = (file_details.resolve_link(first), file_details.resolve_link(second))
+  (a, b) = (place_of(first), place_of(second))
   io.is_same_file(a, b) or (io.is_within(a, b) and io.is_within(b, a))
+}
+
+// A link that a save wouldn't follow is denied, but one to a folder is left to be refused as that.
+fn place_of(path: Path) -> Path {
+  if is_folder(path) { path } else { file_details.resolve_link(path) }
 }
 
 fn write_sample(output: Path, options: SampleOptions) -> u8 {

@@ -63,3 +63,7 @@ for stem in . .. "$PWD" folder file missing loop to-*; do
     try_names new "$name"
   done
 done
+
+# A save wouldn't follow this link.
+try_names /proc/self/cwd other
+try_names other /proc/self/cwd
