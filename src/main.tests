@@ -338,6 +338,46 @@ test "a copy stays if it has a kept instruction, or if a kept call leads to it" 
   )
 }
 
+test "a kept call keeps its routine's timing, though no entry reaches the call" with scenarios {
+  stdout = """
+    No safe repeat is worth a subroutine.
+
+    Original:      25 bytes
+    Shrunken:      25 bytes
+    Saved:         0 bytes (0%), with 0 subroutines
+    Return stack:  1 of 8 places at the deepest, and 1 before
+    Kept:          0x0004-0x0008 is now 0x0004-0x0008
+
+    The image fits the 8,192-byte ROM, with 8,167 bytes to spare.
+
+    """
+  code = "call=f halt call=f halt f: {cut} {cut} ret"
+  expect_shrunk(code, code, stdout, "--keep 4-8")
+}
+
+test "so it does for what an unreachable routine calls in turn" with scenarios {
+  stdout = """
+    Subroutine  Takes  Leaves  Run bytes  Copies  Saved
+    0x001b          0       0          8       2      1
+
+    Original:      37 bytes
+    Shrunken:      36 bytes
+    Saved:         1 byte (2%), with 1 subroutine
+    Return stack:  1 of 8 places at the deepest, and 1 before
+    Kept:          0x0014-0x0017 is now 0x000a-0x000d
+
+    The image fits the 8,192-byte ROM, with 8,156 bytes to spare.
+
+    """
+  rest = "halt call=g halt g: call=f ret f: {cut} ret"
+  expect_shrunk(
+    "{cut} call=f {cut} {rest}",
+    "call=c call=f call=c {rest} c: {cut} ret",
+    stdout,
+    "--keep 20-23",
+  )
+}
+
 const two_cuts = "{cut} push_word=300 store=9 {cut}"
 const with_service = "{two_cuts} input {cut} halt {two_cuts} raise halt"
 
