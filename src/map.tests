@@ -88,12 +88,11 @@ fn expect_true_on_a_path(
   edit rng: random.Rng,
 ) {
   var big = Walk(original, starts.0), small = Walk(shrunk.image, starts.1), was_kept = false
-  is_from_entry = ([0] + shrunk.moves.before.entries).has(starts.0)
   for _ in 0..300 {
     is_kept = big.is_in_kept_code(shrunk.moves.before)
     while (small.now().op is :call and small.now().operand >= shrunk.first_added)
         or (small.now().op is :ret and small.index >= shrunk.first_added) {
-      expect not (is_from_entry and was_kept and is_kept)
+      expect not (was_kept and is_kept)
       expect small.step(false)
     }
 
@@ -151,9 +150,10 @@ test "the map is true on paths from entries and kept code, and that gains no ste
   }
 }
 
-test "so it is once what's unreachable has been dropped" (seed: u64) {
+test "so it is with unreachable code, whether or not that's dropped" (seed: u64) {
   var rng = random.new(seed)
-  expect_true_map(littered_code(edit rng), true, edit rng)
+  marked = littered_code(edit rng)
+  for drops_unreachable in [false, true] { expect_true_map(marked, drops_unreachable, edit rng) }
 }
 
 fn address_in(line: Str, column: Int) -> Int {

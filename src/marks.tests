@@ -1,5 +1,5 @@
 import random
-import ./helpers { Marked, assemble, label_index, tangled_code, with_marks }
+import ./helpers { Marked, assemble, label_index, littered_code, tangled_code, with_marks }
 import ./model
 import ./stacks { analyze }
 
@@ -31,8 +31,10 @@ test kept_in {
 
 test "it keeps just what the model does" (seed: u64) {
   var rng = random.new(seed)
-  Marked { code, marks } = with_marks(tangled_code(edit rng), edit rng)
-  expected = model.facts_of(code, marks).kept
-  expect which_are_kept(code, analyze(code, marks.entries), marks.kept)
-    == List.filled_by(code.size, index => expected.has(index))
+  for marked in [with_marks(tangled_code(edit rng), edit rng), littered_code(edit rng)] {
+    Marked { code, marks } = marked
+    expected = model.facts_of(code, marks).kept
+    expect which_are_kept(code, analyze(code, marks.entries), marks.kept)
+      == List.filled_by(code.size, index => expected.has(index))
+  }
 }

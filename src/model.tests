@@ -119,24 +119,21 @@ pub fn takes_and_leaves(code: [Instruction], entry: Int) -> (Int, Int?) {
 // What decides whether a copy is safe, besides the code.
 pub data Facts { states: States, entries: List<Int>, kept: Set<Int> }
 
-pub fn facts_of(code: [Instruction], marks: Marks) -> Facts {
+// The instructions from `first_added` on, if any, are subroutines that earlier rounds added.
+pub fn facts_of(code: [Instruction], marks: Marks, first_added: Int? = none) -> Facts {
   states = reachable_states(code, marks.entries)
-  ranged = Set.of(marks.kept.flat_map(range => indexes(range.start, range.end)))
+  ranged = marks.kept.flat_map(range => indexes(range.start, range.end))
 
-  // An instruction is also kept if it can run while a call in one of the ranges waits for it.
-  var kept = copy ranged
-  for (index, stack) in states {
-    if stack.any(entry => entry is :return_to(after_call) and ranged.has(after_call - 1)) {
-      kept.add(index)
-    }
-  }
-
+  // All that a call in one of the ranges can lead to is kept too.
+  targets = ranged.filter(at => code[at].op is :call).map(at => Int(code[at].operand))
+  kept = Set.of(ranged).union(all_led_to(code, states, targets, first_added else code.size))
   Facts { states, entries: marks.entries, kept }
 }
 
 // `starts`, and all that they can lead to by a jump, a call or running on. A call that an entry
-// reaches runs on only if it can return, and every other call is taken to return.
-fn all_led_to(code: [Instruction], states: States, starts: [Int]) -> Set<Int> {
+// reaches runs on only if it can return, and every other call is taken to return. The original
+// stops at `end`.
+fn all_led_to(code: [Instruction], states: States, starts: [Int], end: Int) -> Set<Int> {
   var found = Set.of(starts), known = 0
   var never_return = Set.of(states.map(((index, _)) => index).filter(at => code[at].op is :call))
   for (index, stack) in states {
@@ -152,7 +149,7 @@ fn all_led_to(code: [Instruction], states: States, starts: [Int]) -> Set<Int> {
       Instruction { op, operand } = code[index]
       if op.has_target() { found.add(operand) }
       if op is :jump | :ret | :halt or never_return.has(index) { continue }
-      if index + 1 < code.size { found.add(index + 1) }
+      if index + 1 < end { found.add(index + 1) }
     }
   }
 
@@ -165,7 +162,7 @@ pub data Remains { code: List<Instruction>, marks: Marks, dropped: List<Int> }
 pub fn without_unreachable(code: [Instruction], marks: Marks) -> Remains {
   Facts { states, kept, .. } = facts_of(code, marks)
   reached = Set.of(states.map(((index, _)) => index))
-  stays = reached.union(all_led_to(code, states, kept.keys()))
+  stays = reached.union(all_led_to(code, states, kept.keys(), code.size))
   left = stays.keys().sorted()
   Remains {
     code: left.map(index => {

@@ -35,13 +35,14 @@ fn expect_plain_leads(code: [Instruction], edit rng: random.Rng, marks: Marks = 
   var search = Search(code, analyze(code, marks.entries), marks)
   loop {
     if rng.chance(0.3) { search.catch_up() }
-    (current, moved) = (search.code(), search.marks())
+    (current, moved, first_added) = (search.code(), search.marks(), search.first_added())
     depths = analyze(current, moved.entries)
-    expected = plain.best_of_each_repeat(current, depths, moved)
+    expected = plain.best_of_each_repeat(current, depths, moved, first_added)
     expect in_order(search.all_merits())
       == in_order(expected.map(each => merit_of(search.tape, in_slots(search.tape, each))))
     choice = search.best_run()
-    expect choice == plain.best_run(current, depths, moved).map(each => in_slots(search.tape, each))
+    best = plain.best_run(current, depths, moved, first_added)
+    expect choice == best.map(each => in_slots(search.tape, each))
     search.outline(choice else return)
   }
 }
@@ -85,14 +86,15 @@ test "a run at the end of the image can be outlined once a subroutine follows it
 fn expect_best_choices(original: [Instruction], stride: Int, marks: Marks = Marks {}) {
   var search = Search(original, analyze(original, marks.entries), marks), round = 0
   while search.best_run() is some(choice) {
-    if round % stride == 0 { expect_best_choice(search.tape, search.marks(), choice) }
+    if round % stride == 0 { expect_best_choice(search, choice) }
     search.outline(choice)
     round += 1
   }
 
-  code = search.code()
-  expect not model.can_beat(code, model.facts_of(code, search.marks()), model.no_gain)
+  expect not model.can_beat(search.code(), search.model_facts(), model.no_gain)
 }
+
+fn Search.model_facts(self) -> model.Facts { model.facts_of(@code(), @marks(), @first_added()) }
 
 fn as_run(tape: Tape, choice: Choice) -> model.Run {
   slots = used_slots(tape)
@@ -103,9 +105,8 @@ fn as_run(tape: Tape, choice: Choice) -> model.Run {
 }
 
 // No two runs have the same score, so one that none beats is the winner.
-fn expect_best_choice(tape: Tape, marks: Marks, choice: Choice) {
-  (code, run) = (tape.code(), as_run(tape, choice))
-  facts = model.facts_of(code, marks)
+fn expect_best_choice(search: Search, choice: Choice) {
+  (code, run, facts) = (search.code(), as_run(search.tape, choice), search.model_facts())
   expect run == model.run_at(code, facts, run.starts[0], run.length)
 
   score = model.score(code, run)

@@ -161,6 +161,12 @@ test "so does marked code, and its marks move the same way" (seed: u64) {
   }
 }
 
+test "so does marked code with unreachable pieces in it" (seed: u64) {
+  var rng = random.new(seed)
+  Marked { code, marks } = littered_code(edit rng)
+  expect_plain_result(code, marks)
+}
+
 test "so does the sample" {
   set_time_limit(120s)
   expect_plain_result(sample.firmware(each(1, 2), sample.default_styles))

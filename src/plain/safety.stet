@@ -28,8 +28,14 @@ type Facts {
 
 pub type Safety { facts: List<Facts>, latest_ends: List<u16>, earliest_starts: List<u16> }
 
-pub fn survey(code: [Instruction], stacks: Stacks, marks: Marks) -> Safety {
-  facts = gather_facts(code, stacks, marks)
+// The instructions from `first_added` on, if any, are subroutines that earlier rounds added.
+pub fn survey(
+  code: [Instruction],
+  stacks: Stacks,
+  marks: Marks,
+  first_added: Int? = none,
+) -> Safety {
+  facts = gather_facts(code, stacks, marks, first_added else code.size)
   Safety { latest_ends: latest_ends(facts), earliest_starts: earliest_starts(facts), facts }
 }
 
@@ -49,9 +55,14 @@ pub fn Safety.longest_from(self, start: Int) -> Int { @latest_ends[start] - star
 // If this is false, no run with the instruction in it is allowed.
 pub fn Safety.is_movable(self, index: Int) -> Bool { @facts[index].is_movable }
 
-fn gather_facts(code: [Instruction], stacks: Stacks, marks: Marks) -> List<Facts> {
+fn gather_facts(
+  code: [Instruction],
+  stacks: Stacks,
+  marks: Marks,
+  first_added: Int,
+) -> List<Facts> {
   depths = return_depths(code, stacks)
-  is_kept = kept_instructions(code, stacks, marks)
+  kept = kept_instructions(code[..first_added], stacks, marks)
   var facts = List.filled_by(code.size, index => {
     Instruction { op, operand } = code[index]
     stashed = stacks.stashed(index)
@@ -59,7 +70,7 @@ fn gather_facts(code: [Instruction], stacks: Stacks, marks: Marks) -> List<Facts
       is_movable: depths[index] is some(depth)
         and depth < return_stack_size
         and op is not :ret | :halt
-        and not is_kept[index],
+        and not kept.has(index),
       stashed,
       stashed_untouched: i8((stashed else 0) - op.takes_stashed),
       target: if op.is_jump() { operand } else { u16(index) },
@@ -83,23 +94,27 @@ fn gather_facts(code: [Instruction], stacks: Stacks, marks: Marks) -> List<Facts
   facts
 }
 
-fn kept_instructions(code: [Instruction], stacks: Stacks, marks: Marks) -> List<Bool> {
-  var is_kept = List.filled(code.size, false), pending = List<Int>(), callees = Set<u16>()
+// `code` leaves out the added subroutines, which kept code never calls, or runs on into.
+fn kept_instructions(code: [Instruction], stacks: Stacks, marks: Marks) -> Set<Int> {
+  var ranged = Set<Int>(), called = Set<Int>(), pending = List<Int>()
   for range in marks.kept {
-    for index in range.start..range.end { pending.push(index) }
-  }
-
-  while pending.pop() is some(index) {
-    is_kept[index] = true
-    Instruction { op, operand } = code[index]
-    if op is not :call or stacks.stashed(index) is none or callees.has(operand) { continue }
-    callees.add(operand)
-    for other in 0..code.size {
-      if stacks.routine_number(other) == stacks.routine_number(operand) { pending.push(other) }
+    for index in range.start..range.end {
+      ranged.add(index)
+      if code[index].op is :call { pending.push(code[index].operand) }
     }
   }
 
-  is_kept
+  while pending.pop() is some(index) {
+    if index == code.size or called.has(index) { continue }
+    called.add(index)
+    Instruction { op, operand } = code[index]
+    if op.has_target() { pending.push(operand) }
+    is_last_call =
+      op is :call and stacks.stashed(index) is not none and stacks.effect(operand).leaves is none
+    if op is not :jump | :ret | :halt and not is_last_call { pending.push(index + 1) }
+  }
+
+  ranged.union(called)
 }
 
 // For each start, the first instruction that a run from there can't take in, because it can't move,

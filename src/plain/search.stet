@@ -24,8 +24,13 @@ type Lead { repeat: Repeat, bound: Int }
 type Search { safety: Safety, addresses: List<Int>, best: Choice? = none }
 
 // Returns none if no safe run saves anything.
-pub fn best_run(code: [Instruction], stacks: Stacks, marks: Marks = Marks {}) -> Choice? {
-  var (search, index, all_leads) = prepare(code, stacks, marks)
+pub fn best_run(
+  code: [Instruction],
+  stacks: Stacks,
+  marks: Marks = Marks {},
+  first_added: Int? = none,
+) -> Choice? {
+  var (search, index, all_leads) = prepare(code, stacks, marks, first_added)
   var leads = Heap.of(all_leads, is_more_promising)
   while leads.pop(is_more_promising) is some(lead) and lead.bound >= search.saving_needed() {
     search.examine(lead.repeat, index.starts(lead.repeat))
@@ -35,16 +40,30 @@ pub fn best_run(code: [Instruction], stacks: Stacks, marks: Marks = Marks {}) ->
 }
 
 // Returns the best run of each repeat that can save anything.
-pub fn best_of_each_repeat(code: [Instruction], stacks: Stacks, marks: Marks) -> List<Choice> {
-  var (search, index, leads) = prepare(code, stacks, marks)
+pub fn best_of_each_repeat(
+  code: [Instruction],
+  stacks: Stacks,
+  marks: Marks,
+  first_added: Int,
+) -> List<Choice> {
+  var (search, index, leads) = prepare(code, stacks, marks, first_added)
   leads.filter_map(lead => {
     search.examine(lead.repeat, index.starts(lead.repeat))
     search.best.take()
   })
 }
 
-fn prepare(code: [Instruction], stacks: Stacks, marks: Marks) -> (Search, Index, List<Lead>) {
-  search = Search { safety: safety.survey(code, stacks, marks), addresses: image.addresses(code) }
+fn prepare(
+  code: [Instruction],
+  stacks: Stacks,
+  marks: Marks,
+  first_added: Int?,
+) -> (Search, Index, List<Lead>) {
+  search = Search {
+    safety: safety.survey(code, stacks, marks, first_added),
+    addresses: image.addresses(code),
+  }
+
   limits = List.filled_by(code.size, start => u16(search.safety.longest_from(start)))
   index = repeats.index(tokens(code, search.safety), limits)
   leads = index.repeats.filter_map(repeat => {

@@ -12,7 +12,7 @@ pub fn outline_repeatedly(original: [Instruction], take marks: Marks = Marks {})
   var code = copy original, first_added = original.size, rounds = List<Round>()
   loop {
     depths = stacks.analyze(code, marks.entries) catch e { panic("outlining broke the code: {e}") }
-    choice = search.best_run(code, depths, marks) else break
+    choice = search.best_run(code, depths, marks, first_added) else break
     run = code[choice.starts[0]..choice.starts[0] + choice.length]
     rounds.push(Round {
       run_size: run.sum(instruction => instruction.op.size()),
