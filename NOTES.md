@@ -11,7 +11,7 @@ None.
 6. The report's sizes are those of the files, and it says plainly if the image doesn't fit.
 7. Twelve kilobytes of firmware shrink within a second, even with hundreds of entries and kept ranges.
 8. Without `--force`, `sample` never changes a file that was already there.
-9. Kept code, with all that it calls, takes exactly as many steps as before.
+9. Kept code, with all that it calls, takes exactly as many steps as before, whether or not an entry reaches it.
 10. Every address in the report and the map is true of the saved image.
 11. A refusal writes nothing, and prints nothing on standard output. If the map can't be written, the output stays as it was, and if the output is refused, the map stays as it was.
 12. No instruction that the cutter can reach from an entry is dropped, and nothing that kept code can lead to.
@@ -25,6 +25,7 @@ None.
 - Shrinking goes on after the image fits, until no run saves a byte.
 - `--keep` gives no warning of a range that no entry reaches, with or without `--drop-unreachable`.
 - Code can lead on by a jump, a call or running on. A call that an entry reaches runs on only if it can return, and every other call is taken to return.
+- Every call in a kept range counts, and all that its target can lead to is kept. A range's own jumps, and running on past its end, keep no timing, and there's no warning of that.
 - What stays because kept code can lead to it isn't made reachable or kept by that.
 
 ## Other rules
@@ -37,6 +38,7 @@ None.
 - `--drop-unreachable` checks the whole input first. It then drops every instruction that no entry reaches, unless it's kept, or kept code can lead to it. The rest stay in order, and the rounds go as they would on that smaller image.
 - What follows a reachable call that never returns is unreachable, unless something else leads there.
 - With that option, the report has a "Dropped" line, even for 0 bytes, and "Saved" includes those bytes. "Original", and every old address, are the input's. A dropped instruction's line in the map says `dropped`.
+- Unreachable code may run off the end of the input, even if it's kept. That leads nowhere, so it keeps nothing more, though the first added subroutine then follows it.
 - A run's copies are taken from the lowest address up: each safe one that doesn't overlap the last one taken. The others are left where they are, and don't count in a tie.
 - A tie goes by sizes and addresses in the image as it stands in that round, with the subroutines made so far at its end.
 - The movements stay the same, but not their timing: each added call costs two more steps.

@@ -36,7 +36,7 @@ An address is in decimal, or is `0x` and hex digits. It has to be the start of a
 | Option | What it does |
 |-|-|
 | `--entry ADDRESS` | Says that the cutter may also start there, with empty stacks and zeroed memory, as it may at 0. All that an entry reaches is checked and outlined. Each is a start of the main routine, so it can't lead to a return, or run into a called routine |
-| `--keep START-END` | Keeps the timing of the instructions from START up to, but not including, END, and of every routine that a reachable call among them leads to. They may move, but are never outlined. Jumps out of the range aren't followed, and keeping makes nothing reachable |
+| `--keep START-END` | Keeps the timing of the instructions from START up to, but not including, END, and of all that a call among them can lead to, whether or not an entry reaches that call. They may move, but are never outlined. The range's own jumps, and running on past its end, keep no timing, and keeping makes nothing reachable |
 | `--map FILE` | Writes a line for every original instruction, even if the image doesn't fit. FILE can't be the input or the output |
 | `run --start ADDRESS` | Starts there, after checking the image as that one `--entry` would |
 
@@ -115,7 +115,7 @@ The proofs are about the cutter that src/machine.stet describes, and take the op
 - The new bytes decode, and no path from any entry can overflow or misuse either stack.
 - Pasting the new subroutines back over their calls gives exactly the original bytes.
 - Each entry's new address, and both ends of each kept range, paste back to the old ones.
-- There's no added call in a kept range, or in a routine that a reachable call there leads to.
+- There's no added call in a kept range, or in anything that a call there can lead to, whether or not an entry reaches it.
 - The image hasn't grown, and has lost just the bytes that the report's rows add up to.
 
 With `--drop-unreachable`, the original in this check is the smaller image that dropping left. A failure would be a bug, and stops the program with exit code 101. That good firmware never fails the check is only tested.
@@ -151,7 +151,8 @@ With `--drop-unreachable`, the original in this check is the smaller image that 
 - The result is exactly that of the plain way, ties included. That's on generated code and the samples, and on eleven awkward shapes at 12 KB and at the largest size (test/awkward.stet), and at 12 KB with hundreds of entries and ranges (test/marked.stet).
 - No more is kept than the ranges and what they call, by a model that follows every path.
 - Dropping leaves just what that model does, and the rounds are then the plain way's on what's left. That's on generated code with unreachable pieces all through it. The awkward shapes are tried with unreachable code too, at 12 KB (test/marked.stet).
-- The map has each original instruction in order, says which were dropped, and says where the shrunken image is at each step, on random paths from every entry of generated code.
+- The map has each original instruction in order, says which were dropped, and says where the shrunken image is at each step, on random paths from every entry and kept range of generated code.
+- Kept code that no entry reaches takes as many steps as it did, on those same paths.
 - The options are read and refused as above, a map is refused by any name of the input or the output (test/map_names.sh), and a failure leaves the two files as above. A folder is refused by any name, and a refused name changes neither file (test/refused_outputs.sh).
 - The stack analysis refuses just what a model that follows every path does, and finds the same depths.
 - The audit gives the plain audit's verdicts, when bits or whole instructions are changed, in small code and large.

@@ -8,7 +8,7 @@
 import ./image
 import ./instructions { Instruction, return_stack_size, size_for_opcode }
 import ./machine
-import ./marks { Moves, which_are_kept }
+import ./marks { Kept, Moves, which_are_kept }
 import ./pasting { Body, Pasting, keeps_movements, keeps_timing, next_return, outermost }
 import ./stacks { Stacks }
 
@@ -31,6 +31,15 @@ pub fn audit(original: [u8], shrunk: [u8], first_added: Size, moves: Moves) -> P
       and Pasting { original, code: passed.code, first_added }.gives_original()
   }
 
+  // Nothing was added to a kept range, or to anything that a call there can lead to, whether or not
+  // an entry reaches it.
+  claim if result is some(passed) {
+    pasting = Pasting { original, code: passed.code, first_added }
+    passed.depths.describes(passed.code) and any kept: Kept {
+      every range in moves.after.kept { pasting.keeps(passed.depths, range, kept) }
+    }
+  }
+
   code = image.decode(shrunk) catch _ { return none }
   marks = moves.after.to_indexes(code) catch _ { return none }
   depths = stacks.analyze(code, marks.entries) catch _ { return none }
@@ -38,8 +47,8 @@ pub fn audit(original: [u8], shrunk: [u8], first_added: Size, moves: Moves) -> P
 
   places = try paste_back(original, code, first_added)
   if marks.moved(index => places[index]) != moves.before { return none }
-  is_kept = which_are_kept(code, depths, marks.kept)
-  if not keeps_nothing_added(code, first_added, is_kept) { return none }
+  kept = which_are_kept(code, depths, marks.kept, first_added)
+  if not keeps_nothing_added(code, first_added, kept) { return none }
 
   prove every number in 0..=marks.entries.size { keeps_entry(original, shrunk, moves, number) } by {
     (before, after) = (moves.before.started(original, number), moves.after.started(shrunk, number))
@@ -48,7 +57,7 @@ pub fn audit(original: [u8], shrunk: [u8], first_added: Size, moves: Moves) -> P
     keeps_movements(pasting, shrunk, depths, entry)
     if machine.never_faults(before) {
       prove every range in moves.after.kept { machine.keeps_time(after, before, range) } by {
-        keeps_timing(pasting, shrunk, depths, entry, range, is_kept)
+        keeps_timing(pasting, shrunk, depths, entry, range, kept)
       }
     }
   }
@@ -75,9 +84,9 @@ pub fn is_faithful(
 }
 
 // Only an added call, and its return, take steps that the original doesn't.
-fn keeps_nothing_added(code: [Instruction], first_added: Size, is_kept: [Bool]) -> Bool {
+fn keeps_nothing_added(code: [Instruction], first_added: Size, kept: Kept) -> Bool {
   for index, instruction in code {
-    if not is_kept[index] { continue }
+    if not kept.has(index) { continue }
     if index >= first_added { return false }
     if instruction.op is :call and instruction.operand >= first_added { return false }
   }

@@ -166,3 +166,16 @@ test "it rejects a kept range that's misplaced, has an added call, or leads to o
   expect not accepts_moves(original, shrunk, keeping(9, 12), keeping(9, 12))
   expect not accepts_moves(original, shrunk, keeping(1, 4), keeping(1, 4))
 }
+
+test "a kept call counts even if no entry reaches it" {
+  original = "call=f halt call=f halt f: load=1 drop ret"
+  shrunk = "call=f halt call=f halt f: call=new ret new: load=1 drop ret"
+  expect accepts_moves(original, shrunk, keeping(7, 8), keeping(7, 8))
+  expect not accepts_moves(original, shrunk, keeping(4, 7), keeping(4, 7))
+}
+
+test "kept code that runs off the original's end doesn't lead to the first subroutine" {
+  original = "load=1 drop halt call=f f: lower"
+  shrunk = "call=new halt call=f f: lower new: load=1 drop ret"
+  expect accepts_moves(original, shrunk, keeping(4, 7), keeping(4, 7))
+}

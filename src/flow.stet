@@ -1,4 +1,7 @@
 // Where the cutter can go from each instruction, whether or not an entry reaches it.
+//
+// `end` is where the original's instructions end, and any added subroutines begin. Nothing has
+// checked unreachable code's paths, so one may run off that end, which leads nowhere.
 import ./instructions { Instruction }
 import ./stacks { Stacks }
 
@@ -7,9 +10,10 @@ pub fn with_all_led_to(
   code: [Instruction],
   depths: Stacks,
   take members: List<Bool>,
+  end: Size,
 ) -> List<Bool> {
   require members.size == code.size
-  claim is_closed(code, depths, result)
+  claim is_closed(code, depths, result, end)
   claim every index, is_member in old members {
     if is_member { result[index] }
   }
@@ -20,14 +24,17 @@ pub fn with_all_led_to(
   }
 
   while pending.pop() is some(index) {
+    // Each member is waiting its turn, or has been followed.
     invariant members.size == code.size and every at in 0..code.size {
       (if (old members)[at] { members[at] })
-        and if members[at] { pending.has(at) or has_all_after(code, depths, members, at) }
+        and if members[at] {
+          pending.has(at) or has_all_after(code, depths, members, end, at)
+        }
     }
 
     Instruction { op, operand } = code[index]
     if op.has_target() and not replace(edit members[operand], true) { pending.push(operand) }
-    if runs_on(code, depths, index) and not replace(edit members[index + 1], true) {
+    if runs_on(code, depths, end, index) and not replace(edit members[index + 1], true) {
       pending.push(index + 1)
     }
   }
@@ -35,35 +42,41 @@ pub fn with_all_led_to(
   members
 }
 
-pub spec fn is_closed(code: [Instruction], depths: Stacks, members: [Bool]) -> Bool {
+// All that a member can lead to is a member too.
+pub spec fn is_closed(code: [Instruction], depths: Stacks, members: [Bool], end: Int) -> Bool {
   members.size == code.size and every index in 0..code.size {
-    if members[index] { has_all_after(code, depths, members, index) }
+    if members[index] { has_all_after(code, depths, members, end, index) }
   }
 }
 
-spec fn has_all_after(code: [Instruction], depths: Stacks, members: [Bool], index: Int) -> Bool {
+spec fn has_all_after(
+  code: [Instruction],
+  depths: Stacks,
+  members: [Bool],
+  end: Int,
+  index: Int,
+) -> Bool {
   Instruction { op, operand } = code.get(index) else return false
   (not op.has_target() or members.get(operand) == true)
-    and (not may_run_on(code, depths, index) or members.get(index + 1) == true)
+    and (not may_run_on(code, depths, end, index) or members.get(index + 1) == true)
 }
 
 // A call that an entry reaches runs on only if it can return. Every other call is taken to return.
-// Nothing has checked unreachable code's paths, so one may run off the end, which leads nowhere.
-spec fn may_run_on(code: [Instruction], depths: Stacks, index: Int) -> Bool {
+spec fn may_run_on(code: [Instruction], depths: Stacks, end: Int, index: Int) -> Bool {
   Instruction { op, operand } = code.get(index) else return false
   op is not :jump | :ret | :halt
     and if depths.is_reached(index) {
       op is not :call or depths.has_return(operand)
     } else {
-      index + 1 < code.size
+      index + 1 < end
     }
 }
 
-fn runs_on(code: [Instruction], depths: Stacks, index: Int) -> Bool {
-  claim result == may_run_on(code, depths, index)
+fn runs_on(code: [Instruction], depths: Stacks, end: Size, index: Int) -> Bool {
+  claim result == may_run_on(code, depths, end, index)
 
   Instruction { op, operand } = code[index]
   if op is :jump | :ret | :halt { return false }
-  if depths.stashed(index) is none { return index + 1 < code.size }
+  if depths.stashed(index) is none { return index + 1 < end }
   op is not :call or depths.effect(operand).leaves is not none
 }

@@ -1,4 +1,5 @@
 // The places in an image that matter to its owner.
+import ./flow
 import ./image { address_of }
 import ./instructions { Instruction }
 import ./machine { Program }
@@ -143,47 +144,51 @@ pub fn Marks.to_addresses(self, code: [Instruction]) -> Marks {
   @moved(index => addresses[index])
 }
 
-// Says of each instruction whether it's in a kept range, or in a routine that a reachable call
-// there leads to, directly or through others.
-pub fn which_are_kept(code: [Instruction], depths: Stacks, ranges: [Range]) -> List<Bool> {
-  claim has_all_of(result, ranges) and depths.keeps_callees(code, result)
+// Says of each instruction whether it's in a kept range, and whether a call in one can lead to it.
+pub data Kept { is_ranged: List<Bool>, is_called: List<Bool> }
 
-  var is_kept = List.filled(code.size, false)
-  for range in ranges { is_kept[range.start..range.end].fill(true) }
+pub inline fn Kept.has(self, index: Int) -> Bool { @is_ranged[index] or @is_called[index] }
 
-  // Each pass follows the calls at least one level down, and they only nest eight deep.
-  var is_called = List.filled(depths.routine_count(), false), has_more = not ranges.is_empty()
-  while has_more {
-    has_more = false
-    for index, instruction in code {
-      // Unless this pass has found a new routine, it has left out nothing so far.
-      invariant has_more or every done in 0..index {
-        (every number in 0..is_called.size {
-          if is_called[number] and depths.is_in(done, number) { is_kept[done] }
-        })
-          and if is_kept[done] and depths.is_reached(done) and code[done].op is :call {
-            any number in 0..is_called.size {
-              is_called[number] and depths.is_in(code[done].operand, number)
-            }
-          }
+// Every call in a range counts, whether or not an entry reaches it.
+pub spec fn Kept.follows_calls(self, code: [Instruction], depths: Stacks, end: Int) -> Bool {
+  flow.is_closed(code, depths, @is_called, end)
+    and @is_ranged.size == code.size
+    and every index, instruction in code {
+      if @is_ranged[index] and instruction.op is :call {
+        @is_called.get(instruction.operand) == true
       }
-
-      routine = depths.routine_number(index) else continue
-      if is_called[routine] { is_kept[index] = true }
-      if not is_kept[index] or instruction.op is not :call { continue }
-
-      callee = depths.routine_number(instruction.operand) else panic("the call is reachable")
-      if not is_called[callee] { (is_called[callee], has_more) = (true, true) }
     }
-  }
-
-  is_kept
 }
 
-spec fn has_all_of(is_kept: [Bool], ranges: [Range]) -> Bool {
+// The original's instructions stop at `end`.
+pub fn which_are_kept(code: [Instruction], depths: Stacks, ranges: [Range], end: Size) -> Kept {
+  claim has_all_of(result.is_ranged, ranges) and result.follows_calls(code, depths, end)
+
+  is_ranged = which_are_in(ranges, code.size)
+  var is_target = List.filled(code.size, false)
+  if ranges.is_empty() { return Kept { is_ranged, is_called: is_target } }
+
+  for index, instruction in code {
+    if is_ranged[index] and instruction.op is :call { is_target[instruction.operand] = true }
+  }
+
+  Kept { is_ranged, is_called: flow.with_all_led_to(code, depths, is_target, end) }
+}
+
+// Says of each of `count` instructions whether it's in one of the ranges.
+pub fn which_are_in(ranges: [Range], count: Size) -> List<Bool> {
+  claim result.size == count and has_all_of(result, ranges)
+  claim if ranges.is_empty() { not result.has(true) }
+
+  var is_ranged = List.filled(count, false)
+  for range in ranges { is_ranged[range.start..range.end].fill(true) }
+  is_ranged
+}
+
+spec fn has_all_of(is_ranged: [Bool], ranges: [Range]) -> Bool {
   every range in ranges {
-    every index in 0..is_kept.size {
-      if range.has(index) { is_kept[index] }
+    every index in 0..is_ranged.size {
+      if range.has(index) { is_ranged[index] }
     }
   }
 }

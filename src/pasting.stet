@@ -3,7 +3,7 @@
 import ./image { address_of, index_at, is_image_of, is_written_at }
 import ./instructions { Instruction, Op }
 import ./machine { Program, Run, Span, State, state_after, step }
-import ./marks { Range }
+import ./marks { Kept, Range }
 import ./stacks { Stacks }
 
 part proofs/pasting, proofs/timing

@@ -42,8 +42,8 @@ pub fn Search.new(take code: List<Instruction>, take depths: Stacks, marks: Mark
 
 // The code and its analysis are dropped here, so that the index can have their memory.
 fn survey(take code: List<Instruction>, take depths: Stacks, marks: Marks) -> (Tape, Safety) {
-  is_kept = which_are_kept(code, depths, marks.kept)
-  tape = Tape(code, index => depths.stashed(index) is not none and not is_kept[index])
+  kept = which_are_kept(code, depths, marks.kept, code.size)
+  tape = Tape(code, index => depths.stashed(index) is not none and not kept.has(index))
   (tape, Safety(code, depths, marks.entries))
 }
 

@@ -5,6 +5,7 @@ import ./image { address_of, index_at, is_image_of }
 import ./instructions { Instruction, data_stack_size, return_stack_size }
 import ./machine { Program, State }
 import ./malformed { Malformed, Problem }
+import ./marks { Kept }
 
 part proofs/stacks, proofs/faults, proofs/kept
 

@@ -4,7 +4,7 @@ import ./image { address_of, index_at, is_image_of }
 import ./instructions { Instruction }
 import ./machine { Program, Run, State, state_after, step }
 import ./malformed { Malformed }
-import ./marks { Marks, Misplaced, Range, which_are_kept }
+import ./marks { Marks, Misplaced, Range, which_are_in }
 import ./pasting
 import ./stacks { Stacks }
 
@@ -36,7 +36,7 @@ spec fn Trimming.accounts_for(self, original: [u8], trimmed: Trimmed) -> Bool {
 // All that can come after an instruction that stays, stays too.
 spec fn Trimming.cuts_no_path(self) -> Bool {
   any depths: Stacks {
-    depths.describes(@code) and flow.is_closed(@code, depths, @stays)
+    depths.describes(@code) and flow.is_closed(@code, depths, @stays, @code.size)
   }
 }
 
@@ -156,14 +156,14 @@ pub fn trim(original: [u8], marks: Marks) -> Trimmed fails Malformed | Misplaced
 
 // An instruction stays if it's reachable, or if kept code can lead to it.
 fn which_stay(code: [Instruction], depths: Stacks, ranges: [Range]) -> List<Bool> {
-  claim flow.is_closed(code, depths, result)
+  claim flow.is_closed(code, depths, result, code.size)
   claim every index, does_stay in result {
     if depths.is_reached(index) or (any range in ranges { range.has(index) }) { does_stay }
   }
 
-  is_kept = which_are_kept(code, depths, ranges)
-  starts = List.filled_by(code.size, index => depths.stashed(index) is not none or is_kept[index])
-  flow.with_all_led_to(code, depths, starts)
+  is_ranged = which_are_in(ranges, code.size)
+  starts = List.filled_by(code.size, index => depths.stashed(index) is not none or is_ranged[index])
+  flow.with_all_led_to(code, depths, starts, code.size)
 }
 
 // Returns how many instructions stay before each, and then how many stay in all.

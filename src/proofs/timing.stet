@@ -2,22 +2,18 @@
 // original doesn't take, and the cutter meets neither while it's in kept code.
 part of pasting
 
-// No kept instruction is an added call, or is in an added subroutine.
-pub spec fn Pasting.adds_nothing_to(self, is_kept: [Bool]) -> Bool {
-  every index in 0..is_kept.size {
-    if is_kept[index] { index < @first_added and not @is_added_call(index) }
+// `kept` has every instruction in the range of addresses, with all that they call. None of those is
+// an added call, or is in an added subroutine.
+pub spec fn Pasting.keeps(self, depths: Stacks, range: Range, kept: Kept) -> Bool {
+  kept.follows_calls(@code, depths, @first_added) and every index in 0..@code.size {
+    (if range.has(address_of(@code, index)) { kept.is_ranged[index] })
+      and if kept.is_ranged[index] or kept.is_called[index] {
+        index < @first_added and not @is_added_call(index)
+      }
   }
 }
 
-// `is_kept` has every instruction in the range of addresses, with all that they call, and nothing
-// that was added.
-spec fn Pair.keeps(self, range: Range, is_kept: [Bool]) -> Bool {
-  @depths.keeps_callees(@pasting.code, is_kept)
-    and @pasting.adds_nothing_to(is_kept)
-    and every index in 0..is_kept.size {
-      if range.has(address_of(@pasting.code, index)) { is_kept[index] }
-    }
-}
+spec fn Pair.keeps(self, range: Range, kept: Kept) -> Bool { @pasting.keeps(@depths, range, kept) }
 
 pub proof fn keeps_timing(
   pasting: Pasting,
@@ -25,7 +21,7 @@ pub proof fn keeps_timing(
   depths: Stacks,
   entry: Int,
   range: Range,
-  is_kept: [Bool],
+  kept: Kept,
 ) {
   spec pair = Pair { pasting, shrunk, depths }
   spec before = pair.before(entry)
@@ -33,7 +29,7 @@ pub proof fn keeps_timing(
 
   require pair.has_passed(),
     pair.may_start(entry),
-    pair.keeps(range, is_kept),
+    pair.keeps(range, kept),
     machine.never_faults(before)
 
   claim machine.keeps_time(after, before, range)
@@ -50,7 +46,7 @@ pub proof fn keeps_timing(
         state_after(before, inputs, matched + more),
       )
     } by {
-      gains_no_steps(pair, entry, range, is_kept, span, more)
+      gains_no_steps(pair, entry, range, kept, span, more)
       follows_run(pair, entry, inputs, first + more)
     }
 
@@ -58,23 +54,16 @@ pub proof fn keeps_timing(
   }
 }
 
-proof fn gains_no_steps(
-  pair: Pair,
-  entry: Int,
-  range: Range,
-  is_kept: [Bool],
-  span: Span,
-  more: Int,
-) {
-  require pair.has_passed(), pair.may_start(entry), pair.keeps(range, is_kept)
+proof fn gains_no_steps(pair: Pair, entry: Int, range: Range, kept: Kept, span: Span, more: Int) {
+  require pair.has_passed(), pair.may_start(entry), pair.keeps(range, kept)
   require machine.stays_in_kept_code(pair.after(entry), range, span), 0 <= more <= span.length
   claim pair.original_steps(entry, span.inputs, span.first + more)
     == pair.original_steps(entry, span.inputs, span.first) + more
 
   if more > 0 {
-    gains_no_steps(pair, entry, range, is_kept, span, more - 1)
+    gains_no_steps(pair, entry, range, kept, span, more - 1)
     steps = span.first + more - 1
-    follows_kept_calls(pair, entry, range, is_kept, span.inputs, steps)
+    follows_kept_calls(pair, entry, range, kept, span.inputs, steps)
     stacks.foresees_run(
       pair.after(entry),
       pair.pasting.code,
@@ -84,7 +73,7 @@ proof fn gains_no_steps(
       steps,
     )
     state = state_after(pair.after(entry), span.inputs, steps)
-    prove if state.status is :running { is_kept[pair.index(state)] }
+    prove if state.status is :running { kept.has(pair.index(state)) }
 
     // So its next step is the original's too.
     prove pair.delay(state) == 0
@@ -95,27 +84,29 @@ proof fn follows_kept_calls(
   pair: Pair,
   entry: Int,
   range: Range,
-  is_kept: [Bool],
+  kept: Kept,
   inputs: [i16],
   steps: Int,
 ) {
-  require pair.has_passed(), pair.may_start(entry), pair.keeps(range, is_kept)
+  require pair.has_passed(), pair.may_start(entry), pair.keeps(range, kept)
 
   spec program = pair.after(entry)
   spec code = pair.pasting.code
   spec state = state_after(program, inputs, steps)
   claim if state.status is :running
       and machine.kept_call_floor(program, range, inputs, steps) is some(floor) {
-    pair.depths.is_in_kept_call(code, is_kept, state, floor)
+    pair.depths.is_in_kept_call(code, kept.is_called, state, floor)
   }
 
   if state.status is :running
       and machine.kept_call_floor(program, range, inputs, steps) is some(floor) {
-    follows_kept_calls(pair, entry, range, is_kept, inputs, steps - 1)
+    follows_kept_calls(pair, entry, range, kept, inputs, steps - 1)
     stacks.foresees_run(program, code, pair.depths, entry, inputs, steps - 1)
     previous = state_after(program, inputs, steps - 1)
     prove previous.status is :running
     prove pair.shrunk.get(previous.address) == code[pair.index(previous)].op.opcode
-    stacks.stays_in_kept_call(pair.shrunk, code, pair.depths, is_kept, inputs, previous, floor)
+    stacks.stays_in_kept_call(
+      pair.shrunk, code, pair.depths, kept, pair.pasting.first_added, inputs, previous, floor,
+    )
   }
 }
