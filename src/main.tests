@@ -266,6 +266,27 @@ test "a run that has moved to a subroutine counts where it now stands" with scen
   )
 }
 
+test "a copy that ends the image is outlined" with scenarios {
+  ending = "push_byte=20 push_byte=30 move raise call=f"
+  stdout = """
+    Subroutine  Takes  Leaves  Run bytes  Copies  Saved
+    0x000e          0       -          9       2      2
+
+    Original:      26 bytes
+    Shrunken:      24 bytes
+    Saved:         2 bytes (7%), with 1 subroutine
+    Return stack:  2 of 8 places at the deepest, and 1 before
+
+    The image fits the 8,192-byte ROM, with 8,168 bytes to spare.
+
+    """
+  expect_shrunk(
+    "jump=m f: halt m: input jump_if_zero=x {ending} x: {ending}",
+    "jump=m f: halt m: input jump_if_zero=x call=e x: call=e e: {ending} ret",
+    stdout,
+  )
+}
+
 test "an entry's code is outlined, and runs from its new address" with scenarios {
   stdout = """
     Subroutine  Takes  Leaves  Run bytes  Copies  Saved
