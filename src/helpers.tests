@@ -204,6 +204,49 @@ fn add_patch(edit b: Builder, edit rng: random.Rng, patch: Patch, callees: [Labe
   }
 }
 
+// Returns well-formed code whose branches end alike, by looping or by calling a routine that halts.
+// The last of them ends the image. Any may begin with a number stashed, or leave one.
+pub fn forked_code(edit rng: random.Rng) -> List<Instruction> {
+  var b = Builder()
+  (stopper, top) = (b.label(), b.label())
+  b.go(:jump, top)
+  b.place(stopper)
+  b.ops([:halt])
+  b.place(top)
+  (phrase, ending) = (rng.next(), rng.next())
+  for _ in 0..rng.below(3) {
+    add_seeded_phrase(edit b, if rng.chance(0.5) { phrase } else { ending })
+  }
+
+  for later_branches in reverse 0..rng.between(2, 4) {
+    next = b.label()
+    if later_branches > 0 {
+      b.ops([:input])
+      b.go(:jump_if_zero, next)
+    }
+
+    if rng.chance(0.2) { b.ops([:input, :stash]) }
+    add_ending(edit b, ending, stopper)
+    if later_branches > 0 { b.place(next) }
+  }
+
+  b.finish()
+}
+
+fn add_seeded_phrase(edit b: Builder, seed: u64) {
+  var rng = random.new(seed)
+  add_phrase(edit b, edit rng, [], 1)
+}
+
+fn add_ending(edit b: Builder, seed: u64, stopper: Label) {
+  var rng = random.new(seed)
+  add_seeded_phrase(edit b, seed)
+  if rng.chance(0.2) { b.ops([:input, :stash]) }
+  again = b.here()
+  add_seeded_phrase(edit b, rng.next())
+  if rng.chance(0.5) { b.go(:call, stopper) } else { b.go(:jump, again) }
+}
+
 // Well-formed code, with marks that are indexes.
 pub data Marked { code: List<Instruction>, marks: Marks }
 

@@ -276,7 +276,11 @@ pub fn is_safe_to_outline(code: [Instruction], facts: Facts, start: Int, end: In
     return false
   }
 
-  inside = Set.of(states.filter_map(state => if start <= state.0 <= end { state } else { none }))
+  var inside =
+    Set.of(states.filter_map(state => if start <= state.0 <= end { state } else { none }))
+
+  // A copy that ends the image is judged as if a subroutine, which something calls, came after it.
+  if end == code.size { inside.add((end, [:return_to(1)])) }
   indexes(start, end + 1).all(index => inside.any(((at, _)) => at == index))
     and keeps_to_its_own_stash(code, inside, start, end)
     and has_room_for_a_call(states, start, end)

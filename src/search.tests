@@ -1,5 +1,7 @@
 import random
-import ./helpers { Marked, assemble, in_slots, patchy_code, tangled_code, used_slots, with_marks }
+import ./helpers {
+  Marked, assemble, forked_code, in_slots, patchy_code, tangled_code, used_slots, with_marks,
+}
 import ./model
 import ./plain/search as plain
 import ./sample
@@ -51,6 +53,7 @@ test "in each round, the leads are those of a fresh index" (seed: u64) {
   var rng = random.new(seed)
   expect_plain_leads(tangled_code(edit rng), edit rng)
   expect_plain_leads(patchy_code(edit rng), edit rng)
+  expect_plain_leads(forked_code(edit rng), edit rng)
 }
 
 test "so they are in marked code" (seed: u64) {
@@ -69,7 +72,7 @@ test "so they are when the start of a stutter stops occurring anywhere else" {
   expect_plain_leads(assemble(code), edit rng)
 }
 
-test "a run at the end of the image can be outlined once a subroutine follows it" {
+test "so they are for a run at the end of the image, before and after a subroutine follows it" {
   var rng = random.new(1)
   run = "push_word=1 push_word=2 move push_word=3 push_word=4 move"
   stop = "push_word=5 dup move raise call=f"
@@ -79,6 +82,21 @@ test "a run at the end of the image can be outlined once a subroutine follows it
     input jump_if_zero=b {stop} b: drop {stop}
     """
   expect_plain_leads(assemble(code), edit rng)
+}
+
+// This asks nothing of the model or the plain way, so it can't share a mistake with them.
+test "the winner is the same as if a subroutine had already been added after the image" (
+  seed: u64,
+) {
+  var rng = random.new(seed)
+  code = forked_code(edit rng)
+
+  // The subroutine is called by way of an entry, and has nothing in it to outline.
+  longer = code + assemble("ret call={code.size} halt")
+  marks = Marks { entries: [code.size + 1] }
+  var search = Search(code, analyze(code), Marks {})
+  var followed = Search(longer, analyze(longer, marks.entries), marks)
+  expect search.best_run() == followed.best_run()
 }
 
 // Has the model judge the search's own choice, with no help from the plain way. It does so in one
@@ -140,6 +158,7 @@ test "each round outlines the safe run that saves most, then the longest, then t
   var rng = random.new(seed)
   expect_best_choices(tangled_code(edit rng), stride: 1)
   expect_best_choices(patchy_code(edit rng), stride: 1)
+  expect_best_choices(forked_code(edit rng), stride: 1)
 }
 
 test "so does each round in marked code" (seed: u64) {

@@ -1,7 +1,8 @@
 import random
 import ./cutter
 import ./helpers {
-  Marked, assemble, littered_code, patchy_code, random_inputs, tangled_code, with_marks,
+  Marked, assemble, forked_code, littered_code, patchy_code, random_inputs, tangled_code,
+  with_marks,
 }
 import ./instructions { rom_size }
 import ./model
@@ -72,6 +73,15 @@ test "so does marked code, from every entry" (seed: u64) {
 test "so it does once what's unreachable has been dropped" (seed: u64) {
   var rng = random.new(seed)
   expect_same_from_every_entry(littered_code(edit rng), true, edit rng)
+}
+
+test "so does code that ends with a repeat, which shrinks as it does the plain way" (seed: u64) {
+  var rng = random.new(seed)
+  marked = with_marks(forked_code(edit rng), edit rng)
+  expect_plain_result(marked.code, marked.marks)
+  for drops_unreachable in [false, true] {
+    expect_same_from_every_entry(marked, drops_unreachable, edit rng)
+  }
 }
 
 test "the sample fits the ROM, and cuts every piece as it did" {

@@ -43,10 +43,11 @@ pub fn survey(
 pub fn Safety.allows(self, start: Int, end: Int) -> Bool {
   require 0 <= start < end <= @facts.size
 
-  end <= @latest_ends[start]
-    and end < @facts.size
-    and start >= @earliest_starts[end]
-    and @facts[start].stashed == @facts[end].stashed
+  if end > @latest_ends[start] { return false }
+
+  // A subroutine's start would come after the image. Nothing is stashed there, or tied to it.
+  if end == @facts.size { return @facts[start].stashed == 0 }
+  start >= @earliest_starts[end] and @facts[start].stashed == @facts[end].stashed
 }
 
 // No run that begins at `start` and is longer than this is allowed.

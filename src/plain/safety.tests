@@ -1,5 +1,5 @@
 import random
-import ../helpers { Marked, assemble, tangled_code, with_marks }
+import ../helpers { Marked, assemble, forked_code, tangled_code, with_marks }
 import ../model
 import ../stacks { analyze }
 
@@ -26,6 +26,10 @@ test allows_marked {
   "input stash [ unstash stash ] halt"                         => false
   "[ input stash ] unstash halt"                               => false
   "halt [ lower raise ] halt"                                  => false
+  "[ top: lower jump=top ]"                                    => true
+  "[ top: lower jump=top ] halt"                               => false
+  "jump=m f: halt m: [ input stash call=f ]"                   => true
+  "jump=m f: halt m: input stash [ lower call=f ]"             => false
 }
 
 test "a run needs one free place on the return stack, however it's reached" {
@@ -50,6 +54,7 @@ fn expect_model_answers(code: [Instruction], marks: Marks) {
 test "it allows just the runs that the model does" (seed: u64) {
   var rng = random.new(seed)
   expect_model_answers(tangled_code(edit rng), Marks {})
+  expect_model_answers(forked_code(edit rng), Marks {})
 }
 
 test "so it does in marked code" (seed: u64) {
