@@ -21,6 +21,7 @@ None.
 ## Settled by the owner
 - Padding, with 0xff or anything else that isn't an instruction, is malformed, and is never stripped.
 - A run never includes a return or a halt, and isn't outlined if unreachable code follows it.
+- A copy that ends the image is safe just when it would be if a subroutine had already been added after it. So it has to begin with nothing stashed.
 - An image that doesn't fit is still written, with exit code 1.
 - Shrinking goes on after the image fits, until no run saves a byte.
 - `--keep` gives no warning of a range that no entry reaches, with or without `--drop-unreachable`.

@@ -85,7 +85,7 @@ It has a data stack of 32 numbers, a return stack of 8, and 256 cells of memory 
 | 43 `call`, 44 `ret`, 45 `halt` | Call the target, return, or stop |
 
 ## Which run is outlined
-A run's copies are taken from the lowest address up: each safe one that doesn't overlap the last one taken. In every round:
+A run's copies are taken from the lowest address up: each safe one that doesn't overlap the last one taken. A copy that unreachable code follows isn't safe, and one that ends the image is judged as if a subroutine had already been added after it. In every round:
 1. The run that saves most wins, at 3 bytes for each call and 1 for the return.
 2. Of runs that save the same, the one with the most bytes wins, since it adds the fewest calls.
 3. If those are the same size too, the winner is the one whose first replaced copy has the lowest address. That's its address in the image as it stands in that round, with the subroutines made so far at its end. A copy that's left in place because it isn't safe doesn't count.

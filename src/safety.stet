@@ -7,7 +7,8 @@
 // - it takes nothing from the return stack that it didn't put there, and leaves nothing, since the
 //   call's return address will be in the way;
 // - the return stack has room for that address throughout, on every path to the run.
-// The data stack needs no rule, since a call doesn't touch it.
+// The data stack needs no rule, since a call doesn't touch it. A run that ends the code is judged
+// as if a subroutine came next.
 //
 // An instruction that no run may hold is pinned on the tape. The rest is worked out just once for
 // each slot: outlining moves only what's tied to nothing outside it, so it changes no other run's
@@ -89,6 +90,7 @@ pub simd fn Safety.new(code: [Instruction], stacks: Stacks, entries: [Int]) -> S
   safety.widest.grow_to(code.size, 0)
   look_ahead(code, entrances, safety.stretches, edit safety.widest)
   safety.earliest_starts = look_behind(code, entrances, safety.stretches)
+  safety.close()
   safety
 }
 
@@ -126,7 +128,7 @@ inline fn Safety.facts(self, slot: Int) -> Stretch { @stretches[@stretch_number(
 // Returns the most slots from `start`, up to `width`, that may be replaced by a call, given that
 // none is pinned. If they end among a call's gaps, the run that's allowed stops before that call.
 pub inline fn Safety.narrow(self, start: Int, width: Int) -> Int {
-  end = min(start + min(width, @widest[start]), @widest.size - 1)
+  end = start + min(width, @widest[start])
   last = @stretch_number(end)
   if start >= @earliest_starts.at(last) and @facts(start).stashed == @stretches[last].stashed {
     return end - start
@@ -169,10 +171,12 @@ inline fn Safety.inherit(edit self, first: Int, width: Int, routine: u16) {
   @widest.grow_by(width + 1, 0)
   @widest.copy_items(first, entry, width)
 
+  // The stretch that closed the code is now the subroutine's first.
+  @stretches[@stretches.size - 1].routine = routine
   stashed_outside = @facts(first).stashed
-  var last_number = -1
-  for offset in 0..=width {
-    if entry + offset == 64 * @blocks.size { @blocks.push(Block { before: u32(@stretches.size) }) }
+  var last_number = @stretch_number(first)
+  for offset in 1..=width {
+    @cover(entry + offset)
     number = @stretch_number(first + offset)
     if number == last_number and offset < width { continue }
 
@@ -182,6 +186,23 @@ inline fn Safety.inherit(edit self, first: Int, width: Int, routine: u16) {
     @earliest_starts.push(@earliest_starts.at(number) + u32(entry - first))
     last_number = number
   }
+
+  @close()
+}
+
+// Adds a stretch for the slot where the next subroutine will start, so that a run can end there.
+// Nothing is stashed at a subroutine's start, and no jump is tied to it.
+inline fn Safety.close(edit self) {
+  slot = @widest.size
+  @cover(slot)
+  mark(edit @blocks, slot)
+  @stretches.push(Stretch { first_slot: u32(slot), routine: 0, stashed: 0 })
+  @earliest_starts.push(0)
+}
+
+// The slot before has to have a block already.
+inline fn Safety.cover(edit self, slot: Int) {
+  if slot == 64 * @blocks.size { @blocks.push(Block { before: u32(@stretches.size) }) }
 }
 
 // Pins each instruction during which the return stack can now be full, and returns their slots.

@@ -1,5 +1,5 @@
 import random
-import ./helpers { assemble, in_slots, tangled_code, used_slots }
+import ./helpers { assemble, forked_code, in_slots, tangled_code, used_slots }
 import ./marks { Marks }
 import ./plain/outline { outline }
 import ./plain/safety as plain
@@ -8,19 +8,17 @@ import ./stacks { analyze }
 
 // Makes the plain search's choices, and asks about every run before each of them.
 fn expect_plain_answers(original: [Instruction]) {
-  // Where the last instruction could be in a run, the first subroutine would change what follows
-  // it.
-  var code = original + assemble("halt")
+  var code = copy original
   stacks = analyze(code)
   var tape = Tape(code, index => stacks.stashed(index) is not none)
   var safety = Safety(code, stacks, [])
   loop {
     _ = safety.pin_crowded(edit tape)
     expected = plain.survey(code, analyze(code), Marks {})
-    slots = used_slots(tape)
+    slots = used_slots(tape) + [u32(tape.width())]
     for start in 0..code.size {
       var is_movable = true, widest_allowed = 0
-      for end in start + 1..code.size {
+      for end in start + 1..=code.size {
         is_movable = is_movable and tape.movable_op(slots[end - 1]) is not none
         width = Int(slots[end] - slots[start])
         narrowed = safety.narrow(slots[start], width)
@@ -29,7 +27,8 @@ fn expect_plain_answers(original: [Instruction]) {
 
         // One question finds the widest. Going down a width at a time would be slow on long runs.
         if is_movable {
-          expect tape.used_before(slots[start] + narrowed + 1) == slots[start] + widest_allowed
+          last_end = slots.last_where(slot => slot <= slots[start] + narrowed)
+          expect last_end == slots[start] + widest_allowed
         }
       }
     }
@@ -45,6 +44,7 @@ fn expect_plain_answers(original: [Instruction]) {
 test "round after round, it allows just the runs that a fresh survey does" (seed: u64) {
   var rng = random.new(seed)
   expect_plain_answers(tangled_code(edit rng))
+  expect_plain_answers(forked_code(edit rng))
 }
 
 test "no run may end at a return that's never reached" {
