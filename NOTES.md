@@ -1,6 +1,6 @@
 # Notes
 ## Open questions
-None.
+- Should a device or a pipe that refuses the image, such as /dev/full, leave the map alone too? Rule 11 suggests so, but the owner asked that those work as they did. A device can't be tried without writing to it, and the map has to go first in case that can't be written. So the map may be replaced, and the exit code is 2.
 
 ## Rules that must always hold
 1. Started at any entry's new address, the shrunken firmware moves the blade exactly as the original does from the old one, for the same input, and never overflows a stack. Address 0 is always an entry.
@@ -13,7 +13,7 @@ None.
 8. Without `--force`, `sample` never changes a file that was already there.
 9. Kept code, with all that it calls, takes exactly as many steps as before, whether or not an entry reaches it.
 10. Every address in the report and the map is true of the saved image.
-11. A refusal writes nothing, and prints nothing on standard output. If the map can't be written, the output stays as it was, and if the output is refused, the map stays as it was.
+11. A refusal writes nothing, and prints nothing on standard output. If the map can't be written, the output stays as it was, and if the output is refused, the map stays as it was (but see the open question).
 12. No instruction that the cutter can reach from an entry is dropped, and nothing that kept code can lead to.
 13. The dropped bytes and the table's savings add up to the difference between the two files.
 14. A `shrink` that meets no error gives 0 exactly when it has saved an image that fits, with or without a map.
@@ -28,6 +28,10 @@ None.
 - Code can lead on by a jump, a call or running on. A call that an entry reaches runs on only if it can return, and every other call is taken to return.
 - Every call in a kept range counts, and all that its target can lead to is kept. A range's own jumps, and running on past its end, keep no timing, and there's no warning of that.
 - What stays because kept code can lead to it isn't made reachable or kept by that.
+- The cutter is only vouched for from 0 and the entries, so a service routine needs its `--entry` as well as its `--keep`.
+- A map doesn't name its image. Two runs at once with the same output and map may leave one's image with the other's map.
+- If only the report can't be printed, the exit code is 2, and the files have been saved.
+- If the output is standard output, what the command prints follows the image.
 
 ## Other rules
 - Bytecode is malformed if it's empty, is over 65,535 bytes, or has an unknown opcode, a cut-off operand or a target that isn't the start of an instruction. That goes for unreachable code too, so an image can't hold data.

@@ -27,6 +27,8 @@ A run on 12 KB takes about 5 ms, of which about 1.5 ms is starting up and saving
 | 2 | A wrong argument or address, a file that can't be read or written, including standard output, or one that `sample` would need `--force` to replace |
 | 3 | Malformed bytecode. The message gives the address and the reason |
 
+If only the report can't be printed, the exit code is 2, and the files have been saved. If the output is standard output, what the command prints follows the image, so the stream isn't an image that can be burned or piped on.
+
 ## Entries, kept code and the map
     tmp/shrinker shrink in.bin out.bin --entry 31 --keep 21-30 --map out.map
     tmp/shrinker run out.bin --start 0x0d
@@ -40,6 +42,8 @@ An address is in decimal, or is `0x` and hex digits. It has to be the start of a
 | `--map FILE` | Writes a line for every original instruction, even if the image doesn't fit. FILE can't be the input or the output |
 | `run --start ADDRESS` | Starts there, after checking the image as that one `--entry` would |
 
+The cutter is only vouched for from 0 and the entries, so a service routine needs its `--entry` as well as its `--keep`. There's no warning of a range that no entry reaches.
+
 The report says where each entry, and then each range, has gone:
 
     Entry:         0x001f is now 0x000d
@@ -50,7 +54,7 @@ A line of the map has the old address, and that of the instruction that now does
     0x000d 0x001e via 0x0000 0x001a
     0x0015 0x0003
 
-Each file is replaced whole or not at all, and the map goes first. If either can't be written, both are left as they were. But a new map can end up beside the old image if the program is killed between the two, if the disk fails just then, or if the output is a device that refuses the write.
+Each file is replaced whole or not at all, and the map goes first. If either can't be written, both are left as they were. But a new map can end up beside the old image if the program is killed between the two, if the disk fails just then, or if the output is a device or a pipe that refuses the write. A map doesn't name its image, and two runs at once with the same output and map may leave one's image with the other's map.
 
 With 900 entries or ranges, the slowest images that were tried take about 0.2 s at 12 KB, and about 4 s at the largest size.
 
@@ -95,7 +99,7 @@ With `--drop-unreachable`, src/trim.stet makes the smaller image, and all of thi
 
 First, just once:
 1. Follow both stacks along every path from every entry (src/stacks.stet).
-2. Lay the code out in slots that outlining never moves (src/tape.stet), and pin what's kept (src/marks.stet).
+2. Lay the code out in slots that outlining never moves (src/tape.stet), and pin what's kept (src/marks.stet and src/flow.stet).
 3. Work out which runs are safe to call (src/safety.stet). A run may hold calls, branches and whole loops, but a copy can't have an entry after its first instruction.
 4. Index the repeats with a suffix array, in groups by their first four bytes (src/groups.stet), and bound what each could save (src/repeats.stet).
 
@@ -149,6 +153,7 @@ With `--drop-unreachable`, the original in this check is the smaller image that 
 **Only tested:**
 - In every round, the run that's chosen is the exact winner, with just the right copies, by a slow model that shares none of the search. That's on generated code, with and without entries and kept ranges, and the 12 KB sample, and on every 25th round of the largest sample.
 - The result is exactly that of the plain way, ties included. That's on generated code and the samples, and on eleven awkward shapes at 12 KB and at the largest size (test/awkward.stet), and at 12 KB with hundreds of entries and ranges (test/marked.stet).
+- A copy that ends the image is chosen just as it is when a subroutine follows it, in generated code that ends with a repeat.
 - No more is kept than the ranges and what they call, by a model that follows every path.
 - Dropping leaves just what that model does, and the rounds are then the plain way's on what's left. That's on generated code with unreachable pieces all through it. The awkward shapes are tried with unreachable code too, at 12 KB (test/marked.stet).
 - The map has each original instruction in order, says which were dropped, and says where the shrunken image is at each step, on random paths from every entry and kept range of generated code.
@@ -157,6 +162,7 @@ With `--drop-unreachable`, the original in this check is the smaller image that 
 - The stack analysis refuses just what a model that follows every path does, and finds the same depths.
 - The audit gives the plain audit's verdicts, when bits or whole instructions are changed, in small code and large.
 - The report's figures, including each row's Takes and Leaves, and the dropped bytes, match what a model works out from the two files.
+- The files are saved even if the report can't be printed, and the report follows an image that goes to standard output (test/standard_output.sh).
 - The opcodes are those above, `run` refuses malformed bytecode, and the output is never half an image.
 - `sample` leaves a file alone that was there, or that takes a free name while it runs, and treats what isn't a file as it does with `--force`.
 - The speed: on those shapes, with and without entries, ranges and dropping, and on 300 mixes of branches and repeats at 12 KB (test/speed.stet). slow/largest.stet, which is run by hand, times the slowest at the largest size.
