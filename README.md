@@ -18,7 +18,7 @@ The report has a row for each new subroutine: its address, what it takes from th
 
     The image fits the 8,192-byte ROM, with 4,937 bytes to spare.
 
-A run on 12 KB takes about 5 ms, of which about 1.5 ms is starting up and saving durably, and one on 60 KB takes about 17 ms. The most awkward images that were tried have a round for every few bytes, and thousands of short repeats that all begin with the same branch, so that each round disturbs them all. They take about 0.1 s at 12 KB, and about 3 s at the largest size, 65,535 bytes, since that time grows with the square of the size. Ties cost nothing extra: an image of that size with 4,000 tied rounds takes about 20 ms. `bench/load.py OLD NEW` times two builds, and checks that they write the same. `sample --styles 30` makes firmware that's too large to fit even when shrunk.
+A run on 12 KB takes about 5 ms, of which about 1.5 ms is starting up and saving durably, and one on 60 KB takes about 17 ms. The slowest image that's known is 8,987 `lower`s, a `halt`, and 1,100 unreachable jumps spread evenly over the first 60% of the `lower`s. It takes about 0.8 s, and up to 1 s on a busy machine. That shape takes about 26 s, and up to 34 s, at the largest size, 65,535 bytes, with 5,900 jumps. Images with a round for every few bytes, and thousands of short repeats that each round disturbs, take about 0.1 s at 12 KB, and about 3 s at the largest size. Ties cost nothing extra: an image of that size with 4,000 tied rounds takes about 20 ms. `bench/load.py OLD NEW` times two builds, and checks that they write the same. `sample --styles 30` makes firmware that's too large to fit even when shrunk.
 
 | Exit code | Meaning |
 |-|-|
@@ -56,7 +56,7 @@ A line of the map has the old address, and that of the instruction that now does
 
 Each file is replaced whole or not at all, and the map goes first. If either can't be written, both are left as they were. But a new map can end up beside the old image if the program is killed between the two, if the disk fails just then, or if the output is a device or a pipe that refuses the write. A map doesn't name its image, and two runs at once with the same output and map may leave one's image with the other's map.
 
-With 900 entries or ranges, the slowest images that were tried take about 0.2 s at 12 KB, and about 4 s at the largest size.
+Entries and ranges can slow an image as those unreachable jumps do. With 900 of them, the slowest that were tried take up to 0.5 s at 12 KB, and about 4 s at the largest size. There, an entry at each of the first 32,000 `lower`s takes up to 9 s.
 
 ## Dropping unreachable code
     tmp/shrinker shrink in.bin out.bin --drop-unreachable

@@ -1,7 +1,9 @@
-// The slowest kinds of firmware that are known have to shrink in seconds at the largest size. The
+// The slowest kinds of firmware that are known have to shrink in time at the largest size. The
 // gate doesn't run this. Run it in an empty folder, with PROGRAM naming what `stet build` made.
 import exec
 import io
+import ../src/image
+import ../src/instructions { Instruction }
 import ../test/sections { Section, firmware }
 
 fn main() {
@@ -17,12 +19,27 @@ fn main() {
     ],
   ]
 
-  program = Env.get("PROGRAM") else panic("PROGRAM isn't set")
-  for case in cases {
-    io.save("big.bin", firmware(case, 65_534), durable: false)
-    began = Clock.monotonic()
-    status = exec.run("{program} shrink big.bin small.bin", timeout: 10s).status
-    if status is not :exited(0 | 1) { panic("{case}: it ended with {status}") }
-    Console.print("{Clock.monotonic() - began}")
+  for case in cases { time("{case}", firmware(case, 65_534), 10s) }
+  time("stray jumps", stray_jumps(65_535, 5900), 60s)
+}
+
+// A stutter that unreachable jumps cut up, spread evenly over its first 60%.
+fn stray_jumps(size: Size, jumps: Size) -> List<u8> {
+  length = size - 1 - 3 * jumps
+  var code = List.filled(length, Instruction { op: :lower })
+  code.push(Instruction { op: :halt })
+  for number in 0..jumps {
+    code.push(Instruction { op: :jump, operand: u16(number * length * 6 / (10 * jumps)) })
   }
+
+  image.encode(code)
+}
+
+fn time(name: Str, original: [u8], timeout: Duration) {
+  io.save("big.bin", original, durable: false)
+  program = Env.get("PROGRAM") else panic("PROGRAM isn't set")
+  began = Clock.monotonic()
+  status = exec.run("{program} shrink big.bin small.bin", timeout: timeout).status
+  if status is not :exited(0 | 1) { panic("{name}: it ended with {status}") }
+  Console.print("{Clock.monotonic() - began}")
 }
