@@ -58,11 +58,7 @@ pub proof fn stays_in_kept_call(
     stacks.is_in_kept_call(code, kept.is_called, next, floor)
   }
 
-  prove stacks.is_settled(code, index)
   foresees_step(bytes, code, stacks, inputs, state)
   image.steps_at(bytes, code, inputs, state, index)
   image.finds_index(code, index + 1)
-  if code[index].op is :ret {
-    prove stacks.is_settled(code, index_at(code, state.saved[state.saved.size - 1]) - 1)
-  }
 }

@@ -73,6 +73,8 @@ proof fn gains_no_steps(pair: Pair, entry: Int, range: Range, kept: Kept, span: 
       steps,
     )
     state = state_after(pair.after(entry), span.inputs, steps)
+
+    // The cutter is at a kept instruction.
     prove if state.status is :running { kept.has(pair.index(state)) }
 
     // So its next step is the original's too.
