@@ -546,6 +546,7 @@ test "if the disk fills up, the map and the output are both old or both new" wit
 }
 
 test "whatever fails, neither of them is half written" with scenarios {
+  set_time_limit(120s)
   with_tool(() => {
     write_code("in.bin", repetitive)
     expect run_command("shrink in.bin out.bin --map out.map").exit_code == 0
