@@ -55,8 +55,6 @@ pub inline fn Stacks.routine_number(self, index: Int) -> u16? {
   @sites[index].if_reached()?.routine
 }
 
-pub fn Stacks.routine_count(self) -> Size { @routines.size }
-
 pub fn Stacks.which_routines_return(self) -> List<Bool> {
   @routines.map(routine => routine.data_change is not none)
 }

@@ -92,7 +92,7 @@ spec fn Stacks.is_walking(self, code: [Instruction], number: Int) -> Bool {
   @is_under_way(code) and 0 <= number < @routines.size and not @routines[number].is_finished
 }
 
-pub spec fn Stacks.is_in(self, index: Int, number: Int) -> Bool {
+spec fn Stacks.is_in(self, index: Int, number: Int) -> Bool {
   @is_reached(index) and @sites[index].routine == number
 }
 
