@@ -1,9 +1,10 @@
 import random
-import ./helpers { assemble, label_index, mutated, patchy_code, tangled_code }
 import ./marks { Marks, Range }
 import ./plain/audit as plain
 import ./sample
 import ./shrink { Shrunk, shrink }
+import ./testing/assembler { assemble, label_index }
+import ./testing/generators { mutated, patchy_code, tangled_code }
 
 // In `shrunk`, the added subroutines start at the label "new".
 fn accepts(original: Str, shrunk: Str) -> Bool {

@@ -1,8 +1,10 @@
 import random
-import ./helpers { assemble, in_slots, tangled_code, used_slots }
 import ./plain/outline { outline }
 import ./plain/search
 import ./stacks { analyze }
+import ./testing/assembler { assemble }
+import ./testing/generators { tangled_code }
+import ./testing/slots { in_slots, used_slots }
 
 fn shared_between(tape: Tape, first: Int, second: Int) -> Int {
   tape.tokens[first..].common_prefix(tape.tokens[second..]).size

@@ -1,5 +1,6 @@
 import random
-import ./helpers { assemble, tangled_code }
+import ./testing/assembler { assemble }
+import ./testing/generators { tangled_code }
 
 fn first_key(text: Str) -> Text { (key_at(Tape(assemble(text), _ => true), 0) >> 16).hex(12) }
 

@@ -5,9 +5,10 @@ import server/scenarios {
   CommandResult, check_all_or_nothing, check_concurrent, main_host, read_file, read_file_bytes,
   run_command, write_file,
 }
-import ./helpers { assemble, littered_code, patchy_code, tangled_code }
 import ./instructions { Instruction }
 import ./model
+import ./testing/assembler { assemble }
+import ./testing/generators { littered_code, patchy_code, tangled_code }
 
 fn with_tool(scene: fn()) { scenarios.run(main, autostart: false, scene) }
 

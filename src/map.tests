@@ -1,8 +1,9 @@
 import random
-import ./helpers { Marked, assemble, littered_code, patchy_code, tangled_code, with_marks }
 import ./marks { Marks, Moves }
 import ./model
 import ./shrink { shrink }
+import ./testing/assembler { assemble }
+import ./testing/generators { Marked, littered_code, patchy_code, tangled_code, with_marks }
 
 test "unreachable instructions have lines too, and so do the original's calls" {
   original = image.encode(assemble("call=f call=f call=f ".repeat(2) + "halt load=1 f: ret"))

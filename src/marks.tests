@@ -1,7 +1,8 @@
 import random
-import ./helpers { Marked, assemble, label_index, littered_code, tangled_code, with_marks }
 import ./model
 import ./stacks { analyze }
+import ./testing/assembler { assemble, label_index }
+import ./testing/generators { Marked, littered_code, tangled_code, with_marks }
 
 test "a mark has to be at an instruction's start, but a range may end with the image" {
   code = assemble("load=1 drop jump=0")

@@ -1,6 +1,7 @@
-// The spec's rules, written in the slow and obvious way. It calls nothing of the shrinker's.
+// The spec's rules, written in the slow and obvious way. It shares the shrinker's records and its
+// table of instructions, and calls none of its logic.
 import ./instructions { Instruction }
-import ./marks { Marks }
+import ./marks { Marks, Range }
 
 type Entry = stashed_number | return_to(Int)
 
@@ -170,10 +171,17 @@ pub fn without_unreachable(code: [Instruction], marks: Marks) -> Remains {
       if not op.has_target() { return code[index] }
       Instruction { op, operand: u16(left.find(operand) else panic("the target was dropped")) }
     }),
-    marks: marks.moved(mark => left.count(index => index < mark)),
+    marks: Marks {
+      entries: marks.entries.map(entry => count_before(left, entry)),
+      kept: marks.kept.map(range => {
+        Range { start: count_before(left, range.start), end: count_before(left, range.end) }
+      }),
+    },
     dropped: indexes(0, code.size).filter(index => not stays.has(index)),
   }
 }
+
+fn count_before(left: [Int], place: Int) -> Int { left.count(index => index < place) }
 
 // A run of `length` instructions, and the copies of it that calls replace.
 pub data Run { starts: List<Int>, length: Int }

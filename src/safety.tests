@@ -1,10 +1,12 @@
 import random
-import ./helpers { assemble, forked_code, in_slots, tangled_code, used_slots }
 import ./marks { Marks }
 import ./plain/outline { outline }
 import ./plain/safety as plain
 import ./plain/search
 import ./stacks { analyze }
+import ./testing/assembler { assemble }
+import ./testing/generators { forked_code, tangled_code }
+import ./testing/slots { in_slots, used_slots }
 
 // Makes the plain search's choices, and asks about every run before each of them.
 fn expect_plain_answers(original: [Instruction]) {

@@ -1,11 +1,11 @@
 import random
-import ./helpers {
-  Marked, assemble, forked_code, in_slots, patchy_code, tangled_code, used_slots, with_marks,
-}
 import ./model
 import ./plain/search as plain
 import ./sample
 import ./stacks { analyze }
+import ./testing/assembler { assemble }
+import ./testing/generators { Marked, forked_code, patchy_code, tangled_code, with_marks }
+import ./testing/slots { in_slots, used_slots }
 
 fn Search.catch_up(edit self) {
   while @index.is_stale.find(true) is some(group) { @mend(u16(group)) }

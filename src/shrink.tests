@@ -1,13 +1,13 @@
 import random
 import ./cutter
-import ./helpers {
-  Marked, assemble, forked_code, littered_code, patchy_code, random_inputs, tangled_code,
-  with_marks,
-}
 import ./instructions { rom_size }
 import ./model
 import ./plain/shrink as plain
 import ./sample
+import ./testing/assembler { assemble }
+import ./testing/generators {
+  Marked, forked_code, littered_code, patchy_code, random_inputs, tangled_code, with_marks,
+}
 
 // The shrunken firmware takes more steps. So if the original is cut off at the limit, the other
 // gets far longer, and has to begin with the same movements.

@@ -1,7 +1,8 @@
 import random
 import ./cutter
-import ./helpers { assemble, label_index, mutated, random_inputs, tangled_code, wild_code }
 import ./model
+import ./testing/assembler { assemble, label_index }
+import ./testing/generators { mutated, random_inputs, tangled_code, wild_code }
 
 fn verdict(text: Str, entries: [Int] = []) -> Text {
   stacks = analyze(assemble(text), entries) catch e { return "{e.problem.name} at {e.address}" }

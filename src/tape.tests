@@ -1,9 +1,11 @@
 import random
-import ./helpers { assemble, in_slots, tangled_code, used_slots }
 import ./image
 import ./plain/outline { outline }
 import ./plain/search
 import ./stacks { analyze }
+import ./testing/assembler { assemble }
+import ./testing/generators { tangled_code }
+import ./testing/slots { in_slots, used_slots }
 
 test "slots keep their places, and a jump over a copy is reported" {
   var tape = Tape(assemble("jump=b a: lower raise dup b: lower raise dup c: jump=c"), _ => true)

@@ -1,6 +1,7 @@
 import random
-import ./helpers { Marked, assemble, label_index, littered_code }
 import ./model
+import ./testing/assembler { assemble, label_index }
+import ./testing/generators { Marked, littered_code }
 
 // Keeps the instruction at the label "k", and shows a # for each that stays.
 fn staying_in(text: Str) -> Text {

@@ -1,5 +1,5 @@
-import ../helpers { assemble }
 import ../stacks { analyze }
+import ../testing/assembler { assemble }
 
 test "an instruction's depth is that of its deepest caller" {
   code = assemble("call=g input stash call=f halt f: call=g ret g: lower ret")

@@ -1,4 +1,4 @@
-import ../helpers { assemble }
+import ../testing/assembler { assemble }
 
 test "jumps to a copy, over one and to its end are repaired" {
   code = assemble("jump=b a: lower raise dup b: lower raise dup c: jump=a jump=b jump=c")

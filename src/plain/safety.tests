@@ -1,7 +1,8 @@
 import random
-import ../helpers { Marked, assemble, forked_code, tangled_code, with_marks }
 import ../model
 import ../stacks { analyze }
+import ../testing/assembler { assemble }
+import ../testing/generators { Marked, forked_code, tangled_code, with_marks }
 
 // Asks about the run between the brackets.
 fn allows_marked(text: Str) -> Bool {

@@ -1,7 +1,8 @@
 import random
-import ../helpers { assemble, tangled_code }
 import ../model
 import ../stacks { analyze }
+import ../testing/assembler { assemble }
+import ../testing/generators { tangled_code }
 
 fn choose(text: Str) -> Choice? {
   code = assemble(text)

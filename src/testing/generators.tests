@@ -1,33 +1,10 @@
-// Makes code for the tests of several modules.
+// Makes random code, marks and input for the tests of several modules.
 import random
-import ./builder { Builder, Label }
-import ./instructions { Instruction, Op, return_stack_size }
-import ./marks { Marks, Range }
-import ./plain/search
-import ./stacks
-import ./tape { Choice, Tape, gap }
-
-// Reads code such as "push_byte=1 top: dup jump_if_zero=top halt".
-pub fn assemble(text: Str) -> List<Instruction> {
-  var labels = Map<Str, Int>(), words = List<Str>()
-  for word in text.words() {
-    if word.strip_suffix(":") is some(name) { labels[name] = words.size } else { words.push(word) }
-  }
-
-  words.map(word => {
-    (name, rest) = word.cut('=')
-    op = Op.from_name(name) else panic("no op is called {name}")
-    argument = rest else return Instruction { op }
-    operand =
-      argument.to_int() else labels.get(argument) else panic("no label is called {argument}")
-    Instruction { op, operand: u16(operand) }
-  })
-}
-
-// The index of the instruction that has the label.
-pub fn label_index(text: Str, label: Str) -> Int {
-  assemble("{text} jump={label}").last()?.operand else panic("it ends with the jump")
-}
+import ../builder { Builder, Label }
+import ../instructions { Instruction, Op, return_stack_size }
+import ../marks { Marks, Range }
+import ../stacks
+import ./assembler { assemble }
 
 // Returns a few instructions that jump and call anywhere. Most such code is malformed.
 pub fn wild_code(edit rng: random.Rng) -> List<Instruction> {
@@ -367,20 +344,4 @@ fn joined(first: [Instruction], second: [Instruction]) -> List<Instruction> {
     shift = if instruction.op.has_target() { first.size } else { 0 }
     Instruction { ..instruction, operand: u16(instruction.operand + shift) }
   })
-}
-
-// Returns the slot of each instruction.
-pub fn used_slots(tape: Tape) -> List<u32> {
-  List.filled_by(tape.width(), slot => u32(slot)).filter(slot => tape.tokens[slot] != gap)
-}
-
-// Says where the plain search's choice is on a tape that holds the same code.
-pub fn in_slots(tape: Tape, choice: search.Choice) -> Choice {
-  slots = used_slots(tape)
-  starts = choice.starts.map(start => slots[start])
-  Choice {
-    starts,
-    width: slots[choice.starts[0] + choice.length] - starts[0],
-    saving: choice.saving,
-  }
 }
