@@ -9,6 +9,7 @@ import ./instructions { Instruction }
 import ./model
 import ./testing/assembler { assemble }
 import ./testing/generators { littered_code, patchy_code, tangled_code }
+import ./testing/reports { Report, Row }
 
 fn with_tool(scene: fn()) { scenarios.run(main, autostart: false, scene) }
 
@@ -165,12 +166,14 @@ test "shrink writes the image, and reports what it saved" with scenarios {
   })
 }
 
-fn expect_shrunk(before: Str, after: Str, stdout: Str, options: Str = "") {
-  with_tool(() => {
-    write_code("in.bin", before)
-    expect run_command("shrink in.bin out.bin {options}") == CommandResult { stdout }
-    expect read_file_bytes("out.bin") == image.encode(assemble(after))
-  })
+// Shrinks the code `before` from in.bin to out.bin, and expects the code `after` and all of the
+// report.
+fn expect_shrunk(before: Str, after: Str, report: Report, options: Str = "") {
+  (original, shrunk) = (image.encode(assemble(before)), image.encode(assemble(after)))
+  write_file("in.bin", original)
+  expect run_command("shrink in.bin out.bin {options}")
+    == CommandResult { stdout: report.for_sizes(original.size, shrunk.size) }
+  expect read_file_bytes("out.bin") == shrunk
 }
 
 // These have eight bytes each, so two copies of either save one.
@@ -180,131 +183,112 @@ const scale = "push_byte=1 add push_byte=2 multiply push_byte=3"
 test "of runs that save the same, the one with the most bytes wins" with scenarios {
   short = "push_byte=5 push_byte=6 move lower"
   long = "push_byte=9 push_word=300 move raise push_byte=7"
-  stdout = """
-    Subroutine  Takes  Leaves  Run bytes  Copies  Saved
-    0x0014          0       1          9       2      2
-    0x001e          0       0          6       3      2
+  report = Report {
+    rows: [
+      Row { at: 0x14, takes: 0, leaves: 1, run_bytes: 9, copies: 2, saved: 2 },
+      Row { at: 0x1e, takes: 0, leaves: 0, run_bytes: 6, copies: 3, saved: 2 },
+    ],
+    depth_after: 1,
+  }
 
-    Original:      41 bytes
-    Shrunken:      37 bytes
-    Saved:         4 bytes (9%), with 2 subroutines
-    Return stack:  1 of 8 places at the deepest, and 0 before
-
-    The image fits the 8,192-byte ROM, with 8,155 bytes to spare.
-
-    """
-  expect_shrunk(
-    "{short} raise {short} input {short} {long} add {long} move halt",
-    "call=s raise call=s input call=s call=l add call=l move halt l: {long} ret s: {short} ret",
-    stdout,
-  )
+  with_tool(() => {
+    expect_shrunk(
+      "{short} raise {short} input {short} {long} add {long} move halt",
+      "call=s raise call=s input call=s call=l add call=l move halt l: {long} ret s: {short} ret",
+      report,
+    )
+  })
 }
 
 test "of those with as many bytes, the one that starts first wins" with scenarios {
-  stdout = """
-    Subroutine  Takes  Leaves  Run bytes  Copies  Saved
-    0x0011          0       0          8       2      1
-    0x001a          1       2          8       2      1
+  report = Report {
+    rows: [
+      Row { at: 0x11, takes: 0, leaves: 0, run_bytes: 8, copies: 2, saved: 1 },
+      Row { at: 0x1a, takes: 1, leaves: 2, run_bytes: 8, copies: 2, saved: 1 },
+    ],
+    depth_after: 1,
+  }
 
-    Original:      37 bytes
-    Shrunken:      35 bytes
-    Saved:         2 bytes (5%), with 2 subroutines
-    Return stack:  1 of 8 places at the deepest, and 0 before
-
-    The image fits the 8,192-byte ROM, with 8,157 bytes to spare.
-
-    """
-  expect_shrunk(
-    "input {cut} {scale} move input {scale} subtract {cut} halt",
-    "input call=c call=s move input call=s subtract call=c halt c: {cut} ret s: {scale} ret",
-    stdout,
-  )
+  with_tool(() => {
+    expect_shrunk(
+      "input {cut} {scale} move input {scale} subtract {cut} halt",
+      "input call=c call=s move input call=s subtract call=c halt c: {cut} ret s: {scale} ret",
+      report,
+    )
+  })
 }
 
 test "a copy that's left in place doesn't count as the first" with scenarios {
   entered = "input input jump_if_zero=x " + cut.replace("move", "move x:")
-  stdout = """
-    Subroutine  Takes  Leaves  Run bytes  Copies  Saved
-    0x001d          1       2          8       2      1
-    0x0026          0       0          8       2      1
+  report = Report {
+    rows: [
+      Row { at: 0x1d, takes: 1, leaves: 2, run_bytes: 8, copies: 2, saved: 1 },
+      Row { at: 0x26, takes: 0, leaves: 0, run_bytes: 8, copies: 2, saved: 1 },
+    ],
+    depth_after: 1,
+  }
 
-    Original:      49 bytes
-    Shrunken:      47 bytes
-    Saved:         2 bytes (4%), with 2 subroutines
-    Return stack:  1 of 8 places at the deepest, and 0 before
-
-    The image fits the 8,192-byte ROM, with 8,145 bytes to spare.
-
-    """
-  expect_shrunk(
-    "{entered} {scale} move {cut} input {cut} negate {scale} halt",
-    "{entered} call=s move call=c input call=c negate call=s halt s: {scale} ret c: {cut} ret",
-    stdout,
-  )
+  with_tool(() => {
+    expect_shrunk(
+      "{entered} {scale} move {cut} input {cut} negate {scale} halt",
+      "{entered} call=s move call=c input call=c negate call=s halt s: {scale} ret c: {cut} ret",
+      report,
+    )
+  })
 }
 
 test "a run that has moved to a subroutine counts where it now stands" with scenarios {
   middle = "push_word=300 store=9"
-  stdout = """
-    Subroutine  Takes  Leaves  Run bytes  Copies  Saved
-    0x0010          0       0         21       2     14
-    0x001c          1       2          8       2      1
-    0x0025          0       0          8       2      1
+  report = Report {
+    rows: [
+      Row { at: 0x10, takes: 0, leaves: 0, run_bytes: 21, copies: 2, saved: 14 },
+      Row { at: 0x1c, takes: 1, leaves: 2, run_bytes: 8, copies: 2, saved: 1 },
+      Row { at: 0x25, takes: 0, leaves: 0, run_bytes: 8, copies: 2, saved: 1 },
+    ],
+    depth_after: 2,
+  }
 
-    Original:      62 bytes
-    Shrunken:      46 bytes
-    Saved:         16 bytes (25%), with 3 subroutines
-    Return stack:  2 of 8 places at the deepest, and 0 before
-
-    The image fits the 8,192-byte ROM, with 8,146 bytes to spare.
-
-    """
-  expect_shrunk(
-    "{cut} {middle} {cut} input {cut} {middle} {cut} {scale} move input {scale} halt",
-    "call=t input call=t call=s move input call=s halt "
-      + "t: call=c {middle} call=c ret s: {scale} ret c: {cut} ret",
-    stdout,
-  )
+  with_tool(() => {
+    expect_shrunk(
+      "{cut} {middle} {cut} input {cut} {middle} {cut} {scale} move input {scale} halt",
+      "call=t input call=t call=s move input call=s halt "
+        + "t: call=c {middle} call=c ret s: {scale} ret c: {cut} ret",
+      report,
+    )
+  })
 }
 
 test "a copy that ends the image is outlined" with scenarios {
   ending = "push_byte=20 push_byte=30 move raise call=f"
-  stdout = """
-    Subroutine  Takes  Leaves  Run bytes  Copies  Saved
-    0x000e          0       -          9       2      2
+  report = Report {
+    rows: [Row { at: 0x0e, takes: 0, leaves: none, run_bytes: 9, copies: 2, saved: 2 }],
+    depth_before: 1,
+    depth_after: 2,
+  }
 
-    Original:      26 bytes
-    Shrunken:      24 bytes
-    Saved:         2 bytes (7%), with 1 subroutine
-    Return stack:  2 of 8 places at the deepest, and 1 before
-
-    The image fits the 8,192-byte ROM, with 8,168 bytes to spare.
-
-    """
-  expect_shrunk(
-    "jump=m f: halt m: input jump_if_zero=x {ending} x: {ending}",
-    "jump=m f: halt m: input jump_if_zero=x call=e x: call=e e: {ending} ret",
-    stdout,
-  )
+  with_tool(() => {
+    expect_shrunk(
+      "jump=m f: halt m: input jump_if_zero=x {ending} x: {ending}",
+      "jump=m f: halt m: input jump_if_zero=x call=e x: call=e e: {ending} ret",
+      report,
+    )
+  })
 }
 
 test "an entry's code is outlined, and runs from its new address" with scenarios {
-  stdout = """
-    Subroutine  Takes  Leaves  Run bytes  Copies  Saved
-    0x0010          0       0          8       3      6
+  report = Report {
+    rows: [Row { at: 0x10, takes: 0, leaves: 0, run_bytes: 8, copies: 3, saved: 6 }],
+    depth_after: 1,
+    mark_lines: ["Entry:         0x000a is now 0x0005"],
+  }
 
-    Original:      31 bytes
-    Shrunken:      25 bytes
-    Saved:         6 bytes (19%), with 1 subroutine
-    Return stack:  1 of 8 places at the deepest, and 0 before
-    Entry:         0x000a is now 0x0005
-
-    The image fits the 8,192-byte ROM, with 8,167 bytes to spare.
-
-    """
   with_tool(() => {
-    write_code("in.bin", "raise {cut} halt {cut} input dup move {cut} raise halt")
-    expect run_command("shrink in.bin out.bin --entry 0x0A") == CommandResult { stdout }
+    expect_shrunk(
+      "raise {cut} halt {cut} input dup move {cut} raise halt",
+      "raise call=c halt call=c input dup move call=c raise halt c: {cut} ret",
+      report,
+      "--entry 0x0A",
+    )
     cuts = "move 20 30\nlower\nraise\nlower\n"
     expect run_command("run out.bin 7 --start 0x5")
       == CommandResult { stdout: "{cuts}move 7 7\n{cuts}raise\n" }
@@ -313,119 +297,98 @@ test "an entry's code is outlined, and runs from its new address" with scenarios
 
 test "a copy stays if an entry is in its middle, or fills the stack before it" with scenarios {
   full = "input stash ".repeat(8)
-  stdout = """
-    Subroutine  Takes  Leaves  Run bytes  Copies  Saved
-    0x002b          0       0          8       2      1
+  report = Report {
+    rows: [Row { at: 0x2b, takes: 0, leaves: 0, run_bytes: 8, copies: 2, saved: 1 }],
+    depth_before: 8,
+    depth_after: 8,
+    mark_lines: ["Entry:         0x001c is now 0x0012", "Entry:         0x000f is now 0x000a"],
+  }
 
-    Original:      53 bytes
-    Shrunken:      52 bytes
-    Saved:         1 byte (1%), with 1 subroutine
-    Return stack:  8 of 8 places at the deepest, and 8 before
-    Entry:         0x001c is now 0x0012
-    Entry:         0x000f is now 0x000a
-
-    The image fits the 8,192-byte ROM, with 8,140 bytes to spare.
-
-    """
-  expect_shrunk(
-    "{cut} input drop {cut} raise {cut} halt {full} {cut} halt",
-    "call=c input drop {cut} raise call=c halt {full} {cut} halt c: {cut} ret",
-    stdout,
-    "--entry 28 --entry 15",
-  )
+  with_tool(() => {
+    expect_shrunk(
+      "{cut} input drop {cut} raise {cut} halt {full} {cut} halt",
+      "call=c input drop {cut} raise call=c halt {full} {cut} halt c: {cut} ret",
+      report,
+      "--entry 28 --entry 15",
+    )
+  })
 }
 
 test "a copy stays if it has a kept instruction, or if a kept call leads to it" with scenarios {
   (head, routines) = (cut.trim_suffix("lower"), "f: {cut} call=g ret g: {cut} ret lower ret")
-  stdout = """
-    Subroutine  Takes  Leaves  Run bytes  Copies  Saved
-    0x0029          0       0          7       3      4
+  report = Report {
+    rows: [Row { at: 0x29, takes: 0, leaves: 0, run_bytes: 7, copies: 3, saved: 4 }],
+    depth_before: 2,
+    depth_after: 2,
+    mark_lines: [
+      "Kept:          0x0008-0x000b is now 0x0004-0x0007",
+      "Kept:          0x001c-0x001d is now 0x0010-0x0011",
+      "Kept:          0x0033-0x0035 is now 0x0027-0x0029",
+    ],
+  }
 
-    Original:      53 bytes
-    Shrunken:      49 bytes
-    Saved:         4 bytes (7%), with 1 subroutine
-    Return stack:  2 of 8 places at the deepest, and 2 before
-    Kept:          0x0008-0x000b is now 0x0004-0x0007
-    Kept:          0x001c-0x001d is now 0x0010-0x0011
-    Kept:          0x0033-0x0035 is now 0x0027-0x0029
-
-    The image fits the 8,192-byte ROM, with 8,143 bytes to spare.
-
-    """
-  expect_shrunk(
-    "{cut} call=f {cut} input drop {cut} halt {routines}",
-    "call=h lower call=f call=h lower input drop call=h lower halt {routines} h: {head} ret",
-    stdout,
-    "--keep 8-0xb --keep 28-29 --keep 0x33-0x35",
-  )
+  with_tool(() => {
+    expect_shrunk(
+      "{cut} call=f {cut} input drop {cut} halt {routines}",
+      "call=h lower call=f call=h lower input drop call=h lower halt {routines} h: {head} ret",
+      report,
+      "--keep 8-0xb --keep 28-29 --keep 0x33-0x35",
+    )
+  })
 }
 
 test "a kept call keeps its routine's timing, though no entry reaches the call" with scenarios {
-  stdout = """
-    No safe repeat is worth a subroutine.
+  report = Report {
+    depth_before: 1,
+    depth_after: 1,
+    mark_lines: ["Kept:          0x0004-0x0008 is now 0x0004-0x0008"],
+  }
 
-    Original:      25 bytes
-    Shrunken:      25 bytes
-    Saved:         0 bytes (0%), with 0 subroutines
-    Return stack:  1 of 8 places at the deepest, and 1 before
-    Kept:          0x0004-0x0008 is now 0x0004-0x0008
-
-    The image fits the 8,192-byte ROM, with 8,167 bytes to spare.
-
-    """
   code = "call=f halt call=f halt f: {cut} {cut} ret"
-  expect_shrunk(code, code, stdout, "--keep 4-8")
+  with_tool(() => expect_shrunk(code, code, report, "--keep 4-8"))
 }
 
 test "so it does for what an unreachable routine calls in turn" with scenarios {
-  stdout = """
-    Subroutine  Takes  Leaves  Run bytes  Copies  Saved
-    0x001b          0       0          8       2      1
+  report = Report {
+    rows: [Row { at: 0x1b, takes: 0, leaves: 0, run_bytes: 8, copies: 2, saved: 1 }],
+    depth_before: 1,
+    depth_after: 1,
+    mark_lines: ["Kept:          0x0014-0x0017 is now 0x000a-0x000d"],
+  }
 
-    Original:      37 bytes
-    Shrunken:      36 bytes
-    Saved:         1 byte (2%), with 1 subroutine
-    Return stack:  1 of 8 places at the deepest, and 1 before
-    Kept:          0x0014-0x0017 is now 0x000a-0x000d
-
-    The image fits the 8,192-byte ROM, with 8,156 bytes to spare.
-
-    """
   rest = "halt call=g halt g: call=f ret f: {cut} ret"
-  expect_shrunk(
-    "{cut} call=f {cut} {rest}",
-    "call=c call=f call=c {rest} c: {cut} ret",
-    stdout,
-    "--keep 20-23",
-  )
+  with_tool(() => {
+    expect_shrunk(
+      "{cut} call=f {cut} {rest}",
+      "call=c call=f call=c {rest} c: {cut} ret",
+      report,
+      "--keep 20-23",
+    )
+  })
 }
 
 const two_cuts = "{cut} push_word=300 store=9 {cut}"
 const with_service = "{two_cuts} input {cut} halt {two_cuts} raise halt"
 
-const service_report = """
-  Subroutine  Takes  Leaves  Run bytes  Copies  Saved
-  0x0012          0       0         21       2     14
-  0x001e          0       0          8       2      1
+const service_shrunk = "call=t input {cut} halt call=t raise halt "
+  + "t: call=c push_word=300 store=9 call=c ret c: {cut} ret"
 
-  Original:      54 bytes
-  Shrunken:      39 bytes
-  Saved:         15 bytes (27%), with 2 subroutines
-  Return stack:  2 of 8 places at the deepest, and 0 before
-  Entry:         0x001f is now 0x000d
-  Kept:          0x0015-0x001e is now 0x0003-0x000c
-
-  The image fits the 8,192-byte ROM, with 8,153 bytes to spare.
-
-  """
+const service_report = Report {
+  rows: [
+    Row { at: 0x12, takes: 0, leaves: 0, run_bytes: 21, copies: 2, saved: 14 },
+    Row { at: 0x1e, takes: 0, leaves: 0, run_bytes: 8, copies: 2, saved: 1 },
+  ],
+  depth_after: 2,
+  mark_lines: [
+    "Entry:         0x001f is now 0x000d",
+    "Kept:          0x0015-0x001e is now 0x0003-0x000c",
+  ],
+}
 
 test "the report has the entries first, whatever the order of the options" with scenarios {
-  expect_shrunk(
-    with_service,
-    "call=t input {cut} halt call=t raise halt t: call=c push_word=300 store=9 call=c ret c: {cut} ret",
-    service_report,
-    "--keep 21-30 --entry 31",
-  )
+  with_tool(() => {
+    expect_shrunk(with_service, service_shrunk, service_report, "--keep 21-30 --entry 31")
+  })
 }
 
 test "marks may repeat and overlap, and each has its line" with scenarios {
@@ -480,10 +443,9 @@ test "the bytes are checked first, then the addresses, and then the paths" with 
 
 test "the map replaces its file, and has a line for each original instruction" with scenarios {
   with_tool(() => {
-    write_code("in.bin", with_service)
     write_file("out.map", "stale\n".repeat(500))
-    expect run_command("shrink in.bin out.bin --keep 21-30 --entry 31 --map out.map")
-      == CommandResult { stdout: service_report }
+    options = "--keep 21-30 --entry 31 --map out.map"
+    expect_shrunk(with_service, service_shrunk, service_report, options)
     text = read_file("out.map") else panic("nothing was written")
     expect text.lines().size == 38
     for line in ["0x0008 0x0015 via 0x0000", "0x000d 0x001e via 0x0000 0x001a", "0x0015 0x0003"] {
@@ -559,23 +521,16 @@ test "whatever fails, neither of them is half written" with scenarios {
 }
 
 test "a routine is dropped if only dropped code calls it, and the map says so" with scenarios {
-  stdout = """
-    No safe repeat is worth a subroutine.
+  report = Report { dropped: 10, depth_before: 1, depth_after: 1 }
 
-    Original:      20 bytes
-    Shrunken:      10 bytes
-    Saved:         10 bytes (50%), with 0 subroutines
-    Dropped:       10 bytes of unreachable code
-    Return stack:  1 of 8 places at the deepest, and 1 before
-
-    The image fits the 8,192-byte ROM, with 8,182 bytes to spare.
-
-    """
   with_tool(() => {
     unused = "call=g lower ret g: push_byte=5 dup move ret"
-    write_code("in.bin", "call=f raise halt {unused} f: input dup move lower ret")
-    expect run_command("shrink in.bin out.bin --drop-unreachable --map out.map")
-      == CommandResult { stdout }
+    expect_shrunk(
+      "call=f raise halt {unused} f: input dup move lower ret",
+      "call=f raise halt f: input dup move lower ret",
+      report,
+      "--drop-unreachable --map out.map",
+    )
     text = read_file("out.map") else panic("nothing was written")
     expect text.lines().size == 15 and text.contains("\n0x000e dropped\n0x000f 0x0005\n")
     expect run_command("run out.bin 7") == CommandResult { stdout: "move 7 7\nlower\nraise\n" }
@@ -583,110 +538,77 @@ test "a routine is dropped if only dropped code calls it, and the map says so" w
 }
 
 test "a dropped jump no longer stops a run being outlined" with scenarios {
-  stdout = """
-    Subroutine  Takes  Leaves  Run bytes  Copies  Saved
-    0x0009          0       0          8       2      1
+  report = Report {
+    rows: [Row { at: 0x09, takes: 0, leaves: 0, run_bytes: 8, copies: 2, saved: 1 }],
+    dropped: 4,
+    depth_after: 1,
+  }
 
-    Original:      23 bytes
-    Shrunken:      18 bytes
-    Saved:         5 bytes (21%), with 1 subroutine
-    Dropped:       4 bytes of unreachable code
-    Return stack:  1 of 8 places at the deepest, and 0 before
-
-    The image fits the 8,192-byte ROM, with 8,174 bytes to spare.
-
-    """
-  expect_shrunk(
-    "{cut} input drop {cut.replace("20", "20 x:")} halt raise jump=x",
-    "call=c input drop call=c halt c: {cut} ret",
-    stdout,
-    "--drop-unreachable",
-  )
+  with_tool(() => {
+    expect_shrunk(
+      "{cut} input drop {cut.replace("20", "20 x:")} halt raise jump=x",
+      "call=c input drop call=c halt c: {cut} ret",
+      report,
+      "--drop-unreachable",
+    )
+  })
 }
 
 test "what an entry reaches stays, and its old address is the input's" with scenarios {
-  stdout = """
-    Subroutine  Takes  Leaves  Run bytes  Copies  Saved
-    0x000c          0       0          8       3      6
+  report = Report {
+    rows: [Row { at: 0x0c, takes: 0, leaves: 0, run_bytes: 8, copies: 3, saved: 6 }],
+    dropped: 4,
+    depth_after: 1,
+    mark_lines: ["Entry:         0x000c is now 0x0004"],
+  }
 
-    Original:      31 bytes
-    Shrunken:      21 bytes
-    Saved:         10 bytes (32%), with 1 subroutine
-    Dropped:       4 bytes of unreachable code
-    Return stack:  1 of 8 places at the deepest, and 0 before
-    Entry:         0x000c is now 0x0004
-
-    The image fits the 8,192-byte ROM, with 8,171 bytes to spare.
-
-    """
-  expect_shrunk(
-    "{cut} halt lower raise halt {cut} raise {cut} halt negate",
-    "call=c halt call=c raise call=c halt c: {cut} ret",
-    stdout,
-    "--drop-unreachable --entry 12",
-  )
+  with_tool(() => {
+    expect_shrunk(
+      "{cut} halt lower raise halt {cut} raise {cut} halt negate",
+      "call=c halt call=c raise call=c halt c: {cut} ret",
+      report,
+      "--drop-unreachable --entry 12",
+    )
+  })
 }
 
 test "a kept range stays, with no warning that nothing reaches it" with scenarios {
-  stdout = """
-    Subroutine  Takes  Leaves  Run bytes  Copies  Saved
-    0x0016          0       0          8       2      1
+  report = Report {
+    rows: [Row { at: 0x16, takes: 0, leaves: 0, run_bytes: 8, copies: 2, saved: 1 }],
+    dropped: 4,
+    depth_after: 1,
+    mark_lines: ["Kept:          0x0015-0x0022 is now 0x0009-0x0016"],
+  }
 
-    Original:      36 bytes
-    Shrunken:      31 bytes
-    Saved:         5 bytes (13%), with 1 subroutine
-    Dropped:       4 bytes of unreachable code
-    Return stack:  1 of 8 places at the deepest, and 0 before
-    Kept:          0x0015-0x0022 is now 0x0009-0x0016
-
-    The image fits the 8,192-byte ROM, with 8,161 bytes to spare.
-
-    """
   service = "k: {cut} input jump_if_zero=k halt"
-  expect_shrunk(
-    "{cut} input drop {cut} halt raise halt {service} lower halt",
-    "call=c input drop call=c halt {service} c: {cut} ret",
-    stdout,
-    "--drop-unreachable --keep 21-34",
-  )
+  with_tool(() => {
+    expect_shrunk(
+      "{cut} input drop {cut} halt raise halt {service} lower halt",
+      "call=c input drop call=c halt {service} c: {cut} ret",
+      report,
+      "--drop-unreachable --keep 21-34",
+    )
+  })
 }
 
 test "what follows a call that never returns is dropped" with scenarios {
-  stdout = """
-    No safe repeat is worth a subroutine.
+  report = Report { dropped: 1, depth_before: 1, depth_after: 1 }
 
-    Original:      7 bytes
-    Shrunken:      6 bytes
-    Saved:         1 byte (14%), with 0 subroutines
-    Dropped:       1 byte of unreachable code
-    Return stack:  1 of 8 places at the deepest, and 1 before
-
-    The image fits the 8,192-byte ROM, with 8,186 bytes to spare.
-
-    """
-  expect_shrunk(
-    "lower call=f lower f: raise halt",
-    "lower call=f f: raise halt",
-    stdout,
-    "--drop-unreachable",
-  )
+  with_tool(() => {
+    expect_shrunk(
+      "lower call=f lower f: raise halt",
+      "lower call=f f: raise halt",
+      report,
+      "--drop-unreachable",
+    )
+  })
 }
 
 test "every branch goes both ways, and the report has its line even for 0 bytes" with scenarios {
-  stdout = """
-    No safe repeat is worth a subroutine.
+  report = Report { dropped: 0 }
 
-    Original:      9 bytes
-    Shrunken:      9 bytes
-    Saved:         0 bytes (0%), with 0 subroutines
-    Dropped:       0 bytes of unreachable code
-    Return stack:  0 of 8 places at the deepest, and 0 before
-
-    The image fits the 8,192-byte ROM, with 8,183 bytes to spare.
-
-    """
   code = "push_byte=1 jump_if_zero=x lower halt x: raise halt"
-  expect_shrunk(code, code, stdout, "--drop-unreachable")
+  with_tool(() => expect_shrunk(code, code, report, "--drop-unreachable"))
 }
 
 test "a kept call keeps its routine, though nothing reaches either" with scenarios {
@@ -701,51 +623,42 @@ test "a kept call keeps its routine, though nothing reaches either" with scenari
 }
 
 test "what a kept range runs on into stays" with scenarios {
-  stdout = """
-    No safe repeat is worth a subroutine.
+  report = Report {
+    dropped: 0,
+    mark_lines: [
+      "Entry:         0x0008 is now 0x0008",
+      "Kept:          0x0001-0x0006 is now 0x0001-0x0006",
+    ],
+  }
 
-    Original:      13 bytes
-    Shrunken:      13 bytes
-    Saved:         0 bytes (0%), with 0 subroutines
-    Dropped:       0 bytes of unreachable code
-    Return stack:  0 of 8 places at the deepest, and 0 before
-    Entry:         0x0008 is now 0x0008
-    Kept:          0x0001-0x0006 is now 0x0001-0x0006
-
-    The image fits the 8,192-byte ROM, with 8,179 bytes to spare.
-
-    """
   with_tool(() => {
-    write_code("in.bin", "halt lower push_byte=5 dup move raise halt push_byte=99 dup move halt")
-    expect run_command("shrink in.bin out.bin --keep 1-6 --entry 8 --drop-unreachable")
-      == CommandResult { stdout }
+    code = "halt lower push_byte=5 dup move raise halt push_byte=99 dup move halt"
+    expect_shrunk(code, code, report, "--keep 1-6 --entry 8 --drop-unreachable")
     expect run_command("run out.bin --start 1")
       == CommandResult { stdout: "lower\nmove 5 5\nraise\n" }
   })
 }
 
 test "a kept call runs on, unless an entry reaches it and it can't return" with scenarios {
-  stdout = """
-    No safe repeat is worth a subroutine.
+  report = Report {
+    dropped: 4,
+    depth_before: 1,
+    depth_after: 1,
+    mark_lines: [
+      "Kept:          0x0000-0x0004 is now 0x0000-0x0004",
+      "Kept:          0x0006-0x0009 is now 0x0005-0x0008",
+      "Kept:          0x000e-0x0011 is now 0x000c-0x000f",
+    ],
+  }
 
-    Original:      21 bytes
-    Shrunken:      17 bytes
-    Saved:         4 bytes (19%), with 0 subroutines
-    Dropped:       4 bytes of unreachable code
-    Return stack:  1 of 8 places at the deepest, and 1 before
-    Kept:          0x0000-0x0004 is now 0x0000-0x0004
-    Kept:          0x0006-0x0009 is now 0x0005-0x0008
-    Kept:          0x000e-0x0011 is now 0x000c-0x000f
-
-    The image fits the 8,192-byte ROM, with 8,175 bytes to spare.
-
-    """
-  expect_shrunk(
-    "lower call=f raise f: halt call=g raise jump=f negate jump=f dup g: lower ret drop",
-    "lower call=f f: halt call=g raise jump=f jump=f g: lower ret",
-    stdout,
-    "--keep 0-4 --keep 6-9 --keep 14-17 --drop-unreachable",
-  )
+  with_tool(() => {
+    expect_shrunk(
+      "lower call=f raise f: halt call=g raise jump=f negate jump=f dup g: lower ret drop",
+      "lower call=f f: halt call=g raise jump=f jump=f g: lower ret",
+      report,
+      "--keep 0-4 --keep 6-9 --keep 14-17 --drop-unreachable",
+    )
+  })
 }
 
 test "the input is refused as ever, even for a fault in what would be dropped" with scenarios {
