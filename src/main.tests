@@ -407,37 +407,38 @@ test "marks may repeat and overlap, and each has its line" with scenarios {
   })
 }
 
-// Shrinks in.bin, and expects a refusal whose message has `words` in it.
-fn expect_refusal(options: Str, exit_code: Int, words: Str) {
+// Shrinks in.bin to out.bin, expects a refusal that writes nothing, and returns its message.
+fn refusal(exit_code: Int, options: Str = "") -> Text {
   original = read_file_bytes("in.bin")
   result = run_command("shrink in.bin out.bin {options}")
-  expect result.exit_code == exit_code and result.stdout == "" and result.stderr.contains(words)
+  expect result.exit_code == exit_code and result.stdout == ""
   expect read_file_bytes("in.bin") == original and read_file_bytes("out.bin") is none
   expect read_file_bytes("out.map") is none
+  result.stderr
 }
 
 test "a mark that's badly written or misplaced is refused by its option's name" with scenarios {
   with_tool(() => {
     write_code("in.bin", "{cut} {cut} halt")
     for address in ["", "x", "0x", "0X2", "-2", "1", "17", "65536", "9".repeat(30)] {
-      expect_refusal("--keep 0-2 --entry={address}", 2, "--entry")
+      expect refusal(2, "--keep 0-2 --entry={address}").contains("--entry")
     }
 
     for range in ["", "2", "2-", "2-2", "4-2", "1-4", "0-18", "17-18"] {
-      expect_refusal("--entry 0 --keep={range}", 2, "--keep")
+      expect refusal(2, "--entry 0 --keep={range}").contains("--keep")
     }
 
-    expect_refusal("--keep 0-3", 2, "--keep: 0x0003 isn't the start of an instruction")
+    expect refusal(2, "--keep 0-3").contains("--keep: 0x0003 isn't the start of an instruction")
   })
 }
 
 test "the bytes are checked first, then the addresses, and then the paths" with scenarios {
   with_tool(() => {
     write_code("in.bin", "call=f halt f: {cut} ret")
-    expect_refusal("--entry 4 --map out.map", 3, "malformed")
-    expect_refusal("--entry 4 --keep 0-1", 2, "--keep")
+    expect refusal(3, "--entry 4 --map out.map").contains("malformed")
+    expect refusal(2, "--entry 4 --keep 0-1").contains("--keep")
     write_file("in.bin", [u8(0x40), 0x01, 0x00])
-    expect_refusal("--entry 70000 --keep 0-1", 3, "malformed")
+    expect refusal(3, "--entry 70000 --keep 0-1").contains("malformed")
   })
 }
 
@@ -466,7 +467,8 @@ test "it's written even if the image doesn't fit" with scenarios {
 test "a map can't be the input, or an output that doesn't exist yet" with scenarios {
   with_tool(() => {
     write_code("in.bin", "lower raise halt")
-    expect_refusal("--map {each("in.bin", "./in.bin", "out.bin", "./out.bin")}", 2, "--map")
+    map = each("in.bin", "./in.bin", "out.bin", "./out.bin")
+    expect refusal(2, "--map {map}").contains("--map")
   })
 }
 
@@ -664,12 +666,12 @@ test "a kept call runs on, unless an entry reaches it and it can't return" with 
 test "the input is refused as ever, even for a fault in what would be dropped" with scenarios {
   with_tool(() => {
     write_file("in.bin", [u8(0x21), 0x22, 0x45, 0x7f])
-    expect_refusal("--drop-unreachable --map out.map", 3, "malformed bytecode: at 0x0003")
+    expect refusal(3, "--drop-unreachable --map out.map").contains("malformed bytecode: at 0x0003")
     write_file("in.bin", [u8(0x45), 0x40, 0x02, 0x00])
-    expect_refusal("--drop-unreachable", 3, "malformed bytecode: at 0x0001")
+    expect refusal(3, "--drop-unreachable").contains("malformed bytecode: at 0x0001")
     write_code("in.bin", "jump=x load=1 x: drop halt")
-    expect_refusal("--drop-unreachable", 3, "malformed bytecode: at 0x0005")
-    expect_refusal("--drop-unreachable --keep 3-4", 2, "--keep: 0x0004")
+    expect refusal(3, "--drop-unreachable").contains("malformed bytecode: at 0x0005")
+    expect refusal(2, "--drop-unreachable --keep 3-4").contains("--keep: 0x0004")
   })
 }
 
@@ -761,21 +763,20 @@ test "an image that just fills the ROM gives 0, with or without a map" with scen
   })
 }
 
-fn refusal(bytes: [u8]) -> Text {
-  write_file("bad", bytes)
-  result = run_command("shrink bad out")
-  expect result.exit_code == 3 and result.stdout == "" and read_file_bytes("out") is none
-  result.stderr.trim_prefix("shrinker: malformed bytecode: ").trim()
-}
-
 test "shrink refuses malformed bytecode, and writes nothing" with scenarios {
+  cases: List<(List<u8>, Str)> = [
+    ([], "at 0x0000, the image is empty"),
+    ([0x21, 0xff], "at 0x0001, there's no such opcode"),
+    ([0x40, 0x01, 0x00], "at 0x0000, the target is in the middle of an instruction"),
+    ([0x21], "at 0x0000, the code runs off the end of the image"),
+    (List.filled(70_000, u8(0x45)), "at 0xffff, the image is too large for 16-bit addresses"),
+  ]
+
   with_tool(() => {
-    expect refusal([]) == "at 0x0000, the image is empty"
-    expect refusal([0x21, 0xff]) == "at 0x0001, there's no such opcode"
-    expect refusal([0x40, 0x01, 0x00]) == "at 0x0000, the target is in the middle of an instruction"
-    expect refusal([0x21]) == "at 0x0000, the code runs off the end of the image"
-    expect refusal(List.filled(70_000, u8(0x45)))
-      == "at 0xffff, the image is too large for 16-bit addresses"
+    for (bytes, problem) in cases {
+      write_file("in.bin", bytes)
+      expect refusal(3) == "shrinker: malformed bytecode: {problem}\n"
+    }
   })
 }
 
