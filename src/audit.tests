@@ -123,13 +123,13 @@ fn expect_plain_verdicts(code: [Instruction], tries: Int, edit rng: random.Rng) 
   }
 }
 
-test "so it does when whole instructions change, in small code and large" (seed: u64) {
+test "the two audits agree when whole instructions change, in small code and large" (seed: u64) {
   var rng = random.new(seed)
   expect_plain_verdicts(tangled_code(edit rng), 20, edit rng)
   expect_plain_verdicts(patchy_code(edit rng), 10, edit rng)
 }
 
-test "so it does on the largest sample" {
+test "the two audits agree on the largest sample" {
   var rng = random.new(1)
   expect_plain_verdicts(sample.firmware(1, 30), 30, edit rng)
 }

@@ -70,7 +70,7 @@ test "a jump back isn't pinned if its whole loop might be repeated" {
   expect [4, 9, 15].map(slot => tape.has_jump(slot)) == [true, true, false]
 }
 
-test "nor is one pinned whose token a jump forward could have" {
+test "a jump back isn't pinned if a jump forward could have its token" {
   code = assemble("a: dup " + "lower ".repeat(33_000) + "jump=a")
   var tape = Tape(code, _ => true)
   _ = Groups(edit tape)

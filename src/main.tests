@@ -106,7 +106,7 @@ test "sample leaves an existing file as it is, even an empty one" with scenarios
   })
 }
 
-test "with --force, it writes the sample whether or not the file exists" with scenarios {
+test "sample --force writes the sample whether or not the file exists" with scenarios {
   with_tool(() => {
     if each(false, true) { write_code("real.bin", "lower raise halt") }
     expect run_command("sample real.bin --force")
@@ -200,7 +200,7 @@ test "of runs that save the same, the one with the most bytes wins" with scenari
   })
 }
 
-test "of those with as many bytes, the one that starts first wins" with scenarios {
+test "of runs with the same saving and bytes, the one that starts first wins" with scenarios {
   report = Report {
     rows: [
       Row { at: 0x11, takes: 0, leaves: 0, run_bytes: 8, copies: 2, saved: 1 },
@@ -218,7 +218,7 @@ test "of those with as many bytes, the one that starts first wins" with scenario
   })
 }
 
-test "a copy that's left in place doesn't count as the first" with scenarios {
+test "in a tie, a copy that's left in place doesn't count as the first" with scenarios {
   entered = "input input jump_if_zero=x " + cut.replace("move", "move x:")
   report = Report {
     rows: [
@@ -237,7 +237,7 @@ test "a copy that's left in place doesn't count as the first" with scenarios {
   })
 }
 
-test "a run that has moved to a subroutine counts where it now stands" with scenarios {
+test "in a tie, a run that has moved to a subroutine counts where it now stands" with scenarios {
   middle = "push_word=300 store=9"
   report = Report {
     rows: [
@@ -348,7 +348,7 @@ test "a kept call keeps its routine's timing, though no entry reaches the call" 
   with_tool(() => expect_shrunk(code, code, report, "--keep 4-8"))
 }
 
-test "so it does for what an unreachable routine calls in turn" with scenarios {
+test "a kept call keeps the timing of what its unreachable routine calls in turn" with scenarios {
   report = Report {
     rows: [Row { at: 0x1b, takes: 0, leaves: 0, run_bytes: 8, copies: 2, saved: 1 }],
     depth_before: 1,
@@ -455,7 +455,7 @@ test "the map replaces its file, and has a line for each original instruction" w
   })
 }
 
-test "it's written even if the image doesn't fit" with scenarios {
+test "the map is written even if the image doesn't fit" with scenarios {
   with_tool(() => {
     write_code("in.bin", "lower ".repeat(9000) + "halt")
     result = run_command("shrink in.bin out.bin --keep 0-9001 --map out.map")
@@ -510,7 +510,7 @@ test "if the disk fills up, the map and the output are both old or both new" wit
   })
 }
 
-test "whatever fails, neither of them is half written" with scenarios {
+test "whatever fails, neither the map nor the output is half written" with scenarios {
   set_time_limit(120s)
   with_tool(() => {
     write_code("in.bin", repetitive)
@@ -556,7 +556,7 @@ test "a dropped jump no longer stops a run being outlined" with scenarios {
   })
 }
 
-test "what an entry reaches stays, and its old address is the input's" with scenarios {
+test "what an entry reaches isn't dropped, and its old address is the input's" with scenarios {
   report = Report {
     rows: [Row { at: 0x0c, takes: 0, leaves: 0, run_bytes: 8, copies: 3, saved: 6 }],
     dropped: 4,
@@ -574,7 +574,7 @@ test "what an entry reaches stays, and its old address is the input's" with scen
   })
 }
 
-test "a kept range stays, with no warning that nothing reaches it" with scenarios {
+test "a kept range isn't dropped, and there's no warning that nothing reaches it" with scenarios {
   report = Report {
     rows: [Row { at: 0x16, takes: 0, leaves: 0, run_bytes: 8, copies: 2, saved: 1 }],
     dropped: 4,
@@ -606,14 +606,14 @@ test "what follows a call that never returns is dropped" with scenarios {
   })
 }
 
-test "every branch goes both ways, and the report has its line even for 0 bytes" with scenarios {
+test "neither way of a branch is dropped, and the report says that 0 bytes were" with scenarios {
   report = Report { dropped: 0 }
 
   code = "push_byte=1 jump_if_zero=x lower halt x: raise halt"
   with_tool(() => expect_shrunk(code, code, report, "--drop-unreachable"))
 }
 
-test "a kept call keeps its routine, though nothing reaches either" with scenarios {
+test "a kept call's routine isn't dropped, though nothing reaches either" with scenarios {
   with_tool(() => {
     write_code("in.bin", "halt drop call=f halt drop f: lower raise ret drop")
     result = run_command("shrink in.bin out.bin --drop-unreachable --keep 2-6")
@@ -624,7 +624,7 @@ test "a kept call keeps its routine, though nothing reaches either" with scenari
   })
 }
 
-test "what a kept range runs on into stays" with scenarios {
+test "what a kept range runs on into isn't dropped" with scenarios {
   report = Report {
     dropped: 0,
     mark_lines: [
@@ -641,7 +641,8 @@ test "what a kept range runs on into stays" with scenarios {
   })
 }
 
-test "a kept call runs on, unless an entry reaches it and it can't return" with scenarios {
+test "what follows a kept call stays, unless an entry reaches it and it can't return"
+    with scenarios {
   report = Report {
     dropped: 4,
     depth_before: 1,
@@ -663,7 +664,7 @@ test "a kept call runs on, unless an entry reaches it and it can't return" with 
   })
 }
 
-test "the input is refused as ever, even for a fault in what would be dropped" with scenarios {
+test "an input is refused even for a fault in what would be dropped" with scenarios {
   with_tool(() => {
     write_file("in.bin", [u8(0x21), 0x22, 0x45, 0x7f])
     expect refusal(3, "--drop-unreachable --map out.map").contains("malformed bytecode: at 0x0003")
@@ -737,7 +738,7 @@ test "the report's figures are true of the files" (seed: u64) with scenarios {
   })
 }
 
-test "so they are for the sample" with scenarios {
+test "the report's figures are true of the sample's files" with scenarios {
   with_tool(() => expect_true_report(sample.firmware(1, sample.default_styles)))
 }
 
@@ -797,7 +798,7 @@ test "whatever fails, the output is never half an image" with scenarios {
   })
 }
 
-test "the default sample's ties go by the rule" with scenarios {
+test "the default sample has just these subroutines, with its ties in order" with scenarios {
   with_tool(() => {
     expect run_command("sample real.bin") == CommandResult { stdout: default_sample_written }
     expect run_command("shrink real.bin small.bin")

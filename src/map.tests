@@ -21,7 +21,7 @@ test "unreachable instructions have lines too, and so do the original's calls" {
     """
 }
 
-test "so do dropped ones, at the end, or inside a run that has closed up" {
+test "dropped instructions have lines, at the end, or inside a run that has closed up" {
   run = "jump=next load=1 next: load=2 load=3 move raise"
   original = image.encode(assemble("{run} {run.replace("next", "later")} halt drop ret"))
   expect map_of(shrink(original, drops_unreachable: true)) == """
@@ -151,7 +151,7 @@ test "the map is true on paths from entries and kept code, and that gains no ste
   }
 }
 
-test "so it is with unreachable code, whether or not that's dropped" (seed: u64) {
+test "the map is true with unreachable code, whether or not that's dropped" (seed: u64) {
   var rng = random.new(seed)
   marked = littered_code(edit rng)
   for drops_unreachable in [false, true] { expect_true_map(marked, drops_unreachable, edit rng) }

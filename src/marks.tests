@@ -36,7 +36,7 @@ test kept_in {
   "halt k: call=f halt f: lower"                => ".#.#"
 }
 
-test "it keeps just what the model does" (seed: u64) {
+test "the kept instructions are just those that the model keeps" (seed: u64) {
   var rng = random.new(seed)
   for marked in [with_marks(tangled_code(edit rng), edit rng), littered_code(edit rng)] {
     Marked { code, marks } = marked

@@ -56,7 +56,7 @@ test "in each round, the leads are those of a fresh index" (seed: u64) {
   expect_plain_leads(forked_code(edit rng), edit rng)
 }
 
-test "so they are in marked code" (seed: u64) {
+test "in each round of marked code, the leads are those of a fresh index" (seed: u64) {
   var rng = random.new(seed)
   for unmarked in [tangled_code(edit rng), patchy_code(edit rng)] {
     Marked { code, marks } = with_marks(unmarked, edit rng)
@@ -64,7 +64,7 @@ test "so they are in marked code" (seed: u64) {
   }
 }
 
-test "so they are when the start of a stutter stops occurring anywhere else" {
+test "the leads stay right when the start of a stutter stops occurring anywhere else" {
   var rng = random.new(1)
   run = "lower push_word=1 push_word=2 move push_word=3 push_word=4 move "
   stutter = "lower raise ".repeat(20)
@@ -72,7 +72,7 @@ test "so they are when the start of a stutter stops occurring anywhere else" {
   expect_plain_leads(assemble(code), edit rng)
 }
 
-test "so they are for a run at the end of the image, before and after a subroutine follows it" {
+test "the leads stay right for a run that ends the image, before and after a subroutine follows" {
   var rng = random.new(1)
   run = "push_word=1 push_word=2 move push_word=3 push_word=4 move"
   stop = "push_word=5 dup move raise call=f"
@@ -161,7 +161,7 @@ test "each round outlines the safe run that saves most, then the longest, then t
   expect_best_choices(forked_code(edit rng), stride: 1)
 }
 
-test "so does each round in marked code" (seed: u64) {
+test "each round in marked code outlines the model's winner" (seed: u64) {
   set_time_limit(120s)
   var rng = random.new(seed)
   unmarked = if rng.chance(0.5) { tangled_code(edit rng) } else { patchy_code(edit rng) }
@@ -169,12 +169,12 @@ test "so does each round in marked code" (seed: u64) {
   expect_best_choices(code, 1, marks)
 }
 
-test "so does each round on the sample" {
+test "each round on the sample outlines the model's winner" {
   set_time_limit(120s)
   expect_best_choices(sample.firmware(1, sample.default_styles), stride: 1)
 }
 
-test "so do rounds all through the largest sample" {
+test "rounds all through the largest sample outline the model's winner" {
   set_time_limit(120s)
   expect_best_choices(sample.firmware(1, 30), stride: 25)
 }

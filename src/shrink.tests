@@ -63,19 +63,19 @@ fn expect_same_from_every_entry(marked: Marked, drops_unreachable: Bool, edit rn
     == model.deepest_return_stack(model.reachable_states(code, marks.entries))
 }
 
-test "so does marked code, from every entry" (seed: u64) {
+test "marked code moves the blade as it did, from every entry" (seed: u64) {
   var rng = random.new(seed)
   for unmarked in [tangled_code(edit rng), patchy_code(edit rng)] {
     expect_same_from_every_entry(with_marks(unmarked, edit rng), false, edit rng)
   }
 }
 
-test "so it does once what's unreachable has been dropped" (seed: u64) {
+test "after dropping, marked code moves the blade as it did, from every entry" (seed: u64) {
   var rng = random.new(seed)
   expect_same_from_every_entry(littered_code(edit rng), true, edit rng)
 }
 
-test "so does code that ends with a repeat, which shrinks as it does the plain way" (seed: u64) {
+test "code that ends with a repeat shrinks the plain way, and moves the blade alike" (seed: u64) {
   var rng = random.new(seed)
   marked = with_marks(forked_code(edit rng), edit rng)
   expect_plain_result(marked.code, marked.marks)
@@ -158,12 +158,12 @@ test "tangled code shrinks just as it does the plain way" (seed: u64) {
   expect_plain_result(tangled_code(edit rng))
 }
 
-test "so does code with many rounds, ties and overlaps" (seed: u64) {
+test "code with many rounds, ties and overlaps shrinks as it does the plain way" (seed: u64) {
   var rng = random.new(seed)
   expect_plain_result(patchy_code(edit rng))
 }
 
-test "so does marked code, and its marks move the same way" (seed: u64) {
+test "marked code shrinks, and its marks move, as they do the plain way" (seed: u64) {
   var rng = random.new(seed)
   for unmarked in [tangled_code(edit rng), patchy_code(edit rng)] {
     Marked { code, marks } = with_marks(unmarked, edit rng)
@@ -171,13 +171,13 @@ test "so does marked code, and its marks move the same way" (seed: u64) {
   }
 }
 
-test "so does marked code with unreachable pieces in it" (seed: u64) {
+test "marked code with unreachable pieces shrinks as it does the plain way" (seed: u64) {
   var rng = random.new(seed)
   Marked { code, marks } = littered_code(edit rng)
   expect_plain_result(code, marks)
 }
 
-test "so does the sample" {
+test "the sample shrinks as it does the plain way" {
   set_time_limit(120s)
   expect_plain_result(sample.firmware(each(1, 2), sample.default_styles))
 }

@@ -103,7 +103,7 @@ fn expect_model_verdict(code: [Instruction], entries: [Int] = []) {
   }
 }
 
-test "it refuses just what the model does, and finds the same depths and effects" (seed: u64) {
+test "the analysis refuses what the model does, and finds its depths and effects" (seed: u64) {
   var rng = random.new(seed)
   for _ in 0..100 { expect_model_verdict(wild_code(edit rng)) }
 
@@ -115,7 +115,7 @@ test "it refuses just what the model does, and finds the same depths and effects
   }
 }
 
-test "so it does with entries anywhere" (seed: u64) {
+test "the analysis agrees with the model, with entries anywhere" (seed: u64) {
   var rng = random.new(seed)
   tangled = tangled_code(edit rng)
   for number in 0..120 {
@@ -124,7 +124,7 @@ test "so it does with entries anywhere" (seed: u64) {
   }
 }
 
-test "so it does for all code of four instructions, with one op of each kind, and any one entry" {
+test "the analysis agrees with the model on any four of each kind of op, with any one entry" {
   entries: List<Int> = each([], [1], [2], [3])
   var choices = assemble("input drop stash unstash ret halt")
   for target in 0..4 {

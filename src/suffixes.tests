@@ -22,7 +22,7 @@ test "suffixes are sorted, with what each shares" (drawn: List<Token>) {
   expect_sorted(closed(drawn.map(token => u32(token))), List.filled_by(drawn.size, start => start))
 }
 
-test "so are those of a long stretch that repeats itself" (unit: List<Token>, flaw: u8) {
+test "the suffixes of a long stretch that repeats itself are sorted" (unit: List<Token>, flaw: u8) {
   var tokens = (unit.first_items(5).map(token => u32(token)) + [u32(1)]).repeat(300)
   tokens.truncate(300)
   tokens[flaw] = 2

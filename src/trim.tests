@@ -41,7 +41,7 @@ test "targets and marks move with their instructions, and a range may end at a d
   }
 }
 
-test "it leaves just what the model does, and lists the rest" (seed: u64) {
+test "dropping leaves just what the model does, and lists the rest" (seed: u64) {
   var rng = random.new(seed)
   Marked { code, marks } = littered_code(edit rng)
   trimmed = trim(image.encode(code), marks.to_addresses(code))

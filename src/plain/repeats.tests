@@ -45,7 +45,7 @@ test "it leaves out a run that's within the limits of fewer than two starts" (
   expect indexed_runs(tokens, limits) == plain_runs(tokens, limits)
 }
 
-test "the same holds for every short list of two tokens" {
+test "the index has each repeated run of every short list of two tokens" {
   for size in 0..=9 {
     for bits in 0..1 << size {
       tokens = List.filled_by(size, at => u32((bits >> at) & 1))

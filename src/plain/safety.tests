@@ -52,13 +52,13 @@ fn expect_model_answers(code: [Instruction], marks: Marks) {
   }
 }
 
-test "it allows just the runs that the model does" (seed: u64) {
+test "the plain survey allows just the runs that the model does" (seed: u64) {
   var rng = random.new(seed)
   expect_model_answers(tangled_code(edit rng), Marks {})
   expect_model_answers(forked_code(edit rng), Marks {})
 }
 
-test "so it does in marked code" (seed: u64) {
+test "in marked code, the plain survey allows just the runs that the model does" (seed: u64) {
   var rng = random.new(seed)
   Marked { code, marks } = with_marks(tangled_code(edit rng), edit rng)
   expect_model_answers(code, marks)
