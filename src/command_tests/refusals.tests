@@ -1,6 +1,8 @@
 // The inputs, options and names that `shrink` refuses.
 import server/scenarios { CommandResult, read_file_bytes, run_command, write_file }
+import ../image
 import ../main { cut, refusal, repetitive, with_tool, write_code }
+import ../testing/assembler { assemble }
 
 test "shrink refuses malformed bytecode, and writes nothing" with scenarios {
   cases: List<(List<u8>, Str)> = [
@@ -16,6 +18,13 @@ test "shrink refuses malformed bytecode, and writes nothing" with scenarios {
       write_file("in.bin", bytes)
       expect refusal(3) == "shrinker: malformed bytecode: {problem}\n"
     }
+  })
+}
+
+test "shrink refuses two routines that call each other" with scenarios {
+  with_tool(() => {
+    write_code("in.bin", "call=f halt f: call=g ret g: call=f ret")
+    expect refusal(3).contains("at 0x0008, the call is recursive")
   })
 }
 
@@ -46,10 +55,11 @@ test "the bytes are checked first, then the addresses, and then the paths" with 
 
 test "shrink never replaces the original" with scenarios {
   with_tool(() => {
-    write_code("big", repetitive)
+    original = each(repetitive, "lower raise halt")
+    write_code("big", original)
     expect run_command("shrink big ./big")
       == CommandResult { exit_code: 2, stderr: "shrinker: the output would replace the original\n" }
-    expect read_file_bytes("big")?.size == 36
+    expect read_file_bytes("big") == image.encode(assemble(original))
   })
 }
 

@@ -1,9 +1,9 @@
 // What the report and the exit code of `shrink` say of the files.
 import random
-import server/scenarios { read_file_bytes, run_command, write_file }
+import server/scenarios { CommandResult, read_file_bytes, run_command, write_file }
 import ../image
 import ../instructions { Instruction }
-import ../main { with_tool, write_code }
+import ../main { cut, with_tool, write_code }
 import ../marks { Marks }
 import ../model
 import ../sample
@@ -19,6 +19,27 @@ test "shrink says so if the image still doesn't fit, and writes it anyway" with 
     expect result.stdout.starts_with("No safe repeat is worth a subroutine.\n")
     expect result.stdout.ends_with("DOES NOT FIT the 8,192-byte ROM. It is 1 byte too large.\n")
     expect read_file_bytes("small") == read_file_bytes("big")
+  })
+}
+
+test "an image that shrinks to a byte too many is reported, and still runs" with scenarios {
+  stdout = """
+    Subroutine  Takes  Leaves  Run bytes  Copies  Saved
+    0x1ff8          0       0          8       2      1
+
+    Original:      8,194 bytes
+    Shrunken:      8,193 bytes
+    Saved:         1 byte (0%), with 1 subroutine
+    Return stack:  1 of 8 places at the deepest, and 0 before
+
+    The image still DOES NOT FIT the 8,192-byte ROM. It is 1 byte too large.
+
+    """
+  with_tool(() => {
+    write_code("in.bin", "{cut} input drop {cut} " + "halt ".repeat(8176))
+    expect run_command("shrink in.bin out.bin") == CommandResult { exit_code: 1, stdout }
+    expect run_command("run out.bin 7")
+      == CommandResult { stdout: "move 20 30\nlower\nraise\nlower\n".repeat(2) }
   })
 }
 

@@ -101,6 +101,29 @@ test "a copy that ends the image is outlined" with scenarios {
   })
 }
 
+// `top` labels the loop's body, so each copy needs its own.
+fn counted_loop(top: Str) -> Text {
+  "push_byte=2 stash {top}: peek dup move count_down={top} unstash drop"
+}
+
+test "a whole counted loop is outlined, and still counts" with scenarios {
+  report = Report {
+    rows: [Row { at: 0x09, takes: 0, leaves: 0, run_bytes: 11, copies: 2, saved: 4 }],
+    depth_before: 1,
+    depth_after: 2,
+  }
+
+  with_tool(() => {
+    expect_shrunk(
+      "lower {counted_loop("a")} raise {counted_loop("b")} halt",
+      "lower call=l raise call=l halt l: {counted_loop("a")} ret",
+      report,
+    )
+    expect run_command("run out.bin")
+      == CommandResult { stdout: "lower\nmove 2 2\nmove 1 1\nraise\nmove 2 2\nmove 1 1\n" }
+  })
+}
+
 test "the default sample has just these subroutines, with its ties in order" with scenarios {
   with_tool(() => {
     expect run_command("sample real.bin") == CommandResult { stdout: default_sample_written }

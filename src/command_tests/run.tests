@@ -23,6 +23,28 @@ test "run prints the movements, and says if the cutter didn't halt" with scenari
   })
 }
 
+test "run rounds a percentage toward zero, and wraps a sum" with scenarios {
+  with_tool(() => {
+    write_code("in.bin", "top: input push_byte=33 percent input push_byte=1 add move jump=top")
+    expect run_command("run in.bin -10 32767 10 -1 5") == CommandResult {
+      exit_code: 1,
+      stdout: "move -3 -32768\nmove 3 0\n",
+      stderr: "shrinker: the cutter is waiting for more input\n",
+    }
+  })
+}
+
+test "run counts a jump as a step, and can stop partway round a loop" with scenarios {
+  with_tool(() => {
+    write_code("in.bin", "top: lower raise jump=top")
+    expect run_command("run in.bin --max-steps 4") == CommandResult {
+      exit_code: 1,
+      stdout: "lower\nraise\nlower\n",
+      stderr: "shrinker: the cutter was still running at the step limit\n",
+    }
+  })
+}
+
 test "run refuses an image that's malformed or missing" with scenarios {
   with_tool(() => {
     write_code("bad", "lower move halt")
