@@ -10,6 +10,9 @@ pub const return_stack_size = 8
 // Every address has to fit in 16 bits, including the one after the last instruction.
 pub const max_image_size = 65_535
 
+// Every message, report and map writes an address this way.
+pub inline fn format_address(address: Int) -> Text { "0x{address.hex(4)}" }
+
 pub type Count = Int where 0 <= it <= 3
 
 pub table Operand | size: Count {

@@ -5,54 +5,14 @@ import system
 import ./cutter
 import ./disk { Clash, Destinations }
 import ./image
+import ./instructions { format_address }
 import ./malformed { Malformed }
-import ./marks { Address, Marks, Misplaced, Range }
+import ./marks { Marks, Misplaced }
+import ./options { Command, Options, RunOptions, SampleOptions }
 import ./report
 import ./sample
 import ./shrink { Shrunk }
 import ./stacks
-
-// Shrinks a pattern cutter's firmware to fit its ROM.
-data Options { command: Command }
-
-type Command =
-  | shrink(image: cli.File, output: cli.File, ShrinkOptions)  // move repeated runs into subroutines
-  | sample(output: cli.File, SampleOptions)                   // write repetitive sample firmware
-  // print a simulated cutter's blade movements
-  | run(image: cli.File, inputs: List<i16>, RunOptions)
-
-data ShrinkOptions {
-  entries: List<Address>,  // the cutter may also start there
-  kept: List<Range>,  // keep the timing of the code from START up to END, and of all that it calls
-  map: cli.File?,  // write each instruction's old and new address there
-  drop_unreachable: Bool,  // drop the code that no entry reaches, unless it's kept
-}
-
-data SampleOptions {
-  seed: u64 = 1,                                  // chooses the measurements
-  styles: sample.Styles = sample.default_styles,  // garment styles, of about 2 KB each
-  force: Bool,                                    // replace the output if it's an existing file
-}
-
-data RunOptions {
-  max_steps: Size = 10_000_000,           // give up after this many instructions
-  start: Address = Address { value: 0 },  // where the cutter starts
-}
-
-Options is cli.Cli { command as "COMMAND" }
-
-ShrinkOptions is cli.Cli {
-  entries as "--entry ADDRESS",
-  kept as "--keep START-END",
-  map as "--map FILE",
-  drop_unreachable as "--drop-unreachable"
-}
-
-SampleOptions is cli.Cli {
-  seed as "--seed N", styles as "--styles N", force as "--force"
-}
-
-RunOptions is cli.Cli { max_steps as "--max-steps N", start as "--start ADDRESS" }
 
 const exit_fell_short: u8 = 1
 const exit_bad_argument: u8 = 2
@@ -73,7 +33,7 @@ fn main() -> u8 {
 fn perform(command: Command) -> u8 {
   match command {
     :shrink(file, output, options) => {
-      marks = Marks { entries: options.entries.map(entry => entry.value), kept: options.kept }
+      marks = options.marks()
       shrink_file(file.path(), output.path(), options.map?.path(), marks, options.drop_unreachable)
     }
     :sample(output, options) => write_sample(output.path(), options)
@@ -143,7 +103,7 @@ fn simulate_cutter(file: Path, inputs: [i16], options: RunOptions) -> u8 {
   bytes = disk.read_image(file)
   code = image.decode(bytes)
   marks = Marks { entries: [options.start.value] }.to_indexes(code) catch _ {
-    return refuse_address("--start", options.start)
+    return refuse_address("--start", options.start.value)
   }
 
   _ = stacks.analyze(code, marks.entries)
@@ -152,8 +112,11 @@ fn simulate_cutter(file: Path, inputs: [i16], options: RunOptions) -> u8 {
   if outcome.stop is :halted { 0 } else { complain(exit_fell_short, outcome.stop.message) }
 }
 
-fn refuse_address(option: Str, address: Address) -> u8 {
-  complain(exit_bad_argument, "{option}: {address} isn't the start of an instruction")
+fn refuse_address(option: Str, address: Int) -> u8 {
+  complain(
+    exit_bad_argument,
+    "{option}: {format_address(address)} isn't the start of an instruction",
+  )
 }
 
 fn complain(exit_code: u8, message: Str) -> u8 {

@@ -1,4 +1,5 @@
 // The reasons for which an image is refused.
+import ./instructions { format_address }
 
 pub table Problem   | message: Str {
   empty             | "the image is empty"
@@ -23,5 +24,5 @@ pub table Problem   | message: Str {
 pub data Malformed { address: Int, problem: Problem }
 
 pub Malformed is Shown {
-  fn text(self) -> Text { "at 0x{@address.hex(4)}, {@problem.message}" }
+  fn text(self) -> Text { "at {format_address(@address)}, {@problem.message}" }
 }

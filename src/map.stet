@@ -3,8 +3,8 @@
 // The audit has found that pasting the added subroutines over their calls gives the original, less
 // what was dropped. So going through the shrunken image that way meets the rest, in order.
 import ./image
-import ./instructions { Instruction }
-import ./marks { Address, Range }
+import ./instructions { Instruction, format_address }
+import ./marks { Range }
 import ./shrink { Shrunk }
 
 type Tracer {
@@ -33,9 +33,9 @@ pub fn map_of(shrunk: Shrunk) -> Text {
 // the added calls that led to it.
 fn Tracer.add_lines(edit self, index: Int, via: Str) {
   Instruction { op, operand } = @code[index]
-  address = Address { value: @addresses[index] }
+  address = format_address(@addresses[index])
   if op is not :call or operand < @first_added {
-    @text.add("{Address { value: @old_address }} {address}{via}\n")
+    @text.add("{format_address(@old_address)} {address}{via}\n")
     @old_address += op.size()
     @add_dropped_lines()
     return
@@ -52,7 +52,7 @@ fn Tracer.add_lines(edit self, index: Int, via: Str) {
 // Adds a line for each dropped instruction that comes next. The one at 0 is never dropped.
 fn Tracer.add_dropped_lines(edit self) {
   while @dropped.first() is some(range) and range.start == @old_address {
-    @text.add("{Address { value: range.start }} dropped\n")
+    @text.add("{format_address(range.start)} dropped\n")
     (@old_address, @dropped) = (range.end, @dropped[1..])
   }
 }

@@ -1,78 +1,17 @@
 // The places in an image that matter to its owner.
 import ./flow
 import ./image { address_of }
-import ./instructions { Instruction }
+import ./instructions { Instruction, format_address }
 import ./machine { Program }
 import ./stacks { Stacks }
-
-// An address on the command line, in decimal or as 0x and hex digits.
-pub data Address { value: Int }
-
-pub Address is Shown {
-  fn text(self) -> Text { "0x{@value.hex(4)}" }
-}
-
-pub Address is FromText {
-  misfit = "has to be an address, such as 31 or 0x1f"
-
-  fn read(text: Str) -> Address? { Address { value: try parse_address(text) } }
-}
-
-fn parse_address(text: Str) -> Int? {
-  if text.strip_prefix("0x") is some(digits) {
-    digits.parse_digits(16)
-  } else {
-    text.parse_digits(10)
-  }
-}
-
-test parse_address {
-  "0"                   => 0
-  "010"                 => 10
-  "0x1f"                => 31
-  "0x000aB"             => 171
-  "70000"               => 70_000
-  ""                    => none
-  "0x"                  => none
-  "0X1f"                => none
-  "1f"                  => none
-  "+1"                  => none
-  "-1"                  => none
-  "0x-1"                => none
-  " 1"                  => none
-  "1_0"                 => none
-  "9223372036854775808" => none
-}
 
 // The instructions from `start` up to `end`.
 pub data Range { start: Int, end: Int }
 
 pub spec fn Range.has(self, place: Int) -> Bool { @start <= place < @end }
 
-pub Range is Shown {
-  fn text(self) -> Text { "{Address { value: @start }}-{Address { value: @end }}" }
-}
-
-pub Range is FromText {
-  misfit = "has to be START-END, with START below END, such as 21-30 or 0x15-0x1e"
-
-  fn read(text: Str) -> Range? { parse_range(text) }
-}
-
-fn parse_range(text: Str) -> Range? {
-  (first, second) = text.cut('-')
-  (start, end) = (try parse_address(first), try parse_address(try second))
-  if start < end { Range { start, end } } else { none }
-}
-
-test parse_range {
-  "8-0xb" => Range { start: 8, end: 11 }
-  "8-8"   => none
-  "9-8"   => none
-  "8"     => none
-  "8-"    => none
-  "-8"    => none
-  "1-2-3" => none
+pub fn format_range(range: Range) -> Text {
+  "{format_address(range.start)}-{format_address(range.end)}"
 }
 
 // The cutter may start at each of `entries`, as well as at 0. Like a jump's target, a mark is an
@@ -101,7 +40,7 @@ pub fn Marks.are_before(self, end: Int) -> Bool {
 }
 
 // A mark whose address isn't the start of an instruction. A range may also end with the image.
-pub type Misplaced = entry(Address) | kept(Address)
+pub type Misplaced = entry(address: Int) | kept(address: Int)
 
 pub fn Marks.to_indexes(self, code: [Instruction]) -> Marks fails Misplaced {
   // Each entry is the instruction at its address, and each range has just the instructions in it.
@@ -125,13 +64,13 @@ pub fn Marks.to_indexes(self, code: [Instruction]) -> Marks fails Misplaced {
   indexes = @moved(address => addresses.partition_point(each => each < address))
   starts = addresses[..code.size]
   for number, entry in @entries {
-    if starts.get(indexes.entries[number]) != entry { fail :entry(Address { value: entry }) }
+    if starts.get(indexes.entries[number]) != entry { fail :entry(entry) }
   }
 
   for number, range in @kept {
     Range { start, end } = indexes.kept[number]
-    if starts.get(start) != range.start { fail :kept(Address { value: range.start }) }
-    if addresses.get(end) != range.end { fail :kept(Address { value: range.end }) }
+    if starts.get(start) != range.start { fail :kept(range.start) }
+    if addresses.get(end) != range.end { fail :kept(range.end) }
   }
 
   indexes

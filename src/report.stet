@@ -1,6 +1,6 @@
 // Tells the user what shrinking saved, and whether that was enough.
-import ./instructions { return_stack_size, rom_size }
-import ./marks { Address, Moves }
+import ./instructions { format_address, return_stack_size, rom_size }
+import ./marks { Moves, format_range }
 import ./shrink { Shrunk, Subroutine }
 
 pub type Fit = spare(Int) | over(Int)
@@ -47,12 +47,13 @@ pub fn report(original_size: Size, shrunk: Shrunk) -> Text {
 fn lines_for(moves: Moves) -> Text {
   var text = ""
   for number, entry in moves.before.entries {
-    (was, now) = (Address { value: entry }, Address { value: moves.after.entries[number] })
+    (was, now) = (format_address(entry), format_address(moves.after.entries[number]))
     text.add("Entry:         {was} is now {now}\n")
   }
 
   for number, range in moves.before.kept {
-    text.add("Kept:          {range} is now {moves.after.kept[number]}\n")
+    (was, now) = (format_range(range), format_range(moves.after.kept[number]))
+    text.add("Kept:          {was} is now {now}\n")
   }
 
   text
@@ -82,7 +83,7 @@ fn table_of(added: [Subroutine]) -> Text {
   text.reserve((added.size + 1) * (text.size + widths.sum(width => 2 + width) + 1))
   for column, heading in headings { text.add(heading.pad_start(2 + widths[column])) }
   for subroutine in added {
-    text.add("\n0x{subroutine.address.hex(4)}    ")
+    text.add("\n{format_address(subroutine.address)}    ")
     for column, number in figures(subroutine) {
       text.add(spaces[..2 + widths[column] - width_of(number)])
       match number {

@@ -7,7 +7,7 @@ import io
 import random
 import ../src/image
 import ../src/instructions { Instruction }
-import ../src/marks { Marks, Range }
+import ../src/marks { Marks, Range, format_range }
 import ../src/plain/shrink { outline_repeatedly }
 import ../src/sample
 import ../src/stacks
@@ -96,7 +96,7 @@ fn shrink_in_time(case: Case) -> Outcome {
   program = Env.get("PROGRAM") else panic("PROGRAM isn't set")
   addresses = marks.to_addresses(code)
   entries = addresses.entries.map(entry => "{entry}")
-  kept = addresses.kept.map(range => "{range}")
+  kept = addresses.kept.map(range => format_range(range))
   command: Command = if case.litter > 0 {
     "{program} shrink big.bin small.bin --map map --drop-unreachable --entry={any_argument(entries)} --keep={any_argument(kept)}"
   } else {
@@ -117,7 +117,7 @@ fn compare(outcome: Outcome) {
   check(case, shrunk == image.encode(expected.code), "the plain way gives other bytes")
 
   Marks { entries, kept } = expected.marks.to_addresses(expected.code)
-  places = entries.map(entry => "0x{entry.hex(4)}") + kept.map(range => "{range}")
+  places = entries.map(entry => "0x{entry.hex(4)}") + kept.map(range => format_range(range))
   reported = report.lines().filter_map(line => line.cut_text(" is now ").1)
   check(case, reported.join(" ") == places.join(" "), "the plain way gives other addresses")
 }
