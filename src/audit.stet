@@ -5,10 +5,11 @@
 // calling one does the same as having its body there. So it's enough to paste each body back over
 // its calls, and find the original code again, with every jump and call going where it went, and
 // every mark where it was.
+import ./flow { Kept, which_are_kept }
 import ./image
 import ./instructions { Instruction, return_stack_size, size_for_opcode }
 import ./machine
-import ./marks { Kept, Moves, which_are_kept }
+import ./marks { Moves }
 import ./pasting { Body, Pasting, keeps_movements, keeps_timing, next_return, outermost }
 import ./stacks { Stacks }
 

@@ -1,9 +1,59 @@
-// Where the cutter can go from each instruction, whether or not an entry reaches it.
+// Where the cutter can go from each instruction, whether or not an entry reaches it, and so
+// which instructions `--keep` keeps.
 //
 // `end` is where the original's instructions end, and any added subroutines begin. Nothing has
 // checked unreachable code's paths, so one may run off that end, which leads nowhere.
 import ./instructions { Instruction }
+import ./marks { Range }
 import ./stacks { Stacks }
+
+// Says of each instruction whether it's in a kept range, and whether a call in one can lead to it.
+pub data Kept { is_ranged: List<Bool>, is_called: List<Bool> }
+
+pub inline fn Kept.has(self, index: Int) -> Bool { @is_ranged[index] or @is_called[index] }
+
+// Every call in a range counts, whether or not an entry reaches it.
+pub spec fn Kept.follows_calls(self, code: [Instruction], depths: Stacks, end: Int) -> Bool {
+  is_closed(code, depths, @is_called, end)
+    and @is_ranged.size == code.size
+    and every index, instruction in code {
+      if @is_ranged[index] and instruction.op is :call {
+        @is_called.get(instruction.operand) == true
+      }
+    }
+}
+
+pub fn which_are_kept(code: [Instruction], depths: Stacks, ranges: [Range], end: Size) -> Kept {
+  claim has_all_of(result.is_ranged, ranges) and result.follows_calls(code, depths, end)
+
+  is_ranged = which_are_in(ranges, code.size)
+  var is_target = List.filled(code.size, false)
+  if ranges.is_empty() { return Kept { is_ranged, is_called: is_target } }
+
+  for index, instruction in code {
+    if is_ranged[index] and instruction.op is :call { is_target[instruction.operand] = true }
+  }
+
+  Kept { is_ranged, is_called: with_all_led_to(code, depths, is_target, end) }
+}
+
+// Says of each of `count` instructions whether it's in one of the ranges.
+pub fn which_are_in(ranges: [Range], count: Size) -> List<Bool> {
+  claim result.size == count and has_all_of(result, ranges)
+  claim if ranges.is_empty() { not result.has(true) }
+
+  var is_ranged = List.filled(count, false)
+  for range in ranges { is_ranged[range.start..range.end].fill(true) }
+  is_ranged
+}
+
+spec fn has_all_of(is_ranged: [Bool], ranges: [Range]) -> Bool {
+  every range in ranges {
+    every index in 0..is_ranged.size {
+      if range.has(index) { is_ranged[index] }
+    }
+  }
+}
 
 // Returns the members, and all that they can lead to by a jump, a call or running on.
 pub fn with_all_led_to(

@@ -1,9 +1,10 @@
 // What it means for shrunken code to paste back to its original. This is for claims, and none of it
 // is built. The audit is proved to establish it, and it's proved to keep the blade's movements.
+import ./flow { Kept }
 import ./image { address_of, index_at, is_image_of, is_written_at }
 import ./instructions { Instruction, Op }
 import ./machine { Program, Run, Span, State, state_after, step }
-import ./marks { Kept, Range }
+import ./marks { Range }
 import ./stacks { Stacks }
 
 part proofs/pasting, proofs/timing

@@ -3,10 +3,11 @@
 // The repeats are indexed once. After that, a part of the index that a round has disturbed is only
 // mended when it might hold the winner.
 import sorted/numbers
+import ./flow { which_are_kept }
 import ./groups { Groups }
 import ./instructions { Instruction }
 import ./leads { Lead, Leads, Merit, worthless }
-import ./marks { Marks, which_are_kept }
+import ./marks { Marks }
 import ./repeats { Repeats }
 import ./safety { Safety }
 import ./stacks { Stacks }

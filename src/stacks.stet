@@ -1,11 +1,11 @@
 // Works out how deep both stacks are at each instruction, on every path, and refuses code that
 // could break either. The main routine starts at 0 and at each entry, and any other at the target
 // of a call.
+import ./flow { Kept }
 import ./image { address_of, index_at, is_image_of }
 import ./instructions { Instruction, data_stack_size, return_stack_size }
 import ./machine { Program, State }
 import ./malformed { Malformed, Problem }
-import ./marks { Kept }
 
 part proofs/stacks, proofs/faults, proofs/kept
 

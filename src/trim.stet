@@ -4,7 +4,7 @@ import ./image { address_of, index_at, is_image_of }
 import ./instructions { Instruction }
 import ./machine { Program, Run, State, state_after, step }
 import ./malformed { Malformed }
-import ./marks { Marks, Misplaced, Range, which_are_in }
+import ./marks { Marks, Misplaced, Range }
 import ./pasting
 import ./stacks { Stacks }
 
@@ -161,7 +161,7 @@ fn which_stay(code: [Instruction], depths: Stacks, ranges: [Range]) -> List<Bool
     if depths.is_reached(index) or (any range in ranges { range.has(index) }) { does_stay }
   }
 
-  is_ranged = which_are_in(ranges, code.size)
+  is_ranged = flow.which_are_in(ranges, code.size)
   starts = List.filled_by(code.size, index => depths.stashed(index) is not none or is_ranged[index])
   flow.with_all_led_to(code, depths, starts, code.size)
 }
