@@ -9,7 +9,7 @@ import ./flow { Kept, which_are_kept }
 import ./image
 import ./instructions { Instruction, return_stack_size, size_for_opcode }
 import ./machine
-import ./marks { Moves }
+import ./marks { Addresses, Marks, Moves, to_indexes }
 import ./pasting { Body, Pasting, keeps_movements, keeps_timing, next_return, outermost }
 import ./stacks { Stacks }
 
@@ -42,12 +42,13 @@ pub fn audit(original: [u8], shrunk: [u8], first_added: Size, moves: Moves) -> P
   }
 
   code = image.decode(shrunk) catch _ { return none }
-  marks = moves.after.to_indexes(code) catch _ { return none }
+  marks = to_indexes(moves.after, code) catch _ { return none }
   depths = stacks.analyze(code, marks.entries) catch _ { return none }
   if first_added > code.size or not marks.are_before(first_added) { return none }
 
   places = try paste_back(original, code, first_added)
-  if marks.moved(index => places[index]) != moves.before { return none }
+  pasted_marks: Marks<Addresses> = marks.moved(index => places[index])
+  if pasted_marks != moves.before { return none }
   kept = which_are_kept(code, depths, marks.kept, first_added)
   if not keeps_nothing_added(code, first_added, kept) { return none }
 

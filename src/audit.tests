@@ -1,5 +1,5 @@
 import random
-import ./marks { Marks, Range }
+import ./marks { Addresses, Marks, Range }
 import ./plain/audit as plain
 import ./sample
 import ./shrink { Shrunk, shrink }
@@ -134,7 +134,12 @@ test "the two audits agree on the largest sample" {
   expect_plain_verdicts(sample.firmware(1, 30), 30, edit rng)
 }
 
-fn accepts_moves(original: Str, shrunk: Str, before: Marks, after: Marks) -> Bool {
+fn accepts_moves(
+  original: Str,
+  shrunk: Str,
+  before: Marks<Addresses>,
+  after: Marks<Addresses>,
+) -> Bool {
   expect accepts(original, shrunk)
   (big, small) = (image.encode(assemble(original)), image.encode(assemble(shrunk)))
   is_faithful(big, small, label_index(shrunk, "new"), Moves { before, after })
@@ -150,12 +155,12 @@ test "an entry has to move to its own instruction, or to the call of a copy that
 
 test "it rejects a call that overflows the return stack only from an entry" {
   stashed = each(7, 8)
-  (start, marks) = ("halt " + "input stash ".repeat(stashed), Marks { entries: [1] })
+  (start, marks) = ("halt " + "input stash ".repeat(stashed), Marks<Addresses> { entries: [1] })
   expect accepts_moves("{start} lower halt", "{start} call=new halt new: lower ret", marks, marks)
     == (stashed == 7)
 }
 
-fn keeping(start: Int, end: Int) -> Marks { Marks { kept: [Range { start, end }] } }
+fn keeping(start: Int, end: Int) -> Marks<Addresses> { Marks { kept: [Range { start, end }] } }
 
 test "it rejects a kept range that's misplaced, has an added call, or leads to one" {
   original = "raise call=f halt f: call=g ret g: load=1 drop ret"

@@ -4,7 +4,7 @@
 // `end` is where the original's instructions end, and any added subroutines begin. Nothing has
 // checked unreachable code's paths, so one may run off that end, which leads nowhere.
 import ./instructions { Instruction }
-import ./marks { Range }
+import ./marks { Indexes, Range }
 import ./stacks { Stacks }
 
 // Says of each instruction whether it's in a kept range, and whether a call in one can lead to it.
@@ -23,7 +23,12 @@ pub spec fn Kept.follows_calls(self, code: [Instruction], depths: Stacks, end: I
     }
 }
 
-pub fn which_are_kept(code: [Instruction], depths: Stacks, ranges: [Range], end: Size) -> Kept {
+pub fn which_are_kept(
+  code: [Instruction],
+  depths: Stacks,
+  ranges: [Range<Indexes>],
+  end: Size,
+) -> Kept {
   claim has_all_of(result.is_ranged, ranges) and result.follows_calls(code, depths, end)
 
   is_ranged = which_are_in(ranges, code.size)
@@ -38,7 +43,7 @@ pub fn which_are_kept(code: [Instruction], depths: Stacks, ranges: [Range], end:
 }
 
 // Says of each of `count` instructions whether it's in one of the ranges.
-pub fn which_are_in(ranges: [Range], count: Size) -> List<Bool> {
+pub fn which_are_in(ranges: [Range<Indexes>], count: Size) -> List<Bool> {
   claim result.size == count and has_all_of(result, ranges)
   claim if ranges.is_empty() { not result.has(true) }
 
@@ -47,7 +52,7 @@ pub fn which_are_in(ranges: [Range], count: Size) -> List<Bool> {
   is_ranged
 }
 
-spec fn has_all_of(is_ranged: [Bool], ranges: [Range]) -> Bool {
+spec fn has_all_of(is_ranged: [Bool], ranges: [Range<Indexes>]) -> Bool {
   every range in ranges {
     every index in 0..is_ranged.size {
       if range.has(index) { is_ranged[index] }

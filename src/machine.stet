@@ -2,7 +2,7 @@
 // The simulated cutter is proved to do the same, for as long as nothing faults.
 import ./cutter { Movement, Outcome, Stop }
 import ./instructions { Op }
-import ./marks { Range }
+import ./marks { Addresses, Range }
 
 // A fault is a stack that overflows or underflows, or a byte that isn't an instruction.
 pub type Status = running | halted | out_of_input | faulted
@@ -55,7 +55,7 @@ pub spec fn goes_in_step(a: Program, b: Program) -> Bool {
 }
 
 // Whatever the input, the cutter never runs an instruction that starts in the range.
-pub spec fn never_reaches(program: Program, range: Range) -> Bool {
+pub spec fn never_reaches(program: Program, range: Range<Addresses>) -> Bool {
   every run: Run {
     state = state_after(program, run.inputs, run.steps)
     not (state.status is :running and range.has(state.address))
@@ -67,13 +67,13 @@ pub spec data Span { inputs: List<i16>, first: Int, length: Int }
 
 // For as long as the shrunken image stays in the range, or in calls that were made from there, it
 // goes step for step with the original.
-pub spec fn keeps_time(shrunk: Program, original: Program, range: Range) -> Bool {
+pub spec fn keeps_time(shrunk: Program, original: Program, range: Range<Addresses>) -> Bool {
   every span: Span {
     if stays_in_kept_code(shrunk, range, span) { is_in_step(shrunk, original, span) }
   }
 }
 
-pub spec fn stays_in_kept_code(program: Program, range: Range, span: Span) -> Bool {
+pub spec fn stays_in_kept_code(program: Program, range: Range<Addresses>, span: Span) -> Bool {
   span.first >= 0 and every steps in span.first..span.first + span.length {
     range.has(state_after(program, span.inputs, steps).address)
       or kept_call_floor(program, range, span.inputs, steps) is not none
@@ -81,7 +81,12 @@ pub spec fn stays_in_kept_code(program: Program, range: Range, span: Span) -> Bo
 }
 
 // If a call from the range has yet to return, how deep the return stack was before the first such.
-pub spec fn kept_call_floor(program: Program, range: Range, inputs: [i16], steps: Int) -> Int? {
+pub spec fn kept_call_floor(
+  program: Program,
+  range: Range<Addresses>,
+  inputs: [i16],
+  steps: Int,
+) -> Int? {
   if steps <= 0 { return none }
   if kept_call_floor(program, range, inputs, steps - 1) is some(floor) {
     return if state_after(program, inputs, steps).saved.size > floor { floor } else { none }
@@ -292,7 +297,7 @@ pub proof fn keeps_time_with_both(
   shrunk: Program,
   trimmed: Program,
   original: Program,
-  range: Range,
+  range: Range<Addresses>,
 ) {
   require keeps_time(shrunk, trimmed, range), goes_in_step(trimmed, original)
   claim keeps_time(shrunk, original, range)

@@ -7,7 +7,7 @@ import ./disk { Clash, Destinations }
 import ./image
 import ./instructions { format_address }
 import ./malformed { Malformed }
-import ./marks { Marks, Misplaced }
+import ./marks { Addresses, Marks, Misplaced, to_indexes }
 import ./options { Command, Options, RunOptions, SampleOptions }
 import ./report
 import ./sample
@@ -41,7 +41,13 @@ fn perform(command: Command) -> u8 {
   }
 }
 
-fn shrink_file(file: Path, output: Path, map: Path?, marks: Marks, drops_unreachable: Bool) -> u8 {
+fn shrink_file(
+  file: Path,
+  output: Path,
+  map: Path?,
+  marks: Marks<Addresses>,
+  drops_unreachable: Bool,
+) -> u8 {
   // All that's ever saved is what shrinking made of the file's bytes, and where it was asked for.
   // So nothing is written for a malformed image, or for a result that failed its audit.
   claim never uses files except [files.read, Destinations.save]
@@ -75,7 +81,7 @@ fn shrink_file(file: Path, output: Path, map: Path?, marks: Marks, drops_unreach
 }
 
 // Shrinking made it, with those marks, of bytes that were read from the file.
-spec fn is_shrunken_file(shrunk: Shrunk, file: Path, marks: Marks) -> Bool {
+spec fn is_shrunken_file(shrunk: Shrunk, file: Path, marks: Marks<Addresses>) -> Bool {
   any io.read(from, _) returned bytes {
     from == file
       and shrink.shrink(original: bytes) returned shrunk
@@ -102,7 +108,7 @@ fn write_sample(output: Path, options: SampleOptions) -> u8 {
 fn simulate_cutter(file: Path, inputs: [i16], options: RunOptions) -> u8 {
   bytes = disk.read_image(file)
   code = image.decode(bytes)
-  marks = Marks { entries: [options.start.value] }.to_indexes(code) catch _ {
+  marks = to_indexes(Marks { entries: [options.start.value] }, code) catch _ {
     return refuse_address("--start", options.start.value)
   }
 

@@ -4,14 +4,14 @@
 // what was dropped. So going through the shrunken image that way meets the rest, in order.
 import ./image
 import ./instructions { Instruction, format_address }
-import ./marks { Range }
+import ./marks { Addresses, Range }
 import ./shrink { Shrunk }
 
 type Tracer {
   code: [Instruction],
   addresses: List<Int>,
   first_added: Size,
-  dropped: [Range],  // those that have no line yet
+  dropped: [Range<Addresses>],  // those that have no line yet
   old_address: Int = 0,
   text: Text = "",
 }

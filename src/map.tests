@@ -1,5 +1,5 @@
 import random
-import ./marks { Marks, Moves }
+import ./marks { Marks, Moves, to_addresses }
 import ./model
 import ./shrink { shrink }
 import ./testing/assembler { assemble }
@@ -73,7 +73,7 @@ fn Walk.step(edit self, takes_branch: Bool) -> Bool {
 
 fn Walk.hex(self, index: Int) -> Text { "0x{@addresses[index].hex(4)}" }
 
-fn Walk.is_in_kept_code(self, marks: Marks) -> Bool {
+fn Walk.is_in_kept_code(self, marks: Marks<Addresses>) -> Bool {
   ([@index] + @calls).any(
     index => marks.kept.any(range => range.start <= @addresses[index] < range.end)
   )
@@ -113,7 +113,7 @@ fn expect_true_on_a_path(
 fn expect_true_map(marked: Marked, drops_unreachable: Bool, edit rng: random.Rng) {
   Marked { code, marks } = marked
   original = image.encode(code)
-  shrunk = shrink(original, marks.to_addresses(code), drops_unreachable)
+  shrunk = shrink(original, to_addresses(marks, code), drops_unreachable)
   text = map_of(shrunk)
   lines = text.lines()
   expect lines.map(line => address_in(line, 0)) + [original.size] == image.addresses(code)

@@ -1,7 +1,7 @@
 // The spec's rules, written in the slow and obvious way. It shares the shrinker's records and its
 // table of instructions, and calls none of its logic.
 import ./instructions { Instruction }
-import ./marks { Marks, Range }
+import ./marks { Indexes, Marks, Range }
 
 type Entry = stashed_number | return_to(Int)
 
@@ -121,7 +121,7 @@ pub fn takes_and_leaves(code: [Instruction], entry: Int) -> (Int, Int?) {
 pub data Facts { states: States, entries: List<Int>, kept: Set<Int> }
 
 // The instructions from `first_added` on, if any, are subroutines that earlier rounds added.
-pub fn facts_of(code: [Instruction], marks: Marks, first_added: Int? = none) -> Facts {
+pub fn facts_of(code: [Instruction], marks: Marks<Indexes>, first_added: Int? = none) -> Facts {
   states = reachable_states(code, marks.entries)
   ranged = marks.kept.flat_map(range => indexes(range.start, range.end))
 
@@ -158,9 +158,9 @@ fn all_led_to(code: [Instruction], states: States, starts: [Int], end: Int) -> S
 }
 
 // What's left of some code and its marks, and the old indexes of the rest.
-pub data Remains { code: List<Instruction>, marks: Marks, dropped: List<Int> }
+pub data Remains { code: List<Instruction>, marks: Marks<Indexes>, dropped: List<Int> }
 
-pub fn without_unreachable(code: [Instruction], marks: Marks) -> Remains {
+pub fn without_unreachable(code: [Instruction], marks: Marks<Indexes>) -> Remains {
   Facts { states, kept, .. } = facts_of(code, marks)
   reached = Set.of(states.map(((index, _)) => index))
   stays = reached.union(all_led_to(code, states, kept.keys(), code.size))
@@ -201,7 +201,7 @@ pub fn score(code: [Instruction], run: Run) -> Score {
 }
 
 // Compares every safe run with every other, and returns the winner, if it saves anything.
-pub fn best_run(code: [Instruction], marks: Marks = Marks {}) -> Run? {
+pub fn best_run(code: [Instruction], marks: Marks<Indexes> = Marks {}) -> Run? {
   facts = facts_of(code, marks)
   var best: Run? = none, best_score = no_gain
   for length in 1..=code.size / 2 {

@@ -2,7 +2,7 @@
 // their options are what `--help` prints.
 import cli
 import ./instructions { format_address }
-import ./marks { Marks, Range, format_range }
+import ./marks { Addresses, Marks, Range, format_range }
 import ./sample
 
 // Shrinks a pattern cutter's firmware to fit its ROM.
@@ -48,7 +48,7 @@ SampleOptions is cli.Cli {
 
 RunOptions is cli.Cli { max_steps as "--max-steps N", start as "--start ADDRESS" }
 
-pub fn ShrinkOptions.marks(self) -> Marks {
+pub fn ShrinkOptions.marks(self) -> Marks<Addresses> {
   Marks { entries: @entries.map(entry => entry.value), kept: @kept.map(range => range.value) }
 }
 
@@ -92,7 +92,7 @@ test parse_address {
 }
 
 // START-END on the command line.
-pub data KeptRange { value: Range }
+pub data KeptRange { value: Range<Addresses> }
 
 pub KeptRange is Shown {
   fn text(self) -> Text { format_range(@value) }
@@ -104,7 +104,7 @@ pub KeptRange is FromText {
   fn read(text: Str) -> KeptRange? { KeptRange { value: try parse_range(text) } }
 }
 
-fn parse_range(text: Str) -> Range? {
+fn parse_range(text: Str) -> Range<Addresses>? {
   (first, second) = text.cut('-')
   (start, end) = (try parse_address(first), try parse_address(try second))
   if start < end { Range { start, end } } else { none }

@@ -4,7 +4,7 @@ import ./flow { Kept }
 import ./image { address_of, index_at, is_image_of, is_written_at }
 import ./instructions { Instruction, Op }
 import ./machine { Program, Run, Span, State, state_after, step }
-import ./marks { Range }
+import ./marks { Addresses, Range }
 import ./stacks { Stacks }
 
 part proofs/pasting, proofs/timing

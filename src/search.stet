@@ -7,7 +7,7 @@ import ./flow { which_are_kept }
 import ./groups { Groups }
 import ./instructions { Instruction }
 import ./leads { Lead, Leads, Merit, worthless }
-import ./marks { Marks }
+import ./marks { Indexes, Marks, Slots }
 import ./repeats { Repeats }
 import ./safety { Safety }
 import ./stacks { Stacks }
@@ -21,10 +21,14 @@ pub type Search {
   repeats: Repeats,
   leads: Leads,
   first_added_slot: Int,
-  marked_slots: Marks,
+  marked_slots: Marks<Slots>,
 }
 
-pub fn Search.new(take code: List<Instruction>, take depths: Stacks, marks: Marks) -> Search {
+pub fn Search.new(
+  take code: List<Instruction>,
+  take depths: Stacks,
+  marks: Marks<Indexes>,
+) -> Search {
   var (tape, safety) = survey(code, depths, marks)
   _ = safety.pin_crowded(edit tape)
   index = Groups(edit tape)
@@ -32,7 +36,7 @@ pub fn Search.new(take code: List<Instruction>, take depths: Stacks, marks: Mark
   repeats.scan_mended(tape, safety, index, edit leads)
   Search {
     first_added_slot: tape.width(),
-    marked_slots: marks,
+    marked_slots: marks.moved(slot => slot),  // Each instruction starts in the slot of its index.
     tape,
     safety,
     index,
@@ -42,7 +46,11 @@ pub fn Search.new(take code: List<Instruction>, take depths: Stacks, marks: Mark
 }
 
 // The code and its analysis are dropped here, so that the index can have their memory.
-fn survey(take code: List<Instruction>, take depths: Stacks, marks: Marks) -> (Tape, Safety) {
+fn survey(
+  take code: List<Instruction>,
+  take depths: Stacks,
+  marks: Marks<Indexes>,
+) -> (Tape, Safety) {
   kept = which_are_kept(code, depths, marks.kept, code.size)
   tape = Tape(code, index => depths.stashed(index) is not none and not kept.has(index))
   (tape, Safety(code, depths, marks.entries))
@@ -54,7 +62,9 @@ pub fn Search.code(self) -> List<Instruction> { @tape.code() }
 pub fn Search.first_added(self) -> Size { @tape.length_of(0, @first_added_slot) }
 
 // A call takes its copy's first slot, so an entry there has moved to the call.
-pub fn Search.marks(self) -> Marks { @marked_slots.moved(slot => @tape.length_of(0, slot)) }
+pub fn Search.marks(self) -> Marks<Indexes> {
+  @marked_slots.moved(slot => @tape.length_of(0, slot))
+}
 
 pub fn Search.run_size(self, choice: Choice) -> Int {
   @tape.size_of(choice.starts[0], choice.starts[0] + choice.width)

@@ -33,7 +33,7 @@ fn in_order(merits: [Merit]) -> List<Merit> { merits.sorted_by(merit => (merit.s
 
 // A wrong lead only changes the result if it comes to win. So this compares them all in each round.
 // It catches up on a copy, and only now and then on the search itself.
-fn expect_plain_leads(code: [Instruction], edit rng: random.Rng, marks: Marks = Marks {}) {
+fn expect_plain_leads(code: [Instruction], edit rng: random.Rng, marks: Marks<Indexes> = Marks {}) {
   var search = Search(code, analyze(code, marks.entries), marks)
   loop {
     if rng.chance(0.3) { search.catch_up() }
@@ -93,7 +93,7 @@ test "the winner is the same as if a subroutine had already been added after the
 
   // The subroutine is called by way of an entry, and has nothing in it to outline.
   longer = code + assemble("ret call={code.size} halt")
-  marks = Marks { entries: [code.size + 1] }
+  marks = Marks<Indexes> { entries: [code.size + 1] }
   var search = Search(code, analyze(code), Marks {})
   var followed = Search(longer, analyze(longer, marks.entries), marks)
   expect search.best_run() == followed.best_run()
@@ -101,7 +101,7 @@ test "the winner is the same as if a subroutine had already been added after the
 
 // Has the model judge the search's own choice, with no help from the plain way. It does so in one
 // round out of every `stride`, and when the search stops.
-fn expect_best_choices(original: [Instruction], stride: Int, marks: Marks = Marks {}) {
+fn expect_best_choices(original: [Instruction], stride: Int, marks: Marks<Indexes> = Marks {}) {
   var search = Search(original, analyze(original, marks.entries), marks), round = 0
   while search.best_run() is some(choice) {
     if round % stride == 0 { expect_best_choice(search, choice) }

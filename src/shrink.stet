@@ -4,7 +4,7 @@ import ./image
 import ./instructions { Instruction }
 import ./machine
 import ./malformed { Malformed }
-import ./marks { Marks, Misplaced, Moves, Range }
+import ./marks { Addresses, Indexes, Marks, Misplaced, Moves, Range, to_addresses, to_indexes }
 import ./search { Search }
 import ./stacks { Effect, Stacks }
 import ./trim { trim }
@@ -12,7 +12,12 @@ import ./trim { trim }
 // What one round did. `run_size` is the run's size in that round, which a later one may reduce.
 pub data Round { run_size: Int, copies: Int, saving: Int }
 
-pub data Outlined { code: List<Instruction>, first_added: Size, marks: Marks, rounds: List<Round> }
+pub data Outlined {
+  code: List<Instruction>,
+  first_added: Size,
+  marks: Marks<Indexes>,
+  rounds: List<Round>,
+}
 
 pub data Subroutine { round: Round, address: Int, effect: Effect }
 
@@ -24,7 +29,7 @@ pub data Shrunk {
   return_depth_after: Int,
   moves: Moves,
   // The original's addresses of each dropped instruction, in order, if dropping was asked for.
-  dropped: List<Range>? = none,
+  dropped: List<Range<Addresses>>? = none,
 }
 
 pub fn Shrunk.dropped_size(self) -> Int? { @dropped?.sum(range => range.end - range.start) }
@@ -42,9 +47,11 @@ pub spec fn Shrunk.stands_in_for(self, original: [u8]) -> Bool {
   }
 }
 
-// `marks` has addresses in the original.
-pub fn shrink(original: [u8], marks: Marks = Marks {}, drops_unreachable: Bool = false) -> Shrunk
-    fails Malformed | Misplaced {
+pub fn shrink(
+  original: [u8],
+  marks: Marks<Addresses> = Marks {},
+  drops_unreachable: Bool = false,
+) -> Shrunk fails Malformed | Misplaced {
   // An image that could fault on any input, from any entry, is refused.
   claim if succeeds {
     every number in 0..=marks.entries.size { machine.never_faults(marks.started(original, number)) }
@@ -94,7 +101,7 @@ pub fn shrink(original: [u8], marks: Marks = Marks {}, drops_unreachable: Bool =
 }
 
 // Drops nothing.
-fn shrink_whole(original: [u8], marks: Marks) -> Shrunk fails Malformed | Misplaced {
+fn shrink_whole(original: [u8], marks: Marks<Addresses>) -> Shrunk fails Malformed | Misplaced {
   // An image that could fault on any input, from any entry, is refused.
   claim if succeeds {
     every number in 0..=marks.entries.size { machine.never_faults(marks.started(original, number)) }
@@ -115,7 +122,7 @@ fn shrink_whole(original: [u8], marks: Marks) -> Shrunk fails Malformed | Mispla
   }
 
   decoded = image.decode(original)
-  indexes = marks.to_indexes(decoded)
+  indexes = to_indexes(marks, decoded)
   before = stacks.analyze(decoded, indexes.entries)
   prove every number in 0..=marks.entries.size {
     machine.never_faults(marks.started(original, number))
@@ -127,7 +134,7 @@ fn shrink_whole(original: [u8], marks: Marks) -> Shrunk fails Malformed | Mispla
   Outlined { code, first_added, marks: moved, rounds } =
     outline_repeatedly(decoded, before, indexes)
   bytes = image.encode(code)
-  moves = Moves { before: marks, after: moved.to_addresses(code) }
+  moves = Moves { before: marks, after: to_addresses(moved, code) }
 
   passed = audit.audit(original, bytes, first_added, moves)
     else panic("the shrunken image failed its audit")
@@ -147,7 +154,11 @@ fn shrink_whole(original: [u8], marks: Marks) -> Shrunk fails Malformed | Mispla
   }
 }
 
-fn outline_repeatedly(take code: List<Instruction>, take depths: Stacks, marks: Marks) -> Outlined {
+fn outline_repeatedly(
+  take code: List<Instruction>,
+  take depths: Stacks,
+  marks: Marks<Indexes>,
+) -> Outlined {
   var search = Search(code, depths, marks), rounds = List<Round>()
   while search.best_run() is some(choice) {
     run_size = search.run_size(choice)

@@ -48,7 +48,7 @@ test "tangled code moves the blade as it did, and keeps within the return stack"
 
 fn expect_same_from_every_entry(marked: Marked, drops_unreachable: Bool, edit rng: random.Rng) {
   Marked { code, marks } = marked
-  (original, before) = (image.encode(code), marks.to_addresses(code))
+  (original, before) = (image.encode(code), to_addresses(marks, code))
   shrunk = shrink(original, before, drops_unreachable)
   new_starts = [0] + shrunk.moves.after.entries
   for number, start in [0] + before.entries {
@@ -57,7 +57,7 @@ fn expect_same_from_every_entry(marked: Marked, drops_unreachable: Bool, edit rn
   }
 
   small = image.decode(shrunk.image)
-  states = model.reachable_states(small, shrunk.moves.after.to_indexes(small).entries)
+  states = model.reachable_states(small, to_indexes(shrunk.moves.after, small).entries)
   expect shrunk.return_depth_after == model.deepest_return_stack(states) <= 8
   expect shrunk.return_depth_before
     == model.deepest_return_stack(model.reachable_states(code, marks.entries))
@@ -148,7 +148,7 @@ test "a run that loops forever becomes a subroutine that never returns" {
   }
 }
 
-fn expect_plain_result(code: [Instruction], marks: Marks = Marks {}) {
+fn expect_plain_result(code: [Instruction], marks: Marks<Indexes> = Marks {}) {
   expect outline_repeatedly(code, stacks.analyze(code, marks.entries), marks)
     == plain.outline_repeatedly(code, marks)
 }
@@ -185,13 +185,13 @@ test "the sample shrinks as it does the plain way" {
 test "after dropping, the rounds are the plain way's on what the model leaves" (seed: u64) {
   var rng = random.new(seed)
   Marked { code, marks } = littered_code(edit rng)
-  (original, before) = (image.encode(code), marks.to_addresses(code))
+  (original, before) = (image.encode(code), to_addresses(marks, code))
   shrunk = shrink(original, before, drops_unreachable: true)
 
   remains = model.without_unreachable(code, marks)
   expected = plain.outline_repeatedly(remains.code, remains.marks)
   expect shrunk.image == image.encode(expected.code)
   expect shrunk.added.map(added => added.round) == expected.rounds
-  expect shrunk.moves == Moves { before, after: expected.marks.to_addresses(expected.code) }
+  expect shrunk.moves == Moves { before, after: to_addresses(expected.marks, expected.code) }
   expect shrunk.dropped_size() == original.size - image.encode(remains.code).size
 }

@@ -4,7 +4,7 @@ import ./image { address_of, index_at, is_image_of }
 import ./instructions { Instruction }
 import ./machine { Program, Run, State, state_after, step }
 import ./malformed { Malformed }
-import ./marks { Marks, Misplaced, Range }
+import ./marks { Addresses, Indexes, Marks, Misplaced, Range, to_addresses, to_indexes }
 import ./pasting
 import ./stacks { Stacks }
 
@@ -12,8 +12,9 @@ part proofs/trim
 
 pub data Trimmed {
   image: List<u8>,
-  marks: Marks,          // These are addresses in the trimmed image.
-  dropped: List<Range>,  // the original's addresses of each dropped instruction, in order
+  marks: Marks<Addresses>,  // in the trimmed image
+  // the original's addresses of each dropped instruction, in order
+  dropped: List<Range<Addresses>>,
 }
 
 // Some code, which of its instructions stay, and the code that those make up.
@@ -70,7 +71,12 @@ spec fn place_of(stays: [Bool], index: Int) -> Int {
 }
 
 // The ranges are those of the instructions that don't stay.
-spec fn are_dropped(code: [Instruction], stays: [Bool], ranges: [Range], end: Int) -> Bool {
+spec fn are_dropped(
+  code: [Instruction],
+  stays: [Bool],
+  ranges: [Range<Addresses>],
+  end: Int,
+) -> Bool {
   (every range in ranges {
     any index in 0..end {
       stays.get(index) == false and is_range_of(code, index, range)
@@ -83,12 +89,12 @@ spec fn are_dropped(code: [Instruction], stays: [Bool], ranges: [Range], end: In
     }
 }
 
-spec fn is_range_of(code: [Instruction], index: Int, range: Range) -> Bool {
+spec fn is_range_of(code: [Instruction], index: Int, range: Range<Addresses>) -> Bool {
   range.start == address_of(code, index) and range.end == address_of(code, index + 1)
 }
 
-// `marks` has addresses in the original, which is checked as a whole.
-pub fn trim(original: [u8], marks: Marks) -> Trimmed fails Malformed | Misplaced {
+// The original is checked as a whole.
+pub fn trim(original: [u8], marks: Marks<Addresses>) -> Trimmed fails Malformed | Misplaced {
   // From every entry, the two images go step for step, and the original runs nothing that's
   // dropped.
   claim if succeeds {
@@ -121,7 +127,7 @@ pub fn trim(original: [u8], marks: Marks) -> Trimmed fails Malformed | Misplaced
   }
 
   code = image.decode(original)
-  indexes = marks.to_indexes(code)
+  indexes = to_indexes(marks, code)
   depths = stacks.analyze(code, indexes.entries)
   stays = which_stay(code, depths, indexes.kept)
   places = new_indexes(stays)
@@ -129,7 +135,7 @@ pub fn trim(original: [u8], marks: Marks) -> Trimmed fails Malformed | Misplaced
   spec trimming = Trimming { code, stays, smaller }
   trimmed = Trimmed {
     image: image.encode(smaller),
-    marks: indexes.moved(index => places[index]).to_addresses(smaller),
+    marks: to_addresses(indexes.moved(index => places[index]), smaller),
     dropped: dropped_ranges(code, stays),
   }
 
@@ -155,7 +161,7 @@ pub fn trim(original: [u8], marks: Marks) -> Trimmed fails Malformed | Misplaced
 }
 
 // An instruction stays if it's reachable, or if kept code can lead to it.
-fn which_stay(code: [Instruction], depths: Stacks, ranges: [Range]) -> List<Bool> {
+fn which_stay(code: [Instruction], depths: Stacks, ranges: [Range<Indexes>]) -> List<Bool> {
   claim flow.is_closed(code, depths, result, code.size)
   claim every index, does_stay in result {
     if depths.is_reached(index) or (any range in ranges { range.has(index) }) { does_stay }
@@ -195,12 +201,12 @@ fn close_up(code: [Instruction], stays: [Bool], places: [Int]) -> List<Instructi
   smaller
 }
 
-fn dropped_ranges(code: [Instruction], stays: [Bool]) -> List<Range> {
+fn dropped_ranges(code: [Instruction], stays: [Bool]) -> List<Range<Addresses>> {
   claim are_dropped(code, stays, result, stays.size)
   claim result.sum(range => range.end - range.start) == bytes_dropped(code, stays, stays.size)
 
   addresses = image.addresses(code)
-  var dropped = List<Range>()
+  var dropped = List<Range<Addresses>>()
   for index, does_stay in stays {
     invariant are_dropped(code, stays, dropped, index)
     invariant dropped.sum(range => range.end - range.start) == bytes_dropped(code, stays, index)

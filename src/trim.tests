@@ -29,7 +29,7 @@ test staying_in {
 
 test "targets and marks move with their instructions, and a range may end at a dropped one" {
   original = image.encode(assemble("jump=x load=1 x: call=f halt raise ret drop f: ret halt halt"))
-  marks = Marks { entries: [14], kept: [Range { start: 9, end: 11 }] }
+  marks = Marks<Addresses> { entries: [14], kept: [Range { start: 9, end: 11 }] }
   expect trim(original, marks) == Trimmed {
     image: image.encode(assemble("jump=x x: call=f halt raise ret f: ret halt")),
     marks: Marks { entries: [10], kept: [Range { start: 7, end: 9 }] },
@@ -44,12 +44,14 @@ test "targets and marks move with their instructions, and a range may end at a d
 test "dropping leaves just what the model does, and lists the rest" (seed: u64) {
   var rng = random.new(seed)
   Marked { code, marks } = littered_code(edit rng)
-  trimmed = trim(image.encode(code), marks.to_addresses(code))
+  trimmed = trim(image.encode(code), to_addresses(marks, code))
   expected = model.without_unreachable(code, marks)
   expect trimmed.image == image.encode(expected.code)
-  expect trimmed.marks == expected.marks.to_addresses(expected.code)
+  expect trimmed.marks == to_addresses(expected.marks, expected.code)
 
   addresses = image.addresses(code)
-  expect trimmed.dropped
-    == expected.dropped.map(index => Range { start: addresses[index], end: addresses[index + 1] })
+  expect trimmed.dropped == expected.dropped.map(index => Range<Addresses> {
+    start: addresses[index],
+    end: addresses[index + 1],
+  })
 }

@@ -7,7 +7,7 @@ import io
 import random
 import ../src/image
 import ../src/instructions { Instruction }
-import ../src/marks { Marks, Range, format_range }
+import ../src/marks { Indexes, Marks, Range, format_range, to_addresses }
 import ../src/plain/shrink { outline_repeatedly }
 import ../src/sample
 import ../src/stacks
@@ -15,7 +15,13 @@ import ./sections { firmware, random_sections }
 import ./shapes { Shape }
 
 // `litter` is how many bytes of unreachable code the input gains.
-type Case { name: Text, is_large: Bool, code: List<Instruction>, marks: Marks, litter: Size = 0 }
+type Case {
+  name: Text,
+  is_large: Bool,
+  code: List<Instruction>,
+  marks: Marks<Indexes>,
+  litter: Size = 0,
+}
 
 type Outcome { case: Case, shrunk: List<u8>, report: Text }
 
@@ -52,7 +58,7 @@ fn main() {
 // they are.
 fn marked(name: Str, original: [u8], edit rng: random.Rng) -> Case {
   code = image.decode(original)
-  var marks = Marks {}
+  var marks = Marks<Indexes> {}
   for _ in 0..1500 {
     entry = rng.below(code.size / 2)
     _ = stacks.analyze(code, [entry]) catch _ { continue }
@@ -68,7 +74,7 @@ fn marked(name: Str, original: [u8], edit rng: random.Rng) -> Case {
 }
 
 // Shares the litter out among the places after a return or a halt that isn't kept.
-fn littered(case: Case) -> (List<Instruction>, Marks) {
+fn littered(case: Case) -> (List<Instruction>, Marks<Indexes>) {
   gaps = List.filled_by(case.code.size, index => index).filter(index => {
     case.code[index].op is :ret | :halt
       and not case.marks.kept.any(range => range.start <= index < range.end)
@@ -94,7 +100,7 @@ fn shrink_in_time(case: Case) -> Outcome {
   (code, marks) = littered(case)
   io.save("big.bin", image.encode(code), durable: false)
   program = Env.get("PROGRAM") else panic("PROGRAM isn't set")
-  addresses = marks.to_addresses(code)
+  addresses = to_addresses(marks, code)
   entries = addresses.entries.map(entry => "{entry}")
   kept = addresses.kept.map(range => format_range(range))
   command: Command = if case.litter > 0 {
@@ -116,7 +122,7 @@ fn compare(outcome: Outcome) {
   expected = outline_repeatedly(case.code, case.marks)
   check(case, shrunk == image.encode(expected.code), "the plain way gives other bytes")
 
-  Marks { entries, kept } = expected.marks.to_addresses(expected.code)
+  Marks { entries, kept } = to_addresses(expected.marks, expected.code)
   places = entries.map(entry => "0x{entry.hex(4)}") + kept.map(range => format_range(range))
   reported = report.lines().filter_map(line => line.cut_text(" is now ").1)
   check(case, reported.join(" ") == places.join(" "), "the plain way gives other addresses")

@@ -11,7 +11,7 @@
 //
 // Most of this is worked out once for each start and each end, so a question takes constant time.
 import ../instructions { Instruction, return_stack_size }
-import ../marks { Marks }
+import ../marks { Indexes, Marks }
 import ../stacks { Stacks }
 import ./depths { return_depths }
 
@@ -32,7 +32,7 @@ pub type Safety { facts: List<Facts>, latest_ends: List<u16>, earliest_starts: L
 pub fn survey(
   code: [Instruction],
   stacks: Stacks,
-  marks: Marks,
+  marks: Marks<Indexes>,
   first_added: Int? = none,
 ) -> Safety {
   facts = gather_facts(code, stacks, marks, first_added else code.size)
@@ -59,7 +59,7 @@ pub fn Safety.is_movable(self, index: Int) -> Bool { @facts[index].is_movable }
 fn gather_facts(
   code: [Instruction],
   stacks: Stacks,
-  marks: Marks,
+  marks: Marks<Indexes>,
   first_added: Int,
 ) -> List<Facts> {
   depths = return_depths(code, stacks)
@@ -96,7 +96,7 @@ fn gather_facts(
 }
 
 // `code` leaves out the added subroutines, which kept code never calls, or runs on into.
-fn kept_instructions(code: [Instruction], stacks: Stacks, marks: Marks) -> Set<Int> {
+fn kept_instructions(code: [Instruction], stacks: Stacks, marks: Marks<Indexes>) -> Set<Int> {
   var ranged = Set<Int>(), called = Set<Int>(), pending = List<Int>()
   for range in marks.kept {
     for index in range.start..range.end {

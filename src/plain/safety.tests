@@ -42,7 +42,7 @@ test "a run needs one free place on the return stack, however it's reached" {
   expect not allows_marked("call=f " + "input stash ".repeat(7) + "call=f halt f: [ lower ] ret")
 }
 
-fn expect_model_answers(code: [Instruction], marks: Marks) {
+fn expect_model_answers(code: [Instruction], marks: Marks<Indexes>) {
   safety = survey(code, analyze(code, marks.entries), marks)
   facts = model.facts_of(code, marks)
   for start in 0..code.size {

@@ -5,7 +5,7 @@
 // after a handful, and the answer is still exact.
 import ../image
 import ../instructions { Instruction, Op }
-import ../marks { Marks }
+import ../marks { Indexes, Marks }
 import ./repeats { Index, Repeat }
 import ./safety { Safety }
 import ../stacks { Stacks }
@@ -27,7 +27,7 @@ type Search { safety: Safety, addresses: List<Int>, best: Choice? = none }
 pub fn best_run(
   code: [Instruction],
   stacks: Stacks,
-  marks: Marks = Marks {},
+  marks: Marks<Indexes> = Marks {},
   first_added: Int? = none,
 ) -> Choice? {
   var (search, index, all_leads) = prepare(code, stacks, marks, first_added)
@@ -43,7 +43,7 @@ pub fn best_run(
 pub fn best_of_each_repeat(
   code: [Instruction],
   stacks: Stacks,
-  marks: Marks,
+  marks: Marks<Indexes>,
   first_added: Int,
 ) -> List<Choice> {
   var (search, index, leads) = prepare(code, stacks, marks, first_added)
@@ -56,7 +56,7 @@ pub fn best_of_each_repeat(
 fn prepare(
   code: [Instruction],
   stacks: Stacks,
-  marks: Marks,
+  marks: Marks<Indexes>,
   first_added: Int?,
 ) -> (Search, Index, List<Lead>) {
   search = Search {

@@ -1,14 +1,17 @@
 // The plain way to shrink, which works everything out afresh in each round. The tests compare the
 // real one with it, so this folder shares none of that one's search.
 import ../instructions { Instruction }
-import ../marks { Marks }
+import ../marks { Indexes, Marks }
 import ../shrink { Outlined, Round }
 import ../stacks
 import ./outline { outline }
 import ./search
 
 // The code has to be well formed.
-pub fn outline_repeatedly(original: [Instruction], take marks: Marks = Marks {}) -> Outlined {
+pub fn outline_repeatedly(
+  original: [Instruction],
+  take marks: Marks<Indexes> = Marks {},
+) -> Outlined {
   var code = copy original, first_added = original.size, rounds = List<Round>()
   loop {
     depths = stacks.analyze(code, marks.entries) catch e { panic("outlining broke the code: {e}") }

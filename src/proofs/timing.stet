@@ -4,7 +4,7 @@ part of pasting
 
 // `kept` has every instruction in the range of addresses, with all that they call. None of those is
 // an added call, or is in an added subroutine.
-pub spec fn Pasting.keeps(self, depths: Stacks, range: Range, kept: Kept) -> Bool {
+pub spec fn Pasting.keeps(self, depths: Stacks, range: Range<Addresses>, kept: Kept) -> Bool {
   kept.follows_calls(@code, depths, @first_added) and every index in 0..@code.size {
     (if range.has(address_of(@code, index)) { kept.is_ranged[index] })
       and if kept.is_ranged[index] or kept.is_called[index] {
@@ -13,14 +13,16 @@ pub spec fn Pasting.keeps(self, depths: Stacks, range: Range, kept: Kept) -> Boo
   }
 }
 
-spec fn Pair.keeps(self, range: Range, kept: Kept) -> Bool { @pasting.keeps(@depths, range, kept) }
+spec fn Pair.keeps(self, range: Range<Addresses>, kept: Kept) -> Bool {
+  @pasting.keeps(@depths, range, kept)
+}
 
 pub proof fn keeps_timing(
   pasting: Pasting,
   shrunk: [u8],
   depths: Stacks,
   entry: Int,
-  range: Range,
+  range: Range<Addresses>,
   kept: Kept,
 ) {
   spec pair = Pair { pasting, shrunk, depths }
@@ -54,7 +56,14 @@ pub proof fn keeps_timing(
   }
 }
 
-proof fn gains_no_steps(pair: Pair, entry: Int, range: Range, kept: Kept, span: Span, more: Int) {
+proof fn gains_no_steps(
+  pair: Pair,
+  entry: Int,
+  range: Range<Addresses>,
+  kept: Kept,
+  span: Span,
+  more: Int,
+) {
   require pair.has_passed(), pair.may_start(entry), pair.keeps(range, kept)
   require machine.stays_in_kept_code(pair.after(entry), range, span), 0 <= more <= span.length
   claim pair.original_steps(entry, span.inputs, span.first + more)
@@ -85,7 +94,7 @@ proof fn gains_no_steps(pair: Pair, entry: Int, range: Range, kept: Kept, span: 
 proof fn follows_kept_calls(
   pair: Pair,
   entry: Int,
-  range: Range,
+  range: Range<Addresses>,
   kept: Kept,
   inputs: [i16],
   steps: Int,

@@ -162,7 +162,7 @@ proof fn follows_step(pair: Pair, inputs: [i16], state: State) {
   }
 }
 
-proof fn drops_nothing_reached(pair: Pair, entry: Int, dropped: [Range]) {
+proof fn drops_nothing_reached(pair: Pair, entry: Int, dropped: [Range<Addresses>]) {
   spec code = pair.trimming.code
 
   require pair.is_sound(), pair.depths.is_entry(entry)

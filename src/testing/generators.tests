@@ -2,7 +2,7 @@
 import random
 import ../builder { Builder, Label }
 import ../instructions { Instruction, Op, return_stack_size }
-import ../marks { Marks, Range }
+import ../marks { Indexes, Marks, Range }
 import ../stacks
 import ./assembler { assemble }
 
@@ -224,13 +224,13 @@ fn add_ending(edit b: Builder, seed: u64, stopper: Label) {
   if rng.chance(0.5) { b.go(:call, stopper) } else { b.go(:jump, again) }
 }
 
-// Well-formed code, with marks that are indexes.
-pub data Marked { code: List<Instruction>, marks: Marks }
+// Well-formed code, and its marks.
+pub data Marked { code: List<Instruction>, marks: Marks<Indexes> }
 
 // Marks well-formed code at random. It often gains a service routine, which is much like the rest,
 // and which nothing leads to unless it has an entry.
 pub fn with_marks(take code: List<Instruction>, edit rng: random.Rng) -> Marked {
-  var marks = Marks {}
+  var marks = Marks<Indexes> {}
   if rng.chance(0.5) {
     if rng.chance(0.8) { marks.entries.push(code.size) }
     code = joined(code, if rng.chance(0.5) { copy code } else { tangled_code(edit rng) })
