@@ -11,12 +11,12 @@ import ./instructions { Instruction, return_stack_size, size_for_opcode }
 import ./machine
 import ./marks { Addresses, Marks, Moves, to_indexes }
 import ./pasting { Body, Pasting, keeps_movements, keeps_timing, next_return, outermost }
-import ./stacks { Stacks }
+import ./stacks { Stacks, analyze, rules_out_faults }
 
 part proofs/audit
 
 // The shrunken image, as it was decoded and analyzed for the audit.
-pub data Passed { code: List<Instruction>, depths: Stacks }
+pub data Passed { code: List<Instruction>, stacks: Stacks }
 
 // `first_added` is the index of the first instruction of the added subroutines. A wrong one can't
 // get a bad image through.
@@ -36,35 +36,35 @@ pub fn audit(original: [u8], shrunk: [u8], first_added: Size, moves: Moves) -> P
   // an entry reaches it.
   claim if result is some(passed) {
     pasting = Pasting { original, code: passed.code, first_added }
-    passed.depths.describes(passed.code) and any kept: Kept {
-      every range in moves.after.kept { pasting.keeps(passed.depths, range, kept) }
+    passed.stacks.describes(passed.code) and any kept: Kept {
+      every range in moves.after.kept { pasting.keeps(passed.stacks, range, kept) }
     }
   }
 
   code = image.decode(shrunk) catch _ { return none }
   marks = to_indexes(moves.after, code) catch _ { return none }
-  depths = stacks.analyze(code, marks.entries) catch _ { return none }
+  stacks = analyze(code, marks.entries) catch _ { return none }
   if first_added > code.size or not marks.are_before(first_added) { return none }
 
   places = try paste_back(original, code, first_added)
   pasted_marks: Marks<Addresses> = marks.moved(index => places[index])
   if pasted_marks != moves.before { return none }
-  kept = which_are_kept(code, depths, marks.kept, first_added)
+  kept = which_are_kept(code, stacks, marks.kept, first_added)
   if not keeps_nothing_added(code, first_added, kept) { return none }
 
   prove every number in 0..=marks.entries.size { keeps_entry(original, shrunk, moves, number) } by {
     (before, after) = (moves.before.started(original, number), moves.after.started(shrunk, number))
     (pasting, entry) = (Pasting { original, code, first_added }, marks.start(number))
-    stacks.rules_out_faults(after, code, depths, entry)
-    keeps_movements(pasting, shrunk, depths, entry)
+    rules_out_faults(after, code, stacks, entry)
+    keeps_movements(pasting, shrunk, stacks, entry)
     if machine.never_faults(before) {
       prove every range in moves.after.kept { machine.keeps_time(after, before, range) } by {
-        keeps_timing(pasting, shrunk, depths, entry, range, kept)
+        keeps_timing(pasting, shrunk, stacks, entry, range, kept)
       }
     }
   }
 
-  Passed { code, depths }
+  Passed { code, stacks }
 }
 
 pub spec fn keeps_entry(original: [u8], shrunk: [u8], moves: Moves, number: Int) -> Bool {

@@ -5,7 +5,7 @@ import ./image { address_of, index_at, is_image_of, is_written_at }
 import ./instructions { Instruction, Op }
 import ./machine { Program, Run, Span, State, state_after, step }
 import ./marks { Addresses, Range }
-import ./stacks { Stacks }
+import ./stacks { Stacks, foresees_run, foresees_step, stays_in_kept_call }
 
 part proofs/pasting, proofs/timing
 

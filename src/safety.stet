@@ -103,7 +103,7 @@ fn mark_stretches(code: [Instruction], stacks: Stacks, entries: [Int]) -> List<B
   }
 
   for slot, instruction in code {
-    if instruction.op.is_plain() and stacks.stashed(slot) is not none { continue }
+    if instruction.op.is_plain() and stacks.is_reachable(slot) { continue }
     mark(edit blocks, slot)
     if slot + 1 < code.size { mark(edit blocks, slot + 1) }
     if not instruction.op.has_target() { continue }

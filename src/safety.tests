@@ -12,7 +12,7 @@ import ./testing/slots { in_slots, used_slots }
 fn expect_plain_answers(original: [Instruction]) {
   var code = copy original
   stacks = analyze(code)
-  var tape = Tape(code, index => stacks.stashed(index) is not none)
+  var tape = Tape(code, index => stacks.is_reachable(index))
   var safety = Safety(code, stacks, [])
   loop {
     _ = safety.pin_crowded(edit tape)

@@ -10,7 +10,7 @@ import ./leads { Lead, Leads, Merit, worthless }
 import ./marks { Indexes, Marks, Slots }
 import ./repeats { Repeats }
 import ./safety { Safety }
-import ./stacks { Stacks }
+import ./stacks { Stacks, analyze }
 import ./suffixes { Suffix, start_of }
 import ./tape { Choice, Tape, are_apart, saving }
 
@@ -26,10 +26,10 @@ pub type Search {
 
 pub fn Search.new(
   take code: List<Instruction>,
-  take depths: Stacks,
+  take stacks: Stacks,
   marks: Marks<Indexes>,
 ) -> Search {
-  var (tape, safety) = survey(code, depths, marks)
+  var (tape, safety) = survey(code, stacks, marks)
   _ = safety.pin_crowded(edit tape)
   index = Groups(edit tape)
   var repeats = Repeats(), leads = Leads()
@@ -48,12 +48,12 @@ pub fn Search.new(
 // The code and its analysis are dropped here, so that the index can have their memory.
 fn survey(
   take code: List<Instruction>,
-  take depths: Stacks,
+  take stacks: Stacks,
   marks: Marks<Indexes>,
 ) -> (Tape, Safety) {
-  kept = which_are_kept(code, depths, marks.kept, code.size)
-  tape = Tape(code, index => depths.stashed(index) is not none and not kept.has(index))
-  (tape, Safety(code, depths, marks.entries))
+  kept = which_are_kept(code, stacks, marks.kept, code.size)
+  tape = Tape(code, index => stacks.is_reachable(index) and not kept.has(index))
+  (tape, Safety(code, stacks, marks.entries))
 }
 
 pub fn Search.code(self) -> List<Instruction> { @tape.code() }
@@ -120,8 +120,8 @@ pub simd fn Search.outline(edit self, choice: Choice) {
 
 fn Search.start_over(edit self) {
   (code, first_added, marks) = (@code(), @first_added(), @marks())
-  depths = stacks.analyze(code, marks.entries) catch e { panic("outlining broke the code: {e}") }
-  self = Search { ..Search(code, depths, marks), first_added_slot: first_added }
+  stacks = analyze(code, marks.entries) catch e { panic("outlining broke the code: {e}") }
+  self = Search { ..Search(code, stacks, marks), first_added_slot: first_added }
 }
 
 // Returns the merit and the width of the lead's best run. The widest may be unsafe, or overlap

@@ -2,7 +2,6 @@ import random
 import ./model
 import ./plain/search as plain
 import ./sample
-import ./stacks { analyze }
 import ./testing/assembler { assemble }
 import ./testing/generators { Marked, forked_code, patchy_code, tangled_code, with_marks }
 import ./testing/slots { in_slots, used_slots }
@@ -38,12 +37,12 @@ fn expect_plain_leads(code: [Instruction], edit rng: random.Rng, marks: Marks<In
   loop {
     if rng.chance(0.3) { search.catch_up() }
     (current, moved, first_added) = (search.code(), search.marks(), search.first_added())
-    depths = analyze(current, moved.entries)
-    expected = plain.best_of_each_repeat(current, depths, moved, first_added)
+    stacks = analyze(current, moved.entries)
+    expected = plain.best_of_each_repeat(current, stacks, moved, first_added)
     expect in_order(search.all_merits())
       == in_order(expected.map(each => merit_of(search.tape, in_slots(search.tape, each))))
     choice = search.best_run()
-    best = plain.best_run(current, depths, moved, first_added)
+    best = plain.best_run(current, stacks, moved, first_added)
     expect choice == best.map(each => in_slots(search.tape, each))
     search.outline(choice else return)
   }

@@ -6,7 +6,7 @@ import ./machine
 import ./malformed { Malformed }
 import ./marks { Addresses, Indexes, Marks, Misplaced, Moves, Range, to_addresses, to_indexes }
 import ./search { Search }
-import ./stacks { Effect, Stacks }
+import ./stacks { Effect, Stacks, analyze, rules_out_faults }
 import ./trim { trim }
 
 // What one round did. `run_size` is the run's size in that round, which a later one may reduce.
@@ -123,23 +123,23 @@ fn shrink_whole(original: [u8], marks: Marks<Addresses>) -> Shrunk fails Malform
 
   decoded = image.decode(original)
   indexes = to_indexes(marks, decoded)
-  before = stacks.analyze(decoded, indexes.entries)
+  stacks = analyze(decoded, indexes.entries)
   prove every number in 0..=marks.entries.size {
     machine.never_faults(marks.started(original, number))
   } by {
-    stacks.rules_out_faults(marks.started(original, number), decoded, before, indexes.start(number))
+    rules_out_faults(marks.started(original, number), decoded, stacks, indexes.start(number))
   }
 
-  return_depth_before = before.return_depth()
+  return_depth_before = stacks.return_depth()
   Outlined { code, first_added, marks: moved, rounds } =
-    outline_repeatedly(decoded, before, indexes)
+    outline_repeatedly(decoded, stacks, indexes)
   bytes = image.encode(code)
   moves = Moves { before: marks, after: to_addresses(moved, code) }
 
   passed = audit.audit(original, bytes, first_added, moves)
     else panic("the shrunken image failed its audit")
   if bytes.size > original.size { panic("the image grew") }
-  added = describe_added(passed.code, passed.depths, first_added, rounds)
+  added = describe_added(passed.code, passed.stacks, first_added, rounds)
   if bytes.size != original.size - added.sum(each => each.round.saving) {
     panic("the rounds didn't save what the search expected")
   }
@@ -149,17 +149,17 @@ fn shrink_whole(original: [u8], marks: Marks<Addresses>) -> Shrunk fails Malform
     first_added,
     added,
     return_depth_before,
-    return_depth_after: passed.depths.return_depth(),
+    return_depth_after: passed.stacks.return_depth(),
     moves,
   }
 }
 
 fn outline_repeatedly(
   take code: List<Instruction>,
-  take depths: Stacks,
+  take stacks: Stacks,
   marks: Marks<Indexes>,
 ) -> Outlined {
-  var search = Search(code, depths, marks), rounds = List<Round>()
+  var search = Search(code, stacks, marks), rounds = List<Round>()
   while search.best_run() is some(choice) {
     run_size = search.run_size(choice)
     rounds.push(Round { run_size, copies: choice.starts.size, saving: choice.saving })
@@ -172,7 +172,7 @@ fn outline_repeatedly(
 // No run has a return in it, so each added subroutine has just one, at its end.
 fn describe_added(
   code: [Instruction],
-  depths: Stacks,
+  stacks: Stacks,
   first_added: Int,
   rounds: [Round],
 ) -> List<Subroutine> {
@@ -180,7 +180,7 @@ fn describe_added(
   var address = code[..entry].sum(instruction => instruction.op.size())
   added.reserve_exact(rounds.size)
   for round in rounds {
-    added.push(Subroutine { round, address, effect: depths.effect(entry) })
+    added.push(Subroutine { round, address, effect: stacks.effect(entry) })
     for instruction in code[entry..] {
       (entry, address) = (entry + 1, address + instruction.op.size())
       if instruction.op is :ret { break }

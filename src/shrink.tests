@@ -149,7 +149,7 @@ test "a run that loops forever becomes a subroutine that never returns" {
 }
 
 fn expect_plain_result(code: [Instruction], marks: Marks<Indexes> = Marks {}) {
-  expect outline_repeatedly(code, stacks.analyze(code, marks.entries), marks)
+  expect outline_repeatedly(code, analyze(code, marks.entries), marks)
     == plain.outline_repeatedly(code, marks)
 }
 

@@ -47,6 +47,11 @@ pub fn analyze(code: [Instruction], entries: [Int] = []) -> Stacks fails Malform
   stacks
 }
 
+// Whether some path from an entry gets there.
+pub inline fn Stacks.is_reachable(self, index: Int) -> Bool {
+  @sites[index].if_reached() is not none
+}
+
 // How many numbers the instruction's routine has stashed. It's none if no path gets there.
 pub inline fn Stacks.stashed(self, index: Int) -> i8? { @sites[index].if_reached()?.stashed }
 

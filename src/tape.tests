@@ -26,8 +26,8 @@ test "pinned instructions match nothing, and come back as they were" {
 test "round after round, it holds the code that the plain way makes" (seed: u64) {
   var rng = random.new(seed)
   var code = tangled_code(edit rng)
-  original = analyze(code)
-  var tape = Tape(code, index => original.stashed(index) is not none)
+  stacks = analyze(code)
+  var tape = Tape(code, index => stacks.is_reachable(index))
   while search.best_run(code, analyze(code)) is some(choice) {
     _ = tape.outline(in_slots(tape, choice))
     code = outline(code, choice)

@@ -6,7 +6,7 @@ import ./machine { Program, Run, State, state_after, step }
 import ./malformed { Malformed }
 import ./marks { Addresses, Indexes, Marks, Misplaced, Range, to_addresses, to_indexes }
 import ./pasting
-import ./stacks { Stacks }
+import ./stacks { Stacks, analyze, foresees_run, foresees_step, rules_out_faults }
 
 part proofs/trim
 
@@ -36,8 +36,8 @@ spec fn Trimming.accounts_for(self, original: [u8], trimmed: Trimmed) -> Bool {
 
 // All that can come after an instruction that stays, stays too.
 spec fn Trimming.cuts_no_path(self) -> Bool {
-  any depths: Stacks {
-    depths.describes(@code) and flow.is_closed(@code, depths, @stays, @code.size)
+  any stacks: Stacks {
+    stacks.describes(@code) and flow.is_closed(@code, stacks, @stays, @code.size)
   }
 }
 
@@ -128,8 +128,8 @@ pub fn trim(original: [u8], marks: Marks<Addresses>) -> Trimmed fails Malformed 
 
   code = image.decode(original)
   indexes = to_indexes(marks, code)
-  depths = stacks.analyze(code, indexes.entries)
-  stays = which_stay(code, depths, indexes.kept)
+  stacks = analyze(code, indexes.entries)
+  stays = which_stay(code, stacks, indexes.kept)
   places = new_indexes(stays)
   smaller = close_up(code, stays, places)
   spec trimming = Trimming { code, stays, smaller }
@@ -149,10 +149,10 @@ pub fn trim(original: [u8], marks: Marks<Addresses>) -> Trimmed fails Malformed 
       and every range in trimmed.dropped { machine.never_reaches(was, range) }
   } by {
     (was, entry) = (marks.started(original, number), indexes.start(number))
-    pair = Pair { trimming, original, trimmed: trimmed.image, depths }
+    pair = Pair { trimming, original, trimmed: trimmed.image, stacks }
     prove was == pair.before(entry)
     prove trimmed.marks.started(trimmed.image, number) == pair.after(entry)
-    stacks.rules_out_faults(was, code, depths, entry)
+    rules_out_faults(was, code, stacks, entry)
     keeps_steps(pair, entry)
     drops_nothing_reached(pair, entry, trimmed.dropped)
   }
@@ -161,15 +161,15 @@ pub fn trim(original: [u8], marks: Marks<Addresses>) -> Trimmed fails Malformed 
 }
 
 // An instruction stays if it's reachable, or if kept code can lead to it.
-fn which_stay(code: [Instruction], depths: Stacks, ranges: [Range<Indexes>]) -> List<Bool> {
-  claim flow.is_closed(code, depths, result, code.size)
+fn which_stay(code: [Instruction], stacks: Stacks, ranges: [Range<Indexes>]) -> List<Bool> {
+  claim flow.is_closed(code, stacks, result, code.size)
   claim every index, does_stay in result {
-    if depths.is_reached(index) or (any range in ranges { range.has(index) }) { does_stay }
+    if stacks.is_reached(index) or (any range in ranges { range.has(index) }) { does_stay }
   }
 
   is_ranged = flow.which_are_in(ranges, code.size)
-  starts = List.filled_by(code.size, index => depths.stashed(index) is not none or is_ranged[index])
-  flow.with_all_led_to(code, depths, starts, code.size)
+  starts = List.filled_by(code.size, index => stacks.is_reachable(index) or is_ranged[index])
+  flow.with_all_led_to(code, stacks, starts, code.size)
 }
 
 // Returns how many instructions stay before each, and then how many stay in all.

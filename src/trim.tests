@@ -6,7 +6,7 @@ import ./testing/generators { Marked, littered_code }
 // Keeps the instruction at the label "k", and shows a # for each that stays.
 fn staying_in(text: Str) -> Text {
   (code, start) = (assemble(text), label_index(text, "k"))
-  stays = which_stay(code, stacks.analyze(code), [Range { start, end: start + 1 }])
+  stays = which_stay(code, analyze(code), [Range { start, end: start + 1 }])
   stays.map(each => if each { "#" } else { "." }).join("")
 }
 

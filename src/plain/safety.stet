@@ -111,7 +111,7 @@ fn kept_instructions(code: [Instruction], stacks: Stacks, marks: Marks<Indexes>)
     Instruction { op, operand } = code[index]
     if op.has_target() { pending.push(operand) }
     is_last_call =
-      op is :call and stacks.stashed(index) is not none and stacks.effect(operand).leaves is none
+      op is :call and stacks.is_reachable(index) and stacks.effect(operand).leaves is none
     if op is not :jump | :ret | :halt and not is_last_call { pending.push(index + 1) }
   }
 

@@ -3,7 +3,7 @@
 import ../instructions { Instruction }
 import ../marks { Indexes, Marks }
 import ../shrink { Outlined, Round }
-import ../stacks
+import ../stacks { analyze }
 import ./outline { outline }
 import ./search
 
@@ -14,8 +14,8 @@ pub fn outline_repeatedly(
 ) -> Outlined {
   var code = copy original, first_added = original.size, rounds = List<Round>()
   loop {
-    depths = stacks.analyze(code, marks.entries) catch e { panic("outlining broke the code: {e}") }
-    choice = search.best_run(code, depths, marks, first_added) else break
+    stacks = analyze(code, marks.entries) catch e { panic("outlining broke the code: {e}") }
+    choice = search.best_run(code, stacks, marks, first_added) else break
     run = code[choice.starts[0]..choice.starts[0] + choice.length]
     rounds.push(Round {
       run_size: run.sum(instruction => instruction.op.size()),

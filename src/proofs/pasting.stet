@@ -3,8 +3,8 @@
 // call or return leaves that state as it is, and any other step is the original's next step.
 part of pasting
 
-pub proof fn keeps_movements(pasting: Pasting, shrunk: [u8], depths: Stacks, entry: Int) {
-  spec pair = Pair { pasting, shrunk, depths }
+pub proof fn keeps_movements(pasting: Pasting, shrunk: [u8], stacks: Stacks, entry: Int) {
+  spec pair = Pair { pasting, shrunk, stacks }
   spec before = pair.before(entry)
   spec after = pair.after(entry)
 
@@ -20,17 +20,17 @@ pub proof fn keeps_movements(pasting: Pasting, shrunk: [u8], depths: Stacks, ent
 }
 
 // The two images, and the analysis of the shrunken one.
-spec data Pair { pasting: Pasting, shrunk: List<u8>, depths: Stacks }
+spec data Pair { pasting: Pasting, shrunk: List<u8>, stacks: Stacks }
 
 spec fn Pair.has_passed(self) -> Bool {
   is_image_of(@shrunk, @pasting.code)
     and @shrunk.size <= 65_535
-    and @depths.describes(@pasting.code)
+    and @stacks.describes(@pasting.code)
     and @pasting.gives_original()
 }
 
 spec fn Pair.may_start(self, entry: Int) -> Bool {
-  @depths.is_entry(entry) and entry < @pasting.first_added
+  @stacks.is_entry(entry) and entry < @pasting.first_added
 }
 
 // The shrunken image, started at one of its instructions.
@@ -46,14 +46,14 @@ spec fn Pair.before(self, entry: Int) -> Program {
 spec fn Pair.index(self, state: State) -> Int { index_at(@pasting.code, state.address) }
 
 // In what follows, `below` is the return stack as a routine begins, with its return address on top.
-spec fn Pair.below(self, state: State) -> [u16] { @depths.below(state.saved, @index(state)) }
+spec fn Pair.below(self, state: State) -> [u16] { @stacks.below(state.saved, @index(state)) }
 
 spec fn Pair.call(self, below: [u16]) -> Int { index_at(@pasting.code, below.last() else 0) - 1 }
 
 spec fn Pair.below_caller(self, below: [u16]) -> [u16] {
   claim below.size == 0 or result.size < below.size
 
-  if below.size == 0 { below } else { @depths.below(below[..below.size - 1], @call(below)) }
+  if below.size == 0 { below } else { @stacks.below(below[..below.size - 1], @call(below)) }
 }
 
 spec fn Pair.body(self, below: [u16]) -> Body {
@@ -138,7 +138,7 @@ proof fn follows_run(pair: Pair, entry: Int, inputs: [i16], steps: Int) {
     image.finds_index(pair.pasting.code, entry)
   } else {
     follows_run(pair, entry, inputs, steps - 1)
-    stacks.foresees_run(pair.after(entry), pair.pasting.code, pair.depths, entry, inputs, steps - 1)
+    foresees_run(pair.after(entry), pair.pasting.code, pair.stacks, entry, inputs, steps - 1)
     previous = state_after(pair.after(entry), inputs, steps - 1)
     done = pair.original_steps(entry, inputs, steps - 1)
     machine.has_not_faulted(pair.before(entry), Run { inputs, steps: done + 1 })
@@ -152,7 +152,7 @@ proof fn follows_run(pair: Pair, entry: Int, inputs: [i16], steps: Int) {
 spec fn Pair.is_ready(self, state: State) -> Bool {
   @has_passed()
     and state.status is :running
-    and @depths.foresees(@pasting.code, state)
+    and @stacks.foresees(@pasting.code, state)
     and @is_in_body(state)
 }
 
@@ -189,7 +189,7 @@ proof fn follows_added_call(pair: Pair, inputs: [i16], state: State) {
 
   (code, index) = (pair.pasting.code, pair.index(state))
   inner = pair.pasting.inner(pair.body(pair.below(state)), index)
-  stacks.foresees_step(pair.shrunk, code, pair.depths, inputs, state)
+  foresees_step(pair.shrunk, code, pair.stacks, inputs, state)
   image.steps_at(pair.shrunk, code, inputs, state, index)
   image.finds_index(code, inner.entry)
   prove pair.call(next.saved) == index and pair.below_caller(next.saved) == pair.below(state)
@@ -206,7 +206,7 @@ proof fn follows_added_return(pair: Pair, inputs: [i16], state: State) {
 
   (code, index) = (pair.pasting.code, pair.index(state))
   prove code[index].op is :ret
-  stacks.foresees_step(pair.shrunk, code, pair.depths, inputs, state)
+  foresees_step(pair.shrunk, code, pair.stacks, inputs, state)
   image.steps_at(pair.shrunk, code, inputs, state, index)
   prove pair.below(state) == state.saved and pair.index(next) == pair.call(state.saved) + 1
   prove pair.below(next) == pair.below_caller(state.saved)
@@ -227,7 +227,7 @@ proof fn follows_copied(pair: Pair, inputs: [i16], state: State) {
   prove pasting.is_copied(body, index)
   prove pasting.place(body, index + 1) == pasting.place(body, index) + op.size()
   written = u16(pasting.written_operand(body, op, operand))
-  stacks.foresees_step(pair.shrunk, code, pair.depths, inputs, state)
+  foresees_step(pair.shrunk, code, pair.stacks, inputs, state)
   image.steps_at(pair.shrunk, code, inputs, state, index)
   image.steps_as_written(pasting.original, inputs, original, op, written)
   image.finds_index(code, index + 1)

@@ -4,8 +4,8 @@ part of pasting
 
 // `kept` has every instruction in the range of addresses, with all that they call. None of those is
 // an added call, or is in an added subroutine.
-pub spec fn Pasting.keeps(self, depths: Stacks, range: Range<Addresses>, kept: Kept) -> Bool {
-  kept.follows_calls(@code, depths, @first_added) and every index in 0..@code.size {
+pub spec fn Pasting.keeps(self, stacks: Stacks, range: Range<Addresses>, kept: Kept) -> Bool {
+  kept.follows_calls(@code, stacks, @first_added) and every index in 0..@code.size {
     (if range.has(address_of(@code, index)) { kept.is_ranged[index] })
       and if kept.is_ranged[index] or kept.is_called[index] {
         index < @first_added and not @is_added_call(index)
@@ -14,18 +14,18 @@ pub spec fn Pasting.keeps(self, depths: Stacks, range: Range<Addresses>, kept: K
 }
 
 spec fn Pair.keeps(self, range: Range<Addresses>, kept: Kept) -> Bool {
-  @pasting.keeps(@depths, range, kept)
+  @pasting.keeps(@stacks, range, kept)
 }
 
 pub proof fn keeps_timing(
   pasting: Pasting,
   shrunk: [u8],
-  depths: Stacks,
+  stacks: Stacks,
   entry: Int,
   range: Range<Addresses>,
   kept: Kept,
 ) {
-  spec pair = Pair { pasting, shrunk, depths }
+  spec pair = Pair { pasting, shrunk, stacks }
   spec before = pair.before(entry)
   spec after = pair.after(entry)
 
@@ -73,14 +73,7 @@ proof fn gains_no_steps(
     gains_no_steps(pair, entry, range, kept, span, more - 1)
     steps = span.first + more - 1
     follows_kept_calls(pair, entry, range, kept, span.inputs, steps)
-    stacks.foresees_run(
-      pair.after(entry),
-      pair.pasting.code,
-      pair.depths,
-      entry,
-      span.inputs,
-      steps,
-    )
+    foresees_run(pair.after(entry), pair.pasting.code, pair.stacks, entry, span.inputs, steps)
     state = state_after(pair.after(entry), span.inputs, steps)
 
     // The cutter is at a kept instruction.
@@ -106,18 +99,18 @@ proof fn follows_kept_calls(
   spec state = state_after(program, inputs, steps)
   claim if state.status is :running
       and machine.kept_call_floor(program, range, inputs, steps) is some(floor) {
-    pair.depths.is_in_kept_call(code, kept.is_called, state, floor)
+    pair.stacks.is_in_kept_call(code, kept.is_called, state, floor)
   }
 
   if state.status is :running
       and machine.kept_call_floor(program, range, inputs, steps) is some(floor) {
     follows_kept_calls(pair, entry, range, kept, inputs, steps - 1)
-    stacks.foresees_run(program, code, pair.depths, entry, inputs, steps - 1)
+    foresees_run(program, code, pair.stacks, entry, inputs, steps - 1)
     previous = state_after(program, inputs, steps - 1)
     prove previous.status is :running
     prove pair.shrunk.get(previous.address) == code[pair.index(previous)].op.opcode
-    stacks.stays_in_kept_call(
-      pair.shrunk, code, pair.depths, kept, pair.pasting.first_added, inputs, previous, floor,
+    stays_in_kept_call(
+      pair.shrunk, code, pair.stacks, kept, pair.pasting.first_added, inputs, previous, floor,
     )
   }
 }

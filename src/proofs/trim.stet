@@ -31,16 +31,16 @@ proof fn loses_bytes(trimming: Trimming, end: Int) {
 }
 
 // The two images, and the analysis of the original.
-spec data Pair { trimming: Trimming, original: List<u8>, trimmed: List<u8>, depths: Stacks }
+spec data Pair { trimming: Trimming, original: List<u8>, trimmed: List<u8>, stacks: Stacks }
 
 spec fn Pair.is_sound(self) -> Bool {
   is_image_of(@original, @trimming.code)
     and is_image_of(@trimmed, @trimming.smaller)
     and @trimmed.size <= @original.size <= 65_535
     and @trimming.is_closed_up()
-    and @depths.describes(@trimming.code)
+    and @stacks.describes(@trimming.code)
     and every index, does_stay in @trimming.stays {
-      if @depths.is_reached(index) { does_stay }
+      if @stacks.is_reached(index) { does_stay }
     }
 }
 
@@ -64,12 +64,12 @@ spec fn Pair.moved_below(self, below: [u16]) -> [u16] {
   decreases below.size
 
   address = below.last() else return []
-  lower = @depths.below(below[..below.size - 1], @index(address) - 1)
+  lower = @stacks.below(below[..below.size - 1], @index(address) - 1)
   @moved_below(lower) + below[lower.size..below.size - 1] + [@moved(address)]
 }
 
 spec fn Pair.below(self, state: State) -> [u16] {
-  @depths.below(state.saved, @index(state.address))
+  @stacks.below(state.saved, @index(state.address))
 }
 
 spec fn Pair.moved_state(self, state: State) -> State {
@@ -87,7 +87,7 @@ spec fn Pair.matches(self, state: State, trimmed: State) -> Bool {
 }
 
 proof fn keeps_steps(pair: Pair, entry: Int) {
-  require pair.is_sound(), pair.depths.is_entry(entry)
+  require pair.is_sound(), pair.stacks.is_entry(entry)
   claim machine.goes_in_step(pair.after(entry), pair.before(entry))
 
   prove every run: Run {
@@ -101,7 +101,7 @@ proof fn keeps_steps(pair: Pair, entry: Int) {
 }
 
 proof fn follows_run(pair: Pair, entry: Int, inputs: [i16], steps: Int) {
-  require pair.is_sound(), pair.depths.is_entry(entry)
+  require pair.is_sound(), pair.stacks.is_entry(entry)
   claim pair.matches(
     state_after(pair.before(entry), inputs, steps),
     state_after(pair.after(entry), inputs, steps),
@@ -112,14 +112,14 @@ proof fn follows_run(pair: Pair, entry: Int, inputs: [i16], steps: Int) {
     image.finds_index(code, entry)
   } else {
     follows_run(pair, entry, inputs, steps - 1)
-    stacks.foresees_run(pair.before(entry), code, pair.depths, entry, inputs, steps - 1)
+    foresees_run(pair.before(entry), code, pair.stacks, entry, inputs, steps - 1)
     previous = state_after(pair.before(entry), inputs, steps - 1)
     if previous.status is :running { follows_step(pair, inputs, previous) }
   }
 }
 
 proof fn follows_step(pair: Pair, inputs: [i16], state: State) {
-  require pair.is_sound(), state.status is :running, pair.depths.foresees(pair.trimming.code, state)
+  require pair.is_sound(), state.status is :running, pair.stacks.foresees(pair.trimming.code, state)
 
   spec next = step(pair.original, inputs, state)
   spec moved = pair.moved_state(state)
@@ -132,7 +132,7 @@ proof fn follows_step(pair: Pair, inputs: [i16], state: State) {
   prove place < smaller.size and smaller[place].op == op
   image.addresses_rise(smaller, 0, place)
   image.addresses_rise(smaller, place, smaller.size)
-  stacks.foresees_step(pair.original, code, pair.depths, inputs, state)
+  foresees_step(pair.original, code, pair.stacks, inputs, state)
   image.steps_at(pair.original, code, inputs, state, index)
   image.steps_at(pair.trimmed, smaller, inputs, moved, place)
   image.finds_index(code, index + 1)
@@ -165,7 +165,7 @@ proof fn follows_step(pair: Pair, inputs: [i16], state: State) {
 proof fn drops_nothing_reached(pair: Pair, entry: Int, dropped: [Range<Addresses>]) {
   spec code = pair.trimming.code
 
-  require pair.is_sound(), pair.depths.is_entry(entry)
+  require pair.is_sound(), pair.stacks.is_entry(entry)
   require are_dropped(code, pair.trimming.stays, dropped, code.size)
 
   claim every range in dropped { machine.never_reaches(pair.before(entry), range) }
@@ -180,7 +180,7 @@ proof fn drops_nothing_reached(pair: Pair, entry: Int, dropped: [Range<Addresses
         state = state_after(pair.before(entry), run.inputs, run.steps)
         not (state.status is :running and range.has(state.address))
       } by {
-        stacks.foresees_run(pair.before(entry), code, pair.depths, entry, run.inputs, run.steps)
+        foresees_run(pair.before(entry), code, pair.stacks, entry, run.inputs, run.steps)
         at = pair.index(state_after(pair.before(entry), run.inputs, run.steps).address)
 
         // The cutter is at an instruction that stays, so it's wholly before this one, or after it.

@@ -3,7 +3,7 @@ import random
 import ../builder { Builder, Label }
 import ../instructions { Instruction, Op, return_stack_size }
 import ../marks { Indexes, Marks, Range }
-import ../stacks
+import ../stacks { analyze }
 import ./assembler { assemble }
 
 // Returns a few instructions that jump and call anywhere. Most such code is malformed.
@@ -27,10 +27,10 @@ pub fn random_inputs(edit rng: random.Rng) -> List<i16> {
 pub fn tangled_code(edit rng: random.Rng) -> List<Instruction> {
   loop {
     var code = phrased_code(edit rng)
-    var depth = stacks.analyze(code).return_depth() catch _ { continue }
+    var depth = analyze(code).return_depth() catch _ { continue }
     for _ in 0..rng.below(30) {
       changed = with_stray_exit(code, edit rng)
-      depth = stacks.analyze(changed).return_depth() catch _ { continue }
+      depth = analyze(changed).return_depth() catch _ { continue }
       code = changed
     }
 
@@ -238,7 +238,7 @@ pub fn with_marks(take code: List<Instruction>, edit rng: random.Rng) -> Marked 
 
   for _ in 0..rng.below(20) {
     entries = marks.entries + [rng.below(code.size)]
-    _ = stacks.analyze(code, entries) catch _ { continue }
+    _ = analyze(code, entries) catch _ { continue }
     marks.entries = entries
   }
 
@@ -290,8 +290,8 @@ pub fn littered_code(edit rng: random.Rng) -> Marked {
 
 // Adds ranges that start in unreachable code, often at a call.
 fn Marked.keep_some_litter(edit self, edit rng: random.Rng) {
-  depths = stacks.analyze(@code, @marks.entries) catch e { panic("the code is malformed: {e}") }
-  litter = List.filled_by(@code.size, at => at).filter(at => depths.stashed(at) is none)
+  stacks = analyze(@code, @marks.entries) catch e { panic("the code is malformed: {e}") }
+  litter = List.filled_by(@code.size, at => at).filter(at => not stacks.is_reachable(at))
   calls = litter.filter(at => @code[at].op is :call)
   for _ in 0..rng.between(1, 3) {
     start = rng.choice(if rng.chance(0.5) { calls } else { litter }) else continue
