@@ -95,7 +95,7 @@ A run's copies are taken from the lowest address up: each safe one that doesn't 
 3. If those are the same size too, the winner is the one whose first replaced copy has the lowest address. That's its address in the image as it stands in that round, with the subroutines made so far at its end. A copy that's left in place because it isn't safe doesn't count.
 
 ## How it shrinks
-With `--drop-unreachable`, src/trim.stet makes the smaller image, and all of this is done to that.
+With `--drop-unreachable`, src/dropping.stet makes the smaller image, and all of this is done to that.
 
 First, just once:
 1. Follow both stacks along every path from every entry (src/stacks.stet).
@@ -130,7 +130,7 @@ With `--drop-unreachable`, the original in this check is the smaller image that 
 - Every jump and call lands on the start of the instruction that it was meant for.
 - While the cutter is within a kept range's new addresses, or in a call that was made from there, it goes step for step with the original. With dropping, that those are the right addresses for your range is only tested.
 
-**Proved, of dropping** (src/trim.stet):
+**Proved, of dropping** (src/dropping.stet):
 - No instruction is dropped that the cutter can reach, on any input. Nor is any in a kept range, or any that such a range can lead to. That the other unreachable code does get dropped is only tested.
 - What stays is in order, and each jump and call in it lands on the instruction that it did, even if it's unreachable.
 - What stays goes step for step with the input, from every entry.

@@ -287,18 +287,18 @@ pub proof fn has_not_faulted(program: Program, run: Run) {
   claim state_after(program, run.inputs, run.steps).status is not :faulted
 }
 
-// What acts like the trimmed image acts like its original too.
-pub proof fn acts_like_both(shrunk: Program, trimmed: Program, original: Program) {
-  require acts_like(shrunk, trimmed), goes_in_step(trimmed, original)
+// What acts like the smaller image acts like its original too.
+pub proof fn acts_like_both(shrunk: Program, remains: Program, original: Program) {
+  require acts_like(shrunk, remains), goes_in_step(remains, original)
   claim acts_like(shrunk, original)
 }
 
 pub proof fn keeps_time_with_both(
   shrunk: Program,
-  trimmed: Program,
+  remains: Program,
   original: Program,
   range: Range<Addresses>,
 ) {
-  require keeps_time(shrunk, trimmed, range), goes_in_step(trimmed, original)
+  require keeps_time(shrunk, remains, range), goes_in_step(remains, original)
   claim keeps_time(shrunk, original, range)
 }

@@ -1,5 +1,6 @@
 // Outlines the best run, again and again, until none saves anything.
 import ./audit
+import ./dropping { drop_unreachable }
 import ./image
 import ./instructions { Instruction }
 import ./machine
@@ -7,7 +8,6 @@ import ./malformed { Malformed }
 import ./marks { Addresses, Indexes, Marks, Misplaced, Moves, Range, to_addresses, to_indexes }
 import ./search { Search }
 import ./stacks { Effect, Stacks, analyze, rules_out_faults }
-import ./trim { trim }
 
 // What one round did. `run_size` is the run's size in that round, which a later one may reduce.
 pub data Round { run_size: Int, copies: Int, saving: Int }
@@ -68,10 +68,10 @@ pub fn shrink(
   }
 
   claim if succeeds and drops_unreachable {
-    trimmed = trim(original, marks)
-    moves = Moves { ..result.moves, before: trimmed.marks }
-    result.dropped == trimmed.dropped
-      and audit.is_faithful(trimmed.image, result.image, result.first_added, moves)
+    remains = drop_unreachable(original, marks)
+    moves = Moves { ..result.moves, before: remains.marks }
+    result.dropped == remains.dropped
+      and audit.is_faithful(remains.image, result.image, result.first_added, moves)
   }
 
   claim if succeeds { result.image.size <= original.size }
@@ -82,22 +82,22 @@ pub fn shrink(
 
   if not drops_unreachable { return shrink_whole(original, marks) }
 
-  trimmed = trim(original, marks)
-  shrunk = shrink_whole(trimmed.image, trimmed.marks) catch _ { panic("dropping broke the code") }
+  remains = drop_unreachable(original, marks)
+  shrunk = shrink_whole(remains.image, remains.marks) catch _ { panic("dropping broke the code") }
   prove every number in 0..=marks.entries.size {
     (was, now) = (marks.started(original, number), shrunk.moves.after.started(shrunk.image, number))
     machine.acts_like(now, was)
       and every range in shrunk.moves.after.kept { machine.keeps_time(now, was, range) }
   } by {
     (was, now) = (marks.started(original, number), shrunk.moves.after.started(shrunk.image, number))
-    between = trimmed.marks.started(trimmed.image, number)
+    between = remains.marks.started(remains.image, number)
     machine.acts_like_both(now, between, was)
     prove every range in shrunk.moves.after.kept { machine.keeps_time(now, was, range) } by {
       machine.keeps_time_with_both(now, between, was, range)
     }
   }
 
-  Shrunk { ..shrunk, moves: Moves { ..shrunk.moves, before: marks }, dropped: trimmed.dropped }
+  Shrunk { ..shrunk, moves: Moves { ..shrunk.moves, before: marks }, dropped: remains.dropped }
 }
 
 // Drops nothing.

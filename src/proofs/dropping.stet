@@ -1,7 +1,7 @@
-// Why the trimmed image goes step for step with its original. The cutter is always at an
-// instruction that the analysis reached, which stays. So its state in the trimmed image is the
+// Why the smaller image goes step for step with its original. The cutter is always at an
+// instruction that the analysis reached, which stays. So its state in the smaller image is the
 // same, except that its address and its return addresses have moved.
-part of trim
+part of dropping
 
 spec fn are_places(stays: [Bool], places: [Int]) -> Bool {
   places.size == stays.size + 1 and every index, place in places { place == place_of(stays, index) }
@@ -17,46 +17,46 @@ spec fn bytes_dropped(code: [Instruction], stays: [Bool], end: Int) -> Int {
     }
 }
 
-spec fn Trimming.new_address(self, index: Int) -> Int {
+spec fn Dropping.new_address(self, index: Int) -> Int {
   address_of(@smaller, place_of(@stays, index))
 }
 
-proof fn loses_bytes(trimming: Trimming, end: Int) {
-  require trimming.is_closed_up(), 0 <= end <= trimming.code.size
-  claim trimming.new_address(end)
-    == address_of(trimming.code, end) - bytes_dropped(trimming.code, trimming.stays, end)
-  claim bytes_dropped(trimming.code, trimming.stays, end) >= 0
+proof fn loses_bytes(dropping: Dropping, end: Int) {
+  require dropping.is_closed_up(), 0 <= end <= dropping.code.size
+  claim dropping.new_address(end)
+    == address_of(dropping.code, end) - bytes_dropped(dropping.code, dropping.stays, end)
+  claim bytes_dropped(dropping.code, dropping.stays, end) >= 0
 
-  if end > 0 { loses_bytes(trimming, end - 1) }
+  if end > 0 { loses_bytes(dropping, end - 1) }
 }
 
 // The two images, and the analysis of the original.
-spec data Pair { trimming: Trimming, original: List<u8>, trimmed: List<u8>, stacks: Stacks }
+spec data Pair { dropping: Dropping, original: List<u8>, remains: List<u8>, stacks: Stacks }
 
 spec fn Pair.is_sound(self) -> Bool {
-  is_image_of(@original, @trimming.code)
-    and is_image_of(@trimmed, @trimming.smaller)
-    and @trimmed.size <= @original.size <= 65_535
-    and @trimming.is_closed_up()
-    and @stacks.describes(@trimming.code)
-    and every index, does_stay in @trimming.stays {
+  is_image_of(@original, @dropping.code)
+    and is_image_of(@remains, @dropping.smaller)
+    and @remains.size <= @original.size <= 65_535
+    and @dropping.is_closed_up()
+    and @stacks.describes(@dropping.code)
+    and every index, does_stay in @dropping.stays {
       if @stacks.is_reached(index) { does_stay }
     }
 }
 
 // The original, started at one of its instructions.
 spec fn Pair.before(self, entry: Int) -> Program {
-  Program { image: @original, start: address_of(@trimming.code, entry) }
+  Program { image: @original, start: address_of(@dropping.code, entry) }
 }
 
-// The trimmed image, started where that instruction has gone.
+// The remains image, started where that instruction has gone.
 spec fn Pair.after(self, entry: Int) -> Program {
-  Program { image: @trimmed, start: @trimming.new_address(entry) }
+  Program { image: @remains, start: @dropping.new_address(entry) }
 }
 
-spec fn Pair.index(self, address: Int) -> Int { index_at(@trimming.code, address) }
+spec fn Pair.index(self, address: Int) -> Int { index_at(@dropping.code, address) }
 
-spec fn Pair.moved(self, address: Int) -> u16 { u16.wrap(@trimming.new_address(@index(address))) }
+spec fn Pair.moved(self, address: Int) -> u16 { u16.wrap(@dropping.new_address(@index(address))) }
 
 // `below` is the original's return stack as a routine begins, with its return address on top.
 spec fn Pair.moved_below(self, below: [u16]) -> [u16] {
@@ -81,9 +81,9 @@ spec fn Pair.moved_state(self, state: State) -> State {
   }
 }
 
-spec fn Pair.matches(self, state: State, trimmed: State) -> Bool {
-  machine.are_alike(trimmed, state)
-    and if state.status is :running { trimmed == @moved_state(state) }
+spec fn Pair.matches(self, state: State, remains: State) -> Bool {
+  machine.are_alike(remains, state)
+    and if state.status is :running { remains == @moved_state(state) }
 }
 
 proof fn keeps_steps(pair: Pair, entry: Int) {
@@ -107,7 +107,7 @@ proof fn follows_run(pair: Pair, entry: Int, inputs: [i16], steps: Int) {
     state_after(pair.after(entry), inputs, steps),
   )
 
-  Trimming { code, stays, smaller } = pair.trimming
+  Dropping { code, stays, smaller } = pair.dropping
   if steps <= 0 {
     image.finds_index(code, entry)
   } else {
@@ -119,13 +119,13 @@ proof fn follows_run(pair: Pair, entry: Int, inputs: [i16], steps: Int) {
 }
 
 proof fn follows_step(pair: Pair, inputs: [i16], state: State) {
-  require pair.is_sound(), state.status is :running, pair.stacks.foresees(pair.trimming.code, state)
+  require pair.is_sound(), state.status is :running, pair.stacks.foresees(pair.dropping.code, state)
 
   spec next = step(pair.original, inputs, state)
   spec moved = pair.moved_state(state)
-  claim pair.matches(next, step(pair.trimmed, inputs, moved))
+  claim pair.matches(next, step(pair.remains, inputs, moved))
 
-  Trimming { code, stays, smaller } = pair.trimming
+  Dropping { code, stays, smaller } = pair.dropping
   (index, below) = (pair.index(state.address), pair.below(state))
   (place, op, operand) = (place_of(stays, index), code[index].op, code[index].operand)
   prove stays[index] and place_of(stays, index + 1) == place + 1
@@ -134,7 +134,7 @@ proof fn follows_step(pair: Pair, inputs: [i16], state: State) {
   image.addresses_rise(smaller, place, smaller.size)
   foresees_step(pair.original, code, pair.stacks, inputs, state)
   image.steps_at(pair.original, code, inputs, state, index)
-  image.steps_at(pair.trimmed, smaller, inputs, moved, place)
+  image.steps_at(pair.remains, smaller, inputs, moved, place)
   image.finds_index(code, index + 1)
   if op.has_target() { image.finds_index(code, operand) }
   if op is :call {
@@ -150,29 +150,29 @@ proof fn follows_step(pair: Pair, inputs: [i16], state: State) {
       (below, pair.moved_below(below)),
       op,
       if op.has_target() {
-        (u16(address_of(code, operand)), u16(pair.trimming.new_address(operand)))
+        (u16(address_of(code, operand)), u16(pair.dropping.new_address(operand)))
       } else {
         (operand, operand)
       },
       inputs,
     )
 
-    prove step(pair.trimmed, inputs, moved).status == next.status
+    prove step(pair.remains, inputs, moved).status == next.status
     if next.status is :running { prove pair.below(next) == below }
   }
 }
 
 proof fn drops_nothing_reached(pair: Pair, entry: Int, dropped: [Range<Addresses>]) {
-  spec code = pair.trimming.code
+  spec code = pair.dropping.code
 
   require pair.is_sound(), pair.stacks.is_entry(entry)
-  require are_dropped(code, pair.trimming.stays, dropped, code.size)
+  require are_dropped(code, pair.dropping.stays, dropped, code.size)
 
   claim every range in dropped { machine.never_reaches(pair.before(entry), range) }
 
   prove every range in dropped { machine.never_reaches(pair.before(entry), range) } by {
     prove every index in 0..code.size {
-      if not pair.trimming.stays[index] and is_range_of(code, index, range) {
+      if not pair.dropping.stays[index] and is_range_of(code, index, range) {
         machine.never_reaches(pair.before(entry), range)
       }
     } by {

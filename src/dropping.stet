@@ -8,34 +8,31 @@ import ./marks { Addresses, Indexes, Marks, Misplaced, Range, to_addresses, to_i
 import ./pasting
 import ./stacks { Stacks, analyze, foresees_run, foresees_step, rules_out_faults }
 
-part proofs/trim
+part proofs/dropping
 
-pub data Trimmed {
-  image: List<u8>,
-  marks: Marks<Addresses>,  // in the trimmed image
-  // the original's addresses of each dropped instruction, in order
-  dropped: List<Range<Addresses>>,
-}
+// The smaller image that dropping leaves, with its marks. `dropped` has the original's addresses of
+// each dropped instruction, in order.
+pub data Remains { image: List<u8>, marks: Marks<Addresses>, dropped: List<Range<Addresses>> }
 
 // Some code, which of its instructions stay, and the code that those make up.
-spec data Trimming { code: List<Instruction>, stays: List<Bool>, smaller: List<Instruction> }
+spec data Dropping { code: List<Instruction>, stays: List<Bool>, smaller: List<Instruction> }
 
 // The smaller code has just those that stay, in order, and each has the target that it had.
-spec fn Trimming.is_closed_up(self) -> Bool {
+spec fn Dropping.is_closed_up(self) -> Bool {
   has_every_target(@code, @stays)
     and @smaller.size == place_of(@stays, @code.size)
     and has_copies(@code, @stays, @smaller, @code.size)
 }
 
-spec fn Trimming.accounts_for(self, original: [u8], trimmed: Trimmed) -> Bool {
+spec fn Dropping.accounts_for(self, original: [u8], remains: Remains) -> Bool {
   is_image_of(original, @code)
-    and is_image_of(trimmed.image, @smaller)
+    and is_image_of(remains.image, @smaller)
     and @is_closed_up()
-    and are_dropped(@code, @stays, trimmed.dropped, @code.size)
+    and are_dropped(@code, @stays, remains.dropped, @code.size)
 }
 
 // All that can come after an instruction that stays, stays too.
-spec fn Trimming.cuts_no_path(self) -> Bool {
+spec fn Dropping.cuts_no_path(self) -> Bool {
   any stacks: Stacks {
     stacks.describes(@code) and flow.is_closed(@code, stacks, @stays, @code.size)
   }
@@ -94,7 +91,8 @@ spec fn is_range_of(code: [Instruction], index: Int, range: Range<Addresses>) ->
 }
 
 // The original is checked as a whole.
-pub fn trim(original: [u8], marks: Marks<Addresses>) -> Trimmed fails Malformed | Misplaced {
+pub fn drop_unreachable(original: [u8], marks: Marks<Addresses>) -> Remains
+    fails Malformed | Misplaced {
   // From every entry, the two images go step for step, and the original runs nothing that's
   // dropped.
   claim if succeeds {
@@ -116,8 +114,8 @@ pub fn trim(original: [u8], marks: Marks<Addresses>) -> Trimmed fails Malformed 
   // All that isn't listed stays, and so does all that it can lead to. Every jump and call,
   // reachable or not, lands where it did.
   claim if succeeds {
-    any trimming: Trimming {
-      trimming.accounts_for(original, result) and trimming.cuts_no_path()
+    any dropping: Dropping {
+      dropping.accounts_for(original, result) and dropping.cuts_no_path()
     }
   }
 
@@ -132,32 +130,32 @@ pub fn trim(original: [u8], marks: Marks<Addresses>) -> Trimmed fails Malformed 
   stays = which_stay(code, stacks, indexes.kept)
   places = new_indexes(stays)
   smaller = close_up(code, stays, places)
-  spec trimming = Trimming { code, stays, smaller }
-  trimmed = Trimmed {
+  spec dropping = Dropping { code, stays, smaller }
+  remains = Remains {
     image: image.encode(smaller),
     marks: to_addresses(indexes.moved(index => places[index]), smaller),
     dropped: dropped_ranges(code, stays),
   }
 
-  prove trimming.accounts_for(original, trimmed) and trimming.cuts_no_path()
-  proof loses_bytes(trimming, code.size)
-  prove trimmed.marks.entries.size == marks.entries.size
+  prove dropping.accounts_for(original, remains) and dropping.cuts_no_path()
+  proof loses_bytes(dropping, code.size)
+  prove remains.marks.entries.size == marks.entries.size
   prove every number in 0..=marks.entries.size {
     was = marks.started(original, number)
     machine.never_faults(was)
-      and machine.goes_in_step(trimmed.marks.started(trimmed.image, number), was)
-      and every range in trimmed.dropped { machine.never_reaches(was, range) }
+      and machine.goes_in_step(remains.marks.started(remains.image, number), was)
+      and every range in remains.dropped { machine.never_reaches(was, range) }
   } by {
     (was, entry) = (marks.started(original, number), indexes.start(number))
-    pair = Pair { trimming, original, trimmed: trimmed.image, stacks }
+    pair = Pair { dropping, original, remains: remains.image, stacks }
     prove was == pair.before(entry)
-    prove trimmed.marks.started(trimmed.image, number) == pair.after(entry)
+    prove remains.marks.started(remains.image, number) == pair.after(entry)
     rules_out_faults(was, code, stacks, entry)
     keeps_steps(pair, entry)
-    drops_nothing_reached(pair, entry, trimmed.dropped)
+    drops_nothing_reached(pair, entry, remains.dropped)
   }
 
-  trimmed
+  remains
 }
 
 // An instruction stays if it's reachable, or if kept code can lead to it.
@@ -183,7 +181,7 @@ fn new_indexes(stays: [Bool]) -> List<Int> {
 
 fn close_up(code: [Instruction], stays: [Bool], places: [Int]) -> List<Instruction> {
   proved require has_every_target(code, stays) and are_places(stays, places)
-  claim Trimming { code, stays, smaller: result }.is_closed_up()
+  claim Dropping { code, stays, smaller: result }.is_closed_up()
 
   var smaller = List<Instruction>()
   for index, instruction in code {

@@ -30,7 +30,7 @@ test staying_in {
 test "targets and marks move with their instructions, and a range may end at a dropped one" {
   original = image.encode(assemble("jump=x load=1 x: call=f halt raise ret drop f: ret halt halt"))
   marks = Marks<Addresses> { entries: [14], kept: [Range { start: 9, end: 11 }] }
-  expect trim(original, marks) == Trimmed {
+  expect drop_unreachable(original, marks) == Remains {
     image: image.encode(assemble("jump=x x: call=f halt raise ret f: ret halt")),
     marks: Marks { entries: [10], kept: [Range { start: 7, end: 9 }] },
     dropped: [
@@ -44,13 +44,13 @@ test "targets and marks move with their instructions, and a range may end at a d
 test "dropping leaves just what the model does, and lists the rest" (seed: u64) {
   var rng = random.new(seed)
   Marked { code, marks } = littered_code(edit rng)
-  trimmed = trim(image.encode(code), to_addresses(marks, code))
+  remains = drop_unreachable(image.encode(code), to_addresses(marks, code))
   expected = model.without_unreachable(code, marks)
-  expect trimmed.image == image.encode(expected.code)
-  expect trimmed.marks == to_addresses(expected.marks, expected.code)
+  expect remains.image == image.encode(expected.code)
+  expect remains.marks == to_addresses(expected.marks, expected.code)
 
   addresses = image.addresses(code)
-  expect trimmed.dropped == expected.dropped.map(index => Range<Addresses> {
+  expect remains.dropped == expected.dropped.map(index => Range<Addresses> {
     start: addresses[index],
     end: addresses[index + 1],
   })
