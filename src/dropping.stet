@@ -10,9 +10,20 @@ import ./stacks { Stacks, analyze, foresees_run, foresees_step, rules_out_faults
 
 part proofs/dropping
 
-// The smaller image that dropping leaves, with its marks. `dropped` has the original's addresses of
-// each dropped instruction, in order.
+// What the user wants done with unreachable code.
+pub type Unreachable = leave | drop
+
+// The image that's left to outline, with its marks. `dropped` has the original's addresses of each
+// dropped instruction, in order.
 pub data Remains { image: List<u8>, marks: Marks<Addresses>, dropped: List<Range<Addresses>> }
+
+pub fn remains_of(original: [u8], marks: Marks<Addresses>, unreachable: Unreachable) -> Remains
+    fails Malformed | Misplaced {
+  match unreachable {
+    :leave => Remains { image: original, marks, dropped: [] }
+    :drop => drop_unreachable(original, marks)
+  }
+}
 
 // Some code, which of its instructions stay, and the code that those make up.
 spec data Dropping { code: List<Instruction>, stays: List<Bool>, smaller: List<Instruction> }
@@ -91,7 +102,7 @@ spec fn is_range_of(code: [Instruction], index: Int, range: Range<Addresses>) ->
 }
 
 // The original is checked as a whole.
-pub fn drop_unreachable(original: [u8], marks: Marks<Addresses>) -> Remains
+fn drop_unreachable(original: [u8], marks: Marks<Addresses>) -> Remains
     fails Malformed | Misplaced {
   // From every entry, the two images go step for step, and the original runs nothing that's
   // dropped.

@@ -4,6 +4,7 @@ import io
 import system
 import ./cutter
 import ./disk { Clash, Destinations }
+import ./dropping { Unreachable }
 import ./image
 import ./instructions { format_address }
 import ./malformed { Malformed }
@@ -34,7 +35,7 @@ fn perform(command: Command) -> u8 {
   match command {
     :shrink(file, output, options) => {
       marks = options.marks()
-      shrink_file(file.path(), output.path(), options.map?.path(), marks, options.drop_unreachable)
+      shrink_file(file.path(), output.path(), options.map?.path(), marks, options.unreachable())
     }
     :sample(output, options) => write_sample(output.path(), options)
     :run(file, inputs, options) => simulate_cutter(file.path(), inputs, options)
@@ -46,7 +47,7 @@ fn shrink_file(
   output: Path,
   map: Path?,
   marks: Marks<Addresses>,
-  drops_unreachable: Bool,
+  unreachable: Unreachable,
 ) -> u8 {
   // All that's ever saved is what shrinking made of the file's bytes, and where it was asked for.
   // So nothing is written for a malformed image, or for a result that failed its audit.
@@ -74,7 +75,7 @@ fn shrink_file(
   }
 
   original = disk.read_image(file)
-  shrunk = shrink.shrink(original, marks, drops_unreachable)
+  shrunk = shrink.shrink(original, marks, unreachable)
   destinations.save(shrunk)
   io.write_stdout(report.report(original.size, shrunk))
   if report.fit(shrunk.image.size) is :spare(_) { 0 } else { exit_fell_short }

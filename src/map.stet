@@ -22,7 +22,7 @@ pub fn map_of(shrunk: Shrunk) -> Text {
     code,
     addresses: image.addresses(code),
     first_added: shrunk.first_added,
-    dropped: shrunk.dropped else [],
+    dropped: shrunk.dropped,
   }
 
   for index in 0..shrunk.first_added { tracer.add_lines(index, "") }

@@ -1,4 +1,5 @@
 import random
+import ./dropping { Unreachable }
 import ./marks { Marks, Moves, to_addresses }
 import ./model
 import ./shrink { shrink }
@@ -24,7 +25,7 @@ test "unreachable instructions have lines too, and so do the original's calls" {
 test "dropped instructions have lines, at the end, or inside a run that has closed up" {
   run = "jump=next load=1 next: load=2 load=3 move raise"
   original = image.encode(assemble("{run} {run.replace("next", "later")} halt drop ret"))
-  expect map_of(shrink(original, drops_unreachable: true)) == """
+  expect map_of(shrink(original, unreachable: :drop)) == """
     0x0000 0x0007 via 0x0000
     0x0003 dropped
     0x0005 0x000a via 0x0000
@@ -110,15 +111,15 @@ fn expect_true_on_a_path(
   }
 }
 
-fn expect_true_map(marked: Marked, drops_unreachable: Bool, edit rng: random.Rng) {
+fn expect_true_map(marked: Marked, unreachable: Unreachable, edit rng: random.Rng) {
   Marked { code, marks } = marked
   original = image.encode(code)
-  shrunk = shrink(original, to_addresses(marks, code), drops_unreachable)
+  shrunk = shrink(original, to_addresses(marks, code), unreachable)
   text = map_of(shrunk)
   lines = text.lines()
   expect lines.map(line => address_in(line, 0)) + [original.size] == image.addresses(code)
 
-  dropped = if drops_unreachable { model.without_unreachable(code, marks).dropped } else { [] }
+  dropped = if unreachable is :drop { model.without_unreachable(code, marks).dropped } else { [] }
   for index, line in lines { expect line.ends_with(" dropped") == dropped.has(index) }
 
   Moves { before, after } = shrunk.moves
@@ -147,14 +148,14 @@ fn expect_true_map(marked: Marked, drops_unreachable: Bool, edit rng: random.Rng
 test "the map is true on paths from entries and kept code, and that gains no steps" (seed: u64) {
   var rng = random.new(seed)
   for unmarked in [tangled_code(edit rng), patchy_code(edit rng)] {
-    expect_true_map(with_marks(unmarked, edit rng), false, edit rng)
+    expect_true_map(with_marks(unmarked, edit rng), :leave, edit rng)
   }
 }
 
 test "the map is true with unreachable code, whether or not that's dropped" (seed: u64) {
   var rng = random.new(seed)
   marked = littered_code(edit rng)
-  for drops_unreachable in [false, true] { expect_true_map(marked, drops_unreachable, edit rng) }
+  for unreachable in Unreachable.all { expect_true_map(marked, unreachable, edit rng) }
 }
 
 fn address_in(line: Str, column: Int) -> Int {

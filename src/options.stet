@@ -1,6 +1,7 @@
 // The command line, and how its addresses and ranges are written. The comments on the commands and
 // their options are what `--help` prints.
 import cli
+import ./dropping { Unreachable }
 import ./instructions { format_address }
 import ./marks { Addresses, Marks, Range, format_range }
 import ./sample
@@ -50,6 +51,10 @@ RunOptions is cli.Cli { max_steps as "--max-steps N", start as "--start ADDRESS"
 
 pub fn ShrinkOptions.marks(self) -> Marks<Addresses> {
   Marks { entries: @entries.map(entry => entry.value), kept: @kept.map(range => range.value) }
+}
+
+pub fn ShrinkOptions.unreachable(self) -> Unreachable {
+  if @drop_unreachable { :drop } else { :leave }
 }
 
 // An address on the command line, in decimal or as 0x and hex digits.

@@ -27,9 +27,9 @@ pub fn report(original_size: Size, shrunk: Shrunk) -> Text {
     table_of(shrunk.added)
   }
 
-  dropped = match shrunk.dropped_size() {
-    none => ""
-    some(bytes) => "\nDropped:       {in_bytes(bytes)} of unreachable code"
+  dropped = match shrunk.unreachable {
+    :leave => ""
+    :drop => "\nDropped:       {in_bytes(shrunk.dropped_size())} of unreachable code"
   }
 
   """

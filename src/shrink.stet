@@ -1,6 +1,7 @@
-// Outlines the best run, again and again, until none saves anything.
+// Drops unreachable code if that was asked for, outlines the best run until none saves anything,
+// and audits the result.
 import ./audit
-import ./dropping { drop_unreachable }
+import ./dropping { Remains, Unreachable, remains_of }
 import ./image
 import ./instructions { Instruction }
 import ./machine
@@ -28,11 +29,11 @@ pub data Shrunk {
   return_depth_before: Int,
   return_depth_after: Int,
   moves: Moves,
-  // The original's addresses of each dropped instruction, in order, if dropping was asked for.
-  dropped: List<Range<Addresses>>? = none,
+  unreachable: Unreachable,
+  dropped: List<Range<Addresses>>,  // each dropped instruction in the original, in order
 }
 
-pub fn Shrunk.dropped_size(self) -> Int? { @dropped?.sum(range => range.end - range.start) }
+pub fn Shrunk.dropped_size(self) -> Int { @dropped.sum(range => range.end - range.start) }
 
 // Started at any entry's new address, or at 0, it never faults, and acts as the original does from
 // the old one. In kept code, it does so step for step. The original never runs what was dropped.
@@ -43,14 +44,14 @@ pub spec fn Shrunk.stands_in_for(self, original: [u8]) -> Bool {
     machine.never_faults(now)
       and machine.acts_like(now, was)
       and every range in after.kept { machine.keeps_time(now, was, range) }
-      and every range in (@dropped else []) { machine.never_reaches(was, range) }
+      and every range in @dropped { machine.never_reaches(was, range) }
   }
 }
 
 pub fn shrink(
   original: [u8],
   marks: Marks<Addresses> = Marks {},
-  drops_unreachable: Bool = false,
+  unreachable: Unreachable = :leave,
 ) -> Shrunk fails Malformed | Misplaced {
   // An image that could fault on any input, from any entry, is refused.
   claim if succeeds {
@@ -59,16 +60,13 @@ pub fn shrink(
 
   // The rest hold because dropping is proved, and what the rounds then do is checked on every call.
   claim if succeeds {
-    result.moves.before == marks and result.stands_in_for(original)
+    result.moves.before == marks
+      and result.unreachable == unreachable
+      and result.stands_in_for(original)
   }
 
-  claim if succeeds and not drops_unreachable {
-    result.dropped is none
-      and audit.is_faithful(original, result.image, result.first_added, result.moves)
-  }
-
-  claim if succeeds and drops_unreachable {
-    remains = drop_unreachable(original, marks)
+  claim if succeeds {
+    remains = remains_of(original, marks, unreachable)
     moves = Moves { ..result.moves, before: remains.marks }
     result.dropped == remains.dropped
       and audit.is_faithful(remains.image, result.image, result.first_added, moves)
@@ -77,71 +75,42 @@ pub fn shrink(
   claim if succeeds { result.image.size <= original.size }
   claim if succeeds {
     original.size - result.image.size
-      == (result.dropped_size() else 0) + result.added.sum(each => each.round.saving)
+      == result.dropped_size() + result.added.sum(each => each.round.saving)
   }
 
-  if not drops_unreachable { return shrink_whole(original, marks) }
+  Remains { image: left, marks: left_marks, dropped } = remains_of(original, marks, unreachable)
+  checked = check(left, left_marks) catch e {
+    // Dropping has checked the whole input already, so a fault in what it left is a bug.
+    if unreachable is :drop { panic("dropping broke the code") }
+    fail e
+  }
 
-  remains = drop_unreachable(original, marks)
-  shrunk = shrink_whole(remains.image, remains.marks) catch _ { panic("dropping broke the code") }
+  return_depth_before = checked.stacks.return_depth()
+  Outlined { code, first_added, marks: moved, rounds } =
+    outline_repeatedly(take checked.code, take checked.stacks, checked.marks)
+  bytes = image.encode(code)
+  moves = Moves { before: left_marks, after: to_addresses(moved, code) }
+
+  passed =
+    audit.audit(left, bytes, first_added, moves) else panic("the shrunken image failed its audit")
+  if bytes.size > left.size { panic("the image grew") }
+  added = describe_added(passed.code, passed.stacks, first_added, rounds)
+  if bytes.size != left.size - added.sum(each => each.round.saving) {
+    panic("the rounds didn't save what the search expected")
+  }
+
+  // The new image acts like what was left, which goes step for step with the original.
   prove every number in 0..=marks.entries.size {
-    (was, now) = (marks.started(original, number), shrunk.moves.after.started(shrunk.image, number))
+    (was, now) = (marks.started(original, number), moves.after.started(bytes, number))
     machine.acts_like(now, was)
-      and every range in shrunk.moves.after.kept { machine.keeps_time(now, was, range) }
+      and every range in moves.after.kept { machine.keeps_time(now, was, range) }
   } by {
-    (was, now) = (marks.started(original, number), shrunk.moves.after.started(shrunk.image, number))
-    between = remains.marks.started(remains.image, number)
+    (was, now) = (marks.started(original, number), moves.after.started(bytes, number))
+    between = moves.before.started(left, number)
     machine.acts_like_both(now, between, was)
-    prove every range in shrunk.moves.after.kept { machine.keeps_time(now, was, range) } by {
+    prove every range in moves.after.kept { machine.keeps_time(now, was, range) } by {
       machine.keeps_time_with_both(now, between, was, range)
     }
-  }
-
-  Shrunk { ..shrunk, moves: Moves { ..shrunk.moves, before: marks }, dropped: remains.dropped }
-}
-
-// Drops nothing.
-fn shrink_whole(original: [u8], marks: Marks<Addresses>) -> Shrunk fails Malformed | Misplaced {
-  // An image that could fault on any input, from any entry, is refused.
-  claim if succeeds {
-    every number in 0..=marks.entries.size { machine.never_faults(marks.started(original, number)) }
-  }
-
-  // The rest hold because the answer is checked on every call.
-  claim if succeeds {
-    result.moves.before == marks and result.dropped is none and result.stands_in_for(original)
-  }
-
-  claim if succeeds {
-    audit.is_faithful(original, result.image, result.first_added, result.moves)
-  }
-
-  claim if succeeds { result.image.size <= original.size }
-  claim if succeeds {
-    result.image.size == original.size - result.added.sum(each => each.round.saving)
-  }
-
-  decoded = image.decode(original)
-  indexes = to_indexes(marks, decoded)
-  stacks = analyze(decoded, indexes.entries)
-  prove every number in 0..=marks.entries.size {
-    machine.never_faults(marks.started(original, number))
-  } by {
-    rules_out_faults(marks.started(original, number), decoded, stacks, indexes.start(number))
-  }
-
-  return_depth_before = stacks.return_depth()
-  Outlined { code, first_added, marks: moved, rounds } =
-    outline_repeatedly(decoded, stacks, indexes)
-  bytes = image.encode(code)
-  moves = Moves { before: marks, after: to_addresses(moved, code) }
-
-  passed = audit.audit(original, bytes, first_added, moves)
-    else panic("the shrunken image failed its audit")
-  if bytes.size > original.size { panic("the image grew") }
-  added = describe_added(passed.code, passed.stacks, first_added, rounds)
-  if bytes.size != original.size - added.sum(each => each.round.saving) {
-    panic("the rounds didn't save what the search expected")
   }
 
   Shrunk {
@@ -150,8 +119,30 @@ fn shrink_whole(original: [u8], marks: Marks<Addresses>) -> Shrunk fails Malform
     added,
     return_depth_before,
     return_depth_after: passed.stacks.return_depth(),
-    moves,
+    moves: Moves { ..moves, before: marks },
+    unreachable,
+    dropped,
   }
+}
+
+// Well-formed code, with its marks and its analysis.
+type Checked { code: List<Instruction>, marks: Marks<Indexes>, stacks: Stacks }
+
+fn check(bytes: [u8], marks: Marks<Addresses>) -> Checked fails Malformed | Misplaced {
+  claim if succeeds {
+    every number in 0..=marks.entries.size { machine.never_faults(marks.started(bytes, number)) }
+  }
+
+  code = image.decode(bytes)
+  indexes = to_indexes(marks, code)
+  stacks = analyze(code, indexes.entries)
+  prove every number in 0..=marks.entries.size {
+    machine.never_faults(marks.started(bytes, number))
+  } by {
+    rules_out_faults(marks.started(bytes, number), code, stacks, indexes.start(number))
+  }
+
+  Checked { code, marks: indexes, stacks }
 }
 
 fn outline_repeatedly(

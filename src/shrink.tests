@@ -46,10 +46,10 @@ test "tangled code moves the blade as it did, and keeps within the return stack"
   expect model.best_run(code) is none
 }
 
-fn expect_same_from_every_entry(marked: Marked, drops_unreachable: Bool, edit rng: random.Rng) {
+fn expect_same_from_every_entry(marked: Marked, unreachable: Unreachable, edit rng: random.Rng) {
   Marked { code, marks } = marked
   (original, before) = (image.encode(code), to_addresses(marks, code))
-  shrunk = shrink(original, before, drops_unreachable)
+  shrunk = shrink(original, before, unreachable)
   new_starts = [0] + shrunk.moves.after.entries
   for number, start in [0] + before.entries {
     inputs = random_inputs(edit rng)
@@ -66,22 +66,20 @@ fn expect_same_from_every_entry(marked: Marked, drops_unreachable: Bool, edit rn
 test "marked code moves the blade as it did, from every entry" (seed: u64) {
   var rng = random.new(seed)
   for unmarked in [tangled_code(edit rng), patchy_code(edit rng)] {
-    expect_same_from_every_entry(with_marks(unmarked, edit rng), false, edit rng)
+    expect_same_from_every_entry(with_marks(unmarked, edit rng), :leave, edit rng)
   }
 }
 
 test "after dropping, marked code moves the blade as it did, from every entry" (seed: u64) {
   var rng = random.new(seed)
-  expect_same_from_every_entry(littered_code(edit rng), true, edit rng)
+  expect_same_from_every_entry(littered_code(edit rng), :drop, edit rng)
 }
 
 test "code that ends with a repeat shrinks the plain way, and moves the blade alike" (seed: u64) {
   var rng = random.new(seed)
   marked = with_marks(forked_code(edit rng), edit rng)
   expect_plain_result(marked.code, marked.marks)
-  for drops_unreachable in [false, true] {
-    expect_same_from_every_entry(marked, drops_unreachable, edit rng)
-  }
+  for unreachable in Unreachable.all { expect_same_from_every_entry(marked, unreachable, edit rng) }
 }
 
 test "the sample fits the ROM, and cuts every piece as it did" {
@@ -186,7 +184,7 @@ test "after dropping, the rounds are the plain way's on what the model leaves" (
   var rng = random.new(seed)
   Marked { code, marks } = littered_code(edit rng)
   (original, before) = (image.encode(code), to_addresses(marks, code))
-  shrunk = shrink(original, before, drops_unreachable: true)
+  shrunk = shrink(original, before, unreachable: :drop)
 
   remains = model.without_unreachable(code, marks)
   expected = plain.outline_repeatedly(remains.code, remains.marks)

@@ -1,6 +1,7 @@
 // What the report and the exit code of `shrink` say of the files.
 import random
 import server/scenarios { CommandResult, read_file_bytes, run_command, write_file }
+import ../dropping { Unreachable }
 import ../image
 import ../instructions { Instruction }
 import ../main { cut, with_tool, write_code }
@@ -59,10 +60,10 @@ fn model_depth(code: [Instruction]) -> Int {
 fn figure(word: Str) -> Int? { word.replace(",", "").to_int() }
 
 // Works out what the report should say from the two files, by the model.
-fn expect_true_report(original: [Instruction], drops_unreachable: Bool = false) {
+fn expect_true_report(original: [Instruction], unreachable: Unreachable = :leave) {
   big = image.encode(original)
   write_file("big", big)
-  options = if drops_unreachable { "--drop-unreachable" } else { "" }
+  options = if unreachable is :drop { "--drop-unreachable" } else { "" }
   stdout = run_command("shrink big small {options}").stdout
   small = read_file_bytes("small") else panic("nothing was written")
   code = image.decode(small)
@@ -73,14 +74,14 @@ fn expect_true_report(original: [Instruction], drops_unreachable: Bool = false) 
     "{model_depth(code)} of 8 places at the deepest, and {model_depth(original)} before"
   )
 
-  left = if drops_unreachable {
+  left = if unreachable is :drop {
     model.without_unreachable(original, Marks {}).code
   } else {
     original
   }
 
   dropped = big.size - image.encode(left).size
-  expect stdout.contains("Dropped:       {dropped.with_commas()} byte") == drops_unreachable
+  expect stdout.contains("Dropped:       {dropped.with_commas()} byte") == (unreachable is :drop)
 
   // The subroutines lie end to end, at the end of the image.
   rows = stdout.lines().filter(line => line.starts_with("0x"))
@@ -110,7 +111,7 @@ test "the report's figures are true of the files" (seed: u64) with scenarios {
     var rng = random.new(seed)
     expect_true_report(tangled_code(edit rng))
     expect_true_report(patchy_code(edit rng))
-    expect_true_report(littered_code(edit rng).code, drops_unreachable: true)
+    expect_true_report(littered_code(edit rng).code, unreachable: :drop)
   })
 }
 
