@@ -43,7 +43,7 @@ pub type Groups {
   is_misplaced: List<Bool>,
   most_shared: u16 = 0,
 
-  // These are only kept to save allocating them.
+  // These are only here to save allocating them.
   loose: List<Suffix> = [],
   leavers: List<u32> = [],
 }
@@ -75,13 +75,13 @@ pub inline fn Groups.members(self, number: Int) -> [Suffix] {
 pub simd fn Groups.note_outlining(edit self, tape: Tape, choice: Choice, altered: [u32]) {
   @cover(tape)
   @matches.forget()
-  (origin, entry) = (choice.starts[0], u32(tape.width() - 1 - choice.width))
+  (origin, new_start) = (choice.starts[0], u32(tape.width() - 1 - choice.width))
   for offset in 0..u32(choice.width) {
-    if @reaches[origin + offset] > 0 { @add_twin(@owners[origin + offset], entry + offset) }
+    if @reaches[origin + offset] > 0 { @add_twin(@owners[origin + offset], new_start + offset) }
   }
 
   // A key can end at a jump that's no part of the match, and then it changes along with the jump.
-  may_end_keys = tape.has_jump(entry) or tape.movable_op(entry) is none
+  may_end_keys = tape.has_jump(new_start) or tape.movable_op(new_start) is none
   var done = 0
   for start in choice.starts {
     @touch(done, start, start + choice.width, even_at_mismatch: may_end_keys)
@@ -110,8 +110,8 @@ pub simd fn Groups.mend(edit self, tape: Tape, number: u16) {
 
   Group { key, first, count } = @groups[number]
   @loose.grow_to(count, 0)
-  kept = take_out(edit @suffixes[first..first + count], edit @is_misplaced, edit @loose)
-  @loose.truncate(count - kept)
+  in_place = take_out(edit @suffixes[first..first + count], edit @is_misplaced, edit @loose)
+  @loose.truncate(count - in_place)
   var link = replace(edit @last_twins[number], no_twin)
   while link != no_twin {
     Twin { start, earlier } = @twins[link]
@@ -122,10 +122,10 @@ pub simd fn Groups.mend(edit self, tape: Tape, number: u16) {
   first_leaver = @suffixes.size
   @leavers.clear()
   staying = @sift_loose(tape, key)
-  @groups[number].count = u16(kept + staying)
+  @groups[number].count = u16(in_place + staying)
   if staying > 0 {
-    edit members = @suffixes[first..first + kept + staying]
-    members.copy_items(0, staying, kept)
+    edit members = @suffixes[first..first + in_place + staying]
+    members.copy_items(0, staying, in_place)
     suffixes.put_back(tape.tokens, edit @matches, edit members, edit @loose[..staying])
   }
 
@@ -181,24 +181,24 @@ fn Groups.cover(edit self, tape: Tape) {
 // `slot_of` turns into a slot.
 inline fn Groups.form_groups(edit self, first: Int, slot_of: fn(u16) -> u32) {
   numbers.sort_u64s(edit @suffixes[first..])
-  var next = first, kept = first
+  var next = first, filled = first
   while next < @suffixes.size {
     key = @suffixes[next] & ~0xffff
     var end = next + 1
     while end < @suffixes.size and @suffixes[end] & ~0xffff == key { end += 1 }
     if end - next > 1 {
-      number = @add_group(Group { key, first: u32(kept), count: u16(end - next) })
+      number = @add_group(Group { key, first: u32(filled), count: u16(end - next) })
       for at in next..end {
         slot = slot_of(u16(@suffixes[at] & 0xffff))
-        (@suffixes[kept], @owners[slot], @reaches[slot]) = (suffix(slot), number, 1)
-        kept += 1
+        (@suffixes[filled], @owners[slot], @reaches[slot]) = (suffix(slot), number, 1)
+        filled += 1
       }
     }
 
     next = end
   }
 
-  @suffixes.truncate(kept)
+  @suffixes.truncate(filled)
 }
 
 fn Groups.add_group(edit self, group: Group) -> u16 {
@@ -363,17 +363,17 @@ inline fn Groups.touch(edit self, done: Slot, start: Slot, end: Slot, even_at_mi
 inline fn take_out(edit members: [Suffix], edit is_misplaced: [Bool], edit loose: [Suffix]) -> Int {
   require loose.size >= members.size
 
-  var kept = 0, shared: u16 = 0
+  var in_place = 0, shared: u16 = 0
   for at in 0..members.size {
     start = start_of(members[at])
     shared = min(shared, shared_of(members[at]))
     if is_misplaced[start] {
-      (loose[at - kept], is_misplaced[start]) = (suffix(start), false)
+      (loose[at - in_place], is_misplaced[start]) = (suffix(start), false)
     } else {
-      members[kept] = suffix(start, shared)
-      (kept, shared) = (kept + 1, everything)
+      members[in_place] = suffix(start, shared)
+      (in_place, shared) = (in_place + 1, everything)
     }
   }
 
-  kept
+  in_place
 }

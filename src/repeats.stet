@@ -29,7 +29,7 @@ type Open {
 // copies.
 type Repeat { first: u16, count: u16, parent_width: u16, width: u16, leftmost: u32, rightmost: u32 }
 
-// These are only kept to save allocating them.
+// These are only here to save allocating them.
 pub type Repeats { outer: List<Open> = [], repeats: List<Repeat> = [], found: List<Lead> = [] }
 
 pub fn Repeats.new() -> Repeats { Repeats {} }

@@ -141,11 +141,11 @@ pub inline fn Safety.narrow(self, start: Int, width: Int) -> Int {
 
 // Takes in the subroutine that the tape has just been given.
 pub simd fn Safety.add_subroutine(edit self, tape: Tape, choice: Choice) {
-  entry = @widest.size
+  new_start = @widest.size
   @inherit(choice.starts[0], choice.width, @nesting.add_routine())
 
   var falls_through = true
-  for slot in entry..entry + choice.width {
+  for slot in new_start..new_start + choice.width {
     op = tape.movable_op(slot) else continue
     if op is :stash { @note_stash(slot) }
     if op is :call { @note_call(slot, tape.callee(slot)) }
@@ -156,10 +156,10 @@ pub simd fn Safety.add_subroutine(edit self, tape: Tape, choice: Choice) {
     }
   }
 
-  for start in choice.starts { @note_call(start, entry) }
+  for start in choice.starts { @note_call(start, new_start) }
 
-  exit = entry + choice.width
-  own_jumps = tape.jumps[tape.jumps.partition_point(jump => jump.slot < entry)..]
+  exit = new_start + choice.width
+  own_jumps = tape.jumps[tape.jumps.partition_point(jump => jump.slot < new_start)..]
   returns = falls_through or own_jumps.any(jump => jump.target == exit)
   @returns.push(returns)
   if not returns { @stretches[@stretch_number(exit)].stashed = unreachable }
@@ -167,23 +167,23 @@ pub simd fn Safety.add_subroutine(edit self, tape: Tape, choice: Choice) {
 
 // Adds slots like those of the run at `first`, and one like the slot after it, for the return.
 inline fn Safety.inherit(edit self, first: Int, width: Int, routine: u16) {
-  entry = @widest.size
+  new_start = @widest.size
   @widest.grow_by(width + 1, 0)
-  @widest.copy_items(first, entry, width)
+  @widest.copy_items(first, new_start, width)
 
   // The stretch that closed the code is now the subroutine's first.
   @stretches[@stretches.size - 1].routine = routine
   stashed_outside = @facts(first).stashed
   var last_number = @stretch_number(first)
   for offset in 1..=width {
-    @cover(entry + offset)
+    @cover(new_start + offset)
     number = @stretch_number(first + offset)
     if number == last_number and offset < width { continue }
 
-    mark(edit @blocks, entry + offset)
+    mark(edit @blocks, new_start + offset)
     stashed = @stretches[number].stashed - stashed_outside
-    @stretches.push(Stretch { first_slot: u32(entry + offset), routine, stashed })
-    @earliest_starts.push(@earliest_starts.at(number) + u32(entry - first))
+    @stretches.push(Stretch { first_slot: u32(new_start + offset), routine, stashed })
+    @earliest_starts.push(@earliest_starts.at(number) + u32(new_start - first))
     last_number = number
   }
 
@@ -232,9 +232,9 @@ inline fn Safety.note_stash(edit self, slot: Int) {
   if stashed != unreachable { @nesting.raise_peak(routine, stashed + 1) }
 }
 
-inline fn Safety.note_call(edit self, slot: Int, entry: Int) {
+inline fn Safety.note_call(edit self, slot: Int, callee: Int) {
   Stretch { routine, stashed, .. } = @facts(slot)
-  if stashed != unreachable { @nesting.add_call(routine, stashed, @facts(entry).routine) }
+  if stashed != unreachable { @nesting.add_call(routine, stashed, @facts(callee).routine) }
 }
 
 // An instruction that a run can only take in if the run starts no later than `latest_start`, and

@@ -167,13 +167,13 @@ fn describe_added(
   first_added: Int,
   rounds: [Round],
 ) -> List<Subroutine> {
-  var added = List<Subroutine>(), entry = first_added
-  var address = code[..entry].sum(instruction => instruction.op.size())
+  var added = List<Subroutine>(), index = first_added
+  var address = code[..index].sum(instruction => instruction.op.size())
   added.reserve_exact(rounds.size)
   for round in rounds {
-    added.push(Subroutine { round, address, effect: stacks.effect(entry) })
-    for instruction in code[entry..] {
-      (entry, address) = (entry + 1, address + instruction.op.size())
+    added.push(Subroutine { round, address, effect: stacks.effect(index) })
+    for instruction in code[index..] {
+      (index, address) = (index + 1, address + instruction.op.size())
       if instruction.op is :ret { break }
     }
   }

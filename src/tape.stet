@@ -63,7 +63,7 @@ type Pinned { op: Op, operand: u32 }
 pub type Tape {
   pub readonly tokens: List<u32>,
   pub readonly jumps: List<Jump>,  // These are in order, and have every jump that isn't pinned.
-  entries: List<u32>,              // where each routine that's called starts, by its rank
+  routine_starts: List<u32>,       // These are of the routines that are called, by rank.
   pinned: List<Pinned> = [],
   blocks: List<Block> = [],
 }
@@ -81,7 +81,7 @@ spec fn Tape.at(self, slot: Int) -> Placed? {
   }
 
   operand: Int = if op is :call {
-    try @entries.get(token & 0xffff)
+    try @routine_starts.get(token & 0xffff)
   } else if op.is_jump() {
     target_of(@jumps, slot)
   } else {
@@ -119,7 +119,7 @@ pub simd fn Tape.new(code: [Instruction], may_move: fn(Int) -> Bool) -> Tape {
   require code.size <= u16.max_value()
   claim if is_decoded(code) { result.holds(code) and result.is_sound() }
 
-  var tape = Tape { tokens: room_for_slots(code.size), jumps: [], entries: [] }
+  var tape = Tape { tokens: room_for_slots(code.size), jumps: [], routine_starts: [] }
   tape.tokens.grow_to(code.size, gap)
   tape.close()
 
@@ -127,7 +127,7 @@ pub simd fn Tape.new(code: [Instruction], may_move: fn(Int) -> Bool) -> Tape {
   spec unadded = tape.blocks
   tape.add_up_blocks(0)
   proof keeps_sizes(unadded, tape.blocks)
-  tape.list_entries(code, others)
+  tape.list_routines(code, others)
   tape.write_others(code, others, may_move)
   proof if is_decoded(code) { is_sound_when_filled(tape, code) }
   tape
@@ -194,20 +194,20 @@ inline fn Tape.write_all_plainly(
   others
 }
 
-inline fn Tape.list_entries(edit self, code: [Instruction], others: [u16]) {
-  claim identical(self, Tape { ..old self, entries: @entries })
-  claim @has_entries_for(code, others)
+inline fn Tape.list_routines(edit self, code: [Instruction], others: [u16]) {
+  claim identical(self, Tape { ..old self, routine_starts: @routine_starts })
+  claim @has_routines_for(code, others)
 
   for number, slot in others {
     invariant every each in others[..number] {
-      each < code.size and (code[each].op is not :call or @entries.has(code[each].operand))
+      each < code.size and (code[each].op is not :call or @routine_starts.has(code[each].operand))
     }
 
-    if code[slot].op is :call { @entries.push(code[slot].operand) }
+    if code[slot].op is :call { @routine_starts.push(code[slot].operand) }
   }
 
-  numbers.sort_u32s(edit @entries)
-  @entries.dedup()
+  numbers.sort_u32s(edit @routine_starts)
+  @routine_starts.dedup()
 }
 
 inline fn Tape.write_others(
@@ -216,7 +216,7 @@ inline fn Tape.write_others(
   others: [u16],
   may_move: fn(Int) -> Bool,
 ) {
-  proved require @width() == code.size and @jumps.is_empty() and @has_entries_for(code, others)
+  proved require @width() == code.size and @jumps.is_empty() and @has_routines_for(code, others)
   proved require are_rising(others, code.size) and has_unplain(others, code, code.size)
   proved require are_plain_tokens(@tokens, code, 0, code.size)
   claim @blocks == old @blocks and @width() == code.size
@@ -236,7 +236,7 @@ inline fn Tape.write_others(
     if op is :ret | :halt or not may_move(slot) {
       @tokens[slot] = @new_pin(op, operand)
     } else if op is :call {
-      @tokens[slot] = token_for(op, u16(@entries.partition_point(entry => entry < operand)))
+      @tokens[slot] = token_for(op, u16(@routine_starts.partition_point(start => start < operand)))
     } else if op.is_jump() {
       @jumps.push(Jump { slot, target: operand })
       @tokens[slot] = token_for(op, operand -% slot)
@@ -337,7 +337,7 @@ pub inline fn is_jump(token: u32) -> Bool {
 pub inline fn Tape.has_jump(self, slot: Int) -> Bool { is_jump(@tokens[slot]) }
 
 // Where the call in a slot goes.
-pub fn Tape.callee(self, slot: Int) -> Int { @entries[@tokens[slot] & 0xffff] }
+pub fn Tape.callee(self, slot: Int) -> Int { @routine_starts[@tokens[slot] & 0xffff] }
 
 pub fn Tape.pin(edit self, slot: Int) {
   claim if (old self).is_sound() and slot < @width() {
@@ -368,8 +368,8 @@ pub spec fn Tape.saving_by(self, choice: Choice) -> Int {
 }
 
 // What the tape needs of a choice. The copies are in order, apart, of one size and worth a call.
-// Nothing that's kept leads into the middle of one, and the first starts with an instruction, and
-// has none that's pinned or that jumps out of it.
+// No jump or call that stays leads into the middle of one. The first starts with an instruction,
+// and has none that's pinned or that jumps out of it.
 pub spec fn Tape.can_outline(self, choice: Choice) -> Bool {
   first = choice.starts.first() else return false
   choice.is_in_order()
@@ -398,12 +398,15 @@ pub spec fn Tape.can_outline(self, choice: Choice) -> Bool {
 // What a slot should hold once the choice is outlined. Outside the copies, that's what it held, and
 // with the same target. The run's jumps move with it, so one to its end lands on the return.
 spec fn Tape.outlined_at(self, choice: Choice, slot: Int) -> Placed? {
-  entry = @width()
-  shift = entry - try choice.starts.first()
-  if any start in choice.starts { start == slot } { return Placed { op: :call, operand: entry } }
+  new_start = @width()
+  shift = new_start - try choice.starts.first()
+  if any start in choice.starts { start == slot } {
+    return Placed { op: :call, operand: new_start }
+  }
+
   if choice.covers(slot) { return none }
-  if slot < entry { return @at(slot) }
-  if slot == entry + choice.width { return Placed { op: :ret, operand: 0 } }
+  if slot < new_start { return @at(slot) }
+  if slot == new_start + choice.width { return Placed { op: :ret, operand: 0 } }
   Placed { op, operand } = try @at(slot - shift)
   Placed { op, operand: if op.is_jump() { operand + shift } else { operand } }
 }
@@ -424,10 +427,10 @@ pub simd fn Tape.outline(edit self, choice: Choice) -> List<u32> {
       == (old self).bytes_in(0, (old self).width()) - (old self).saving_by(choice)
   }
 
-  (first, entry) = (Int(choice.starts[0]), @width())
+  (first, new_start) = (Int(choice.starts[0]), @width())
   @add_subroutine(first, choice.width)
-  call = token_for(:call, u16(@entries.size))
-  @entries.push(u32(entry))
+  call = token_for(:call, u16(@routine_starts.size))
+  @routine_starts.push(u32(new_start))
   @replace_copies(choice, call)
   spec unadded = @blocks
   @add_up_blocks(first / 64)
@@ -435,11 +438,11 @@ pub simd fn Tape.outline(edit self, choice: Choice) -> List<u32> {
   proof if is_ready {
     saves(old self, self, choice)
     skips_gaps(@blocks, @width(), 64 * @blocks.size)
-    counts_rise(old @blocks, entry, 64 * old @blocks.size)
+    counts_rise(old @blocks, new_start, 64 * old @blocks.size)
   }
 
   spec unrepaired = self
-  shortened = @repair_jumps(choice, u32(entry - first))
+  shortened = @repair_jumps(choice, u32(new_start - first))
   proof if is_ready { repairs(old self, unrepaired, self, choice) }
   shortened
 }
@@ -450,13 +453,13 @@ inline fn Tape.add_subroutine(edit self, first: Int, width: Int) {
     @has_added(old self, first, width) and @has_sized(old self, @width())
   }
 
-  entry = @width()
+  new_start = @width()
   @tokens.grow_by(width + 1, gap)
-  @tokens.copy_items(first, entry, width)
-  @tokens[entry + width] = @new_pin(:ret, 0)
-  @tokens.truncate(entry + width + 1)
+  @tokens.copy_items(first, new_start, width)
+  @tokens[new_start + width] = @new_pin(:ret, 0)
+  @tokens.truncate(new_start + width + 1)
   @close()
-  for slot in entry..entry + width {
+  for slot in new_start..new_start + width {
     invariant if is_ready {
       @has_added(old self, first, width) and @has_sized(old self, slot)
     }
@@ -464,7 +467,7 @@ inline fn Tape.add_subroutine(edit self, first: Int, width: Int) {
     if @movable_op(slot) is some(op) { @set_size(slot, op.size()) }
   }
 
-  @set_size(entry + width, Op.ret.size())
+  @set_size(new_start + width, Op.ret.size())
 }
 
 inline fn Tape.replace_copies(edit self, choice: Choice, call: u32) {
@@ -547,18 +550,18 @@ simd fn Tape.repair_jumps(edit self, choice: Choice, shift: u32) -> List<u32> {
     and @tokens.size == old @tokens.size
   claim if is_ready { @has_repaired(old self, choice, shift) }
 
-  var shortened = List<u32>(), kept = 0, passed = 0
+  var shortened = List<u32>(), stayed_count = 0, passed = 0
   var last_start = -1, next_start = Int(choice.starts[0])
   old_count = @jumps.size
   spec var stayed = List<Jump>()
   spec var moved = List<Jump>()
   for number in 0..old_count {
-    invariant @jumps[..kept] == stayed and @jumps[old_count..] == moved
+    invariant @jumps[..stayed_count] == stayed and @jumps[old_count..] == moved
     invariant every later in number..old_count { @jumps[later] == (old @jumps)[later] }
     invariant if is_ready { choice.is_between(passed, last_start, next_start) }
 
     invariant if is_ready { @has_only_remeasured(old self, choice, number) }
-    invariant if is_ready { @has_kept(old self, choice, number, stayed) }
+    invariant if is_ready { @has_stayed(old self, choice, number, stayed) }
     invariant if is_ready { has_moved(old @jumps, choice, number, moved, shift) }
 
     Jump { slot, target } = @jumps[number]
@@ -596,12 +599,12 @@ simd fn Tape.repair_jumps(edit self, choice: Choice, shift: u32) -> List<u32> {
       shortened.push(slot)
     }
 
-    @jumps[kept] = Jump { slot, target }
+    @jumps[stayed_count] = Jump { slot, target }
     spec stayed = stayed + [Jump { slot, target }]
-    kept += 1
+    stayed_count += 1
   }
 
-  @jumps.remove_range(kept, old_count)
+  @jumps.remove_range(stayed_count, old_count)
   shortened
 }
 

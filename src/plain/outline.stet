@@ -5,22 +5,22 @@ import ./search { Choice }
 // Returns the code with a call in place of each copy, and the new subroutine at its end.
 pub fn outline(code: [Instruction], choice: Choice) -> List<Instruction> {
   Choice { starts, length, .. } = choice
-  entry = code.size - starts.size * (length - 1)
+  new_start = code.size - starts.size * (length - 1)
   new_indexes = renumber(code.size, starts, length)
-  var output = List<Instruction>(), kept_from = 0
+  var output = List<Instruction>(), copied_to = 0
   for start in starts {
-    keep(code[kept_from..start], new_indexes, edit output)
-    output.push(Instruction { op: :call, operand: u16(entry) })
-    kept_from = start + length
+    add_repaired(code[copied_to..start], new_indexes, edit output)
+    output.push(Instruction { op: :call, operand: u16(new_start) })
+    copied_to = start + length
   }
 
-  keep(code[kept_from..], new_indexes, edit output)
+  add_repaired(code[copied_to..], new_indexes, edit output)
 
   // The run's jumps move with it, and one to the run's end lands on the return.
   for instruction in code[starts[0]..starts[0] + length] {
     output.push(
       if instruction.op.is_jump() {
-        Instruction { ..instruction, operand: u16(instruction.operand - starts[0] + entry) }
+        Instruction { ..instruction, operand: u16(instruction.operand - starts[0] + new_start) }
       } else {
         repaired(instruction, new_indexes)
       }
@@ -44,7 +44,7 @@ fn renumber(size: Size, starts: [Int], length: Int) -> List<u16?> {
   indexes
 }
 
-fn keep(code: [Instruction], new_indexes: [u16?], edit output: List<Instruction>) {
+fn add_repaired(code: [Instruction], new_indexes: [u16?], edit output: List<Instruction>) {
   for instruction in code { output.push(repaired(instruction, new_indexes)) }
 }
 

@@ -127,7 +127,7 @@ proof fn adds_one(word: u64, lane: Int) {
 }
 
 // The blocks before the slot's are as they were, and nothing has been added up again.
-spec fn are_kept_before(blocks: [Block], earlier: [Block], slot: Int) -> Bool {
+spec fn are_unchanged_before(blocks: [Block], earlier: [Block], slot: Int) -> Bool {
   earlier.size <= blocks.size and every number, block in earlier {
     blocks[number].before == block.before and (number >= slot / 64 or blocks[number] == block)
   }
@@ -136,5 +136,5 @@ spec fn are_kept_before(blocks: [Block], earlier: [Block], slot: Int) -> Bool {
 spec fn Tape.has_only_resized(self, earlier: Tape, from: Int) -> Bool {
   identical(self, Tape { ..earlier, blocks: @blocks })
     and @blocks.size == earlier.blocks.size
-    and are_kept_before(@blocks, earlier.blocks, from)
+    and are_unchanged_before(@blocks, earlier.blocks, from)
 }

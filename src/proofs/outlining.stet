@@ -14,34 +14,34 @@ spec fn Choice.is_spanned_by(self, jump: Jump) -> Bool {
 
 // The subroutine has been added, and nothing else has changed.
 spec fn Tape.has_added(self, earlier: Tape, first: Int, width: Int) -> Bool {
-  entry = earlier.width()
+  new_start = earlier.width()
   0 <= first
     and 0 <= width
-    and first + width <= entry
-    and @width() == entry + width + 1
+    and first + width <= new_start
+    and @width() == new_start + width + 1
     and @blocks.size == @width() / 64 + 1
     and @jumps == earlier.jumps
-    and @entries == earlier.entries
+    and @routine_starts == earlier.routine_starts
     and @pinned == earlier.pinned + [Pinned { op: :ret, operand: 0 }]
-    and (every slot in 0..entry { @tokens[slot] == earlier.tokens[slot] })
-    and (every slot in entry..entry + width {
-      @tokens[slot] == earlier.tokens[slot - entry + first]
+    and (every slot in 0..new_start { @tokens[slot] == earlier.tokens[slot] })
+    and (every slot in new_start..new_start + width {
+      @tokens[slot] == earlier.tokens[slot - new_start + first]
     })
-    and @tokens[entry + width] != gap
-    and op_of(@tokens[entry + width]) is none
-    and @tokens[entry + width] & 0xffff == earlier.pinned.size
+    and @tokens[new_start + width] != gap
+    and op_of(@tokens[new_start + width]) is none
+    and @tokens[new_start + width] & 0xffff == earlier.pinned.size
 }
 
 // The blocks have the sizes of the subroutine's slots up to `end`.
 spec fn Tape.has_sized(self, earlier: Tape, end: Int) -> Bool {
-  entry = earlier.width()
+  new_start = earlier.width()
   end <= @tokens.size
-    and 0 <= entry
+    and 0 <= new_start
     and are_totaled(@blocks)
-    and are_kept_before(@blocks, earlier.blocks, entry)
+    and are_unchanged_before(@blocks, earlier.blocks, new_start)
     and every slot in 0..64 * @blocks.size {
       size_at(@blocks, slot)
-        == if slot < entry {
+        == if slot < new_start {
           size_at(earlier.blocks, slot)
         } else if slot >= end {
           0
@@ -59,7 +59,7 @@ spec fn Tape.has_replaced(self, earlier: Tape, choice: Choice, count: Int, call:
     and @tokens.size == earlier.tokens.size
     and @blocks.size == earlier.blocks.size
     and are_totaled(@blocks)
-    and are_kept_before(@blocks, earlier.blocks, choice.starts.first() else 0)
+    and are_unchanged_before(@blocks, earlier.blocks, choice.starts.first() else 0)
     and every slot in 0..64 * @blocks.size {
       is_replaced =
         choice.covers(slot) and (count == choice.starts.size or slot < choice.starts[count])
@@ -80,7 +80,7 @@ spec fn Tape.has_replaced(self, earlier: Tape, choice: Choice, count: Int, call:
 
 // What has become of the first `count` jumps. `stayed` has those outside the copies, though a
 // pinned one may have been dropped.
-spec fn Tape.has_kept(self, earlier: Tape, choice: Choice, count: Int, stayed: [Jump]) -> Bool {
+spec fn Tape.has_stayed(self, earlier: Tape, choice: Choice, count: Int, stayed: [Jump]) -> Bool {
   jumps = earlier.jumps
   0 <= count <= jumps.size
     and are_in_order(stayed)
@@ -89,7 +89,7 @@ spec fn Tape.has_kept(self, earlier: Tape, choice: Choice, count: Int, stayed: [
         and not choice.covers(jump.slot)
         and (count == jumps.size or jump.slot < jumps[count].slot)
     })
-    and every jump in jumps[..count] { @keeps_jump(earlier, choice, jump, stayed) }
+    and every jump in jumps[..count] { @accounts_for_jump(earlier, choice, jump, stayed) }
 }
 
 // `moved` has those of the first `count` jumps that are in the first copy, `shift` slots on.
@@ -143,11 +143,17 @@ spec fn Tape.has_repaired(self, earlier: Tape, choice: Choice, shift: Int) -> Bo
         any jump in @jumps { is_shifted(source, jump, shift) }
       }
     })
-    and every jump in jumps { @keeps_jump(earlier, choice, jump, @jumps) }
+    and every jump in jumps { @accounts_for_jump(earlier, choice, jump, @jumps) }
 }
 
 // A movable jump outside the copies is still listed, and it's measured again if it has to be.
-spec fn Tape.keeps_jump(self, earlier: Tape, choice: Choice, jump: Jump, listed: [Jump]) -> Bool {
+spec fn Tape.accounts_for_jump(
+  self,
+  earlier: Tape,
+  choice: Choice,
+  jump: Jump,
+  listed: [Jump],
+) -> Bool {
   if not choice.covers(jump.slot) and op_of(earlier.tokens.get(jump.slot) else gap) is some(op) {
     listed.has(jump)
       and @tokens.get(jump.slot) is some(token)
@@ -162,7 +168,7 @@ spec fn Tape.awaits_repair(self, earlier: Tape, choice: Choice) -> Bool {
   @has_true_blocks()
     and @width() == earlier.width() + choice.width + 1
     and @jumps == earlier.jumps
-    and @entries == earlier.entries + [u32.wrap(earlier.width())]
+    and @routine_starts == earlier.routine_starts + [u32.wrap(earlier.width())]
     and 0 <= earlier.width() <= u32.max_value()
     and @pinned == earlier.pinned + [Pinned { op: :ret, operand: 0 }]
     and every slot in 0..@width() { @awaits_repair_at(earlier, choice, slot) }
@@ -170,15 +176,15 @@ spec fn Tape.awaits_repair(self, earlier: Tape, choice: Choice) -> Bool {
 
 spec fn Tape.awaits_repair_at(self, earlier: Tape, choice: Choice, slot: Int) -> Bool {
   token = @tokens.get(slot) else return false
-  (size, entry) = (size_at(@blocks, slot), earlier.width())
+  (size, new_start) = (size_at(@blocks, slot), earlier.width())
   if any start in choice.starts { start == slot } {
-    op_of(token) == Op.call and token & 0xffff == earlier.entries.size and size == 3
+    op_of(token) == Op.call and token & 0xffff == earlier.routine_starts.size and size == 3
   } else if choice.covers(slot) {
     token == gap and size == 0
-  } else if slot == entry + choice.width {
+  } else if slot == new_start + choice.width {
     token != gap and op_of(token) is none and token & 0xffff == earlier.pinned.size and size == 1
   } else {
-    source = if slot < entry { slot } else { slot - entry + (choice.starts.first() else 0) }
+    source = if slot < new_start { slot } else { slot - new_start + (choice.starts.first() else 0) }
     earlier.tokens.get(source) == token and size == size_at(earlier.blocks, source)
   }
 }
@@ -270,7 +276,7 @@ proof fn measures(earlier: Tape, unrepaired: Tape, tape: Tape, choice: Choice, j
   finds_targets(earlier.jumps)
   if earlier.jumps.has(jump) and not choice.covers(jump.slot) {
     prove earlier.is_measured(jump) and earlier.is_sound_at(jump.slot)
-    prove tape.keeps_jump(unrepaired, choice, jump, tape.jumps)
+    prove tape.accounts_for_jump(unrepaired, choice, jump, tape.jumps)
     if op_of(earlier.tokens[jump.slot]) is some(op) and not choice.is_spanned_by(jump) {
       keeps_distance(earlier, unrepaired, choice, jump)
     }
@@ -295,7 +301,7 @@ proof fn keeps_slot(earlier: Tape, unrepaired: Tape, tape: Tape, choice: Choice,
   prove unrepaired.awaits_repair_at(earlier, choice, slot) and earlier.is_sound_at(slot)
   if not choice.covers(slot)
       and earlier.jumps.first_where(each => each.slot == slot) is some(jump) {
-    prove earlier.is_measured(jump) and tape.keeps_jump(unrepaired, choice, jump, tape.jumps)
+    prove earlier.is_measured(jump) and tape.accounts_for_jump(unrepaired, choice, jump, tape.jumps)
   }
 }
 

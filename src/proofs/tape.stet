@@ -37,7 +37,7 @@ spec fn Tape.is_resolved(self, slot: Int) -> Bool {
   token = @tokens.get(slot) else return false
   op = op_of(token) else return token == gap or token & 0xffff < @pinned.size
   if op is :call {
-    token & 0xffff < @entries.size
+    token & 0xffff < @routine_starts.size
   } else if op.is_jump() {
     is_listed(@jumps, slot)
   } else {
@@ -161,7 +161,7 @@ spec fn Tape.is_filled_at(self, code: [Instruction], slot: Int) -> Bool {
 
   op_of(token) == op
     and if op is :call {
-      @entries.get(token & 0xffff) == u32(operand)
+      @routine_starts.get(token & 0xffff) == u32(operand)
     } else if op.is_jump() {
       @jumps.has(Jump { slot: u32.wrap(slot), target: operand })
     } else {
@@ -211,12 +211,12 @@ spec fn Tape.has_written(self, empty: Tape, code: [Instruction], end: Int) -> Bo
     and every block in @blocks { block.is_totaled() and block.before == 0 }
 }
 
-spec fn Tape.has_entries_for(self, code: [Instruction], slots: [u16]) -> Bool {
-  (every later in 0..@entries.size {
-    every earlier in 0..later { @entries[earlier] < @entries[later] }
+spec fn Tape.has_routines_for(self, code: [Instruction], slots: [u16]) -> Bool {
+  (every later in 0..@routine_starts.size {
+    every earlier in 0..later { @routine_starts[earlier] < @routine_starts[later] }
   })
     and every slot in slots {
-      slot < code.size and (code[slot].op is not :call or @entries.has(code[slot].operand))
+      slot < code.size and (code[slot].op is not :call or @routine_starts.has(code[slot].operand))
     }
 }
 
