@@ -29,14 +29,27 @@ pub fn Search.new(
   take stacks: Stacks,
   marks: Marks<Indexes>,
 ) -> Search {
-  var (tape, safety) = survey(code, stacks, marks)
+  first_added = code.size
+  resume(code, stacks, marks, first_added)
+}
+
+// The instructions from `first_added` on are subroutines that earlier rounds added.
+fn resume(
+  take code: List<Instruction>,
+  take stacks: Stacks,
+  marks: Marks<Indexes>,
+  first_added: Size,
+) -> Search {
+  var (tape, safety) = survey(code, stacks, marks, first_added)
   _ = safety.pin_crowded(edit tape)
   index = Groups(edit tape)
   var repeats = Repeats(), leads = Leads()
   repeats.scan_mended(tape, safety, index, edit leads)
+
+  // Each instruction starts in the slot of its own index.
   Search {
-    first_added_slot: tape.width(),
-    marked_slots: marks.moved(slot => slot),  // Each instruction starts in the slot of its index.
+    first_added_slot: first_added,
+    marked_slots: marks.moved(slot => slot),
     tape,
     safety,
     index,
@@ -45,13 +58,14 @@ pub fn Search.new(
   }
 }
 
-// The code and its analysis are dropped here, so that the index can have their memory.
+// The code and its analysis are freed here, so that the index can have their memory.
 fn survey(
   take code: List<Instruction>,
   take stacks: Stacks,
   marks: Marks<Indexes>,
+  first_added: Size,
 ) -> (Tape, Safety) {
-  kept = which_are_kept(code, stacks, marks.kept, code.size)
+  kept = which_are_kept(code, stacks, marks.kept, first_added)
   tape = Tape(code, index => stacks.is_reachable(index) and not kept.has(index))
   (tape, Safety(code, stacks, marks.entries))
 }
@@ -118,10 +132,11 @@ pub simd fn Search.outline(edit self, choice: Choice) {
   @index.note_outlining(@tape, choice, altered)
 }
 
+// Lays the code out and indexes it afresh.
 fn Search.start_over(edit self) {
   (code, first_added, marks) = (@code(), @first_added(), @marks())
   stacks = analyze(code, marks.entries) catch e { panic("outlining broke the code: {e}") }
-  self = Search { ..Search(code, stacks, marks), first_added_slot: first_added }
+  self = resume(code, stacks, marks, first_added)
 }
 
 // Returns the merit and the width of the lead's best run. The widest may be unsafe, or overlap
