@@ -53,40 +53,9 @@ pub simd fn Safety.new(code: [Instruction], stacks: Stacks, entries: [Int]) -> S
     returns,
   }
 
-  count = safety.blocks.sum(block => block.starts.count_ones())
-  var entrances = List<Entrance>()
-  entrances.reserve_exact(count)
-  safety.stretches = room_for_slots(count)
-  for number in 0..safety.blocks.size {
-    safety.blocks[number].before = u32(entrances.size)
-    var starts = safety.blocks[number].starts
-    while starts != 0 {
-      slot = u16(64 * number + starts.trailing_zeros())
-      starts &= starts - 1
-      entrances.push(Entrance { slot, first_source: slot, last_source: slot })
-      (routine, stashed) =
-        (stacks.routine_number(slot) else 0, stacks.stashed(slot) else unreachable)
-      safety.stretches.push(Stretch { first_slot: slot, routine, stashed })
-    }
-  }
-
-  // Unreachable jumps count too, since they also have to land where they did.
-  for number in 0..entrances.size {
-    slot = entrances[number].slot
-    Instruction { op, operand } = code[slot]
-    if op is :stash { safety.note_stash(slot) }
-    if not op.has_target() { continue }
-    if op is :call { safety.note_call(slot, operand) }
-
-    // A call counts as coming from before every run, so a routine's start is never in one's middle.
-    edit landing = entrances[safety.stretch_number(operand)]
-    landing.first_source = if op is :call { -1 } else { min(landing.first_source, i32(slot)) }
-    landing.last_source = max(landing.last_source, slot)
-  }
-
-  // The cutter comes to an entry from outside every run, as a call does.
-  for entry in entries { entrances[safety.stretch_number(entry)].first_source = -1 }
-
+  safety.list_stretches(stacks)
+  safety.note_nesting(code)
+  entrances = safety.find_entrances(code, entries)
   safety.widest.grow_to(code.size, 0)
   look_ahead(code, entrances, safety.stretches, edit safety.widest)
   safety.earliest_starts = look_behind(code, entrances, safety.stretches)
@@ -112,6 +81,56 @@ fn mark_stretches(code: [Instruction], stacks: Stacks, entries: [Int]) -> List<B
   }
 
   blocks
+}
+
+// Gives each stretch that the blocks have marked its facts.
+inline fn Safety.list_stretches(edit self, stacks: Stacks) {
+  @stretches = room_for_slots(@blocks.sum(block => block.starts.count_ones()))
+  for number in 0..@blocks.size {
+    @blocks[number].before = u32(@stretches.size)
+    var starts = @blocks[number].starts
+    while starts != 0 {
+      slot = u16(64 * number + starts.trailing_zeros())
+      starts &= starts - 1
+      (routine, stashed) =
+        (stacks.routine_number(slot) else 0, stacks.stashed(slot) else unreachable)
+      @stretches.push(Stretch { first_slot: slot, routine, stashed })
+    }
+  }
+}
+
+// Notes each stash and call, which has a stretch to itself.
+inline fn Safety.note_nesting(edit self, code: [Instruction]) {
+  for number in 0..@stretches.size {
+    slot = @stretches[number].first_slot
+    Instruction { op, operand } = code[slot]
+    if op is :stash { @note_stash(slot) }
+    if op is :call { @note_call(slot, operand) }
+  }
+}
+
+// Returns one for each stretch.
+inline fn Safety.find_entrances(self, code: [Instruction], entries: [Int]) -> List<Entrance> {
+  var entrances = @stretches.map(stretch => {
+    slot = u16(stretch.first_slot)
+    Entrance { slot, first_source: slot, last_source: slot }
+  })
+
+  // Unreachable jumps count too, since they also have to land where they did.
+  for number in 0..entrances.size {
+    slot = entrances[number].slot
+    Instruction { op, operand } = code[slot]
+    if not op.has_target() { continue }
+
+    // A call counts as coming from before every run, so a routine's start is never in one's middle.
+    edit landing = entrances[@stretch_number(operand)]
+    landing.first_source = if op is :call { -1 } else { min(landing.first_source, i32(slot)) }
+    landing.last_source = max(landing.last_source, slot)
+  }
+
+  // The cutter comes to an entry from outside every run, as a call does.
+  for entry in entries { entrances[@stretch_number(entry)].first_source = -1 }
+  entrances
 }
 
 inline fn mark(edit blocks: [Block], slot: Int) {
