@@ -9,22 +9,22 @@ limits src/main.stet
 limits test/awkward.stet
   may edit .
   may run $PROGRAM shrink big.bin small.bin
-  only test/awkward may use files
+  only test/timed may use files
 
 // So does this one.
 limits test/speed.stet
   may edit .
   may run $PROGRAM shrink big.bin small.bin
-  only test/speed may use files
+  only test/timed may use files
 
 // And this one, with options.
 limits test/marked.stet
   may edit .
   may run $PROGRAM shrink big.bin small.bin --map map *
-  only test/marked may use files
+  only test/marked, test/timed may use files
 
 // And this one, which is run by hand.
 limits slow/largest.stet
   may edit .
   may run $PROGRAM shrink big.bin small.bin
-  only slow/largest may use files
+  only test/timed may use files

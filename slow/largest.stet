@@ -1,10 +1,9 @@
 // The slowest kinds of firmware that are known have to shrink in time at the largest size. The
 // gate doesn't run this. Run it in an empty folder, with PROGRAM naming what `stet build` made.
-import exec
-import io
 import ../src/image
 import ../src/instructions { Instruction }
 import ../test/sections { Section, firmware }
+import ../test/timed { shrink_in_time }
 
 fn main() {
   cases: List<List<Section>> = [
@@ -19,8 +18,11 @@ fn main() {
     ],
   ]
 
-  for case in cases { time("{case}", firmware(case, 65_534), 10s) }
-  time("stray jumps", stray_jumps(65_535, 5900), 60s)
+  for case in cases {
+    Console.print("{shrink_in_time("{case}", firmware(case, 65_534), 10s).took}")
+  }
+
+  Console.print("{shrink_in_time("stray jumps", stray_jumps(65_535, 5900), 60s).took}")
 }
 
 // A stutter that unreachable jumps cut up, spread evenly over its first 60%.
@@ -33,13 +35,4 @@ fn stray_jumps(size: Size, jumps: Size) -> List<u8> {
   }
 
   image.encode(code)
-}
-
-fn time(name: Str, original: [u8], timeout: Duration) {
-  io.save("big.bin", original, durable: false)
-  program = Env.get("PROGRAM") else panic("PROGRAM isn't set")
-  began = Clock.monotonic()
-  status = exec.run("{program} shrink big.bin small.bin", timeout: timeout).status
-  if status is not :exited(0 | 1) { panic("{name}: it ended with {status}") }
-  Console.print("{Clock.monotonic() - began}")
 }

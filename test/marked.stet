@@ -9,10 +9,10 @@ import ../src/image
 import ../src/instructions { Instruction }
 import ../src/marks { Indexes, Marks, Range, format_range, to_addresses }
 import ../src/plain/shrink { outline_repeatedly }
-import ../src/sample
 import ../src/stacks
 import ./sections { firmware, random_sections }
-import ./shapes { Shape }
+import ./shapes { Shape, awkward_images }
+import ./timed { Outcome, check, run_in_time }
 
 // `litter` is how many bytes of unreachable code the input gains.
 type Case {
@@ -23,18 +23,9 @@ type Case {
   litter: Size = 0,
 }
 
-type Outcome { case: Case, shrunk: List<u8>, report: Text }
-
 fn main() {
-  var cases = List<Case>(), rng = random.new(1)
-  for (size, styles) in [(65_535, 30), (12_288, 6)] {
-    for shape in Shape.all {
-      cases.push(marked("{shape.name}-{size}", shape.image(size, seed: 1), edit rng))
-    }
-
-    cases.push(marked("sample-{styles}", image.encode(sample.firmware(1, styles)), edit rng))
-  }
-
+  var rng = random.new(1)
+  var cases = awkward_images().map(each => marked(each.name, each.original, edit rng))
   for _ in 0..20 {
     sections = random_sections(edit rng)
     cases.push(marked("{sections}", firmware(sections, 12_288), edit rng))
@@ -50,8 +41,8 @@ fn main() {
   }
 
   // The timed runs go first, so that the plain way doesn't slow them.
-  outcomes = cases.map(case => shrink_in_time(case))
-  _ = cores.map(outcomes.filter(outcome => not outcome.case.is_large), outcome => compare(outcome))
+  runs = cases.map(case => (case, shrink_with_marks(case)))
+  _ = cores.map(runs.filter(run => not run.0.is_large), ((case, outcome)) => compare(case, outcome))
 }
 
 // Marks that crowd one half are the slowest, since the other's long repeats then look better than
@@ -96,9 +87,8 @@ fn littered(case: Case) -> (List<Instruction>, Marks<Indexes>) {
   (code, case.marks.moved(index => places[index]))
 }
 
-fn shrink_in_time(case: Case) -> Outcome {
+fn shrink_with_marks(case: Case) -> Outcome {
   (code, marks) = littered(case)
-  io.save("big.bin", image.encode(code), durable: false)
   program = Env.get("PROGRAM") else panic("PROGRAM isn't set")
   addresses = to_addresses(marks, code)
   entries = addresses.entries.map(entry => "{entry}")
@@ -111,23 +101,18 @@ fn shrink_in_time(case: Case) -> Outcome {
 
   // The limits leave room for a slow, busy machine.
   timeout = if case.is_large { 10s } else { 2s }
-  result = exec.run(command, timeout: timeout)
-  check(case, result.status is :exited(0 | 1), "it ended with {result.status}")
-  check(case, io.read_text("map").lines().size == code.size, "the map's length is wrong")
-  Outcome { case, shrunk: io.read("small.bin"), report: result.unchecked_output.utf8_lossy() }
+  outcome = run_in_time(case.name, image.encode(code), command, timeout)
+  check(case.name, io.read_text("map").lines().size == code.size, "the map's length is wrong")
+  outcome
 }
 
-fn compare(outcome: Outcome) {
-  Outcome { case, shrunk, report } = outcome
+fn compare(case: Case, outcome: Outcome) {
+  Outcome { shrunk, report, .. } = outcome
   expected = outline_repeatedly(case.code, case.marks)
-  check(case, shrunk == image.encode(expected.code), "the plain way gives other bytes")
+  check(case.name, shrunk == image.encode(expected.code), "the plain way gives other bytes")
 
   Marks { entries, kept } = to_addresses(expected.marks, expected.code)
   places = entries.map(entry => "0x{entry.hex(4)}") + kept.map(range => format_range(range))
   reported = report.lines().filter_map(line => line.cut_text(" is now ").1)
-  check(case, reported.join(" ") == places.join(" "), "the plain way gives other addresses")
-}
-
-fn check(case: Case, holds: Bool, problem: Str) {
-  if not holds { panic("{case.name}: {problem}") }
+  check(case.name, reported.join(" ") == places.join(" "), "the plain way gives other addresses")
 }
