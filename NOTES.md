@@ -21,11 +21,8 @@
 - Code is reachable only if an entry reaches it. What follows a call that never returns is unreachable, unless something else leads there.
 - Unreachable code that isn't dropped has its targets repaired, but it's never outlined. It may run off the end of the input, even if it's kept. That leads nowhere, so it keeps nothing more, though the first added subroutine then follows it.
 - A run never includes a return or a halt, though it may call a routine that halts. A copy that ends the image has to begin with nothing stashed.
-- The movements stay the same, but not their timing: each added call costs two more steps.
-- An image that doesn't fit is still written.
-- With `--drop-unreachable`, the report has its "Dropped" line even for 0 bytes.
 - A map that's the input or the output is refused by any name, even through a link that leads nowhere yet. Any other map is replaced without asking.
 - An address has no sign, spaces or separators, and `0X` isn't `0x`. Leading zeros don't make it octal. A number of 2^63 or more counts as badly written.
 - The first fault is the one that's reported, in this order: how the options are written, which files they name, bytes that don't decode, addresses that aren't an instruction's start, paths through the code, and a failure to save. An output or a map that's a folder, however it's written, is refused as one, and that counts as a failure to save.
 - `run` refuses malformed bytecode as `shrink` does, but doesn't mind an image that's too large for the ROM. It stops after 10,000,000 steps, unless `--max-steps` says otherwise.
-- The sample firmware reads a size as a percentage, and then piece numbers up to a 0. It skips a number that it has no piece for.
+- The sample firmware skips a number that it has no piece for.

@@ -1,15 +1,22 @@
 # Pattern cutter firmware shrinker
-Moves repeated runs of stack bytecode into shared subroutines, so that a fabric cutter's firmware fits its 8,192-byte ROM again.
+A fabric cutter's firmware has outgrown its 8,192-byte ROM. This command makes it fit again. It finds runs of bytecode that are repeated, moves each into a shared subroutine, and puts a call in place of every copy, which is called *outlining* the run. It can also write sample firmware, and run firmware on a simulated cutter.
+
+You can rely on these things:
+- The shrunken firmware moves the blade exactly as the original does, on any input, and never overflows a stack. Every result is checked before it's saved, and that check is proved to be enough.
+- Addresses and timing do change, since code moves and each added call costs two more steps. You can follow the addresses that matter, and mark code whose timing has to be kept.
+- Malformed bytecode is refused, and nothing is written.
+- The report says plainly if the image still doesn't fit, and so does the exit code.
+
+"What is proved, and what is only tested" says where each of these stops.
+
+## Shrinking firmware
+Run the examples in order, from the top of the project. These build the command, write 12 KB of sample firmware, and shrink it:
 
     stet build -o tmp/shrinker
+    tmp/shrinker sample tmp/big.bin --force
+    tmp/shrinker shrink tmp/big.bin tmp/small.bin
 
-    tmp/shrinker sample tmp/big.bin                   # 12 KB of repetitive firmware
-    tmp/shrinker shrink tmp/big.bin tmp/small.bin     # writes the image, and prints the report
-    tmp/shrinker run tmp/small.bin 100 1 6 0          # at size 100%, cuts pieces 1 and 6
-
-`sample` refuses to replace an existing file, or the file that a link leads to, unless it's given `--force`. `shrink` replaces its output without asking, but refuses a folder, however that's written.
-
-The report has a row for each new subroutine: its address, what it takes from the data stack and leaves there, and the size, copies and saving of its run. It ends like this:
+The report has a row for each new subroutine. That gives its address, what it takes from the data stack and leaves there, and the size, copies and saving of its run. The report ends like this:
 
     Original:      12,297 bytes
     Shrunken:      3,255 bytes
@@ -18,58 +25,113 @@ The report has a row for each new subroutine: its address, what it takes from th
 
     The image fits the 8,192-byte ROM, with 4,937 bytes to spare.
 
-A run on 12 KB takes about 5 ms, of which about 1.5 ms is starting up and saving durably, and one on 60 KB takes about 17 ms. The slowest image that's known is 8,987 `lower`s, a `halt`, and 1,100 unreachable jumps spread evenly over the first 60% of the `lower`s. It takes about 0.8 s, and up to 1 s on a busy machine. That shape takes about 26 s, and up to 34 s, at the largest size, 65,535 bytes, with 5,900 jumps. Images with a round for every few bytes, and thousands of short repeats that each round disturbs, take about 0.1 s at 12 KB, and about 3 s at the largest size. Ties cost nothing extra: an image of that size with 4,000 tied rounds takes about 20 ms. `bench/load.py OLD NEW` times two builds, and checks that they write the same. `sample --styles 30` makes firmware that's too large to fit even when shrunk.
+`run` prints the blade's movements on a simulated cutter. The sample reads a size as a percentage, and then piece numbers up to a 0. So both of these cut pieces 1 and 6 at full size, and print the same:
+
+    tmp/shrinker run tmp/big.bin 100 1 6 0
+    tmp/shrinker run tmp/small.bin 100 1 6 0
+
+`shrink` replaces its output without asking, but refuses its own input, and a folder. `sample` refuses to replace an existing file, or the file that a link leads to, unless it's given `--force`. With `--styles 30`, it makes firmware that's too large to fit even when shrunk.
 
 | Exit code | Meaning |
 |-|-|
-| 0 | The image fits, or the simulated cutter halted |
-| 1 | The image still doesn't fit, or the cutter ran out of input or steps |
-| 2 | A wrong argument or address, a file that can't be read or written, including standard output, or one that `sample` would need `--force` to replace |
-| 3 | Malformed bytecode. The message gives the address and the reason |
+| 0 | The image fits, or the simulated cutter halted. |
+| 1 | The image was saved but still doesn't fit, or the cutter ran out of input or steps. |
+| 2 | An argument or an address is wrong, a file or standard output can't be read or written, or `sample` would need `--force`. |
+| 3 | The bytecode is malformed, by the rules in NOTES.md. The message gives the address and the reason. |
 
 If only the report can't be printed, the exit code is 2, and the files have been saved. If the output is standard output, what the command prints follows the image, so the stream isn't an image that can be burned or piped on.
 
 ## Entries, kept code and the map
-    tmp/shrinker shrink in.bin out.bin --entry 31 --keep 21-30 --map out.map
-    tmp/shrinker run out.bin --start 0x0d
+Shrinking moves code, so tell it of any addresses that matter. This writes a small image to try that on. Its main routine makes one cut twice, a service routine at address 18 makes the same cut, and nothing leads to the last three bytes.
 
-An address is in decimal, or is `0x` and hex digits. It has to be the start of an instruction in the image that the command reads, though END may be that image's size. `--entry` and `--keep` may be given many times, and may repeat or overlap.
+    cut='\001\024\001\036\043\041\042\041'
+    printf "$cut\042$cut\105$cut\105\041\042\105" > tmp/in.bin
 
-| Option | What it does |
-|-|-|
-| `--entry ADDRESS` | Says that the cutter may also start there, with empty stacks and zeroed memory, as it may at 0. All that an entry reaches is checked and outlined. Each is a start of the main routine, so it can't lead to a return, or run into a called routine |
-| `--keep START-END` | Keeps the timing of the instructions from START up to, but not including, END, and of all that a call among them can lead to, whether or not an entry reaches that call. They may move, but are never outlined. The range's own jumps, and running on past its end, keep no timing, and keeping makes nothing reachable |
-| `--map FILE` | Writes a line for every original instruction, even if the image doesn't fit. FILE can't be the input or the output |
-| `run --start ADDRESS` | Starts there, after checking the image as that one `--entry` would |
+This shrinks it, lets the cutter start at the service routine, and keeps that routine's timing:
 
-The cutter is only vouched for from 0 and the entries, so a service routine needs its `--entry` as well as its `--keep`. There's no warning of a range that no entry reaches.
+    tmp/shrinker shrink tmp/in.bin tmp/out.bin --entry 18 --keep 18-27 --map tmp/out.map
 
 The report says where each entry, and then each range, has gone:
 
-    Entry:         0x001f is now 0x000d
-    Kept:          0x0015-0x001e is now 0x0003-0x000c
+    Entry:         0x0012 is now 0x0008
+    Kept:          0x0012-0x001b is now 0x0008-0x0011
 
-A line of the map has the old address, and that of the instruction that now does its work. If that's in an added subroutine, `via` gives the added calls that lead there for this copy, outermost first:
+So the service routine now runs from its new address:
 
-    0x000d 0x001e via 0x0000 0x001a
-    0x0015 0x0003
+    tmp/shrinker run tmp/out.bin --start 0x08
+
+| Option | What it does |
+|-|-|
+| `--entry ADDRESS` | It says that the cutter may also start there, with empty stacks and zeroed memory, as it may at 0. All that an entry reaches is checked and outlined. Each is a start of the main routine, so it can't lead to a return, or run into a called routine. |
+| `--keep START-END` | It keeps the timing of the instructions from START up to, but not including, END, and of all that a call among them can lead to, whether or not an entry reaches that call. They may move, but are never outlined. The range's own jumps, and running on past its end, keep no timing, and keeping makes nothing reachable. |
+| `--map FILE` | It writes a line for every original instruction, even if the image doesn't fit. FILE can't be the input or the output. |
+| `run --start ADDRESS` | It starts the cutter there, after checking the image as that one `--entry` would. |
+
+An address is in decimal, or is `0x` and hex digits. It has to be the start of an instruction in the image that the command reads, though END may be that image's size. `--entry` and `--keep` may be given many times, and may repeat or overlap.
+
+The cutter is only vouched for from 0 and the entries, so a service routine needs its `--entry` as well as its `--keep`. There's no warning of a range that no entry reaches, or that jumps or runs on out of itself.
+
+A line of the map has the old address, and that of the instruction that now does its work. If that's in an added subroutine, `via` gives the added calls that lead there for this copy, outermost first. These are two lines of tmp/out.map:
+
+    0x0009 0x0014 via 0x0004
+    0x0012 0x0008
 
 Each file is replaced whole or not at all, and the map goes first. If either can't be written, both are left as they were. But a new map can end up beside the old image if the program is killed between the two, if the disk fails just then, or if the output is a device or a pipe that refuses the write. A map doesn't name its image, and two runs at once with the same output and map may leave one's image with the other's map.
 
-Entries and ranges can slow an image as those unreachable jumps do. With 900 of them, the slowest that were tried take up to 0.5 s at 12 KB, and about 4 s at the largest size. There, an entry at each of the first 32,000 `lower`s takes up to 9 s.
-
 ## Dropping unreachable code
-    tmp/shrinker shrink in.bin out.bin --drop-unreachable
+`--drop-unreachable` drops every instruction that no entry reaches, unless `--keep` keeps it, and shrinks the rest as if it had been the input. The whole input is still checked first, and every branch is taken to go both ways. Give an `--entry` for each place where the cutter may start, or the code there will be dropped.
 
-The whole input is checked first, as it is without the option. Then every instruction that no entry reaches is dropped, unless `--keep` keeps it, and the rest is shrunk as if it had been the input. Every branch is taken to go both ways. So give an `--entry` for each place where the cutter may start, or the code there will be dropped.
+    tmp/shrinker shrink tmp/in.bin tmp/out.bin --entry 18 --drop-unreachable --map tmp/out.map
+
+The report gains a line after "Saved", even for 0 bytes, and "Saved" includes these bytes:
+
+    Dropped:       3 bytes of unreachable code
+
+"Original", and the old addresses in the options, the report and the map, are still the input's. A dropped instruction has a line like this in the map:
+
+    0x001b dropped
 
 All that kept code can lead to stays too, whether by a jump, a call or running on. A call that an entry reaches runs on only if it can return, and every other call is taken to return. Staying makes nothing reachable or kept.
 
-The report gains a line after "Saved", which includes these bytes:
+## What is proved, and what is only tested
+The proofs are about the cutter that src/machine.stet describes, started at 0 or at an `--entry`. They promise nothing if it starts anywhere else, even in a kept range. They take the table of opcodes as given, and begin once the command line has been read, so it's only tested that the options are passed on as you gave them.
 
-    Dropped:       10 bytes of unreachable code
+**Every result is checked before it's saved.** The check pastes the new subroutines back over their calls, and has to get exactly the bytes that were to be outlined, with each entry and kept range where it was. It also finds that no path can misuse a stack, that kept code has gained no call, and that the image has lost just the bytes that the report's rows add up to. A failure would be a bug, and stops the program with exit code 101. That good firmware never fails the check is only tested.
 
-"Original", and the old addresses in the options, the report and the map, are still the input's. A dropped instruction's line in the map is like `0x000e dropped`. Dropping takes about 10 ms at the largest size.
+**These are proved of an image that passes the check,** with or without dropping:
+- Started at 0 or at an entry's new address, it moves the blade as the original does from the old one, and ends the same way, on any input. It takes at most 17 steps for each of the original's.
+- It never overflows or underflows either stack, or runs into bytes that aren't an instruction. Every jump and call lands on the start of the instruction that it was meant for, even if it's unreachable.
+- While the cutter is within a kept range's new addresses, or in a call that was made from there, it goes step for step with the original. With dropping, it's only tested that those are the right addresses for your range.
+- Nothing was dropped that the cutter can reach, that's in a kept range, or that such a range can lead to, and the rest stayed in order. The dropped bytes and the rows' savings add up to the difference between the two files. That the other unreachable code does get dropped is only tested.
+
+**These are proved of the commands:**
+- All that `shrink` can save is the checked image of its input, to the output file, and that image's map, to the map's file. It reports on the size that it read and the image that it saved. Unless it meets an error, it gives 0 exactly when it has saved an image of at most 8,192 bytes. The other codes, and passing the result on as the exit code, are only tested.
+- `shrink` refuses bytes that aren't whole instructions, a target that isn't the start of one, and code that some input could make overflow or underflow a stack, or run off the end. That it refuses the other things that NOTES.md calls malformed, and accepts every good image, is only tested.
+- Without `--force`, `sample` doesn't replace a file, or one that a link leads to. There's one exception: if the name is taken by something else, such as a link that leads nowhere, and another program puts a file there just after `sample` has looked, that file is replaced.
+- The simulated cutter does what src/machine.stet says, up to any overflow, underflow or bad instruction. No bytes can crash it, or the decoder.
+
+**The search is only proved in parts,** which don't join up. Given a safe run, outlining it keeps every target right and saves what was expected. The chosen copies are apart and pass the safety rules, no copy that was found is left out without cause, and no candidate is lost or rated above the winner. Finding the copies, rating them and the safety rules themselves are only tested.
+
+**Everything else is only tested:**
+- Each round picks the best run, the rounds go on until no run saves a byte, and the search never crashes. The tests compare it with a slow model and with a plain version of the search, on generated code, the samples, and awkward images up to the largest size.
+- The map gets saved, and it and the report are true, including the new addresses of entries and kept ranges.
+- No more is kept than the ranges and what they call, and kept code that no entry reaches takes as many steps as it did.
+- Wrong options and names are refused, including an output that's the input, and `run` refuses malformed bytecode. A failure leaves the files as described above, and never half written.
+- The opcodes are those below, and the program keeps near the times below.
+
+## How long it takes
+Ordinary firmware shrinks in a few milliseconds. An image can have at most 65,535 bytes, and images that were built to be slow take much longer:
+
+| Image | At 12 KB | At the largest size |
+|-|-|-|
+| Ordinary firmware | about 5 ms | about 17 ms, at 60 KB |
+| Thousands of rounds that are all ties | | about 20 ms |
+| A round for every few bytes, and thousands of short repeats that each round disturbs | about 0.1 s | about 3 s |
+| The slowest that were tried with 900 entries and ranges | up to 0.5 s | about 4 s |
+| An entry at each of the first 32,000 `lower`s | | up to 9 s |
+| The slowest that's known | about 0.8 s, and up to 1 s on a busy machine | about 26 s, and up to 34 s |
+
+At 12 KB, that last image is 8,987 `lower`s, a `halt`, and 1,100 unreachable jumps spread evenly over the first 60% of the `lower`s. At the largest size it has 5,900 jumps. Dropping takes about 10 ms at the largest size.
 
 ## The cutter
 It has a data stack of 32 numbers, a return stack of 8, and 256 cells of memory that start at zero. Numbers are signed, and wrap at 16 bits. An image is just its instructions, and starts at address 0, or at another entry. An instruction is an opcode and then its operand, low byte first. A target is a two-byte address.
@@ -94,75 +156,16 @@ A run's copies are taken from the lowest address up: each safe one that doesn't 
 2. Of runs that save the same, the one with the most bytes wins, since it adds the fewest calls.
 3. If those are the same size too, the winner is the one whose first replaced copy has the lowest address. That's its address in the image as it stands in that round, with the subroutines made so far at its end. A copy that's left in place because it isn't safe doesn't count.
 
-## How it shrinks
-With `--drop-unreachable`, src/dropping.stet makes the smaller image, and all of this is done to that.
+## Finding your way in the code
+src/main.stet carries out the commands. It has src/options.stet read the command line, and src/disk.stet read and save the files. src/shrink.stet does the rest, in this order:
+1. With `--drop-unreachable`, it makes the smaller image (src/dropping.stet).
+2. It follows both stacks along every path from every entry (src/stacks.stet).
+3. It lays the code out in slots that outlining never moves (src/tape.stet), and pins what's kept (src/flow.stet).
+4. It works out which runs are safe to call (src/safety.stet). A run may hold calls, branches and whole loops, but a copy can't have an entry after its first instruction.
+5. It indexes the repeats with a suffix array, in groups by their first four bytes (src/groups.stet), and bounds what each could save (src/repeats.stet).
+6. In each round (src/search.stet), it picks the winner (src/leads.stet), moves it to the end of the image, and repairs the targets. A repeat is only examined, and a group that a round disturbed is only mended, once it might win.
+7. It checks the result (src/audit.stet).
 
-First, just once:
-1. Follow both stacks along every path from every entry (src/stacks.stet).
-2. Lay the code out in slots that outlining never moves (src/tape.stet), and pin what's kept (src/marks.stet and src/flow.stet).
-3. Work out which runs are safe to call (src/safety.stet). A run may hold calls, branches and whole loops, but a copy can't have an entry after its first instruction.
-4. Index the repeats with a suffix array, in groups by their first four bytes (src/groups.stet), and bound what each could save (src/repeats.stet).
+The longer proofs are in src/proofs. A module's tests are beside it, the command's are in src/command_tests, and the helpers that they share are in src/testing. src/model.tests is the slow model, and src/plain is the plain search, which works everything out afresh in each round. Only the tests use those two, and they share none of the real search.
 
-Then each round does this, until no run saves a byte (src/search.stet):
-1. Pick the winner (src/leads.stet). A repeat is only examined once its bound could win.
-2. Move it to the end of the image, and repair the targets.
-3. Mark the groups that this disturbed. One is only mended when it might hold a later round's winner.
-
-src/plain has the plain way, which works everything out afresh in each round. Only the tests use it.
-
-## How sure it is
-The proofs are about the cutter that src/machine.stet describes, and take the opcode table in src/instructions.stet as given. The longer ones are in src/proofs. They all share two limits:
-- They cover a cutter that starts at 0 or at an `--entry`. They promise nothing if it starts anywhere else, even in a kept range.
-- They begin once the command line has been read. That `--entry`, `--keep` and `--drop-unreachable` are passed on as you gave them is only tested.
-
-**Checked on every run, before anything is written** (src/audit.stet and src/shrink.stet):
-- The new bytes decode, and no path from any entry can overflow or misuse either stack.
-- Pasting the new subroutines back over their calls gives exactly the original bytes.
-- Each entry's new address, and both ends of each kept range, paste back to the old ones.
-- There's no added call in a kept range, or in anything that a call there can lead to, whether or not an entry reaches it.
-- The image hasn't grown, and has lost just the bytes that the report's rows add up to.
-
-With `--drop-unreachable`, the original in this check is the smaller image that dropping left. A failure would be a bug, and stops the program with exit code 101. That good firmware never fails the check is only tested.
-
-**Proved, of any image that passes that check,** with or without dropping:
-- Started at 0 or at an entry's new address, it moves the blade as the original does from the old one, and ends the same way, on any input. It takes at most 17 steps for each of the original's.
-- It never overflows or underflows either stack, and never runs into bytes that aren't an instruction.
-- Every jump and call lands on the start of the instruction that it was meant for.
-- While the cutter is within a kept range's new addresses, or in a call that was made from there, it goes step for step with the original. With dropping, that those are the right addresses for your range is only tested.
-
-**Proved, of dropping** (src/dropping.stet):
-- No instruction is dropped that the cutter can reach, on any input. Nor is any in a kept range, or any that such a range can lead to. That the other unreachable code does get dropped is only tested.
-- What stays is in order, and each jump and call in it lands on the instruction that it did, even if it's unreachable.
-- What stays goes step for step with the input, from every entry.
-- The image loses just the bytes that were dropped. So, given the check above, those and the table's savings add up to the difference between the two files.
-
-**Proved, of the command:**
-- All that `shrink` can save is the checked image of its input, to the output file, and that image's map, to the map's file. That the map does get saved, and what it says, are only tested. So is the refusal to write over the input.
-- The report is made from the size that was read and the image that was saved. What it says is only tested, including the new addresses of entries and kept ranges.
-- Unless it meets an error, `shrink` gives 0 exactly when it has saved an image of at most 8,192 bytes, with or without a map. The other codes, and `main` passing the result on as the exit code, are only tested.
-- `shrink` refuses bytes that aren't whole instructions, a target that isn't the start of one, and code that some input could make overflow or underflow a stack, or run off the end. That it refuses the other things that NOTES.md calls malformed, such as two routines that share code, and that it accepts every good image, are only tested.
-- Without `--force`, `sample` doesn't replace a file, or one that a link leads to. There's one exception: if the name is taken by something else, such as a link that leads nowhere, and another program puts a file there just after `sample` has looked, that file is replaced. Its message and exit code are only tested.
-- The simulated cutter does what src/machine.stet says, up to any overflow, underflow or bad instruction. No bytes can crash it, or the decoder.
-
-**Proved, of parts of the search.** These don't join up into one proof. So it's only tested that each round picks the best run, that the rounds go on until no run saves a byte, and that the search never crashes.
-- Laying the code out for the search, marking an instruction as not to be moved, and reading the code back keep every instruction and its target (src/tape.stet).
-- Outlining a run keeps every target right, and saves just the bytes that were expected. That supposes that its copies are of one size and worth a call, that it's entered only at the top, and that it has no jump out and nothing that mustn't move.
-- The chosen copies don't overlap, and the rules in src/safety.stet allow each. A copy that was found is left out only if they don't allow it, or if it overlaps one that was taken. Finding the copies, and those rules themselves, are only tested.
-- The queue of candidate runs loses none. It names a winner only if no other candidate is rated higher, by saving, then by bytes, then by first copy. It says that there's none only if no candidate is rated as saving a byte (src/leads.stet). Finding and rating the candidates are only tested.
-
-**Only tested:**
-- In every round, the run that's chosen is the exact winner, with just the right copies, by a slow model that shares none of the search. That's on generated code, with and without entries and kept ranges, and the 12 KB sample, and on every 25th round of the largest sample.
-- The result is exactly that of the plain way, ties included. That's on generated code and the samples, and on eleven awkward shapes at 12 KB and at the largest size (test/awkward.stet), and at 12 KB with hundreds of entries and ranges (test/marked.stet).
-- A copy that ends the image is chosen just as it is when a subroutine follows it, in generated code that ends with a repeat.
-- No more is kept than the ranges and what they call, by a model that follows every path.
-- Dropping leaves just what that model does, and the rounds are then the plain way's on what's left. That's on generated code with unreachable pieces all through it. The awkward shapes are tried with unreachable code too, at 12 KB (test/marked.stet).
-- The map has each original instruction in order, says which were dropped, and says where the shrunken image is at each step, on random paths from every entry and kept range of generated code.
-- Kept code that no entry reaches takes as many steps as it did, on those same paths.
-- The options are read and refused as above, a map is refused by any name of the input or the output (test/map_names.sh), and a failure leaves the two files as above. A folder is refused by any name, and a refused name changes neither file (test/refused_outputs.sh).
-- The stack analysis refuses just what a model that follows every path does, and finds the same depths.
-- The audit gives the plain audit's verdicts, when bits or whole instructions are changed, in small code and large.
-- The report's figures, including each row's Takes and Leaves, and the dropped bytes, match what a model works out from the two files.
-- The files are saved even if the report can't be printed, and the report follows an image that goes to standard output (test/standard_output.sh).
-- The opcodes are those above, `run` refuses malformed bytecode, and the output is never half an image.
-- `sample` leaves a file alone that was there, or that takes a free name while it runs, and treats what isn't a file as it does with `--force`.
-- The speed: on those shapes, with and without entries, ranges and dropping, and on 300 mixes of branches and repeats at 12 KB (test/speed.stet). slow/largest.stet, which is run by hand, times the slowest at the largest size.
+The scripts in test/ try the built program, and `stet test --scripts` runs them with the other tests. slow/largest.stet is run by hand, and times the slowest images at the largest size. bench/load.py times the builds that it's given, and checks that they write the same.
