@@ -19,6 +19,13 @@ pub data Remains { image: List<u8>, marks: Marks<Addresses>, dropped: List<Range
 
 pub fn remains_of(original: [u8], marks: Marks<Addresses>, unreachable: Unreachable) -> Remains
     fails Malformed | Misplaced {
+  // `shrink` is judged against this answer, so it's pinned here.
+  claim if succeeds and unreachable is :leave {
+    result.image == original and result.marks == marks and result.dropped.is_empty()
+  }
+
+  claim if succeeds and unreachable is :drop { result == drop_unreachable(original, marks) }
+
   match unreachable {
     :leave => Remains { image: original, marks, dropped: [] }
     :drop => drop_unreachable(original, marks)

@@ -228,6 +228,7 @@ inline fn Tape.write_others(
     invariant @has_first_jumps(done) and @is_filled(code, done)
     invariant are_plain_tokens(@tokens, code, done, code.size)
 
+    // Those that were skipped are plain, so they have the right tokens already.
     prove every between in done..slot {
       not others.has(u16(between)) and code[between].op.is_plain()
     }
@@ -558,6 +559,8 @@ simd fn Tape.repair_jumps(edit self, choice: Choice, shift: u32) -> List<u32> {
   for number in 0..old_count {
     invariant @jumps[..stayed_count] == stayed and @jumps[old_count..] == moved
     invariant every later in number..old_count { @jumps[later] == (old @jumps)[later] }
+
+    // The walk through the copies keeps pace with the jumps.
     invariant if is_ready { choice.is_between(passed, last_start, next_start) }
 
     invariant if is_ready { @has_only_remeasured(old self, choice, number) }
