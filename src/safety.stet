@@ -84,7 +84,7 @@ fn mark_stretches(code: [Instruction], stacks: Stacks, entries: [Int]) -> List<B
 }
 
 // Gives each stretch that the blocks have marked its facts.
-inline fn Safety.list_stretches(edit self, stacks: Stacks) {
+simd fn Safety.list_stretches(edit self, stacks: Stacks) {
   @stretches = room_for_slots(@blocks.sum(block => block.starts.count_ones()))
   for number in 0..@blocks.size {
     @blocks[number].before = u32(@stretches.size)
@@ -100,7 +100,7 @@ inline fn Safety.list_stretches(edit self, stacks: Stacks) {
 }
 
 // Notes each stash and call, which has a stretch to itself.
-inline fn Safety.note_nesting(edit self, code: [Instruction]) {
+simd fn Safety.note_nesting(edit self, code: [Instruction]) {
   for number in 0..@stretches.size {
     slot = @stretches[number].first_slot
     Instruction { op, operand } = code[slot]
@@ -110,7 +110,7 @@ inline fn Safety.note_nesting(edit self, code: [Instruction]) {
 }
 
 // Returns one for each stretch.
-inline fn Safety.find_entrances(self, code: [Instruction], entries: [Int]) -> List<Entrance> {
+simd fn Safety.find_entrances(self, code: [Instruction], entries: [Int]) -> List<Entrance> {
   var entrances = @stretches.map(stretch => {
     slot = u16(stretch.first_slot)
     Entrance { slot, first_source: slot, last_source: slot }
